@@ -1,0 +1,25 @@
+// These tests run the real server on a simulated network, disk and clock.
+import server/scenarios { TestClient, anonymous, as_user }
+
+fn with_server(scene: fn()) {
+  scenarios.run(main, settings: ["ADMIN_NAME=root", "ADMIN_PASSWORD=root password"], scene)
+}
+
+type Person { id: Text, client: TestClient }
+
+fn enter(path: Str, name: Str) -> Person {
+  reply = anonymous().post(path, "name={name}&password={name}+password", :form)
+  Person { id: reply.text_at("id"), client: as_user(name).with_login(reply) }
+}
+
+test "only an administrator gives out posts, and can't take one" with scenarios {
+  with_server(() => {
+    (admin, ann) = (enter("/login", "root"), enter("/join", "ann"))
+    officer = `{"role":"officer"}`
+    expect ann.client.put("/staff/{ann.id}", officer).status() == 403
+    expect admin.client.put("/staff/{admin.id}", officer).status() == 409
+    expect admin.client.put("/staff/nobody", officer).status() == 404
+    expect admin.client.put("/staff/{ann.id}", `{"role":"lawyer","team":"Tax "}`).status() == 400
+    expect admin.client.put("/staff/{ann.id}", officer).status() == 204
+  })
+}

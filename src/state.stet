@@ -1,0 +1,29 @@
+// The stored data, and the rules that every change follows.
+import server/saved_state { Tx }
+import server/store
+import ./access { Post }
+
+pub type State {
+  // By member id. A member who has no post can sign in, and do nothing else.
+  pub posts: store.Table<Text, Post> = store.Table(),
+}
+
+pub State is store.Tables
+
+pub const database = saved_state.Database<State>.new()
+
+pub State is saved_state.Stored {
+  keeps_members = true
+
+  // This runs after every change, whichever route made it. If a rule is broken, nothing is saved.
+  fn rules(before: State, after: State, edit tx: Tx) {
+    // A new table won't compile until it's listed here.
+    State { posts } = after
+
+    by_admin = posts.all_changes(before.posts, (id, _, _) => {
+      tx.role >= access.admin_role and id != tx.user_id
+    })
+
+    tx.guard_rule("only an administrator changes a post, and never their own", by_admin)
+  }
+}
