@@ -23,3 +23,20 @@ test "only an administrator gives out posts, and can't take one" with scenarios 
     expect admin.client.put("/staff/{ann.id}", officer).status() == 204
   })
 }
+
+test "a post shows in the list of staff until it's taken away" with scenarios {
+  with_server(() => {
+    (admin, ann) = (enter("/login", "root").client, enter("/join", "ann"))
+    expect admin.put("/staff/{ann.id}", `{"role":"lawyer"}`).status() == 400
+    expect admin.put("/staff/{ann.id}", `{"role":"lawyer","team":"tax"}`).status() == 204
+    expect ann.client.get("/me").text_at("team") == "tax"
+    expect ann.client.get("/staff").status() == 403
+
+    first = admin.get("/staff?limit=1")
+    second = admin.get("/staff?limit=1&from={first.text_at("next")}")
+    expect first.contains("tax") != second.contains("tax")
+
+    expect admin.delete("/staff/{ann.id}").status() == 204
+    expect not ann.client.get("/me").contains("lawyer")
+  })
+}

@@ -1,12 +1,19 @@
 // The administrator's routes, which say who is a lawyer and who is a compliance officer.
 import error
 import json { Json }
-import server/http { Request, Response, Staff }
+import server/http { Request, Response, SignedIn, Staff }
+import server/members { Member }
 import server/verbs { Verbs }
 import ./access { Post, Team }
+import ./paging { Page, Wanted }
 import ./state { database }
 
-pub fn add_routes(edit router: http.Router<Text>) { router.write("PUT /staff/:id", appoint) }
+pub fn add_routes(edit router: http.Router<Text>) {
+  router.read("GET /me", show_self)
+  router.read("GET /staff", list)
+  router.write("PUT /staff/:id", appoint)
+  router.write("DELETE /staff/:id", dismiss)
+}
 
 type Role = lawyer | officer
 data Appointment is Json { role: Role, team: Team? }
@@ -30,4 +37,35 @@ fn appoint(caller: Staff<Text>, request: Request, id: Str, appointment: Appointm
     tx.withhold_stored_responses(id)  // They may show what the old post could see.
     http.empty(204)
   })
+}
+
+// The account stays, since decisions name the people who made them.
+fn dismiss(caller: Staff<Text>, request: Request, id: Str) -> Response {
+  database.write(request, caller, (state, tx) => {
+    _ = error.found(state.posts.get(id))
+    state.posts.remove(id)
+    tx.withhold_stored_responses(id)
+    http.empty(204)
+  })
+}
+
+data PersonView is Json { id: Text, name: Text, role: Role?, team: Team? }
+
+fn person_view(member: Member, post: Post?) -> PersonView {
+  person = PersonView { id: member.id, name: member.name, role: none, team: none }
+  match post {
+    some(:lawyer(team)) => PersonView { ..person, role: :lawyer, team }
+    some(:officer) => PersonView { ..person, role: :officer }
+    none => person
+  }
+}
+
+fn show_self(caller: SignedIn<Text>) -> PersonView {
+  person_view(error.found(database.members().get(caller.id)), database.state().posts.get(caller.id))
+}
+
+fn list(_: Staff<Text>, wanted: Wanted) -> Page<PersonView> {
+  (people, state) = (database.members().list(wanted.from, wanted.limit), database.state())
+  items = people.items.map(member => person_view(member, state.posts.get(member.id)))
+  Page { items, next: people.next }
 }
