@@ -1,0 +1,136 @@
+// Names of people and companies. `identity` is strict, and says when a lawyer means the same party
+// twice. `Spelling.resembles` is generous, and says when an officer has to take a look.
+import spelling
+import text_search
+import unicode
+
+pub type Name = Text where is_name(it), "must be one line of at most 200 characters, and not blank"
+
+fn is_name(text: Str) -> Bool {
+  text.char_count() <= 200
+    and not text.chars.any(char => unicode.category(char) is :control)
+    and not identity(text).is_empty()
+}
+
+// Ignores case, spacing, periods and commas. "Acme Ltd" and "Acme GmbH" stay two companies.
+pub fn identity(name: Str) -> Text {
+  var kept = ""
+  for char in name.chars {
+    if char is not '.' | ',' and not unicode.is_default_ignorable(char) { kept.push_char(char) }
+  }
+
+  unicode.name_key(unicode.words(kept).join(" "))
+}
+
+// A name that's ready to be compared with many others.
+pub type Spelling {
+  // The words that set this name apart.
+  words: List<Word>,
+  // Those words with no spaces between them, and then the same for all of the name's words.
+  core: Word,
+  whole: Word,
+}
+
+pub fn Spelling.new(name: Str) -> Spelling {
+  all = plain_words(name)
+  distinctive = without_dotted_form(all).filter(word => not common_words.has(word))
+  kept = if distinctive.is_empty() { all } else { distinctive }
+  Spelling {
+    words: kept.map(word => Word(word)),
+    core: Word(kept.join("")),
+    whole: Word(all.join("")),
+  }
+}
+
+pub fn Spelling.resembles(self, other: Spelling) -> Bool {
+  @whole.is_close_to(other.whole)
+    or @core.is_close_to(other.core)
+    or @core.begins(other.core)
+    or other.core.begins(@core)
+    or @is_within(other)
+    or other.is_within(self)
+}
+
+// Whether each word has a counterpart in `other`, in any order. Initials alone aren't enough.
+fn Spelling.is_within(self, other: Spelling) -> Bool {
+  @words.all(word => {
+    other.words.any(theirs => {
+      word.is_close_to(theirs) or word.is_initial_of(theirs) or theirs.is_initial_of(word)
+    })
+  }) and @words.any(word => word.length > 1 and other.words.any(theirs => word.is_close_to(theirs)))
+}
+
+// The name's words, with no case, accents or punctuation. There's always at least one.
+fn plain_words(name: Str) -> List<Text> {
+  var spaced = ""
+  for char in text_search.fold(unicode.nfkd(name.replace("™", " "))).chars {
+    if char is '\'' | '’' | 'ʼ' or unicode.is_default_ignorable(char) { continue }
+    spaced.push_char(if unicode.is_punctuation_or_symbol(char) { ' ' } else { char })
+  }
+
+  words: List<Text> = unicode.words(spaced).map(word => copy spelled_out(word))
+  if words.is_empty() { [identity(name)] } else { words }
+}
+
+table spelled_out(word: Str) -> Str {
+  "assn"  => "association"
+  "assoc" => "associates"
+  "bros"  => "brothers"
+  "intl"  => "international"
+  "mfg"   => "manufacturing"
+  "mgmt"  => "management"
+  "natl"  => "national"
+  "svcs"  => "services"
+  else    => word
+}
+
+// Legal forms, and other words that don't tell one party from another.
+const common_words: Set<Text> = Set.of([
+  "ab", "ag", "and", "bv", "co", "company", "corp", "corporation", "gmbh", "group", "holding",
+  "holdings", "inc", "incorporated", "kg", "kk", "limited", "llc", "llp", "lp", "ltd", "na", "nv",
+  "of", "oy", "plc", "pte", "pty", "sa", "sarl", "sas", "se", "spa", "srl", "the",
+])
+
+// Drops a final legal form that was written with periods, such as S.A.
+fn without_dotted_form(words: [Text]) -> [Text] {
+  for start in 1..words.size {
+    ending = words[start..]
+    if ending.all(word => word.size == 1) and common_words.has(ending.join("")) {
+      return words[..start]
+    }
+  }
+
+  words
+}
+
+// `length` counts characters. `letters` has a bit for each, which several characters may share.
+type Word { text: Text, length: Size, first: Char?, letters: u64 }
+
+fn Word.new(text: Str) -> Word {
+  var letters: u64 = 0
+  for char in text.chars { letters |= u64(1) << (Int(char) % 61) }
+  Word { text, length: text.char_count(), first: text.chars.first(), letters }
+}
+
+// A typo adds, drops or changes one character, or swaps two neighbors.
+table typos_allowed(length: Int) -> Int {
+  0..=3 => 0
+  4..=7 => 1
+  else  => 2
+}
+
+fn Word.is_close_to(self, other: Word) -> Bool {
+  allowed = typos_allowed(max(@length, other.length))
+
+  // A typo brings in at most one new letter, so most pairs are ruled out without their distance.
+  (@letters & ~other.letters).count_ones() <= allowed
+    and (other.letters & ~@letters).count_ones() <= allowed
+    and spelling.distance(@text, other.text, allowed) is not none
+}
+
+fn Word.is_initial_of(self, other: Word) -> Bool { @length == 1 and @first == other.first }
+
+// This catches "Wal-Mart" in "Walmart Stores", and longer forms of names that have no spaces.
+fn Word.begins(self, other: Word) -> Bool {
+  @length >= 4 and @first == other.first and other.text.starts_with(@text)
+}
