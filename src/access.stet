@@ -1,4 +1,6 @@
-// Who may do what.
+// Who may do what. A post is looked up at each request, so access ends when the post does.
+import error
+import ./state { State }
 
 // The server library's role for an administrator, who gives people their posts and sees no cases.
 pub const admin_role = 1
@@ -12,3 +14,37 @@ fn is_team(name: Str) -> Bool {
 
 // A person has one post, so nobody is both a lawyer and the officer who clears her intakes.
 pub type Post = lawyer(Team) | officer
+
+// Someone who has a post. `team` is none for an officer, who sees every team's cases.
+pub check Viewer { pub readonly team: Team? }
+
+pub fn viewer(state: State, user_id: Str) -> Viewer {
+  claim if succeeds and result.team is none { state.posts.row(user_id) is some(:officer) }
+  claim if succeeds and result.team is some(team) {
+    state.posts.row(user_id) is some(:lawyer(hers)) and hers == team
+  }
+
+  match state.posts.get(user_id) {
+    some(:lawyer(team)) => Viewer { team }
+    some(:officer) => Viewer { team: none }
+    none => fail error.forbidden("ask the administrator for a post", code: "no_post")
+  }
+}
+
+pub fn Viewer.may_see(self, team: Str) -> Bool {
+  if @team is some(hers) { hers == team } else { true }
+}
+
+pub check Officer { pub readonly id: Text }
+
+pub fn is_officer(state: State, user_id: Str) -> Bool { state.posts.get(user_id) is some(:officer) }
+
+pub fn officer(state: State, user_id: Str) -> Officer {
+  claim succeeds == (state.posts.row(user_id) is some(:officer))
+
+  if not is_officer(state, user_id) {
+    fail error.forbidden("only a compliance officer may do that", code: "officers_only")
+  }
+
+  Officer { id: user_id }
+}

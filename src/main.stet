@@ -10,12 +10,14 @@ import server/members
 import server/saved_state
 import ./access
 import ./accounts
+import ./matters
 import ./staff
 import ./state { database }
 
 fn add_routes(edit router: http.Router<Text>) {
   accounts.add_routes(edit router)
   staff.add_routes(edit router)
+  matters.add_routes(edit router)
   router.health("/healthz", () => true)
 }
 
@@ -27,11 +29,7 @@ fn main() {
   system.private_file_modes()  // so that this machine's other users can't read what it saves
   host = settings.host("HOST") else "127.0.0.1"
   port = settings.port("PORT") else 8080
-  http_config = http.Config {
-    max_body: 65_536,
-    staff_role: access.admin_role,
-    logged_params: ["id"],
-  }
+  http_config = http.Config { staff_role: access.admin_role, logged_params: ["id"] }
 
   // Check the settings first, since opening the data may upgrade it, and that can't be undone.
   http_config.validate(host)

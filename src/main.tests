@@ -1,16 +1,9 @@
 // These tests run the real server on a simulated network, disk and clock.
-import server/scenarios { TestClient, anonymous, as_user }
+import tasks
+import server/scenarios
+import ./firm { enter }
 
-fn with_server(scene: fn()) {
-  scenarios.run(main, settings: ["ADMIN_NAME=root", "ADMIN_PASSWORD=root password"], scene)
-}
-
-type Person { id: Text, client: TestClient }
-
-fn enter(path: Str, name: Str) -> Person {
-  reply = anonymous().post(path, "name={name}&password={name}+password", :form)
-  Person { id: reply.text_at("id"), client: as_user(name).with_login(reply) }
-}
+fn with_server(scene: fn()) { scenarios.run(main, settings: firm.admin_settings, scene) }
 
 test "only an administrator gives out posts, and can't take one" with scenarios {
   with_server(() => {
@@ -38,5 +31,33 @@ test "a post shows in the list of staff until it's taken away" with scenarios {
 
     expect admin.delete("/staff/{ann.id}").status() == 204
     expect not ann.client.get("/me").contains("lawyer")
+  })
+}
+
+test "a matter is for its own team and the officers" with scenarios {
+  with_server(() => {
+    (olga, ann, bo) = (firm.officer("olga"), firm.lawyer("ann", "tax"), firm.lawyer("bo", "ip"))
+    matter = firm.record_matter(olga, "tax", "Acme")
+    for reader in [olga, ann] {
+      expect reader.get(matter).text_at("parties.0.name") == "Acme"
+      expect reader.get("/matters").int_at("items.size") == 1
+    }
+
+    expect bo.get(matter).status() == 404
+    expect bo.get("/matters").int_at("items.size") == 0
+    expect firm.admin().get(matter).status() == 403
+    expect ann.post("/matters", firm.matter_for("tax", "Zenith").finish()).status() == 403
+  })
+}
+
+test "an amendment can't overwrite one that its officer hasn't read" with scenarios {
+  with_server(() => {
+    olga = firm.officer("olga")
+    matter = firm.record_matter(olga, "tax", "Acme")
+    amendment = firm.matter_for("tax", "Zenith").put("revision", 1).finish()
+    statuses =
+      simulate(only: [], () => tasks.map_index(2, _ => olga.put(matter, amendment).status()))
+    expect statuses.sorted() == [200, 409]
+    expect olga.get(matter).int_at("revision") == 2
   })
 }

@@ -2,10 +2,12 @@
 import server/saved_state { Tx }
 import server/store
 import ./access { Post }
+import ./register { Register }
 
 pub type State {
   // By member id. A member who has no post can sign in, and do nothing else.
   pub posts: store.Table<Text, Post> = store.Table(),
+  pub register: Register = Register.new(),
 }
 
 pub State is store.Tables
@@ -18,12 +20,14 @@ pub State is saved_state.Stored {
   // This runs after every change, whichever route made it. If a rule is broken, nothing is saved.
   fn rules(before: State, after: State, edit tx: Tx) {
     // A new table won't compile until it's listed here.
-    State { posts } = after
+    State { posts, register } = after
 
     by_admin = posts.all_changes(before.posts, (id, _, _) => {
       tx.role >= access.admin_role and id != tx.user_id
     })
 
     tx.guard_rule("only an administrator changes a post, and never their own", by_admin)
+
+    register.guard_rules(before.register, edit tx, access.is_officer(before, tx.user_id))
   }
 }

@@ -14,3 +14,25 @@ test "only an administrator changes a post, and never their own" {
   expect not is_allowed(State {}, "root", state => state.posts.put("root", :officer), role: 1)
   expect not is_allowed(State {}, "bo", state => state.posts.put("ann", :officer))
 }
+
+// Olga is an officer, and Ann is a lawyer in the tax team.
+fn staffed() -> State {
+  var state = State {}
+  state.posts.put("olga", :officer)
+  state.posts.put("ann", :lawyer("tax"))
+  state
+}
+
+fn add_matter(edit state: State) {
+  officer = access.officer(state, "olga") catch _ { panic("Olga is an officer") }
+  state.register.put(officer, "m", register.Matter { title: "Advice", team: "tax", parties: [] })
+}
+
+test "only an officer records a matter, and nobody removes one" {
+  var state = staffed()
+  expect is_allowed(state, "olga", add_matter)
+  expect not is_allowed(state, "ann", add_matter)
+
+  add_matter(edit state)
+  expect not is_allowed(state, "olga", after => after.register = Register.new())
+}

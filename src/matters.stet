@@ -1,0 +1,71 @@
+// The routes for existing matters. Officers keep the register, and a lawyer reads her team's part.
+import error
+import json { Json }
+import server/http { Created, Reply, Request, Response, SignedIn }
+import server/verbs { Verbs }
+import ./access { Team }
+import ./ids
+import ./paging { Page, Wanted }
+import ./register { Matter, Party, Title }
+import ./state { database }
+
+pub fn add_routes(edit router: http.Router<Text>) {
+  router.read("GET /matters", list)
+  router.read("GET /matters/:id", show)
+  router.write("POST /matters", create)
+  router.write("PUT /matters/:id", amend)
+}
+
+data MatterSummary is Json { id: Text, title: Text, team: Text }
+data MatterView is Json { id: Text, title: Text, team: Text, parties: List<Party>, revision: Int }
+
+fn view(id: Str, matter: Matter) -> MatterView {
+  Matter { title, team, parties, revision } = matter
+  MatterView { id, title, team, parties, revision }
+}
+
+fn list(caller: SignedIn<Text>, request: Request, wanted: Wanted) -> Page<MatterSummary> {
+  database.read(request, state => {
+    page = state.register.page(access.viewer(state, caller.id), wanted.from, wanted.limit)
+    items =
+      page.items.map(((id, matter)) => MatterSummary { id, title: matter.title, team: matter.team })
+    Page { items, next: page.next }
+  })
+}
+
+fn show(caller: SignedIn<Text>, request: Request, id: Str) -> MatterView {
+  database.read(request, state => {
+    view(id, error.found(state.register.get(access.viewer(state, caller.id), id)))
+  })
+}
+
+type Parties = List<Party> where 1 <= it.size <= 10_000
+data NewMatter is Json { title: Title, team: Team, parties: Parties }
+
+fn create(caller: SignedIn<Text>, request: Request, new: NewMatter) -> Response {
+  database.write(request, caller, (state, tx) => {
+    officer = access.officer(state, tx.user_id)
+    (id, matter) = (ids.new(), Matter { title: new.title, team: new.team, parties: new.parties })
+    state.register.put(officer, id, matter)
+    Created(view(id, matter)).respond()
+  })
+}
+
+// `revision` is the one that the officer read, so that she can't drop a party that a colleague has
+// just added.
+data Amendment is Json { title: Title, team: Team, parties: Parties, revision: Int }
+
+fn amend(caller: SignedIn<Text>, request: Request, id: Str, amendment: Amendment) -> Response {
+  database.write(request, caller, (state, tx) => {
+    officer = access.officer(state, tx.user_id)
+    current = error.found(state.register.get(access.viewer(state, tx.user_id), id))
+    Amendment { title, team, parties, revision } = amendment
+    if revision != current.revision {
+      fail error.conflict("the matter has changed since you read it", code: "changed")
+    }
+
+    matter = Matter { title, team, parties, revision: current.revision + 1 }
+    state.register.put(officer, id, matter)
+    http.json_of(200, view(id, matter))
+  })
+}

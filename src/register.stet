@@ -1,0 +1,56 @@
+// The firm's matters. The table is private, so each way to a matter says who is asking.
+import json { Json }
+import server/saved_state { Tx }
+import server/store
+import ./access { Officer, Team, Viewer }
+import ./names { Name }
+
+pub type Title = Text where 1 <= it.char_count() <= 200
+
+pub type Role = client | client_affiliate | opponent | opponent_affiliate | other
+
+pub data Party { name: Name, role: Role, former_names: List<Name> = [] }
+pub Party is Json
+
+// `revision` starts at 1, and goes up with each edit.
+pub data Matter { title: Title, team: Team, parties: List<Party>, revision: Int = 1 }
+
+data MatterIndexes { team: store.Index<Text> }
+
+MatterIndexes is store.Indexes<Text, Matter> {
+  fn add_keys(edit self, _id: Text, matter: Matter) { @team.add(matter.team) }
+}
+
+pub type Register {
+  matters: store.Table<Text, Matter, store.InMemory, MatterIndexes> = store.Table(),
+}
+
+pub Register is store.Tables
+
+pub fn Register.new() -> Register { Register {} }
+
+pub fn Register.get(self, viewer: Viewer, id: Str) -> Matter? {
+  claim if result is some(matter) and viewer.team is some(team) { matter.team == team }
+
+  matter = try @matters.get(id)
+  if viewer.may_see(matter.team) { matter } else { none }
+}
+
+// A lawyer's pages come from her team's index, so that their cursors say nothing of other teams.
+pub fn Register.page(self, viewer: Viewer, from: Str, limit: Int) -> store.Page<(Text, Matter)> {
+  if viewer.team is some(team) {
+    @matters.all_with_key(it => it.team, team).page(from, limit, (id, matter) => (id, matter))
+  } else {
+    @matters.all().page(from, limit, (id, matter) => (id, matter))
+  }
+}
+
+pub fn Register.put(edit self, _officer: Officer, id: Str, take matter: Matter) {
+  @matters.put(id, matter)
+}
+
+pub fn Register.guard_rules(self, before: Register, edit tx: Tx, is_by_officer: Bool) {
+  by_officer =
+    @matters.all_changes(before.matters, (_, _, new) => is_by_officer and new is not none)
+  tx.guard_rule("only an officer records a matter, and nobody removes one", by_officer)
+}
