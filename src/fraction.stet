@@ -72,6 +72,9 @@ pub fn Fraction.is_at_least(self, other: Fraction) -> Bool {
 
 pub fn Fraction.exceeds(self, other: Fraction) -> Bool { not other.is_at_least(self) }
 
+// How large its numbers have grown.
+pub fn Fraction.bit_length(self) -> Int { max(@numerator.bit_length(), @denominator.bit_length()) }
+
 pub Fraction is Shown {
   fn text(self) -> Text {
     if @denominator == Nat.from_u64(1) { "{@numerator}" } else { "{@numerator}/{@denominator}" }
