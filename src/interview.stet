@@ -1,0 +1,103 @@
+// The interview: what has been said, and what's still to ask. It's given nothing but the lawyer's
+// own words and the firm's threshold, so no question can depend on a matter.
+import server/store
+import ./answers { Answer, NamedParty, Refusal, Topic }
+import ./fraction { Fraction }
+import ./names { Name }
+import ./party_map { Entity, PartyMap }
+
+pub type Interview {
+  // The smallest stake that's significant.
+  pub readonly threshold: Fraction,
+  pub readonly parties: List<NamedParty>,
+  // By the identity of whom it's about, so an entity that's reached again isn't asked about again.
+  pub readonly answers: Map<(Text, Topic), Answer>,
+  // This is drawn from the rest. It's kept, so that a decided intake shows just what was checked.
+  pub readonly map: PartyMap,
+}
+
+pub Interview is store.Row
+
+pub data Question { about: Name, identity: Text, topic: Topic }
+
+pub fn Interview.new(parties: [NamedParty], threshold: Fraction) -> Interview {
+  drawn(threshold, parties, Map())
+}
+
+fn drawn(
+  threshold: Fraction,
+  parties: [NamedParty],
+  take answers: Map<(Text, Topic), Answer>,
+) -> Interview {
+  if not parties.any(party => party.side is :client) { fail Refusal.no_client }
+  map = party_map.draw(parties, answers.values())
+  Interview { threshold, parties: copy parties, answers, map }
+}
+
+// Adds or corrects parties, and keeps the answers.
+pub fn Interview.with_parties(self, parties: [NamedParty]) -> Interview {
+  drawn(@threshold, parties, @answers)
+}
+
+// Answers an open question, or corrects an earlier answer.
+pub fn Interview.with_answer(self, answer: Answer) -> Interview {
+  claim if succeeds {
+    result.answers.has((names.identity(answer.about()), answer.topic()))
+  }
+
+  claim if succeeds {
+    every key, _ in @answers { result.answers.has(key) }
+  }
+
+  (identity, topic) = (names.identity(answer.about()), answer.topic())
+  is_open = @questions().any(question => question.identity == identity and question.topic == topic)
+  if not is_open and not @answers.has((identity, topic)) { fail Refusal.not_asked }
+
+  var answers = @answers
+  answers[(identity, topic)] = answer
+  drawn(@threshold, @parties, answers)
+}
+
+// A chain goes up from a party through its owners, and down from any of those. It doesn't turn
+// upward again, so a subsidiary isn't asked about its other owners.
+fn Interview.is_due(self, entity: Entity, topic: Topic) -> Bool {
+  match topic {
+    :owners => entity.stake_in_a_party.is_at_least(@threshold)
+    :former_names | :subsidiaries => entity.ties.any(tie => tie.stake.is_at_least(@threshold))
+  }
+}
+
+pub fn Interview.questions(self) -> List<Question> {
+  // No question is asked twice, so a circle can't keep the interview going.
+  claim every question in result { not @answers.has((question.identity, question.topic)) }
+
+  // No significant chain is dropped.
+  claim every entity in @map.entities {
+    every topic: Topic {
+      if @is_due(entity, topic) and not @answers.has((entity.identity, topic)) {
+        result.has(Question { about: entity.name, identity: entity.identity, topic })
+      }
+    }
+  }
+
+  var open = List<Question>()
+  for entity in @map.entities {
+    for topic in Topic.all {
+      if @is_due(entity, topic) and not @answers.has((entity.identity, topic)) {
+        open.push(Question { about: entity.name, identity: entity.identity, topic })
+      }
+    }
+  }
+
+  open
+}
+
+pub fn Interview.is_complete(self) -> Bool { @questions().is_empty() }
+
+pub fn Question.wording(self) -> Text {
+  match @topic {
+    :former_names => "What other names has {@about} gone by?"
+    :owners => "Who owns {@about}, and what share does each hold?"
+    :subsidiaries => "Which companies does {@about} own, and what share of each?"
+  }
+}
