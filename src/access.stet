@@ -48,3 +48,11 @@ pub fn officer(state: State, user_id: Str) -> Officer {
 
   Officer { id: user_id }
 }
+
+pub check Lawyer { pub readonly team: Team }
+
+pub fn lawyer(state: State, user_id: Str) -> Lawyer {
+  some(:lawyer(team)) = state.posts.get(user_id)
+    else fail error.forbidden("only a lawyer may do that", code: "lawyers_only")
+  Lawyer { team }
+}

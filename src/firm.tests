@@ -1,6 +1,8 @@
 // People and requests that the scenes share.
 import json
-import server/scenarios { TestClient, anonymous, as_user }
+import server/scenarios { TestClient, Reply, anonymous, as_user }
+import ./answers { Answer, NamedParty }
+import ./saying
 
 pub const admin_settings: [Str; 2] = ["ADMIN_NAME=root", "ADMIN_PASSWORD=root password"]
 
@@ -37,4 +39,28 @@ pub fn matter_for(team: Str, client: Str) -> json.Writer {
 // Returns the new matter's path.
 pub fn record_matter(officer: TestClient, team: Str, client: Str) -> Text {
   "/matters/{officer.post("/matters", matter_for(team, client).finish()).text_at("id")}"
+}
+
+// Returns the new intake's path.
+pub fn open_intake(lawyer: TestClient, client: Str, opponent: Str) -> Text {
+  parties: List<NamedParty> = [saying.client(client), saying.opponent(opponent)]
+  body = json.object().put("title", "{client} v. {opponent}").put("parties", parties).finish()
+  "/intakes/{lawyer.post("/intakes", body).text_at("id")}"
+}
+
+pub fn answer(lawyer: TestClient, intake: Str, given: Answer) -> Reply {
+  lawyer.post("{intake}/answers", json.encode(given))
+}
+
+// Answers "none" to every question that's left.
+pub fn finish_interview(lawyer: TestClient, intake: Str) {
+  var reply = lawyer.get(intake)
+  while reply.int_at("questions.size") > 0 {
+    about = reply.text_at("questions.0.about")
+    reply = answer(lawyer, intake, match reply.text_at("questions.0.topic") {
+      "owners" => saying.owners(about, [])
+      "subsidiaries" => saying.subsidiaries(about, [])
+      else => saying.former_names(about, [])
+    })
+  }
 }

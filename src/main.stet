@@ -10,6 +10,8 @@ import server/members
 import server/saved_state
 import ./access
 import ./accounts
+import ./fraction { Fraction, Share }
+import ./intakes
 import ./matters
 import ./staff
 import ./state { database }
@@ -18,6 +20,7 @@ fn add_routes(edit router: http.Router<Text>) {
   accounts.add_routes(edit router)
   staff.add_routes(edit router)
   matters.add_routes(edit router)
+  intakes.add_routes(edit router)
   router.health("/healthz", () => true)
 }
 
@@ -29,11 +32,14 @@ fn main() {
   system.private_file_modes()  // so that this machine's other users can't read what it saves
   host = settings.host("HOST") else "127.0.0.1"
   port = settings.port("PORT") else 8080
+  significant =
+    settings.parsed("SIGNIFICANT_STAKE", text => Share.read(text), "a share such as 10% or 1/3")
+  threshold = intakes.Threshold { stake: significant?.fraction else Fraction(1, 4) }
   http_config = http.Config { staff_role: access.admin_role, logged_params: ["id"] }
 
   // Check the settings first, since opening the data may upgrade it, and that can't be undone.
   http_config.validate(host)
-  with saved_state.Store = database.open() {
+  with saved_state.Store = database.open(), settings.Given = settings.give(threshold) {
     members.add_admin_from_env("ADMIN_NAME", "ADMIN_PASSWORD", database, role: access.admin_role)
     cores.each(config.core_count(port), _ => {
       http.serve(

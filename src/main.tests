@@ -1,7 +1,8 @@
 // These tests run the real server on a simulated network, disk and clock.
 import tasks
-import server/scenarios
-import ./firm { enter }
+import server/scenarios { kill, start }
+import ./firm { answer, enter }
+import ./saying { former_names, owners, subsidiaries }
 
 fn with_server(scene: fn()) { scenarios.run(main, settings: firm.admin_settings, scene) }
 
@@ -59,5 +60,78 @@ test "an amendment can't overwrite one that its officer hasn't read" with scenar
       simulate(only: [], () => tasks.map_index(2, _ => olga.put(matter, amendment).status()))
     expect statuses.sorted() == [200, 409]
     expect olga.get(matter).int_at("revision") == 2
+  })
+}
+
+test "an interview follows a circle of owners, and ends" with scenarios {
+  with_server(() => {
+    ann = firm.lawyer("ann", "tax")
+    intake = firm.open_intake(ann, "Acme", "Rival")
+    expect ann.get(intake).text_at("questions.1.text")
+      == "Who owns Acme, and what share does each hold?"
+
+    _ = answer(ann, intake, owners("Rival", [("Fund", "20%"), ("Loop", "40%")]))
+    _ = answer(ann, intake, owners("Loop", [("Rival", "1/2")]))
+    reply = ann.get(intake)
+    expect reply.json_at("entities.2.ties.0")
+      == `{"side":"opponent","party":"Rival","relation":"owner","stake":"1/4"}`
+    expect reply.contains("Who owns Fund")
+    expect ann.get("/intakes?status=awaiting_decision").int_at("items.size") == 0
+
+    firm.finish_interview(ann, intake)
+    expect ann.get(intake).int_at("answers.size") == 12
+    expect ann.get("/intakes?status=awaiting_decision").int_at("items.size") == 1
+  })
+}
+
+test "an answer that's refused says why, and changes nothing" with scenarios {
+  with_server(() => {
+    ann = firm.lawyer("ann", "tax")
+    intake = firm.open_intake(ann, "Acme", "Rival")
+    before = ann.get(intake).body
+    expect answer(ann, intake, owners("Acme", [("A", "60%"), ("B", "60%")])).text_at("message")
+      == "the shares in Acme would add up to more than 100%"
+    expect answer(ann, intake, owners("Stranger", [])).text_at("error") == "not_asked"
+    expect ann.put("{intake}/parties", `{"parties":[]}`).text_at("error") == "no_client"
+
+    float = `{"topic":"owners","about":"Acme","stakes":[{"name":"A","share":0.5}]}`
+    expect ann.post("{intake}/answers", float).status() == 400
+    expect ann.get(intake).body == before
+  })
+}
+
+test "an intake belongs to its team, and a lawyer who moves loses it" with scenarios {
+  with_server(() => {
+    (olga, ann) = (firm.officer("olga"), firm.hire("ann", firm.lawyer_post("tax")))
+    intake = firm.open_intake(ann.client, "Acme", "Rival")
+    expect olga.get(intake).status() == 200 and olga.get("/intakes").int_at("items.size") == 1
+    expect answer(olga, intake, owners("Acme", [])).status() == 403
+
+    _ = firm.admin().put("/staff/{ann.id}", firm.lawyer_post("ip"))
+    expect ann.client.get(intake).status() == 404
+    expect ann.client.get("/intakes").int_at("items.size") == 0
+    expect answer(ann.client, intake, owners("Acme", [])).status() == 404
+  })
+}
+
+test "colleagues who answer at the same time lose nothing" with scenarios {
+  with_server(() => {
+    team = [firm.lawyer("ann", "tax"), firm.lawyer("bo", "tax")]
+    intake = firm.open_intake(team[0], "Acme", "Rival")
+    given = [former_names("Acme", ["Apex"]), subsidiaries("Rival", [("Child", "1")])]
+    _ = simulate(only: [], () => tasks.map_index(2, i => answer(team[i], intake, given[i])))
+    expect team[0].get(intake).int_at("answers.size") == 2
+  })
+}
+
+test "an intake keeps the threshold that it was opened with" with scenarios {
+  with_server(() => {
+    ann = firm.lawyer("ann", "tax")
+    earlier = firm.open_intake(ann, "Acme", "Rival")
+    kill()
+    start(["SIGNIFICANT_STAKE=10%"])
+    later = firm.open_intake(ann, "Acme", "Rival")
+    expect not answer(ann, earlier, owners("Acme", [("Fund", "10%")])).contains("Fund")
+    expect answer(ann, later, owners("Acme", [("Fund", "10%")])).contains("Fund")
   })
 }

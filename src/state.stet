@@ -2,12 +2,14 @@
 import server/saved_state { Tx }
 import server/store
 import ./access { Post }
+import ./docket { Docket }
 import ./register { Register }
 
 pub type State {
   // By member id. A member who has no post can sign in, and do nothing else.
   pub posts: store.Table<Text, Post> = store.Table(),
   pub register: Register = Register.new(),
+  pub docket: Docket = Docket.new(),
 }
 
 pub State is store.Tables
@@ -20,7 +22,7 @@ pub State is saved_state.Stored {
   // This runs after every change, whichever route made it. If a rule is broken, nothing is saved.
   fn rules(before: State, after: State, edit tx: Tx) {
     // A new table won't compile until it's listed here.
-    State { posts, register } = after
+    State { posts, register, docket } = after
 
     by_admin = posts.all_changes(before.posts, (id, _, _) => {
       tx.role >= access.admin_role and id != tx.user_id
@@ -29,5 +31,6 @@ pub State is saved_state.Stored {
     tx.guard_rule("only an administrator changes a post, and never their own", by_admin)
 
     register.guard_rules(before.register, edit tx, access.is_officer(before, tx.user_id))
+    docket.guard_rules(before.docket, edit tx, before.posts.get(tx.user_id))
   }
 }
