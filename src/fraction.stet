@@ -72,6 +72,10 @@ pub fn Fraction.is_at_least(self, other: Fraction) -> Bool {
 
 pub fn Fraction.exceeds(self, other: Fraction) -> Bool { not other.is_at_least(self) }
 
+pub fn Fraction.approximate(self) -> F64 {
+  @numerator.to_integer().divide_to_float(@denominator.to_integer()) else F64.infinity()
+}
+
 // How large its numbers have grown.
 pub fn Fraction.bit_length(self) -> Int { max(@numerator.bit_length(), @denominator.bit_length()) }
 
