@@ -71,7 +71,7 @@ pub fn whole(id: Str, intake: Intake) -> IntakeView {
   }
 }
 
-fn entity_view(map: PartyMap, position: Size) -> EntityView {
+pub fn entity_view(map: PartyMap, position: Size) -> EntityView {
   entity = map.entities[position]
   EntityView {
     name: entity.name,
@@ -100,7 +100,7 @@ fn relation_of(position: Size, tie: Tie) -> Relation {
   }
 }
 
-fn holding_view(map: PartyMap, holding: Holding) -> HoldingView {
+pub fn holding_view(map: PartyMap, holding: Holding) -> HoldingView {
   HoldingView {
     owner: map.entities[holding.owner].name,
     company: map.entities[holding.company].name,

@@ -10,6 +10,7 @@ import server/members
 import server/saved_state
 import ./access
 import ./accounts
+import ./compliance
 import ./fraction { Fraction, Share }
 import ./intakes
 import ./matters
@@ -21,6 +22,7 @@ fn add_routes(edit router: http.Router<Text>) {
   staff.add_routes(edit router)
   matters.add_routes(edit router)
   intakes.add_routes(edit router)
+  compliance.add_routes(edit router)
   router.health("/healthz", () => true)
 }
 

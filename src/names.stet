@@ -24,6 +24,7 @@ pub fn identity(name: Str) -> Text {
 
 // A name that's ready to be compared with many others.
 pub type Spelling {
+  pub readonly name: Text,
   // The words that set this name apart.
   words: List<Word>,
   // Those words with no spaces between them, and then the same for all of the name's words.
@@ -36,6 +37,7 @@ pub fn Spelling.new(name: Str) -> Spelling {
   distinctive = without_dotted_form(all).filter(word => not common_words.has(word))
   kept = if distinctive.is_empty() { all } else { distinctive }
   Spelling {
+    name,
     words: kept.map(word => Word(word)),
     core: Word(kept.join("")),
     whole: Word(all.join("")),

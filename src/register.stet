@@ -23,6 +23,8 @@ MatterIndexes is store.Indexes<Text, Matter> {
 
 pub type Register {
   matters: store.Table<Text, Matter, store.InMemory, MatterIndexes> = store.Table(),
+  // This goes up whenever a matter is added or changed.
+  pub readonly version: Int = 0,
 }
 
 pub Register is store.Tables
@@ -45,12 +47,22 @@ pub fn Register.page(self, viewer: Viewer, from: Str, limit: Int) -> store.Page<
   }
 }
 
+pub fn Register.ids(self, _officer: Officer) -> List<Text> { @matters.all().keys() }
+
+pub fn Register.listed(self, _officer: Officer, id: Str) -> Matter {
+  @matters.get(id) else panic("the id came from this register")
+}
+
 pub fn Register.put(edit self, _officer: Officer, id: Str, take matter: Matter) {
   @matters.put(id, matter)
+  @version += 1
 }
 
 pub fn Register.guard_rules(self, before: Register, edit tx: Tx, is_by_officer: Bool) {
   by_officer =
     @matters.all_changes(before.matters, (_, _, new) => is_by_officer and new is not none)
   tx.guard_rule("only an officer records a matter, and nobody removes one", by_officer)
+
+  is_counted = @matters.all_changes(before.matters, (_, _, _) => @version > before.version)
+  tx.guard_rule("each change to a matter raises the register's version", is_counted)
 }

@@ -1,0 +1,66 @@
+// A possible conflict as an officer sees it.
+import json { Json }
+import ./answers { Side }
+import ./intake_views { EntityView }
+import ./party_map { Entity, PartyMap }
+import ./paths { Paths }
+import ./register { Matter, Role }
+import ./screening { Connection, Match, PathView }
+
+pub data MatchView {
+  id: Text,
+  // The two seem to be on opposite sides. It's only a hint, and every match needs a review.
+  is_adverse: Bool,
+  entity: EntityView,
+  paths: List<PathView>,
+  matter: MatterView,
+  likenesses: List<Likeness>,
+}
+
+pub MatchView is Json
+
+pub data MatterView { id: Text, title: Text, team: Text }
+
+// One of the matter's parties, and the two names that were alike. Either may be a former name.
+pub data Likeness { party: Text, role: Role, in_intake: Text, in_matter: Text }
+
+pub fn view(map: PartyMap, paths: Paths, found: Match, matter: Matter) -> MatchView {
+  Connection { entity, paths: connecting } = screening.connection(map, paths, found.entity)
+  alike = likenesses(map.entities[found.entity], matter)
+  MatchView {
+    id: found.id,
+    is_adverse: alike.any(likeness => entity.ties.any(tie => are_opposed(tie.side, likeness.role))),
+    entity,
+    paths: connecting,
+    matter: MatterView { id: found.matter_id, title: matter.title, team: matter.team },
+    likenesses: alike,
+  }
+}
+
+table are_opposed(side: Side, role: Role) -> Bool {
+  :opponent | :client or :client_affiliate     => true
+  :client   | :opponent or :opponent_affiliate => true
+  _         | _                                => false
+}
+
+fn likenesses(entity: Entity, matter: Matter) -> List<Likeness> {
+  ours = screening.spellings(entity.name, entity.former_names)
+  matter.parties.filter_map(party => {
+    for their in screening.spellings(party.name, party.former_names) {
+      our = ours.first_where(our => our.resembles(their)) else continue
+      return Likeness {
+        party: party.name,
+        role: party.role,
+        in_intake: our.name,
+        in_matter: their.name,
+      }
+    }
+
+    none
+  })
+}
+
+// About how many names it has.
+pub fn MatchView.weight(self) -> Int {
+  @entity.former_names.size + @likenesses.size + @paths.sum(path => path.steps.size)
+}
