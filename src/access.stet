@@ -1,5 +1,6 @@
 // Who may do what. A post is looked up at each request, so access ends when the post does.
 import error
+import ./docket { Intake }
 import ./state { State }
 
 // The server library's role for an administrator, who gives people their posts and sees no cases.
@@ -55,4 +56,9 @@ pub fn lawyer(state: State, user_id: Str) -> Lawyer {
   some(:lawyer(team)) = state.posts.get(user_id)
     else fail error.forbidden("only a lawyer may do that", code: "lawyers_only")
   Lawyer { team }
+}
+
+// Another team's intake gets 404, as if it didn't exist.
+pub fn intake(state: State, user_id: Str, id: Str) -> Intake {
+  error.found(state.docket.get(viewer(state, user_id), id))
 }

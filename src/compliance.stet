@@ -1,30 +1,34 @@
 // The compliance officer's routes for an intake.
 import error
 import json { Json }
-import server/http { Request, SignedIn }
+import server/http { Request, Response, SignedIn }
 import server/verbs { Verbs }
 import ./access
-import ./match_views { MatchView }
-import ./paging { PageSize }
+import ./match_views { MatchView, ReviewView }
+import ./paging { Page, PageSize, Wanted }
 import ./paths { Paths }
+import ./reviews { Note, Review, Verdict }
 import ./screening { Screening }
 import ./state { database, State }
 
 pub fn add_routes(edit router: http.Router<Text>) {
+  router.read("GET /intakes/:id/reviews", list_reviews)
+
   // These compare a map with the whole register. That's a read, so writers don't wait for it.
   router.with(http.Options { cpu: 30s, time_limit: 60s }, group => {
     group.read("GET /intakes/:id/matches", list_matches)
+    group.write("POST /intakes/:id/reviews", add_reviews)
   })
 }
 
 fn screen(state: State, user_id: Str, intake_id: Str) -> Screening {
   officer = access.officer(state, user_id)
-  intake = error.found(state.docket.get(access.viewer(state, user_id), intake_id))
+  intake = access.intake(state, user_id, intake_id)
   screening.screen(officer, state.register, intake_id, intake.interview.map)
 }
 
-data WantedMatches is http.Query { from: Text = "", limit: PageSize = 50 }
-data Matches is Json { total: Int, items: List<MatchView>, next: Text? }
+data WantedMatches is http.Query { unreviewed: Bool = false, from: Text = "", limit: PageSize = 50 }
+data Matches is Json { total: Int, unreviewed: Int, items: List<MatchView>, next: Text? }
 
 // A page ends early once it has about this many names.
 const max_page_weight = 20_000
@@ -38,19 +42,80 @@ fn list_matches(
   database.read(request, state => {
     officer = access.officer(state, caller.id)
     found = screen(state, caller.id, id)
-    left = found.matches.filter(each => each.id > wanted.from).sorted_by(each => each.id[..])
+    unreviewed = found.matches.filter(each => state.reviews.get(officer, id, each.id) is none)
+    listed = if wanted.unreviewed { unreviewed[..] } else { found.matches[..] }
+    left = listed.filter(each => each.id > wanted.from).sorted_by(each => each.id[..])
 
     paths = Paths(found.map)
     var items = List<MatchView>(), weight = 0
     for each in left.first_items(wanted.limit) {
+      matter = state.register.listed(officer, each.matter_id)
       item =
-        match_views.view(found.map, paths, each, state.register.listed(officer, each.matter_id))
+        match_views.view(found.map, paths, each, matter, state.reviews.get(officer, id, each.id))
       weight += item.weight()
       items.push(item)
       if weight > max_page_weight { break }
     }
 
     next = if items.size < left.size { items.last()?.id } else { none }
-    Matches { total: found.matches.size, next, items }
+    Matches { total: found.matches.size, unreviewed: unreviewed.size, next, items }
+  })
+}
+
+// A large client has many matters, so one verdict can cover many matches.
+type MatchIds = List<Text> where 1 <= it.size <= 1_000
+data NewReview is Json { matches: MatchIds, verdict: Verdict, note: Note }
+
+// The screening may be stale by the time of the write. A review then names a match that has gone,
+// and counts for nothing.
+fn add_reviews(caller: SignedIn<Text>, request: Request, id: Str, new: NewReview) -> Response {
+  named = database.read(request, state => {
+    (found, wanted) = (screen(state, caller.id, id), Set.of(new.matches))
+    found.matches
+      .filter(each => wanted.has(each.id))
+      .map(each => (each, copy found.map.entities[each.entity].name))
+  })
+
+  database.write(request, caller, (state, tx) => {
+    officer = access.officer(state, tx.user_id)
+    if named.size < Set.of(new.matches).size {
+      fail error.conflict(
+        "a match has changed or doesn't exist, so list them again",
+        code: "changed",
+      )
+    }
+
+    for (each, entity) in named {
+      review = Review {
+        entity,
+        matter_id: each.matter_id,
+        verdict: new.verdict,
+        note: new.note,
+        officer: officer.id,
+        at: tx.now,
+      }
+
+      state.reviews.put(officer, id, each.id, review)
+    }
+
+    http.empty(204)
+  })
+}
+
+// This includes the reviews of matches that have since changed or gone.
+fn list_reviews(
+  caller: SignedIn<Text>,
+  request: Request,
+  id: Str,
+  wanted: Wanted,
+) -> Page<ReviewView> {
+  database.read(request, state => {
+    officer = access.officer(state, caller.id)
+    _ = access.intake(state, caller.id, id)
+    page = state.reviews.page(officer, id, wanted.from, wanted.limit)
+    Page {
+      items: page.items.map(((match_id, review)) => match_views.review_view(match_id, review)),
+      next: page.next,
+    }
   })
 }

@@ -64,3 +64,13 @@ pub fn finish_interview(lawyer: TestClient, intake: Str) {
     })
   }
 }
+
+pub fn first_match(officer: TestClient, intake: Str) -> Text {
+  officer.get("{intake}/matches?unreviewed=true").text_at("items.0.id")
+}
+
+pub fn review(officer: TestClient, intake: Str, match_id: Str, verdict: Str) -> Reply {
+  ids: List<Text> = [match_id]
+  body = json.object().put("matches", ids).put("verdict", verdict).put("note", "Asked the partner.")
+  officer.post("{intake}/reviews", body.finish())
+}

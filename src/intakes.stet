@@ -1,5 +1,4 @@
 // The lawyer's routes. Nothing here reads a matter or a review.
-import error
 import json { Json }
 import settings
 import server/http { Created, Reply, Request, Response, SignedIn }
@@ -44,9 +43,7 @@ fn list(caller: SignedIn<Text>, request: Request, wanted: Wanted) -> Page<Intake
 }
 
 fn show(caller: SignedIn<Text>, request: Request, id: Str) -> IntakeView {
-  database.read(request, state => {
-    intake_views.whole(id, error.found(state.docket.get(access.viewer(state, caller.id), id)))
-  })
+  database.read(request, state => { intake_views.whole(id, access.intake(state, caller.id, id)) })
 }
 
 data NewIntake is Json { title: Title, parties: List<NamedParty> }
@@ -91,7 +88,7 @@ fn revise(
   step: fn(Interview) -> Interview fails Refusal,
 ) -> Response {
   lawyer = access.lawyer(state, user_id)
-  var intake = error.found(state.docket.get(access.viewer(state, user_id), id))
+  var intake = access.intake(state, user_id, id)
   intake.interview = step(intake.interview) catch refusal { return refuse(refusal) }
   state.docket.put(lawyer, id, intake)
   http.json_of(200, intake_views.progress(id, intake))

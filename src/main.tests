@@ -1,7 +1,7 @@
 // These tests run the real server on a simulated network, disk and clock.
 import tasks
 import server/scenarios { kill, start }
-import ./firm { answer, enter }
+import ./firm { answer, enter, first_match, review }
 import ./saying { former_names, owners, subsidiaries }
 
 fn with_server(scene: fn()) { scenarios.run(main, settings: firm.admin_settings, scene) }
@@ -170,5 +170,31 @@ test "an owner who's too small to follow is still compared, and matches come in 
     expect first.int_at("items.size") == 2 and first.json_at("items.0.is_adverse") == "false"
     expect second.int_at("items.size") == 1 and not second.contains(`"next"`)
     expect not first.contains(second.text_at("items.0.id"))
+  })
+}
+
+test "a review lasts only as long as what the officer saw" with scenarios {
+  with_server(() => {
+    (olga, ann) = (firm.officer("olga"), firm.lawyer("ann", "tax"))
+    matter = firm.record_matter(olga, "ip", "Fund")
+    intake = firm.open_intake(ann, "Acme", "Rival")
+    _ = answer(ann, intake, owners("Acme", [("Fund", "50%")]))
+    seen = first_match(olga, intake)
+    expect review(ann, intake, seen, "no_conflict").status() == 403
+    expect review(olga, intake, seen, "no_conflict").status() == 204
+
+    _ = answer(ann, intake, former_names("Rival", ["Unrelated"]))
+    expect olga.get("{intake}/matches").text_at("items.0.review.verdict") == "no_conflict"
+    expect olga.get("{intake}/matches?unreviewed=true").int_at("items.size") == 0
+
+    // The fund turns out to own the opponent too.
+    _ = answer(ann, intake, owners("Rival", [("Fund", "1")]))
+    expect review(olga, intake, seen, "no_conflict").status() == 409
+    expect review(olga, intake, first_match(olga, intake), "waived").status() == 204
+
+    _ = olga.put(matter, firm.matter_for("tax", "Fund").put("revision", 1).finish())
+    expect olga.get("{intake}/matches").int_at("unreviewed") == 1
+    expect olga.get("{intake}/reviews").int_at("items.size") == 2
+    expect ann.get("{intake}/reviews").status() == 403
   })
 }

@@ -5,6 +5,7 @@ import ./intake_views { EntityView }
 import ./party_map { Entity, PartyMap }
 import ./paths { Paths }
 import ./register { Matter, Role }
+import ./reviews { Review, Verdict }
 import ./screening { Connection, Match, PathView }
 
 pub data MatchView {
@@ -15,6 +16,7 @@ pub data MatchView {
   paths: List<PathView>,
   matter: MatterView,
   likenesses: List<Likeness>,
+  review: ReviewView?,
 }
 
 pub MatchView is Json
@@ -24,7 +26,13 @@ pub data MatterView { id: Text, title: Text, team: Text }
 // One of the matter's parties, and the two names that were alike. Either may be a former name.
 pub data Likeness { party: Text, role: Role, in_intake: Text, in_matter: Text }
 
-pub fn view(map: PartyMap, paths: Paths, found: Match, matter: Matter) -> MatchView {
+pub fn view(
+  map: PartyMap,
+  paths: Paths,
+  found: Match,
+  matter: Matter,
+  review: Review?,
+) -> MatchView {
   Connection { entity, paths: connecting } = screening.connection(map, paths, found.entity)
   alike = likenesses(map.entities[found.entity], matter)
   MatchView {
@@ -34,6 +42,7 @@ pub fn view(map: PartyMap, paths: Paths, found: Match, matter: Matter) -> MatchV
     paths: connecting,
     matter: MatterView { id: found.matter_id, title: matter.title, team: matter.team },
     likenesses: alike,
+    review: review.map(given => review_view(found.id, given)),
   }
 }
 
@@ -63,4 +72,21 @@ fn likenesses(entity: Entity, matter: Matter) -> List<Likeness> {
 // About how many names it has.
 pub fn MatchView.weight(self) -> Int {
   @entity.former_names.size + @likenesses.size + @paths.sum(path => path.steps.size)
+}
+
+pub data ReviewView {
+  match_id: Text,
+  entity: Text,
+  matter_id: Text,
+  verdict: Verdict,
+  note: Text,
+  officer: Text,
+  at: Moment,
+}
+
+pub ReviewView is Json
+
+pub fn review_view(match_id: Str, review: Review) -> ReviewView {
+  Review { entity, matter_id, verdict, note, officer, at } = review
+  ReviewView { match_id, entity, matter_id, verdict, note, officer, at }
 }

@@ -4,12 +4,14 @@ import server/store
 import ./access { Post }
 import ./docket { Docket }
 import ./register { Register }
+import ./reviews { Reviews }
 
 pub type State {
   // By member id. A member who has no post can sign in, and do nothing else.
   pub posts: store.Table<Text, Post> = store.Table(),
   pub register: Register = Register.new(),
   pub docket: Docket = Docket.new(),
+  pub reviews: Reviews = Reviews.new(),
 }
 
 pub State is store.Tables
@@ -22,7 +24,7 @@ pub State is saved_state.Stored {
   // This runs after every change, whichever route made it. If a rule is broken, nothing is saved.
   fn rules(before: State, after: State, edit tx: Tx) {
     // A new table won't compile until it's listed here.
-    State { posts, register, docket } = after
+    State { posts, register, docket, reviews } = after
 
     by_admin = posts.all_changes(before.posts, (id, _, _) => {
       tx.role >= access.admin_role and id != tx.user_id
@@ -30,7 +32,9 @@ pub State is saved_state.Stored {
 
     tx.guard_rule("only an administrator changes a post, and never their own", by_admin)
 
-    register.guard_rules(before.register, edit tx, access.is_officer(before, tx.user_id))
+    is_by_officer = access.is_officer(before, tx.user_id)
+    register.guard_rules(before.register, edit tx, is_by_officer)
+    reviews.guard_rules(before.reviews, edit tx, is_by_officer)
     docket.guard_rules(before.docket, edit tx, before.posts.get(tx.user_id))
   }
 }

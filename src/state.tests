@@ -23,9 +23,12 @@ fn staffed() -> State {
   state
 }
 
+fn olga() -> access.Officer {
+  access.officer(staffed(), "olga") catch _ { panic("she's an officer") }
+}
+
 fn add_matter(edit state: State) {
-  officer = access.officer(state, "olga") catch _ { panic("Olga is an officer") }
-  state.register.put(officer, "m", register.Matter { title: "Advice", team: "tax", parties: [] })
+  state.register.put(olga(), "m", register.Matter { title: "Advice", team: "tax", parties: [] })
 }
 
 test "only an officer records a matter, and nobody removes one" {
@@ -35,4 +38,27 @@ test "only an officer records a matter, and nobody removes one" {
 
   add_matter(edit state)
   expect not is_allowed(state, "olga", after => after.register = Register.new())
+}
+
+fn add_review(edit state: State, signed_by: Str) {
+  review = reviews.Review {
+    entity: "Acme",
+    matter_id: "m",
+    verdict: :waived,
+    note: "Consent.",
+    officer: signed_by,
+    at: Moment.epoch(),
+  }
+
+  state.reviews.put(olga(), "i", "match", review)
+}
+
+test "a review is signed by the officer who made it, and nobody removes one" {
+  var state = staffed()
+  expect is_allowed(state, "olga", after => add_review(edit after, "olga"))
+  expect not is_allowed(state, "olga", after => add_review(edit after, "otto"))
+  expect not is_allowed(state, "ann", after => add_review(edit after, "ann"))
+
+  add_review(edit state, "olga")
+  expect not is_allowed(state, "olga", after => after.reviews = Reviews.new())
 }
