@@ -62,3 +62,12 @@ pub fn lawyer(state: State, user_id: Str) -> Lawyer {
 pub fn intake(state: State, user_id: Str, id: Str) -> Intake {
   error.found(state.docket.get(viewer(state, user_id), id))
 }
+
+pub fn undecided_intake(state: State, user_id: Str, id: Str) -> Intake {
+  found = intake(state, user_id, id)
+  if found.decision is not none {
+    fail error.conflict("the intake has been decided", code: "decided")
+  }
+
+  found
+}

@@ -4,6 +4,9 @@ import json { Json }
 import server/http { Request, Response, SignedIn }
 import server/verbs { Verbs }
 import ./access
+import ./decisions { Obstacle }
+import ./docket { Decision, Message, Outcome }
+import ./intake_views
 import ./match_views { MatchView, ReviewView }
 import ./paging { Page, PageSize, Wanted }
 import ./paths { Paths }
@@ -18,6 +21,7 @@ pub fn add_routes(edit router: http.Router<Text>) {
   router.with(http.Options { cpu: 30s, time_limit: 60s }, group => {
     group.read("GET /intakes/:id/matches", list_matches)
     group.write("POST /intakes/:id/reviews", add_reviews)
+    group.write("POST /intakes/:id/decision", decide)
   })
 }
 
@@ -78,6 +82,7 @@ fn add_reviews(caller: SignedIn<Text>, request: Request, id: Str, new: NewReview
 
   database.write(request, caller, (state, tx) => {
     officer = access.officer(state, tx.user_id)
+    _ = access.undecided_intake(state, tx.user_id, id)
     if named.size < Set.of(new.matches).size {
       fail error.conflict(
         "a match has changed or doesn't exist, so list them again",
@@ -118,4 +123,40 @@ fn list_reviews(
       next: page.next,
     }
   })
+}
+
+data NewDecision is Json { outcome: Outcome, message: Message = "" }
+
+fn decide(caller: SignedIn<Text>, request: Request, id: Str, new: NewDecision) -> Response {
+  found: Screening? = match new.outcome {
+    :cleared => database.read(request, state => screen(state, caller.id, id))
+    :declined => none
+  }
+
+  database.write(request, caller, (state, tx) => {
+    officer = access.officer(state, tx.user_id)
+    intake = access.undecided_intake(state, tx.user_id, id)
+    decision = Decision {
+      outcome: new.outcome,
+      message: new.message,
+      officer: officer.id,
+      at: tx.now,
+    }
+
+    decisions.release(edit state, officer, id, intake, decision, found) catch obstacle {
+      fail explain(obstacle)
+    }
+
+    http.json_of(200, intake_views.decision_view(decision))
+  })
+}
+
+fn explain(obstacle: Obstacle) -> error.Error {
+  match obstacle {
+    :unanswered => error.conflict("the interview isn't finished", code: "unanswered")
+    :stale =>
+      error.conflict("the intake or a matter has just changed, so try again", code: "changed")
+    :unreviewed => error.conflict("a possible match hasn't been reviewed", code: "unreviewed")
+    :conflict => error.conflict("a match was found to be a conflict", code: "conflict")
+  }
 }

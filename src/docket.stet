@@ -2,7 +2,7 @@
 // of her team's intakes, so nothing about matches or reviews may be stored here.
 import server/saved_state { Tx }
 import server/store
-import ./access { Lawyer, Post, Team, Viewer }
+import ./access { Lawyer, Officer, Post, Team, Viewer }
 import ./interview { Interview }
 import ./register { Title }
 
@@ -12,12 +12,24 @@ pub data Intake {
   opened_by: Text,
   opened_at: Moment,
   interview: Interview,
+  decision: Decision? = none,
 }
 
-pub type Status = interviewing | awaiting_decision
+pub type Outcome = cleared | declined
+pub type Message = Text where it.char_count() <= 2_000
 
+// `message` is all that the officer chooses to tell the lawyer.
+pub data Decision { outcome: Outcome, message: Message, officer: Text, at: Moment }
+
+pub type Status = interviewing | awaiting_decision | cleared | declined
+
+// An intake with no matches waits for an officer too, or the wait would give the others away.
 pub fn Intake.status(self) -> Status {
-  if @interview.is_complete() { :awaiting_decision } else { :interviewing }
+  match @decision?.outcome {
+    some(:cleared) => :cleared
+    some(:declined) => :declined
+    none => if @interview.is_complete() { :awaiting_decision } else { :interviewing }
+  }
 }
 
 // By team, status and age. An empty team or status lists them all.
@@ -63,14 +75,24 @@ pub fn Docket.put(edit self, _lawyer: Lawyer, id: Str, take intake: Intake) {
   @intakes.put(id, intake)
 }
 
+pub fn Docket.decide(edit self, _officer: Officer, id: Str, decision: Decision) {
+  if not @intakes.update(id, intake => { intake.decision = decision }) { panic("no such intake") }
+}
+
 // `post` is that of whoever makes the change.
 pub fn Docket.guard_rules(self, before: Docket, edit tx: Tx, post: Post?) {
-  by_team = @intakes.all_changes(before.intakes, (_, earlier, later) => {
-    later is some(intake)
-      and post is some(:lawyer(team))
-      and intake.team == team
-      and (earlier is not some(was) or was.team == team)
+  is_final = @intakes.all_old_rows(before.intakes, intake => intake.decision is none)
+  tx.guard_rule("a decided intake never changes", is_final)
+
+  by_right_person = @intakes.all_changes(before.intakes, (_, earlier, later) => {
+    intake = later else return false
+    match post {
+      some(:lawyer(team)) =>
+        intake.team == team and (earlier?.team else team) == team and intake.decision is none
+      some(:officer) => earlier == Intake { ..intake, decision: none }
+      none => false
+    }
   })
 
-  tx.guard_rule("only its team's lawyers change an intake, and nobody removes one", by_team)
+  tx.guard_rule("only its team changes an intake, and only an officer decides it", by_right_person)
 }

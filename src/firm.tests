@@ -74,3 +74,9 @@ pub fn review(officer: TestClient, intake: Str, match_id: Str, verdict: Str) -> 
   body = json.object().put("matches", ids).put("verdict", verdict).put("note", "Asked the partner.")
   officer.post("{intake}/reviews", body.finish())
 }
+
+// Returns the outcome, or else the error's code.
+pub fn decide(officer: TestClient, intake: Str, outcome: Str) -> Text {
+  reply = officer.post("{intake}/decision", json.object().put("outcome", outcome).finish())
+  reply.text_at(if reply.status() == 200 { "outcome" } else { "error" })
+}

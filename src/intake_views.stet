@@ -1,7 +1,7 @@
 // An intake as its team sees it. Officers see the same, and matches come from other routes.
 import json { Json }
 import ./answers { Answer, NamedParty, Side, Topic }
-import ./docket { Intake, Status }
+import ./docket { Decision, Intake, Outcome, Status }
 import ./ownership { Holding }
 import ./party_map { PartyMap, Tie }
 
@@ -20,7 +20,8 @@ pub Progress is Json
 pub data QuestionView { about: Text, topic: Topic, text: Text }
 
 pub fn progress(id: Str, intake: Intake) -> Progress {
-  questions = intake.interview.questions().map(question => {
+  open = if intake.decision is none { intake.interview.questions() } else { [] }
+  questions = open.map(question => {
     QuestionView { about: question.about, topic: question.topic, text: question.wording() }
   })
 
@@ -34,6 +35,7 @@ pub data IntakeView {
   opened_by: Text,
   opened_at: Moment,
   status: Status,
+  decision: DecisionView?,
   threshold: Text,
   parties: List<NamedParty>,
   questions: List<QuestionView>,
@@ -43,6 +45,9 @@ pub data IntakeView {
 }
 
 pub IntakeView is Json
+
+pub data DecisionView { outcome: Outcome, message: Text, officer: Text, at: Moment }
+pub DecisionView is Json
 
 pub data EntityView { name: Text, former_names: List<Text>, ties: List<TieView> }
 pub data HoldingView { owner: Text, company: Text, share: Text }
@@ -62,6 +67,7 @@ pub fn whole(id: Str, intake: Intake) -> IntakeView {
     opened_by,
     opened_at,
     status,
+    decision: intake.decision.map(decision_view),
     threshold: "{interview.threshold}",
     parties: interview.parties,
     questions,
@@ -69,6 +75,11 @@ pub fn whole(id: Str, intake: Intake) -> IntakeView {
     entities,
     holdings: map.holdings.map(holding => holding_view(map, holding)),
   }
+}
+
+pub fn decision_view(decision: Decision) -> DecisionView {
+  Decision { outcome, message, officer, at } = decision
+  DecisionView { outcome, message, officer, at }
 }
 
 pub fn entity_view(map: PartyMap, position: Size) -> EntityView {

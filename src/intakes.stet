@@ -88,7 +88,7 @@ fn revise(
   step: fn(Interview) -> Interview fails Refusal,
 ) -> Response {
   lawyer = access.lawyer(state, user_id)
-  var intake = access.intake(state, user_id, id)
+  var intake = access.undecided_intake(state, user_id, id)
   intake.interview = step(intake.interview) catch refusal { return refuse(refusal) }
   state.docket.put(lawyer, id, intake)
   http.json_of(200, intake_views.progress(id, intake))

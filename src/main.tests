@@ -1,7 +1,7 @@
 // These tests run the real server on a simulated network, disk and clock.
 import tasks
 import server/scenarios { kill, start }
-import ./firm { answer, enter, first_match, review }
+import ./firm { answer, decide, enter, first_match, review }
 import ./saying { former_names, owners, subsidiaries }
 
 fn with_server(scene: fn()) { scenarios.run(main, settings: firm.admin_settings, scene) }
@@ -196,5 +196,98 @@ test "a review lasts only as long as what the officer saw" with scenarios {
     expect olga.get("{intake}/matches").int_at("unreviewed") == 1
     expect olga.get("{intake}/reviews").int_at("items.size") == 2
     expect ann.get("{intake}/reviews").status() == 403
+  })
+}
+
+test "an intake clears only once it's finished and every match is settled" with scenarios {
+  with_server(() => {
+    (olga, ann) = (firm.officer("olga"), firm.lawyer("ann", "tax"))
+    _ = firm.record_matter(olga, "ip", "Rival Inc")
+    intake = firm.open_intake(ann, "Acme", "Rival")
+    expect decide(olga, intake, "cleared") == "unanswered"
+
+    firm.finish_interview(ann, intake)
+    expect decide(ann, intake, "cleared") == "officers_only"
+    expect decide(olga, intake, "cleared") == "unreviewed"
+
+    found = first_match(olga, intake)
+    _ = review(olga, intake, found, "conflict")
+    expect decide(olga, intake, "cleared") == "conflict"
+
+    // A matter that arrives after the review counts too.
+    _ = review(olga, intake, found, "waived")
+    _ = firm.record_matter(olga, "ip", "Rivall")
+    expect decide(olga, intake, "cleared") == "unreviewed"
+
+    _ = review(olga, intake, first_match(olga, intake), "no_conflict")
+    expect ann.get(intake).text_at("status") == "awaiting_decision"
+    expect decide(olga, intake, "cleared") == "cleared"
+    expect ann.get(intake).text_at("status") == "cleared"
+    expect olga.get("{intake}/matches").int_at("unreviewed") == 0
+    expect review(olga, intake, found, "conflict").text_at("error") == "decided"
+  })
+}
+
+test "a decision is final, and the lawyer gets only its message" with scenarios {
+  with_server(() => {
+    (olga, ann) = (firm.officer("olga"), firm.lawyer("ann", "tax"))
+    _ = firm.record_matter(olga, "ip", "Rival Inc")
+    intake = firm.open_intake(ann, "Acme", "Rival")
+    _ = review(olga, intake, first_match(olga, intake), "conflict")
+    _ = olga.post("{intake}/decision", `{"outcome":"declined","message":"We can't act."}`)
+
+    reply = ann.get(intake)
+    expect reply.text_at("decision.message") == "We can't act."
+      and reply.int_at("questions.size") == 0
+    expect not reply.contains("Rival Inc") and not reply.contains("Asked the partner")
+    expect decide(olga, intake, "cleared") == "decided"
+    expect answer(ann, intake, owners("Acme", [])).text_at("error") == "decided"
+    expect ann.get("/matters").int_at("items.size") == 0
+  })
+}
+
+test "a cleared intake becomes a matter with its whole map" with scenarios {
+  with_server(() => {
+    (olga, ann) = (firm.officer("olga"), firm.lawyer("ann", "tax"))
+    intake = firm.open_intake(ann, "Acme", "Rival")
+    _ = answer(ann, intake, owners("Acme", [("Parent", "90%"), ("Tiny", "1%")]))
+    _ = answer(ann, intake, subsidiaries("Rival", [("Child", "1")]))
+    _ = answer(ann, intake, former_names("Parent", ["Elder"]))
+    firm.finish_interview(ann, intake)
+    expect decide(olga, intake, "cleared") == "cleared"
+
+    matter = ann.get(intake.replace("intakes", "matters"))
+    expect List.filled_by(5, i => matter.text_at("parties.{i}.role"))
+      == ["client", "opponent", "client_affiliate", "other", "opponent_affiliate"]
+
+    later = firm.open_intake(firm.lawyer("bo", "ip"), "Zenith", "Elder")
+    expect olga.get("{later}/matches").text_at("items.0.likenesses.0.party") == "Parent"
+  })
+}
+
+test "of two opposed intakes that are cleared at once, only one clears" with scenarios {
+  with_server(() => {
+    (olga, ann, bo) = (firm.officer("olga"), firm.lawyer("ann", "tax"), firm.lawyer("bo", "ip"))
+    opposed = [firm.open_intake(ann, "Acme", "Rival"), firm.open_intake(bo, "Rival", "Acme")]
+    firm.finish_interview(ann, opposed[0])
+    firm.finish_interview(bo, opposed[1])
+    outcomes =
+      simulate(only: [], () => tasks.map_index(2, i => decide(olga, opposed[i], "cleared")))
+    expect outcomes.count(outcome => outcome == "cleared") == 1
+  })
+}
+
+test "a correction that races a decision isn't cleared unseen" with scenarios {
+  with_server(() => {
+    (olga, ann) = (firm.officer("olga"), firm.lawyer("ann", "tax"))
+    _ = firm.record_matter(olga, "ip", "Zenith")
+    intake = firm.open_intake(ann, "Acme", "Rival")
+    firm.finish_interview(ann, intake)
+    worked = simulate(only: [], () => tasks.map_index(2, i => {
+      if i == 0 { return decide(olga, intake, "cleared") == "cleared" }
+      answer(ann, intake, former_names("Rival", ["Zenith"])).status() == 200
+    }))
+
+    expect worked[0] != worked[1]
   })
 }

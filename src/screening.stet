@@ -17,6 +17,7 @@ pub data Match { id: Text, entity: Size, matter_id: Text }
 
 // Only `screen` makes one. It holds what was compared, so that a decision can tell if it's stale.
 pub type Screening {
+  pub readonly intake_id: Text,
   pub readonly map: PartyMap,
   pub readonly register_version: Int,
   pub readonly matches: List<Match>,
@@ -39,7 +40,7 @@ pub fn screen(officer: Officer, register: Register, intake_id: Str, map: PartyMa
     }
   }
 
-  Screening { map, register_version: register.version, matches }
+  Screening { intake_id, map, register_version: register.version, matches }
 }
 
 pub fn spellings(name: Str, former_names: [Name]) -> List<Spelling> {

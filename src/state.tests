@@ -1,5 +1,8 @@
 // These tests break each rule in `State.rules` on purpose. The routes never do, so nothing else
 // would notice if a rule were weakened or removed.
+import ./fraction { Fraction }
+import ./interview
+import ./saying
 
 // Returns whether the rules let `user_id` make this edit.
 fn is_allowed(before: State, user_id: Str, make_edit: fn(edit State), role: Int = 0) -> Bool {
@@ -61,4 +64,53 @@ test "a review is signed by the officer who made it, and nobody removes one" {
 
   add_review(edit state, "olga")
   expect not is_allowed(state, "olga", after => after.reviews = Reviews.new())
+}
+
+fn put_intake(edit state: State, team: Str) {
+  lawyer = access.lawyer(staffed(), "ann") catch _ { panic("she's a lawyer") }
+  asked = interview.Interview([saying.client("Acme")], Fraction(1, 4)) catch _ {
+    panic("it has a client")
+  }
+
+  intake = docket.Intake {
+    title: "New",
+    team,
+    opened_by: "ann",
+    opened_at: Moment.epoch(),
+    interview: asked,
+  }
+
+  state.docket.put(lawyer, "i", intake)
+}
+
+fn decide(edit state: State, outcome: docket.Outcome) {
+  state.docket.decide(olga(), "i", docket.Decision {
+    outcome,
+    message: "",
+    officer: "olga",
+    at: Moment.epoch(),
+  })
+}
+
+test "only its team changes an intake, and only an officer decides it" {
+  var state = staffed()
+  expect is_allowed(state, "ann", after => put_intake(edit after, "tax"))
+  expect not is_allowed(state, "ann", after => put_intake(edit after, "ip"))
+  expect not is_allowed(state, each("olga", "stranger"), after => put_intake(edit after, "tax"))
+
+  put_intake(edit state, "tax")
+  expect is_allowed(state, "olga", after => decide(edit after, :declined))
+  expect not is_allowed(state, "ann", after => decide(edit after, :declined))
+  expect not is_allowed(state, "ann", after => after.docket = Docket.new())
+
+  put_intake(edit state, "ip")
+  expect not is_allowed(state, "ann", after => put_intake(edit after, "tax"))
+}
+
+test "a decided intake never changes" {
+  var state = staffed()
+  put_intake(edit state, "tax")
+  decide(edit state, :declined)
+  expect not is_allowed(state, "olga", after => decide(edit after, :cleared))
+  expect not is_allowed(state, "ann", after => put_intake(edit after, "tax"))
 }

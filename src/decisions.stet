@@ -1,0 +1,75 @@
+// Releasing a decision. package.stet lets no other module save one.
+import ./access { Officer }
+import ./docket { Decision, Intake }
+import ./party_map { Entity }
+import ./register { Matter, Party, Role }
+import ./screening { Screening }
+import ./state { State }
+
+// Why an intake can't clear. It's only for officers.
+pub type Obstacle = unanswered | stale | unreviewed | conflict
+
+// Declining is always safe, so it needs no screening and no finished interview. Clearing also
+// makes the intake a matter, so that an intake against its client can't clear unnoticed.
+pub fn release(
+  edit state: State,
+  officer: Officer,
+  id: Str,
+  intake: Intake,
+  decision: Decision,
+  found: Screening?,
+) {
+  if decision.outcome is :cleared {
+    screening = found else fail Obstacle.stale
+    if obstacle(state, officer, id, intake, screening) is some(reason) { fail reason }
+    state.register.put(officer, id, matter_from(intake))
+  }
+
+  state.docket.decide(officer, id, decision)
+}
+
+fn obstacle(
+  state: State,
+  officer: Officer,
+  id: Str,
+  intake: Intake,
+  found: Screening,
+) -> Obstacle? {
+  if not intake.interview.is_complete() { return :unanswered }
+
+  // The screening was made before this change began.
+  is_current = found.intake_id == id
+    and found.register_version == state.register.version
+    and found.map == intake.interview.map
+  if not is_current { return :stale }
+
+  for each in found.matches {
+    review = state.reviews.get(officer, id, each.id) else return :unreviewed
+    if review.verdict is :conflict { return :conflict }
+  }
+
+  none
+}
+
+fn matter_from(intake: Intake) -> Matter {
+  entities = intake.interview.map.entities
+  parties = List.filled_by(entities.size, position => {
+    Entity { name, former_names, .. } = entities[position]
+    Party { name, former_names, role: role_of(intake, position) }
+  })
+
+  Matter { title: intake.title, team: intake.team, parties }
+}
+
+fn role_of(intake: Intake, position: Size) -> Role {
+  interview = intake.interview
+  if interview.parties.get(position) is some(named) {
+    return if named.side is :client { :client } else { :opponent }
+  }
+
+  // An affiliate of both sides counts as the client's, whom the firm mustn't oppose.
+  ties =
+    interview.map.entities[position].ties.filter(tie => tie.stake.is_at_least(interview.threshold))
+  if ties.is_empty() { return :other }
+  if ties.any(tie => tie.side is :client) { :client_affiliate } else { :opponent_affiliate }
+}
