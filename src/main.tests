@@ -1,6 +1,11 @@
 // These tests run the real server on a simulated network, disk and clock.
+import json
 import tasks
-import server/scenarios { kill, start }
+import server/access_test { Customer }
+import server/request_search
+import server/scenarios { anonymous, kill, start }
+import server/two_worlds
+import ./answers { NamedParty }
 import ./firm { answer, decide, enter, first_match, review }
 import ./saying { former_names, owners, subsidiaries }
 
@@ -290,4 +295,89 @@ test "a correction that races a decision isn't cleared unseen" with scenarios {
 
     expect worked[0] != worked[1]
   })
+}
+
+// This runs many times, with a crash, a power loss or a full disk at each write in turn.
+test "whatever fails, a clearance and its matter are saved together" with scenarios {
+  with_server(() => {
+    (olga, ann) = (firm.officer("olga"), firm.lawyer("ann", "tax"))
+    intake = firm.open_intake(ann, "Acme", "Rival")
+    firm.finish_interview(ann, intake)
+    reply = simulate(() => olga.post("{intake}/decision", `{"outcome":"cleared"}`))
+
+    is_cleared = ann.get(intake).text_at("status") == "cleared"
+    expect is_cleared or reply.end is not :status(200)
+    expect ann.get("/matters").int_at("items.size") == if is_cleared { 1 } else { 0 }
+  })
+}
+
+// This runs in two worlds, and the other team's matter is in only one. It fails if Ann is sent
+// anything different, in the scene or by any route afterward.
+test "a lawyer can't tell that a hidden matter matches her intake" with scenarios {
+  two_worlds.run(with_server, worlds => {
+    (olga, ann) = (firm.officer("olga"), firm.lawyer("ann", "tax"))
+    _ = worlds.secretly(
+      owner: olga,
+      outsiders: [ann, anonymous()],
+      () => olga.post("/matters", firm.matter_for("ip", "Parent").finish()),
+    )
+
+    intake = firm.open_intake(ann, "Acme", "Rival")
+    _ = answer(ann, intake, owners("Rival", [("Parent", "1/2")]))
+    firm.finish_interview(ann, intake)
+    worlds.also_get(["/intakes?status=awaiting_decision", "/matters?limit=1"])
+  })
+}
+
+test "a lawyer can't tell how a match was reviewed" with scenarios {
+  two_worlds.run(with_server, worlds => {
+    (olga, ann) = (firm.officer("olga"), firm.lawyer("ann", "tax"))
+    _ = firm.record_matter(olga, "ip", "Rival")
+    intake = firm.open_intake(ann, "Acme", "Rival")
+    found = first_match(olga, intake)
+    _ = worlds.secretly(
+      owner: olga,
+      outsiders: [ann],
+      () => review(olga, intake, found, "conflict"),
+    )
+    firm.finish_interview(ann, intake)
+  })
+}
+
+// One team, with a matter and an intake. The next two tests find each route by themselves.
+fn set_up_team(name: Str) -> Customer {
+  (admin, officer) = (firm.admin(), firm.officer("{name}-officer"))
+  (lawyer, spare) = (firm.lawyer(name, name), firm.hire("{name}-spare", firm.lawyer_post(name)))
+  matter = firm.record_matter(officer, name, "{name} Mills")
+  _ = officer.put(matter, firm.matter_for(name, "{name} Mills").put("revision", 1).finish())
+
+  intake = firm.open_intake(lawyer, "{name} Mills", "{name} Foundry")
+  parties: List<NamedParty> = [saying.client("{name} Mills")]
+  _ = lawyer.put("{intake}/parties", json.object().put("parties", parties).finish())
+  _ = answer(lawyer, intake, owners("{name} Mills", [("{name} Mills", "10%")]))
+  firm.finish_interview(lawyer, intake)
+  _ = review(officer, intake, first_match(officer, intake), "no_conflict")
+
+  Customer {
+    people: [lawyer],
+    staff: [officer, admin],
+    staff_only: [
+      "/staff/*",
+      "POST PUT /matters/*",
+      "/intakes/:id/matches",
+      "/intakes/:id/reviews",
+      "/intakes/:id/decision",
+    ],
+    leavers: [(spare.client, admin.new_request("DELETE", "/staff/{spare.id}", ""))],
+  }
+}
+
+test "each route keeps teams apart" with scenarios {
+  set_time_limit(5m)
+  access_test.run(with_server, set_up_team)
+}
+
+test "no sequence of requests breaks a rule" (seed: request_search.Seed) with scenarios {
+  set_time_limit(5m)
+  request_search.run(with_server, seed, set_up_team)
 }
