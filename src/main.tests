@@ -352,11 +352,14 @@ fn set_up_team(name: Str) -> Customer {
   _ = officer.put(matter, firm.matter_for(name, "{name} Mills").put("revision", 1).finish())
 
   intake = firm.open_intake(lawyer, "{name} Mills", "{name} Foundry")
-  parties: List<NamedParty> = [saying.client("{name} Mills")]
+  parties: List<NamedParty> = [saying.client("{name} Mills"), saying.opponent("{name} Forge")]
   _ = lawyer.put("{intake}/parties", json.object().put("parties", parties).finish())
   _ = answer(lawyer, intake, owners("{name} Mills", [("{name} Mills", "10%")]))
   firm.finish_interview(lawyer, intake)
   _ = review(officer, intake, first_match(officer, intake), "no_conflict")
+
+  declined = firm.open_intake(lawyer, "{name} Bakery", "{name} Dairy")
+  _ = officer.post("{declined}/decision", `{"outcome":"declined","message":"We can't act."}`)
 
   Customer {
     people: [lawyer],
