@@ -135,7 +135,6 @@ fn decide(caller: SignedIn<Text>, request: Request, id: Str, new: NewDecision) -
 
   database.write(request, caller, (state, tx) => {
     officer = access.officer(state, tx.user_id)
-    intake = access.undecided_intake(state, tx.user_id, id)
     decision = Decision {
       outcome: new.outcome,
       message: new.message,
@@ -143,7 +142,7 @@ fn decide(caller: SignedIn<Text>, request: Request, id: Str, new: NewDecision) -
       at: tx.now,
     }
 
-    decisions.release(edit state, officer, id, intake, decision, found) catch obstacle {
+    decisions.release(edit state, officer, id, decision, found) catch Obstacle(obstacle) {
       fail explain(obstacle)
     }
 

@@ -15,10 +15,25 @@ pub fn release(
   edit state: State,
   officer: Officer,
   id: Str,
-  intake: Intake,
   decision: Decision,
   found: Screening?,
 ) {
+  // Nothing clears with an open question, a stale screening, or a match that's unreviewed or is a
+  // conflict.
+  claim if succeeds and decision.outcome is :cleared {
+    (old state).docket.row(id) is some(intake)
+      and found is some(screening)
+      and is_clear(old state, id, intake, screening)
+  }
+
+  // Only an undecided intake is decided, and it gets this decision.
+  claim if succeeds {
+    (old state).docket.row(id) is some(intake) and intake.decision is none
+  }
+
+  claim if succeeds { state.docket.row(id)?.decision == some(decision) }
+
+  intake = access.undecided_intake(state, officer.id, id)
   if decision.outcome is :cleared {
     screening = found else fail Obstacle.stale
     if obstacle(state, officer, id, intake, screening) is some(reason) { fail reason }
@@ -28,6 +43,16 @@ pub fn release(
   state.docket.decide(officer, id, decision)
 }
 
+spec fn is_clear(state: State, id: Text, intake: Intake, found: Screening) -> Bool {
+  intake.interview.is_complete()
+    and found.intake_id == id
+    and found.map == intake.interview.map
+    and found.register_version == state.register.version
+    and every each in found.matches {
+      state.reviews.row(id, each.id) is some(review) and review.verdict is :no_conflict | :waived
+    }
+}
+
 fn obstacle(
   state: State,
   officer: Officer,
@@ -35,6 +60,8 @@ fn obstacle(
   intake: Intake,
   found: Screening,
 ) -> Obstacle? {
+  claim (result is none) == is_clear(state, id, intake, found)
+
   if not intake.interview.is_complete() { return :unanswered }
 
   // The screening was made before this change began.

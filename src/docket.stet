@@ -52,6 +52,8 @@ pub Docket is store.Tables
 
 pub fn Docket.new() -> Docket { Docket {} }
 
+pub spec fn Docket.row(self, id: Text) -> Intake? { @intakes.row(id) }
+
 pub fn Docket.get(self, viewer: Viewer, id: Str) -> Intake? {
   claim if result is some(intake) and viewer.team is some(team) { intake.team == team }
 

@@ -31,6 +31,8 @@ pub Register is store.Tables
 
 pub fn Register.new() -> Register { Register {} }
 
+pub spec fn Register.row(self, id: Text) -> Matter? { @matters.row(id) }
+
 pub fn Register.get(self, viewer: Viewer, id: Str) -> Matter? {
   claim if result is some(matter) and viewer.team is some(team) { matter.team == team }
 
@@ -47,9 +49,17 @@ pub fn Register.page(self, viewer: Viewer, from: Str, limit: Int) -> store.Page<
   }
 }
 
-pub fn Register.ids(self, _officer: Officer) -> List<Text> { @matters.all().keys() }
+pub fn Register.ids(self, _officer: Officer) -> List<Text> {
+  claim every id: Text {
+    if @row(id) is not none { result.has(id) }
+  }
+
+  @matters.all().keys()
+}
 
 pub fn Register.listed(self, _officer: Officer, id: Str) -> Matter {
+  claim @row(id) == some(result)
+
   @matters.get(id) else panic("the id came from this register")
 }
 

@@ -7,7 +7,7 @@ import ./access { Officer }
 import ./answers { Side }
 import ./intake_views { EntityView, HoldingView }
 import ./names { Name, Spelling }
-import ./party_map { PartyMap }
+import ./party_map { Entity, PartyMap }
 import ./paths { Paths }
 import ./register { Matter, Register }
 
@@ -23,39 +23,92 @@ pub type Screening {
   pub readonly matches: List<Match>,
 }
 
-pub fn screen(officer: Officer, register: Register, intake_id: Str, map: PartyMap) -> Screening {
-  sought = map.entities.map(entity => spellings(entity.name, entity.former_names))
-  paths = Paths(map)
-  digests =
-    List.filled_by(map.entities.size, entity => digest(json.encode(connection(map, paths, entity))))
-
-  var matches = List<Match>()
-  for matter_id in register.ids(officer) {
-    // A cleared intake becomes a matter with the same id.
-    if matter_id == intake_id { continue }
-    matter = register.listed(officer, matter_id)
-    for entity in entities_in(matter, sought) {
-      id = "{matter_id}-{digest("{matter.revision} {digests[entity]}")}"
-      matches.push(Match { id, entity, matter_id })
+// Whether one of these spellings is like any name of one of the matter's parties.
+spec fn may_be_in(ours: [Spelling], matter: Matter) -> Bool {
+  any party in matter.parties {
+    any our in ours {
+      any their in spellings(party.name, party.former_names) { our.resembles(their) }
     }
+  }
+}
+
+spec fn has_match(matches: [Match], matter_id: Text, entity: Int) -> Bool {
+  any found in matches { found.matter_id == matter_id and found.entity == entity }
+}
+
+pub fn screen(officer: Officer, register: Register, intake_id: Str, map: PartyMap) -> Screening {
+  claim result.intake_id == intake_id and result.register_version == register.version
+  claim result.map == map
+
+  // No matter, entity or former name is passed over.
+  claim every matter_id: Text {
+    if register.row(matter_id) is some(matter) and matter_id != intake_id {
+      every position, entity in map.entities {
+        if may_be_in(spellings(entity.name, entity.former_names), matter) {
+          has_match(result.matches, matter_id, position)
+        }
+      }
+    }
+  }
+
+  paths = Paths(map)
+  sought = List.filled_by(map.entities.size, position => {
+    Entity { name, former_names, .. } = map.entities[position]
+    Sought {
+      spellings: spellings(name, former_names),
+      digest: digest(json.encode(connection(map, paths, position))),
+    }
+  })
+
+  // A cleared intake becomes a matter with the same id.
+  ids = register.ids(officer).filter(matter_id => matter_id != intake_id)
+  var matches = List<Match>()
+  for done, matter_id in ids {
+    invariant every earlier in ids[..done] {
+      every position, entity in sought {
+        if register.row(earlier) is some(matter) and may_be_in(entity.spellings, matter) {
+          has_match(matches, earlier, position)
+        }
+      }
+    }
+
+    matches.append(matches_in(matter_id, register.listed(officer, matter_id), sought))
   }
 
   Screening { intake_id, map, register_version: register.version, matches }
 }
 
+// What's worked out once for each entity. `digest` stands for its `Connection`.
+type Sought { spellings: List<Spelling>, digest: Text }
+
 pub fn spellings(name: Str, former_names: [Name]) -> List<Spelling> {
+  claim result.has(Spelling(name))
+  claim every former in former_names { result.has(Spelling(former)) }
+
   [Spelling(name)] + former_names.map(former => Spelling(former))
 }
 
-// `sought` has each entity's spellings. Returns the entities that are like one of the parties.
-fn entities_in(matter: Matter, sought: [List<Spelling>]) -> List<Size> {
-  theirs = matter.parties.flat_map(party => spellings(party.name, party.former_names))
-  var found = List<Size>()
-  for entity, ours in sought {
-    if ours.any(our => theirs.any(their => our.resembles(their))) { found.push(entity) }
+fn matches_in(matter_id: Str, matter: Matter, sought: [Sought]) -> List<Match> {
+  claim every position, entity in sought {
+    if may_be_in(entity.spellings, matter) { has_match(result, matter_id, position) }
   }
 
-  found
+  parties = matter.parties.map(party => spellings(party.name, party.former_names))
+  var matches = List<Match>()
+  for position, entity in sought {
+    invariant every i in 0..position {
+      if may_be_in(sought[i].spellings, matter) { has_match(matches, matter_id, i) }
+    }
+
+    if parties.any(
+      theirs => entity.spellings.any(our => theirs.any(their => our.resembles(their)))
+    ) {
+      id = "{matter_id}-{digest("{matter.revision} {entity.digest}")}"
+      matches.push(Match { id, entity: position, matter_id })
+    }
+  }
+
+  matches
 }
 
 fn digest(text: Str) -> Text { codec.hex(sha256.sha256(text)[..16]) }
