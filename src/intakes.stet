@@ -1,13 +1,13 @@
 // The lawyer's routes. Nothing here reads a matter or a review.
 import json { Json }
 import settings
-import server/http { Created, Reply, Request, Response, SignedIn }
+import server/http { Request, Response, SignedIn }
 import server/verbs { Verbs }
 import ./answers { Answer, NamedParty, Refusal }
 import ./docket { Intake, Status }
 import ./fraction { Fraction }
 import ./ids
-import ./intake_views { IntakeSummary, IntakeView }
+import ./intake_views
 import ./interview { Interview }
 import ./paging { Page, PageSize }
 import ./register { Title }
@@ -29,69 +29,88 @@ pub fn add_routes(edit router: http.Router<Text>) {
   })
 }
 
-data Wanted is http.Query { status: Status?, from: Text = "", limit: PageSize = 50 }
+// Each handler hands its work to a function of the State, which privacy.stet has a proof about.
 
-fn list(caller: SignedIn<Text>, request: Request, wanted: Wanted) -> Page<IntakeSummary> {
-  database.read(request, state => {
-    viewer = access.viewer(state, caller.id)
-    page = state.docket.page(viewer, wanted.status, wanted.from, wanted.limit)
-    Page {
-      items: page.items.map(((id, intake)) => intake_views.summary(id, intake)),
-      next: page.next,
-    }
-  })
+pub data Wanted is http.Query { status: Status?, from: Text = "", limit: PageSize = 50 }
+
+fn list(caller: SignedIn<Text>, request: Request, wanted: Wanted) -> Response {
+  database.read(request, state => reply_to_list(state, caller.id, wanted))
 }
 
-fn show(caller: SignedIn<Text>, request: Request, id: Str) -> IntakeView {
-  database.read(request, state => { intake_views.whole(id, access.intake(state, caller.id, id)) })
+pub fn reply_to_list(state: State, user_id: Str, wanted: Wanted) -> Response {
+  page = state.docket.page(access.viewer(state, user_id), wanted.status, wanted.from, wanted.limit)
+  items = page.items.map(((id, intake)) => intake_views.summary(id, intake))
+  http.json_of(200, Page { items, next: page.next })
 }
 
-data NewIntake is Json { title: Title, parties: List<NamedParty> }
+fn show(caller: SignedIn<Text>, request: Request, id: Str) -> Response {
+  database.read(request, state => reply_to_show(state, caller.id, id))
+}
+
+pub fn reply_to_show(state: State, user_id: Str, id: Str) -> Response {
+  http.json_of(200, intake_views.whole(id, access.intake(state, user_id, id)))
+}
+
+pub data NewIntake is Json { title: Title, parties: List<NamedParty> }
 
 fn open(caller: SignedIn<Text>, request: Request, new: NewIntake) -> Response {
   threshold = settings.Given<Threshold>.get().stake
   database.write(request, caller, (state, tx) => {
-    lawyer = access.lawyer(state, tx.user_id)
-    interview = Interview(new.parties, threshold) catch refusal { return refuse(refusal) }
-    intake = Intake {
-      title: new.title,
-      team: lawyer.team,
-      opened_by: tx.user_id,
-      opened_at: tx.now,
-      interview,
-    }
-
-    id = ids.new()
-    state.docket.put(lawyer, id, intake)
-    Created(intake_views.progress(id, intake)).respond()
+    reply_to_open(edit state, tx.user_id, ids.new(), tx.now, threshold, new)
   })
 }
+
+pub fn reply_to_open(
+  edit state: State,
+  user_id: Str,
+  id: Str,
+  now: Moment,
+  threshold: Fraction,
+  new: NewIntake,
+) -> Response {
+  lawyer = access.lawyer(state, user_id)
+  interview = Interview(new.parties, threshold) catch refusal { return refuse(refusal) }
+  intake = Intake {
+    title: new.title,
+    team: lawyer.team,
+    opened_by: user_id,
+    opened_at: now,
+    interview,
+  }
+
+  state.docket.put(lawyer, id, intake)
+  http.json_of(201, intake_views.progress(id, intake))
+}
+
+pub type Revision = parties(List<NamedParty>) | answer(Answer)
 
 data Parties is Json { parties: List<NamedParty> }
 
 fn set_parties(caller: SignedIn<Text>, request: Request, id: Str, given: Parties) -> Response {
   database.write(request, caller, (state, tx) => {
-    revise(edit state, tx.user_id, id, interview => interview.with_parties(given.parties))
+    reply_to_revise(edit state, tx.user_id, id, :parties(given.parties))
   })
 }
 
 fn answer(caller: SignedIn<Text>, request: Request, id: Str, given: Answer) -> Response {
   database.write(request, caller, (state, tx) => {
-    revise(edit state, tx.user_id, id, interview => interview.with_answer(given))
+    reply_to_revise(edit state, tx.user_id, id, :answer(given))
   })
 }
 
-fn revise(
-  edit state: State,
-  user_id: Str,
-  id: Str,
-  step: fn(Interview) -> Interview fails Refusal,
-) -> Response {
+pub fn reply_to_revise(edit state: State, user_id: Str, id: Str, revision: Revision) -> Response {
   lawyer = access.lawyer(state, user_id)
   var intake = access.undecided_intake(state, user_id, id)
-  intake.interview = step(intake.interview) catch refusal { return refuse(refusal) }
+  intake.interview = revised(intake.interview, revision) catch refusal { return refuse(refusal) }
   state.docket.put(lawyer, id, intake)
   http.json_of(200, intake_views.progress(id, intake))
+}
+
+fn revised(interview: Interview, revision: Revision) -> Interview {
+  match revision {
+    :parties(parties) => interview.with_parties(parties)
+    :answer(given) => interview.with_answer(given)
+  }
 }
 
 // It looks like the library's errors. It isn't one, because those are logged and this has names.

@@ -31,12 +31,12 @@ fn drawn(
 ) -> Interview {
   if not parties.any(party => party.side is :client) { fail Refusal.no_client }
   map = party_map.draw(parties, answers.values())
-  Interview { threshold, parties: copy parties, answers, map }
+  Interview { threshold: copy threshold, parties: copy parties, answers, map }
 }
 
 // Adds or corrects parties, and keeps the answers.
 pub fn Interview.with_parties(self, parties: [NamedParty]) -> Interview {
-  drawn(@threshold, parties, @answers)
+  drawn(@threshold, parties, copy @answers)
 }
 
 // Answers an open question, or corrects an earlier answer.
@@ -53,7 +53,7 @@ pub fn Interview.with_answer(self, answer: Answer) -> Interview {
   is_open = @questions().any(question => question.identity == identity and question.topic == topic)
   if not is_open and not @answers.has((identity, topic)) { fail Refusal.not_asked }
 
-  var answers = @answers
+  var answers = copy @answers
   answers[(identity, topic)] = answer
   drawn(@threshold, @parties, answers)
 }

@@ -14,6 +14,7 @@ import ./compliance
 import ./fraction { Fraction, Share }
 import ./intakes
 import ./matters
+import ./privacy
 import ./staff
 import ./state { database }
 
