@@ -41,6 +41,7 @@ pub fn Interview.with_parties(self, parties: [NamedParty]) -> Interview {
 
 // Answers an open question, or corrects an earlier answer.
 pub fn Interview.with_answer(self, answer: Answer) -> Interview {
+  claim terminates
   claim if succeeds {
     result.answers.has((names.identity(answer.about()), answer.topic()))
   }

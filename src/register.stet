@@ -72,7 +72,8 @@ pub fn Register.guard_rules(self, before: Register, edit tx: Tx, is_by_officer: 
   by_officer =
     @matters.all_changes(before.matters, (_, _, new) => is_by_officer and new is not none)
   tx.guard_rule("only an officer records a matter, and nobody removes one", by_officer)
+}
 
-  is_counted = @matters.all_changes(before.matters, (_, _, _) => @version > before.version)
-  tx.guard_rule("each change to a matter raises the register's version", is_counted)
+pub inline fn Register.counts_changes_since(self, before: Register) -> Bool {
+  @matters.all_changes(before.matters, (_, _, _) => @version > before.version)
 }

@@ -36,5 +36,11 @@ pub State is saved_state.Stored {
     register.guard_rules(before.register, edit tx, is_by_officer)
     reviews.guard_rules(before.reviews, edit tx, is_by_officer)
     docket.guard_rules(before.docket, edit tx, before.posts.get(tx.user_id))
+
+    // A decision relies on this to tell that its screening is stale.
+    is_counted = register.counts_changes_since(before.register)
+    kept_is_counted =
+      tx.keeps_rule("each change to a matter raises the register's version", is_counted)
+    proved require kept_is_counted
   }
 }
