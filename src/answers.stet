@@ -18,7 +18,7 @@ pub data Names { about: Name, names: List<Name> }
 pub data Stakes { about: Name, stakes: List<Stake> }
 pub data Stake { name: Name, share: Share }
 
-pub fn Answer.about(self) -> Str {
+pub fn Answer.about(self) -> Name {
   match self {
     :former_names(given) => given.about
     :owners(given) | :subsidiaries(given) => given.about

@@ -114,20 +114,29 @@ fn Word.new(text: Str) -> Word {
   Word { text, length: text.char_count(), first: text.chars.first(), letters }
 }
 
-// A typo adds, drops or changes one character, or swaps two neighbors.
+// A typo adds, drops or changes one character, or swaps two neighbors. `is_close_to` relies on
+// there being at most two.
 table typos_allowed(length: Int) -> Int {
   0..=3 => 0
   4..=7 => 1
   else  => 2
 }
 
-fn Word.is_close_to(self, other: Word) -> Bool {
-  allowed = typos_allowed(max(@length, other.length))
+// A typo brings in at most one new letter, so most pairs are ruled out without their distance.
+inline fn Word.is_close_to(self, other: Word) -> Bool {
+  has_at_most_two(@letters & ~other.letters)
+    and has_at_most_two(other.letters & ~@letters)
+    and @is_within_typos_of(other)
+}
 
-  // A typo brings in at most one new letter, so most pairs are ruled out without their distance.
-  (@letters & ~other.letters).count_ones() <= allowed
-    and (other.letters & ~@letters).count_ones() <= allowed
-    and spelling.distance(@text, other.text, allowed) is not none
+fn Word.is_within_typos_of(self, other: Word) -> Bool {
+  spelling.distance(@text, other.text, typos_allowed(max(@length, other.length))) is not none
+}
+
+// Clearing the lowest bit twice is quicker than counting them all.
+fn has_at_most_two(bits: u64) -> Bool {
+  rest = bits & (bits -% 1)
+  (rest & (rest -% 1)) == 0
 }
 
 fn Word.is_initial_of(self, other: Word) -> Bool { @length == 1 and @first == other.first }

@@ -69,6 +69,7 @@ pub fn Ownership.new(count: Size, holdings: [Holding], edit budget: Budget) -> O
 
 // Returns these companies and then everyone who has a stake in one of them, nearest first.
 pub fn Ownership.holders_of(self, companies: [Int]) -> List<Int> {
+  // allow(slow-guard): it's one pass over the companies, for a whole map.
   @upward.reachable(companies).map(holder => Int(holder))
 }
 
@@ -78,6 +79,7 @@ pub fn Ownership.stakes_of(self, holder: Size, edit budget: Budget) -> Map<Int, 
   stakes[holder] = Fraction.one()
 
   // A company that's in no circle is a circle of one here. Its owners' circles come before its own.
+  // allow(slow-guard): the list has one item.
   held = @downward.reachable([holder])[1..].sorted_by(company => @circles.labels[company])
   for circle in held.chunks_by(company => @circles.labels[company]) {
     @solve_circle(circle, edit stakes, edit budget)

@@ -57,7 +57,7 @@ type Sketch {
 }
 
 // Returns the position of the entity with this name, which is added if it's new.
-fn Sketch.place(edit self, name: Str) -> Size {
+fn Sketch.place(edit self, name: Name) -> Size {
   identity = names.identity(name)
   if @positions.get(identity) is some(position) { return position }
 
