@@ -7,6 +7,7 @@ import server/scenarios { anonymous, kill, start }
 import server/two_worlds
 import ./answers { NamedParty }
 import ./firm { answer, decide, enter, first_match, review }
+import ./register
 import ./saying { former_names, owners, subsidiaries }
 
 fn with_server(scene: fn()) { scenarios.run(main, settings: firm.admin_settings, scene) }
@@ -349,7 +350,12 @@ fn set_up_team(name: Str) -> Customer {
   (admin, officer) = (firm.admin(), firm.officer("{name}-officer"))
   (lawyer, spare) = (firm.lawyer(name, name), firm.hire("{name}-spare", firm.lawyer_post(name)))
   matter = firm.record_matter(officer, name, "{name} Mills")
-  _ = officer.put(matter, firm.matter_for(name, "{name} Mills").put("revision", 1).finish())
+  listed = register.Role.all.map(role => {
+    register.Party { name: "{name} Mills", role, former_names: ["{name} Works"] }
+  })
+
+  amended = json.object().put("title", "Advice to {name}").put("team", name).put("parties", listed)
+  _ = officer.put(matter, amended.put("revision", 1).finish())
 
   intake = firm.open_intake(lawyer, "{name} Mills", "{name} Foundry")
   parties: List<NamedParty> = [saying.client("{name} Mills"), saying.opponent("{name} Forge")]
