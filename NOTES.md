@@ -19,3 +19,37 @@
    no question is asked twice.
 5. A different spelling or a former name doesn't hide a conflict.
 6. Only a compliance officer reviews and decides, and a released decision never changes.
+
+## Other rules
+- Anyone who can reach the server may create an account, which can do nothing until it has a post.
+  The administrator holds no post and sees no case, but is trusted not to appoint an account of
+  their own.
+- A lawyer is in one team, and shares all of its intakes. She loses them when she moves.
+- Every intake waits for an officer, even with no matches, since the wait would otherwise tell the
+  lawyer something. An officer may decline at any time.
+- Named parties and their significant owners are asked all three questions. Significant subsidiaries
+  and sister companies aren't asked about their other owners.
+- Stakes in a party add up only across chains that are on the map. Nobody is asked who is behind a
+  holder that's too small to follow.
+- In a circle, what a company owns of itself goes to its outside owners: 20% of a company that
+  indirectly owns 20% of itself is a stake of 1/4. No stake is ever more than the whole.
+- Within an intake, names that differ only in case, spacing, periods or commas are one entity. Two
+  people who share a name need something to tell them apart, as in "John Smith (b. 1970)".
+- Every name on the map is compared, significant or not, and whichever side either is on.
+- Names are alike despite case, accents, punctuation, legal forms, word order, initials, extra words
+  in one of them, and typos: one in a word of 4 to 7 letters, and two in a longer one. Different
+  scripts, nicknames and acronyms aren't matched, so give those as former names.
+- An answer is refused if a company's shares would pass 100%, or if another answer gives the same
+  holding a different share. To change a share that two answers give, first take it out of one.
+- If a correction cuts someone off from the parties, they leave the map. The answers about them are
+  kept, and count again if they return.
+- A match's path is the strongest chain, and its stake is that of all chains together.
+- A review stops counting when the entity's names, stakes or path change, or the matter is amended.
+  A second review of the same match replaces the first.
+- A clearance gets 409 `changed` if any matter is saved while it's being checked. Sending it again
+  checks afresh.
+- A cleared intake becomes a matter of its team, with the same id and every name on its map. Matters
+  can be amended but never removed, so former clients still count.
+- An intake has at most 1,000 names and 4,000 stated stakes, and a matter 10,000 parties. A share's
+  numbers fit in 64 bits. An answer gets 422 `too_tangled` if the exact arithmetic would pass a fixed
+  budget, as with 500 owners of a party that has 500 subsidiaries.

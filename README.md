@@ -1,3 +1,91 @@
 # New Client Conflict Interview
 
-An HTTP service that checks a law firm's prospective clients for conflicts. SPEC.md describes it.
+An HTTP service that checks a law firm's prospective clients for conflicts. A lawyer names the
+parties, and it asks about their former names, owners and subsidiaries for as long as the stake
+stays significant. A compliance officer sees where that map resembles the firm's matters, reviews
+each match, and releases a decision. The lawyer sees the decision, and never the matches.
+
+## Running it
+    stet build
+    ADMIN_NAME=root ADMIN_PASSWORD='a long password' tmp/main
+
+It listens on `HOST` and `PORT` (127.0.0.1:8080), and keeps its data in `DATA` (data/).
+`SIGNIFICANT_STAKE` (25%) is the smallest stake that new intakes follow.
+
+In another shell, hire an officer and a lawyer, and take an intake through to its decision:
+
+```sh
+api() { curl -s -X "$2" "127.0.0.1:8080$3" -H "Authorization: Bearer $1" ${4:+--json "$4"}; }
+enter() { curl -s "127.0.0.1:8080$1" --json "{\"name\":\"$2\",\"password\":\"a long password\"}"; }
+get() { python3 -c "import json, sys; print(json.load(sys.stdin)$1)"; }
+
+root=$(enter /login root | get '["token"]')
+olga=$(enter /join olga | get '["token"]')
+ann=$(enter /join ann | get '["token"]')
+api $root PUT /staff/$(api $olga GET /me | get '["id"]') '{"role":"officer"}'
+api $root PUT /staff/$(api $ann GET /me | get '["id"]') '{"role":"lawyer","team":"litigation"}'
+
+api $olga POST /matters '{"title":"Merger","team":"corporate",
+  "parties":[{"name":"Müller Holding GmbH","role":"client"}]}'
+
+intake=/intakes/$(api $ann POST /intakes '{"title":"Acme v. Rival","parties":[
+  {"name":"Acme","side":"client"},{"name":"Rival","side":"opponent"}]}' | get '["id"]')
+api $ann POST $intake/answers '{"topic":"owners","about":"Rival","stakes":[{"name":"Midco","share":"60%"}]}'
+api $ann POST $intake/answers '{"topic":"owners","about":"Midco","stakes":[{"name":"Mueller AG","share":"2/3"}]}'
+
+api $olga GET $intake/matches    # Mueller AG holds 2/5 of the opponent, through Midco.
+match=$(api $olga GET $intake/matches | get '["items"][0]["id"]')
+api $olga POST $intake/reviews '{"matches":["'$match'"],"verdict":"conflict","note":"Our client."}'
+api $olga POST $intake/decision '{"outcome":"declined","message":"The firm cannot act."}'
+api $ann GET $intake
+```
+
+## Routes
+| Who | Route | Body, or what it returns |
+|-|-|-|
+| Anyone | `POST /join`, `POST /login` | `name`, `password`. Returns a bearer `token` |
+| Signed in | `GET /me`, `POST /logout` | |
+| Administrator | `GET /staff` | Every account, and its post |
+| | `PUT /staff/:id`, `DELETE /staff/:id` | `role`: `officer`, or `lawyer` with a `team` |
+| Lawyer | `POST /intakes` | `title`, and `parties` of `name` and `side` (`client` or `opponent`) |
+| | `POST /intakes/:id/answers` | `about` and `topic`: `former_names` with `names`, or `owners` or `subsidiaries` with `stakes` of `name` and `share` |
+| | `PUT /intakes/:id/parties` | `parties` |
+| Lawyer or officer | `GET /intakes?status=` | `interviewing`, `awaiting_decision`, `cleared` or `declined` |
+| | `GET /intakes/:id` | The open questions, answers, map and decision |
+| | `GET /matters`, `GET /matters/:id` | |
+| Officer | `POST /matters` | `title`, `team`, and `parties` of `name`, `former_names` and `role` (`client`, `opponent`, `client_affiliate`, `opponent_affiliate` or `other`) |
+| | `PUT /matters/:id` | The same, and the `revision` that was read |
+| | `GET /intakes/:id/matches?unreviewed=true` | Each match, with its stakes and paths |
+| | `POST /intakes/:id/reviews` | `matches` (ids), `verdict` (`no_conflict`, `waived` or `conflict`), `note` |
+| | `GET /intakes/:id/reviews` | Every review, even of a match that has since gone |
+| | `POST /intakes/:id/decision` | `outcome` (`cleared` or `declined`), and a `message` for the lawyer |
+
+A lawyer's writes return the questions that are still open. An empty list answers "none", and
+answering again corrects an answer. A share is text, such as `"12.5%"` or `"1/3"`. Lists take
+`limit`, and `from`, which is the last page's `next`. NOTES.md has the finer rules.
+
+## What's checked
+**Proved**
+- An intake clears only if it has no open question, its screening is of its present map and the
+  register's present version, and each match has been reviewed as no conflict or waived. Every
+  change to a matter raises that version.
+- A screening has a match for each entity and matter that have names alike, former names included.
+  Which names count as alike is only tested.
+- The replies to opening, answering, changing and reading intakes are the same whatever matters and
+  reviews exist. This trusts each handler to pass the real caller, and says nothing of timing.
+- A question that has been answered is never asked again, and working through an answer always
+  ends, circles or not. Every question that the map's stakes call for is asked. Which ones they call
+  for is only tested.
+- Adding, multiplying and comparing two fractions is exact. Combining them into indirect stakes is
+  only tested.
+
+**Checked at every change**
+- Only an officer records a matter, reviews or decides, and only the administrator gives out posts.
+- Only its own team changes an intake, and a decided intake never changes.
+
+**Only tested**
+- Indirect stakes, against a plain sum of chains, and in circles against their equations.
+- That whole interviews end, in any order of answers, on generated webs of ownership.
+- The connecting paths, and that a review lapses when what the officer saw changes.
+- That no route shows one team another's cases, and that races and crashes clear nothing unseen.
+- The largest inputs. Comparing 1,000 names with a register of 100,000 takes about 3 seconds.

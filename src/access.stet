@@ -13,7 +13,7 @@ fn is_team(name: Str) -> Bool {
   1 <= name.size <= 60 and name.bytes.all(byte => byte is 'a'..='z' | '0'..='9' | '-')
 }
 
-// A person has one post, so nobody is both a lawyer and the officer who clears her intakes.
+// A person has one post at a time, so nobody is a lawyer and an officer at once.
 pub type Post = lawyer(Team) | officer
 
 // Someone who has a post. `team` is none for an officer, who sees every team's cases.
