@@ -36,6 +36,8 @@ fn drawn(
 
 // Adds or corrects parties, and keeps the answers.
 pub fn Interview.with_parties(self, parties: [NamedParty]) -> Interview {
+  claim if succeeds { result.answers == @answers }
+
   drawn(@threshold, parties, copy @answers)
 }
 
@@ -93,7 +95,17 @@ pub fn Interview.questions(self) -> List<Question> {
   open
 }
 
-pub fn Interview.is_complete(self) -> Bool { @questions().is_empty() }
+pub fn Interview.is_complete(self) -> Bool {
+  claim if result {
+    every entity in @map.entities {
+      every topic: Topic {
+        if @is_due(entity, topic) { @answers.has((entity.identity, topic)) }
+      }
+    }
+  }
+
+  @questions().is_empty()
+}
 
 pub fn Question.wording(self) -> Text {
   match @topic {
