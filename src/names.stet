@@ -1,6 +1,5 @@
 // Names of people and companies. `identity` is strict, and says when a lawyer means the same party
 // twice. `Spelling.resembles` is generous, and says when an officer has to take a look.
-import spelling
 import text_search
 import unicode
 
@@ -59,7 +58,10 @@ fn Spelling.is_within(self, other: Spelling) -> Bool {
     other.words.any(theirs => {
       word.is_close_to(theirs) or word.is_initial_of(theirs) or theirs.is_initial_of(word)
     })
-  }) and @words.any(word => word.length > 1 and other.words.any(theirs => word.is_close_to(theirs)))
+  })
+    and @words.any(
+      word => word.chars.size > 1 and other.words.any(theirs => word.is_close_to(theirs))
+    )
 }
 
 // The name's words, with no case, accents or punctuation. There's always at least one.
@@ -105,13 +107,14 @@ fn without_dotted_form(words: [Text]) -> [Text] {
   words
 }
 
-// `length` counts characters. `letters` has a bit for each, which several characters may share.
-type Word { text: Text, length: Size, first: Char?, letters: u64 }
+// `letters` has a bit for each character, which several may share. `first` is kept beside it, since
+// most comparisons need only those two.
+type Word { chars: List<Char>, first: Char?, letters: u64 }
 
 fn Word.new(text: Str) -> Word {
   var letters: u64 = 0
   for char in text.chars { letters |= u64(1) << (Int(char) % 61) }
-  Word { text, length: text.char_count(), first: text.chars.first(), letters }
+  Word { chars: text.char_list(), first: text.chars.first(), letters }
 }
 
 // A typo adds, drops or changes one character, or swaps two neighbors. `is_close_to` relies on
@@ -126,11 +129,23 @@ table typos_allowed(length: Int) -> Int {
 inline fn Word.is_close_to(self, other: Word) -> Bool {
   has_at_most_two(@letters & ~other.letters)
     and has_at_most_two(other.letters & ~@letters)
-    and @is_within_typos_of(other)
+    and are_within(typos_allowed(max(@chars.size, other.chars.size)), @chars, other.chars)
 }
 
-fn Word.is_within_typos_of(self, other: Word) -> Bool {
-  spelling.distance(@text, other.text, typos_allowed(max(@length, other.length))) is not none
+// Tries each kind of typo at the first place where the two differ.
+fn are_within(typos: Int, a: [Char], b: [Char]) -> Bool {
+  if (a.size - b.size).abs() > typos { return false }
+  var same = 0
+  while same < a.size and same < b.size and a[same] == b[same] { same += 1 }
+  if same == a.size or same == b.size { return true }
+  if typos == 0 { return false }
+
+  (x, y) = (a[same..], b[same..])
+  is_swap = x.size > 1 and y.size > 1 and x[0] == y[1] and x[1] == y[0]
+  are_within(typos - 1, x[1..], y[1..])
+    or are_within(typos - 1, x[1..], y)
+    or are_within(typos - 1, x, y[1..])
+    or (is_swap and are_within(typos - 1, x[2..], y[2..]))
 }
 
 // Clearing the lowest bit twice is quicker than counting them all.
@@ -139,9 +154,9 @@ fn has_at_most_two(bits: u64) -> Bool {
   (rest & (rest -% 1)) == 0
 }
 
-fn Word.is_initial_of(self, other: Word) -> Bool { @length == 1 and @first == other.first }
+fn Word.is_initial_of(self, other: Word) -> Bool { @chars.size == 1 and @first == other.first }
 
 // This catches "Wal-Mart" in "Walmart Stores", and longer forms of names that have no spaces.
 fn Word.begins(self, other: Word) -> Bool {
-  @length >= 4 and @first == other.first and other.text.starts_with(@text)
+  @chars.size >= 4 and @first == other.first and other.chars.first_items(@chars.size) == @chars
 }
