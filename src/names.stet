@@ -134,8 +134,9 @@ inline fn Word.is_close_to(self, other: Word) -> Bool {
 
 // Tries each kind of typo at the first place where the two differ.
 fn are_within(typos: Int, a: [Char], b: [Char]) -> Bool {
-  require typos >= 0
+  require 0 <= typos <= 2
   claim terminates
+  decreases typos
 
   if (a.size - b.size).abs() > typos { return false }
   var same = 0
