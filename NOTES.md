@@ -1,13 +1,7 @@
 # Notes
 
 ## Open questions
-- **What stake is significant?** SPEC.md doesn't say. It's 25% or more, unless the firm sets another.
-- **Which matters are confidential?** All of them are treated so: a lawyer sees only her own team's.
-- **Do sister companies count?** They do here. A significant owner is asked about its other
-  subsidiaries, and such a company's stake is the owner's stake in the party times its stake in that
-  company.
-- **Should a declined or undecided intake count against later ones?** It doesn't here. Only matters
-  are compared, and an intake becomes a matter when it clears.
+None.
 
 ## Rules that must always hold
 1. No intake clears while a possible match is unreviewed, or a question is unanswered. That includes
@@ -21,6 +15,11 @@
 6. Only a compliance officer reviews and decides, and a released decision never changes.
 
 ## Other rules
+- A significant stake is 25% or more, unless the firm sets another.
+- Every matter is confidential: a lawyer sees only her own team's.
+- Sister companies count. A significant owner is asked about its other subsidiaries, and such a
+  company's stake is the owner's stake in the party times its stake in that company.
+- Only matters are compared, so a declined or undecided intake doesn't count against later ones.
 - Anyone who can reach the server may create an account, which can do nothing until it has a post.
   The administrator holds no post and sees no case, but is trusted not to appoint an account of
   their own.
