@@ -1,0 +1,59 @@
+// Comparing two words, allowing for typos.
+
+// `letters` has a bit for each character, which several may share. `first` is kept beside it, since
+// most comparisons need only those two.
+pub type Word { pub readonly chars: List<Char>, first: Char?, letters: u64 }
+
+pub fn Word.new(text: Str) -> Word {
+  var letters: u64 = 0
+  for char in text.chars { letters |= u64(1) << (Int(char) % 61) }
+  Word { chars: text.char_list(), first: text.chars.first(), letters }
+}
+
+// A typo adds, drops or changes one character, or swaps two neighbors. `is_close_to` relies on
+// there being at most two.
+table typos_allowed(length: Int) -> Int {
+  0..=3 => 0
+  4..=7 => 1
+  else  => 2
+}
+
+// A typo brings in at most one new letter, so most pairs are ruled out without their distance.
+pub inline fn Word.is_close_to(self, other: Word) -> Bool {
+  has_at_most_two(@letters & ~other.letters)
+    and has_at_most_two(other.letters & ~@letters)
+    and are_within(typos_allowed(max(@chars.size, other.chars.size)), @chars, other.chars)
+}
+
+// Tries each kind of typo at the first place where the two differ.
+fn are_within(typos: Int, a: [Char], b: [Char]) -> Bool {
+  require 0 <= typos <= 2
+  claim terminates
+  decreases typos
+
+  if (a.size - b.size).abs() > typos { return false }
+  var same = 0
+  while same < a.size and same < b.size and a[same] == b[same] { same += 1 }
+  if same == a.size or same == b.size { return true }
+  if typos == 0 { return false }
+
+  (x, y) = (a[same..], b[same..])
+  is_swap = x.size > 1 and y.size > 1 and x[0] == y[1] and x[1] == y[0]
+  are_within(typos - 1, x[1..], y[1..])
+    or are_within(typos - 1, x[1..], y)
+    or are_within(typos - 1, x, y[1..])
+    or (is_swap and are_within(typos - 1, x[2..], y[2..]))
+}
+
+// Clearing the lowest bit twice is quicker than counting them all.
+fn has_at_most_two(bits: u64) -> Bool {
+  rest = bits & (bits -% 1)
+  (rest & (rest -% 1)) == 0
+}
+
+pub fn Word.is_initial_of(self, other: Word) -> Bool { @chars.size == 1 and @first == other.first }
+
+// This catches "Wal-Mart" in "Walmart Stores", and longer forms of names that have no spaces.
+pub fn Word.begins(self, other: Word) -> Bool {
+  @chars.size >= 4 and @first == other.first and other.chars.first_items(@chars.size) == @chars
+}
