@@ -2,6 +2,7 @@
 // twice. `Spelling.resembles` is generous, and says when an officer has to take a look.
 import text_search
 import unicode
+import ./phrases { Phrase, Step }
 import ./typos { Word }
 
 pub type Name = Text where is_name(it), "must be one line of at most 200 characters, and not blank"
@@ -25,23 +26,23 @@ pub fn identity(name: Str) -> Text {
 // A name that's ready to be compared with many others.
 pub type Spelling {
   pub readonly name: Text,
-  // The words that set this name apart.
-  words: List<Word>,
-  // Those words with no spaces between them, and then the same for all of the name's words.
-  core: Word,
-  whole: Word,
+  // All of the name's words, and just those that set it apart.
+  whole: Phrase,
+  core: Phrase,
 }
 
 pub fn Spelling.new(name: Str) -> Spelling {
   all = plain_words(name)
   distinctive = without_dotted_form(all).filter(word => not common_words.has(word))
   kept = if distinctive.is_empty() { all } else { distinctive }
-  Spelling {
-    name,
-    words: kept.map(word => Word(word)),
-    core: Word(kept.join("")),
-    whole: Word(all.join("")),
-  }
+  Spelling { name, whole: phrase_of(all), core: phrase_of(kept) }
+}
+
+fn phrase_of(words: [Text]) -> Phrase {
+  Phrase(
+    List.filled_by(words.size, i => Step { start: i, end: i + 1, word: Word(words[i]) }),
+    words.size,
+  )
 }
 
 pub fn Spelling.resembles(self, other: Spelling) -> Bool {
@@ -49,20 +50,8 @@ pub fn Spelling.resembles(self, other: Spelling) -> Bool {
     or @core.is_close_to(other.core)
     or @core.begins(other.core)
     or other.core.begins(@core)
-    or @is_within(other)
-    or other.is_within(self)
-}
-
-// Whether each word has a counterpart in `other`, in any order. Initials alone aren't enough.
-fn Spelling.is_within(self, other: Spelling) -> Bool {
-  @words.all(word => {
-    other.words.any(theirs => {
-      word.is_close_to(theirs) or word.is_initial_of(theirs) or theirs.is_initial_of(word)
-    })
-  })
-    and @words.any(
-      word => word.chars.size > 1 and other.words.any(theirs => word.is_close_to(theirs))
-    )
+    or @core.is_within(other.core)
+    or other.core.is_within(@core)
 }
 
 // The name's words, with no case, accents or punctuation. There's always at least one.

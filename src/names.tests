@@ -44,6 +44,57 @@ test "any name is like itself, and likeness goes both ways" (a: Name, b: Name) {
   expect are_alike(a, b) == are_alike(b, a)
 }
 
+// A slow model of comparing two names just as they're written, with nothing left out or joined.
+fn are_alike_as_written(a: Str, b: Str) -> Bool {
+  (ours, theirs) = (telling_words(a), telling_words(b))
+  (x, y) = (ours.join(""), theirs.join(""))
+  are_close(plain_words(a).join(""), plain_words(b).join(""))
+    or are_close(x, y)
+    or (x.char_count() >= 4 and y.starts_with(x))
+    or (y.char_count() >= 4 and x.starts_with(y))
+    or are_among(ours, theirs)
+    or are_among(theirs, ours)
+}
+
+fn telling_words(name: Str) -> List<Text> {
+  all = plain_words(name)
+  distinctive = without_dotted_form(all).filter(word => not common_words.has(word))
+  if distinctive.is_empty() { all } else { distinctive }
+}
+
+fn are_close(a: Str, b: Str) -> Bool { Word(a).is_close_to(Word(b)) }
+fn is_initial(a: Str, b: Str) -> Bool { a.char_count() == 1 and b.starts_with(a) }
+
+fn are_among(ours: [Text], theirs: [Text]) -> Bool {
+  ours.all(x => theirs.any(y => are_close(x, y) or is_initial(x, y) or is_initial(y, x)))
+    and ours.any(x => x.char_count() > 1 and theirs.any(y => are_close(x, y)))
+}
+
+fn pick(choices: [Text], number: u8) -> Str { choices[Int(number) % choices.size] }
+
+// Each run of up to four of the picked pieces, so that the names have much in common.
+fn names_from(pieces: [Text], picks: [u8]) -> List<Text> {
+  var names = List<Text>()
+  for start in 0..picks.size {
+    for size in 1..=4 {
+      names.push(picks[start..].first_items(size).map(number => pick(pieces, number)).join(" "))
+    }
+  }
+
+  names
+}
+
+const ordinary_pieces: List<Text> = [
+  "Jane", "Jan", "J", "D", "Doe", "Wal-Mart", "Walmart", "Stores", "The", "Group", "of", "B&Q", "!",
+]
+
+test "names of ordinary words are compared just as they're written" (picks: [u8; 5]) {
+  names = names_from(ordinary_pieces, picks)
+  for a in names {
+    for b in names { expect are_alike(a, b) == are_alike_as_written(a, b) }
+  }
+}
+
 test "a party is the same whatever its case, spacing, periods and commas" {
   expect identity(" Acme,  Ltd. ") == identity("ACME Ltd")
   expect identity("Acme Ltd") != identity("Acme GmbH")

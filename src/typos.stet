@@ -6,13 +6,18 @@ pub type Word { pub readonly chars: List<Char>, first: Char?, letters: u64 }
 
 pub fn Word.new(text: Str) -> Word {
   var letters: u64 = 0
-  for char in text.chars { letters |= u64(1) << (Int(char) % 61) }
+  for char in text.chars { letters |= u64(1) << bit_for(char) }
   Word { chars: text.char_list(), first: text.chars.first(), letters }
 }
 
+pub fn bit_for(char: Char) -> Int { Int(char) % 61 }
+
+// No word is allowed more typos than one of this length.
+pub const long_word = 8
+
 // A typo adds, drops or changes one character, or swaps two neighbors. `is_close_to` relies on
 // there being at most two.
-table typos_allowed(length: Int) -> Int {
+pub table allowed(length: Int) -> Int {
   0..=3 => 0
   4..=7 => 1
   else  => 2
@@ -22,7 +27,7 @@ table typos_allowed(length: Int) -> Int {
 pub inline fn Word.is_close_to(self, other: Word) -> Bool {
   has_at_most_two(@letters & ~other.letters)
     and has_at_most_two(other.letters & ~@letters)
-    and are_within(typos_allowed(max(@chars.size, other.chars.size)), @chars, other.chars)
+    and are_within(allowed(max(@chars.size, other.chars.size)), @chars, other.chars)
 }
 
 // Tries each kind of typo at the first place where the two differ.
@@ -46,14 +51,13 @@ fn are_within(typos: Int, a: [Char], b: [Char]) -> Bool {
 }
 
 // Clearing the lowest bit twice is quicker than counting them all.
-fn has_at_most_two(bits: u64) -> Bool {
+pub fn has_at_most_two(bits: u64) -> Bool {
   rest = bits & (bits -% 1)
   (rest & (rest -% 1)) == 0
 }
 
-pub fn Word.is_initial_of(self, other: Word) -> Bool { @chars.size == 1 and @first == other.first }
+fn Word.is_initial_of(self, other: Word) -> Bool { @chars.size == 1 and @first == other.first }
 
-// This catches "Wal-Mart" in "Walmart Stores", and longer forms of names that have no spaces.
-pub fn Word.begins(self, other: Word) -> Bool {
-  @chars.size >= 4 and @first == other.first and other.chars.first_items(@chars.size) == @chars
+pub inline fn Word.corresponds_to(self, other: Word) -> Bool {
+  @is_close_to(other) or @is_initial_of(other) or other.is_initial_of(self)
 }

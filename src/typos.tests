@@ -23,7 +23,7 @@ test "typos are counted as the table counts them, for all short words" {
   for a in words {
     for b in words {
       (typos, x, y) = (distance(a, b), a.char_list(), b.char_list())
-      for allowed in 0..=2 { expect are_within(allowed, x, y) == (typos <= allowed) }
+      for most in 0..=2 { expect are_within(most, x, y) == (typos <= most) }
     }
   }
 }
@@ -43,6 +43,6 @@ test "the quick test of letters loses no close word" (
     letters.map(letter => "{Char(letter)}").join(""),
     changed.map(letter => "{Char(letter)}").join(""),
   )
-  is_close = distance(a, b) <= typos_allowed(max(a.size, b.size))
+  is_close = distance(a, b) <= allowed(max(a.size, b.size))
   expect Word(a).is_close_to(Word(b)) == is_close
 }

@@ -1,0 +1,35 @@
+// The letters of a text, and its pairs of neighboring letters in either order. Comparing these
+// rules out most texts quickly. Each letter or pair has a bit, which several may share.
+import ./typos
+
+pub type LetterSet { letters: u64 = 0, pairs: [u64; 4] = [0; 4] }
+
+pub fn LetterSet.new() -> LetterSet { LetterSet {} }
+
+// Adds a letter, and its pair with the one before it. Both are given as the numbers of their bits.
+pub fn LetterSet.add(edit self, before: Int, letter: Int) {
+  pair = (before + 61) * (letter + 61) % 251
+  @letters |= u64(1) << letter
+  @pairs[pair / 64] |= u64(1) << (pair % 64)
+}
+
+pub fn LetterSet.shared_with(self, other: LetterSet) -> LetterSet {
+  var shared = LetterSet { letters: @letters & other.letters }
+  for i in 0..4 { shared.pairs[i] = @pairs[i] & other.pairs[i] }
+  shared
+}
+
+pub inline fn LetterSet.is_in(self, other: LetterSet) -> Bool {
+  (@letters & ~other.letters) == 0 and @count_pairs_outside(other) == 0
+}
+
+// Each of two typos brings in at most one letter, and two pairs.
+pub inline fn LetterSet.is_nearly_in(self, other: LetterSet) -> Bool {
+  typos.has_at_most_two(@letters & ~other.letters) and @count_pairs_outside(other) <= 4
+}
+
+fn LetterSet.count_pairs_outside(self, other: LetterSet) -> Int {
+  var count = 0
+  for i in 0..4 { count += (@pairs[i] & ~other.pairs[i]).count_ones() }
+  count
+}

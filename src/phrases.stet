@@ -1,0 +1,237 @@
+// Words that can be read in several ways. Each optional word doubles the number of readings, so
+// they're searched and never listed.
+import ./letter_sets { LetterSet }
+import ./typos { Word }
+
+// A way from one position among a name's words to a later one. It says a word, or if that's empty,
+// it leaves out the words between them.
+pub data Step { start: Size, end: Size, word: Word } where start < end
+
+pub fn Step.is_silent(self) -> Bool { @word.chars.is_empty() }
+
+// Whether one reading could take both.
+fn Step.goes_with(self, other: Step) -> Bool {
+  @end <= other.start or other.end <= @start or self == other
+}
+
+// A reading is any chain of steps from position 0 to `end`.
+pub type Phrase {
+  // In order of their starts.
+  steps: List<Step>,
+  end: Size,
+  // What some reading has, and what they all have. These rule out most phrases without a search.
+  letters: LetterSet,
+  sure_letters: LetterSet,
+  sure_words: List<Word>,
+}
+
+pub fn Phrase.new(take steps: List<Step>, end: Size) -> Phrase {
+  steps.sort_by(step => step.start)
+  (letters, sure_letters) = letters_of(steps, end)
+  Phrase { end, letters, sure_letters, sure_words: sure_words_of(steps), steps }
+}
+
+// What the chains of steps to one position all say, and a bit for each letter that one ends with.
+// Before the first letter there's only the top bit, which no letter has.
+type Said { sure: LetterSet = LetterSet(), last: u64 = 1 << 63 }
+
+fn letters_of(steps: [Step], end: Size) -> (LetterSet, LetterSet) {
+  var possible = LetterSet(), said_by: List<Said?> = List.filled(end + 1, none)
+  said_by[0] = Said {}
+  for step in steps {
+    var said = copy said_by[step.start] else continue
+    for char in step.word.chars {
+      (letter, is_sure) = (typos.bit_for(char), said.last.count_ones() == 1)
+      if is_sure { said.sure.add(said.last.trailing_zeros(), letter) }
+      while said.last != 0 {
+        possible.add(said.last.trailing_zeros(), letter)
+        said.last &= said.last - 1
+      }
+
+      said.last = u64(1) << letter
+    }
+
+    other = said_by[step.end] else said
+    said_by[step.end] = Said {
+      sure: said.sure.shared_with(other.sure),
+      last: said.last | other.last,
+    }
+  }
+
+  (possible, said_by[end]?.sure else panic("a phrase has a reading"))
+}
+
+// The words of the steps that overlap no other.
+fn sure_words_of(steps: [Step]) -> List<Word> {
+  var words = List<Word>(), furthest = 0
+  for i, step in steps {
+    overlaps = furthest > step.start or (steps.get(i + 1) is some(next) and next.start < step.end)
+    if not overlaps and not step.is_silent() { words.push(step.word) }
+    furthest = max(furthest, step.end)
+  }
+
+  words
+}
+
+pub fn Phrase.has_reading(self, may_take: fn(Step) -> Bool) -> Bool {
+  var is_reached = List.filled(@end + 1, false)
+  is_reached[0] = true
+  for step in @steps {
+    if is_reached[step.start] and may_take(step) { is_reached[step.end] = true }
+  }
+
+  is_reached[@end]
+}
+
+// Whether each word of some reading has a counterpart in `other`, in any order. Initials alone
+// aren't enough, so the two have to share a longer word. Letters that spell the shared word can't
+// serve as initials too, or "U.S. Steel" would be within "U.S. Bank".
+pub fn Phrase.is_within(self, other: Phrase) -> Bool {
+  @sure_words.all(word => other.steps.any(theirs => word.corresponds_to(theirs.word)))
+    and @steps.any(ours => {
+      ours.word.chars.size > 1 and other.steps.any(theirs => {
+        ours.word.is_close_to(theirs.word) and @is_within_sharing(ours, other, theirs)
+      })
+    })
+}
+
+fn Phrase.is_within_sharing(self, ours: Step, other: Phrase, theirs: Step) -> Bool {
+  @has_reading(step => {
+    step.goes_with(ours)
+      and (step.is_silent() or other.steps.any(each => {
+        step.word.corresponds_to(each.word) and each.goes_with(theirs)
+      }))
+  })
+}
+
+// Whether a reading of each is the same but for typos, once its spaces are taken out.
+pub inline fn Phrase.is_close_to(self, other: Phrase) -> Bool {
+  @sure_letters.is_nearly_in(other.letters)
+    and other.sure_letters.is_nearly_in(@letters)
+    and @lines_up_with(other, :close)
+}
+
+// Whether a reading of at least four characters begins one of `other`'s, spaces aside. This catches
+// "Wal-Mart" in "Walmart Stores", and longer forms of names that have no spaces.
+pub inline fn Phrase.begins(self, other: Phrase) -> Bool {
+  @sure_letters.is_in(other.letters) and @lines_up_with(other, :beginning)
+}
+
+type Goal = close | beginning
+
+// A place in a reading. `left` characters of the step's word are still to come, and then the
+// reading goes on from `position`. `length` counts its words' characters for as long as that
+// matters.
+type Place { step: Size = 0, left: Size = 0, position: Size = 0, length: Size = 0 }
+
+fn Place.taking(self, index: Size, step: Step) -> Place {
+  require step.start == @position
+
+  left = step.word.chars.size
+  Place { step: index, left, position: step.end, length: min(@length + left, typos.long_word) }
+}
+
+fn Place.next(self) -> Place { Place { ..self, left: @left - 1 } }
+
+fn Phrase.char_at(self, place: Place) -> Char? {
+  if place.left == 0 { return none }
+  chars = @steps[place.step].word.chars
+  chars[chars.size - place.left]
+}
+
+// How far two readings have been lined up. `changed` is the last characters, if they differed. A
+// swap is that, followed by the same two the other way round.
+type Lineup {
+  ours: Place = Place {},
+  theirs: Place = Place {},
+  typos: Size = 0,
+  changed: (Char?, Char?)? = none,
+}
+
+fn Phrase.lines_up_with(self, other: Phrase, goal: Goal) -> Bool {
+  var tried = Set<Lineup>()
+  can_finish(self, other, goal, Lineup {}, edit tried)
+}
+
+// The indexes of the steps that can follow this place.
+fn Phrase.steps_after(self, place: Place) -> (Size, Size) {
+  (
+    @steps.partition_point(step => step.start < place.position),
+    @steps.partition_point(step => step.start <= place.position),
+  )
+}
+
+// Tries each step wherever a word ends, and each kind of typo wherever the characters differ.
+// `tried` keeps it from going through the same choice of steps twice.
+// allow(deep-input): each call passes a step or a character, and a name has at most 200 characters.
+fn can_finish(a: Phrase, b: Phrase, goal: Goal, lineup: Lineup, edit tried: Set<Lineup>) -> Bool {
+  claim terminates
+  decreases (
+    a.end - lineup.ours.position,
+    b.end - lineup.theirs.position,
+    lineup.ours.left + lineup.theirs.left,
+  )
+
+  (ours, theirs) = (lineup.ours, lineup.theirs)
+  if ours.left == 0 and ours.position < a.end {
+    (first, last) = a.steps_after(ours)
+    if last - first > 1 and not tried.add(lineup) { return false }
+    for i in first..last {
+      if can_finish(a, b, goal, Lineup { ..lineup, ours: ours.taking(i, a.steps[i]) }, edit tried) {
+        return true
+      }
+    }
+
+    return false
+  }
+
+  if theirs.left == 0 and theirs.position < b.end {
+    (first, last) = b.steps_after(theirs)
+    if last - first > 1 and not tried.add(lineup) { return false }
+    for i in first..last {
+      if can_finish(
+        a,
+        b,
+        goal,
+        Lineup { ..lineup, theirs: theirs.taking(i, b.steps[i]) },
+        edit tried,
+      ) {
+        return true
+      }
+    }
+
+    return false
+  }
+
+  (x, y) = (a.char_at(ours), b.char_at(theirs))
+  if x is none and goal is :beginning { return ours.length >= 4 }
+  if x is none and y is none {
+    length = max(ours.length, theirs.length)
+    return length > 0 and lineup.typos <= typos.allowed(length)
+  }
+
+  if x == y or lineup.changed == (y, x) {
+    return can_finish(
+      a,
+      b,
+      goal,
+      Lineup { ours: ours.next(), theirs: theirs.next(), typos: lineup.typos },
+      edit tried,
+    )
+  }
+
+  if goal is :beginning or lineup.typos == typos.allowed(typos.long_word) { return false }
+  slip = Lineup { ours, theirs, typos: lineup.typos + 1 }
+  (x is not none and can_finish(a, b, goal, Lineup { ..slip, ours: ours.next() }, edit tried))
+    or (y is not none
+      and can_finish(a, b, goal, Lineup { ..slip, theirs: theirs.next() }, edit tried))
+    or (x is not none
+      and y is not none
+      and can_finish(
+        a,
+        b,
+        goal,
+        Lineup { ..slip, ours: ours.next(), theirs: theirs.next(), changed: (x, y) },
+        edit tried,
+      ))
+}
