@@ -234,6 +234,71 @@ test "an intake clears only once it's finished and every match is settled" with 
   })
 }
 
+// Takes an intake against `opponent` to its clearance, in a firm whose one matter is for `client`.
+fn expect_clearance(client: Str, opponent: Str, needs_review: Bool) {
+  with_server(() => {
+    (olga, ann) = (firm.officer("olga"), firm.lawyer("ann", "tax"))
+    _ = firm.record_matter(olga, "ip", client)
+    intake = firm.open_intake(ann, "Zenith", opponent)
+    firm.finish_interview(ann, intake)
+    expect olga.get("{intake}/matches").int_at("total") == if needs_review { 1 } else { 0 }
+    if needs_review {
+      expect decide(olga, intake, "cleared") == "unreviewed"
+      _ = review(olga, intake, first_match(olga, intake), "no_conflict")
+    }
+
+    expect decide(olga, intake, "cleared") == "cleared"
+  })
+}
+
+test "a title, a suffix or a remark doesn't let an intake against a client clear" with scenarios {
+  (a, b) = each(
+    ("Jane M. Doe", "Dr. Jane Doe"),
+    ("John A. Smith", "John Smith Jr."),
+    ("John A. Smith", "John Smith (b. 1970)"),
+    ("John Smith (Leeds)", "John Smith (b. 1970)"),
+    ("Alphabet (Google)", "Google"),
+  )
+
+  (client, opponent) = each((a, b), (b, a))
+  expect_clearance(client, opponent, needs_review: true)
+}
+
+test "sharing only a title, a remark, a legal form or initials needs no review" with scenarios {
+  (a, b) = each(
+    ("Dr. Mary Smith", "Dr. Jane Doe"),
+    ("Mary Jones (b. 1970)", "John Smith (b. 1970)"),
+    ("Carlsberg A/S", "Maersk A/S"),
+    ("John Smith", "J. S."),
+  )
+
+  (client, opponent) = each((a, b), (b, a))
+  expect_clearance(client, opponent, needs_review: false)
+}
+
+test "a titled owner matches a client's former name, and both are shown as typed" with scenarios {
+  with_server(() => {
+    (olga, ann) = (firm.officer("olga"), firm.lawyer("ann", "tax"))
+    client = `{"name":"Jane Roberts","former_names":["Jane M. Doe"],"role":"client"}`
+    _ = olga.post("/matters", `{"title":"Will","team":"ip","parties":[` + client + "]}")
+    intake = firm.open_intake(ann, "Acme", "Rival")
+    _ = answer(ann, intake, owners("Rival", [("Dr. Jane Doe", "60%")]))
+
+    reply = olga.get("{intake}/matches")
+    expect reply.int_at("total") == 1 and reply.text_at("items.0.entity.ties.0.stake") == "3/5"
+    expect reply.text_at("items.0.likenesses.0.in_intake") == "Dr. Jane Doe"
+    expect reply.text_at("items.0.likenesses.0.in_matter") == "Jane M. Doe"
+  })
+}
+
+test "namesakes with different remarks are two entities" with scenarios {
+  with_server(() => {
+    ann = firm.lawyer("ann", "tax")
+    intake = firm.open_intake(ann, "John Smith (Leeds)", "John Smith (b. 1970)")
+    expect ann.get(intake).int_at("entities.size") == 2
+  })
+}
+
 test "a decision is final, and the lawyer gets only its message" with scenarios {
   with_server(() => {
     (olga, ann) = (firm.officer("olga"), firm.lawyer("ann", "tax"))
