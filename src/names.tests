@@ -95,6 +95,86 @@ test "names of ordinary words are compared just as they're written" (picks: [u8;
   }
 }
 
+// These lists are written out again so that the tests notice a word that the code's lists lose.
+const known_titles: List<Text> = ["Mr", "Mrs.", "MS", "Miss", "Dr.", "prof.", "Sir", "Dame"]
+const known_endings: List<Text> = ["Jr.", ", Sr", "II", "iii", "IV", ", Esq."]
+const remarks: List<Text> = ["(b. 1970)", "(Leeds)", "(of York (retired))", "（UK）", "(Jane)"]
+
+// What may be added to a name. A remark goes at any place among the rest.
+type Extra = title(u8) | ending(u8) | remark(u8, u8)
+
+// A piece of a name, and the other ways in which it may be read.
+data Part { written: Text, others: List<Text> = [] }
+
+fn parts_of(name: Str, extras: [Extra]) -> List<Part> {
+  var parts = unicode.words(name).map(word => Part { written: word })
+  for extra in extras {
+    (at, written) = match extra {
+      :title(number) => (0, pick(known_titles, number))
+      :ending(number) => (parts.size, pick(known_endings, number))
+      :remark(place, number) => (Int(place) % (parts.size + 1), pick(remarks, number))
+    }
+
+    parts.insert(at, Part { written, others: [""] })
+  }
+
+  parts
+}
+
+fn written_out(parts: [Part]) -> Text { parts.map(part => part.written).join(" ") }
+
+fn with_extras(name: Str, extras: [Extra]) -> Text { written_out(parts_of(name, extras)) }
+
+// Between them, these are alike in each way that names can be.
+const conflicts: List<(Text, Text)> = [
+  ("Jane M. Doe", "Jane Doe"),
+  ("Doe, J.", "Jane Doe"),
+  ("Wal-Mart", "Walmart Stores"),
+  ("North Wind Traders", "The Nortwhind Tradres"),
+  ("Smith and Sons", "SmithandSons"),
+  ("Dr Pepper", "DrPepper Snapple"),
+  ("Alphabet (Google)", "Google"),
+  ("The Company", "the company"),
+  ("ASA", "ASA Trading"),
+  ("SAS", "SAS Group"),
+  ("丰田汽车", "丰田汽车公司"),
+]
+
+test "nothing that may be added to names hides a conflict" (
+  ours: List<Extra>,
+  theirs: List<Extra>,
+) {
+  for (a, b) in conflicts {
+    (x, y) = (with_extras(a, ours), with_extras(b, theirs))
+    expect are_alike(x, y) and are_alike(y, x)
+  }
+}
+
+fn every_reading(parts: [Part]) -> List<Text> {
+  var readings: List<Text> = [""]
+  for part in parts {
+    readings =
+      readings.flat_map(start => ([part.written] + part.others).map(way => "{start} {way}"))
+  }
+
+  readings
+}
+
+const plain_names: List<Text> = [
+  "Jane Doe", "Jane M. Doe", "Mary Doe", "Mary Smith", "Jane", "Leeds", "Smith Leeds", "M Smith",
+]
+
+test "names are alike just when some readings of them are" (
+  ours: (u8, List<Extra>),
+  theirs: (u8, List<Extra>),
+  shared: Extra,
+) {
+  a = parts_of(pick(plain_names, ours.0), [shared] + ours.1.first_items(2))
+  b = parts_of(pick(plain_names, theirs.0), [shared] + theirs.1.first_items(2))
+  expected = every_reading(a).any(x => every_reading(b).any(y => are_alike_as_written(x, y)))
+  expect are_alike(written_out(a), written_out(b)) == expected
+}
+
 test "a party is the same whatever its case, spacing, periods and commas" {
   expect identity(" Acme,  Ltd. ") == identity("ACME Ltd")
   expect identity("Acme Ltd") != identity("Acme GmbH")
