@@ -1,9 +1,9 @@
 // Names of people and companies. `identity` is strict, and says when a lawyer means the same party
 // twice. `Spelling.resembles` is generous, and says when an officer has to take a look.
-import text_search
 import unicode
 import ./phrases { Phrase, Step }
 import ./typos { Word }
+import ./wording { Wording }
 
 pub type Name = Text where is_name(it), "must be one line of at most 200 characters, and not blank"
 
@@ -23,59 +23,44 @@ pub fn identity(name: Str) -> Text {
   unicode.name_key(unicode.words(kept).join(" "))
 }
 
-// A name that's ready to be compared with many others.
+// A name that's ready to be compared with many others, in each of the ways that it can be read.
 pub type Spelling {
   pub readonly name: Text,
-  // All of the name's words, and just those that set it apart.
+  // All of the name's words.
   whole: Phrase,
-  core: Phrase,
+  // Just the words that set it apart. Readings that have none keep their common words instead, in a
+  // phrase of their own.
+  cores: List<Phrase>,
 }
 
 pub fn Spelling.new(name: Str) -> Spelling {
-  all = plain_words(name)
-  distinctive = without_dotted_form(all).filter(word => not common_words.has(word))
-  kept = if distinctive.is_empty() { all } else { distinctive }
-  Spelling { name, whole: phrase_of(all), core: phrase_of(kept) }
-}
+  found = Wording(name)
+  (spans, end) = (found.spans(), found.words.size)
+  dotted_form = without_dotted_form(found.words).size
+  var all = List<Step>(), distinctive = List<Step>(), common = List<Step>()
+  for span in spans {
+    step = Step { start: span.start, end: span.end, word: Word(span.text) }
+    is_common = step.is_silent() or common_words.has(span.text) or span.start >= dotted_form
+    distinctive.push(if is_common { Step.silent(span.start, span.end) } else { step })
+    if is_common { common.push(step) }
+    all.push(step)
+  }
 
-fn phrase_of(words: [Text]) -> Phrase {
-  Phrase(
-    List.filled_by(words.size, i => Step { start: i, end: i + 1, word: Word(words[i]) }),
-    words.size,
-  )
+  Spelling {
+    name,
+    whole: Phrase.of(all, end) else panic("a name isn't blank"),
+    cores: [distinctive, common].filter_map(steps => Phrase.of(steps, end)),
+  }
 }
 
 pub fn Spelling.resembles(self, other: Spelling) -> Bool {
-  @whole.is_close_to(other.whole)
-    or @core.is_close_to(other.core)
-    or @core.begins(other.core)
-    or other.core.begins(@core)
-    or @core.is_within(other.core)
-    or other.core.is_within(@core)
-}
-
-// The name's words, with no case, accents or punctuation. There's always at least one.
-fn plain_words(name: Str) -> List<Text> {
-  var spaced = ""
-  for char in text_search.fold(unicode.nfkd(name.replace("™", " "))).chars {
-    if char is '\'' | '’' | 'ʼ' or unicode.is_default_ignorable(char) { continue }
-    spaced.push_char(if unicode.is_punctuation_or_symbol(char) { ' ' } else { char })
-  }
-
-  words: List<Text> = unicode.words(spaced).map(word => copy spelled_out(word))
-  if words.is_empty() { [identity(name)] } else { words }
-}
-
-table spelled_out(word: Str) -> Str {
-  "assn"  => "association"
-  "assoc" => "associates"
-  "bros"  => "brothers"
-  "intl"  => "international"
-  "mfg"   => "manufacturing"
-  "mgmt"  => "management"
-  "natl"  => "national"
-  "svcs"  => "services"
-  else    => word
+  @whole.is_close_to(other.whole) or @cores.any(ours => other.cores.any(theirs => {
+    ours.is_close_to(theirs)
+      or ours.begins(theirs)
+      or theirs.begins(ours)
+      or ours.is_within(theirs)
+      or theirs.is_within(ours)
+  }))
 }
 
 // Legal forms, and other words that don't tell one party from another.

@@ -1,3 +1,5 @@
+import text_search
+
 fn are_alike(a: Str, b: Str) -> Bool { Spelling(a).resembles(Spelling(b)) }
 
 test "spellings of one name are alike" {
@@ -56,6 +58,17 @@ fn are_alike_as_written(a: Str, b: Str) -> Bool {
     or are_among(theirs, ours)
 }
 
+fn plain_words(name: Str) -> List<Text> {
+  var spaced = ""
+  for char in text_search.fold(unicode.nfkd(name.replace("™", " "))).chars {
+    if char is '\'' | '’' | 'ʼ' or unicode.is_default_ignorable(char) { continue }
+    spaced.push_char(if unicode.is_punctuation_or_symbol(char) { ' ' } else { char })
+  }
+
+  words: List<Text> = unicode.words(spaced).map(word => copy wording.spelled_out(word))
+  if words.is_empty() { [identity(name)] } else { words }
+}
+
 fn telling_words(name: Str) -> List<Text> {
   all = plain_words(name)
   distinctive = without_dotted_form(all).filter(word => not common_words.has(word))
@@ -93,6 +106,40 @@ test "names of ordinary words are compared just as they're written" (picks: [u8;
   for a in names {
     for b in names { expect are_alike(a, b) == are_alike_as_written(a, b) }
   }
+}
+
+test "any name is split into the model's words" (name: Name) {
+  expect Wording(name).words == plain_words(name)
+}
+
+const odd_pieces: List<Text> = [
+  "Dr.", "Sir", "Jr", "II", "(", ")", "(Leeds)", "()", "Jane", "Doe", "The", "Ltd", "S", "A", "J.",
+]
+
+test "names that are alike as written stay alike, however odd" (picks: [u8; 6]) {
+  names = names_from(odd_pieces, picks)
+  for a in names {
+    for b in names {
+      expect are_alike(a, b) or not are_alike_as_written(a, b)
+      expect are_alike(a, b) == are_alike(b, a)
+    }
+  }
+}
+
+test "nothing is left out that isn't listed, is out of place, or is all of the name" {
+  (a, b) = each(
+    ("Rev. Jane Doe", "Jane M. Doe"),
+    ("Jane Dame Smith", "Jane M. Smith"),
+    ("Henry IV Trust", "Henry Ford Trust"),
+    ("John Smith (Leeds", "John A. Smith"),
+    ("John Smith [Leeds]", "John A. Smith"),
+    ("Dr. (Leeds)", "Dr. Jane Smith"),
+    ("Mr. Jr.", "Adam Smith Jr."),
+    ("(Leeds) (York)", "Jane Doe (Leeds)"),
+    ("Sir", "Dame"),
+  )
+
+  expect not are_alike(a, b) and not are_alike(b, a)
 }
 
 // These lists are written out again so that the tests notice a word that the code's lists lose.

@@ -7,6 +7,7 @@ import ./typos { Word }
 // it leaves out the words between them.
 pub data Step { start: Size, end: Size, word: Word } where start < end
 
+pub fn Step.silent(start: Size, end: Size) -> Step { Step { start, end, word: Word("") } }
 pub fn Step.is_silent(self) -> Bool { @word.chars.is_empty() }
 
 // Whether one reading could take both.
@@ -25,17 +26,19 @@ pub type Phrase {
   sure_words: List<Word>,
 }
 
-pub fn Phrase.new(take steps: List<Step>, end: Size) -> Phrase {
+// Returns none if no reading says anything.
+pub fn Phrase.of(take steps: List<Step>, end: Size) -> Phrase? {
   steps.sort_by(step => step.start)
-  (letters, sure_letters) = letters_of(steps, end)
+  (letters, sure_letters) = try letters_of(steps, end)
   Phrase { end, letters, sure_letters, sure_words: sure_words_of(steps), steps }
 }
 
 // What the chains of steps to one position all say, and a bit for each letter that one ends with.
-// Before the first letter there's only the top bit, which no letter has.
-type Said { sure: LetterSet = LetterSet(), last: u64 = 1 << 63 }
+type Said { sure: LetterSet = LetterSet(), last: u64 = no_letter }
 
-fn letters_of(steps: [Step], end: Size) -> (LetterSet, LetterSet) {
+const no_letter: u64 = 1 << 63
+
+fn letters_of(steps: [Step], end: Size) -> (LetterSet, LetterSet)? {
   var possible = LetterSet(), said_by: List<Said?> = List.filled(end + 1, none)
   said_by[0] = Said {}
   for step in steps {
@@ -58,7 +61,8 @@ fn letters_of(steps: [Step], end: Size) -> (LetterSet, LetterSet) {
     }
   }
 
-  (possible, said_by[end]?.sure else panic("a phrase has a reading"))
+  in_all = try said_by[end]
+  if in_all.last == no_letter { none } else { (possible, in_all.sure) }
 }
 
 // The words of the steps that overlap no other.
@@ -73,7 +77,7 @@ fn sure_words_of(steps: [Step]) -> List<Word> {
   words
 }
 
-pub fn Phrase.has_reading(self, may_take: fn(Step) -> Bool) -> Bool {
+fn Phrase.has_reading(self, may_take: fn(Step) -> Bool) -> Bool {
   var is_reached = List.filled(@end + 1, false)
   is_reached[0] = true
   for step in @steps {

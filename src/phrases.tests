@@ -7,7 +7,7 @@ type Position = Int where 0 <= it <= 4
 // Four words in a row, and some other ways between their positions.
 data Sketch { row: [Sound; 4], shortcuts: List<(Position, Position, Sound)> }
 
-fn Sketch.phrase(self) -> Phrase {
+fn Sketch.phrase(self) -> Phrase? {
   var steps = List.filled_by(4, i => Step { start: i, end: i + 1, word: Word(sounds[@row[i]]) })
   for (i, j, sound) in @shortcuts.first_items(5) {
     if i != j {
@@ -15,7 +15,7 @@ fn Sketch.phrase(self) -> Phrase {
     }
   }
 
-  Phrase(steps, 4)
+  Phrase.of(steps, 4)
 }
 
 // Every reading from this position on, without spaces.
@@ -30,7 +30,8 @@ fn readings(phrase: Phrase, position: Int = 0) -> List<Text> {
 test "the search finds what listing every reading finds" (sketches: [Sketch; 4]) {
   for first in sketches {
     for second in sketches {
-      (a, b) = (first.phrase(), second.phrase())
+      a = first.phrase() else continue
+      b = second.phrase() else continue
       (ours, theirs) = (readings(a).filter(text => not text.is_empty()), readings(b))
       expect a.is_close_to(b) == ours.any(x => theirs.any(y => Word(x).is_close_to(Word(y))))
       expect a.begins(b) == ours.any(x => x.size >= 4 and theirs.any(y => y.starts_with(x)))
@@ -44,7 +45,7 @@ fn after_optional_words(count: Size, last: Str) -> Phrase {
     for said in ["a", ""] { steps.push(Step { start: i, end: i + 1, word: Word(said) }) }
   }
 
-  Phrase(steps, count + 1)
+  Phrase.of(steps, count + 1) else panic("it says its last word")
 }
 
 test "forty optional words don't take a trillion tries" {
