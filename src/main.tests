@@ -264,6 +264,20 @@ test "a title, a suffix or a remark doesn't let an intake against a client clear
   expect_clearance(client, opponent, needs_review: true)
 }
 
+test "a foreign legal form doesn't let an intake against a client clear" with scenarios {
+  (a, b) = each(
+    ("Maersk Line", "Maersk A/S"),
+    ("Nokia Networks", "Nokia Oyj"),
+    ("Tata Steel", "Tata Pvt. Ltd."),
+    ("Siemens Energy AG", "Siemens Aktiengesellschaft"),
+    ("Acme Sp. z o.o.", "Acme s.r.o."),
+    ("ASA", "ASA Trading"),
+  )
+
+  (client, opponent) = each((a, b), (b, a))
+  expect_clearance(client, opponent, needs_review: true)
+}
+
 test "sharing only a title, a remark, a legal form or initials needs no review" with scenarios {
   (a, b) = each(
     ("Dr. Mary Smith", "Dr. Jane Doe"),
