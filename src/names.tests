@@ -144,7 +144,14 @@ test "nothing is left out that isn't listed, is out of place, or is all of the n
 
 // These lists are written out again so that the tests notice a word that the code's lists lose.
 const known_titles: List<Text> = ["Mr", "Mrs.", "MS", "Miss", "Dr.", "prof.", "Sir", "Dame"]
-const known_endings: List<Text> = ["Jr.", ", Sr", "II", "iii", "IV", ", Esq."]
+
+const known_endings: List<Text> = [
+  "Jr.", ", Sr", "II", "iii", "IV", ", Esq.", "A/S", "AS", "ASA", "A.S.A.", "ApS", "OYJ",
+  "Aktiengesellschaft", "Société Anonyme", "societe-anonyme", ", PLLC", "PC", ", P.C.", "Pvt. Ltd.",
+  "Private Limited", "Ltda.", "Sdn. Bhd.", "Bhd", "s.r.o.", "SRO", "Sp. z o.o.", "sp. z o. o.",
+  "Sp zoo", ", S.A. de C.V.", "SA de CV", "Ltd", "S.A.", "S.à r.l.", "GmbH", "& Co.",
+]
+
 const remarks: List<Text> = ["(b. 1970)", "(Leeds)", "(of York (retired))", "（UK）", "(Jane)"]
 
 // What may be added to a name. A remark goes at any place among the rest.
@@ -184,6 +191,8 @@ const conflicts: List<(Text, Text)> = [
   ("The Company", "the company"),
   ("ASA", "ASA Trading"),
   ("SAS", "SAS Group"),
+  ("M&S", "M&S Group"),
+  ("Co-op", "Coop"),
   ("丰田汽车", "丰田汽车公司"),
 ]
 
