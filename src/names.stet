@@ -31,16 +31,25 @@ pub type Spelling {
   // Just the words that set it apart. Readings that have none keep their common words instead, in a
   // phrase of their own.
   cores: List<Phrase>,
+  // These count only against words that the other name can't leave out, so that sharing only a
+  // title or a legal form makes no match.
+  doubtful_words: List<Word>,
 }
 
 pub fn Spelling.new(name: Str) -> Spelling {
   found = Wording(name)
   (spans, end) = (found.spans(), found.words.size)
-  dotted_form = without_dotted_form(found.words).size
   var all = List<Step>(), distinctive = List<Step>(), common = List<Step>()
+
+  // The letters of a final S.A. aren't initials. But in "M&S A/S" the first S may still be one.
+  dotted_form = without_dotted_form(found.words).size
+  if dotted_form < end { distinctive.push(Step.silent(dotted_form, end)) }
+  last_omission = spans.filter(span => span.text.is_empty()).map(span => span.start).max() else 0
+  not_initials = max(dotted_form, last_omission)
+
   for span in spans {
     step = Step { start: span.start, end: span.end, word: Word(span.text) }
-    is_common = step.is_silent() or common_words.has(span.text) or span.start >= dotted_form
+    is_common = step.is_silent() or common_words.has(span.text) or span.start >= not_initials
     distinctive.push(if is_common { Step.silent(span.start, span.end) } else { step })
     if is_common { common.push(step) }
     all.push(step)
@@ -50,25 +59,24 @@ pub fn Spelling.new(name: Str) -> Spelling {
     name,
     whole: Phrase.of(all, end) else panic("a name isn't blank"),
     cores: [distinctive, common].filter_map(steps => Phrase.of(steps, end)),
+    doubtful_words: found.doubtful_words().map(word => Word(word)),
   }
 }
 
 pub fn Spelling.resembles(self, other: Spelling) -> Bool {
-  @whole.is_close_to(other.whole) or @cores.any(ours => other.cores.any(theirs => {
-    ours.is_close_to(theirs)
-      or ours.begins(theirs)
-      or theirs.begins(ours)
-      or ours.is_within(theirs)
-      or theirs.is_within(ours)
-  }))
+  @whole.is_close_to(other.whole)
+    or @cores.any(ours => other.cores.any(theirs => cores_are_alike(ours, theirs)))
+    or @doubtful_words.any(word => other.cores.any(core => core.always_has(word)))
+    or other.doubtful_words.any(word => @cores.any(core => core.always_has(word)))
+}
+
+fn cores_are_alike(a: Phrase, b: Phrase) -> Bool {
+  a.is_close_to(b) or a.begins(b) or b.begins(a) or a.is_within(b) or b.is_within(a)
 }
 
 // Legal forms, and other words that don't tell one party from another.
-const common_words: Set<Text> = Set.of([
-  "ab", "ag", "and", "bv", "co", "company", "corp", "corporation", "gmbh", "group", "holding",
-  "holdings", "inc", "incorporated", "kg", "kk", "limited", "llc", "llp", "lp", "ltd", "na", "nv",
-  "of", "oy", "plc", "pte", "pty", "sa", "sarl", "sas", "se", "spa", "srl", "the",
-])
+const common_words: Set<Text> =
+  Set.of(wording.common_forms + ["and", "group", "holding", "holdings", "of", "the"])
 
 // Drops a final legal form that was written with periods, such as S.A.
 fn without_dotted_form(words: [Text]) -> [Text] {

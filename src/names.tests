@@ -137,6 +137,13 @@ test "nothing is left out that isn't listed, is out of place, or is all of the n
     ("Mr. Jr.", "Adam Smith Jr."),
     ("(Leeds) (York)", "Jane Doe (Leeds)"),
     ("Sir", "Dame"),
+    ("Acme Kft.", "Acme Trading"),
+    ("Acme PC Holdings", "Acme Trading"),
+    ("Oyj Nokia", "Nokia Networks"),
+    ("Acme S&R", "Acme Trading"),
+    ("The Company", "The Group"),
+    ("Dame Oyj", "Nokia Oyj"),
+    ("(Acme) Ltd", "(Zenith) Ltd"),
   )
 
   expect not are_alike(a, b) and not are_alike(b, a)
@@ -160,6 +167,7 @@ type Extra = title(u8) | ending(u8) | remark(u8, u8)
 // A piece of a name, and the other ways in which it may be read.
 data Part { written: Text, others: List<Text> = [] }
 
+// Adds extras for as long as a name has room for them.
 fn parts_of(name: Str, extras: [Extra]) -> List<Part> {
   var parts = unicode.words(name).map(word => Part { written: word })
   for extra in extras {
@@ -169,6 +177,7 @@ fn parts_of(name: Str, extras: [Extra]) -> List<Part> {
       :remark(place, number) => (Int(place) % (parts.size + 1), pick(remarks, number))
     }
 
+    if not is_name("{written_out(parts)} {written}") { break }
     parts.insert(at, Part { written, others: [""] })
   }
 

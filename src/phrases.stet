@@ -77,6 +77,10 @@ fn sure_words_of(steps: [Step]) -> List<Word> {
   words
 }
 
+pub fn Phrase.always_has(self, word: Word) -> Bool {
+  @sure_words.any(sure => sure.is_close_to(word))
+}
+
 fn Phrase.has_reading(self, may_take: fn(Step) -> Bool) -> Bool {
   var is_reached = List.filled(@end + 1, false)
   is_reached[0] = true
