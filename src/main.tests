@@ -278,6 +278,18 @@ test "a foreign legal form doesn't let an intake against a client clear" with sc
   expect_clearance(client, opponent, needs_review: true)
 }
 
+test "periods between letters don't let an intake against a client clear" with scenarios {
+  (a, b) = each(
+    ("IBM Canada", "I.B.M."),
+    ("IBM Canada", "I. B. M."),
+    ("BP America Inc.", "B.P. p.l.c."),
+    ("John Ewing", "J. R. Ewing"),
+  )
+
+  (client, opponent) = each((a, b), (b, a))
+  expect_clearance(client, opponent, needs_review: true)
+}
+
 test "sharing only a title, a remark, a legal form or initials needs no review" with scenarios {
   (a, b) = each(
     ("Dr. Mary Smith", "Dr. Jane Doe"),
