@@ -240,6 +240,80 @@ test "names are alike just when some readings of them are" (
   expect are_alike(written_out(a), written_out(b)) == expected
 }
 
+type Dotting = plain | tight | unfinished | spaced
+
+// Writes the name's words that are in capitals in these styles, one after another.
+fn dotted(name: Str, styles: [Dotting; 2]) -> Text {
+  var words = List<Text>(), count = 0
+  for word in name.words() {
+    if word != word.upper_ascii() {
+      words.push(word)
+      continue
+    }
+
+    letters = word.chars.map(char => "{char}")
+    words.push(match styles[count] {
+      :plain => word
+      :tight => "{letters.join(".")}."
+      :unfinished => letters.join(".")
+      :spaced => "{letters.join(". ")}."
+    })
+
+    count += 1
+  }
+
+  words.join(" ")
+}
+
+const conflicts_of_letters: List<(Text, Text)> = [
+  ("IBM", "IBM Canada"),
+  ("Bank of NY", "NY Savings Bank"),
+  ("BP PLC", "BP America"),
+  ("USA", "USA Today"),
+  ("Acme USA", "USA Acme Trading"),
+  ("NASA SA", "Friends of NASA"),
+  ("GE and BP", "BP Venture GE"),
+  ("Wal-Mart MFG", "Walmart Manufacturing"),
+  ("ÖBB", "OBB Rail"),
+  ("МТС", "Банк МТС"),
+  ("DR Horton", "Horton Homes"),
+  ("John Smith JR", "John Adam Smith"),
+]
+
+test "periods between letters hide no conflict" (
+  ours: ([Dotting; 2], List<Extra>),
+  theirs: ([Dotting; 2], List<Extra>),
+) {
+  for (a, b) in conflicts_of_letters {
+    (x, y) = (with_extras(dotted(a, ours.0), ours.1), with_extras(dotted(b, theirs.0), theirs.1))
+    expect are_alike(x, y) and are_alike(y, x)
+  }
+}
+
+test "each run of letters is a word or initials, whichever the others are" {
+  (a, b) = each(
+    ("J.P. Morgan U.K.", "John Pierpont Morgan Bank UK"),
+    ("I.B.M. U.K.", "IBM"),
+    ("I. B. M. U.K.", "UK Trading IBM"),
+    ("I.B. M.", "Canada IBM"),
+    ("Big Blue (I.B.M.)", "IBM"),
+  )
+
+  expect are_alike(a, b) and are_alike(b, a)
+}
+
+test "letters spell a word only with periods, and aren't then its initials too" {
+  (a, b) = each(
+    ("I B M", "IBM Canada"),
+    ("I-B-M", "IBM Canada"),
+    ("I.B.M.", "BM"),
+    ("U.S. Steel", "U.S. Bank"),
+    ("Skoda s.r.o.", "Acme s.r.o."),
+  )
+
+  expect not are_alike(a, b) and not are_alike(b, a)
+}
+
 test "a party is the same whatever its case, spacing, periods and commas" {
   expect identity(" Acme,  Ltd. ") == identity("ACME Ltd")
   expect identity("Acme Ltd") != identity("Acme GmbH")
