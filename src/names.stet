@@ -66,8 +66,8 @@ pub fn Spelling.new(name: Str) -> Spelling {
 pub fn Spelling.resembles(self, other: Spelling) -> Bool {
   @whole.is_close_to(other.whole)
     or @cores.any(ours => other.cores.any(theirs => cores_are_alike(ours, theirs)))
-    or @doubtful_words.any(word => other.cores.any(core => core.always_has(word)))
-    or other.doubtful_words.any(word => @cores.any(core => core.always_has(word)))
+    or @doubtful_words.any(word => other.cores.any(core => core.keeps(word)))
+    or other.doubtful_words.any(word => @cores.any(core => core.keeps(word)))
 }
 
 fn cores_are_alike(a: Phrase, b: Phrase) -> Bool {

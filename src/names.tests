@@ -178,13 +178,21 @@ fn parts_of(name: Str, extras: [Extra]) -> List<Part> {
     }
 
     if not is_name("{written_out(parts)} {written}") { break }
-    parts.insert(at, Part { written, others: [""] })
+    joined = if written.trim_prefix(", ").contains(" ") {
+      copy written
+    } else {
+      written.replace(".", "")
+    }
+
+    parts.insert(at, Part { written, others: ["", joined] })
   }
 
   parts
 }
 
-fn written_out(parts: [Part]) -> Text { parts.map(part => part.written).join(" ") }
+fn written_out(parts: [Part], between: Str = " ") -> Text {
+  parts.map(part => part.written).join(between)
+}
 
 fn with_extras(name: Str, extras: [Extra]) -> Text { written_out(parts_of(name, extras)) }
 
@@ -237,7 +245,10 @@ test "names are alike just when some readings of them are" (
   a = parts_of(pick(plain_names, ours.0), [shared] + ours.1.first_items(2))
   b = parts_of(pick(plain_names, theirs.0), [shared] + theirs.1.first_items(2))
   expected = every_reading(a).any(x => every_reading(b).any(y => are_alike_as_written(x, y)))
-  expect are_alike(written_out(a), written_out(b)) == expected
+  expect are_alike(written_out(a), written_out(b)) or not expected
+
+  // Without commas, the dotted letters of neighboring parts could spell one more word.
+  expect are_alike(written_out(a, ", "), written_out(b, ", ")) == expected
 }
 
 type Dotting = plain | tight | unfinished | spaced
@@ -246,7 +257,7 @@ type Dotting = plain | tight | unfinished | spaced
 fn dotted(name: Str, styles: [Dotting; 2]) -> Text {
   var words = List<Text>(), count = 0
   for word in name.words() {
-    if word != word.upper_ascii() {
+    if word != unicode.upper(word) {
       words.push(word)
       continue
     }
@@ -271,6 +282,7 @@ const conflicts_of_letters: List<(Text, Text)> = [
   ("BP PLC", "BP America"),
   ("USA", "USA Today"),
   ("Acme USA", "USA Acme Trading"),
+  ("ASA", "ASA Trading"),
   ("NASA SA", "Friends of NASA"),
   ("GE and BP", "BP Venture GE"),
   ("Wal-Mart MFG", "Walmart Manufacturing"),
@@ -295,6 +307,9 @@ test "each run of letters is a word or initials, whichever the others are" {
     ("J.P. Morgan U.K.", "John Pierpont Morgan Bank UK"),
     ("I.B.M. U.K.", "IBM"),
     ("I. B. M. U.K.", "UK Trading IBM"),
+    ("Mr N.A.S.A SA", "Friends of N.A.S.A."),
+    ("(Oslo) ASA", "A. (Leeds) S. A. Trading"),
+    ("Jane M. Doe A.S.A. ASA", "Mary Smith A.S.A."),
     ("I.B. M.", "Canada IBM"),
     ("Big Blue (I.B.M.)", "IBM"),
   )
@@ -308,6 +323,8 @@ test "letters spell a word only with periods, and aren't then its initials too" 
     ("I-B-M", "IBM Canada"),
     ("I.B.M.", "BM"),
     ("U.S. Steel", "U.S. Bank"),
+    ("Mary Smith S.à r.l.", "Jane M. Doe S.à r.l."),
+    ("Alpha S.à r.l. (Leeds)", "Beta S.à r.l. (York)"),
     ("Skoda s.r.o.", "Acme s.r.o."),
   )
 

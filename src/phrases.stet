@@ -10,6 +10,10 @@ pub data Step { start: Size, end: Size, word: Word } where start < end
 pub fn Step.silent(start: Size, end: Size) -> Step { Step { start, end, word: Word("") } }
 pub fn Step.is_silent(self) -> Bool { @word.chars.is_empty() }
 
+fn Step.leaves_out(self, other: Step) -> Bool {
+  @is_silent() and @start <= other.start and other.end <= @end
+}
+
 // Whether one reading could take both.
 fn Step.goes_with(self, other: Step) -> Bool {
   @end <= other.start or other.end <= @start or self == other
@@ -77,8 +81,9 @@ fn sure_words_of(steps: [Step]) -> List<Word> {
   words
 }
 
-pub fn Phrase.always_has(self, word: Word) -> Bool {
-  @sure_words.any(sure => sure.is_close_to(word))
+// Whether it has this word in a place that no reading leaves out.
+pub fn Phrase.keeps(self, word: Word) -> Bool {
+  @steps.any(step => step.word.is_close_to(word) and not @steps.any(each => each.leaves_out(step)))
 }
 
 fn Phrase.has_reading(self, may_take: fn(Step) -> Bool) -> Bool {

@@ -1,4 +1,4 @@
-// A name's words, and the parts of it that a comparison may leave out.
+// A name's words, and the parts of it that a comparison may leave out or read as one word.
 import text_search
 import unicode
 import ./names
@@ -26,17 +26,35 @@ const longest_form = legal_forms.map(form => form.size).max() else 0
 pub type Wording {
   // These have no case, accents or punctuation. There's always at least one.
   pub readonly words: List<Text> = [],
+  // What comes before each word, remarks aside.
+  gaps: List<Gap> = [],
   // The positions of the words that are in no remark.
   outside: List<Size> = [],
   remarks: List<Span> = [],
   endings: List<Span> = [],
+  // The words that letters with periods between them spell.
+  spelled: List<Span> = [],
 }
 
 // The words from `start` up to `end` may be read as `text`, or left out if that's empty.
 pub data Span { start: Size, end: Size, text: Text = "" }
 
+fn Span.is_part_of(self, other: Span) -> Bool {
+  other.start <= @start and @end <= other.end and self != other
+}
+
+type Gap = nothing | space | period | spaced_period | other
+
+table widened(gap: Gap, is_period: Bool, is_space: Bool) -> Gap {
+  :nothing or :period       | true | _    => :period
+  :nothing or :space        | _    | true => :space
+  :space or :spaced_period  | true | _    => :spaced_period
+  :period or :spaced_period | _    | true => :spaced_period
+  _                         | _    | _    => :other
+}
+
 pub fn Wording.new(name: Str) -> Wording {
-  var found = Wording {}, word = "", open_brackets = List<Size>()
+  var found = Wording {}, word = "", gap = Gap.nothing, open_brackets = List<(Size, Gap)>()
   for char in text_search.fold(unicode.nfkd(name.replace("™", " "))).chars {
     if char is '\'' | '’' | 'ʼ' or unicode.is_default_ignorable(char) { continue }
     if not char.is_space() and not unicode.is_punctuation_or_symbol(char) {
@@ -44,42 +62,103 @@ pub fn Wording.new(name: Str) -> Wording {
       continue
     }
 
-    found.add_word(replace(edit word, ""))
-    if char == '(' { open_brackets.push(found.words.size) }
-    if char == ')' and open_brackets.pop() is some(start) { found.add_remark(start) }
+    if not word.is_empty() {
+      found.add_word(replace(edit word, ""), replace(edit gap, :nothing))
+    }
+
+    if char == '(' { open_brackets.push((found.words.size, gap)) }
+    gap = widened(gap, char == '.', char.is_space())
+    if char == ')' and open_brackets.pop() is some((start, gap_before)) {
+      found.add_remark(start)
+      gap = gap_before
+    }
   }
 
-  found.add_word(word)
-  if found.words.is_empty() { found.add_word(names.identity(name)) }
+  if not word.is_empty() { found.add_word(word, gap) }
+  if found.words.is_empty() { found.add_word(names.identity(name), gap) }
   found.add_endings()
+  found.add_spelled(found.outside)
   found
 }
 
-fn Wording.add_word(edit self, word: Str) {
-  if word.is_empty() { return }
+fn Wording.add_word(edit self, word: Str, gap: Gap) {
   @outside.push(@words.size)
   @words.push(spelled_out(word))
+  @gaps.push(gap)
 }
 
 // The words from `start` on turn out to be in brackets.
 fn Wording.add_remark(edit self, start: Size) {
   if start == @words.size { return }
-  @outside.retain(position => position < start)
+  inside = @outside.split_off(@outside.partition_point(position => position < start))
+  @add_spelled(inside)
   @remarks.push(Span { start, end: @words.size })
+}
+
+// Whether this word and the one before it are single letters with a period between them.
+fn Wording.is_dotted(self, positions: [Size], i: Size) -> Bool {
+  @gaps[positions[i]] is :period | :spaced_period
+    and is_one_letter(@words[positions[i - 1]])
+    and is_one_letter(@words[positions[i]])
+}
+
+fn is_one_letter(word: Str) -> Bool {
+  word.char_count() == 1 and word.chars.all(char => unicode.is_letter(char))
+}
+
+// Each run of dotted letters spells a word. If it has spaces only in places, as "I.B.M. U.K." does,
+// so does each of its groups.
+fn Wording.add_spelled(edit self, positions: [Size]) {
+  for run in runs(positions, i => @is_dotted(positions, i)) {
+    @add_spelling(run)
+    is_tight = List.filled_by(run.size + 1, i => 0 < i < run.size and @gaps[run[i]] is :period)
+    for group in runs(run, i => is_tight[i] or not (is_tight[i - 1] or is_tight[i + 1])) {
+      if group.size < run.size { @add_spelling(group) }
+    }
+  }
+}
+
+// The longest stretches of two or more positions in which each is joined to the one before it.
+fn runs(positions: [Size], is_joined: fn(Size) -> Bool) -> List<[Size]> {
+  from positions
+
+  var found = List<[Size]>(), start = 0
+  for end in 1..=positions.size {
+    if end < positions.size and is_joined(end) { continue }
+    if end - start > 1 { found.push(positions[start..end]) }
+    start = end
+  }
+
+  found
+}
+
+// The word may also stop where an ending starts, as in "B. P. p. l. c.". Part of a legal form is no
+// word, or every "S.à r.l." would share one.
+fn Wording.add_spelling(edit self, letters: [Size]) {
+  var text = copy @words[letters[0]]
+  for i in 1..letters.size {
+    text.add(@words[letters[i]])
+    if not @has_only_endings_after(letters, i) { continue }
+    word = Span { start: letters[0], end: letters[i] + 1, text: spelled_out(text) }
+    if not @endings.any(ending => word.is_part_of(ending)) { @spelled.push(word) }
+  }
+}
+
+fn Wording.has_only_endings_after(self, positions: [Size], i: Size) -> Bool {
+  next = positions.get(i + 1) else return true
+  @endings.any(ending => ending.start == next)
 }
 
 // A suffix or a legal form is at the end if only remarks and other endings follow it.
 fn Wording.add_endings(edit self) {
   for last in reverse 0..@outside.size {
-    if @outside.get(last + 1) is some(next) and not @endings.any(ending => ending.start == next) {
-      continue
-    }
-
-    var text = ""
+    if not @has_only_endings_after(@outside, last) { continue }
+    var text = "", is_one_word = true
     for first in reverse 0..=last {
       text.insert(0, @words[@outside[first]])
       if text.size > longest_form or @is_first_word(first) { break }
-      if legal_forms.has(text) or (first == last and suffixes.has(text)) {
+      if first < last and not @is_dotted(@outside, first + 1) { is_one_word = false }
+      if legal_forms.has(text) or (is_one_word and suffixes.has(text)) {
         @endings.push(Span { start: @outside[first], end: @outside[last] + 1, text })
       }
     }
@@ -103,9 +182,11 @@ pub table spelled_out(word: Str) -> Str {
   else    => word
 }
 
-// Each word as it's written, and each part that may be left out.
+// Each word as it's written, each word that letters spell, and each part that may be left out.
 pub fn Wording.spans(self) -> List<Span> {
-  List.filled_by(@words.size, i => Span { start: i, end: i + 1, text: @words[i] }) + @omissions()
+  List.filled_by(@words.size, i => Span { start: i, end: i + 1, text: @words[i] })
+    + @spelled
+    + @omissions()
 }
 
 // A name that has nothing else keeps its titles, suffixes and remarks.
@@ -127,19 +208,28 @@ pub fn Wording.doubtful_words(self) -> List<Text> {
   if @has_more_than(leading) { [] } else { (leading + @endings).map(part => part.text) }
 }
 
+// A title is at the start if only remarks and other titles come before it.
 fn Wording.leading_titles(self) -> List<Span> {
   var leading = List<Span>()
   for position in @outside {
-    if not titles.has(@words[position]) { break }
-    leading.push(Span { start: position, end: position + 1, text: @words[position] })
+    if position < (leading.last()?.end else 0) { continue }
+    if titles.has(@words[position]) {
+      leading.push(Span { start: position, end: position + 1, text: @words[position] })
+    } else {
+      leading.push(
+        @spelled.first_where(word => word.start == position and titles.has(word.text)) else break
+      )
+    }
   }
 
   leading
 }
 
-// Whether there's a word between these titles and the endings, remarks aside.
+// Whether there's a word between these titles and the endings, remarks aside. N.A.S.A. is one,
+// though it can also be read as two legal forms.
 fn Wording.has_more_than(self, leading: [Span]) -> Bool {
   next =
     @outside.first_where(position => position >= (leading.last()?.end else 0)) else return false
   @endings.all(ending => next < ending.start)
+    or @spelled.any(word => word.start == next and not @endings.has(word))
 }
