@@ -1,6 +1,5 @@
 // The letters of a text, and its pairs of neighboring letters in either order. Comparing these
 // rules out most texts quickly. Each letter or pair has a bit, which several may share.
-import ./typos
 
 pub type LetterSet { letters: u64 = 0, pairs: [u64; 4] = [0; 4] }
 
@@ -25,11 +24,17 @@ pub inline fn LetterSet.is_in(self, other: LetterSet) -> Bool {
 
 // Each of two typos brings in at most one letter, and two pairs.
 pub inline fn LetterSet.is_nearly_in(self, other: LetterSet) -> Bool {
-  typos.has_at_most_two(@letters & ~other.letters) and @count_pairs_outside(other) <= 4
+  has_at_most_two(@letters & ~other.letters) and @count_pairs_outside(other) <= 4
 }
 
 fn LetterSet.count_pairs_outside(self, other: LetterSet) -> Int {
   var count = 0
   for i in 0..4 { count += (@pairs[i] & ~other.pairs[i]).count_ones() }
   count
+}
+
+// Clearing the lowest bit twice is quicker than counting them all.
+fn has_at_most_two(bits: u64) -> Bool {
+  rest = bits & (bits -% 1)
+  (rest & (rest -% 1)) == 0
 }

@@ -70,7 +70,7 @@ pub fn Spelling.resembles(self, other: Spelling) -> Bool {
     or other.doubtful_words.any(word => @cores.any(core => core.keeps(word)))
 }
 
-fn cores_are_alike(a: Phrase, b: Phrase) -> Bool {
+inline fn cores_are_alike(a: Phrase, b: Phrase) -> Bool {
   a.is_close_to(b) or a.begins(b) or b.begins(a) or a.is_within(b) or b.is_within(a)
 }
 

@@ -27,6 +27,7 @@ pub type Phrase {
   // What some reading has, and what they all have. These rule out most phrases without a search.
   letters: LetterSet,
   sure_letters: LetterSet,
+  words: List<Word>,
   sure_words: List<Word>,
 }
 
@@ -34,7 +35,8 @@ pub type Phrase {
 pub fn Phrase.of(take steps: List<Step>, end: Size) -> Phrase? {
   steps.sort_by(step => step.start)
   (letters, sure_letters) = try letters_of(steps, end)
-  Phrase { end, letters, sure_letters, sure_words: sure_words_of(steps), steps }
+  words = steps.filter_map(step => if step.is_silent() { none } else { step.word })
+  Phrase { end, letters, sure_letters, words, sure_words: sure_words_of(steps), steps }
 }
 
 // What the chains of steps to one position all say, and a bit for each letter that one ends with.
@@ -99,13 +101,17 @@ fn Phrase.has_reading(self, may_take: fn(Step) -> Bool) -> Bool {
 // Whether each word of some reading has a counterpart in `other`, in any order. Initials alone
 // aren't enough, so the two have to share a longer word. Letters that spell the shared word can't
 // serve as initials too, or "U.S. Steel" would be within "U.S. Bank".
-pub fn Phrase.is_within(self, other: Phrase) -> Bool {
-  @sure_words.all(word => other.steps.any(theirs => word.corresponds_to(theirs.word)))
-    and @steps.any(ours => {
-      ours.word.chars.size > 1 and other.steps.any(theirs => {
-        ours.word.is_close_to(theirs.word) and @is_within_sharing(ours, other, theirs)
-      })
+pub inline fn Phrase.is_within(self, other: Phrase) -> Bool {
+  @sure_words.all(word => other.words.any(theirs => word.corresponds_to(theirs)))
+    and @has_reading_within(other)
+}
+
+fn Phrase.has_reading_within(self, other: Phrase) -> Bool {
+  @steps.any(ours => {
+    ours.word.chars.size > 1 and other.steps.any(theirs => {
+      ours.word.is_close_to(theirs.word) and @is_within_sharing(ours, other, theirs)
     })
+  })
 }
 
 fn Phrase.is_within_sharing(self, ours: Step, other: Phrase, theirs: Step) -> Bool {
@@ -190,9 +196,8 @@ fn can_finish(a: Phrase, b: Phrase, goal: Goal, lineup: Lineup, edit tried: Set<
     (first, last) = a.steps_after(ours)
     if last - first > 1 and not tried.add(lineup) { return false }
     for i in first..last {
-      if can_finish(a, b, goal, Lineup { ..lineup, ours: ours.taking(i, a.steps[i]) }, edit tried) {
-        return true
-      }
+      next = Lineup { ..lineup, ours: ours.taking(i, a.steps[i]) }
+      if can_finish(a, b, goal, next, edit tried) { return true }
     }
 
     return false
@@ -202,15 +207,8 @@ fn can_finish(a: Phrase, b: Phrase, goal: Goal, lineup: Lineup, edit tried: Set<
     (first, last) = b.steps_after(theirs)
     if last - first > 1 and not tried.add(lineup) { return false }
     for i in first..last {
-      if can_finish(
-        a,
-        b,
-        goal,
-        Lineup { ..lineup, theirs: theirs.taking(i, b.steps[i]) },
-        edit tried,
-      ) {
-        return true
-      }
+      next = Lineup { ..lineup, theirs: theirs.taking(i, b.steps[i]) }
+      if can_finish(a, b, goal, next, edit tried) { return true }
     }
 
     return false
@@ -224,27 +222,22 @@ fn can_finish(a: Phrase, b: Phrase, goal: Goal, lineup: Lineup, edit tried: Set<
   }
 
   if x == y or lineup.changed == (y, x) {
-    return can_finish(
-      a,
-      b,
-      goal,
-      Lineup { ours: ours.next(), theirs: theirs.next(), typos: lineup.typos },
-      edit tried,
-    )
+    next = Lineup { ours: ours.next(), theirs: theirs.next(), typos: lineup.typos }
+    return can_finish(a, b, goal, next, edit tried)
   }
 
   if goal is :beginning or lineup.typos == typos.allowed(typos.long_word) { return false }
   slip = Lineup { ours, theirs, typos: lineup.typos + 1 }
-  (x is not none and can_finish(a, b, goal, Lineup { ..slip, ours: ours.next() }, edit tried))
-    or (y is not none
-      and can_finish(a, b, goal, Lineup { ..slip, theirs: theirs.next() }, edit tried))
-    or (x is not none
-      and y is not none
-      and can_finish(
-        a,
-        b,
-        goal,
-        Lineup { ..slip, ours: ours.next(), theirs: theirs.next(), changed: (x, y) },
-        edit tried,
-      ))
+  if x is none {
+    return can_finish(a, b, goal, Lineup { ..slip, theirs: theirs.next() }, edit tried)
+  }
+
+  if y is none {
+    return can_finish(a, b, goal, Lineup { ..slip, ours: ours.next() }, edit tried)
+  }
+
+  both = Lineup { ..slip, ours: ours.next(), theirs: theirs.next(), changed: (x, y) }
+  can_finish(a, b, goal, both, edit tried)
+    or can_finish(a, b, goal, Lineup { ..slip, ours: both.ours }, edit tried)
+    or can_finish(a, b, goal, Lineup { ..slip, theirs: both.theirs }, edit tried)
 }

@@ -93,22 +93,39 @@ fn matches_in(matter_id: Str, matter: Matter, sought: [Sought]) -> List<Match> {
     if may_be_in(entity.spellings, matter) { has_match(result, matter_id, position) }
   }
 
-  parties = matter.parties.map(party => spellings(party.name, party.former_names))
+  is_found = find_in(matter, sought)
   var matches = List<Match>()
   for position, entity in sought {
     invariant every i in 0..position {
       if may_be_in(sought[i].spellings, matter) { has_match(matches, matter_id, i) }
     }
 
-    if parties.any(
-      theirs => entity.spellings.any(our => theirs.any(their => our.resembles(their)))
-    ) {
+    if is_found[position] {
       id = "{matter_id}-{digest("{matter.revision} {entity.digest}")}"
       matches.push(Match { id, entity: position, matter_id })
     }
   }
 
   matches
+}
+
+// Whether each entity may be in the matter. A large matter's spellings wouldn't fit in the
+// processor's cache, so this takes one party at a time.
+fn find_in(matter: Matter, sought: [Sought]) -> List<Bool> {
+  claim result.size == sought.size
+  claim every i, entity in sought {
+    if may_be_in(entity.spellings, matter) { result[i] }
+  }
+
+  var is_found = List.filled(sought.size, false)
+  for party in matter.parties {
+    theirs = spellings(party.name, party.former_names)
+    is_found = List.filled_by(sought.size, i => {
+      is_found[i] or sought[i].spellings.any(our => theirs.any(their => our.resembles(their)))
+    })
+  }
+
+  is_found
 }
 
 fn digest(text: Str) -> Text { codec.hex(sha256.sha256(text)[..16]) }

@@ -1,13 +1,14 @@
 // Comparing two words, allowing for typos.
 
-// `letters` has a bit for each character, which several may share. `first` is kept beside it, since
-// most comparisons need only those two.
-pub type Word { pub readonly chars: List<Char>, first: Char?, letters: u64 }
+// `letters` has a bit for each character, which several may share. `first` and the typos that its
+// length allows are kept beside it, since most comparisons need only those.
+pub type Word { pub readonly chars: List<Char>, first: Char?, typos: u8, letters: u64 }
 
 pub fn Word.new(text: Str) -> Word {
   var letters: u64 = 0
   for char in text.chars { letters |= u64(1) << bit_for(char) }
-  Word { chars: text.char_list(), first: text.chars.first(), letters }
+  chars = text.char_list()
+  Word { first: chars.first(), typos: u8(allowed(chars.size)), letters, chars }
 }
 
 pub fn bit_for(char: Char) -> Int { Int(char) % 61 }
@@ -15,7 +16,7 @@ pub fn bit_for(char: Char) -> Int { Int(char) % 61 }
 // No word is allowed more typos than one of this length.
 pub const long_word = 8
 
-// A typo adds, drops or changes one character, or swaps two neighbors. `is_close_to` relies on
+// A typo adds, drops or changes one character, or swaps two neighbors. `LetterSet` relies on
 // there being at most two.
 pub table allowed(length: Int) -> Int {
   0..=3 => 0
@@ -23,11 +24,10 @@ pub table allowed(length: Int) -> Int {
   else  => 2
 }
 
-// A typo brings in at most one new letter, so most pairs are ruled out without their distance.
+// A typo trades at most one letter for another, so most pairs are ruled out without their distance.
 pub inline fn Word.is_close_to(self, other: Word) -> Bool {
-  has_at_most_two(@letters & ~other.letters)
-    and has_at_most_two(other.letters & ~@letters)
-    and are_within(allowed(max(@chars.size, other.chars.size)), @chars, other.chars)
+  typos = max(@typos, other.typos)
+  (@letters ^ other.letters).count_ones() <= 2 * typos and are_within(typos, @chars, other.chars)
 }
 
 // Tries each kind of typo at the first place where the two differ.
@@ -48,12 +48,6 @@ fn are_within(typos: Int, a: [Char], b: [Char]) -> Bool {
     or are_within(typos - 1, x[1..], y)
     or are_within(typos - 1, x, y[1..])
     or (is_swap and are_within(typos - 1, x[2..], y[2..]))
-}
-
-// Clearing the lowest bit twice is quicker than counting them all.
-pub fn has_at_most_two(bits: u64) -> Bool {
-  rest = bits & (bits -% 1)
-  (rest & (rest -% 1)) == 0
 }
 
 fn Word.is_initial_of(self, other: Word) -> Bool { @chars.size == 1 and @first == other.first }

@@ -118,6 +118,23 @@ def alike_names():
     assert call(officer, "GET", intake + "/matches?limit=200")["total"] == 1_000
 
 
+def many_readings():
+    def crowded(number, name):
+        return [
+            "Dr " * 61 + name,
+            name + "".join(f"({digit % 10})" for digit in range(61)),
+            name + " ApS Jr." * 23,
+            name + " 0" + "(Я.Ю.)" * 30,
+        ][number % 4]
+
+    names = [f"{word(8)} {word(7)}" for _ in range(7_000)]
+    record_matter([crowded(number, name) for number, name in enumerate(names[500:])])
+    ours = [crowded(number // 4, name) for number, name in enumerate(names[:1_000])]
+    intake = open_intake(ours[0])
+    answer(intake, "subsidiaries", ours[0], [(name, "10%") for name in ours[1:]])
+    assert call(officer, "GET", intake + "/matches?limit=1")["total"] == 500
+
+
 def a_large_firm():
     names = [company() for _ in range(1_000)]
     for _ in range(9):
@@ -152,7 +169,8 @@ try:
     admin = call(None, "POST", "/login", {"name": "root", "password": "a long password"})["token"]
     officer = hire(admin, "olga", {"role": "officer"})
     lawyer = hire(admin, "ann", {"role": "lawyer", "team": "tax"})
-    for case in [a_long_chain, too_tangled, many_stakes, a_wide_group, alike_names, a_large_firm]:
+    cases = [a_long_chain, too_tangled, many_stakes, a_wide_group, alike_names, many_readings]
+    for case in cases + [a_large_firm]:
         print(case.__name__)
         cleared = case()
 
