@@ -1,7 +1,15 @@
 # Notes
 
 ## Open questions
-None.
+- **Should a review lapse when the rules for likeness widen?** It doesn't. A review is of an entity
+  and a whole matter, so it still counts if that entity turns out to be like one more of the matter's
+  parties. Officers may want to look again at the reviewed matches of undecided intakes.
+- **May initials spell a title, a suffix or a shared word?** They may, since periods must never hide a
+  conflict. So "D. R. Smith" is like every Smith, as "Dr Smith" is, and "J.R. Ewing" is like
+  "J.K. Ewing", as "JR Ewing" is.
+- **What if a name is nothing but titles, suffixes, remarks and legal forms?** It's compared as
+  written, and so that no conflict is hidden, also without its legal forms. Its titles and endings
+  also match another name's ordinary words, so "Dr. Asa" is like "Asa Smith".
 
 ## Rules that must always hold
 1. No intake clears while a possible match is unreviewed, or a question is unanswered. That includes
@@ -11,8 +19,10 @@ None.
 3. Stakes are exact: multiplied along each chain, added across chains, and never rounded.
 4. Every significant chain is followed, and circular ownership never makes the interview endless:
    no question is asked twice.
-5. A different spelling or a former name doesn't hide a conflict.
+5. A different spelling or a former name doesn't hide a conflict. Nor does a listed title, suffix or
+   legal form, a remark in brackets, or periods between letters, if it would be found without them.
 6. Only a compliance officer reviews and decides, and a released decision never changes.
+7. Names that are alike just as they're written are always alike, and likeness goes both ways.
 
 ## Other rules
 - A significant stake is 25% or more, unless the firm sets another.
@@ -38,6 +48,12 @@ None.
 - Names are alike despite case, accents, punctuation, legal forms, word order, initials, extra words
   in one of them, and typos: one in a word of 4 to 7 letters, and two in a longer one. Different
   scripts, nicknames and acronyms aren't matched, so give those as former names.
+- Sharing only a title, a suffix, a remark or a legal form doesn't make names alike. But these can
+  still serve as words or initials, so "Dr. J. S." is like "Dr. John Smith".
+- A title is at the start if only titles and remarks come before it. A suffix or a legal form is at
+  the end if only suffixes, legal forms and remarks follow it, and it isn't the name's first word.
+- Dotted letters spell one word, and one more for each group that spaces set apart, as in
+  "I.B.M. U.K.". The word may stop where a legal form starts, as in "B. P. p. l. c.".
 - An answer is refused if a company's shares would pass 100%, or if another answer gives the same
   holding a different share. To change a share that two answers give, first take it out of one.
 - If a correction cuts someone off from the parties, they leave the map. The answers about them are

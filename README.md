@@ -64,6 +64,24 @@ A lawyer's writes return the questions that are still open. An empty list answer
 answering again corrects an answer. A share is text, such as `"12.5%"` or `"1/3"`. Lists take
 `limit`, and `from`, which is the last page's `next`. NOTES.md has the finer rules.
 
+## Titles, suffixes and legal forms
+Two names are alike if they would be with any of these left out of either, whatever their case:
+- **Titles** at the start: Mr, Mrs, Ms, Miss, Dr, Prof, Sir and Dame.
+- **Suffixes** at the end: Jr, Sr, II, III, IV and Esq.
+- **Remarks:** anything inside a pair of round brackets.
+- **Legal forms** at the end, whatever their accents or punctuation: A/S, Aktiengesellschaft, ApS,
+  ASA, Bhd, Ltda, Oyj, PC, PLLC, Private Limited, Pvt Ltd, S.A. de C.V., Sdn Bhd, Société Anonyme,
+  Sp. z o.o. and s.r.o. These others are also passed over anywhere in a name: AB, AG, BV, Co,
+  Company, Corp, Corporation, GmbH, Inc, Incorporated, KG, KK, Limited, LLC, LLP, LP, Ltd, NA, NV,
+  Oy, plc, Pte, Pty, SA, SARL, SAS, SE, SpA and Srl. So are "and", "group", "holding", "holdings",
+  "of" and "the".
+
+Any other title, suffix or legal form counts as an ordinary word, so "Rev. Jane Doe" doesn't match
+"Jane M. Doe". Give the name without it as a former name.
+
+Single letters with periods between them, as in "I.B.M." or "I. B. M.", count both as initials and
+as the word that they spell.
+
 ## What's checked
 **Proved**
 - An intake clears only if it has no open question, its screening is of its present map and the
@@ -86,6 +104,9 @@ answering again corrects an answer. A share is text, such as `"12.5%"` or `"1/3"
 **Only tested**
 - Indirect stakes, against a plain sum of chains, and in circles against their equations.
 - That whole interviews end, in any order of answers, on generated webs of ownership.
+- That no listed title, suffix or legal form, remark or periods hide a conflict, and that likeness
+  goes both ways, on generated names and against a list of every way to read them.
 - The connecting paths, and that a review lapses when what the officer saw changes.
 - That no route shows one team another's cases, and that races and crashes clear nothing unseen.
 - The largest inputs. Comparing 1,000 names with a register of 100,000 takes about 3 seconds.
+  Thousands of names that each have a dozen or more titles or remarks can take over 30.
