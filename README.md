@@ -65,7 +65,8 @@ answering again corrects an answer. A share is text, such as `"12.5%"` or `"1/3"
 `limit`, and `from`, which is the last page's `next`. NOTES.md has the finer rules.
 
 ## Titles, suffixes and legal forms
-Two names are alike if they would be with any of these left out of either, whatever their case:
+Two names are alike if they would be with any of these left out of either, so long as that leaves
+something. Case doesn't matter.
 - **Titles** at the start: Mr, Mrs, Ms, Miss, Dr, Prof, Sir and Dame.
 - **Suffixes** at the end: Jr, Sr, II, III, IV and Esq.
 - **Remarks:** anything inside a pair of round brackets.
