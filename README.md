@@ -81,7 +81,8 @@ Any other title, suffix or legal form counts as an ordinary word, so "Rev. Jane 
 "Jane M. Doe". Give the name without it as a former name.
 
 Single letters with periods between them, as in "I.B.M." or "I. B. M.", count both as initials and
-as the word that they spell.
+as the word that they spell. Assn, Assoc, Bros, Intl, Mfg, Mgmt, Natl and Svcs count as Association,
+Associates, Brothers, International, Manufacturing, Management, National and Services.
 
 ## What's checked
 **Proved**

@@ -1,4 +1,4 @@
-import text_search
+import ./plain_likeness { abbreviations, are_alike_as_written, passed_over, plain_words }
 
 fn are_alike(a: Str, b: Str) -> Bool { Spelling(a).resembles(Spelling(b)) }
 
@@ -46,41 +46,24 @@ test "any name is like itself, and likeness goes both ways" (a: Name, b: Name) {
   expect are_alike(a, b) == are_alike(b, a)
 }
 
-// A slow model of comparing two names just as they're written, with nothing left out or joined.
-fn are_alike_as_written(a: Str, b: Str) -> Bool {
-  (ours, theirs) = (telling_words(a), telling_words(b))
-  (x, y) = (ours.join(""), theirs.join(""))
-  are_close(plain_words(a).join(""), plain_words(b).join(""))
-    or are_close(x, y)
-    or (x.char_count() >= 4 and y.starts_with(x))
-    or (y.char_count() >= 4 and x.starts_with(y))
-    or are_among(ours, theirs)
-    or are_among(theirs, ours)
-}
+// In these pairs the words are in another order, so that nothing else makes them alike.
+test "each common word is passed over anywhere, and no other word is" {
+  for word in passed_over {
+    for name in ["{word} Acme Rockets", "Acme {word} Rockets", "Acme Rockets {word}"] {
+      expect are_alike(name, "Rockets Zenith Acme")
+    }
 
-fn plain_words(name: Str) -> List<Text> {
-  var spaced = ""
-  for char in text_search.fold(unicode.nfkd(name.replace("™", " "))).chars {
-    if char is '\'' | '’' | 'ʼ' or unicode.is_default_ignorable(char) { continue }
-    spaced.push_char(if unicode.is_punctuation_or_symbol(char) { ' ' } else { char })
+    expect not are_alike(word, "Zenith {word}")
   }
 
-  words: List<Text> = unicode.words(spaced).map(word => copy wording.spelled_out(word))
-  if words.is_empty() { [identity(name)] } else { words }
+  expect common_words == Set.of(passed_over.map(word => word.lower_ascii()))
 }
 
-fn telling_words(name: Str) -> List<Text> {
-  all = plain_words(name)
-  distinctive = without_dotted_form(all).filter(word => not common_words.has(word))
-  if distinctive.is_empty() { all } else { distinctive }
-}
-
-fn are_close(a: Str, b: Str) -> Bool { Word(a).is_close_to(Word(b)) }
-fn is_initial(a: Str, b: Str) -> Bool { a.char_count() == 1 and b.starts_with(a) }
-
-fn are_among(ours: [Text], theirs: [Text]) -> Bool {
-  ours.all(x => theirs.any(y => are_close(x, y) or is_initial(x, y) or is_initial(y, x)))
-    and ours.any(x => x.char_count() > 1 and theirs.any(y => are_close(x, y)))
+test "each abbreviation is read as its word" {
+  for (short, full) in abbreviations {
+    expect are_alike("Acme {short}. Rockets", "Rockets {full} Acme")
+    expect not are_alike("Acme {short}. Rockets", "Rockets Zenith Acme")
+  }
 }
 
 fn pick(choices: [Text], number: u8) -> Str { choices[Int(number) % choices.size] }
@@ -99,6 +82,7 @@ fn names_from(pieces: [Text], picks: [u8]) -> List<Text> {
 
 const ordinary_pieces: List<Text> = [
   "Jane", "Jan", "J", "D", "Doe", "Wal-Mart", "Walmart", "Stores", "The", "Group", "of", "B&Q", "!",
+  "Int'l", "International",
 ]
 
 test "names of ordinary words are compared just as they're written" (picks: [u8; 5]) {
@@ -158,6 +142,11 @@ const known_endings: List<Text> = [
   "Private Limited", "Ltda.", "Sdn. Bhd.", "Bhd", "s.r.o.", "SRO", "Sp. z o.o.", "sp. z o. o.",
   "Sp zoo", ", S.A. de C.V.", "SA de CV", "Ltd", "S.A.", "S.à r.l.", "GmbH", "& Co.",
 ]
+
+test "each title and each ending may be left out" {
+  for title in known_titles { expect are_alike("{title} Jane Doe", "Doe, Jane Ellen") }
+  for ending in known_endings { expect are_alike("Jane Doe {ending}", "Doe, Jane Ellen") }
+}
 
 const remarks: List<Text> = ["(b. 1970)", "(Leeds)", "(of York (retired))", "（UK）", "(Jane)"]
 

@@ -1,18 +1,4 @@
-// The textbook table of edit distances, with swaps.
-fn distance(a: [u8], b: [u8]) -> Int {
-  var cost = List.filled_by(a.size + 1, i => List.filled_by(b.size + 1, j => i + j))
-  for i in 1..=a.size {
-    for j in 1..=b.size {
-      changed = cost[i - 1][j - 1] + if a[i - 1] == b[j - 1] { 0 } else { 1 }
-      cost[i][j] = min(changed, min(cost[i - 1][j], cost[i][j - 1]) + 1)
-      if i > 1 and j > 1 and a[i - 1] == b[j - 2] and a[i - 2] == b[j - 1] {
-        cost[i][j] = min(cost[i][j], cost[i - 2][j - 2] + 1)
-      }
-    }
-  }
-
-  cost[a.size][b.size]
-}
+import ./plain_likeness { are_close, distance }
 
 test "typos are counted as the table counts them, for all short words" {
   var words: List<Text> = [""]
@@ -22,8 +8,18 @@ test "typos are counted as the table counts them, for all short words" {
 
   for a in words {
     for b in words {
-      (typos, x, y) = (distance(a, b), a.char_list(), b.char_list())
+      (x, y) = (a.char_list(), b.char_list())
+      typos = distance(x, y)
       for most in 0..=2 { expect are_within(most, x, y) == (typos <= most) }
+    }
+  }
+}
+
+test "a word of each length is allowed its typos, and no more" {
+  for length in 1..=12 {
+    for count in 0..=min(length, 3) {
+      (a, b) = ("a".repeat(length), "b".repeat(count) + "a".repeat(length - count))
+      expect Word(a).is_close_to(Word(b)) == are_close(a, b)
     }
   }
 }
@@ -43,6 +39,5 @@ test "the quick test of letters loses no close word" (
     letters.map(letter => "{Char(letter)}").join(""),
     changed.map(letter => "{Char(letter)}").join(""),
   )
-  is_close = distance(a, b) <= allowed(max(a.size, b.size))
-  expect Word(a).is_close_to(Word(b)) == is_close
+  expect Word(a).is_close_to(Word(b)) == are_close(a, b)
 }

@@ -1,0 +1,105 @@
+// A slow model of comparing two names just as they're written, with nothing left out or joined. It
+// uses none of the program's code or lists, so that a slip there can't change it too.
+import text_search
+import unicode
+
+// The words that README.md says are passed over anywhere in a name.
+pub const passed_over: List<Text> = [
+  "AB", "AG", "BV", "Co", "Company", "Corp", "Corporation", "GmbH", "Inc", "Incorporated", "KG",
+  "KK", "Limited", "LLC", "LLP", "LP", "Ltd", "NA", "NV", "Oy", "plc", "Pte", "Pty", "SA", "SARL",
+  "SAS", "SE", "SpA", "Srl", "and", "group", "holding", "holdings", "of", "the",
+]
+
+pub const abbreviations: List<(Text, Text)> = [
+  ("assn", "association"),
+  ("assoc", "associates"),
+  ("bros", "brothers"),
+  ("intl", "international"),
+  ("mfg", "manufacturing"),
+  ("mgmt", "management"),
+  ("natl", "national"),
+  ("svcs", "services"),
+]
+
+pub fn are_alike_as_written(a: Str, b: Str) -> Bool {
+  (ours, theirs) = (telling_words(a), telling_words(b))
+  (x, y) = (ours.join(""), theirs.join(""))
+  are_close(plain_words(a).join(""), plain_words(b).join(""))
+    or are_close(x, y)
+    or (x.char_count() >= 4 and y.starts_with(x))
+    or (y.char_count() >= 4 and x.starts_with(y))
+    or are_among(ours, theirs)
+    or are_among(theirs, ours)
+}
+
+pub fn plain_words(name: Str) -> List<Text> {
+  var spaced = ""
+  for char in text_search.fold(unicode.nfkd(name.replace("™", " "))).chars {
+    if char is '\'' | '’' | 'ʼ' or unicode.is_default_ignorable(char) { continue }
+    spaced.push_char(if unicode.is_punctuation_or_symbol(char) { ' ' } else { char })
+  }
+
+  words: List<Text> = unicode.words(spaced).map(in_full)
+  if words.is_empty() { [as_one_word(name)] } else { words }
+}
+
+fn in_full(word: Str) -> Text {
+  (_, full) = abbreviations.first_where(((short, _)) => short == word) else return word
+  full
+}
+
+// For a name that's all punctuation.
+fn as_one_word(name: Str) -> Text {
+  shown = name.char_list().filter(char => not unicode.is_default_ignorable(char))
+  bare = shown.map(char => "{char}").join("").replace(".", "").replace(",", "")
+  unicode.name_key(unicode.words(bare).join(" "))
+}
+
+fn is_passed_over(word: Str) -> Bool {
+  passed_over.any(listed => listed.equals_no_case_ascii(word))
+}
+
+fn telling_words(name: Str) -> List<Text> {
+  all = plain_words(name)
+
+  // A name may end with such a word in single letters, as in "S.A.".
+  var end = all.size
+  for start in reverse 1..all.size {
+    if all[start].size > 1 { break }
+    if is_passed_over(all[start..].join("")) { end = start }
+  }
+
+  distinctive = all[..end].filter(word => not is_passed_over(word))
+  if distinctive.is_empty() { all } else { distinctive }
+}
+
+fn is_initial(a: Str, b: Str) -> Bool { a.char_count() == 1 and b.starts_with(a) }
+
+fn are_among(ours: [Text], theirs: [Text]) -> Bool {
+  ours.all(x => theirs.any(y => are_close(x, y) or is_initial(x, y) or is_initial(y, x)))
+    and ours.any(x => x.char_count() > 1 and theirs.any(y => are_close(x, y)))
+}
+
+// One typo is allowed in a word of 4 to 7 letters, and two in a longer one.
+pub fn are_close(a: Str, b: Str) -> Bool {
+  (x, y) = (a.char_list(), b.char_list())
+  length = max(x.size, y.size)
+  most = if length >= 8 { 2 } else if length >= 4 { 1 } else { 0 }
+  (x.size - y.size).abs() <= most and distance(x, y) <= most
+}
+
+// The textbook table of edit distances, with swaps.
+pub fn distance(a: [Char], b: [Char]) -> Int {
+  var cost = List.filled_by(a.size + 1, i => List.filled_by(b.size + 1, j => i + j))
+  for i in 1..=a.size {
+    for j in 1..=b.size {
+      changed = cost[i - 1][j - 1] + if a[i - 1] == b[j - 1] { 0 } else { 1 }
+      cost[i][j] = min(changed, min(cost[i - 1][j], cost[i][j - 1]) + 1)
+      if i > 1 and j > 1 and a[i - 1] == b[j - 2] and a[i - 2] == b[j - 1] {
+        cost[i][j] = min(cost[i][j], cost[i - 2][j - 2] + 1)
+      }
+    }
+  }
+
+  cost[a.size][b.size]
+}
