@@ -33,6 +33,13 @@ pub fn release(
 
   claim if succeeds { state.docket.row(id)?.decision == some(decision) }
 
+  // Later intakes are compared with every name that this one had.
+  claim if succeeds and decision.outcome is :cleared {
+    (old state).docket.row(id) is some(intake)
+      and state.register.row(id) is some(matter)
+      and records(matter, intake)
+  }
+
   intake = access.undecided_intake(state, officer.id, id)
   if decision.outcome is :cleared {
     screening = found else fail Obstacle.stale
@@ -78,7 +85,20 @@ fn obstacle(
   none
 }
 
+// Whether the matter belongs to the intake's team, and has each name and former name on its map.
+fn records(matter: Matter, intake: Intake) -> Bool {
+  entities = intake.interview.map.entities
+  matter.team == intake.team
+    and matter.parties.size == entities.size
+    and every i, entity in entities {
+      matter.parties[i].name == entity.name
+        and matter.parties[i].former_names == entity.former_names
+    }
+}
+
 fn matter_from(intake: Intake) -> Matter {
+  claim records(result, intake)
+
   entities = intake.interview.map.entities
   parties = List.filled_by(entities.size, position => {
     Entity { name, former_names, .. } = entities[position]

@@ -349,13 +349,14 @@ test "a cleared intake becomes a matter with its whole map" with scenarios {
     intake = firm.open_intake(ann, "Acme", "Rival")
     _ = answer(ann, intake, owners("Acme", [("Parent", "90%"), ("Tiny", "1%")]))
     _ = answer(ann, intake, subsidiaries("Rival", [("Child", "1")]))
-    _ = answer(ann, intake, former_names("Parent", ["Elder"]))
+    _ = answer(ann, intake, former_names("Parent", ["Ancestor", "Elder"]))
     firm.finish_interview(ann, intake)
     expect decide(olga, intake, "cleared") == "cleared"
 
     matter = ann.get(intake.replace("intakes", "matters"))
     expect List.filled_by(5, i => matter.text_at("parties.{i}.role"))
       == ["client", "opponent", "client_affiliate", "other", "opponent_affiliate"]
+    expect matter.json_at("parties.2.former_names") == `["Ancestor","Elder"]`
 
     later = firm.open_intake(firm.lawyer("bo", "ip"), "Zenith", "Elder")
     expect olga.get("{later}/matches").text_at("items.0.likenesses.0.party") == "Parent"
