@@ -9,7 +9,7 @@ import ./intake_views { EntityView, HoldingView }
 import ./names { Name, Spelling }
 import ./party_map { Entity, PartyMap }
 import ./paths { Paths }
-import ./register { Matter, Register }
+import ./register { Matter, Party, Register }
 
 // A matter in which an entity on the map may be involved. The id covers all that an officer is
 // shown of both, so a review stops counting if the entity's ties or the matter change.
@@ -25,15 +25,23 @@ pub type Screening {
 
 // Whether one of these spellings is like any name of one of the matter's parties.
 spec fn may_be_in(ours: [Spelling], matter: Matter) -> Bool {
-  any party in matter.parties {
-    any our in ours {
-      any their in spellings(party.name, party.former_names) { our.resembles(their) }
-    }
+  any party in matter.parties { may_be(ours, party) }
+}
+
+spec fn may_be(ours: [Spelling], party: Party) -> Bool {
+  any our in ours {
+    any their in spellings(party.name, party.former_names) { our.resembles(their) }
   }
 }
 
-spec fn has_match(matches: [Match], matter_id: Text, entity: Int) -> Bool {
-  any found in matches { found.matter_id == matter_id and found.entity == entity }
+// Whether this is one of the intake's possible matches. A cleared intake becomes a matter with the
+// same id, which doesn't count.
+pub spec fn is_match(found: Match, register: Register, intake_id: Text, map: PartyMap) -> Bool {
+  found.matter_id != intake_id
+    and register.row(found.matter_id) is some(matter)
+    and map.entities.get(found.entity) is some(entity)
+    and may_be_in(spellings(entity.name, entity.former_names), matter)
+    and found.id == match_id(found.matter_id, matter, digest_of(map, Paths(map), found.entity))
 }
 
 pub fn screen(officer: Officer, register: Register, intake_id: Str, map: PartyMap) -> Screening {
@@ -51,16 +59,17 @@ pub fn screen(officer: Officer, register: Register, intake_id: Str, map: PartyMa
     }
   }
 
+  // Nothing else is listed, and each match has the id that its review is kept under.
+  claim every found: Match {
+    result.matches.has(found) == is_match(found, register, intake_id, map)
+  }
+
   paths = Paths(map)
   sought = List.filled_by(map.entities.size, position => {
     Entity { name, former_names, .. } = map.entities[position]
-    Sought {
-      spellings: spellings(name, former_names),
-      digest: digest(json.encode(connection(map, paths, position))),
-    }
+    Sought { spellings: spellings(name, former_names), digest: digest_of(map, paths, position) }
   })
 
-  // A cleared intake becomes a matter with the same id.
   ids = register.ids(officer).filter(matter_id => matter_id != intake_id)
   var matches = List<Match>()
   for done, matter_id in ids {
@@ -72,10 +81,16 @@ pub fn screen(officer: Officer, register: Register, intake_id: Str, map: PartyMa
       }
     }
 
+    invariant every found in matches { is_match(found, register, intake_id, map) }
+
     matches.append(matches_in(matter_id, register.listed(officer, matter_id), sought))
   }
 
   Screening { intake_id, map, register_version: register.version, matches }
+}
+
+spec fn has_match(matches: [Match], matter_id: Text, entity: Int) -> Bool {
+  any found in matches { found.matter_id == matter_id and found.entity == entity }
 }
 
 // What's worked out once for each entity. `digest` stands for its `Connection`.
@@ -93,6 +108,13 @@ fn matches_in(matter_id: Str, matter: Matter, sought: [Sought]) -> List<Match> {
     if may_be_in(entity.spellings, matter) { has_match(result, matter_id, position) }
   }
 
+  claim every found in result {
+    found.matter_id == matter_id
+      and sought.get(found.entity) is some(entity)
+      and may_be_in(entity.spellings, matter)
+      and found.id == match_id(matter_id, matter, entity.digest)
+  }
+
   is_found = find_in(matter, sought)
   var matches = List<Match>()
   for position, entity in sought {
@@ -101,7 +123,7 @@ fn matches_in(matter_id: Str, matter: Matter, sought: [Sought]) -> List<Match> {
     }
 
     if is_found[position] {
-      id = "{matter_id}-{digest("{matter.revision} {entity.digest}")}"
+      id = match_id(matter_id, matter, entity.digest)
       matches.push(Match { id, entity: position, matter_id })
     }
   }
@@ -113,12 +135,15 @@ fn matches_in(matter_id: Str, matter: Matter, sought: [Sought]) -> List<Match> {
 // processor's cache, so this takes one party at a time.
 fn find_in(matter: Matter, sought: [Sought]) -> List<Bool> {
   claim result.size == sought.size
-  claim every i, entity in sought {
-    if may_be_in(entity.spellings, matter) { result[i] }
-  }
+  claim every i, entity in sought { result[i] == may_be_in(entity.spellings, matter) }
 
   var is_found = List.filled(sought.size, false)
-  for party in matter.parties {
+  for done, party in matter.parties {
+    invariant is_found.size == sought.size
+    invariant every i, entity in sought {
+      is_found[i] == any k in 0..done { may_be(entity.spellings, matter.parties[k]) }
+    }
+
     theirs = spellings(party.name, party.former_names)
     is_found = List.filled_by(sought.size, i => {
       is_found[i] or sought[i].spellings.any(our => theirs.any(their => our.resembles(their)))
@@ -126,6 +151,14 @@ fn find_in(matter: Matter, sought: [Sought]) -> List<Bool> {
   }
 
   is_found
+}
+
+fn match_id(matter_id: Str, matter: Matter, entity_digest: Str) -> Text {
+  "{matter_id}-{digest("{matter.revision} {entity_digest}")}"
+}
+
+fn digest_of(map: PartyMap, paths: Paths, entity: Size) -> Text {
+  digest(json.encode(connection(map, paths, entity)))
 }
 
 fn digest(text: Str) -> Text { codec.hex(sha256.sha256(text)[..16]) }
