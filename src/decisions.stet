@@ -1,5 +1,6 @@
 // Releasing a decision. package.stet lets no other module save one.
 import ./access { Officer }
+import ./clearing { has_no_open_match, passes_screening, records }
 import ./docket { Decision, Intake }
 import ./party_map { Entity }
 import ./register { Matter, Party, Role }
@@ -24,6 +25,10 @@ pub fn release(
     (old state).docket.row(id) is some(intake)
       and found is some(screening)
       and is_clear(old state, id, intake, screening)
+  }
+
+  claim if succeeds and decision.outcome is :cleared {
+    state.docket.row(id) is some(intake) and passes_screening(state, id, intake)
   }
 
   // Only an undecided intake is decided, and it gets this decision.
@@ -52,12 +57,8 @@ pub fn release(
 
 spec fn is_clear(state: State, id: Text, intake: Intake, found: Screening) -> Bool {
   intake.interview.is_complete()
-    and found.intake_id == id
-    and found.map == intake.interview.map
-    and found.register_version == state.register.version
-    and every each in found.matches {
-      state.reviews.row(id, each.id) is some(review) and review.verdict is :no_conflict | :waived
-    }
+    and found.is_of(state.register, id, intake.interview.map)
+    and has_no_open_match(state, id, intake)
 }
 
 fn obstacle(
@@ -72,10 +73,7 @@ fn obstacle(
   if not intake.interview.is_complete() { return :unanswered }
 
   // The screening was made before this change began.
-  is_current = found.intake_id == id
-    and found.register_version == state.register.version
-    and found.map == intake.interview.map
-  if not is_current { return :stale }
+  if not found.is_of(state.register, id, intake.interview.map) { return :stale }
 
   for each in found.matches {
     review = state.reviews.get(officer, id, each.id) else return :unreviewed
@@ -83,17 +81,6 @@ fn obstacle(
   }
 
   none
-}
-
-// Whether the matter belongs to the intake's team, and has each name and former name on its map.
-fn records(matter: Matter, intake: Intake) -> Bool {
-  entities = intake.interview.map.entities
-  matter.team == intake.team
-    and matter.parties.size == entities.size
-    and every i, entity in entities {
-      matter.parties[i].name == entity.name
-        and matter.parties[i].former_names == entity.former_names
-    }
 }
 
 fn matter_from(intake: Intake) -> Matter {

@@ -52,7 +52,7 @@ pub Docket is store.Tables
 
 pub fn Docket.new() -> Docket { Docket {} }
 
-pub spec fn Docket.row(self, id: Text) -> Intake? { @intakes.row(id) }
+pub spec fn Docket.row(self, id: Text) -> Intake? { @intakes.contents().get(id) }
 
 pub fn Docket.get(self, viewer: Viewer, id: Str) -> Intake? {
   claim if result is some(intake) and viewer.team is some(team) { intake.team == team }
@@ -97,4 +97,11 @@ pub fn Docket.guard_rules(self, before: Docket, edit tx: Tx, post: Post?) {
   })
 
   tx.guard_rule("only its team changes an intake, and only an officer decides it", by_right_person)
+}
+
+pub inline fn Docket.clears_only_finished_since(self, before: Docket) -> Bool {
+  @intakes.all_changes(before.intakes, (_, _, later) => {
+    intake = later else return true
+    intake.decision?.outcome is not some(:cleared) or intake.interview.is_complete()
+  })
 }

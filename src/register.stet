@@ -31,7 +31,7 @@ pub Register is store.Tables
 
 pub fn Register.new() -> Register { Register {} }
 
-pub spec fn Register.row(self, id: Text) -> Matter? { @matters.row(id) }
+pub spec fn Register.row(self, id: Text) -> Matter? { @matters.contents().get(id) }
 
 pub fn Register.get(self, viewer: Viewer, id: Str) -> Matter? {
   claim if result is some(matter) and viewer.team is some(team) { matter.team == team }
@@ -61,6 +61,27 @@ pub fn Register.listed(self, _officer: Officer, id: Str) -> Matter {
   claim @row(id) == some(result)
 
   @matters.get(id) else panic("the id came from this register")
+}
+
+// The versions alone would tell, but a proof can't know that two registers share a history.
+pub fn Register.is_same_as(self, other: Register) -> Bool {
+  claim if result {
+    @version == other.version and every id: Text { @row(id) == other.row(id) }
+  }
+
+  claim if identical(self, other) { result }
+
+  @version == other.version and @is_within(other) and other.is_within(self)
+}
+
+fn Register.is_within(self, other: Register) -> Bool {
+  claim result == every id: Text { @row(id) is none or @row(id) == other.row(id) }
+
+  for row in @matters.all() {
+    if other.matters.read(row.key(), matter => matter == row.value()) != true { return false }
+  }
+
+  true
 }
 
 pub fn Register.put(edit self, _officer: Officer, id: Str, take matter: Matter) {

@@ -23,7 +23,7 @@ pub Reviews is store.Tables
 pub fn Reviews.new() -> Reviews { Reviews {} }
 
 pub spec fn Reviews.row(self, intake_id: Text, match_id: Text) -> Review? {
-  @rows.row((intake_id, match_id))
+  @rows.contents().get((intake_id, match_id))
 }
 
 pub fn Reviews.get(self, _officer: Officer, intake_id: Str, match_id: Str) -> Review? {

@@ -17,10 +17,27 @@ pub data Match { id: Text, entity: Size, matter_id: Text }
 
 // Only `screen` makes one. It holds what was compared, so that a decision can tell if it's stale.
 pub type Screening {
-  pub readonly intake_id: Text,
+  intake_id: Text,
   pub readonly map: PartyMap,
-  pub readonly register_version: Int,
+  register: Register,
   pub readonly matches: List<Match>,
+}
+  claim every found: Match {
+    @matches.has(found) == is_match(found, @register, @intake_id, @map)
+  }
+
+pub fn Screening.is_of(self, register: Register, intake_id: Str, map: PartyMap) -> Bool {
+  claim if result {
+    @intake_id == intake_id and @map == map and @register.version == register.version
+  }
+
+  claim if result {
+    every found: Match {
+      @matches.has(found) == is_match(found, register, intake_id, map)
+    }
+  }
+
+  @intake_id == intake_id and @map == map and @register.is_same_as(register)
 }
 
 // Whether one of these spellings is like any name of one of the matter's parties.
@@ -45,8 +62,7 @@ pub spec fn is_match(found: Match, register: Register, intake_id: Text, map: Par
 }
 
 pub fn screen(officer: Officer, register: Register, intake_id: Str, map: PartyMap) -> Screening {
-  claim result.intake_id == intake_id and result.register_version == register.version
-  claim result.map == map
+  claim result.is_of(register, intake_id, map)
 
   // No matter, entity or former name is passed over.
   claim every matter_id: Text {
@@ -81,12 +97,21 @@ pub fn screen(officer: Officer, register: Register, intake_id: Str, map: PartyMa
       }
     }
 
-    invariant every found in matches { is_match(found, register, intake_id, map) }
+    invariant every found: Match {
+      matches.has(found)
+        == (ids[..done].has(found.matter_id) and is_match(found, register, intake_id, map))
+    }
 
-    matches.append(matches_in(matter_id, register.listed(officer, matter_id), sought))
+    more = matches_in(matter_id, register.listed(officer, matter_id), sought)
+    prove every found: Match {
+      more.has(found)
+        == (found.matter_id == matter_id and is_match(found, register, intake_id, map))
+    }
+
+    matches.append(more)
   }
 
-  Screening { intake_id, map, register_version: register.version, matches }
+  Screening { intake_id, map, register: copy register, matches }
 }
 
 spec fn has_match(matches: [Match], matter_id: Text, entity: Int) -> Bool {

@@ -2,6 +2,7 @@
 import server/saved_state { Tx }
 import server/store
 import ./access { Post }
+import ./clearing
 import ./docket { Docket }
 import ./register { Register }
 import ./reviews { Reviews }
@@ -42,5 +43,14 @@ pub State is saved_state.Stored {
     kept_is_counted =
       tx.keeps_rule("each change to a matter raises the register's version", is_counted)
     proved require kept_is_counted
+
+    is_finished = docket.clears_only_finished_since(before.docket)
+    kept_is_finished = tx.keeps_rule("no intake clears while a question is open", is_finished)
+    proved require kept_is_finished
+
+    // This one is only proved, since testing it would mean screening while other writers wait.
+    if not tx.skips_proof {
+      proved require clearing.clears_rightly(before, after)
+    }
   }
 }

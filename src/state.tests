@@ -113,4 +113,13 @@ test "a decided intake never changes" {
   decide(edit state, :declined)
   expect not is_allowed(state, "olga", after => decide(edit after, :cleared))
   expect not is_allowed(state, "ann", after => put_intake(edit after, "tax"))
+
+  decide(edit state, :cleared)
+  expect not is_allowed(state, "olga", after => decide(edit after, :declined))
+}
+
+test "no intake clears while a question is open" {
+  var state = staffed()
+  put_intake(edit state, "tax")
+  expect not is_allowed(state, "olga", after => decide(edit after, :cleared))
 }
