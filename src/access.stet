@@ -1,5 +1,6 @@
 // Who may do what. A post is looked up at each request, so access ends when the post does.
 import error
+import server/saved_state { Tx }
 import ./docket { Intake }
 import ./state { State }
 
@@ -56,6 +57,10 @@ pub fn lawyer(state: State, user_id: Str) -> Lawyer {
   some(:lawyer(team)) = state.posts.get(user_id)
     else fail error.forbidden("only a lawyer may do that", code: "lawyers_only")
   Lawyer { team }
+}
+
+pub fn permit_changing_post(tx: Tx, member_id: Str) {
+  if tx.role < admin_role or member_id == tx.user_id { fail error.forbidden() }
 }
 
 // Another team's intake gets 404, as if it didn't exist.

@@ -49,7 +49,7 @@ pub fn release(
   if decision.outcome is :cleared {
     screening = found else fail Obstacle.stale
     if obstacle(state, officer, id, intake, screening) is some(reason) { fail reason }
-    state.register.put(officer, id, matter_from(intake))
+    state.register.add(officer, id, matter_from(intake))
   }
 
   state.docket.decide(officer, id, decision)

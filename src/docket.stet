@@ -1,6 +1,5 @@
 // The intakes. The table is private, so each way to an intake says who is asking. A lawyer sees all
 // of her team's intakes, so nothing about matches or reviews may be stored here.
-import server/saved_state { Tx }
 import server/store
 import ./access { Lawyer, Officer, Post, Team, Viewer }
 import ./interview { Interview }
@@ -73,6 +72,10 @@ pub fn Docket.page(
   @intakes.all_by(it => it.lists).under(list).page(from, limit, (id, intake) => (id, intake))
 }
 
+pub fn Docket.add(edit self, _lawyer: Lawyer, new_id: Str, take intake: Intake) {
+  @intakes.insert(new_id, intake)
+}
+
 pub fn Docket.put(edit self, _lawyer: Lawyer, id: Str, take intake: Intake) {
   @intakes.put(id, intake)
 }
@@ -81,12 +84,13 @@ pub fn Docket.decide(edit self, _officer: Officer, id: Str, decision: Decision) 
   if not @intakes.update(id, intake => { intake.decision = decision }) { panic("no such intake") }
 }
 
-// `post` is that of whoever makes the change.
-pub fn Docket.guard_rules(self, before: Docket, edit tx: Tx, post: Post?) {
-  is_final = @intakes.all_old_rows(before.intakes, intake => intake.decision is none)
-  tx.guard_rule("a decided intake never changes", is_final)
+pub inline fn Docket.keeps_decisions_of(self, before: Docket) -> Bool {
+  @intakes.all_old_rows(before.intakes, intake => intake.decision is none)
+}
 
-  by_right_person = @intakes.all_changes(before.intakes, (_, earlier, later) => {
+// `post` is that of whoever makes the change.
+pub inline fn Docket.may_follow(self, before: Docket, post: Post?) -> Bool {
+  @intakes.all_changes(before.intakes, (_, earlier, later) => {
     intake = later else return false
     match post {
       some(:lawyer(team)) =>
@@ -95,8 +99,6 @@ pub fn Docket.guard_rules(self, before: Docket, edit tx: Tx, post: Post?) {
       none => false
     }
   })
-
-  tx.guard_rule("only its team changes an intake, and only an officer decides it", by_right_person)
 }
 
 pub inline fn Docket.clears_only_finished_since(self, before: Docket) -> Bool {

@@ -78,7 +78,7 @@ pub fn reply_to_open(
     interview,
   }
 
-  state.docket.put(lawyer, id, intake)
+  state.docket.add(lawyer, id, intake)
   http.json_of(201, intake_views.progress(id, intake))
 }
 

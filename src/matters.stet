@@ -46,7 +46,7 @@ fn create(caller: SignedIn<Text>, request: Request, new: NewMatter) -> Response 
   database.write(request, caller, (state, tx) => {
     officer = access.officer(state, tx.user_id)
     (id, matter) = (ids.new(), Matter { title: new.title, team: new.team, parties: new.parties })
-    state.register.put(officer, id, matter)
+    state.register.add(officer, id, matter)
     Created(view(id, matter)).respond()
   })
 }

@@ -1,6 +1,5 @@
 // The firm's matters. The table is private, so each way to a matter says who is asking.
 import json { Json }
-import server/saved_state { Tx }
 import server/store
 import ./access { Officer, Team, Viewer }
 import ./names { Name }
@@ -84,15 +83,25 @@ fn Register.is_within(self, other: Register) -> Bool {
   true
 }
 
+pub fn Register.add(edit self, _officer: Officer, new_id: Str, take matter: Matter) {
+  @matters.insert(new_id, matter)
+  @version += 1
+}
+
 pub fn Register.put(edit self, _officer: Officer, id: Str, take matter: Matter) {
   @matters.put(id, matter)
   @version += 1
 }
 
-pub fn Register.guard_rules(self, before: Register, edit tx: Tx, is_by_officer: Bool) {
-  by_officer =
-    @matters.all_changes(before.matters, (_, _, new) => is_by_officer and new is not none)
-  tx.guard_rule("only an officer records a matter, and nobody removes one", by_officer)
+pub inline fn Register.may_follow(self, before: Register, is_by_officer: Bool) -> Bool {
+  @matters.all_changes(before.matters, (_, _, new) => is_by_officer and new is not none)
+}
+
+pub inline fn Register.counts_amendments_since(self, before: Register) -> Bool {
+  @matters.all_changes(before.matters, (_, earlier, later) => match (earlier, later) {
+    (some(was), some(amended)) => amended.revision > was.revision
+    else => true
+  })
 }
 
 pub inline fn Register.counts_changes_since(self, before: Register) -> Bool {

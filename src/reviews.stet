@@ -1,5 +1,4 @@
 // Officers' verdicts on matches. The table is private, and only an officer can get at it.
-import server/saved_state { Tx }
 import server/store
 import ./access { Officer }
 
@@ -51,10 +50,8 @@ pub fn Reviews.put(
   @rows.put((intake_id, match_id), review)
 }
 
-pub fn Reviews.guard_rules(self, before: Reviews, edit tx: Tx, is_by_officer: Bool) {
-  is_signed = @rows.all_changes(before.rows, (_, _, later) => {
-    is_by_officer and later is some(review) and review.officer == tx.user_id
+pub inline fn Reviews.may_follow(self, before: Reviews, user_id: Str, is_officer: Bool) -> Bool {
+  @rows.all_changes(before.rows, (_, _, later) => {
+    is_officer and later is some(review) and review.officer == user_id
   })
-
-  tx.guard_rule("a review is signed by the officer who made it, and nobody removes one", is_signed)
 }

@@ -33,6 +33,7 @@ fn appoint(caller: Staff<Text>, request: Request, id: Str, appointment: Appointm
       fail error.conflict("an administrator can't hold a post", code: "is_administrator")
     }
 
+    access.permit_changing_post(tx, id)
     state.posts.put(id, appointment.post())
     tx.withhold_stored_responses(id)  // They may show what the old post could see.
     http.empty(204)
@@ -43,6 +44,7 @@ fn appoint(caller: Staff<Text>, request: Request, id: Str, appointment: Appointm
 fn dismiss(caller: Staff<Text>, request: Request, id: Str) -> Response {
   database.write(request, caller, (state, tx) => {
     _ = error.found(state.posts.get(id))
+    access.permit_changing_post(tx, id)
     state.posts.remove(id)
     tx.withhold_stored_responses(id)
     http.empty(204)

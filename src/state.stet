@@ -31,12 +31,38 @@ pub State is saved_state.Stored {
       tx.role >= access.admin_role and id != tx.user_id
     })
 
-    tx.guard_rule("only an administrator changes a post, and never their own", by_admin)
+    kept_by_admin =
+      tx.keeps_rule("only an administrator changes a post, and never their own", by_admin)
+    proved require kept_by_admin
 
-    is_by_officer = access.is_officer(before, tx.user_id)
-    register.guard_rules(before.register, edit tx, is_by_officer)
-    reviews.guard_rules(before.reviews, edit tx, is_by_officer)
-    docket.guard_rules(before.docket, edit tx, before.posts.get(tx.user_id))
+    is_officer = access.is_officer(before, tx.user_id)
+    by_officer = register.may_follow(before.register, is_officer)
+    kept_by_officer =
+      tx.keeps_rule("only an officer records a matter, and nobody removes one", by_officer)
+    proved require kept_by_officer
+
+    is_signed = reviews.may_follow(before.reviews, tx.user_id, is_officer)
+    kept_is_signed = tx.keeps_rule(
+      "a review is signed by the officer who made it, and nobody removes one",
+      is_signed,
+    )
+    proved require kept_is_signed
+
+    is_final = docket.keeps_decisions_of(before.docket)
+    kept_is_final = tx.keeps_rule("a decided intake never changes", is_final)
+    proved require kept_is_final
+
+    by_right_person = docket.may_follow(before.docket, before.posts.get(tx.user_id))
+    kept_by_right_person = tx.keeps_rule(
+      "only its team changes an intake, and only an officer decides it",
+      by_right_person,
+    )
+    proved require kept_by_right_person
+
+    // A match's id covers the revision, so this is what makes its review lapse.
+    is_revised = register.counts_amendments_since(before.register)
+    kept_is_revised = tx.keeps_rule("each amendment raises its matter's revision", is_revised)
+    proved require kept_is_revised
 
     // A decision relies on this to tell that its screening is stale.
     is_counted = register.counts_changes_since(before.register)

@@ -43,6 +43,15 @@ test "only an officer records a matter, and nobody removes one" {
   expect not is_allowed(state, "olga", after => after.register = Register.new())
 }
 
+test "each amendment raises its matter's revision" {
+  var state = staffed()
+  add_matter(edit state)
+  revision = each(0, 1, 2)
+  amended = register.Matter { title: "Other advice", team: "tax", parties: [], revision }
+  expect is_allowed(state, "olga", after => after.register.put(olga(), "m", amended))
+    == (revision == 2)
+}
+
 fn add_review(edit state: State, signed_by: Str) {
   review = reviews.Review {
     entity: "Acme",
