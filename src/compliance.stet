@@ -7,11 +7,12 @@ import ./access
 import ./decisions { Obstacle }
 import ./docket { Decision, Message, Outcome }
 import ./intake_views
-import ./match_views { MatchView, ReviewView }
+import ./match_views { MatchView }
+import ./names { Name }
 import ./paging { Page, PageSize, Wanted }
 import ./paths { Paths }
 import ./reviews { Note, Review, Verdict }
-import ./screening { Screening }
+import ./screening { Match, Screening }
 import ./state { database, State }
 
 pub fn add_routes(edit router: http.Router<Text>) {
@@ -25,13 +26,20 @@ pub fn add_routes(edit router: http.Router<Text>) {
   })
 }
 
+// Each handler hands its work to functions of the State, which privacy.stet has a proof about.
+
 fn screen(state: State, user_id: Str, intake_id: Str) -> Screening {
   officer = access.officer(state, user_id)
   intake = access.intake(state, user_id, intake_id)
   screening.screen(officer, state.register, intake_id, intake.interview.map)
 }
 
-data WantedMatches is http.Query { unreviewed: Bool = false, from: Text = "", limit: PageSize = 50 }
+pub data WantedMatches is http.Query {
+  unreviewed: Bool = false,
+  from: Text = "",
+  limit: PageSize = 50,
+}
+
 data Matches is Json { total: Int, unreviewed: Int, items: List<MatchView>, next: Text? }
 
 // A page ends early once it has about this many names.
@@ -42,112 +50,133 @@ fn list_matches(
   request: Request,
   id: Str,
   wanted: WantedMatches,
-) -> Matches {
-  database.read(request, state => {
-    officer = access.officer(state, caller.id)
-    found = screen(state, caller.id, id)
-    unreviewed = found.matches.filter(each => state.reviews.get(officer, id, each.id) is none)
-    listed = if wanted.unreviewed { unreviewed[..] } else { found.matches[..] }
-    left = listed.filter(each => each.id > wanted.from).sorted_by(each => each.id[..])
+) -> Response {
+  database.read(request, state => reply_to_list_matches(state, caller.id, id, wanted))
+}
 
-    paths = Paths(found.map)
-    var items = List<MatchView>(), weight = 0
-    for each in left.first_items(wanted.limit) {
-      matter = state.register.listed(officer, each.matter_id)
-      item =
-        match_views.view(found.map, paths, each, matter, state.reviews.get(officer, id, each.id))
-      weight += item.weight()
-      items.push(item)
-      if weight > max_page_weight { break }
-    }
+pub fn reply_to_list_matches(
+  state: State,
+  user_id: Str,
+  id: Str,
+  wanted: WantedMatches,
+) -> Response {
+  officer = access.officer(state, user_id)
+  found = screen(state, user_id, id)
+  unreviewed = found.matches.filter(each => state.reviews.get(officer, id, each.id) is none)
+  listed = if wanted.unreviewed { unreviewed[..] } else { found.matches[..] }
+  left = listed.filter(each => each.id > wanted.from).sorted_by(each => each.id[..])
 
-    next = if items.size < left.size { items.last()?.id } else { none }
-    Matches { total: found.matches.size, unreviewed: unreviewed.size, next, items }
-  })
+  paths = Paths(found.map)
+  var items = List<MatchView>(), weight = 0
+  for each in left.first_items(wanted.limit) {
+    matter = state.register.listed(officer, each.matter_id)
+    item = match_views.view(found.map, paths, each, matter, state.reviews.get(officer, id, each.id))
+    weight += item.weight()
+    items.push(item)
+    if weight > max_page_weight { break }
+  }
+
+  next = if items.size < left.size { items.last()?.id } else { none }
+  matches = Matches { total: found.matches.size, unreviewed: unreviewed.size, next, items }
+  http.json_of(200, matches)
 }
 
 // A large client has many matters, so one verdict can cover many matches.
-type MatchIds = List<Text> where 1 <= it.size <= 1_000
-data NewReview is Json { matches: MatchIds, verdict: Verdict, note: Note }
+pub type MatchIds = List<Text> where 1 <= it.size <= 1_000
+pub data NewReview is Json { matches: MatchIds, verdict: Verdict, note: Note }
 
 // The screening may be stale by the time of the write. A review then names a match that has gone,
 // and counts for nothing.
 fn add_reviews(caller: SignedIn<Text>, request: Request, id: Str, new: NewReview) -> Response {
-  named = database.read(request, state => {
-    (found, wanted) = (screen(state, caller.id, id), Set.of(new.matches))
-    found.matches
-      .filter(each => wanted.has(each.id))
-      .map(each => (each, copy found.map.entities[each.entity].name))
-  })
-
+  named = database.read(request, state => named_matches(state, caller.id, id, new))
   database.write(request, caller, (state, tx) => {
-    officer = access.officer(state, tx.user_id)
-    _ = access.undecided_intake(state, tx.user_id, id)
-    if named.size < Set.of(new.matches).size {
-      fail error.conflict(
-        "a match has changed or doesn't exist, so list them again",
-        code: "changed",
-      )
-    }
-
-    for (each, entity) in named {
-      review = Review {
-        entity,
-        matter_id: each.matter_id,
-        verdict: new.verdict,
-        note: new.note,
-        officer: officer.id,
-        at: tx.now,
-      }
-
-      state.reviews.put(officer, id, each.id, review)
-    }
-
-    http.empty(204)
+    reply_to_add_reviews(edit state, tx.user_id, id, tx.now, new, named)
   })
+}
+
+// Each comes with its entity's name.
+pub fn named_matches(state: State, user_id: Str, id: Str, new: NewReview) -> List<(Match, Name)> {
+  (found, wanted) = (screen(state, user_id, id), Set.of(new.matches))
+  found.matches
+    .filter(each => wanted.has(each.id))
+    .map(each => (each, copy found.map.entities[each.entity].name))
+}
+
+pub fn reply_to_add_reviews(
+  edit state: State,
+  user_id: Str,
+  id: Str,
+  now: Moment,
+  new: NewReview,
+  named: [(Match, Name)],
+) -> Response {
+  officer = access.officer(state, user_id)
+  _ = access.undecided_intake(state, user_id, id)
+  if named.size < Set.of(new.matches).size {
+    fail error.conflict("a match has changed or doesn't exist, so list them again", code: "changed")
+  }
+
+  for (each, entity) in named {
+    review = Review {
+      entity,
+      matter_id: each.matter_id,
+      verdict: new.verdict,
+      note: new.note,
+      officer: officer.id,
+      at: now,
+    }
+
+    state.reviews.put(officer, id, each.id, review)
+  }
+
+  http.empty(204)
 }
 
 // This includes the reviews of matches that have since changed or gone.
-fn list_reviews(
-  caller: SignedIn<Text>,
-  request: Request,
-  id: Str,
-  wanted: Wanted,
-) -> Page<ReviewView> {
-  database.read(request, state => {
-    officer = access.officer(state, caller.id)
-    _ = access.intake(state, caller.id, id)
-    page = state.reviews.page(officer, id, wanted.from, wanted.limit)
-    Page {
-      items: page.items.map(((match_id, review)) => match_views.review_view(match_id, review)),
-      next: page.next,
-    }
+fn list_reviews(caller: SignedIn<Text>, request: Request, id: Str, wanted: Wanted) -> Response {
+  database.read(request, state => reply_to_list_reviews(state, caller.id, id, wanted))
+}
+
+pub fn reply_to_list_reviews(state: State, user_id: Str, id: Str, wanted: Wanted) -> Response {
+  officer = access.officer(state, user_id)
+  _ = access.intake(state, user_id, id)
+  page = state.reviews.page(officer, id, wanted.from, wanted.limit)
+  items = page.items.map(((match_id, review)) => match_views.review_view(match_id, review))
+  http.json_of(200, Page { items, next: page.next })
+}
+
+pub data NewDecision is Json { outcome: Outcome, message: Message = "" }
+
+fn decide(caller: SignedIn<Text>, request: Request, id: Str, new: NewDecision) -> Response {
+  found = database.read(request, state => screening_for(state, caller.id, id, new))
+  database.write(request, caller, (state, tx) => {
+    reply_to_decide(edit state, tx.user_id, id, tx.now, new, found)
   })
 }
 
-data NewDecision is Json { outcome: Outcome, message: Message = "" }
-
-fn decide(caller: SignedIn<Text>, request: Request, id: Str, new: NewDecision) -> Response {
-  found: Screening? = match new.outcome {
-    :cleared => database.read(request, state => screen(state, caller.id, id))
+pub fn screening_for(state: State, user_id: Str, id: Str, new: NewDecision) -> Screening? {
+  match new.outcome {
+    :cleared => screen(state, user_id, id)
     :declined => none
   }
+}
 
-  database.write(request, caller, (state, tx) => {
-    officer = access.officer(state, tx.user_id)
-    decision = Decision {
-      outcome: new.outcome,
-      message: new.message,
-      officer: officer.id,
-      at: tx.now,
-    }
+pub fn reply_to_decide(
+  edit state: State,
+  user_id: Str,
+  id: Str,
+  now: Moment,
+  new: NewDecision,
+  found: Screening?,
+) -> Response {
+  officer = access.officer(state, user_id)
+  decision = Decision { outcome: new.outcome, message: new.message, officer: officer.id, at: now }
 
-    decisions.release(edit state, officer, id, decision, found) catch Obstacle(obstacle) {
-      fail explain(obstacle)
-    }
+  decisions.release(edit state, officer, id, decision, found) catch Obstacle(obstacle) {
+    fail explain(obstacle)
+  }
 
-    http.json_of(200, intake_views.decision_view(decision))
-  })
+  http.json_of(200, intake_views.decision_view(decision))
 }
 
 fn explain(obstacle: Obstacle) -> error.Error {

@@ -7,7 +7,7 @@ import ./access { Team }
 import ./ids
 import ./paging { Page, Wanted }
 import ./register { Matter, Party, Title }
-import ./state { database }
+import ./state { database, State }
 
 pub fn add_routes(edit router: http.Router<Text>) {
   router.read("GET /matters", list)
@@ -15,6 +15,8 @@ pub fn add_routes(edit router: http.Router<Text>) {
   router.write("POST /matters", create)
   router.write("PUT /matters/:id", amend)
 }
+
+// Each handler hands its work to a function of the State, which privacy.stet has a proof about.
 
 data MatterSummary is Json { id: Text, title: Text, team: Text }
 data MatterView is Json { id: Text, title: Text, team: Text, parties: List<Party>, revision: Int }
@@ -24,48 +26,60 @@ fn view(id: Str, matter: Matter) -> MatterView {
   MatterView { id, title, team, parties, revision }
 }
 
-fn list(caller: SignedIn<Text>, request: Request, wanted: Wanted) -> Page<MatterSummary> {
-  database.read(request, state => {
-    page = state.register.page(access.viewer(state, caller.id), wanted.from, wanted.limit)
-    items =
-      page.items.map(((id, matter)) => MatterSummary { id, title: matter.title, team: matter.team })
-    Page { items, next: page.next }
-  })
+fn list(caller: SignedIn<Text>, request: Request, wanted: Wanted) -> Response {
+  database.read(request, state => reply_to_list(state, caller.id, wanted))
 }
 
-fn show(caller: SignedIn<Text>, request: Request, id: Str) -> MatterView {
-  database.read(request, state => {
-    view(id, error.found(state.register.get(access.viewer(state, caller.id), id)))
-  })
+pub fn reply_to_list(state: State, user_id: Str, wanted: Wanted) -> Response {
+  page = state.register.page(access.viewer(state, user_id), wanted.from, wanted.limit)
+  items =
+    page.items.map(((id, matter)) => MatterSummary { id, title: matter.title, team: matter.team })
+  http.json_of(200, Page { items, next: page.next })
 }
 
-type Parties = List<Party> where 1 <= it.size <= 10_000
-data NewMatter is Json { title: Title, team: Team, parties: Parties }
+fn show(caller: SignedIn<Text>, request: Request, id: Str) -> Response {
+  database.read(request, state => reply_to_show(state, caller.id, id))
+}
+
+pub fn reply_to_show(state: State, user_id: Str, id: Str) -> Response {
+  http.json_of(200, view(id, error.found(state.register.get(access.viewer(state, user_id), id))))
+}
+
+pub type Parties = List<Party> where 1 <= it.size <= 10_000
+pub data NewMatter is Json { title: Title, team: Team, parties: Parties }
 
 fn create(caller: SignedIn<Text>, request: Request, new: NewMatter) -> Response {
   database.write(request, caller, (state, tx) => {
-    officer = access.officer(state, tx.user_id)
-    (id, matter) = (ids.new(), Matter { title: new.title, team: new.team, parties: new.parties })
-    state.register.add(officer, id, matter)
-    Created(view(id, matter)).respond()
+    reply_to_create(edit state, tx.user_id, ids.new(), new)
   })
+}
+
+pub fn reply_to_create(edit state: State, user_id: Str, id: Str, new: NewMatter) -> Response {
+  officer = access.officer(state, user_id)
+  matter = Matter { title: new.title, team: new.team, parties: new.parties }
+  state.register.add(officer, id, matter)
+  Created(view(id, matter)).respond()
 }
 
 // `revision` is the one that the officer read, so that she can't drop a party that a colleague has
 // just added.
-data Amendment is Json { title: Title, team: Team, parties: Parties, revision: Int }
+pub data Amendment is Json { title: Title, team: Team, parties: Parties, revision: Int }
 
 fn amend(caller: SignedIn<Text>, request: Request, id: Str, amendment: Amendment) -> Response {
   database.write(request, caller, (state, tx) => {
-    officer = access.officer(state, tx.user_id)
-    current = error.found(state.register.get(access.viewer(state, tx.user_id), id))
-    Amendment { title, team, parties, revision } = amendment
-    if revision != current.revision {
-      fail error.conflict("the matter has changed since you read it", code: "changed")
-    }
-
-    matter = Matter { title, team, parties, revision: current.revision + 1 }
-    state.register.put(officer, id, matter)
-    http.json_of(200, view(id, matter))
+    reply_to_amend(edit state, tx.user_id, id, amendment)
   })
+}
+
+pub fn reply_to_amend(edit state: State, user_id: Str, id: Str, amendment: Amendment) -> Response {
+  officer = access.officer(state, user_id)
+  current = error.found(state.register.get(access.viewer(state, user_id), id))
+  Amendment { title, team, parties, revision } = amendment
+  if revision != current.revision {
+    fail error.conflict("the matter has changed since you read it", code: "changed")
+  }
+
+  matter = Matter { title, team, parties, revision: current.revision + 1 }
+  state.register.put(officer, id, matter)
+  http.json_of(200, view(id, matter))
 }

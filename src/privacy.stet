@@ -1,15 +1,19 @@
-// Proves that an interview doesn't depend on any matter or review. Nothing calls this code.
+// Proves that what a lawyer is sent depends on nothing that's hidden from her. Nothing calls this
+// code.
 import error
 import server/http
+import ./compliance { NewDecision, NewReview, WantedMatches }
 import ./fraction { Fraction }
-import ./intakes { NewIntake, Revision, Wanted }
+import ./intakes { NewIntake, Revision }
+import ./matters { Amendment, NewMatter }
+import ./paging
 import ./register { Register }
 import ./reviews { Reviews }
 import ./state { State }
 
 // Every route in intakes.stet, with its inputs. Add a case for each new one.
 pub type Call =
-  | list(Wanted)
+  | list(intakes.Wanted)
   | show(id: Text)
   | open(id: Text, now: Moment, threshold: Fraction, new: NewIntake)
   | revise(id: Text, revision: Revision)
@@ -53,4 +57,54 @@ pub fn matters_change_no_interview(
   // allow(lost-edit): the other world is only compared.
   there = outcome_of(edit other, user_id, call)
   proof_only(identical(here, there) and identical(state.docket, other.docket))
+}
+
+// Every route that's only for officers, with its inputs but for the id. Add a case for each new
+// one.
+pub type OfficersCall =
+  | create_matter(NewMatter)
+  | amend_matter(Amendment)
+  | list_matches(WantedMatches)
+  | list_reviews(paging.Wanted)
+  | add_reviews(now: Moment, new: NewReview)
+  | decide(now: Moment, new: NewDecision)
+
+fn officers_reply_to(
+  edit state: State,
+  user_id: Str,
+  id: Str,
+  call: OfficersCall,
+) -> http.Response {
+  match call {
+    :create_matter(new) => matters.reply_to_create(edit state, user_id, id, new)
+    :amend_matter(amendment) => matters.reply_to_amend(edit state, user_id, id, amendment)
+    :list_matches(wanted) => compliance.reply_to_list_matches(state, user_id, id, wanted)
+    :list_reviews(wanted) => compliance.reply_to_list_reviews(state, user_id, id, wanted)
+    :add_reviews(now, new) => {
+      named = compliance.named_matches(state, user_id, id, new)
+      compliance.reply_to_add_reviews(edit state, user_id, id, now, new, named)
+    }
+    :decide(now, new) => {
+      found = compliance.screening_for(state, user_id, id, new)
+      compliance.reply_to_decide(edit state, user_id, id, now, new, found)
+    }
+  }
+}
+
+// Anyone else gets the very same refusal, whatever is stored and whatever they ask.
+pub fn officers_routes_tell_others_nothing(
+  edit state: State,
+  user_id: Str,
+  id: Str,
+  call: OfficersCall,
+) -> ProofOnly<Bool> fails nothing {
+  claim result
+
+  if state.posts.get(user_id) is some(:officer) { return proof_only(true) }
+  expected = error.forbidden("only a compliance officer may do that", code: "officers_only")
+  _ = officers_reply_to(edit state, user_id, id, call) catch refusal {
+    return proof_only(identical(refusal, expected) and identical(state, old state))
+  }
+
+  proof_only(false)
 }
