@@ -4,6 +4,7 @@ import json { Json }
 import server/http { Request, Response, SignedIn }
 import server/verbs { Verbs }
 import ./access
+import ./clearing { has_no_open_match }
 import ./decisions { Obstacle }
 import ./docket { Decision, Message, Outcome }
 import ./intake_views
@@ -177,6 +178,22 @@ pub fn reply_to_decide(
   }
 
   http.json_of(200, intake_views.decision_view(decision))
+}
+
+// Nothing calls this. It's the two halves of `decide` with no other change between them.
+pub fn decide_undisturbed(edit state: State, user_id: Str, id: Str, now: Moment, new: NewDecision) {
+  // An officer can always decline an undecided intake, and can clear one that has no obstacle.
+  claim succeeds
+    == ((old state).posts.row(user_id) is some(:officer)
+      and (old state).docket.row(id) is some(intake)
+      and intake.decision is none
+      and (new.outcome is :declined
+        or (intake.interview.is_complete() and has_no_open_match(old state, id, intake))))
+
+  claim if succeeds { state.docket.row(id)?.decision?.outcome == some(new.outcome) }
+
+  found = screening_for(state, user_id, id, new)
+  _ = reply_to_decide(edit state, user_id, id, now, new, found)
 }
 
 fn explain(obstacle: Obstacle) -> error.Error {

@@ -31,6 +31,15 @@ pub fn release(
     state.docket.row(id) is some(intake) and passes_screening(state, id, intake)
   }
 
+  // Nothing else stands in an officer's way.
+  claim if (old state).posts.row(officer.id) is some(:officer)
+      and (old state).docket.row(id) is some(intake)
+      and intake.decision is none
+      and (decision.outcome is :declined
+        or (found is some(screening) and is_clear(old state, id, intake, screening))) {
+    succeeds
+  }
+
   // Only an undecided intake is decided, and it gets this decision.
   claim if succeeds {
     (old state).docket.row(id) is some(intake) and intake.decision is none
@@ -73,7 +82,7 @@ fn obstacle(
   if not intake.interview.is_complete() { return :unanswered }
 
   // The screening was made before this change began.
-  if not found.is_of(state.register, id, intake.interview.map) { return :stale }
+  if not found.is_current(state.register, id, intake.interview.map) { return :stale }
 
   for each in found.matches {
     review = state.reviews.get(officer, id, each.id) else return :unreviewed

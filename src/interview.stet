@@ -83,6 +83,13 @@ pub fn Interview.questions(self) -> List<Question> {
     }
   }
 
+  // Nothing else is asked.
+  claim every question in result {
+    any entity in @map.entities {
+      entity.identity == question.identity and @is_due(entity, question.topic)
+    }
+  }
+
   var open = List<Question>()
   for entity in @map.entities {
     for topic in Topic.all {
@@ -96,11 +103,9 @@ pub fn Interview.questions(self) -> List<Question> {
 }
 
 pub fn Interview.is_complete(self) -> Bool {
-  claim if result {
-    every entity in @map.entities {
-      every topic: Topic {
-        if @is_due(entity, topic) { @answers.has((entity.identity, topic)) }
-      }
+  claim result == every entity in @map.entities {
+    every topic: Topic {
+      if @is_due(entity, topic) { @answers.has((entity.identity, topic)) }
     }
   }
 

@@ -64,11 +64,7 @@ pub fn Register.listed(self, _officer: Officer, id: Str) -> Matter {
 
 // The versions alone would tell, but a proof can't know that two registers share a history.
 pub fn Register.is_same_as(self, other: Register) -> Bool {
-  claim if result {
-    @version == other.version and every id: Text { @row(id) == other.row(id) }
-  }
-
-  claim if identical(self, other) { result }
+  claim result == (@version == other.version and every id: Text { @row(id) == other.row(id) })
 
   @version == other.version and @is_within(other) and other.is_within(self)
 }

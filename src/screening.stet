@@ -26,11 +26,15 @@ pub type Screening {
     @matches.has(found) == is_match(found, @register, @intake_id, @map)
   }
 
-pub fn Screening.is_of(self, register: Register, intake_id: Str, map: PartyMap) -> Bool {
-  claim if result {
-    @intake_id == intake_id and @map == map and @register.version == register.version
-  }
+pub spec fn Screening.is_of(self, register: Register, intake_id: Text, map: PartyMap) -> Bool {
+  @intake_id == intake_id
+    and @map == map
+    and @register.version == register.version
+    and every matter_id: Text { @register.row(matter_id) == register.row(matter_id) }
+}
 
+pub fn Screening.is_current(self, register: Register, intake_id: Str, map: PartyMap) -> Bool {
+  claim result == @is_of(register, intake_id, map)
   claim if result {
     every found: Match {
       @matches.has(found) == is_match(found, register, intake_id, map)
