@@ -68,8 +68,14 @@ pub fn Docket.page(
   from: Str,
   limit: Int,
 ) -> store.Page<(Text, Intake)> {
+  claim if viewer.team is some(team) {
+    every (id, intake) in result.items { intake.team == team and identical(@row(id), some(intake)) }
+  }
+
   list: (Text, Text) = (viewer.team else "", status?.name else "")
-  @intakes.all_by(it => it.lists).under(list).page(from, limit, (id, intake) => (id, intake))
+  @intakes.all_by(it => it.lists).under(list).page(from, limit, (id, intake) => {
+    if viewer.may_see(intake.team) { some((id, intake)) } else { none }
+  })
 }
 
 pub fn Docket.add(edit self, _lawyer: Lawyer, new_id: Str, take intake: Intake) {

@@ -3,7 +3,7 @@ import json
 import tasks
 import server/access_test { Customer }
 import server/request_search
-import server/scenarios { anonymous, kill, start }
+import server/scenarios { TestClient, anonymous, kill, start }
 import server/two_worlds
 import ./answers { NamedParty }
 import ./firm { answer, decide, enter, first_match, review }
@@ -435,6 +435,57 @@ test "a lawyer can't tell how a match was reviewed" with scenarios {
     )
     firm.finish_interview(ann, intake)
   })
+}
+
+test "a lawyer can't tell that another team has opened an intake against her client"
+    with scenarios {
+  two_worlds.run(with_server, worlds => {
+    (ann, bo) = (firm.lawyer("ann", "tax"), firm.lawyer("bo", "tax-2"))
+    intake = firm.open_intake(ann, "Acme", "Rival")
+    parties: List<NamedParty> = [saying.client("Rival"), saying.opponent("Acme")]
+    body = json.object().put("title", "Rival v. Acme").put("parties", parties).finish()
+    hidden = worlds.secretly(owner: bo, outsiders: [ann], () => bo.post("/intakes", body))
+
+    _ = firm.open_intake(ann, "Acme", "Zenith")
+    _ = answer(ann, "/intakes/{hidden.text_at("id")}", owners("Acme", []))
+    firm.finish_interview(ann, intake)
+    expect count_by_pages(ann, "/intakes") == 2
+
+    matter = firm.matter_for("tax", "Rival")
+    _ = ann.post("/matters", matter.finish())
+    _ = ann.put("/matters/{hidden.text_at("id")}", matter.put("revision", 1).finish())
+  })
+}
+
+test "a lawyer's pages of matters say nothing of those between them" with scenarios {
+  two_worlds.run(with_server, worlds => {
+    (olga, ann) = (firm.officer("olga"), firm.lawyer("ann", "tax"))
+    for _ in 0..3 { _ = firm.record_matter(olga, "tax", "Acme") }
+    _ = worlds.secretly(owner: olga, outsiders: [ann], () => {
+      for team in ["ta", "tax-2", "taxes", "ta", "tax-2"] {
+        _ = firm.record_matter(olga, team, "Rival")
+      }
+
+      olga.get("/matters")
+    })
+
+    expect count_by_pages(ann, "/matters") == 3
+
+    intake = firm.open_intake(ann, "Acme", "Rival")
+    _ = answer(ann, intake, owners("Acme", [("Rival", "1/2")]))
+    _ = review(ann, intake, "a guess", "waived")
+  })
+}
+
+// Reads a list an item at a time, so that every cursor is sent and used.
+fn count_by_pages(reader: TestClient, path: Str) -> Int {
+  var ids = Set<Text>(), cursor = ""
+  loop {
+    page = reader.get("{path}?limit=1&from={cursor}")
+    expect ids.add(page.text_at("items.0.id"))
+    if not page.contains(`"next"`) { return ids.size }
+    cursor = page.text_at("next")
+  }
 }
 
 // One team, with a matter and an intake. The next two tests find each route by themselves.

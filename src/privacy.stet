@@ -2,6 +2,7 @@
 // code.
 import error
 import server/http
+import ./access { Viewer }
 import ./compliance { NewDecision, NewReview, WantedMatches }
 import ./fraction { Fraction }
 import ./intakes { NewIntake, Revision }
@@ -57,6 +58,76 @@ pub fn matters_change_no_interview(
   // allow(lost-edit): the other world is only compared.
   there = outcome_of(edit other, user_id, call)
   proof_only(identical(here, there) and identical(state.docket, other.docket))
+}
+
+// Every route by which a lawyer reaches a case.
+pub type LawyersCall = interview(Call) | list_matters(paging.Wanted) | show_matter(id: Text)
+
+fn lawyers_outcome_of(edit state: State, user_id: Str, call: LawyersCall) -> Outcome {
+  response = match call {
+    :interview(step) => reply_to(edit state, user_id, step)
+    :list_matters(wanted) => matters.reply_to_list(state, user_id, wanted)
+    :show_matter(id) => matters.reply_to_show(state, user_id, id)
+  } catch refusal {
+    return :refused(refusal)
+  }
+
+  :replied(response)
+}
+
+// The team has the same intakes and matters in both. Other teams' may differ in any way, and so may
+// the reviews.
+spec fn agree_for(team: Text, here: State, there: State) -> Bool {
+  every id: Text {
+    (here.docket.row(id)?.team != some(team) and there.docket.row(id)?.team != some(team))
+      or identical(here.docket.row(id), there.docket.row(id))
+  }
+    and every id: Text {
+      (here.register.row(id)?.team != some(team) and there.register.row(id)?.team != some(team))
+        or identical(here.register.row(id), there.register.row(id))
+    }
+}
+
+// A proof doesn't know where the store ends a page. So that's left to the tests in two worlds, and
+// each `page` claims that its items are the team's own.
+fn pages_agree(here: State, there: State, viewer: Viewer, call: LawyersCall) -> ProofOnly<Bool> {
+  match call {
+    :interview(:list(wanted)) => {
+      ours = here.docket.page(viewer, wanted.status, wanted.from, wanted.limit)
+      theirs = there.docket.page(viewer, wanted.status, wanted.from, wanted.limit)
+      proof_only(identical(ours, theirs))
+    }
+    :list_matters(wanted) => {
+      ours = here.register.page(viewer, wanted.from, wanted.limit)
+      theirs = there.register.page(viewer, wanted.from, wanted.limit)
+      proof_only(identical(ours, theirs))
+    }
+    else => proof_only(true)
+  }
+}
+
+// Whatever other teams have, a lawyer's call gets the same reply or refusal, and leaves her team
+// the same cases for the next call.
+pub fn other_teams_change_no_reply(
+  edit here: State,
+  edit there: State,
+  user_id: Str,
+  call: LawyersCall,
+) -> ProofOnly<Bool> fails nothing {
+  claim result
+
+  some(:lawyer(team)) = here.posts.get(user_id) else return proof_only(true)
+  if there.posts.get(user_id) != here.posts.get(user_id) { return proof_only(true) }
+
+  viewer = access.viewer(here, user_id) catch _ { return proof_only(false) }
+  has_same_page = pages_agree(here, there, viewer, call)
+  ours = lawyers_outcome_of(edit here, user_id, call)
+  theirs = lawyers_outcome_of(edit there, user_id, call)
+  proof_only(
+    if agree_for(team, old here, old there) and has_same_page {
+      identical(ours, theirs) and agree_for(team, here, there)
+    }
+  )
 }
 
 // Every route that's only for officers, with its inputs but for the id. Add a case for each new

@@ -41,6 +41,10 @@ pub fn Register.get(self, viewer: Viewer, id: Str) -> Matter? {
 
 // A lawyer's pages come from her team's index, so that their cursors say nothing of other teams.
 pub fn Register.page(self, viewer: Viewer, from: Str, limit: Int) -> store.Page<(Text, Matter)> {
+  claim if viewer.team is some(team) {
+    every (id, matter) in result.items { matter.team == team and @row(id) == some(matter) }
+  }
+
   if viewer.team is some(team) {
     @matters.all_with_key(it => it.team, team).page(from, limit, (id, matter) => (id, matter))
   } else {
