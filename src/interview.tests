@@ -1,3 +1,7 @@
+import random
+import ./answers { Side }
+import ./paths { Paths }
+import ./plain_interview { Ratio, Told, Web, company_count, strongest_chain, whole }
 import ./saying { client, former_names, opponent, owners, subsidiaries }
 
 fn after(given: [Answer]) -> Interview {
@@ -98,5 +102,109 @@ test "whoever owns whom, the interview ends, and the order of answers makes no d
   for other, name in companies {
     if world[other][0] > 0 { expect asked.has((name, :owners)) }
     if world[0][other] > 0 { expect asked.has((name, :subsidiaries)) }
+  }
+}
+
+fn name_of(company: Int) -> Text { "Firm {company}" }
+fn number_of(name: Str) -> Int { name.last_bytes(1).to_int() else panic("it's a stranger") }
+fn old_names(listed: [(Int, Int)]) -> List<Text> { listed.map(((a, b)) => "Old {a}-{b}") }
+
+fn named(parties: [(Int, Side)]) -> List<NamedParty> {
+  parties.map(((company, side)) => NamedParty { name: name_of(company), side })
+}
+
+// A company is written differently in different places, and is still one entity.
+fn spoken(about: Int, topic: Topic, listed: [(Int, Int)]) -> Answer {
+  held = listed.map(((company, share)) => ("FIRM, {company}", "{share}/{whole}"))
+  stakes = held.map(stake => (stake.0[..], stake.1[..]))
+  match topic {
+    :former_names => former_names("firm {about}", old_names(listed).map(name => name[..]))
+    :owners => owners("firm {about}", stakes)
+    :subsidiaries => subsidiaries("firm {about}", stakes)
+  }
+}
+
+fn expect_map(map: PartyMap, web: Web) {
+  numbers = map.entities.map(entity => number_of(entity.name))
+  expect numbers.sorted() == plain_interview.companies().filter(company => web.is_tied(company))
+  expect numbers.first_items(web.told.parties.size) == web.told.parties.map(party => party.0)
+
+  kept = web.told.holdings().filter(held => web.is_tied(held.owner) and web.is_tied(held.company))
+  expect map.holdings
+      .map(held => (numbers[held.owner], numbers[held.company], "{held.share}"))
+      .sorted()
+    == kept
+      .map(held => (held.owner, held.company, Ratio { top: held.share, bottom: whole }.written()))
+      .sorted()
+
+  for position, entity in map.entities {
+    company = numbers[position]
+    expect entity.former_names.map(name => "{name}")
+      == old_names(web.told.answers.get((company, :former_names)) else [])
+    expect "{entity.stake_in_a_party}" == web.stake_in_a_party(company).written()
+    for side in Side.all {
+      expect entity.ties.count(tie => tie.side == side) == web.tie(company, side).top.sign()
+    }
+
+    for tie in entity.ties {
+      (party, holder) = (numbers[tie.party], numbers[tie.through])
+      expect web.told.parties.has((party, tie.side))
+      expect "{tie.stake}" == web.tie(company, tie.side).written()
+      expect "{tie.stake}" == web.stakes[holder][party].times(web.stakes[holder][company]).written()
+
+      strongest = strongest_chain(kept, holder, party).times(strongest_chain(kept, holder, company))
+      expect "{strength_of_path(map, position, tie)}" == strongest.written()
+    }
+  }
+}
+
+// Walks the path that an officer is shown, up from the party and then down to the entity.
+fn strength_of_path(map: PartyMap, entity: Size, tie: party_map.Tie) -> Fraction {
+  var at = tie.party, has_turned = false, strength = Fraction.one()
+  for step in Paths(map).connecting(entity, tie) {
+    if at == tie.through { has_turned = true }
+    expect at == if has_turned { step.owner } else { step.company }
+    at = if has_turned { step.company } else { step.owner }
+    strength = strength.times(step.share)
+  }
+
+  expect at == entity
+  strength
+}
+
+// Most steps answer an open question. The rest correct an answer, answer what wasn't asked or
+// change the parties, and any of them may be refused.
+test "the map, its paths and the questions are the model's, whatever is said" (seed: u64) {
+  var rng = random.new(seed), web = Web(Told { parties: [(0, :client), (1, :opponent)] })
+  threshold = Ratio { top: 1, bottom: [1, 2, 4, 4, 6, 12][rng.below(6)] }
+  var interview = Interview(named(web.told.parties), Fraction(1, u64(threshold.bottom)))
+  for _ in 0..40 {
+    var told = copy web.told, was_asked = true
+    next: Interview? = if rng.below(8) == 0 {
+      told.parties =
+        List.filled_by(1 + rng.below(3), _ => (rng.below(company_count), Side.all[rng.below(2)]))
+      interview.with_parties(named(told.parties)) catch _ { none }
+    } else {
+      open = web.open_questions(threshold)
+      stray = (rng.below(company_count), Topic.all[rng.below(3)])
+      (about, topic) = if rng.below(3) == 0 { stray } else { rng.choice(open) else stray }
+      was_asked = open.has((about, topic)) or told.answers.has((about, topic))
+      listed = List.filled_by(
+        rng.below(4),
+        _ => (rng.below(company_count), [1, 2, 3, 4, 6, 6, 9, 12][rng.below(8)]),
+      )
+      told.answers[(about, topic)] = listed
+      interview.with_answer(spoken(about, topic, listed)) catch _ { none }
+    }
+
+    expect (next is not none) == (was_asked and told.can_be_true())
+    interview = next else continue
+    web = Web(told)
+    expect_map(interview.map, web)
+
+    asked = interview.questions().map(question => (number_of(question.about), question.topic))
+    due = web.open_questions(threshold)
+    expect asked.size == due.size and Set.of(asked) == Set.of(due)
+    expect interview.is_complete() == due.is_empty()
   }
 }
