@@ -317,6 +317,21 @@ test "a titled owner matches a client's former name, and both are shown as typed
   })
 }
 
+test "the first way that an entity is written doesn't hide a client who is like the second"
+    with scenarios {
+  (first, second) = each(("JP Morgan", "J.P. Morgan"), ("J.P. Morgan", "JP Morgan"))
+  with_server(() => {
+    (olga, ann) = (firm.officer("olga"), firm.lawyer("ann", "tax"))
+    _ = firm.record_matter(olga, "ip", "John Pierpont Morgan")
+    intake = firm.open_intake(ann, "Acme", "Rival")
+    _ = answer(ann, intake, owners("Acme", [(first, "1%")]))
+    _ = answer(ann, intake, owners("Rival", [(second, "90%")]))
+    firm.finish_interview(ann, intake)
+    expect ann.get(intake).int_at("entities.size") == 3
+    expect decide(olga, intake, "cleared") == "unreviewed"
+  })
+}
+
 test "namesakes with different remarks are two entities" with scenarios {
   with_server(() => {
     ann = firm.lawyer("ann", "tax")

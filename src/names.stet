@@ -70,6 +70,12 @@ pub fn Spelling.resembles(self, other: Spelling) -> Bool {
     or other.doubtful_words.any(word => @cores.any(core => core.keeps(word)))
 }
 
+// Whether comparing one of these stands for comparing the other. "JP Morgan" and "J.P. Morgan" have
+// one identity, but only the second has initials.
+pub fn read_the_same(a: Str, b: Str) -> Bool {
+  a == b or Spelling { ..Spelling(a), name: b } == Spelling(b)
+}
+
 inline fn cores_are_alike(a: Phrase, b: Phrase) -> Bool {
   a.is_close_to(b) or a.begins(b) or b.begins(a) or a.is_within(b) or b.is_within(a)
 }

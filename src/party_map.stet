@@ -67,6 +67,14 @@ fn Sketch.place(edit self, name: Name) -> Size {
   @entities.size - 1
 }
 
+// Another way of writing an entity's name may be like a client whom the first way isn't like.
+fn Sketch.keep_spelling(edit self, position: Size, name: Name) {
+  entity = @entities[position]
+  if names.read_the_same(entity.name, name) or entity.former_names.has(name) { return }
+  @count_names(1)
+  @entities[position].former_names.push(name)
+}
+
 fn Sketch.count_names(edit self, more: Size) {
   @name_count += more
   if @name_count > max_names { fail Refusal.too_large }
@@ -77,7 +85,7 @@ fn Sketch.add(edit self, answer: Answer) {
   match answer {
     :former_names(given) => {
       @count_names(given.names.size)
-      @entities[subject].former_names = given.names
+      @entities[subject].former_names.extend(given.names)
     }
     :owners(given) => for (owner, share) in @place_all(given) {
       @hold(Holding { owner, company: subject, share })
@@ -96,6 +104,7 @@ fn Sketch.place_all(edit self, given: Stakes) -> List<(Size, Fraction)> {
   for stake in given.stakes {
     position = @place(stake.name)
     if not seen.add(position) { fail Refusal.named_twice(stake.name) }
+    @keep_spelling(position, stake.name)
     placed.push((position, stake.share.fraction))
   }
 

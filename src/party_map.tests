@@ -49,6 +49,20 @@ test "answers about someone who isn't tied to a party are left off the map" {
   expect map.holdings == [Holding { owner: 1, company: 0, share: Fraction.one() }]
 }
 
+test "another way of writing a name is kept only if it's read differently" {
+  map = draw(
+    [client("IBM, Inc.")],
+    [
+      owners("IBM Inc", [("I.B.M. Inc", "1%"), ("Fund", "50%")]),
+      former_names("IBM Inc", ["CTR"]),
+      subsidiaries("IBM Inc", [("I.B.M. Inc", "1%")]),
+      subsidiaries("Fund", [("ibm  inc", "50%")]),
+    ],
+  )
+
+  expect map.entities[0].former_names == ["I.B.M. Inc", "CTR"]
+}
+
 test "answers that can't all be true are refused" {
   (acme, parent) = ([client("Acme")], owners("Acme", [("Parent", "60%")]))
   expect draw([client("Acme"), opponent("acme.")], []) fails :named_twice("acme.")

@@ -101,6 +101,15 @@ def many_stakes():
     assert len(call(lawyer, "GET", intake)["holdings"]) == 4_000
 
 
+def many_spellings():
+    parties = [company() for _ in range(40)]
+    owners = [word(8) + " 0" + "(Я.Ю.)" * 25 for _ in range(100)]
+    intake = open_intake(*parties)
+    for commas, party in enumerate(parties):
+        answer(intake, "owners", party, [(owner + "," * commas, "1%") for owner in owners])
+    assert len(call(lawyer, "GET", intake)["entities"]) == 140
+
+
 def a_wide_group():
     parent = company()
     intake = open_intake(parent)
@@ -169,8 +178,8 @@ try:
     admin = call(None, "POST", "/login", {"name": "root", "password": "a long password"})["token"]
     officer = hire(admin, "olga", {"role": "officer"})
     lawyer = hire(admin, "ann", {"role": "lawyer", "team": "tax"})
-    cases = [a_long_chain, too_tangled, many_stakes, a_wide_group, alike_names, many_readings]
-    for case in cases + [a_large_firm]:
+    cases = [a_long_chain, too_tangled, many_stakes, many_spellings, a_wide_group, alike_names]
+    for case in cases + [many_readings, a_large_firm]:
         print(case.__name__)
         cleared = case()
 
