@@ -51,9 +51,33 @@ pub type Ownership {
   downward: Graph,
   upward: Graph,
   circles: Components,
+  pub readonly holdings: ProofOnly<List<Holding>>,
+}
+  claim every held in @holdings {
+    @downward.has_edge(held.owner, u32.wrap(held.company))
+      and @upward.has_edge(held.company, u32.wrap(held.owner))
+  }
+  claim @upward.has_edges_among(@holdings.map(held => (Int(held.company), Int(held.owner))))
+
+// Whoever has a stake in an owner has one in its companies.
+pub spec fn goes_down(stakes: Map<Int, Fraction>, holdings: [Holding]) -> Bool {
+  every held in holdings {
+    if stakes.has(held.owner) { stakes.has(held.company) }
+  }
+}
+
+// Each holder is one of the companies, or an owner of an earlier holder.
+pub spec fn leads_to(holders: [Int], companies: [Int], holdings: [Holding]) -> Bool {
+  every i, holder in holders {
+    companies.has(holder) or any j in 0..i {
+      any held in holdings { held.owner == holder and held.company == holders[j] }
+    }
+  }
 }
 
 pub fn Ownership.new(count: Size, holdings: [Holding], edit budget: Budget) -> Ownership {
+  claim if succeeds { result.holdings == holdings }
+
   var owners = List.filled(count, List<Holding>())
   for holding in holdings { owners[holding.company].push(holding) }
   for company, held in owners {
@@ -62,30 +86,64 @@ pub fn Ownership.new(count: Size, holdings: [Holding], edit budget: Budget) -> O
     if total.exceeds(Fraction.one()) { fail OverOwned { company } }
   }
 
-  upward = Graph.of_lists(owners.map(held => held.map(holding => Int(holding.owner))))
-  downward = upward.reversed()
-  Ownership { owners, circles: upward.strongly_connected_components(), downward, upward }
+  down = holdings.map(held => (Int(held.owner), Int(held.company))).sorted()
+  up = holdings.map(held => (Int(held.company), Int(held.owner)))
+  downward = Graph.from_edges(count, down) else panic("holdings are between entities")
+  upward = Graph.from_edges(count, up) else panic("holdings are between entities")
+  circles = upward.strongly_connected_components()
+  Ownership { owners, circles, downward, upward, holdings: proof_only(holdings) }
 }
 
 // Returns these companies and then everyone who has a stake in one of them, nearest first.
 pub fn Ownership.holders_of(self, companies: [Int]) -> List<Int> {
+  claim every company in companies { result.has(company) }
+  claim every held in @holdings {
+    if result.has(held.company) { result.has(held.owner) }
+  }
+
+  claim leads_to(result, companies, @holdings)
+
   // allow(slow-guard): it's one pass over the companies, for a whole map.
   @upward.reachable(companies).map(holder => Int(holder))
 }
 
 // Returns the holder's stake in each company where it has one, including itself.
 pub fn Ownership.stakes_of(self, holder: Size, edit budget: Budget) -> Map<Int, Fraction> {
+  claim if succeeds { result.has(holder) and goes_down(result, @holdings) }
+
   var stakes = Map<Int, Fraction>()
   stakes[holder] = Fraction.one()
 
-  // A company that's in no circle is a circle of one here. Its owners' circles come before its own.
   // allow(slow-guard): the list has one item.
-  held = @downward.reachable([holder])[1..].sorted_by(company => @circles.labels[company])
-  for circle in held.chunks_by(company => @circles.labels[company]) {
+  reached = @downward.reachable([holder])
+  prove reached.size > 0 and reached[0] == holder
+
+  // A company that's in no circle is a circle of one here. Its owners' circles come before its own.
+  held = reached[1..].sorted_by(company => @circles.labels[company])
+  circles = held.chunks_by(company => @circles.labels[company])
+  for done, circle in circles {
+    invariant every company: Int {
+      stakes.has(company) == (company == holder or any i in 0..done { lists(circles[i], company) })
+    }
+
     @solve_circle(circle, edit stakes, edit budget)
   }
 
+  prove every company in held {
+    any circle in circles { circle.has(company) }
+  }
+
+  prove every company: Int {
+    stakes.has(company) == (company == holder or lists(held, company))
+  }
+
+  prove every company: Int { lists(held, company) == lists(reached[1..], company) }
+  prove every company: Int { stakes.has(company) == lists(reached, company) }
   stakes
+}
+
+spec fn lists(companies: [u32], company: Int) -> Bool {
+  any listed in companies { listed == company }
 }
 
 // Says that a stake is `known`, plus a multiple of the stake in each of some members of its circle.
@@ -106,6 +164,12 @@ fn Ownership.solve_circle(
   edit stakes: Map<Int, Fraction>,
   edit budget: Budget,
 ) {
+  claim if succeeds {
+    every company: Int {
+      stakes.has(company) == ((old stakes).has(company) or lists(circle, company))
+    }
+  }
+
   var positions = Map<Int, Int>(), reduced = List<Equation>()
   for position, company in circle { positions[company] = position }
 
