@@ -20,7 +20,17 @@ pub Interview is store.Row
 
 pub data Question { about: Name, identity: Text, topic: Topic }
 
+// Whether the map has every name and former name that the lawyer has given.
+pub spec fn Interview.is_mapped(self) -> Bool {
+  (every party in @parties { @map.has_name(party.name) })
+    and every answer in @answers.values() { @map.reflects(answer) }
+}
+
 pub fn Interview.new(parties: [NamedParty], threshold: Fraction) -> Interview {
+  claim if succeeds {
+    result.is_mapped() and result.parties == parties and result.threshold == threshold
+  }
+
   drawn(threshold, parties, Map())
 }
 
@@ -37,6 +47,9 @@ fn drawn(
 // Adds or corrects parties, and keeps the answers.
 pub fn Interview.with_parties(self, parties: [NamedParty]) -> Interview {
   claim if succeeds { result.answers == @answers }
+  claim if succeeds {
+    result.is_mapped() and result.parties == parties and result.threshold == @threshold
+  }
 
   drawn(@threshold, parties, copy @answers)
 }
@@ -45,11 +58,18 @@ pub fn Interview.with_parties(self, parties: [NamedParty]) -> Interview {
 pub fn Interview.with_answer(self, answer: Answer) -> Interview {
   claim terminates
   claim if succeeds {
-    result.answers.has((names.identity(answer.about()), answer.topic()))
+    result.is_mapped() and result.parties == @parties and result.threshold == @threshold
   }
 
   claim if succeeds {
-    every key, _ in @answers { result.answers.has(key) }
+    every key: (Text, Topic) {
+      result.answers.get(key)
+        == if key == (names.identity(answer.about()), answer.topic()) {
+          some(answer)
+        } else {
+          @answers.get(key)
+        }
+    }
   }
 
   (identity, topic) = (names.identity(answer.about()), answer.topic())

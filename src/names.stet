@@ -76,6 +76,10 @@ pub fn read_the_same(a: Str, b: Str) -> Bool {
   a == b or Spelling { ..Spelling(a), name: b } == Spelling(b)
 }
 
+pub proof fn same_readings_have_the_same_matches(a: Name, b: Name, other: Spelling) {
+  claim if read_the_same(a, b) { Spelling(a).resembles(other) == Spelling(b).resembles(other) }
+}
+
 inline fn cores_are_alike(a: Phrase, b: Phrase) -> Bool {
   a.is_close_to(b) or a.begins(b) or b.begins(a) or a.is_within(b) or b.is_within(a)
 }

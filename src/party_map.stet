@@ -1,4 +1,6 @@
 // The map that a lawyer's answers draw: who is tied to the named parties, and how strongly.
+part proofs/party_map
+
 import ./answers { Answer, NamedParty, Refusal, Side, Stakes }
 import ./fraction { Fraction }
 import ./names { Name }
@@ -26,15 +28,64 @@ pub data Entity {
 // So `through` is the party itself for its subsidiary, and the entity itself for an owner.
 pub data Tie { side: Side, party: Size, through: Size, stake: Fraction }
 
+// Whether screening this entity compares the name.
+pub spec fn Entity.goes_by(self, name: Name) -> Bool {
+  @name == name or names.read_the_same(@name, name) or @former_names.has(name)
+}
+
+pub spec fn PartyMap.has_name(self, name: Name) -> Bool {
+  any entity in @entities {
+    entity.identity == names.identity(name) and entity.goes_by(name)
+  }
+}
+
+// Whether the map has each name in the answer. Only a correction can excuse one, by cutting off
+// whomever the answer is about, or leaving them no stake in a party for their owners to share in.
+pub spec fn PartyMap.reflects(self, answer: Answer) -> Bool {
+  every subject in @entities {
+    subject.identity != names.identity(answer.about()) or match answer {
+      :former_names(given) => every name in given.names { subject.former_names.has(name) }
+      :owners(given) => subject.stake_in_a_party.top() == 0
+        or every stake in given.stakes { @has_name(stake.name) }
+      :subsidiaries(given) => every stake in given.stakes { @has_name(stake.name) }
+    }
+  }
+}
+
 pub fn draw(parties: [NamedParty], given: [Answer]) -> PartyMap {
+  claim if succeeds {
+    every party in parties { result.has_name(party.name) }
+  }
+
+  claim if succeeds {
+    every answer in given { result.reflects(answer) }
+  }
+
   var sketch = Sketch {}
-  for party in parties {
+  for done, party in parties {
+    invariant sketch.is_valid() and sketch.entities.size == done
+    invariant every i in 0..done {
+      sketch.entities[i].name == parties[i].name
+        and sketch.entities[i].identity == names.identity(parties[i].name)
+    }
+
     if sketch.positions.has(names.identity(party.name)) { fail Refusal.named_twice(party.name) }
     _ = sketch.place(party.name)
   }
 
-  for answer in given { sketch.add(answer) }
+  spec named = sketch
+  for done, answer in given {
+    invariant sketch.is_valid() and sketch.extends(named)
+    invariant every earlier in given[..done] { sketch.reflects(earlier) }
 
+    spec before = sketch
+    sketch.add(answer)
+    prove every earlier in given[..done] { sketch.reflects(earlier) } by {
+      stays_reflected(before, sketch, earlier)
+    }
+  }
+
+  spec sketched = sketch
   var map = PartyMap { entities: sketch.entities, holdings: sketch.holdings.values() }
   map.measure_ties(parties) catch problem {
     fail match problem {
@@ -43,7 +94,13 @@ pub fn draw(parties: [NamedParty], given: [Answer]) -> PartyMap {
     }
   }
 
-  map.without_untied()
+  spec measured = map
+  tied = map.without_untied()
+  prove every answer in given { tied.reflects(answer) } by {
+    reaches_the_map(sketched, measured, tied, answer)
+  }
+
+  tied
 }
 
 // The names and direct holdings in the answers so far.
@@ -58,6 +115,15 @@ type Sketch {
 
 // Returns the position of the entity with this name, which is added if it's new.
 fn Sketch.place(edit self, name: Name) -> Size {
+  proved require @is_valid()
+  claim if succeeds { @is_valid() and @extends(old self) }
+  claim if succeeds { @positions.get(names.identity(name)) == some(result) }
+  claim if succeeds and not (old @positions).has(names.identity(name)) {
+    result == (old @entities).size
+      and @entities.size == result + 1
+      and @entities[result].name == name
+  }
+
   identity = names.identity(name)
   if @positions.get(identity) is some(position) { return position }
 
@@ -69,6 +135,12 @@ fn Sketch.place(edit self, name: Name) -> Size {
 
 // Another way of writing an entity's name may be like a client whom the first way isn't like.
 fn Sketch.keep_spelling(edit self, position: Size, name: Name) {
+  proved require @is_valid()
+  claim if succeeds { @is_valid() and @extends(old self) }
+  claim if succeeds {
+    @entities.get(position) is some(entity) and entity.goes_by(name)
+  }
+
   entity = @entities[position]
   if names.read_the_same(entity.name, name) or entity.former_names.has(name) { return }
   @count_names(1)
@@ -81,27 +153,54 @@ fn Sketch.count_names(edit self, more: Size) {
 }
 
 fn Sketch.add(edit self, answer: Answer) {
+  proved require @is_valid()
+  claim if succeeds { @is_valid() and @extends(old self) }
+  claim if succeeds { @reflects(answer) }
+
   subject = @place(answer.about())
   match answer {
     :former_names(given) => {
       @count_names(given.names.size)
       @entities[subject].former_names.extend(given.names)
     }
-    :owners(given) => for (owner, share) in @place_all(given) {
-      @hold(Holding { owner, company: subject, share })
-    }
-    :subsidiaries(given) => for (company, share) in @place_all(given) {
-      @hold(Holding { owner: subject, company, share })
-    }
+    :owners(given) => @add_stakes(subject, given, are_owners: true)
+    :subsidiaries(given) => @add_stakes(subject, given, are_owners: false)
+  }
+}
+
+fn Sketch.add_stakes(edit self, subject: Size, given: Stakes, are_owners: Bool) {
+  proved require subject < @entities.size
+  proved require @is_valid()
+  claim if succeeds { @is_valid() and @extends(old self) }
+  claim if succeeds { @has_stakes(subject, given, are_owners) }
+
+  placed = @place_all(given)
+  spec named = self
+  for done, (other, share) in placed {
+    invariant @is_valid() and @extends(named)
+    invariant every i in 0..done { @holdings.has(ends(subject, placed[i].0, are_owners)) }
+
+    (owner, company) = if are_owners { (other, subject) } else { (subject, other) }
+    @hold(Holding { owner, company, share })
   }
 }
 
 fn Sketch.place_all(edit self, given: Stakes) -> List<(Size, Fraction)> {
+  proved require @is_valid()
+  claim if succeeds { @is_valid() and @extends(old self) }
+  claim if succeeds {
+    result.size == given.stakes.size
+      and every i, stake in given.stakes { @has_at(result[i].0, stake.name) }
+  }
+
   @stake_count += given.stakes.size
   if @stake_count > max_stakes { fail Refusal.too_large }
 
   var seen = Set<Size>(), placed = List<(Size, Fraction)>()
-  for stake in given.stakes {
+  for done, stake in given.stakes {
+    invariant @is_valid() and @extends(old self) and placed.size == done
+    invariant every i in 0..done { @has_at(placed[i].0, given.stakes[i].name) }
+
     position = @place(stake.name)
     if not seen.add(position) { fail Refusal.named_twice(stake.name) }
     @keep_spelling(position, stake.name)
@@ -112,6 +211,11 @@ fn Sketch.place_all(edit self, given: Stakes) -> List<(Size, Fraction)> {
 }
 
 fn Sketch.hold(edit self, holding: Holding) {
+  proved require holding.owner < @entities.size and holding.company < @entities.size
+  proved require @is_valid()
+  claim if succeeds { @is_valid() and @extends(old self) }
+  claim if succeeds { @holdings.has((holding.owner, holding.company)) }
+
   Holding { owner, company, share } = holding
   if @holdings.get_or_insert((owner, company), holding).share != share {
     fail Refusal.contradiction(@entities[owner].name, @entities[company].name)
@@ -119,29 +223,89 @@ fn Sketch.hold(edit self, holding: Holding) {
 }
 
 fn PartyMap.measure_ties(edit self, parties: [NamedParty]) {
+  proved require parties.size <= @entities.size and are_between(@holdings, @entities.size)
+  proved require every entity in @entities { entity.is_unmeasured() }
+  claim if succeeds { @has_same_names(old self) and @ties_follow_holdings() }
+  claim if succeeds {
+    every party in 0..parties.size { @is_tied(party) }
+  }
+
   for position, party in parties {
+    invariant @has_same_names(old self)
+    invariant every i in 0..@entities.size { @is_tied(i) == (i < position) and not @has_stake(i) }
+
     tie = Tie { side: party.side, party: position, through: position, stake: Fraction.one() }
     @entities[position].ties.push(tie)
   }
 
   var budget = Budget()
   structure = Ownership(@entities.size, @holdings, edit budget)
-  for holder in structure.holders_of(List.filled_by(parties.size, position => position)) {
+  named = List.filled_by(parties.size, position => position)
+  holders = structure.holders_of(named)
+  prove every party in 0..parties.size { named[party] == party and holders.has(party) }
+  for done, holder in holders {
+    invariant @has_same_names(old self)
+    invariant every party in 0..parties.size { @is_tied(party) }
+    invariant every earlier in holders[..done] { @is_tied(earlier) }
+    invariant every i in 0..@entities.size {
+      if @has_stake(i) { holders.has(i) }
+    }
+
+    invariant every held in @holdings {
+      if @is_tied(held.owner) { @is_tied(held.company) or holders[done..].has(held.owner) }
+    }
+
     stakes = structure.stakes_of(holder, edit budget)
-    for side in Side.all {
-      (party, held) = largest_stake(parties, side, stakes) else continue
-      if held.exceeds(@entities[holder].stake_in_a_party) {
-        @entities[holder].stake_in_a_party = held
+    proof reaches_a_party(holders, done, stakes, named, @holdings)
+    @tie_through(holder, stakes, parties, edit budget)
+  }
+}
+
+// Ties everything that this holder has a stake in to the parties among them.
+fn PartyMap.tie_through(
+  edit self,
+  holder: Size,
+  stakes: Map<Int, Fraction>,
+  parties: [NamedParty],
+  edit budget: Budget,
+) {
+  proved require any party in 0..parties.size { stakes.has(party) }
+  claim if succeeds { @has_same_names(old self) }
+  claim if succeeds {
+    every i in 0..@entities.size {
+      @is_tied(i) == ((old self).is_tied(i) or stakes.has(i))
+        and (i == holder or @has_stake(i) == (old self).has_stake(i))
+    }
+  }
+
+  for sides_done, side in Side.all {
+    invariant @has_same_names(old self)
+    invariant every i in 0..@entities.size {
+      i == holder or @has_stake(i) == (old self).has_stake(i)
+    }
+
+    invariant every i in 0..@entities.size {
+      @is_tied(i)
+        == ((old self).is_tied(i)
+          or (stakes.has(i)
+            and any p, party in parties { stakes.has(p) and Int(party.side) < sides_done }))
+    }
+
+    (party, held) = largest_stake(parties, side, stakes) else continue
+    if held.exceeds(@entities[holder].stake_in_a_party) {
+      @entities[holder].stake_in_a_party = held
+    }
+
+    spec before = self
+    for company, stake in stakes {
+      invariant @has_same_names(before)
+      invariant every i in 0..@entities.size {
+        @is_tied(i) == (before.is_tied(i) or (stakes.has(i) and not _rest.has(i)))
+          and @has_stake(i) == before.has_stake(i)
       }
 
-      for company, stake in stakes {
-        @entities[company].offer(Tie {
-          side,
-          party,
-          through: holder,
-          stake: budget.times(held, stake),
-        })
-      }
+      tie = Tie { side, party, through: holder, stake: budget.times(held, stake) }
+      @entities[company].offer(tie)
     }
   }
 }
@@ -152,6 +316,8 @@ fn largest_stake(
   side: Side,
   stakes: Map<Int, Fraction>,
 ) -> (Size, Fraction)? {
+  claim (result is not none) == any i, party in parties { party.side == side and stakes.has(i) }
+
   var largest: (Size, Fraction)? = none
   for position, party in parties {
     stake = stakes.get(position) else continue
@@ -171,6 +337,8 @@ fn Entity.offer(edit self, take tie: Tie) {
 
 // A corrected answer can leave others that are about someone who is no longer tied to any party.
 fn PartyMap.without_untied(take self) -> PartyMap {
+  claim result.is_tied_part_of(old self)
+
   var entities = List<Entity>(), moved_to = List<Size?>()
   for entity in take @entities {
     moved_to.push(if entity.ties.is_empty() { none } else { entities.size })
