@@ -97,6 +97,10 @@ fn add_reviews(caller: SignedIn<Text>, request: Request, id: Str, new: NewReview
 
 // Each comes with its entity's name.
 pub fn named_matches(state: State, user_id: Str, id: Str, new: NewReview) -> List<(Match, Name)> {
+  claim if succeeds {
+    every (found, _) in result { new.matches.has(found.id) }
+  }
+
   (found, wanted) = (screen(state, user_id, id), Set.of(new.matches))
   found.matches
     .filter(each => wanted.has(each.id))
@@ -111,6 +115,19 @@ pub fn reply_to_add_reviews(
   new: NewReview,
   named: [(Match, Name)],
 ) -> Response {
+  // Just those matches of this intake get the verdict.
+  claim if succeeds {
+    every intake_id: Text {
+      every match_id: Text {
+        if intake_id == id and any (found, _) in named { found.id == match_id } {
+          state.reviews.row(id, match_id)?.verdict == some(new.verdict)
+        } else {
+          state.reviews.row(intake_id, match_id) == (old state).reviews.row(intake_id, match_id)
+        }
+      }
+    }
+  }
+
   officer = access.officer(state, user_id)
   _ = access.undecided_intake(state, user_id, id)
   if named.size < Set.of(new.matches).size {

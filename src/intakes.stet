@@ -9,6 +9,7 @@ import ./fraction { Fraction }
 import ./ids
 import ./intake_views
 import ./interview { Interview }
+import ./names
 import ./paging { Page, PageSize }
 import ./register { Title }
 import ./state { database, State }
@@ -68,6 +69,13 @@ pub fn reply_to_open(
   threshold: Fraction,
   new: NewIntake,
 ) -> Response {
+  claim if succeeds and result.status == 201 {
+    state.docket.row(id)?.interview is some(saved)
+      and saved.parties == new.parties
+      and saved.threshold == threshold
+      and saved.is_mapped()
+  }
+
   lawyer = access.lawyer(state, user_id)
   interview = Interview(new.parties, threshold) catch refusal { return refuse(refusal) }
   intake = Intake {
@@ -99,6 +107,10 @@ fn answer(caller: SignedIn<Text>, request: Request, id: Str, given: Answer) -> R
 }
 
 pub fn reply_to_revise(edit state: State, user_id: Str, id: Str, revision: Revision) -> Response {
+  claim if succeeds and result.status == 200 {
+    state.docket.row(id) is some(saved) and has_taken(saved.interview, revision)
+  }
+
   lawyer = access.lawyer(state, user_id)
   var intake = access.undecided_intake(state, user_id, id)
   intake.interview = revised(intake.interview, revision) catch refusal { return refuse(refusal) }
@@ -106,7 +118,19 @@ pub fn reply_to_revise(edit state: State, user_id: Str, id: Str, revision: Revis
   http.json_of(200, intake_views.progress(id, intake))
 }
 
+spec fn has_taken(interview: Interview, revision: Revision) -> Bool {
+  opaque
+
+  interview.is_mapped() and match revision {
+    :parties(parties) => interview.parties == parties
+    :answer(given) =>
+      interview.answers.get((names.identity(given.about()), given.topic())) == some(given)
+  }
+}
+
 fn revised(interview: Interview, revision: Revision) -> Interview {
+  claim if succeeds { has_taken(result, revision) }
+
   match revision {
     :parties(parties) => interview.with_parties(parties)
     :answer(given) => interview.with_answer(given)

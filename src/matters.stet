@@ -48,6 +48,13 @@ pub fn reply_to_show(state: State, user_id: Str, id: Str) -> Response {
 pub type Parties = List<Party> where 1 <= it.size <= 10_000
 pub data NewMatter is Json { title: Title, team: Team, parties: Parties }
 
+spec fn is_saved(state: State, id: Text, title: Text, team: Text, parties: [Party]) -> Bool {
+  state.register.row(id) is some(matter)
+    and matter.title == title
+    and matter.team == team
+    and matter.parties == parties
+}
+
 fn create(caller: SignedIn<Text>, request: Request, new: NewMatter) -> Response {
   database.write(request, caller, (state, tx) => {
     reply_to_create(edit state, tx.user_id, ids.new(), new)
@@ -55,6 +62,9 @@ fn create(caller: SignedIn<Text>, request: Request, new: NewMatter) -> Response 
 }
 
 pub fn reply_to_create(edit state: State, user_id: Str, id: Str, new: NewMatter) -> Response {
+  claim succeeds == ((old state).posts.row(user_id) is some(:officer))
+  claim if succeeds { is_saved(state, id, new.title, new.team, new.parties) }
+
   officer = access.officer(state, user_id)
   matter = Matter { title: new.title, team: new.team, parties: new.parties }
   state.register.add(officer, id, matter)
@@ -72,6 +82,13 @@ fn amend(caller: SignedIn<Text>, request: Request, id: Str, amendment: Amendment
 }
 
 pub fn reply_to_amend(edit state: State, user_id: Str, id: Str, amendment: Amendment) -> Response {
+  claim succeeds
+    == ((old state).posts.row(user_id) is some(:officer)
+      and (old state).register.row(id)?.revision == some(amendment.revision))
+  claim if succeeds {
+    is_saved(state, id, amendment.title, amendment.team, amendment.parties)
+  }
+
   officer = access.officer(state, user_id)
   current = error.found(state.register.get(access.viewer(state, user_id), id))
   Amendment { title, team, parties, revision } = amendment
