@@ -5,7 +5,7 @@ import server/access_test { Customer }
 import server/request_search
 import server/scenarios { TestClient, anonymous, kill, start }
 import server/two_worlds
-import ./answers { NamedParty }
+import ./answers { Answer, NamedParty }
 import ./firm { answer, decide, enter, first_match, review }
 import ./register
 import ./saying { former_names, owners, subsidiaries }
@@ -120,6 +120,20 @@ test "an intake belongs to its team, and a lawyer who moves loses it" with scena
   })
 }
 
+test "repeating a write doesn't show its reply to a lawyer who has moved or left" with scenarios {
+  has_left = each(false, true)
+  with_server(() => {
+    (admin, ann) = (firm.admin(), firm.hire("ann", firm.lawyer_post("tax")))
+    intake = firm.open_intake(ann.client, "Acme", "Rival")
+    repeating = ann.client.with_header("idempotency-key", "first-answer")
+    expect answer(repeating, intake, owners("Acme", [])).contains("Who owns Rival")
+
+    post = "/staff/{ann.id}"
+    _ = if has_left { admin.delete(post) } else { admin.put(post, firm.lawyer_post("ip")) }
+    expect not answer(repeating, intake, owners("Acme", [])).contains("Rival")
+  })
+}
+
 test "colleagues who answer at the same time lose nothing" with scenarios {
   with_server(() => {
     team = [firm.lawyer("ann", "tax"), firm.lawyer("bo", "tax")]
@@ -137,6 +151,7 @@ test "an intake keeps the threshold that it was opened with" with scenarios {
     kill()
     start(["SIGNIFICANT_STAKE=10%"])
     later = firm.open_intake(ann, "Acme", "Rival")
+    expect ann.get(earlier).text_at("threshold") == "1/4"
     expect not answer(ann, earlier, owners("Acme", [("Fund", "10%")])).contains("Fund")
     expect answer(ann, later, owners("Acme", [("Fund", "10%")])).contains("Fund")
   })
@@ -202,6 +217,30 @@ test "a review lasts only as long as what the officer saw" with scenarios {
     expect olga.get("{intake}/matches").int_at("unreviewed") == 1
     expect olga.get("{intake}/reviews").int_at("items.size") == 2
     expect ann.get("{intake}/reviews").status() == 403
+  })
+}
+
+test "a review lapses if only the entity's names, its stake or its path change" with scenarios {
+  // The fund's strongest chain to Acme is through Left, and a weaker one is through Right.
+  corrections: List<Answer> = each(
+    [former_names("Fund", ["Trust"])],
+    [owners("Right", [("Fund", "2/10")])],
+    [owners("Left", [("Fund", "1/10")]), owners("Right", [("Fund", "9/10")])],
+  )
+
+  with_server(() => {
+    (olga, ann) = (firm.officer("olga"), firm.lawyer("ann", "tax"))
+    _ = firm.record_matter(olga, "ip", "Fund")
+    intake = firm.open_intake(ann, "Acme", "Rival")
+    _ = answer(ann, intake, owners("Acme", [("Left", "1/2"), ("Right", "1/2")]))
+    _ = answer(ann, intake, owners("Left", [("Fund", "9/10")]))
+    _ = answer(ann, intake, owners("Right", [("Fund", "1/10")]))
+    firm.finish_interview(ann, intake)
+    _ = review(olga, intake, first_match(olga, intake), "no_conflict")
+    expect olga.get("{intake}/matches").int_at("unreviewed") == 0
+
+    for correction in corrections { expect answer(ann, intake, correction).status() == 200 }
+    expect decide(olga, intake, "cleared") == "unreviewed"
   })
 }
 
@@ -375,6 +414,25 @@ test "a cleared intake becomes a matter with its whole map" with scenarios {
 
     later = firm.open_intake(firm.lawyer("bo", "ip"), "Zenith", "Elder")
     expect olga.get("{later}/matches").text_at("items.0.likenesses.0.party") == "Parent"
+  })
+}
+
+test "an owner of both sides becomes the client's affiliate, whom it's adverse to oppose"
+    with scenarios {
+  with_server(() => {
+    (olga, ann) = (firm.officer("olga"), firm.lawyer("ann", "tax"))
+    intake = firm.open_intake(ann, "Acme", "Rival")
+    _ = answer(ann, intake, owners("Acme", [("Fund", "25%")]))
+    _ = answer(ann, intake, owners("Rival", [("Fund", "1")]))
+    firm.finish_interview(ann, intake)
+    expect decide(olga, intake, "cleared") == "cleared"
+
+    (against, on_behalf) =
+      (firm.open_intake(ann, "Zenith", "Fund"), firm.open_intake(ann, "Fund", "Zenith"))
+    reply = olga.get("{against}/matches")
+    expect reply.text_at("items.0.likenesses.0.role") == "client_affiliate"
+    expect reply.json_at("items.0.is_adverse") == "true"
+    expect olga.get("{on_behalf}/matches").json_at("items.0.is_adverse") == "false"
   })
 }
 
