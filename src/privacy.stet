@@ -2,7 +2,7 @@
 // code.
 import error
 import server/http
-import ./access { Viewer }
+import ./access
 import ./compliance { NewDecision, NewReview, WantedMatches }
 import ./fraction { Fraction }
 import ./intakes { NewIntake, Revision }
@@ -60,12 +60,53 @@ pub fn matters_change_no_interview(
   proof_only(identical(here, there) and identical(state.docket, other.docket))
 }
 
-// Every route by which a lawyer reaches a case.
-pub type LawyersCall = interview(Call) | list_matters(paging.Wanted) | show_matter(id: Text)
+spec fn is_in(team: Text, user_id: Text, here: State, there: State) -> Bool {
+  here.posts.row(user_id) is some(:lawyer(hers))
+    and hers == team
+    and there.posts.row(user_id) == here.posts.row(user_id)
+}
 
-fn lawyers_outcome_of(edit state: State, user_id: Str, call: LawyersCall) -> Outcome {
-  response = match call {
-    :interview(step) => reply_to(edit state, user_id, step)
+// These say nothing of other teams' cases, which may differ in any way.
+spec fn has_same_intakes(team: Text, here: State, there: State) -> Bool {
+  every id: Text {
+    if here.docket.row(id)?.team == some(team) or there.docket.row(id)?.team == some(team) {
+      identical(here.docket.row(id), there.docket.row(id))
+    }
+  }
+}
+
+spec fn has_same_matters(team: Text, here: State, there: State) -> Bool {
+  every id: Text {
+    if here.register.row(id)?.team == some(team) or there.register.row(id)?.team == some(team) {
+      identical(here.register.row(id), there.register.row(id))
+    }
+  }
+}
+
+// Whatever other teams have, a lawyer's call on one intake gets the same reply or refusal, and
+// leaves her team the same intakes for the next call.
+pub fn other_teams_change_no_interview(
+  edit here: State,
+  edit there: State,
+  user_id: Str,
+  team: Str,
+  call: Call,
+) -> ProofOnly<Bool> fails nothing {
+  proved require is_in(team, user_id, here, there) and has_same_intakes(team, here, there)
+  claim result
+
+  if call is :list(_) { return proof_only(true) }  // It has a proof of its own, below.
+  ours = outcome_of(edit here, user_id, call)
+  theirs = outcome_of(edit there, user_id, call)
+  proof_only(identical(ours, theirs) and has_same_intakes(team, here, there))
+}
+
+// The other routes by which a lawyer reaches a case. Add a case for each new one.
+pub type Read = list_intakes(intakes.Wanted) | list_matters(paging.Wanted) | show_matter(id: Text)
+
+fn outcome_of_read(state: State, user_id: Str, asked: Read) -> Outcome {
+  response = match asked {
+    :list_intakes(wanted) => intakes.reply_to_list(state, user_id, wanted)
     :list_matters(wanted) => matters.reply_to_list(state, user_id, wanted)
     :show_matter(id) => matters.reply_to_show(state, user_id, id)
   } catch refusal {
@@ -75,24 +116,21 @@ fn lawyers_outcome_of(edit state: State, user_id: Str, call: LawyersCall) -> Out
   :replied(response)
 }
 
-// The team has the same intakes and matters in both. Other teams' may differ in any way, and so may
-// the reviews.
-spec fn agree_for(team: Text, here: State, there: State) -> Bool {
-  every id: Text {
-    (here.docket.row(id)?.team != some(team) and there.docket.row(id)?.team != some(team))
-      or identical(here.docket.row(id), there.docket.row(id))
-  }
-    and every id: Text {
-      (here.register.row(id)?.team != some(team) and there.register.row(id)?.team != some(team))
-        or identical(here.register.row(id), there.register.row(id))
-    }
-}
+pub fn other_teams_change_no_read(
+  here: State,
+  there: State,
+  user_id: Str,
+  team: Str,
+  asked: Read,
+) -> ProofOnly<Bool> fails nothing {
+  proved require is_in(team, user_id, here, there) and has_same_matters(team, here, there)
+  claim result
 
-// A proof doesn't know where the store ends a page. So that's left to the tests in two worlds, and
-// each `page` claims that its items are the team's own.
-fn pages_agree(here: State, there: State, viewer: Viewer, call: LawyersCall) -> ProofOnly<Bool> {
-  match call {
-    :interview(:list(wanted)) => {
+  // A proof doesn't know where the store ends a page. So that's left to the scenes in two worlds,
+  // and each `page` claims that its items are the team's own.
+  viewer = access.viewer(here, user_id) catch _ { return proof_only(false) }
+  has_same_page: ProofOnly<Bool> = match asked {
+    :list_intakes(wanted) => {
       ours = here.docket.page(viewer, wanted.status, wanted.from, wanted.limit)
       theirs = there.docket.page(viewer, wanted.status, wanted.from, wanted.limit)
       proof_only(identical(ours, theirs))
@@ -102,32 +140,11 @@ fn pages_agree(here: State, there: State, viewer: Viewer, call: LawyersCall) -> 
       theirs = there.register.page(viewer, wanted.from, wanted.limit)
       proof_only(identical(ours, theirs))
     }
-    else => proof_only(true)
+    :show_matter(_) => proof_only(true)
   }
-}
 
-// Whatever other teams have, a lawyer's call gets the same reply or refusal, and leaves her team
-// the same cases for the next call.
-pub fn other_teams_change_no_reply(
-  edit here: State,
-  edit there: State,
-  user_id: Str,
-  call: LawyersCall,
-) -> ProofOnly<Bool> fails nothing {
-  claim result
-
-  some(:lawyer(team)) = here.posts.get(user_id) else return proof_only(true)
-  if there.posts.get(user_id) != here.posts.get(user_id) { return proof_only(true) }
-
-  viewer = access.viewer(here, user_id) catch _ { return proof_only(false) }
-  has_same_page = pages_agree(here, there, viewer, call)
-  ours = lawyers_outcome_of(edit here, user_id, call)
-  theirs = lawyers_outcome_of(edit there, user_id, call)
-  proof_only(
-    if agree_for(team, old here, old there) and has_same_page {
-      identical(ours, theirs) and agree_for(team, here, there)
-    }
-  )
+  outcomes = (outcome_of_read(here, user_id, asked), outcome_of_read(there, user_id, asked))
+  proof_only(if has_same_page { identical(outcomes.0, outcomes.1) })
 }
 
 // Every route that's only for officers, with its inputs but for the id. Add a case for each new
