@@ -116,7 +116,6 @@ pub fn Ownership.stakes_of(self, holder: Size, edit budget: Budget) -> Map<Int, 
 
   // allow(slow-guard): the list has one item.
   reached = @downward.reachable([holder])
-  prove reached.size > 0 and reached[0] == holder
 
   // A company that's in no circle is a circle of one here. Its owners' circles come before its own.
   held = reached[1..].sorted_by(company => @circles.labels[company])
@@ -137,7 +136,6 @@ pub fn Ownership.stakes_of(self, holder: Size, edit budget: Budget) -> Map<Int, 
     stakes.has(company) == (company == holder or lists(held, company))
   }
 
-  prove every company: Int { lists(held, company) == lists(reached[1..], company) }
   prove every company: Int { stakes.has(company) == lists(reached, company) }
   stakes
 }

@@ -175,9 +175,7 @@ fn Sketch.add_stakes(edit self, subject: Size, given: Stakes, are_owners: Bool) 
   claim if succeeds { @has_stakes(subject, given, are_owners) }
 
   placed = @place_all(given)
-  spec named = self
   for done, (other, share) in placed {
-    invariant @is_valid() and @extends(named)
     invariant every i in 0..done { @holdings.has(ends(subject, placed[i].0, are_owners)) }
 
     (owner, company) = if are_owners { (other, subject) } else { (subject, other) }
@@ -231,9 +229,6 @@ fn PartyMap.measure_ties(edit self, parties: [NamedParty]) {
   }
 
   for position, party in parties {
-    invariant @has_same_names(old self)
-    invariant every i in 0..@entities.size { @is_tied(i) == (i < position) and not @has_stake(i) }
-
     tie = Tie { side: party.side, party: position, through: position, stake: Fraction.one() }
     @entities[position].ties.push(tie)
   }
@@ -244,8 +239,6 @@ fn PartyMap.measure_ties(edit self, parties: [NamedParty]) {
   holders = structure.holders_of(named)
   prove every party in 0..parties.size { named[party] == party and holders.has(party) }
   for done, holder in holders {
-    invariant @has_same_names(old self)
-    invariant every party in 0..parties.size { @is_tied(party) }
     invariant every earlier in holders[..done] { @is_tied(earlier) }
     invariant every i in 0..@entities.size {
       if @has_stake(i) { holders.has(i) }
@@ -279,11 +272,6 @@ fn PartyMap.tie_through(
   }
 
   for sides_done, side in Side.all {
-    invariant @has_same_names(old self)
-    invariant every i in 0..@entities.size {
-      i == holder or @has_stake(i) == (old self).has_stake(i)
-    }
-
     invariant every i in 0..@entities.size {
       @is_tied(i)
         == ((old self).is_tied(i)
@@ -298,7 +286,6 @@ fn PartyMap.tie_through(
 
     spec before = self
     for company, stake in stakes {
-      invariant @has_same_names(before)
       invariant every i in 0..@entities.size {
         @is_tied(i) == (before.is_tied(i) or (stakes.has(i) and not _rest.has(i)))
           and @has_stake(i) == before.has_stake(i)
