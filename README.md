@@ -85,30 +85,65 @@ as the word that they spell. Assn, Assoc, Bros, Intl, Mfg, Mgmt, Natl and Svcs c
 Associates, Brothers, International, Manufacturing, Management, National and Services.
 
 ## What's checked
-**Proved**
-- An intake clears only if it has no open question, its screening is of its present map and the
-  register's present version, and each match has been reviewed as no conflict or waived. Every
-  change to a matter raises that version.
-- A screening has a match for each entity and matter that have names alike, former names included.
-  Which names count as alike is only tested.
-- The replies to opening, answering, changing and reading intakes are the same whatever matters and
-  reviews exist. This trusts each handler to pass the real caller, and says nothing of timing.
-- A question that has been answered is never asked again, and working through an answer always
-  ends, circles or not. Every question that the map's stakes call for is asked. Which ones they call
-  for is only tested.
-- Adding, multiplying and comparing two fractions is exact. Combining them into indirect stakes is
-  only tested.
+The proofs take the store's word for how its tables work, and are about calls that don't panic.
 
-**Checked at every change**
+**Proved for every route,** including any that's added later (src/state.stet)
+- An intake clears only if each possible match between its map and the register, as both then stand,
+  has been reviewed as no conflict or waived. It becomes a matter of its team in the same change,
+  with every name and former name on its map.
+
+These are proved in the same way, and are checked at every change as well:
+- No intake clears while a question is open.
 - Only an officer records a matter, reviews or decides, and only the administrator gives out posts.
 - Only its own team changes an intake, and a decided intake never changes.
+- No intake, matter or review is removed, and each amendment raises its matter's revision.
+
+**Proved about clearing**
+- An officer can always decline an undecided intake. She can clear one that has no open question and
+  no match left to settle, so long as nothing else is saved meanwhile. The server's limits on time
+  and memory are outside this proof.
+- A screening has a match for each entity and matter that have names alike, former names included,
+  and no other match. Which names count as alike is only tested.
+- A verdict goes to no match but those that the officer named.
+
+**Proved about the interview**
+- A matter, a list of parties or an answer that's accepted is saved whole. An officer's matter is
+  always accepted, unless it amends an older revision. Which parties and answers are accepted is
+  only tested.
+- Every named party is on the map. So is each former name and subsidiary that was given for anyone
+  on it, and each owner that was given for anyone who has a stake in a party. Each is there as it
+  was written, or in a form that has just the same matches. Who has a stake in a party, and which
+  names are one entity, are only tested.
+- A question that has been answered is never asked again, and working through an answer always
+  ends, circles or not. The questions are just those that the map's stakes call for. Which ones they
+  call for is only tested.
+- Adding, multiplying and comparing two fractions is exact. That reducing one loses nothing is
+  checked on every call. Combining them into indirect stakes is only tested.
+
+**Proved about privacy** (src/privacy.stet)
+- A lawyer's replies and refusals about one intake or one matter are the same whatever reviews
+  exist, and whatever intakes and matters other teams have. Those about intakes depend on no matter
+  at all.
+- Her lists have only her team's cases, and depend on nothing but the page that was read for her
+  team. That other teams' cases don't affect a page's order, end or cursor is only tested.
+- The officers' routes give anyone else one fixed refusal, whatever is stored.
+
+These cover the routes that src/privacy.stet lists, which today is all of /intakes and /matters.
+They trust each handler to pass the real caller, and say nothing of timing, or of the stored reply
+that a repeated `idempotency-key` gets.
 
 **Only tested**
 - Indirect stakes, against a plain sum of chains, and in circles against their equations.
+- The map's ties and paths, the questions that they call for, and which answers are refused.
+  Generated interviews, with circles and corrections, are compared with a model that shares no logic
+  with the program.
 - That whole interviews end, in any order of answers, on generated webs of ownership.
 - That no listed title, suffix or legal form, remark or periods hide a conflict, and that likeness
-  goes both ways, on generated names and against a list of every way to read them.
-- The connecting paths, and that a review lapses when what the officer saw changes.
-- That no route shows one team another's cases, and that races and crashes clear nothing unseen.
+  goes both ways. Each listed word is tried, and generated names are compared with a model that has
+  its own lists of words.
+- That a review lapses when the entity's names, stake or path change, or the matter is amended.
+- The roles in a cleared intake's matter, and which matches are marked as adverse.
+- That a lawyer who moves or leaves isn't sent her stored replies, and that races and crashes clear
+  nothing unseen.
 - The largest inputs. Comparing 1,000 names with a register of 100,000 takes about 3 seconds.
   Thousands of names that each have a dozen or more titles or remarks can take over 30.
