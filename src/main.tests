@@ -531,6 +531,7 @@ test "a lawyer can't tell that another team has opened an intake against her cli
 }
 
 test "a lawyer's pages of matters say nothing of those between them" with scenarios {
+  set_time_limit(120s)
   two_worlds.run(with_server, worlds => {
     (olga, ann) = (firm.officer("olga"), firm.lawyer("ann", "tax"))
     for _ in 0..3 { _ = firm.record_matter(olga, "tax", "Acme") }

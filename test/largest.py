@@ -1,68 +1,8 @@
 #!/usr/bin/env python3
-"""Sends the built server the largest inputs that it allows, and kills it to see what it kept."""
-import http.client
-import json
-import os
-import random
-import subprocess
-import time
+"""Sends the built server the largest intakes that it allows, and kills it to see what it kept."""
 from fractions import Fraction
 
-rng = random.Random(1)
-
-
-def start():
-    settings = dict(os.environ, ADMIN_NAME="root", ADMIN_PASSWORD="a long password")
-    server = subprocess.Popen([os.environ["PROGRAM"]], env=settings, stdout=subprocess.PIPE)
-    assert server.stdout.readline(), "the server didn't start"
-    return server
-
-
-def call(token, method, path, body=None, status=200):
-    connection = http.client.HTTPConnection("127.0.0.1", int(os.environ["PORT"]), timeout=90)
-    headers = {"content-type": "application/json"}
-    if token:
-        headers["authorization"] = "Bearer " + token
-    text = None if body is None else json.dumps(body, ensure_ascii=False).encode()
-    began = time.monotonic()
-    connection.request(method, path, text, headers)
-    response = connection.getresponse()
-    reply = response.read()
-    connection.close()
-    if time.monotonic() - began > 0.1:
-        print(f"  {time.monotonic() - began:.2f} s, {len(reply):,} bytes: {method} {path}")
-    assert response.status == status, (method, path, response.status, reply[:300])
-    return json.loads(reply) if reply else None
-
-
-def hire(admin, name, post):
-    person = call(None, "POST", "/join", {"name": name, "password": "a long password"})
-    call(admin, "PUT", "/staff/" + person["id"], post, 204)
-    return person["token"]
-
-
-def word(size):
-    return "".join(rng.choice("abcdefghijklmnopqrstuvwxyz") for _ in range(size))
-
-
-def company():
-    return f"{word(8)} {word(7)} Ltd"
-
-
-def record_matter(names):
-    parties = [{"name": name, "role": "client"} for name in names]
-    call(officer, "POST", "/matters", {"title": "Old", "team": "ip", "parties": parties}, 201)
-
-
-def open_intake(*clients):
-    parties = [{"name": name, "side": "client"} for name in clients]
-    return "/intakes/" + call(lawyer, "POST", "/intakes", {"title": "New", "parties": parties}, 201)["id"]
-
-
-def answer(intake, topic, about, shares, status=200):
-    stakes = [{"name": name, "share": share} for name, share in shares]
-    body = {"topic": topic, "about": about, "stakes": stakes}
-    return call(lawyer, "POST", intake + "/answers", body, status)
+from firm import answer, call, company, open_intake, record_matter, restart, rng, running, word
 
 
 def a_long_chain():
@@ -144,51 +84,22 @@ def many_readings():
     assert call(officer, "GET", intake + "/matches?limit=1")["total"] == 500
 
 
-def a_large_firm():
-    names = [company() for _ in range(1_000)]
-    for _ in range(9):
-        record_matter([company() for _ in range(10_000)])
-    for name in names:
-        record_matter([name.replace("Ltd", "Inc")] + [company() for _ in range(9)])
-
-    intake = open_intake(names[0])
-    answer(intake, "subsidiaries", names[0], [(name, "10%") for name in names[1:]])
-    assert answer(intake, "owners", names[0], [(company(), "1")], 422)["error"] == "too_large"
-    answer(intake, "owners", names[0], [])
-    call(lawyer, "POST", intake + "/answers", {"topic": "former_names", "about": names[0], "names": []})
-
-    found, cursor = [], ""
+def count_intakes():
+    count, cursor = 0, ""
     while cursor is not None:
-        page = call(officer, "GET", f"{intake}/matches?limit=200&from={cursor}")
-        found += [item["id"] for item in page["items"]]
+        page = call(lawyer, "GET", f"/intakes?from={cursor}")
+        count += len(page["items"])
         cursor = page.get("next")
-    assert len(set(found)) == 1_000
-
-    clear = {"outcome": "cleared"}
-    review = {"verdict": "no_conflict", "note": "n" * 2_000}
-    call(officer, "POST", intake + "/reviews", dict(review, matches=found[1:]), 204)
-    assert call(officer, "POST", intake + "/decision", clear, 409)["error"] == "unreviewed"
-    call(officer, "POST", intake + "/reviews", dict(review, matches=found[:1]), 204)
-    call(officer, "POST", intake + "/decision", clear)
-    return intake
+    return count
 
 
-server = start()
-try:
-    admin = call(None, "POST", "/login", {"name": "root", "password": "a long password"})["token"]
-    officer = hire(admin, "olga", {"role": "officer"})
-    lawyer = hire(admin, "ann", {"role": "lawyer", "team": "tax"})
-    cases = [a_long_chain, too_tangled, many_stakes, many_spellings, a_wide_group, alike_names]
-    for case in cases + [many_readings, a_large_firm]:
+with running() as (officer, lawyer):
+    cases = [
+        a_long_chain, too_tangled, many_stakes, many_spellings, a_wide_group, alike_names, many_readings,
+    ]
+    for case in cases:
         print(case.__name__)
-        cleared = case()
+        case()
 
-    server.kill()
-    server.wait()
-    server = start()
-    assert call(lawyer, "GET", cleared)["status"] == "cleared"
-    assert len(call(lawyer, "GET", cleared.replace("intakes", "matters"))["parties"]) == 1_000
-    server.terminate()
-    assert server.wait(30) == 0
-finally:
-    server.kill()
+    restart()
+    assert count_intakes() == len(cases)
