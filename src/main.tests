@@ -371,6 +371,17 @@ test "the first way that an entity is written doesn't hide a client who is like 
   })
 }
 
+test "the way that an answer's subject is written doesn't hide a client" with scenarios {
+  with_server(() => {
+    (olga, ann) = (firm.officer("olga"), firm.lawyer("ann", "tax"))
+    _ = firm.record_matter(olga, "ip", "John Pierpont Morgan")
+    intake = firm.open_intake(ann, "Acme", "JP Morgan")
+    expect answer(ann, intake, owners("J.P. Morgan", [])).status() == 200
+    firm.finish_interview(ann, intake)
+    expect decide(olga, intake, "cleared") == "unreviewed"
+  })
+}
+
 test "namesakes with different remarks are two entities" with scenarios {
   with_server(() => {
     ann = firm.lawyer("ann", "tax")
