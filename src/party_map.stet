@@ -43,11 +43,13 @@ pub spec fn PartyMap.has_name(self, name: Name) -> Bool {
 // whomever the answer is about, or leaving them no stake in a party for their owners to share in.
 pub spec fn PartyMap.reflects(self, answer: Answer) -> Bool {
   every subject in @entities {
-    subject.identity != names.identity(answer.about()) or match answer {
-      :former_names(given) => every name in given.names { subject.former_names.has(name) }
-      :owners(given) => subject.stake_in_a_party.top() == 0
-        or every stake in given.stakes { @has_name(stake.name) }
-      :subsidiaries(given) => every stake in given.stakes { @has_name(stake.name) }
+    if subject.identity == names.identity(answer.about()) {
+      subject.goes_by(answer.about()) and match answer {
+        :former_names(given) => every name in given.names { subject.former_names.has(name) }
+        :owners(given) => subject.stake_in_a_party.top() == 0
+          or every stake in given.stakes { @has_name(stake.name) }
+        :subsidiaries(given) => every stake in given.stakes { @has_name(stake.name) }
+      }
     }
   }
 }
