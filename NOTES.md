@@ -50,8 +50,8 @@
   indirectly owns 20% of itself is a stake of 1/4. No stake is ever more than the whole.
 - Within an intake, names that differ only in case, spacing, periods or commas are one entity. Two
   people who share a name need something to tell them apart, as in "John Smith (b. 1970)".
-- If an owner or a subsidiary is listed again in a way that's compared differently, as "J.P. Morgan"
-  is after "JP Morgan", that way counts as one of its former names.
+- If an answer writes an entity's name in a way that's compared differently, as "J.P. Morgan" is
+  after "JP Morgan", that way counts as one of its former names.
 - Every name on the map is compared, significant or not, and whichever side either is on.
 - Names are alike despite case, accents, punctuation, legal forms, word order, initials, extra words
   in one of them, and typos: one in a word of 4 to 7 letters, and two in a longer one. Different

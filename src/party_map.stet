@@ -160,6 +160,7 @@ fn Sketch.add(edit self, answer: Answer) {
   claim if succeeds { @reflects(answer) }
 
   subject = @place(answer.about())
+  @keep_spelling(subject, answer.about())
   match answer {
     :former_names(given) => {
       @count_names(given.names.size)

@@ -59,7 +59,7 @@ spec fn Sketch.has_stakes(self, subject: Size, given: Stakes, are_owners: Bool) 
 spec fn Sketch.reflects(self, answer: Answer) -> Bool {
   subject = @positions.get(names.identity(answer.about())) else return false
   entity = @entities.get(subject) else return false
-  match answer {
+  entity.goes_by(answer.about()) and match answer {
     :former_names(given) => every name in given.names { entity.former_names.has(name) }
     :owners(given) => @has_stakes(subject, given, true)
     :subsidiaries(given) => @has_stakes(subject, given, false)
