@@ -1,8 +1,13 @@
 import random
+import ./access
 import ./answers { Side }
+import ./compliance { NewDecision }
+import ./docket { Intake }
+import ./intakes
 import ./paths { Paths }
 import ./plain_interview { Ratio, Told, Web, company_count, strongest_chain, whole }
 import ./saying { client, former_names, opponent, owners, subsidiaries }
+import ./state { State }
 
 fn after(given: [Answer]) -> Interview {
   var interview = Interview([client("Acme")], Fraction(1, 4))
@@ -49,6 +54,40 @@ test "a corrected answer takes its questions with it" {
 test "a party that's added later is asked about, and the answers stay" {
   interview = after([owners("Acme", [])]).with_parties([client("Acme"), opponent("Rival")])
   expect interview.asks_about("Acme").size == 2 and interview.asks_about("Rival").size == 3
+}
+
+// Returns the outcome, or else the error's code.
+fn try_to_clear(edit state: State) -> Text {
+  cleared = NewDecision { outcome: :cleared }
+  compliance.decide_undisturbed(edit state, "olga", "i", Moment.epoch(), cleared) catch refusal {
+    return refusal.code
+  }
+
+  "cleared"
+}
+
+// Earlier releases saved such maps. This test is here because only this module can build one.
+test "an intake whose saved map lacks a spelling doesn't clear, and is redrawn by any answer" {
+  said = [former_names("Acme", []), owners("Acme", [("JP Morgan", "1%")]), subsidiaries("Acme", [])]
+  respelled = each(subsidiaries("Acme", [("J.P. Morgan", "1%")]), subsidiaries("A.C.M.E.", []))
+  interview = Interview { ..after(said).with_answer(respelled), map: after(said).map }
+
+  var state = State {}
+  state.posts.put("olga", :officer)
+  state.posts.put("ann", :lawyer("tax"))
+  intake = Intake {
+    title: "Old",
+    team: "tax",
+    opened_by: "ann",
+    opened_at: Moment.epoch(),
+    interview,
+  }
+
+  state.docket.add(access.lawyer(state, "ann"), "i", intake)
+  expect try_to_clear(edit state) == "outdated_map"
+
+  expect intakes.reply_to_revise(edit state, "ann", "i", :answer(said[0])).status == 200
+  expect try_to_clear(edit state) == "cleared"
 }
 
 const companies: [Str; 5] = ["Acme", "B", "C", "D", "E"]
