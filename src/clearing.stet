@@ -49,6 +49,7 @@ pub spec fn clears_rightly(before: State, after: State) -> Bool {
   every id: Text {
     if is_cleared(after, id) and not is_cleared(before, id) {
       after.docket.row(id) is some(intake)
+        and intake.interview.is_mapped()
         and passes_screening(after, id, intake)
         and after.register.row(id) is some(matter)
         and records(matter, intake)
