@@ -3,7 +3,8 @@
 ## Open questions
 - **Should a second way of writing a name show as a former name?** It does, if it's compared
   differently, as "Acme S.A." is from "Acme SA", since leaving it off the map could hide a conflict.
-  An intake from before this rule gains such names at its next answer, and a decided one never does.
+  An intake that cleared before this rule never gains such names, so its matter needs amending by
+  hand.
 - **Should a review lapse when the rules for likeness widen?** It doesn't. A review is of an entity
   and a whole matter, so it still counts if that entity turns out to be like one more of the matter's
   parties. Officers may want to look again at the reviewed matches of undecided intakes.
@@ -28,7 +29,8 @@
 7. Names that are alike just as they're written are always alike, and likeness goes both ways.
 8. Every name and former name in the answers reaches the map, unless a correction cuts it off. A
    cleared intake becomes a matter of its team, with the same id and every name on its map.
-9. An officer can clear any undecided intake that has no open question and no unsettled match.
+9. An officer can clear any undecided intake that has a whole map, no open question and no
+   unsettled match.
 
 ## Other rules
 - A significant stake is 25% or more, unless the firm sets another.
@@ -71,6 +73,8 @@
   A second review of the same match replaces the first.
 - A clearance gets 409 `changed` if any matter is saved while it's being checked. Sending it again
   checks afresh.
+- A clearance gets 409 `outdated_map` if an earlier release saved the map without one of the
+  answers' spellings. Sending any answer again redraws it.
 - Matters can be amended but never removed, so former clients still count.
 - An intake has at most 1,000 names and 4,000 stated stakes, and a matter 10,000 parties. A share's
   numbers fit in 64 bits. An answer gets 422 `too_tangled` if the exact arithmetic would pass a fixed

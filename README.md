@@ -89,8 +89,9 @@ The proofs take the store's word for how its tables work, and are about calls th
 
 **Proved for every route,** including any that's added later (src/state.stet)
 - An intake clears only if each possible match between its map and the register, as both then stand,
-  has been reviewed as no conflict or waived. It becomes a matter of its team in the same change,
-  with every name and former name on its map.
+  has been reviewed as no conflict or waived. Its map has the names that were given, as described
+  below, whichever release saved it. It becomes a matter of its team in the same change, with every
+  name and former name on that map.
 
 These are proved in the same way, and are checked at every change as well:
 - No intake clears while a question is open.
@@ -99,9 +100,9 @@ These are proved in the same way, and are checked at every change as well:
 - No intake, matter or review is removed, and each amendment raises its matter's revision.
 
 **Proved about clearing**
-- An officer can always decline an undecided intake. She can clear one that has no open question and
-  no match left to settle, so long as nothing else is saved meanwhile. The server's limits on time
-  and memory are outside this proof.
+- An officer can always decline an undecided intake. She can clear one that has a whole map, no open
+  question and no match left to settle, so long as nothing else is saved meanwhile. The server's
+  limits on time and memory are outside this proof.
 - A screening has a match for each entity and matter that have names alike, former names included,
   and no other match. Which names count as alike is only tested.
 - A verdict goes to no match but those that the officer named.

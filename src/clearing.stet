@@ -31,6 +31,13 @@ pub spec fn passes_screening(state: State, id: Text, intake: Intake) -> Bool {
   }
 }
 
+// This is `Interview.is_mapped`, in the same form and for the same reason.
+pub spec fn has_whole_map(intake: Intake) -> Bool {
+  opaque
+
+  if intake.interview.has_whole_map() returns is_whole { is_whole }
+}
+
 // The matter belongs to the intake's team, and has each name and former name on its map.
 pub spec fn records(matter: Matter, intake: Intake) -> Bool {
   matter.team == intake.team and every i, entity in intake.interview.map.entities {
@@ -49,7 +56,7 @@ pub spec fn clears_rightly(before: State, after: State) -> Bool {
   every id: Text {
     if is_cleared(after, id) and not is_cleared(before, id) {
       after.docket.row(id) is some(intake)
-        and intake.interview.is_mapped()
+        and has_whole_map(intake)
         and passes_screening(after, id, intake)
         and after.register.row(id) is some(matter)
         and records(matter, intake)

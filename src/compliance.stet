@@ -205,7 +205,9 @@ pub fn decide_undisturbed(edit state: State, user_id: Str, id: Str, now: Moment,
       and (old state).docket.row(id) is some(intake)
       and intake.decision is none
       and (new.outcome is :declined
-        or (intake.interview.is_complete() and has_no_open_match(old state, id, intake))))
+        or (intake.interview.is_complete()
+          and intake.interview.is_mapped()
+          and has_no_open_match(old state, id, intake))))
 
   claim if succeeds { state.docket.row(id)?.decision?.outcome == some(new.outcome) }
 
@@ -216,6 +218,10 @@ pub fn decide_undisturbed(edit state: State, user_id: Str, id: Str, now: Moment,
 fn explain(obstacle: Obstacle) -> error.Error {
   match obstacle {
     :unanswered => error.conflict("the interview isn't finished", code: "unanswered")
+    :outdated_map => error.conflict(
+      "the saved map lacks a name, so have the lawyer send any answer again",
+      code: "outdated_map",
+    )
     :stale =>
       error.conflict("the intake or a matter has just changed, so try again", code: "changed")
     :unreviewed => error.conflict("a possible match hasn't been reviewed", code: "unreviewed")

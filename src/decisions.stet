@@ -1,6 +1,6 @@
 // Releasing a decision. package.stet lets no other module save one.
 import ./access { Officer }
-import ./clearing { has_no_open_match, passes_screening, records }
+import ./clearing { has_no_open_match, has_whole_map, passes_screening, records }
 import ./docket { Decision, Intake }
 import ./party_map { Entity }
 import ./register { Matter, Party, Role }
@@ -8,7 +8,7 @@ import ./screening { Screening }
 import ./state { State }
 
 // Why an intake can't clear. It's only for officers.
-pub type Obstacle = unanswered | stale | unreviewed | conflict
+pub type Obstacle = unanswered | outdated_map | stale | unreviewed | conflict
 
 // Declining is always safe, so it needs no screening and no finished interview. Clearing also
 // makes the intake a matter, so that an intake against its client can't clear unnoticed.
@@ -28,7 +28,9 @@ pub fn release(
   }
 
   claim if succeeds and decision.outcome is :cleared {
-    state.docket.row(id) is some(intake) and passes_screening(state, id, intake)
+    state.docket.row(id) is some(intake)
+      and has_whole_map(intake)
+      and passes_screening(state, id, intake)
   }
 
   // Nothing else stands in an officer's way.
@@ -66,6 +68,7 @@ pub fn release(
 
 spec fn is_clear(state: State, id: Text, intake: Intake, found: Screening) -> Bool {
   intake.interview.is_complete()
+    and intake.interview.is_mapped()
     and found.is_of(state.register, id, intake.interview.map)
     and has_no_open_match(state, id, intake)
 }
@@ -80,6 +83,7 @@ fn obstacle(
   claim (result is none) == is_clear(state, id, intake, found)
 
   if not intake.interview.is_complete() { return :unanswered }
+  if not intake.interview.has_whole_map() { return :outdated_map }
 
   // The screening was made before this change began.
   if not found.is_current(state.register, id, intake.interview.map) { return :stale }

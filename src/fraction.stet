@@ -64,6 +64,8 @@ pub fn Fraction.geometric_sum(self) -> Fraction? {
   if rest.is_zero() { none } else { in_lowest_terms(@denominator, rest) }
 }
 
+pub fn Fraction.is_zero(self) -> Bool { @numerator.is_zero() }
+
 pub fn Fraction.is_at_least(self, other: Fraction) -> Bool {
   claim result == (@top() * other.bottom() >= other.top() * @bottom())
 

@@ -22,8 +22,16 @@ pub data Question { about: Name, identity: Text, topic: Topic }
 
 // Whether the map has every name and former name that the lawyer has given.
 pub spec fn Interview.is_mapped(self) -> Bool {
+  opaque
+
   (every party in @parties { @map.has_name(party.name) })
     and every answer in @answers.values() { @map.reflects(answer) }
+}
+
+pub fn Interview.has_whole_map(self) -> Bool {
+  claim result == @is_mapped()
+
+  @map.covers(@parties, @answers.values())
 }
 
 pub fn Interview.new(parties: [NamedParty], threshold: Fraction) -> Interview {

@@ -54,6 +54,47 @@ pub spec fn PartyMap.reflects(self, answer: Answer) -> Bool {
   }
 }
 
+// Whether the map has every name that was given. One that an earlier release drew may not.
+pub fn PartyMap.covers(self, parties: [NamedParty], given: [Answer]) -> Bool {
+  claim result
+    == ((every party in parties { @has_name(party.name) })
+      and every answer in given { @reflects(answer) })
+
+  parties.all(party => @lists(party.name)) and given.all(answer => @covers_answer(answer))
+}
+
+fn PartyMap.covers_answer(self, answer: Answer) -> Bool {
+  claim result == @reflects(answer)
+
+  identity = names.identity(answer.about())
+  for subject in @entities {
+    if subject.identity != identity { continue }
+    has_the_rest = match answer {
+      :former_names(given) => given.names.all(name => subject.former_names.has(name))
+      :owners(given) =>
+        subject.stake_in_a_party.is_zero() or given.stakes.all(stake => @lists(stake.name))
+      :subsidiaries(given) => given.stakes.all(stake => @lists(stake.name))
+    }
+
+    if not (subject.has_spelling(answer.about()) and has_the_rest) { return false }
+  }
+
+  true
+}
+
+fn PartyMap.lists(self, name: Name) -> Bool {
+  claim result == @has_name(name)
+
+  identity = names.identity(name)
+  @entities.any(entity => entity.identity == identity and entity.has_spelling(name))
+}
+
+fn Entity.has_spelling(self, name: Name) -> Bool {
+  claim result == @goes_by(name)
+
+  names.read_the_same(@name, name) or @former_names.has(name)
+}
+
 pub fn draw(parties: [NamedParty], given: [Answer]) -> PartyMap {
   claim if succeeds {
     every party in parties { result.has_name(party.name) }
@@ -143,8 +184,7 @@ fn Sketch.keep_spelling(edit self, position: Size, name: Name) {
     @entities.get(position) is some(entity) and entity.goes_by(name)
   }
 
-  entity = @entities[position]
-  if names.read_the_same(entity.name, name) or entity.former_names.has(name) { return }
+  if @entities[position].has_spelling(name) { return }
   @count_names(1)
   @entities[position].former_names.push(name)
 }
