@@ -106,6 +106,21 @@ test "an answer that's refused says why, and changes nothing" with scenarios {
   })
 }
 
+test "an owner that a correction has cut off doesn't keep its shares" with scenarios {
+  with_server(() => {
+    ann = firm.lawyer("ann", "tax")
+    intake = firm.open_intake(ann, "Acme", "Rival")
+    for parent in ["Prent", "Parent"] {
+      expect answer(ann, intake, owners("Rival", [(parent, "1")])).status() == 200
+      expect answer(ann, intake, subsidiaries(parent, [("Sister", "1")])).status() == 200
+    }
+
+    // Its answer counts again if it returns.
+    both = owners("Rival", [("Prent", "1/2"), ("Parent", "1/2")])
+    expect answer(ann, intake, both).text_at("error") == "over_owned"
+  })
+}
+
 test "an intake belongs to its team, and a lawyer who moves loses it" with scenarios {
   with_server(() => {
     (olga, ann) = (firm.officer("olga"), firm.hire("ann", firm.lawyer_post("tax")))
