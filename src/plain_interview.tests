@@ -64,8 +64,19 @@ pub fn Told.can_be_true(self) -> Bool {
     })
     and Set.of(holdings.map(held => (held.owner, held.company))).size == holdings.size
     and companies().all(company => {
-      holdings.filter(held => held.company == company).sum(held => held.share) <= whole
+      holdings
+          .filter(held => held.company == company and @is_on_the_map(held.owner))
+          .sum(held => held.share)
+        <= whole
     })
+}
+
+fn Told.is_on_the_map(self, company: Int) -> Bool {
+  holdings = @holdings()
+  companies().any(holder => {
+    strongest_chain(holdings, holder, company).top > 0
+      and @parties.any(((party, _)) => strongest_chain(holdings, holder, party).top > 0)
+  })
 }
 
 // The most that one chain of at most `steps` holdings gives the holder.
