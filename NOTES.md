@@ -64,8 +64,9 @@
   the end if only suffixes, legal forms and remarks follow it, and it isn't the name's first word.
 - Dotted letters spell one word, and one more for each group that spaces set apart, as in
   "I.B.M. U.K.". The word may stop where a legal form starts, as in "B. P. p. l. c.".
-- An answer is refused if a company's shares would pass 100%, or if another answer gives the same
-  holding a different share. To change a share that two answers give, first take it out of one.
+- An answer is refused if a company's shares on the map would pass 100%, or if another answer gives
+  the same holding a different share. To change a share that two answers give, first take it out of
+  one.
 - If a correction cuts someone off from the parties, they leave the map. The answers about them are
   kept, and count again if they return.
 - A match's path is the strongest chain, and its stake is that of all chains together.

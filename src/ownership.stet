@@ -75,23 +75,41 @@ pub spec fn leads_to(holders: [Int], companies: [Int], holdings: [Holding]) -> B
   }
 }
 
-pub fn Ownership.new(count: Size, holdings: [Holding], edit budget: Budget) -> Ownership {
+// Only ask it about those who have a stake in one of the parties, since other shares aren't
+// checked.
+pub fn Ownership.new(
+  count: Size,
+  holdings: [Holding],
+  parties: [Int],
+  edit budget: Budget,
+) -> Ownership {
   claim if succeeds { result.holdings == holdings }
 
   var owners = List.filled(count, List<Holding>())
   for holding in holdings { owners[holding.company].push(holding) }
-  for company, held in owners {
-    var total = Fraction.zero()
-    for holding in held { total = budget.plus(total, holding.share) }
-    if total.exceeds(Fraction.one()) { fail OverOwned { company } }
-  }
 
   down = holdings.map(held => (Int(held.owner), Int(held.company))).sorted()
   up = holdings.map(held => (Int(held.company), Int(held.owner)))
   downward = Graph.from_edges(count, down) else panic("holdings are between entities")
   upward = Graph.from_edges(count, up) else panic("holdings are between entities")
   circles = upward.strongly_connected_components()
-  Ownership { owners, circles, downward, upward, holdings: proof_only(holdings) }
+  structure = Ownership { owners, circles, downward, upward, holdings: proof_only(holdings) }
+  structure.check_shares(parties, edit budget)
+  structure
+}
+
+// An owner who is tied to no party has been cut off by a correction, so its shares don't count.
+fn Ownership.check_shares(self, parties: [Int], edit budget: Budget) {
+  // allow(slow-guard): it's one pass over the holders, for a whole map.
+  tied = Set.of(@downward.reachable(@holders_of(parties)).map(company => Int(company)))
+  for company, held in @owners {
+    var total = Fraction.zero()
+    for holding in held {
+      if tied.has(holding.owner) { total = budget.plus(total, holding.share) }
+    }
+
+    if total.exceeds(Fraction.one()) { fail OverOwned { company } }
+  }
 }
 
 // Returns these companies and then everyone who has a stake in one of them, nearest first.

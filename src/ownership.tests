@@ -5,7 +5,7 @@ fn holdings_from(rows: [(Size, Size, u64)]) -> List<Holding> {
 
 fn stake(holdings: [Holding], holder: Size, company: Size) -> Fraction {
   var budget = Budget()
-  ownership = Ownership(6, holdings, edit budget)
+  ownership = Ownership(6, holdings, [0, 1, 2, 3, 4, 5], edit budget)
   ownership.stakes_of(holder, edit budget).get(company) else Fraction.zero()
 }
 
@@ -40,7 +40,7 @@ test "the arithmetic stops when its budget is spent" {
     share: Fraction(1, u64.max_value()),
   })
 
-  expect Ownership(6, chain, edit budget).stakes_of(0, edit budget) fails TooTangled {}
+  expect Ownership(6, chain, [0], edit budget).stakes_of(0, edit budget) fails TooTangled {}
 }
 
 type Node = Int where 0 <= it < 6

@@ -277,8 +277,8 @@ fn PartyMap.measure_ties(edit self, parties: [NamedParty]) {
   }
 
   var budget = Budget()
-  structure = Ownership(@entities.size, @holdings, edit budget)
   named = List.filled_by(parties.size, position => position)
+  structure = Ownership(@entities.size, @holdings, named, edit budget)
   holders = structure.holders_of(named)
   prove every party in 0..parties.size { named[party] == party and holders.has(party) }
   for done, holder in holders {
