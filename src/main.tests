@@ -344,6 +344,19 @@ test "periods between letters don't let an intake against a client clear" with s
   expect_clearance(client, opponent, needs_review: true)
 }
 
+test "extra words don't let an intake against a client with a short name clear" with scenarios {
+  (a, b) = each(
+    ("H&M", "H & M Hennes & Mauritz"),
+    ("K+S AG", "K+S Minerals"),
+    ("X Corp.", "X Payments LLC"),
+    ("SAS", "SAS Institute Inc."),
+    ("The Limited", "Limited Brands"),
+  )
+
+  (client, opponent) = each((a, b), (b, a))
+  expect_clearance(client, opponent, needs_review: true)
+}
+
 test "sharing only a title, a remark, a legal form or initials needs no review" with scenarios {
   (a, b) = each(
     ("Dr. Mary Smith", "Dr. Jane Doe"),
