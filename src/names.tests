@@ -212,6 +212,25 @@ test "nothing that may be added to names hides a conflict" (
   }
 }
 
+// Each kind of word that a comparison treats differently, except for titles and remarks.
+const first_words: List<Text> = [
+  "Acme", "BP", "X", "7", "H&M", "J.", "I.B.M.", "SAS", "S.A.S.", "ASA", "Limited", "Group", "Intl",
+  "Co-op",
+]
+
+test "a name is like itself with more words after it" (
+  picks: [u8; 3],
+  ours: List<Extra>,
+  theirs: List<Extra>,
+) {
+  for name in names_from(first_words, picks) {
+    for shorter in [name, "The {name}", "{name} Holdings"] {
+      (x, y) = (with_extras(shorter, ours), with_extras("{name} Canada", theirs))
+      expect are_alike(x, y) and are_alike(y, x)
+    }
+  }
+}
+
 fn every_reading(parts: [Part]) -> List<Text> {
   var readings: List<Text> = [""]
   for part in parts {
