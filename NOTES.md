@@ -60,6 +60,9 @@
   scripts, nicknames and acronyms aren't matched, so give those as former names.
 - Sharing only a title, a suffix, a remark or a legal form doesn't make names alike. But these can
   still serve as words or initials, so "Dr. J. S." is like "Dr. John Smith".
+- A name of single letters is like any name that has each of them as a word, so "H&M" is like
+  "H&M Sweden". One that has only passed-over words is like any name that begins with the same one,
+  "the" aside, so "SAS AB" is like "SAS Institute", though not "Zenith SAS".
 - A title is at the start if only titles and remarks come before it. A suffix or a legal form is at
   the end if only suffixes, legal forms and remarks follow it, and it isn't the name's first word.
 - Dotted letters spell one word, and one more for each group that spaces set apart, as in

@@ -34,6 +34,10 @@ pub type Spelling {
   // These count only against words that the other name can't leave out, so that sharing only a
   // title or a legal form makes no match.
   doubtful_words: List<Word>,
+  // The common words that it may begin with, as "SAS Institute" does.
+  openings: List<Text>,
+  // The same, if it may have no other kind of word, as with "SAS AB". That word is then its name.
+  bare_openings: List<Text>,
 }
 
 pub fn Spelling.new(name: Str) -> Spelling {
@@ -55,11 +59,16 @@ pub fn Spelling.new(name: Str) -> Spelling {
     all.push(step)
   }
 
+  (common_core, doubtful) = (Phrase.of(common, end), found.doubtful_words())
+  openings = found.first_words().filter(((word, _)) => common_words.has(word))
+  is_bare = common_core is not none or not doubtful.is_empty()
   Spelling {
     name,
     whole: Phrase.of(all, end) else panic("a name isn't blank"),
-    cores: [distinctive, common].filter_map(steps => Phrase.of(steps, end)),
-    doubtful_words: found.doubtful_words().map(word => Word(word)),
+    cores: [Phrase.of(distinctive, end), common_core].filter_map(core => core),
+    doubtful_words: doubtful.map(word => Word(word)),
+    openings: openings.filter_map(((word, is_ending)) => if is_ending { none } else { word }),
+    bare_openings: if is_bare { openings.map(((word, _)) => word) } else { [] },
   }
 }
 
@@ -68,6 +77,8 @@ pub fn Spelling.resembles(self, other: Spelling) -> Bool {
     or @cores.any(ours => other.cores.any(theirs => cores_are_alike(ours, theirs)))
     or @doubtful_words.any(word => other.cores.any(core => core.keeps(word)))
     or other.doubtful_words.any(word => @cores.any(core => core.keeps(word)))
+    or @bare_openings.any(word => other.openings.has(word))
+    or other.bare_openings.any(word => @openings.has(word))
 }
 
 // Whether comparing one of these stands for comparing the other. "JP Morgan" and "J.P. Morgan" have

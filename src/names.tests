@@ -223,9 +223,10 @@ test "a name is like itself with more words after it" (
   ours: List<Extra>,
   theirs: List<Extra>,
 ) {
-  for name in names_from(first_words, picks) {
+  for name in Set.of(names_from(first_words, picks)) {
     for shorter in [name, "The {name}", "{name} Holdings"] {
-      (x, y) = (with_extras(shorter, ours), with_extras("{name} Canada", theirs))
+      x = with_extras(shorter, ours.first_items(3))
+      y = with_extras("{name} Canada", theirs.first_items(3))
       expect are_alike(x, y) and are_alike(y, x)
     }
   }

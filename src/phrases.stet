@@ -99,8 +99,9 @@ fn Phrase.has_reading(self, may_take: fn(Step) -> Bool) -> Bool {
 }
 
 // Whether each word of some reading has a counterpart in `other`, in any order. Initials alone
-// aren't enough, so the two have to share a longer word. Letters that spell the shared word can't
-// serve as initials too, or "U.S. Steel" would be within "U.S. Bank".
+// aren't enough, so the two have to share a longer word, or else every letter, as with "H&M".
+// Letters that spell the shared word can't serve as initials too, or "U.S. Steel" would be within
+// "U.S. Bank".
 pub inline fn Phrase.is_within(self, other: Phrase) -> Bool {
   @sure_words.all(word => other.words.any(theirs => word.corresponds_to(theirs)))
     and @has_reading_within(other)
@@ -108,10 +109,18 @@ pub inline fn Phrase.is_within(self, other: Phrase) -> Bool {
 
 fn Phrase.has_reading_within(self, other: Phrase) -> Bool {
   @steps.any(ours => {
-    ours.word.chars.size > 1 and other.steps.any(theirs => {
+    if ours.word.chars.size == 1 { return @is_exactly_within(ours, other) }
+    not ours.is_silent() and other.steps.any(theirs => {
       ours.word.is_close_to(theirs.word) and @is_within_sharing(ours, other, theirs)
     })
   })
+}
+
+fn Phrase.is_exactly_within(self, ours: Step, other: Phrase) -> Bool {
+  other.words.has(ours.word)
+    and @has_reading(
+      step => step.goes_with(ours) and (step.is_silent() or other.words.has(step.word))
+    )
 }
 
 fn Phrase.is_within_sharing(self, ours: Step, other: Phrase, theirs: Step) -> Bool {

@@ -30,6 +30,16 @@ pub fn are_alike_as_written(a: Str, b: Str) -> Bool {
     or (y.char_count() >= 4 and x.starts_with(y))
     or are_among(ours, theirs)
     or are_among(theirs, ours)
+    or is_opening_of(a, b)
+    or is_opening_of(b, a)
+}
+
+// A name that's all passed over goes by its first word.
+fn is_opening_of(a: Str, b: Str) -> Bool {
+  first = plain_words(a).first_where(word => word != "the") else return false
+  is_passed_over(first)
+    and distinctive_words(a).is_empty()
+    and plain_words(b).first_where(word => word != "the") == first
 }
 
 pub fn plain_words(name: Str) -> List<Text> {
@@ -60,6 +70,11 @@ fn is_passed_over(word: Str) -> Bool {
 }
 
 fn telling_words(name: Str) -> List<Text> {
+  distinctive = distinctive_words(name)
+  if distinctive.is_empty() { plain_words(name) } else { distinctive }
+}
+
+fn distinctive_words(name: Str) -> List<Text> {
   all = plain_words(name)
 
   // A name may end with such a word in single letters, as in "S.A.".
@@ -69,13 +84,13 @@ fn telling_words(name: Str) -> List<Text> {
     if is_passed_over(all[start..].join("")) { end = start }
   }
 
-  distinctive = all[..end].filter(word => not is_passed_over(word))
-  if distinctive.is_empty() { all } else { distinctive }
+  all[..end].filter(word => not is_passed_over(word))
 }
 
 fn is_initial(a: Str, b: Str) -> Bool { a.char_count() == 1 and b.starts_with(a) }
 
 fn are_among(ours: [Text], theirs: [Text]) -> Bool {
+  if ours.all(x => theirs.has(x)) { return true }
   ours.all(x => theirs.any(y => are_close(x, y) or is_initial(x, y) or is_initial(y, x)))
     and ours.any(x => x.char_count() > 1 and theirs.any(y => are_close(x, y)))
 }

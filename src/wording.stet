@@ -208,6 +208,16 @@ pub fn Wording.doubtful_words(self) -> List<Text> {
   if @has_more_than(leading) { [] } else { (leading + @endings).map(part => part.text) }
 }
 
+// The words that the name may begin with, once titles, remarks and "the" are passed over. Each
+// comes with whether it's an ending too.
+pub fn Wording.first_words(self) -> List<(Text, Bool)> {
+  after_titles = @leading_titles().last()?.end else 0
+  latest = @outside.first_where(at => at >= after_titles and @words[at] != "the") else @words.size
+  @spans()
+    .filter(span => span.start <= latest and span.text is not "" | "the")
+    .map(span => (span.text, @endings.has(span)))
+}
+
 // A title is at the start if only remarks and other titles come before it.
 fn Wording.leading_titles(self) -> List<Span> {
   var leading = List<Span>()
