@@ -357,6 +357,13 @@ test "extra words don't let an intake against a client with a short name clear" 
   expect_clearance(client, opponent, needs_review: true)
 }
 
+test "a typo in a common word doesn't let an intake against a client clear" with scenarios {
+  (a, b) =
+    each(("Acme Steel Corporation", "Acme Corporaton"), ("Acme Holdings Europe", "Acme Holdngs"))
+  (client, opponent) = each((a, b), (b, a))
+  expect_clearance(client, opponent, needs_review: true)
+}
+
 test "sharing only a title, a remark, a legal form or initials needs no review" with scenarios {
   (a, b) = each(
     ("Dr. Mary Smith", "Dr. Jane Doe"),
