@@ -66,6 +66,28 @@ test "each abbreviation is read as its word" {
   }
 }
 
+// The word with a letter added, dropped or changed, or two swapped, at each place in turn.
+fn with_each_typo(word: Str) -> List<Text> {
+  var slips = List<Text>()
+  for at in 0..word.size {
+    (start, letter, rest) = (word[..at], word[at..at + 1], word[at + 1..])
+    slips.extend(["{start}x{letter}{rest}", "{start}{rest}", "{start}x{rest}"])
+    if not rest.is_empty() { slips.push("{start}{rest[..1]}{letter}{rest[1..]}") }
+  }
+
+  slips
+}
+
+test "no typo in a word of four letters or more hides a conflict" {
+  for word in (passed_over + ["Steel", "Shipping"]).filter(word => word.size >= 4) {
+    for slip in with_each_typo(word) {
+      expect are_alike("Acme {slip}", "Zenith Acme {word}")
+      expect are_alike("Acme {word}", "Zenith Acme {slip}")
+      expect not are_alike("Acme {slip}", "Zenith {word}")
+    }
+  }
+}
+
 fn pick(choices: [Text], number: u8) -> Str { choices[Int(number) % choices.size] }
 
 // Each run of up to four of the picked pieces, so that the names have much in common.
