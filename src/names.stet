@@ -44,6 +44,7 @@ pub fn Spelling.new(name: Str) -> Spelling {
   found = Wording(name)
   (spans, end) = (found.spans(), found.words.size)
   var all = List<Step>(), distinctive = List<Step>(), common = List<Step>()
+  var passed_over = List<Word>()
 
   // The letters of a final S.A. aren't initials. But in "M&S A/S" the first S may still be one.
   dotted_form = without_dotted_form(found.words).size
@@ -56,6 +57,7 @@ pub fn Spelling.new(name: Str) -> Spelling {
     is_common = step.is_silent() or common_words.has(span.text) or span.start >= not_initials
     distinctive.push(if is_common { Step.silent(span.start, span.end) } else { step })
     if is_common { common.push(step) }
+    if is_common and typos.allowed(span.text.size) > 0 { passed_over.push(step.word) }
     all.push(step)
   }
 
@@ -65,7 +67,7 @@ pub fn Spelling.new(name: Str) -> Spelling {
   Spelling {
     name,
     whole: Phrase.of(all, end) else panic("a name isn't blank"),
-    cores: [Phrase.of(distinctive, end), common_core].filter_map(core => core),
+    cores: [Phrase.of(distinctive, end, passed_over), common_core].filter_map(core => core),
     doubtful_words: doubtful.map(word => Word(word)),
     openings: openings.filter_map(((word, is_ending)) => if is_ending { none } else { word }),
     bare_openings: if is_bare { openings.map(((word, _)) => word) } else { [] },

@@ -29,14 +29,16 @@ pub type Phrase {
   sure_letters: LetterSet,
   words: List<Word>,
   sure_words: List<Word>,
+  // Words that its steps leave out, but that another phrase may have kept by misspelling them.
+  passed_over: List<Word>,
 }
 
 // Returns none if no reading says anything.
-pub fn Phrase.of(take steps: List<Step>, end: Size) -> Phrase? {
+pub fn Phrase.of(take steps: List<Step>, end: Size, passed_over: [Word] = []) -> Phrase? {
   steps.sort_by(step => step.start)
   (letters, sure_letters) = try letters_of(steps, end)
   words = steps.filter_map(step => if step.is_silent() { none } else { step.word })
-  Phrase { end, letters, sure_letters, words, sure_words: sure_words_of(steps), steps }
+  Phrase { end, letters, sure_letters, words, sure_words: sure_words_of(steps), passed_over, steps }
 }
 
 // What the chains of steps to one position all say, and a bit for each letter that one ends with.
@@ -103,8 +105,13 @@ fn Phrase.has_reading(self, may_take: fn(Step) -> Bool) -> Bool {
 // Letters that spell the shared word can't serve as initials too, or "U.S. Steel" would be within
 // "U.S. Bank".
 pub inline fn Phrase.is_within(self, other: Phrase) -> Bool {
-  @sure_words.all(word => other.words.any(theirs => word.corresponds_to(theirs)))
-    and @has_reading_within(other)
+  @sure_words.all(
+    word => other.words.any(theirs => word.corresponds_to(theirs)) or other.passes_over(word)
+  ) and @has_reading_within(other)
+}
+
+inline fn Phrase.passes_over(self, word: Word) -> Bool {
+  @passed_over.any(each => each.is_close_to(word))
 }
 
 fn Phrase.has_reading_within(self, other: Phrase) -> Bool {
@@ -126,7 +133,7 @@ fn Phrase.is_exactly_within(self, ours: Step, other: Phrase) -> Bool {
 fn Phrase.is_within_sharing(self, ours: Step, other: Phrase, theirs: Step) -> Bool {
   @has_reading(step => {
     step.goes_with(ours)
-      and (step.is_silent() or other.steps.any(each => {
+      and (step.is_silent() or other.passes_over(step.word) or other.steps.any(each => {
         step.word.corresponds_to(each.word) and each.goes_with(theirs)
       }))
   })

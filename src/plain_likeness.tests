@@ -28,8 +28,8 @@ pub fn are_alike_as_written(a: Str, b: Str) -> Bool {
     or are_close(x, y)
     or (x.char_count() >= 4 and y.starts_with(x))
     or (y.char_count() >= 4 and x.starts_with(y))
-    or are_among(ours, theirs)
-    or are_among(theirs, ours)
+    or are_among(ours, b)
+    or are_among(theirs, a)
     or is_opening_of(a, b)
     or is_opening_of(b, a)
 }
@@ -89,10 +89,14 @@ fn distinctive_words(name: Str) -> List<Text> {
 
 fn is_initial(a: Str, b: Str) -> Bool { a.char_count() == 1 and b.starts_with(a) }
 
-fn are_among(ours: [Text], theirs: [Text]) -> Bool {
+fn are_among(ours: [Text], other: Str) -> Bool {
+  theirs = telling_words(other)
+  common = plain_words(other).filter(word => word.size >= 4 and is_passed_over(word))
   if ours.all(x => theirs.has(x)) { return true }
-  ours.all(x => theirs.any(y => are_close(x, y) or is_initial(x, y) or is_initial(y, x)))
-    and ours.any(x => x.char_count() > 1 and theirs.any(y => are_close(x, y)))
+  ours.all(
+    x => theirs.any(y => are_close(x, y) or is_initial(x, y) or is_initial(y, x))
+      or common.any(y => are_close(x, y))
+  ) and ours.any(x => x.char_count() > 1 and theirs.any(y => are_close(x, y)))
 }
 
 // One typo is allowed in a word of 4 to 7 letters, and two in a longer one.
