@@ -364,6 +364,19 @@ test "a typo in a common word doesn't let an intake against a client clear" with
   expect_clearance(client, opponent, needs_review: true)
 }
 
+test "a hyphen or an ampersand in a word doesn't let an intake against a client clear"
+    with scenarios {
+  (a, b) = each(
+    ("Coca-Cola", "Hellenic CocaCola"),
+    ("Wal-Mart", "Wallmart Stores"),
+    ("Ban Ki-moon", "Kimoon Ban"),
+    ("AT&T", "ATT Mobility"),
+  )
+
+  (client, opponent) = each((a, b), (b, a))
+  expect_clearance(client, opponent, needs_review: true)
+}
+
 test "sharing only a title, a remark, a legal form or initials needs no review" with scenarios {
   (a, b) = each(
     ("Dr. Mary Smith", "Dr. Jane Doe"),
