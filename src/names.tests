@@ -88,6 +88,22 @@ test "no typo in a word of four letters or more hides a conflict" {
   }
 }
 
+test "a hyphen or an ampersand at any place in a word hides no conflict" {
+  mark = each("-", "\u{2011}", "–", "&")
+  for word in ["ATT", "Kimoon", "CocaCola"] {
+    slips = if word.size >= 4 { with_each_typo(word) } else { [] }
+    for at in 1..word.size {
+      linked = "{word[..at]}{mark}{word[at..]}"
+      for other in slips + [word] {
+        expect are_alike(linked, "Zenith {other}") and are_alike(other, "Zenith {linked}")
+        expect are_alike("Dr. Acme {linked} Oyj", "{other} Zenith Acme")
+      }
+
+      expect not are_alike("Acme {linked}", "Zenith {word}")
+    }
+  }
+}
+
 fn pick(choices: [Text], number: u8) -> Str { choices[Int(number) % choices.size] }
 
 // Each run of up to four of the picked pieces, so that the names have much in common.
