@@ -213,7 +213,7 @@ fn strength_of_path(map: PartyMap, entity: Size, tie: party_map.Tie) -> Fraction
 
 // Most steps answer an open question. The rest correct an answer, answer what wasn't asked or
 // change the parties, and any of them may be refused.
-test "the map, its paths and the questions are the model's, whatever is said" (seed: u64) {
+fn expect_interview_like_the_model(seed: u64) {
   var rng = random.new(seed), web = Web(Told { parties: [(0, :client), (1, :opponent)] })
   threshold = Ratio { top: 1, bottom: [1, 2, 4, 4, 6, 12][rng.below(6)] }
   var interview = Interview(named(web.told.parties), Fraction(1, u64(threshold.bottom)))
@@ -246,4 +246,12 @@ test "the map, its paths and the questions are the model's, whatever is said" (s
     expect asked.size == due.size and Set.of(asked) == Set.of(due)
     expect interview.is_complete() == due.is_empty()
   }
+}
+
+test "the map, its paths and the questions are the model's, whatever is said" (seed: u64) {
+  expect_interview_like_the_model(seed)
+}
+
+test "a cut-off circle whose shares pass the whole doesn't disturb the map" {
+  expect_interview_like_the_model(40)
 }

@@ -132,7 +132,10 @@ fn determinant(rows: [List<Int>]) -> Int {
 pub data Web { told: Told, stakes: List<List<Ratio>> }
 
 pub fn Web.new(told: Told) -> Web {
-  Web { told, stakes: companies().map(holder => stakes_of(told.holdings(), holder)) }
+  // Cut-off owners' shares may pass the whole, and then their equations have no solution.
+  mapped = companies().filter(company => told.is_on_the_map(company))
+  holdings = told.holdings().filter(held => mapped.has(held.owner))
+  Web { told, stakes: companies().map(holder => stakes_of(holdings, holder)) }
 }
 
 pub fn Web.stake_in_a_party(self, company: Int) -> Ratio {
