@@ -81,8 +81,10 @@ Any other title, suffix or legal form counts as an ordinary word, so "Rev. Jane 
 "Jane M. Doe". Give the name without it as a former name.
 
 Single letters with periods between them, as in "I.B.M." or "I. B. M.", count both as initials and
-as the word that they spell. Assn, Assoc, Bros, Intl, Mfg, Mgmt, Natl and Svcs count as Association,
-Associates, Brothers, International, Manufacturing, Management, National and Services.
+as the word that they spell. Words that a hyphen or an ampersand links, as in "Wal-Mart" or "AT&T",
+count as one word too, unless they're all single letters. Assn, Assoc, Bros, Intl, Mfg, Mgmt, Natl
+and Svcs count as Association, Associates, Brothers, International, Manufacturing, Management,
+National and Services.
 
 ## What's checked
 The proofs take the store's word for how its tables work, and are about calls that don't panic.

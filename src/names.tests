@@ -123,10 +123,21 @@ const ordinary_pieces: List<Text> = [
   "Int'l", "International",
 ]
 
-test "names of ordinary words are compared just as they're written" (picks: [u8; 5]) {
+// Each hyphenated word may also be closed up.
+fn closings(name: Str) -> Set<Text> {
+  Set.of(every_reading(name.words()
+    .map(word => Part { written: word, others: [word.replace("-", "")] })))
+}
+
+test "names of ordinary words are compared as they're written, or without hyphens" (
+  picks: [u8; 5],
+) {
   names = names_from(ordinary_pieces, picks)
   for a in names {
-    for b in names { expect are_alike(a, b) == are_alike_as_written(a, b) }
+    for b in names {
+      expect are_alike(a, b)
+        == closings(a).any(x => closings(b).any(y => are_alike_as_written(x, y)))
+    }
   }
 }
 

@@ -34,6 +34,8 @@ pub type Wording {
   endings: List<Span> = [],
   // The words that letters with periods between them spell.
   spelled: List<Span> = [],
+  // The words that hyphens or ampersands link, closed up.
+  joined: List<Span> = [],
 }
 
 // The words from `start` up to `end` may be read as `text`, or left out if that's empty.
@@ -43,7 +45,7 @@ fn Span.is_part_of(self, other: Span) -> Bool {
   other.start <= @start and @end <= other.end and self != other
 }
 
-type Gap = nothing | space | period | spaced_period | other
+type Gap = nothing | space | period | spaced_period | link | other
 
 table widened(gap: Gap, is_period: Bool, is_space: Bool) -> Gap {
   :nothing or :period       | true | _    => :period
@@ -67,7 +69,8 @@ pub fn Wording.new(name: Str) -> Wording {
     }
 
     if char == '(' { open_brackets.push((found.words.size, gap)) }
-    gap = widened(gap, char == '.', char.is_space())
+    is_link = gap is :nothing and char is '-' | '\u{2010}' | '–' | '&'
+    gap = if is_link { :link } else { widened(gap, char == '.', char.is_space()) }
     if char == ')' and open_brackets.pop() is some((start, gap_before)) {
       found.add_remark(start)
       gap = gap_before
@@ -78,6 +81,7 @@ pub fn Wording.new(name: Str) -> Wording {
   if found.words.is_empty() { found.add_word(names.identity(name), gap) }
   found.add_endings()
   found.add_spelled(found.outside)
+  found.add_joined(found.outside)
   found
 }
 
@@ -92,6 +96,7 @@ fn Wording.add_remark(edit self, start: Size) {
   if start == @words.size { return }
   inside = @outside.split_off(@outside.partition_point(position => position < start))
   @add_spelled(inside)
+  @add_joined(inside)
   @remarks.push(Span { start, end: @words.size })
 }
 
@@ -110,10 +115,19 @@ fn is_one_letter(word: Str) -> Bool {
 // so does each of its groups.
 fn Wording.add_spelled(edit self, positions: [Size]) {
   for run in runs(positions, i => @is_dotted(positions, i)) {
-    @add_spelling(run)
+    @spelled.append(@as_one_word(run))
     is_tight = List.filled_by(run.size + 1, i => 0 < i < run.size and @gaps[run[i]] is :period)
     for group in runs(run, i => is_tight[i] or not (is_tight[i - 1] or is_tight[i + 1])) {
-      if group.size < run.size { @add_spelling(group) }
+      if group.size < run.size { @spelled.append(@as_one_word(group)) }
+    }
+  }
+}
+
+// "Wal-Mart" and "AT&T" may each be one word. Letters alone spell one only with periods.
+fn Wording.add_joined(edit self, positions: [Size]) {
+  for run in runs(positions, i => @gaps[positions[i]] is :link) {
+    if not run.all(position => is_one_letter(@words[position])) {
+      @joined.append(@as_one_word(run))
     }
   }
 }
@@ -134,14 +148,16 @@ fn runs(positions: [Size], is_joined: fn(Size) -> Bool) -> List<[Size]> {
 
 // The word may also stop where an ending starts, as in "B. P. p. l. c.". Part of a legal form is no
 // word, or every "S.à r.l." would share one.
-fn Wording.add_spelling(edit self, letters: [Size]) {
-  var text = copy @words[letters[0]]
-  for i in 1..letters.size {
-    text.add(@words[letters[i]])
-    if not @has_only_endings_after(letters, i) { continue }
-    word = Span { start: letters[0], end: letters[i] + 1, text: spelled_out(text) }
-    if not @endings.any(ending => word.is_part_of(ending)) { @spelled.push(word) }
+fn Wording.as_one_word(self, parts: [Size]) -> List<Span> {
+  var text = copy @words[parts[0]], found = List<Span>()
+  for i in 1..parts.size {
+    text.add(@words[parts[i]])
+    if not @has_only_endings_after(parts, i) { continue }
+    word = Span { start: parts[0], end: parts[i] + 1, text: spelled_out(text) }
+    if not @endings.any(ending => word.is_part_of(ending)) { found.push(word) }
   }
+
+  found
 }
 
 fn Wording.has_only_endings_after(self, positions: [Size], i: Size) -> Bool {
@@ -182,10 +198,11 @@ pub table spelled_out(word: Str) -> Str {
   else    => word
 }
 
-// Each word as it's written, each word that letters spell, and each part that may be left out.
+// Each word as it's written, each word that several make up, and each part that may be left out.
 pub fn Wording.spans(self) -> List<Span> {
   List.filled_by(@words.size, i => Span { start: i, end: i + 1, text: @words[i] })
     + @spelled
+    + @joined
     + @omissions()
 }
 
