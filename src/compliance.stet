@@ -63,13 +63,21 @@ pub fn reply_to_list_matches(
 ) -> Response {
   officer = access.officer(state, user_id)
   found = screen(state, user_id, id)
-  unreviewed = found.matches.filter(each => state.reviews.get(officer, id, each.id) is none)
-  listed = if wanted.unreviewed { unreviewed[..] } else { found.matches[..] }
-  left = listed.filter(each => each.id > wanted.from).sorted_by(each => each.id[..])
+
+  // There may be too many matches to copy, so this lists their positions.
+  var left = List<Size>(), unreviewed = 0
+  for position, each in found.matches {
+    is_reviewed = state.reviews.get(officer, id, each.id) is not none
+    if not is_reviewed { unreviewed += 1 }
+    if each.id > wanted.from and not (wanted.unreviewed and is_reviewed) { left.push(position) }
+  }
+
+  left.sort_by(position => found.matches[position].id[..])
 
   paths = Paths(found.map)
   var items = List<MatchView>(), weight = 0
-  for each in left.first_items(wanted.limit) {
+  for position in left.first_items(wanted.limit) {
+    each = found.matches[position]
     matter = state.register.listed(officer, each.matter_id)
     item = match_views.view(found.map, paths, each, matter, state.reviews.get(officer, id, each.id))
     weight += item.weight()
@@ -78,7 +86,7 @@ pub fn reply_to_list_matches(
   }
 
   next = if items.size < left.size { items.last()?.id } else { none }
-  matches = Matches { total: found.matches.size, unreviewed: unreviewed.size, next, items }
+  matches = Matches { total: found.matches.size, unreviewed, next, items }
   http.json_of(200, matches)
 }
 
