@@ -653,6 +653,14 @@ fn set_up_team(name: Str) -> Customer {
       "/intakes/:id/reviews",
       "/intakes/:id/decision",
     ],
+    refused: [
+      (admin, "/intakes/*"),
+      (admin, "/matters/*"),
+      (officer, "/staff/*"),
+      (officer, "POST /intakes"),
+      (officer, "/intakes/:id/parties"),
+      (officer, "/intakes/:id/answers"),
+    ],
     leavers: [(spare.client, admin.new_request("DELETE", "/staff/{spare.id}", ""))],
   }
 }
