@@ -1,13 +1,33 @@
 # Notes
 
 ## Open questions
+- **Should a review lapse when the intake's parties change?** It doesn't, unless the entity's
+  strongest tie to a side changes. So an opponent's waiver still counts after the lawyer swaps the
+  client for another, and an owner's still counts after it turns out to own a second opponent.
+  Lapsing would be safer, but officers would review everything again after each such change.
+- **Should a `conflict` verdict stand until an officer withdraws it?** It counts only while its match
+  is unchanged. If a stake of 10% was found no conflict, and then at 11% a conflict, correcting it
+  back to 10% lets the intake clear. So does taking that owner out. A colleague's later verdict on
+  the same match replaces it, with no warning and no record.
+- **Should "J. P. Morgan" and "J.P. Morgan" be one entity?** They're two, as are "Acme Ltd" and
+  "Acme Limited". So 15% under each name isn't added up to 30%, and neither is followed. The interview
+  could ignore spaces, which would merge entities in saved intakes, or ask whether two alike names
+  are the same.
+- **Should a sister company's stakes add up across common owners?** Only the strongest counts. If two
+  owners each hold half of a party and 40% of another company, its stake is 1/5 and it isn't
+  followed. Added up, it would be 2/5.
+- **How far should likeness go?** These pairs aren't alike: "Van der Berg, Jan" and "Jan Vanderberg";
+  "华为" and "华为技术有限公司", since a beginning needs four characters; "Doe, Dr. Jane" and
+  "Jane M. Doe"; "Smith Jr., John" and "John A. Smith"; and "Þór" and "Thor". Each wider rule brings
+  more false matches, as "X Corp" is like "John X. Doe" so that it can be like "X Payments".
 - **Should a second way of writing a name show as a former name?** It does, if it's compared
   differently, as "Acme S.A." is from "Acme SA", since leaving it off the map could hide a conflict.
   An intake that cleared before this rule never gains such names, so its matter needs amending by
   hand.
 - **Should a review lapse when the rules for likeness widen?** It doesn't. A review is of an entity
   and a whole matter, so it still counts if that entity turns out to be like one more of the matter's
-  parties. Officers may want to look again at the reviewed matches of undecided intakes.
+  parties, even its client. So after a release that widens them, officers should look again at the
+  reviewed matches of undecided intakes. Otherwise a review could lapse when its likenesses change.
 - **May initials spell a title, a suffix or a shared word?** They may, since periods must never hide a
   conflict. So "D. R. Smith" is like every Smith, as "Dr Smith" is, and "J.R. Ewing" is like
   "J.K. Ewing", as "JR Ewing" is.
@@ -50,8 +70,8 @@
   holder that's too small to follow.
 - In a circle, what a company owns of itself goes to its outside owners: 20% of a company that
   indirectly owns 20% of itself is a stake of 1/4. No stake is ever more than the whole.
-- Within an intake, names that differ only in case, spacing, periods or commas are one entity. Two
-  people who share a name need something to tell them apart, as in "John Smith (b. 1970)".
+- Within an intake, names that differ only in case, repeated spaces, periods or commas are one entity.
+  Two people who share a name need something to tell them apart, as in "John Smith (b. 1970)".
 - If an answer writes an entity's name in a way that's compared differently, as "J.P. Morgan" is
   after "JP Morgan", that way counts as one of its former names.
 - Every name on the map is compared, significant or not, and whichever side either is on.
@@ -72,8 +92,10 @@
   one.
 - If a correction cuts someone off from the parties, they leave the map. The answers about them are
   kept, and count again if they return.
-- A match's path is the strongest chain, and its stake is that of all chains together.
-- A review stops counting when the entity's names, stakes or path change, or the matter is amended.
+- A match shows the entity's strongest tie to each side, which is to one party, through one holder.
+  Its path is the strongest chain, and its stake is that of all of that holder's chains together.
+- A review counts only while the entity's names, and the stakes and paths that its match shows, are
+  as they were reviewed. It lapses for good when the matter is amended.
   A second review of the same match replaces the first.
 - A clearance gets 409 `changed` if any matter is saved while it's being checked. Sending it again
   checks afresh.
@@ -83,3 +105,5 @@
 - An intake has at most 1,000 names and 4,000 stated stakes, and a matter 10,000 parties. A share's
   numbers fit in 64 bits. An answer gets 422 `too_tangled` if the exact arithmetic would pass a fixed
   budget, as with 500 owners of a party that has 500 subsidiaries.
+- A request's body is at most 2 MB, so a matter with very long names fits fewer parties.
+- An intake with more than about a million matches can't be screened, and so can only be declined.

@@ -57,7 +57,7 @@ api $ann GET $intake
 | | `PUT /matters/:id` | The same, and the `revision` that was read |
 | | `GET /intakes/:id/matches?unreviewed=true` | Each match, with its stakes and paths |
 | | `POST /intakes/:id/reviews` | `matches` (ids), `verdict` (`no_conflict`, `waived` or `conflict`), `note` |
-| | `GET /intakes/:id/reviews` | Every review, even of a match that has since gone |
+| | `GET /intakes/:id/reviews` | The latest review of each match, even one that has since gone |
 | | `POST /intakes/:id/decision` | `outcome` (`cleared` or `declined`), and a `message` for the lawyer |
 
 A lawyer's writes return the questions that are still open. An empty list answers "none", and
@@ -99,7 +99,8 @@ These are proved in the same way, and are checked at every change as well:
 - No intake clears while a question is open.
 - Only an officer records a matter, reviews or decides, and only the administrator gives out posts.
 - Only its own team changes an intake, and a decided intake never changes.
-- No intake, matter or review is removed, and each amendment raises its matter's revision.
+- No intake, matter or review is removed, though a review may replace an earlier one of its match.
+  Each amendment raises its matter's revision.
 
 **Proved about clearing**
 - An officer can always decline an undecided intake. She can clear one that has a whole map, no open
@@ -115,8 +116,8 @@ These are proved in the same way, and are checked at every change as well:
   only tested.
 - Every named party is on the map. So is each former name and subsidiary that was given for anyone
   on it, and each owner that was given for anyone who has a stake in a party. Each is there as it
-  was written, or in a form that has just the same matches. Who has a stake in a party, and which
-  names are one entity, are only tested.
+  was written, or in a form that has just the same matches, and so is the name that its answer was
+  about. Who has a stake in a party, and which names are one entity, are only tested.
 - A question that has been answered is never asked again, and working through an answer always
   ends, circles or not. The questions are just those that the map's stakes call for. Which ones they
   call for is only tested.
@@ -144,9 +145,10 @@ that a repeated `idempotency-key` gets.
 - That no listed title, suffix or legal form, remark or periods hide a conflict, and that likeness
   goes both ways. Each listed word is tried, and generated names are compared with a model that has
   its own lists of words.
+- That none is hidden by more words after a name, a typo in a common word, or a hyphen in a word.
 - That a review lapses when the entity's names, stake or path change, or the matter is amended.
 - The roles in a cleared intake's matter, and which matches are marked as adverse.
 - That a lawyer who moves or leaves isn't sent her stored replies, and that races and crashes clear
   nothing unseen.
-- The largest inputs. Comparing 1,000 names with a register of 100,000 takes about 3 seconds.
+- The largest inputs. Comparing 1,000 names with a register of 100,000 takes 4 to 8 seconds.
   Thousands of names that each have a dozen or more titles or remarks can take over 30.

@@ -13,7 +13,7 @@ fn is_name(text: Str) -> Bool {
     and not identity(text).is_empty()
 }
 
-// Ignores case, spacing, periods and commas. "Acme Ltd" and "Acme GmbH" stay two companies.
+// Ignores case, repeated spaces, periods and commas. "Acme Ltd" and "Acme GmbH" stay two companies.
 pub fn identity(name: Str) -> Text {
   var kept = ""
   for char in name.chars {

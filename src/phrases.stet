@@ -198,7 +198,7 @@ fn Phrase.steps_after(self, place: Place) -> (Size, Size) {
 
 // Tries each step wherever a word ends, and each kind of typo wherever the characters differ.
 // `tried` keeps it from going through the same choice of steps twice.
-// allow(deep-input): each call passes a step or a character, and a name has at most 200 characters.
+// allow(deep-input): each call passes a step or a character, and a name expands to at most 3,600.
 fn can_finish(a: Phrase, b: Phrase, goal: Goal, lineup: Lineup, edit tried: Set<Lineup>) -> Bool {
   claim terminates
   decreases (

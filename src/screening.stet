@@ -11,8 +11,8 @@ import ./party_map { Entity, PartyMap }
 import ./paths { Paths }
 import ./register { Matter, Party, Register }
 
-// A matter in which an entity on the map may be involved. The id covers all that an officer is
-// shown of both, so a review stops counting if the entity's ties or the matter change.
+// A matter in which an entity on the map may be involved. The id covers the entity's `Connection`
+// and the matter's revision, so a review stops counting if either changes.
 pub data Match { id: Text, entity: Size, matter_id: Text }
 
 // Only `screen` makes one. It holds what was compared, so that a decision can tell if it's stale.
