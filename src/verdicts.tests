@@ -1,0 +1,83 @@
+// Scenes about how long a verdict counts.
+import json
+import server/scenarios { TestClient }
+import ./answers { NamedParty }
+import ./firm { answer, decide, finish_interview, first_match, review }
+import ./main
+import ./saying { client, opponent, owners }
+
+// A finished intake, with an officer and its lawyer. The firm's one matter is for Globex.
+data Case { olga: TestClient, ann: TestClient, matter: Text, intake: Text }
+
+fn acme_against(opponents: [Str], scene: fn(Case)) {
+  scenarios.run(main.main, settings: firm.admin_settings, () => {
+    (olga, ann) = (firm.officer("olga"), firm.lawyer("ann", "tax"))
+    matter = firm.record_matter(olga, "ip", "Globex")
+    case = Case { olga, ann, matter, intake: firm.open_intake(ann, "Acme", "Someone") }
+    case.set_parties([client("Acme")] + opponents.map(name => opponent(name)))
+    scene(case)
+  })
+}
+
+fn Case.set_parties(self, parties: List<NamedParty>) {
+  body = json.object().put("parties", parties).finish()
+  expect @ann.put("{@intake}/parties", body).status() == 200
+  finish_interview(@ann, @intake)
+}
+
+fn Case.set_owners(self, about: Str, held: [(Str, Str)]) {
+  expect answer(@ann, @intake, owners(about, held)).status() == 200
+  finish_interview(@ann, @intake)
+}
+
+// Reviews the first unreviewed match, and returns its id.
+fn Case.mark(self, verdict: Str) -> Text {
+  id = first_match(@olga, @intake)
+  expect review(@olga, @intake, id, verdict).status() == 204
+  id
+}
+
+fn Case.matches(self) -> scenarios.Reply { @olga.get("{@intake}/matches") }
+fn Case.clear(self) -> Text { decide(@olga, @intake, "cleared") }
+
+test "a waiver lapses when the parties change, but not when their order does" with scenarios {
+  others: List<NamedParty> = each(
+    [client("Initech"), opponent("Globex"), opponent("Hooli")],
+    [client("Acme"), opponent("Globex"), opponent("Hooli"), opponent("Rival")],
+    [client("Acme"), opponent("Globex")],
+    [client("Acme"), opponent("Globex"), client("Hooli")],
+  )
+
+  acme_against(["Globex", "Hooli"], case => {
+    listed = case.mark("waived")
+    case.set_parties([opponent("Hooli"), opponent("Globex"), client("Acme")])
+    expect case.matches().text_at("items.0.review.verdict") == "waived"
+
+    case.set_parties(others)
+    expect case.clear() == "unreviewed"
+    expect case.matches().int_at("unreviewed") == 1
+    expect review(case.olga, case.intake, listed, "waived").text_at("error") == "changed"
+
+    _ = case.mark("waived")
+    expect case.clear() == "cleared"
+    expect case.matches().text_at("items.0.review.verdict") == "waived"
+  })
+}
+
+test "a waiver outlasts a new owner of the client" with scenarios {
+  acme_against(["Globex"], case => {
+    _ = case.mark("waived")
+    case.set_owners("Acme", [("Umbrella", "100%")])
+    expect case.matches().text_at("items.0.review.verdict") == "waived"
+    expect case.clear() == "cleared"
+  })
+}
+
+test "an owner's verdict still counts if it owns as much of a second opponent" with scenarios {
+  acme_against(["Rival", "Hooli"], case => {
+    case.set_owners("Rival", [("Globex", "60%")])
+    _ = case.mark("waived")
+    case.set_owners("Hooli", [("Globex", "60%")])
+    expect case.clear() == "cleared"
+  })
+}

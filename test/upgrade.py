@@ -1,0 +1,57 @@
+#!/usr/bin/env python3
+"""Starts the server on data that was saved before a match's id covered the named parties.
+
+old_data.tar.gz has finished intakes with one verdict each, which are found here by their titles.
+"""
+import os
+import tarfile
+
+from firm import call, start
+
+with tarfile.open(os.path.join(os.path.dirname(__file__), "old_data.tar.gz")) as saved:
+    saved.extractall(os.environ.get("DATA", "data"))
+
+
+def matches(title):
+    return call(officer, "GET", intakes[title] + "/matches")
+
+
+def waive(title, match_id, status=204, **more):
+    body = dict(more, matches=[match_id], verdict="waived", note="Asked again.")
+    return call(officer, "POST", intakes[title] + "/reviews", body, status)
+
+
+def reviews(title):
+    return call(officer, "GET", intakes[title] + "/reviews")["items"]
+
+
+def decide(title, outcome, status=200):
+    return call(officer, "POST", intakes[title] + "/decision", {"outcome": outcome}, status)
+
+
+def a_cleared_intake_shows_its_waiver():
+    shown = matches("cleared")["items"][0]["review"]
+    assert (shown["verdict"], shown["note"]) == ("waived", "From before.")
+
+
+def declining_revives_no_waiver():
+    decide("to decline", "declined")
+    assert matches("to decline")["unreviewed"] == 1
+
+
+def an_undecided_intakes_waiver_lapses():
+    assert decide("waived", "cleared", 409)["error"] == "unreviewed"
+    assert waive("waived", reviews("waived")[0]["match_id"], 409)["error"] == "changed"
+    waive("waived", matches("waived")["items"][0]["id"])
+    decide("waived", "cleared")
+
+
+server = start()
+try:
+    officer = call(None, "POST", "/login", {"name": "olga", "password": "a long password"})["token"]
+    intakes = {each["title"]: "/intakes/" + each["id"] for each in call(officer, "GET", "/intakes")["items"]}
+    a_cleared_intake_shows_its_waiver()
+    declining_revives_no_waiver()
+    an_undecided_intakes_waiver_lapses()
+finally:
+    server.kill()
