@@ -81,3 +81,41 @@ test "an owner's verdict still counts if it owns as much of a second opponent" w
     expect case.clear() == "cleared"
   })
 }
+
+type Seat = absent | client | opponent
+
+// Acme and Globex are always there. The others take these seats.
+fn seated(seats: [Seat; 2]) -> List<NamedParty> {
+  var parties: List<NamedParty> = [client("Acme"), opponent("Globex")]
+  for i, name in ["Hooli", "Initech"] {
+    if seats[i] is :client { parties.push(client(name)) }
+    if seats[i] is :opponent { parties.push(opponent(name)) }
+  }
+
+  parties
+}
+
+test "a verdict counts for just the parties that it was listed under" (
+  listed: [Seat; 2],
+  later: [Seat; 2],
+  is_waiver: Bool,
+  is_sent_late: Bool,
+  is_retyped: Bool,
+) with scenarios {
+  acme_against(["Globex"], case => {
+    case.set_parties(seated(listed))
+    id = first_match(case.olga, case.intake)
+    verdict = if is_waiver { "waived" } else { "no_conflict" }
+    if not is_sent_late { _ = case.mark(verdict) }
+
+    retyped =
+      seated(later).map(party => NamedParty { ..party, name: party.name.replace("Acme", "ACME") })
+    case.set_parties(if is_retyped { retyped.reversed() } else { seated(later) })
+    if is_sent_late {
+      expect review(case.olga, case.intake, id, verdict).status()
+        == if later == listed { 204 } else { 409 }
+    }
+
+    expect case.clear() == if later == listed { "cleared" } else { "unreviewed" }
+  })
+}
