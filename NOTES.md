@@ -1,10 +1,6 @@
 # Notes
 
 ## Open questions
-- **Should a review lapse when the intake's parties change?** It doesn't, unless the entity's
-  strongest tie to a side changes. So an opponent's waiver still counts after the lawyer swaps the
-  client for another, and an owner's still counts after it turns out to own a second opponent.
-  Lapsing would be safer, but officers would review everything again after each such change.
 - **Should a `conflict` verdict stand until an officer withdraws it?** It counts only while its match
   is unchanged. If a stake of 10% was found no conflict, and then at 11% a conflict, correcting it
   back to 10% lets the intake clear. So does taking that owner out. A colleague's later verdict on
@@ -24,10 +20,6 @@
   differently, as "Acme S.A." is from "Acme SA", since leaving it off the map could hide a conflict.
   An intake that cleared before this rule never gains such names, so its matter needs amending by
   hand.
-- **Should a review lapse when the rules for likeness widen?** It doesn't. A review is of an entity
-  and a whole matter, so it still counts if that entity turns out to be like one more of the matter's
-  parties, even its client. So after a release that widens them, officers should look again at the
-  reviewed matches of undecided intakes. Otherwise a review could lapse when its likenesses change.
 - **May initials spell a title, a suffix or a shared word?** They may, since periods must never hide a
   conflict. So "D. R. Smith" is like every Smith, as "Dr Smith" is, and "J.R. Ewing" is like
   "J.K. Ewing", as "JR Ewing" is.
@@ -51,6 +43,8 @@
    cleared intake becomes a matter of its team, with the same id and every name on its map.
 9. An officer can clear any undecided intake that has a whole map, no open question and no
    unsettled match.
+10. No intake clears on a verdict given for other named parties, or before a widening of likeness
+    that affects it.
 
 ## Other rules
 - A significant stake is 25% or more, unless the firm sets another.
@@ -97,6 +91,11 @@
 - A review counts only while the entity's names, and the stakes and paths that its match shows, are
   as they were reviewed. It lapses for good when the matter is amended.
   A second review of the same match replaces the first.
+- A `no_conflict` or `waived` verdict counts only while the same entities are named, on the same
+  sides, as when its match was listed. So "ACME" for "Acme" changes no party, and the verdict counts
+  again if its parties come back.
+- A release that widens likeness gives every match of an undecided intake a new id, so all of those
+  verdicts lapse. A decided intake's matches keep their ids and verdicts.
 - A clearance gets 409 `changed` if any matter is saved while it's being checked. Sending it again
   checks afresh.
 - A clearance gets 409 `outdated_map` if an earlier release saved the map without one of the

@@ -3,7 +3,7 @@
 import ./access { Officer }
 import ./docket { Intake }
 import ./register { Matter }
-import ./screening { Match }
+import ./screening { Match, Subject }
 import ./state { State }
 
 spec fn is_settled(state: State, id: Text, found: Match) -> Bool {
@@ -13,7 +13,7 @@ spec fn is_settled(state: State, id: Text, found: Match) -> Bool {
 // Each possible match with the register as it stands has been settled.
 pub spec fn has_no_open_match(state: State, id: Text, intake: Intake) -> Bool {
   every found: Match {
-    if screening.is_match(found, state.register, id, intake.interview.map) {
+    if screening.is_match(found, state.register, Subject(id, intake.interview)) {
       is_settled(state, id, found)
     }
   }
@@ -25,7 +25,7 @@ pub spec fn passes_screening(state: State, id: Text, intake: Intake) -> Bool {
   opaque
 
   every officer: Officer {
-    if screening.screen(officer, state.register, id, intake.interview.map) returns afresh {
+    if screening.screen(officer, state.register, Subject(id, intake.interview)) returns afresh {
       every found in afresh.matches { is_settled(state, id, found) }
     }
   }

@@ -13,7 +13,7 @@ import ./names { Name }
 import ./paging { Page, PageSize, Wanted }
 import ./paths { Paths }
 import ./reviews { Note, Review, Verdict }
-import ./screening { Match, Screening }
+import ./screening { Match, Screening, Subject }
 import ./state { database, State }
 
 pub fn add_routes(edit router: http.Router<Text>) {
@@ -32,7 +32,9 @@ pub fn add_routes(edit router: http.Router<Text>) {
 fn screen(state: State, user_id: Str, intake_id: Str) -> Screening {
   officer = access.officer(state, user_id)
   intake = access.intake(state, user_id, intake_id)
-  screening.screen(officer, state.register, intake_id, intake.interview.map)
+  var subject = Subject(intake_id, intake.interview)
+  if intake.decision is some(decision) { subject.likeness_version = decision.likeness_version }
+  screening.screen(officer, state.register, subject)
 }
 
 pub data WantedMatches is http.Query {
@@ -74,12 +76,18 @@ pub fn reply_to_list_matches(
 
   left.sort_by(position => found.matches[position].id[..])
 
-  paths = Paths(found.map)
+  paths = Paths(found.subject.map)
   var items = List<MatchView>(), weight = 0
   for position in left.first_items(wanted.limit) {
     each = found.matches[position]
     matter = state.register.listed(officer, each.matter_id)
-    item = match_views.view(found.map, paths, each, matter, state.reviews.get(officer, id, each.id))
+    item = match_views.view(
+      found.subject.map,
+      paths,
+      each,
+      matter,
+      state.reviews.get(officer, id, each.id),
+    )
     weight += item.weight()
     items.push(item)
     if weight > max_page_weight { break }
@@ -112,7 +120,7 @@ pub fn named_matches(state: State, user_id: Str, id: Str, new: NewReview) -> Lis
   (found, wanted) = (screen(state, user_id, id), Set.of(new.matches))
   found.matches
     .filter(each => wanted.has(each.id))
-    .map(each => (each, copy found.map.entities[each.entity].name))
+    .map(each => (each, copy found.subject.map.entities[each.entity].name))
 }
 
 pub fn reply_to_add_reviews(
@@ -196,7 +204,13 @@ pub fn reply_to_decide(
   found: Screening?,
 ) -> Response {
   officer = access.officer(state, user_id)
-  decision = Decision { outcome: new.outcome, message: new.message, officer: officer.id, at: now }
+  decision = Decision {
+    outcome: new.outcome,
+    message: new.message,
+    officer: officer.id,
+    at: now,
+    likeness_version: names.likeness_version,
+  }
 
   decisions.release(edit state, officer, id, decision, found) catch Obstacle(obstacle) {
     fail explain(obstacle)

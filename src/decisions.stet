@@ -4,7 +4,7 @@ import ./clearing { has_no_open_match, has_whole_map, passes_screening, records 
 import ./docket { Decision, Intake }
 import ./party_map { Entity }
 import ./register { Matter, Party, Role }
-import ./screening { Screening }
+import ./screening { Screening, Subject }
 import ./state { State }
 
 // Why an intake can't clear. It's only for officers.
@@ -69,7 +69,7 @@ pub fn release(
 spec fn is_clear(state: State, id: Text, intake: Intake, found: Screening) -> Bool {
   intake.interview.is_complete()
     and intake.interview.is_mapped()
-    and found.is_of(state.register, id, intake.interview.map)
+    and found.is_of(state.register, Subject(id, intake.interview))
     and has_no_open_match(state, id, intake)
 }
 
@@ -86,7 +86,7 @@ fn obstacle(
   if not intake.interview.has_whole_map() { return :outdated_map }
 
   // The screening was made before this change began.
-  if not found.is_current(state.register, id, intake.interview.map) { return :stale }
+  if not found.is_current(state.register, Subject(id, intake.interview)) { return :stale }
 
   for each in found.matches {
     review = state.reviews.get(officer, id, each.id) else return :unreviewed

@@ -18,7 +18,14 @@ pub type Outcome = cleared | declined
 pub type Message = Text where it.char_count() <= 2_000
 
 // `message` is all that the officer chooses to tell the lawyer.
-pub data Decision { outcome: Outcome, message: Message, officer: Text, at: Moment }
+pub data Decision {
+  outcome: Outcome,
+  message: Message,
+  officer: Text,
+  at: Moment,
+  // As it was then, so that the intake's matches keep their ids. It's 0 if there was none yet.
+  likeness_version: Int = 0,
+}
 
 pub type Status = interviewing | awaiting_decision | cleared | declined
 

@@ -78,7 +78,7 @@ pub fn whole(id: Str, intake: Intake) -> IntakeView {
 }
 
 pub fn decision_view(decision: Decision) -> DecisionView {
-  Decision { outcome, message, officer, at } = decision
+  Decision { outcome, message, officer, at, likeness_version: _ } = decision
   DecisionView { outcome, message, officer, at }
 }
 

@@ -4,44 +4,57 @@ import codec
 import json { Json }
 import sha256
 import ./access { Officer }
-import ./answers { Side }
+import ./answers { NamedParty, Side }
 import ./intake_views { EntityView, HoldingView }
+import ./interview { Interview }
 import ./names { Name, Spelling }
 import ./party_map { Entity, PartyMap }
 import ./paths { Paths }
 import ./register { Matter, Party, Register }
 
-// A matter in which an entity on the map may be involved. The id covers the entity's `Connection`
-// and the matter's revision, so a review stops counting if either changes.
+// All that a screening takes from an intake.
+pub data Subject {
+  intake_id: Text,
+  parties: List<NamedParty>,
+  map: PartyMap,
+  likeness_version: Int,
+}
+
+pub fn Subject.new(intake_id: Str, interview: Interview) -> Subject {
+  Subject {
+    intake_id,
+    parties: interview.parties,
+    map: interview.map,
+    likeness_version: names.likeness_version,
+  }
+}
+
+// A matter in which an entity on the map may be involved. The id covers the subject's `terms`, the
+// entity's `Connection` and the matter's revision, so a review stops counting if any of them
+// changes.
 pub data Match { id: Text, entity: Size, matter_id: Text }
 
 // Only `screen` makes one. It holds what was compared, so that a decision can tell if it's stale.
 pub type Screening {
-  intake_id: Text,
-  pub readonly map: PartyMap,
+  pub readonly subject: Subject,
   register: Register,
   pub readonly matches: List<Match>,
 }
-  claim every found: Match {
-    @matches.has(found) == is_match(found, @register, @intake_id, @map)
-  }
+  claim every found: Match { @matches.has(found) == is_match(found, @register, @subject) }
 
-pub spec fn Screening.is_of(self, register: Register, intake_id: Text, map: PartyMap) -> Bool {
-  @intake_id == intake_id
-    and @map == map
+pub spec fn Screening.is_of(self, register: Register, subject: Subject) -> Bool {
+  @subject == subject
     and @register.version == register.version
     and every matter_id: Text { @register.row(matter_id) == register.row(matter_id) }
 }
 
-pub fn Screening.is_current(self, register: Register, intake_id: Str, map: PartyMap) -> Bool {
-  claim result == @is_of(register, intake_id, map)
+pub fn Screening.is_current(self, register: Register, subject: Subject) -> Bool {
+  claim result == @is_of(register, subject)
   claim if result {
-    every found: Match {
-      @matches.has(found) == is_match(found, register, intake_id, map)
-    }
+    every found: Match { @matches.has(found) == is_match(found, register, subject) }
   }
 
-  @intake_id == intake_id and @map == map and @register.is_same_as(register)
+  @subject == subject and @register.is_same_as(register)
 }
 
 // Whether one of these spellings is like any name of one of the matter's parties.
@@ -57,21 +70,25 @@ spec fn may_be(ours: [Spelling], party: Party) -> Bool {
 
 // Whether this is one of the intake's possible matches. A cleared intake becomes a matter with the
 // same id, which doesn't count.
-pub spec fn is_match(found: Match, register: Register, intake_id: Text, map: PartyMap) -> Bool {
-  found.matter_id != intake_id
+pub spec fn is_match(found: Match, register: Register, subject: Subject) -> Bool {
+  found.matter_id != subject.intake_id
     and register.row(found.matter_id) is some(matter)
-    and map.entities.get(found.entity) is some(entity)
+    and subject.map.entities.get(found.entity) is some(entity)
     and may_be_in(spellings(entity.name, entity.former_names), matter)
-    and found.id == match_id(found.matter_id, matter, digest_of(map, Paths(map), found.entity))
+    and found.id == match_id(
+      found.matter_id,
+      matter,
+      digest_of(subject.terms(), connection(subject.map, Paths(subject.map), found.entity)),
+    )
 }
 
-pub fn screen(officer: Officer, register: Register, intake_id: Str, map: PartyMap) -> Screening {
-  claim result.is_of(register, intake_id, map)
+pub fn screen(officer: Officer, register: Register, subject: Subject) -> Screening {
+  claim result.is_of(register, subject)
 
   // No matter, entity or former name is passed over.
   claim every matter_id: Text {
-    if register.row(matter_id) is some(matter) and matter_id != intake_id {
-      every position, entity in map.entities {
+    if register.row(matter_id) is some(matter) and matter_id != subject.intake_id {
+      every position, entity in subject.map.entities {
         if may_be_in(spellings(entity.name, entity.former_names), matter) {
           has_match(result.matches, matter_id, position)
         }
@@ -81,16 +98,20 @@ pub fn screen(officer: Officer, register: Register, intake_id: Str, map: PartyMa
 
   // Nothing else is listed, and each match has the id that its review is kept under.
   claim every found: Match {
-    result.matches.has(found) == is_match(found, register, intake_id, map)
+    result.matches.has(found) == is_match(found, register, subject)
   }
 
-  paths = Paths(map)
+  map = subject.map
+  (terms, paths) = (subject.terms(), Paths(map))
   sought = List.filled_by(map.entities.size, position => {
     Entity { name, former_names, .. } = map.entities[position]
-    Sought { spellings: spellings(name, former_names), digest: digest_of(map, paths, position) }
+    Sought {
+      spellings: spellings(name, former_names),
+      digest: digest_of(terms, connection(map, paths, position)),
+    }
   })
 
-  ids = register.ids(officer).filter(matter_id => matter_id != intake_id)
+  ids = register.ids(officer).filter(matter_id => matter_id != subject.intake_id)
   var matches = List<Match>()
   for done, matter_id in ids {
     invariant every earlier in ids[..done] {
@@ -103,19 +124,18 @@ pub fn screen(officer: Officer, register: Register, intake_id: Str, map: PartyMa
 
     invariant every found: Match {
       matches.has(found)
-        == (ids[..done].has(found.matter_id) and is_match(found, register, intake_id, map))
+        == (ids[..done].has(found.matter_id) and is_match(found, register, subject))
     }
 
     more = matches_in(matter_id, register.listed(officer, matter_id), sought)
     prove every found: Match {
-      more.has(found)
-        == (found.matter_id == matter_id and is_match(found, register, intake_id, map))
+      more.has(found) == (found.matter_id == matter_id and is_match(found, register, subject))
     }
 
     matches.append(more)
   }
 
-  Screening { intake_id, map, register: copy register, matches }
+  Screening { subject, register: copy register, matches }
 }
 
 spec fn has_match(matches: [Match], matter_id: Text, entity: Int) -> Bool {
@@ -186,9 +206,15 @@ fn match_id(matter_id: Str, matter: Matter, entity_digest: Str) -> Text {
   "{matter_id}-{digest("{matter.revision} {entity_digest}")}"
 }
 
-fn digest_of(map: PartyMap, paths: Paths, entity: Size) -> Text {
-  digest(json.encode(connection(map, paths, entity)))
+// Stands for what every verdict on the intake depends on. An intake that was decided before these
+// counted has none, so its matches keep their ids.
+fn Subject.terms(self) -> Text {
+  if @likeness_version == 0 { return "" }
+  parties = @parties.map(party => "{party.side.name} {names.identity(party.name)}").sorted()
+  digest("{@likeness_version} {json.encode(parties)}")
 }
+
+fn digest_of(terms: Str, shown: Connection) -> Text { digest(terms + json.encode(shown)) }
 
 fn digest(text: Str) -> Text { codec.hex(sha256.sha256(text)[..16]) }
 
