@@ -119,3 +119,47 @@ test "a verdict counts for just the parties that it was listed under" (
     expect case.clear() == if later == listed { "cleared" } else { "unreviewed" }
   })
 }
+
+type Company = Int where 0 <= it < 6
+const companies: [Str; 6] = ["Acme", "Rival", "Hooli", "Left", "Right", "Globex"]
+
+// But for the gaps, each of the last four companies owns a quarter of every company. So many ties
+// and paths are equally strong.
+test "the parties' order changes no match" (gaps: [(Company, Company)]) with scenarios {
+  acme_against(["Rival", "Hooli"], case => {
+    for company, name in companies {
+      var held = List<(Str, Str)>()
+      for owner in 2..6 {
+        if not gaps.has((owner, company)) { held.push((companies[owner], "1/4")) }
+      }
+
+      // This is refused if the company isn't asked about.
+      _ = answer(case.ann, case.intake, owners(name, held))
+    }
+
+    before = case.matches().body
+    case.set_parties([opponent("Hooli"), opponent("Rival"), client("Acme")])
+    expect case.matches().body == before
+    case.set_parties([opponent("Hooli"), client("Acme"), opponent("Rival")])
+    case.set_owners("Acme", [("Left", "1/4")])
+    corrected = case.matches().body
+    case.set_parties([client("Acme"), opponent("Rival"), opponent("Hooli")])
+    expect case.matches().body == corrected
+  })
+}
+
+test "a joint venture's waiver outlasts another order, but not a change after it" with scenarios {
+  acme_against(["Rival"], case => {
+    for parent in ["Acme", "Rival"] {
+      _ = answer(case.ann, case.intake, saying.subsidiaries(parent, [("Globex", "1/2")]))
+    }
+
+    _ = case.mark("waived")
+    case.set_parties([opponent("Rival"), client("Acme")])
+    expect case.matches().int_at("unreviewed") == 0
+    expect case.ann.get(case.intake).text_at("entities.2.ties.0.party") == "Rival"
+
+    _ = answer(case.ann, case.intake, saying.subsidiaries("Acme", [("Globex", "1/3")]))
+    expect case.clear() == "unreviewed"
+  })
+}
