@@ -88,12 +88,14 @@
   kept, and count again if they return.
 - A match shows the entity's strongest tie to each side, which is to one party, through one holder.
   Its path is the strongest chain, and its stake is that of all of that holder's chains together.
+  Among equals, it goes by the parties' order when they were last really changed. So reordering them
+  changes no match, though the lawyer's map may then show another of the equal ties.
 - A review counts only while the entity's names, and the stakes and paths that its match shows, are
   as they were reviewed. It lapses for good when the matter is amended.
   A second review of the same match replaces the first.
 - A `no_conflict` or `waived` verdict counts only while the same entities are named, on the same
   sides, as when its match was listed. So "ACME" for "Acme" changes no party, and the verdict counts
-  again if its parties come back.
+  again if its parties and its match come back.
 - A release that widens likeness gives every match of an undecided intake a new id, so all of those
   verdicts lapse. A decided intake's matches keep their ids and verdicts.
 - A clearance gets 409 `changed` if any matter is saved while it's being checked. Sending it again

@@ -8,6 +8,11 @@ pub type Side = client | opponent
 pub data NamedParty { name: Name, side: Side }
 pub NamedParty is Json
 
+// It's equal for two lists just if they have the same entities on the same sides, in any order.
+pub fn roster(parties: [NamedParty]) -> List<Text> {
+  parties.map(party => "{party.side.name} {names.identity(party.name)}").sorted()
+}
+
 pub type Topic = former_names | owners | subsidiaries
 
 // An empty list says that there are none.

@@ -25,7 +25,8 @@ pub spec fn passes_screening(state: State, id: Text, intake: Intake) -> Bool {
   opaque
 
   every officer: Officer {
-    if screening.screen(officer, state.register, Subject(id, intake.interview)) returns afresh {
+    if Subject(id, intake.interview) returns subject
+        and screening.screen(officer, state.register, subject) returns afresh {
       every found in afresh.matches { is_settled(state, id, found) }
     }
   }

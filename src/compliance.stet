@@ -11,9 +11,8 @@ import ./intake_views
 import ./match_views { MatchView }
 import ./names { Name }
 import ./paging { Page, PageSize, Wanted }
-import ./paths { Paths }
 import ./reviews { Note, Review, Verdict }
-import ./screening { Match, Screening, Subject }
+import ./screening { Connections, Match, Screening, Subject }
 import ./state { database, State }
 
 pub fn add_routes(edit router: http.Router<Text>) {
@@ -76,14 +75,14 @@ pub fn reply_to_list_matches(
 
   left.sort_by(position => found.matches[position].id[..])
 
-  paths = Paths(found.subject.map)
+  connections = Connections(found.subject)
   var items = List<MatchView>(), weight = 0
   for position in left.first_items(wanted.limit) {
     each = found.matches[position]
     matter = state.register.listed(officer, each.matter_id)
     item = match_views.view(
       found.subject.map,
-      paths,
+      connections,
       each,
       matter,
       state.reviews.get(officer, id, each.id),

@@ -1,7 +1,7 @@
 // The interview: what has been said, and what's still to ask. It's given nothing but the lawyer's
 // own words and the firm's threshold, so no question can depend on a matter.
 import server/store
-import ./answers { Answer, NamedParty, Refusal, Topic }
+import ./answers { Answer, NamedParty, Refusal, Topic, roster }
 import ./fraction { Fraction }
 import ./names { Name }
 import ./party_map { Entity, PartyMap }
@@ -14,6 +14,8 @@ pub type Interview {
   pub readonly answers: Map<(Text, Topic), Answer>,
   // This is drawn from the rest. It's kept, so that a decided intake shows just what was checked.
   pub readonly map: PartyMap,
+  // If the same parties have been sent again, where each of them stood at first, by identity.
+  first_places: Map<Text, Size> = Map(),
 }
 
 pub Interview is store.Row
@@ -59,7 +61,25 @@ pub fn Interview.with_parties(self, parties: [NamedParty]) -> Interview {
     result.is_mapped() and result.parties == parties and result.threshold == @threshold
   }
 
-  drawn(@threshold, parties, copy @answers)
+  var first_places = Map<Text, Size>()
+  if roster(parties) == roster(@parties) {
+    for place, party in @parties_in_first_order() {
+      first_places[names.identity(party.name)] = place
+    }
+  }
+
+  Interview { ..drawn(@threshold, parties, copy @answers), first_places }
+}
+
+pub fn Interview.parties_in_first_order(self) -> List<NamedParty> {
+  var parties = copy @parties
+  if not @first_places.is_empty() {
+    parties.sort_by(party => {
+      @first_places.get(names.identity(party.name)) else panic("these are the same parties")
+    })
+  }
+
+  parties
 }
 
 // Answers an open question, or corrects an earlier answer.
@@ -86,7 +106,7 @@ pub fn Interview.with_answer(self, answer: Answer) -> Interview {
 
   var answers = copy @answers
   answers[(identity, topic)] = answer
-  drawn(@threshold, @parties, answers)
+  Interview { ..drawn(@threshold, @parties, answers), first_places: copy @first_places }
 }
 
 // A chain goes up from a party through its owners, and down from any of those. It doesn't turn

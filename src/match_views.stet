@@ -3,10 +3,9 @@ import json { Json }
 import ./answers { Side }
 import ./intake_views { EntityView }
 import ./party_map { Entity, PartyMap }
-import ./paths { Paths }
 import ./register { Matter, Role }
 import ./reviews { Review, Verdict }
-import ./screening { Connection, Match, PathView }
+import ./screening { Connection, Connections, Match, PathView }
 
 pub data MatchView {
   id: Text,
@@ -28,12 +27,12 @@ pub data Likeness { party: Text, role: Role, in_intake: Text, in_matter: Text }
 
 pub fn view(
   map: PartyMap,
-  paths: Paths,
+  connections: Connections,
   found: Match,
   matter: Matter,
   review: Review?,
 ) -> MatchView {
-  Connection { entity, paths: connecting } = screening.connection(map, paths, found.entity)
+  Connection { entity, paths: connecting } = connections.of(map.entities[found.entity])
   alike = likenesses(map.entities[found.entity], matter)
   MatchView {
     id: found.id,

@@ -4,7 +4,7 @@ import codec
 import json { Json }
 import sha256
 import ./access { Officer }
-import ./answers { NamedParty, Side }
+import ./answers { Answer, NamedParty, Side, roster }
 import ./intake_views { EntityView, HoldingView }
 import ./interview { Interview }
 import ./names { Name, Spelling }
@@ -15,7 +15,9 @@ import ./register { Matter, Party, Register }
 // All that a screening takes from an intake.
 pub data Subject {
   intake_id: Text,
+  // In the order that they were first given in, which may not be the map's.
   parties: List<NamedParty>,
+  answers: List<Answer>,
   map: PartyMap,
   likeness_version: Int,
 }
@@ -23,7 +25,8 @@ pub data Subject {
 pub fn Subject.new(intake_id: Str, interview: Interview) -> Subject {
   Subject {
     intake_id,
-    parties: interview.parties,
+    parties: interview.parties_in_first_order(),
+    answers: interview.answers.values(),
     map: interview.map,
     likeness_version: names.likeness_version,
   }
@@ -78,7 +81,7 @@ pub spec fn is_match(found: Match, register: Register, subject: Subject) -> Bool
     and found.id == match_id(
       found.matter_id,
       matter,
-      digest_of(subject.terms(), connection(subject.map, Paths(subject.map), found.entity)),
+      digest_of(subject.terms(), Connections(subject).of(entity)),
     )
 }
 
@@ -101,13 +104,12 @@ pub fn screen(officer: Officer, register: Register, subject: Subject) -> Screeni
     result.matches.has(found) == is_match(found, register, subject)
   }
 
-  map = subject.map
-  (terms, paths) = (subject.terms(), Paths(map))
-  sought = List.filled_by(map.entities.size, position => {
-    Entity { name, former_names, .. } = map.entities[position]
+  (terms, connections) = (subject.terms(), Connections(subject))
+  sought = List.filled_by(subject.map.entities.size, position => {
+    entity = subject.map.entities[position]
     Sought {
-      spellings: spellings(name, former_names),
-      digest: digest_of(terms, connection(map, paths, position)),
+      spellings: spellings(entity.name, entity.former_names),
+      digest: digest_of(terms, connections.of(entity)),
     }
   })
 
@@ -210,8 +212,7 @@ fn match_id(matter_id: Str, matter: Matter, entity_digest: Str) -> Text {
 // counted has none, so its matches keep their ids.
 fn Subject.terms(self) -> Text {
   if @likeness_version == 0 { return "" }
-  parties = @parties.map(party => "{party.side.name} {names.identity(party.name)}").sorted()
-  digest("{@likeness_version} {json.encode(parties)}")
+  digest("{@likeness_version} {json.encode(roster(@parties))}")
 }
 
 fn digest_of(terms: Str, shown: Connection) -> Text { digest(terms + json.encode(shown)) }
@@ -224,11 +225,29 @@ pub Connection is Json
 
 pub data PathView { side: Side, steps: List<HoldingView> }
 
-pub fn connection(map: PartyMap, paths: Paths, entity: Size) -> Connection {
+// The parties' order decides among equal ties and paths, and it mustn't change a match. So these
+// come from the map that their first order draws.
+pub type Connections { map: PartyMap, paths: Paths }
+
+pub fn Connections.new(subject: Subject) -> Connections {
+  named = subject.map.entities.first_items(subject.parties.size)
+  map = if named.map(entity => entity.name) == subject.parties.map(party => party.name) {
+    copy subject.map
+  } else {
+    // That order may take more arithmetic than the budget allows. A verdict may then lapse.
+    party_map.draw(subject.parties, subject.answers) catch _ { copy subject.map }
+  }
+
+  Connections { paths: Paths(map), map }
+}
+
+pub fn Connections.of(self, entity: Entity) -> Connection {
+  position = @map.entities.find_where(each => each.identity == entity.identity)
+    else panic("any order draws the same entities")
   Connection {
-    entity: intake_views.entity_view(map, entity),
-    paths: map.entities[entity].ties.map(tie => {
-      steps = paths.connecting(entity, tie).map(step => intake_views.holding_view(map, step))
+    entity: intake_views.entity_view(@map, position),
+    paths: @map.entities[position].ties.map(tie => {
+      steps = @paths.connecting(position, tie).map(step => intake_views.holding_view(@map, step))
       PathView { side: tie.side, steps }
     }),
   }
