@@ -1,3 +1,5 @@
+import codec
+import sha256
 import ./plain_likeness { abbreviations, are_alike_as_written, passed_over, plain_words }
 
 fn are_alike(a: Str, b: Str) -> Bool { Spelling(a).resembles(Spelling(b)) }
@@ -393,4 +395,17 @@ test "a party is the same whatever its case, spacing, periods and commas" {
   expect identity(" Acme,  Ltd. ") == identity("ACME Ltd")
   expect identity("Acme Ltd") != identity("Acme GmbH")
   expect not is_name(each("", " ", ". ,", "a\nb", "\u{200b}", "a".repeat(201)))
+}
+
+const names_code: [u8] = embed "names.stet"
+const wording_code: [u8] = embed "wording.stet"
+const phrases_code: [u8] = embed "phrases.stet"
+const typos_code: [u8] = embed "typos.stet"
+const letter_sets_code: [u8] = embed "letter_sets.stet"
+
+// No sample of names would notice every widening, so this fails at any edit of that code. If yours
+// could make more names alike, raise `likeness_version`. Either way, put the new digest here.
+test "likeness doesn't widen without a new version" {
+  code = concat([names_code, wording_code, phrases_code, typos_code, letter_sets_code])
+  expect (likeness_version, codec.hex(sha256.sha256(code)[..8])) == (1, "753c362357d165c6")
 }
