@@ -1,6 +1,6 @@
 // Scenes about how long a verdict counts.
 import json
-import server/scenarios { TestClient }
+import server/scenarios { TestClient, kill, start }
 import ./answers { NamedParty }
 import ./firm { answer, decide, finish_interview, first_match, review }
 import ./main
@@ -35,6 +35,21 @@ fn Case.mark(self, verdict: Str) -> Text {
   id = first_match(@olga, @intake)
   expect review(@olga, @intake, id, verdict).status() == 204
   id
+}
+
+// Returns "saved", or else the error's code.
+fn Case.send(
+  self,
+  ids: List<Text>,
+  verdict: Str,
+  withdraws: Bool = false,
+  note: Str = "Checked.",
+) -> Text {
+  body = json.object().put("matches", ids).put("verdict", verdict).put("note", note)
+  reply = @olga.post("{@intake}/reviews", body.put("withdraws", withdraws).finish())
+  if reply.status() == 204 { return "saved" }
+  expect reply.status() == 409
+  reply.text_at("error")
 }
 
 fn Case.matches(self) -> scenarios.Reply { @olga.get("{@intake}/matches") }
@@ -161,5 +176,58 @@ test "a joint venture's waiver outlasts another order, but not a change after it
 
     _ = answer(case.ann, case.intake, saying.subsidiaries("Acme", [("Globex", "1/3")]))
     expect case.clear() == "unreviewed"
+  })
+}
+
+test "a conflict stands after its match has gone, until it's withdrawn" with scenarios {
+  comes_back = each(false, true)
+  acme_against(["Rival"], case => {
+    case.set_owners("Rival", [("Globex", "60%")])
+    id = case.mark("conflict")
+    case.set_owners("Rival", [])
+    expect case.clear() == "conflict"
+    expect case.matches().int_at("total") == 0 and case.matches().int_at("standing_conflicts") == 1
+    kill()
+    start([])
+    expect case.clear() == "conflict"
+
+    expect case.send([id], "no_conflict") == "changed"
+    expect case.send([id], "conflict", withdraws: true) == "changed"
+    expect case.send([id, "unknown"], "no_conflict", withdraws: true) == "changed"
+    expect case.send([id], "no_conflict", withdraws: true) == "saved"
+    expect case.send([id], "no_conflict", withdraws: true) == "changed"
+    expect case.matches().int_at("standing_conflicts") == 0
+
+    if comes_back { case.set_owners("Rival", [("Globex", "60%")]) }
+    expect case.matches().int_at("unreviewed") == if comes_back { 1 } else { 0 }
+    expect case.clear() == if comes_back { "unreviewed" } else { "cleared" }
+  })
+}
+
+test "going back to a stake that was no conflict doesn't end a conflict" with scenarios {
+  acme_against(["Rival"], case => {
+    case.set_owners("Rival", [("Globex", "10%")])
+    _ = case.mark("no_conflict")
+    case.set_owners("Rival", [("Globex", "60%")])
+    _ = case.mark("conflict")
+    case.set_owners("Rival", [("Globex", "10%")])
+    expect case.matches().text_at("items.0.review.verdict") == "no_conflict"
+    expect case.clear() == "conflict"
+    expect decide(case.olga, case.intake, "declined") == "declined"
+  })
+}
+
+test "a conflict stands after its matter is amended" with scenarios {
+  acme_against(["Globex"], case => {
+    _ = case.mark("conflict")
+    _ = case.olga.put(case.matter, firm.matter_for("ip", "Globex").put("revision", 1).finish())
+    expect case.clear() == "conflict"
+    expect case.matches().int_at("unreviewed") == 1
+    expect case.matches().int_at("standing_conflicts") == 1
+    _ = case.mark("no_conflict")
+    expect case.clear() == "conflict"
+
+    _ = answer(case.ann, case.intake, owners("Acme", [("Umbrella", "1")]))
+    expect case.clear() == "unanswered"
   })
 }

@@ -46,6 +46,13 @@ def an_undecided_intakes_waiver_lapses():
     decide("waived", "cleared")
 
 
+def a_saved_conflict_stands(title):
+    assert decide(title, "cleared", 409)["error"] == "conflict"
+    assert matches(title)["standing_conflicts"] == 1
+    waive(title, reviews(title)[0]["match_id"], withdraws=True)
+    assert matches(title)["standing_conflicts"] == 0
+
+
 server = start()
 try:
     officer = call(None, "POST", "/login", {"name": "olga", "password": "a long password"})["token"]
@@ -53,5 +60,7 @@ try:
     a_cleared_intake_shows_its_waiver()
     declining_revives_no_waiver()
     an_undecided_intakes_waiver_lapses()
+    a_saved_conflict_stands("conflict")
+    a_saved_conflict_stands("corrected")
 finally:
     server.kill()
