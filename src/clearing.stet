@@ -10,6 +10,11 @@ spec fn is_settled(state: State, id: Text, found: Match) -> Bool {
   state.reviews.row(id, found.id) is some(review) and review.verdict is :no_conflict | :waived
 }
 
+// This covers every id that has had a verdict, whatever has become of its match.
+pub spec fn has_no_standing_conflict(state: State, id: Text) -> Bool {
+  every match_id: Text { state.reviews.row(id, match_id)?.verdict is not some(:conflict) }
+}
+
 // Each possible match with the register as it stands has been settled.
 pub spec fn has_no_open_match(state: State, id: Text, intake: Intake) -> Bool {
   every found: Match {
@@ -58,6 +63,7 @@ pub spec fn clears_rightly(before: State, after: State) -> Bool {
     if is_cleared(after, id) and not is_cleared(before, id) {
       after.docket.row(id) is some(intake)
         and has_whole_map(intake)
+        and has_no_standing_conflict(after, id)
         and passes_screening(after, id, intake)
         and after.register.row(id) is some(matter)
         and records(matter, intake)
