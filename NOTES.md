@@ -1,10 +1,6 @@
 # Notes
 
 ## Open questions
-- **Should a `conflict` verdict stand until an officer withdraws it?** It counts only while its match
-  is unchanged. If a stake of 10% was found no conflict, and then at 11% a conflict, correcting it
-  back to 10% lets the intake clear. So does taking that owner out. A colleague's later verdict on
-  the same match replaces it, with no warning and no record.
 - **Should "J. P. Morgan" and "J.P. Morgan" be one entity?** They're two, as are "Acme Ltd" and
   "Acme Limited". So 15% under each name isn't added up to 30%, and neither is followed. The interview
   could ignore spaces, which would merge entities in saved intakes, or ask whether two alike names
@@ -41,10 +37,11 @@
 7. Names that are alike just as they're written are always alike, and likeness goes both ways.
 8. Every name and former name in the answers reaches the map, unless a correction cuts it off. A
    cleared intake becomes a matter of its team, with the same id and every name on its map.
-9. An officer can clear any undecided intake that has a whole map, no open question and no
-   unsettled match.
+9. An officer can clear any undecided intake that has a whole map, no open question, no standing
+   conflict and no unsettled match. She can always decline one.
 10. No intake clears on a verdict given for other named parties, or before a widening of likeness
     that affects it.
+11. No intake clears while a conflict found on it hasn't been withdrawn by an officer.
 
 ## Other rules
 - A significant stake is 25% or more, unless the firm sets another.
@@ -90,14 +87,19 @@
   Its path is the strongest chain, and its stake is that of all of that holder's chains together.
   Among equals, it goes by the parties' order when they were last really changed. So reordering them
   changes no match, though the lawyer's map may then show another of the equal ties.
-- A review counts only while the entity's names, and the stakes and paths that its match shows, are
-  as they were reviewed. It lapses for good when the matter is amended.
+- A review settles a match only while the entity's names, and the stakes and paths that it shows,
+  are as they were reviewed, and the matter hasn't been amended. So an owner's verdict still counts
+  if it turns out to own a second opponent, unless its match then shows that tie.
   A second review of the same match replaces the first.
 - A `no_conflict` or `waived` verdict counts only while the same entities are named, on the same
   sides, as when its match was listed. So "ACME" for "Acme" changes no party, and the verdict counts
   again if its parties and its match come back.
 - A release that widens likeness gives every match of an undecided intake a new id, so all of those
   verdicts lapse. A decided intake's matches keep their ids and verdicts.
+- A `conflict` stands under its match's id, even if that match changes or goes. It can still be
+  withdrawn by that id, but that settles no match, so one that comes back is unreviewed.
+- A clearance's refusals come in the order `decided`, `unanswered`, `outdated_map`, `changed`,
+  `conflict`, `unreviewed`.
 - A clearance gets 409 `changed` if any matter is saved while it's being checked. Sending it again
   checks afresh.
 - A clearance gets 409 `outdated_map` if an earlier release saved the map without one of the

@@ -7,12 +7,14 @@ import ./screening { Match, Subject }
 import ./state { State }
 
 spec fn is_settled(state: State, id: Text, found: Match) -> Bool {
-  state.reviews.row(id, found.id) is some(review) and review.verdict is :no_conflict | :waived
+  state.reviews.row(id, found.id) is some(review)
+    and not review.only_withdraws
+    and review.verdict is :no_conflict | :waived
 }
 
 // This covers every id that has had a verdict, whatever has become of its match.
 pub spec fn has_no_standing_conflict(state: State, id: Text) -> Bool {
-  every match_id: Text { state.reviews.row(id, match_id)?.verdict is not some(:conflict) }
+  every match_id: Text { not state.reviews.stands(id, match_id) }
 }
 
 // Each possible match with the register as it stands has been settled.

@@ -4,7 +4,7 @@ import json { Json }
 import server/http { Request, Response, SignedIn }
 import server/verbs { Verbs }
 import ./access
-import ./clearing { has_no_open_match }
+import ./clearing { has_no_open_match, has_no_standing_conflict }
 import ./decisions { Obstacle }
 import ./docket { Decision, Message, Outcome }
 import ./intake_views
@@ -42,7 +42,13 @@ pub data WantedMatches is http.Query {
   limit: PageSize = 50,
 }
 
-data Matches is Json { total: Int, unreviewed: Int, items: List<MatchView>, next: Text? }
+data Matches is Json {
+  total: Int,
+  unreviewed: Int,
+  standing_conflicts: Int,
+  items: List<MatchView>,
+  next: Text?,
+}
 
 // A page ends early once it has about this many names.
 const max_page_weight = 20_000
@@ -93,16 +99,23 @@ pub fn reply_to_list_matches(
   }
 
   next = if items.size < left.size { items.last()?.id } else { none }
-  matches = Matches { total: found.matches.size, unreviewed, next, items }
+  standing_conflicts = state.reviews.count_standing(officer, id)
+  matches = Matches { total: found.matches.size, unreviewed, standing_conflicts, next, items }
   http.json_of(200, matches)
 }
 
 // A large client has many matters, so one verdict can cover many matches.
 pub type MatchIds = List<Text> where 1 <= it.size <= 1_000
-pub data NewReview is Json { matches: MatchIds, verdict: Verdict, note: Note }
 
-// The screening may be stale by the time of the write. A review then names a match that has gone,
-// and counts for nothing.
+pub data NewReview is Json {
+  matches: MatchIds,
+  verdict: Verdict,
+  note: Note,
+  withdraws: Bool = false,
+}
+
+// The screening may be stale by the time of the write. A review then counts as if it had come
+// just before the match changed.
 fn add_reviews(caller: SignedIn<Text>, request: Request, id: Str, new: NewReview) -> Response {
   named = database.read(request, state => named_matches(state, caller.id, id, new))
   database.write(request, caller, (state, tx) => {
@@ -134,7 +147,7 @@ pub fn reply_to_add_reviews(
   claim if succeeds {
     every intake_id: Text {
       every match_id: Text {
-        if intake_id == id and any (found, _) in named { found.id == match_id } {
+        if intake_id == id and new.matches.has(match_id) {
           state.reviews.row(id, match_id)?.verdict == some(new.verdict)
         } else {
           state.reviews.row(intake_id, match_id) == (old state).reviews.row(intake_id, match_id)
@@ -145,23 +158,34 @@ pub fn reply_to_add_reviews(
 
   officer = access.officer(state, user_id)
   _ = access.undecided_intake(state, user_id, id)
-  if named.size < Set.of(new.matches).size {
-    fail error.conflict("a match has changed or doesn't exist, so list them again", code: "changed")
-  }
+  var given = Map<Text, Review>()
+  for match_id in new.matches {
+    listed = named.first_where(((each, _)) => each.id == match_id)
+    (entity, matter_id): (Text, Text) = if listed is some((each, name)) {
+      (name, each.matter_id)
+    } else if new.withdraws
+        and new.verdict is not :conflict
+        and state.reviews.standing_conflict(officer, id, match_id) is some(conflict) {
+      (conflict.entity, conflict.matter_id)
+    } else {
+      fail error.conflict(
+        "a match has changed or doesn't exist, so list them again",
+        code: "changed",
+      )
+    }
 
-  for (each, entity) in named {
-    review = Review {
+    given[match_id] = Review {
       entity,
-      matter_id: each.matter_id,
+      matter_id,
       verdict: new.verdict,
       note: new.note,
       officer: officer.id,
       at: now,
+      only_withdraws: listed is none,
     }
-
-    state.reviews.put(officer, id, each.id, review)
   }
 
+  for match_id, review in given { state.reviews.put(officer, id, match_id, review) }
   http.empty(204)
 }
 
@@ -228,6 +252,7 @@ pub fn decide_undisturbed(edit state: State, user_id: Str, id: Str, now: Moment,
       and (new.outcome is :declined
         or (intake.interview.is_complete()
           and intake.interview.is_mapped()
+          and has_no_standing_conflict(old state, id)
           and has_no_open_match(old state, id, intake))))
 
   claim if succeeds { state.docket.row(id)?.decision?.outcome == some(new.outcome) }

@@ -1,6 +1,8 @@
 // Releasing a decision. package.stet lets no other module save one.
 import ./access { Officer }
-import ./clearing { has_no_open_match, has_whole_map, passes_screening, records }
+import ./clearing {
+  has_no_open_match, has_no_standing_conflict, has_whole_map, passes_screening, records,
+}
 import ./docket { Decision, Intake }
 import ./party_map { Entity }
 import ./register { Matter, Party, Role }
@@ -19,8 +21,8 @@ pub fn release(
   decision: Decision,
   found: Screening?,
 ) {
-  // Nothing clears with an open question, a stale screening, or a match that's unreviewed or is a
-  // conflict.
+  // Nothing clears with an open question, a stale screening, a standing conflict or an unreviewed
+  // match.
   claim if succeeds and decision.outcome is :cleared {
     (old state).docket.row(id) is some(intake)
       and found is some(screening)
@@ -30,6 +32,7 @@ pub fn release(
   claim if succeeds and decision.outcome is :cleared {
     state.docket.row(id) is some(intake)
       and has_whole_map(intake)
+      and has_no_standing_conflict(state, id)
       and passes_screening(state, id, intake)
   }
 
@@ -70,6 +73,7 @@ spec fn is_clear(state: State, id: Text, intake: Intake, found: Screening) -> Bo
   intake.interview.is_complete()
     and intake.interview.is_mapped()
     and found.is_of(state.register, Subject(id, intake.interview))
+    and has_no_standing_conflict(state, id)
     and has_no_open_match(state, id, intake)
 }
 
@@ -88,9 +92,9 @@ fn obstacle(
   // The screening was made before this change began.
   if not found.is_current(state.register, Subject(id, intake.interview)) { return :stale }
 
+  if state.reviews.count_standing(officer, id) > 0 { return :conflict }
   for each in found.matches {
-    review = state.reviews.get(officer, id, each.id) else return :unreviewed
-    if review.verdict is :conflict { return :conflict }
+    if state.reviews.get(officer, id, each.id) is none { return :unreviewed }
   }
 
   none

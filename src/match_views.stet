@@ -86,6 +86,6 @@ pub data ReviewView {
 pub ReviewView is Json
 
 pub fn review_view(match_id: Str, review: Review) -> ReviewView {
-  Review { entity, matter_id, verdict, note, officer, at } = review
+  Review { entity, matter_id, verdict, note, officer, at, only_withdraws: _ } = review
   ReviewView { match_id, entity, matter_id, verdict, note, officer, at }
 }

@@ -13,6 +13,8 @@ pub data Review {
   note: Note,
   officer: Text,
   at: Moment,
+  // It withdrew a conflict whose match had changed or gone, so it says nothing of that match.
+  only_withdraws: Bool = false,
 }
 
 // By intake and match.
@@ -25,8 +27,34 @@ pub spec fn Reviews.row(self, intake_id: Text, match_id: Text) -> Review? {
   @rows.contents().get((intake_id, match_id))
 }
 
+// The review that counts for this match.
 pub fn Reviews.get(self, _officer: Officer, intake_id: Str, match_id: Str) -> Review? {
-  @rows.get((intake_id, match_id))
+  review = try @rows.get((intake_id, match_id))
+  if review.only_withdraws { none } else { review }
+}
+
+// Whether a conflict stands under this id, whatever has become of its match.
+pub spec fn Reviews.stands(self, intake_id: Text, match_id: Text) -> Bool {
+  @row(intake_id, match_id)?.verdict is some(:conflict)
+}
+
+pub fn Reviews.standing_conflict(
+  self,
+  _officer: Officer,
+  intake_id: Str,
+  match_id: Str,
+) -> Review? {
+  claim (result is not none) == @stands(intake_id, match_id)
+
+  review = try @rows.get((intake_id, match_id))
+  if review.verdict is :conflict { review } else { none }
+}
+
+pub fn Reviews.count_standing(self, officer: Officer, intake_id: Str) -> Int {
+  claim (result == 0) == every match_id: Text { not @stands(intake_id, match_id) }
+
+  keys = @rows.all().under(intake_id).keys()
+  keys.count(((_, match_id)) => @standing_conflict(officer, intake_id, match_id) is not none)
 }
 
 // Each comes with its match's id.
