@@ -1,5 +1,6 @@
 // Scenes about how long a verdict counts.
 import json
+import tasks
 import server/scenarios { TestClient, kill, start }
 import ./answers { NamedParty }
 import ./firm { answer, decide, finish_interview, first_match, review }
@@ -53,6 +54,7 @@ fn Case.send(
 }
 
 fn Case.matches(self) -> scenarios.Reply { @olga.get("{@intake}/matches") }
+fn Case.reviews(self, query: Str = "") -> scenarios.Reply { @olga.get("{@intake}/reviews{query}") }
 fn Case.clear(self) -> Text { decide(@olga, @intake, "cleared") }
 
 test "a waiver lapses when the parties change, but not when their order does" with scenarios {
@@ -229,5 +231,47 @@ test "a conflict stands after its matter is amended" with scenarios {
 
     _ = answer(case.ann, case.intake, owners("Acme", [("Umbrella", "1")]))
     expect case.clear() == "unanswered"
+  })
+}
+
+test "a colleague has to withdraw a conflict, and both verdicts are kept" with scenarios {
+  acme_against(["Globex", "Hooli"], case => {
+    globex = case.mark("conflict")
+    _ = firm.record_matter(case.olga, "ip", "Hooli")
+    both: List<Text> = [first_match(case.olga, case.intake), globex]
+    colleague = Case { ..case, olga: firm.officer("otto") }
+    expect colleague.send(both, "waived") == "conflict_stands"
+    expect colleague.send(both + ["unknown"], "waived") == "changed"
+    expect case.matches().int_at("unreviewed") == 1
+    expect case.reviews("?standing=true").json_at("items.0.standing") == "true"
+    expect colleague.send(both, "waived", withdraws: true, note: "Consent.") == "saved"
+
+    kept = case.reviews()
+    expect kept.int_at("items.size") == 3
+    first = if kept.text_at("items.0.match_id") == globex { 0 } else { 1 }
+    shown = List.filled_by(2, i => {
+      ["verdict", "note", "officer"].map(field => kept.text_at("items.{first + i}.{field}"))
+    })
+
+    expect shown[0] == ["conflict", "Asked the partner.", case.olga.get("/me").text_at("id")]
+    expect shown[1] == ["waived", "Consent.", colleague.olga.get("/me").text_at("id")]
+    expect case.reviews("?standing=true").int_at("items.size") == 0
+    expect case.clear() == "cleared"
+  })
+}
+
+test "a conflict that races a waiver and a clearance is refused, or stands" with scenarios {
+  acme_against(["Globex"], case => {
+    id = first_match(case.olga, case.intake)
+    colleague = Case { ..case, olga: firm.officer("otto") }
+    ends = simulate(only: [], () => tasks.map_index(3, i => match i {
+      0 => case.send([id], "conflict")
+      1 => colleague.send([id], "waived")
+      else => colleague.clear()
+    }))
+
+    expect (ends[0] == "saved") != (ends[2] == "cleared")
+    expect case.matches().int_at("standing_conflicts") == if ends[0] == "saved" { 1 } else { 0 }
+    expect case.reviews().int_at("items.size") == ends.count(end => end == "saved")
   })
 }
