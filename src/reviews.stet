@@ -79,7 +79,7 @@ pub fn Reviews.put(
 }
 
 pub inline fn Reviews.may_follow(self, before: Reviews, user_id: Str, is_officer: Bool) -> Bool {
-  @rows.all_changes(before.rows, (_, _, later) => {
-    is_officer and later is some(review) and review.officer == user_id
+  @rows.all_changes(before.rows, (_, earlier, later) => {
+    is_officer and earlier is none and later is some(review) and review.officer == user_id
   })
 }

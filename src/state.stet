@@ -43,7 +43,7 @@ pub State is saved_state.Stored {
 
     is_signed = reviews.may_follow(before.reviews, tx.user_id, is_officer)
     kept_is_signed = tx.keeps_rule(
-      "a review is signed by the officer who made it, and nobody removes one",
+      "a review is signed by the officer who made it, and nobody alters or removes one",
       is_signed,
     )
     proved require kept_is_signed

@@ -65,7 +65,7 @@ fn add_review(edit state: State, signed_by: Str) {
   state.reviews.put(olga(), "i", "match", review)
 }
 
-test "a review is signed by the officer who made it, and nobody removes one" {
+test "a review is signed by the officer who made it, and nobody alters or removes one" {
   var state = staffed()
   expect is_allowed(state, "olga", after => add_review(edit after, "olga"))
   expect not is_allowed(state, "olga", after => add_review(edit after, "otto"))

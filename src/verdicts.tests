@@ -5,6 +5,7 @@ import server/scenarios { TestClient, kill, start }
 import ./answers { NamedParty }
 import ./firm { answer, decide, finish_interview, first_match, review }
 import ./main
+import ./reviews { Verdict }
 import ./saying { client, opponent, owners }
 
 // A finished intake, with an officer and its lawyer. The firm's one matter is for Globex.
@@ -273,5 +274,121 @@ test "a conflict that races a waiver and a clearance is refused, or stands" with
     expect (ends[0] == "saved") != (ends[2] == "cleared")
     expect case.matches().int_at("standing_conflicts") == if ends[0] == "saved" { 1 } else { 0 }
     expect case.reviews().int_at("items.size") == ends.count(end => end == "saved")
+  })
+}
+
+// The model knows a match by these. `stake` is the percentage of Rival that Globex owns.
+data Facts { client: Text, stake: Int, revision: Int }
+data Recorded { id: Text, verdict: Verdict, was_current: Bool }
+
+type Model {
+  facts: Facts = Facts { client: "Acme", stake: 0, revision: 1 },
+  ids: Map<Facts, Text> = Map(),
+  record: List<Recorded> = [],
+}
+
+fn Model.latest(self, id: Str) -> Recorded? { @record.filter(each => each.id == id).last() }
+fn Model.stands(self, id: Str) -> Bool { @latest(id)?.verdict is some(:conflict) }
+fn Model.standing(self) -> Int { @ids.values().count(id => @stands(id)) }
+
+fn Model.is_unreviewed(self) -> Bool {
+  @ids.get(@facts) is some(id) and @latest(id)?.was_current != true
+}
+
+fn Model.send(edit self, ids: [Text], verdict: Verdict, withdraws: Bool) -> Text {
+  current = copy (@ids.get(@facts) else "")
+  overruled = ids.filter(id => @stands(id) and verdict is not :conflict)
+  if ids.any(id => id != current and not (withdraws and overruled.has(id))) { return "changed" }
+  if not overruled.is_empty() and not withdraws { return "conflict_stands" }
+  for id in Set.of(ids) {
+    @record.push(Recorded { id, verdict, was_current: id == current })
+  }
+
+  "saved"
+}
+
+// Each item's match id, verdict and `standing`, read two to a page.
+fn Case.all_reviews(self, standing: Bool) -> List<Text> {
+  var items = List<Text>(), cursor = ""
+  loop {
+    page = @reviews("?standing={standing}&limit=2&from={cursor}")
+    for i in 0..page.int_at("items.size") {
+      (id, verdict) = (page.text_at("items.{i}.match_id"), page.text_at("items.{i}.verdict"))
+      items.push("{id} {verdict} {page.json_at("items.{i}.standing")}")
+    }
+
+    if not page.contains(`"next"`) { return items }
+    cursor = page.text_at("next")
+  }
+}
+
+fn Model.all_reviews(self) -> List<Text> {
+  sorted = @record.sorted_by(each => each.id[..])
+  List.filled_by(sorted.size, i => {
+    Recorded { id, verdict, .. } = sorted[i]
+    is_latest = sorted[i + 1..].all(later => later.id != id)
+    "{id} {verdict.name} {is_latest and verdict is :conflict}"
+  })
+}
+
+type Choice = Int where 0 <= it < 3
+type Choices = List<Choice> where 1 <= it.size <= 2
+type Change = nothing | restake(Choice) | swap_client | amend
+
+// `back` counts from the match that was seen last.
+data Round { change: Change, back: Choices, verdict: Verdict, withdraws: Bool }
+
+test "verdicts agree with a plain record of them" (rounds: [Round; 8]) with scenarios {
+  set_time_limit(120s)
+  acme_against(["Rival"], case => {
+    var model = Model {}, seen = List<Text>()
+    opening = Round { change: :restake(1), back: [0], verdict: :conflict, withdraws: false }
+    for round in [opening] + copy rounds[..] {
+      edit facts = model.facts
+      match round.change {
+        :nothing => {}
+        :restake(choice) => {
+          facts.stake = choice * 10
+          held: List<(Str, Str)> = [("Globex", if choice == 1 { "10%" } else { "20%" })]
+          case.set_owners("Rival", held.first_items(choice))
+        }
+        :swap_client => {
+          facts.client = if facts.client == "Acme" { "Initech" } else { "Acme" }
+          case.set_parties([client(facts.client), opponent("Rival")])
+        }
+        :amend => {
+          amendment = firm.matter_for("ip", "Globex").put("revision", facts.revision)
+          expect case.olga.put(case.matter, amendment.finish()).status() == 200
+          facts.revision += 1
+        }
+      }
+
+      if model.facts.stake > 0 {
+        id = case.matches().text_at("items.0.id")
+        expect model.ids.all((known, its_id) => (known == model.facts) == (its_id == id))
+        model.ids[model.facts] = id
+        seen.push(id)
+      }
+
+      ids = round.back.map(back => seen[max(seen.size - 1 - back, 0)])
+      expected = model.send(ids, round.verdict, round.withdraws)
+      expect case.send(ids, round.verdict.name, round.withdraws) == expected
+      shown = case.matches()
+      expect shown.int_at("standing_conflicts") == model.standing()
+      expect shown.int_at("unreviewed") == if model.is_unreviewed() { 1 } else { 0 }
+    }
+
+    kept = model.all_reviews()
+    expect case.all_reviews(standing: false) == kept
+    expect case.all_reviews(standing: true) == kept.filter(item => item.ends_with("true"))
+
+    standing = model.ids.values().filter(id => model.stands(id))
+    if not standing.is_empty() {
+      expect case.clear() == "conflict"
+      expected = model.send(standing, :waived, withdraws: true)
+      expect case.send(standing, "waived", withdraws: true) == expected
+    }
+
+    expect case.clear() == if model.is_unreviewed() { "unreviewed" } else { "cleared" }
   })
 }
