@@ -42,6 +42,7 @@
 10. No intake clears on a verdict given for other named parties, or before a widening of likeness
     that affects it.
 11. No intake clears while a conflict found on it hasn't been withdrawn by an officer.
+12. A recorded verdict is never altered or lost.
 
 ## Other rules
 - A significant stake is 25% or more, unless the firm sets another.
@@ -90,7 +91,9 @@
 - A review settles a match only while the entity's names, and the stakes and paths that it shows,
   are as they were reviewed, and the matter hasn't been amended. So an owner's verdict still counts
   if it turns out to own a second opponent, unless its match then shows that tie.
-  A second review of the same match replaces the first.
+- A match's latest verdict is the one that counts. An id that a request names twice gets one verdict.
+- A `no_conflict` or `waived` verdict on a standing conflict needs `withdraws`, even from the officer
+  who found it. A request that gets `changed`, or after that `conflict_stands`, saves nothing.
 - A `no_conflict` or `waived` verdict counts only while the same entities are named, on the same
   sides, as when its match was listed. So "ACME" for "Acme" changes no party, and the verdict counts
   again if its parties and its match come back.

@@ -7,7 +7,7 @@ import ./screening { Match, Subject }
 import ./state { State }
 
 spec fn is_settled(state: State, id: Text, found: Match) -> Bool {
-  state.reviews.row(id, found.id) is some(review)
+  state.reviews.latest(id, found.id) is some(review)
     and not review.only_withdraws
     and review.verdict is :no_conflict | :waived
 }

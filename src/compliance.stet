@@ -10,7 +10,7 @@ import ./docket { Decision, Message, Outcome }
 import ./intake_views
 import ./match_views { MatchView }
 import ./names { Name }
-import ./paging { Page, PageSize, Wanted }
+import ./paging { Page, PageSize }
 import ./reviews { Note, Review, Verdict }
 import ./screening { Connections, Match, Screening, Subject }
 import ./state { database, State }
@@ -148,9 +148,10 @@ pub fn reply_to_add_reviews(
     every intake_id: Text {
       every match_id: Text {
         if intake_id == id and new.matches.has(match_id) {
-          state.reviews.row(id, match_id)?.verdict == some(new.verdict)
+          state.reviews.latest(id, match_id)?.verdict == some(new.verdict)
         } else {
-          state.reviews.row(intake_id, match_id) == (old state).reviews.row(intake_id, match_id)
+          state.reviews.latest(intake_id, match_id)
+            == (old state).reviews.latest(intake_id, match_id)
         }
       }
     }
@@ -185,20 +186,42 @@ pub fn reply_to_add_reviews(
     }
   }
 
-  for match_id, review in given { state.reviews.put(officer, id, match_id, review) }
+  if new.verdict is not :conflict
+      and not new.withdraws
+      and new.matches.any(each => state.reviews.standing_conflict(officer, id, each) is not none) {
+    fail error.conflict("a conflict stands until it's withdrawn", code: "conflict_stands")
+  }
+
+  for match_id, review in given { state.reviews.add(officer, id, match_id, review) }
   http.empty(204)
 }
 
+pub data WantedReviews is http.Query {
+  standing: Bool = false,
+  from: Text = "",
+  limit: PageSize = 50,
+}
+
 // This includes the reviews of matches that have since changed or gone.
-fn list_reviews(caller: SignedIn<Text>, request: Request, id: Str, wanted: Wanted) -> Response {
+fn list_reviews(
+  caller: SignedIn<Text>,
+  request: Request,
+  id: Str,
+  wanted: WantedReviews,
+) -> Response {
   database.read(request, state => reply_to_list_reviews(state, caller.id, id, wanted))
 }
 
-pub fn reply_to_list_reviews(state: State, user_id: Str, id: Str, wanted: Wanted) -> Response {
+pub fn reply_to_list_reviews(
+  state: State,
+  user_id: Str,
+  id: Str,
+  wanted: WantedReviews,
+) -> Response {
   officer = access.officer(state, user_id)
   _ = access.intake(state, user_id, id)
-  page = state.reviews.page(officer, id, wanted.from, wanted.limit)
-  items = page.items.map(((match_id, review)) => match_views.review_view(match_id, review))
+  page = state.reviews.page(officer, id, wanted.standing, wanted.from, wanted.limit)
+  items = page.items.map(match_views.entry_view)
   http.json_of(200, Page { items, next: page.next })
 }
 

@@ -69,10 +69,19 @@ pub fn first_match(officer: TestClient, intake: Str) -> Text {
   officer.get("{intake}/matches?unreviewed=true").text_at("items.0.id")
 }
 
-pub fn review(officer: TestClient, intake: Str, match_id: Str, verdict: Str) -> Reply {
+pub fn review(
+  officer: TestClient,
+  intake: Str,
+  match_id: Str,
+  verdict: Str,
+  withdraws: Bool = false,
+) -> Reply {
   ids: List<Text> = [match_id]
   body = json.object().put("matches", ids).put("verdict", verdict).put("note", "Asked the partner.")
-  officer.post("{intake}/reviews", body.finish())
+  officer.post(
+    "{intake}/reviews",
+    (if withdraws { body.put("withdraws", true) } else { body }).finish(),
+  )
 }
 
 // Returns the outcome, or else the error's code.

@@ -275,7 +275,7 @@ test "an intake clears only once it's finished and every match is settled" with 
     expect decide(olga, intake, "cleared") == "conflict"
 
     // A matter that arrives after the review counts too.
-    _ = review(olga, intake, found, "waived")
+    _ = review(olga, intake, found, "waived", withdraws: true)
     _ = firm.record_matter(olga, "ip", "Rivall")
     expect decide(olga, intake, "cleared") == "unreviewed"
 

@@ -1,10 +1,11 @@
 // A possible conflict as an officer sees it.
+import format { Flat }
 import json { Json }
 import ./answers { Side }
 import ./intake_views { EntityView }
 import ./party_map { Entity, PartyMap }
 import ./register { Matter, Role }
-import ./reviews { Review, Verdict }
+import ./reviews { Entry, Review, Verdict }
 import ./screening { Connection, Connections, Match, PathView }
 
 pub data MatchView {
@@ -88,4 +89,11 @@ pub ReviewView is Json
 pub fn review_view(match_id: Str, review: Review) -> ReviewView {
   Review { entity, matter_id, verdict, note, officer, at, only_withdraws: _ } = review
   ReviewView { match_id, entity, matter_id, verdict, note, officer, at }
+}
+
+pub data EntryView { review: Flat<ReviewView>, standing: Bool }
+pub EntryView is Json
+
+pub fn entry_view(entry: Entry) -> EntryView {
+  EntryView { review: Flat(review_view(entry.match_id, entry.review)), standing: entry.is_standing }
 }

@@ -3,7 +3,7 @@
 import error
 import server/http
 import ./access
-import ./compliance { NewDecision, NewReview, WantedMatches }
+import ./compliance { NewDecision, NewReview, WantedMatches, WantedReviews }
 import ./fraction { Fraction }
 import ./intakes { NewIntake, Revision }
 import ./matters { Amendment, NewMatter }
@@ -153,7 +153,7 @@ pub type OfficersCall =
   | create_matter(NewMatter)
   | amend_matter(Amendment)
   | list_matches(WantedMatches)
-  | list_reviews(paging.Wanted)
+  | list_reviews(WantedReviews)
   | add_reviews(now: Moment, new: NewReview)
   | decide(now: Moment, new: NewDecision)
 

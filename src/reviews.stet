@@ -17,25 +17,32 @@ pub data Review {
   only_withdraws: Bool = false,
 }
 
-// By intake and match.
-pub type Reviews { rows: store.Table<(Text, Text), Review> = store.Table() }
-pub Reviews is store.Tables
+// By intake, match and turn. A match's turns count from 0.
+pub type Reviews { rows: store.Table<(Text, Text, Int), Review> = store.Table() }
+pub Reviews is store.Tables { rows as store.key_version(2, by: first_turn) }
+
+// A match used to have only one review.
+fn first_turn(key: (Text, Text)) -> (Text, Text, Int)? { (key.0, key.1, 0) }
 
 pub fn Reviews.new() -> Reviews { Reviews {} }
 
-pub spec fn Reviews.row(self, intake_id: Text, match_id: Text) -> Review? {
-  @rows.contents().get((intake_id, match_id))
+fn Reviews.turns(self, intake_id: Str, match_id: Str) -> Int {
+  @rows.count_under((intake_id, match_id))
 }
 
-// The review that counts for this match.
-pub fn Reviews.get(self, _officer: Officer, intake_id: Str, match_id: Str) -> Review? {
-  review = try @rows.get((intake_id, match_id))
-  if review.only_withdraws { none } else { review }
+pub spec fn Reviews.latest(self, intake_id: Text, match_id: Text) -> Review? {
+  @rows.row((intake_id, match_id, @turns(intake_id, match_id) - 1))
 }
 
 // Whether a conflict stands under this id, whatever has become of its match.
 pub spec fn Reviews.stands(self, intake_id: Text, match_id: Text) -> Bool {
-  @row(intake_id, match_id)?.verdict is some(:conflict)
+  @latest(intake_id, match_id)?.verdict is some(:conflict)
+}
+
+// The review that counts under this id.
+pub fn Reviews.get(self, _officer: Officer, intake_id: Str, match_id: Str) -> Review? {
+  review = try @rows.get((intake_id, match_id, @turns(intake_id, match_id) - 1))
+  if review.only_withdraws { none } else { review }
 }
 
 pub fn Reviews.standing_conflict(
@@ -46,36 +53,51 @@ pub fn Reviews.standing_conflict(
 ) -> Review? {
   claim (result is not none) == @stands(intake_id, match_id)
 
-  review = try @rows.get((intake_id, match_id))
+  review = try @rows.get((intake_id, match_id, @turns(intake_id, match_id) - 1))
   if review.verdict is :conflict { review } else { none }
 }
 
-pub fn Reviews.count_standing(self, officer: Officer, intake_id: Str) -> Int {
+pub fn Reviews.count_standing(self, _officer: Officer, intake_id: Str) -> Int {
   claim (result == 0) == every match_id: Text { not @stands(intake_id, match_id) }
 
-  keys = @rows.all().under(intake_id).keys()
-  keys.count(((_, match_id)) => @standing_conflict(officer, intake_id, match_id) is not none)
+  var count = 0
+  for row in @rows.all().under(intake_id) {
+    if @is_standing(row.key(), row.value()) { count += 1 }
+  }
+
+  count
 }
 
-// Each comes with its match's id.
+fn Reviews.is_standing(self, key: (Text, Text, Int), review: Review) -> Bool {
+  (intake_id, match_id, turn) = key
+  review.verdict is :conflict and turn == @turns(intake_id, match_id) - 1
+}
+
+pub data Entry { match_id: Text, review: Review, is_standing: Bool }
+
 pub fn Reviews.page(
   self,
   _officer: Officer,
   intake_id: Str,
+  only_standing: Bool,
   from: Str,
   limit: Int,
-) -> store.Page<(Text, Review)> {
-  @rows.all().under(intake_id).page(from, limit, ((_, match_id), review) => (match_id, review))
+) -> store.Page<Entry> {
+  @rows.all().under(intake_id).page(from, limit, (key, review) => {
+    is_standing = @is_standing(key, review)
+    if only_standing and not is_standing { return none }
+    some(Entry { match_id: key.1, review, is_standing })
+  })
 }
 
-pub fn Reviews.put(
+pub fn Reviews.add(
   edit self,
   _officer: Officer,
   intake_id: Str,
   match_id: Str,
   take review: Review,
 ) {
-  @rows.put((intake_id, match_id), review)
+  @rows.insert((intake_id, match_id, @turns(intake_id, match_id)), review)
 }
 
 pub inline fn Reviews.may_follow(self, before: Reviews, user_id: Str, is_officer: Bool) -> Bool {

@@ -62,7 +62,7 @@ fn add_review(edit state: State, signed_by: Str) {
     at: Moment.epoch(),
   }
 
-  state.reviews.put(olga(), "i", "match", review)
+  state.reviews.add(olga(), "i", "match", review)
 }
 
 test "a review is signed by the officer who made it, and nobody alters or removes one" {
@@ -73,6 +73,13 @@ test "a review is signed by the officer who made it, and nobody alters or remove
 
   add_review(edit state, "olga")
   expect not is_allowed(state, "olga", after => after.reviews = Reviews.new())
+
+  state.posts.put("otto", :officer)
+  expect is_allowed(state, "otto", after => add_review(edit after, "otto"))
+  expect not is_allowed(state, "otto", after => {
+    after.reviews = Reviews.new()
+    add_review(edit after, "otto")
+  })
 }
 
 fn put_intake(edit state: State, team: Str) {

@@ -51,6 +51,7 @@ def a_saved_conflict_stands(title):
     assert matches(title)["standing_conflicts"] == 1
     waive(title, reviews(title)[0]["match_id"], withdraws=True)
     assert matches(title)["standing_conflicts"] == 0
+    assert [each["note"] for each in reviews(title)] == ["From before.", "Asked again."]
 
 
 server = start()
