@@ -17,8 +17,20 @@ pub data Review {
   only_withdraws: Bool = false,
 }
 
+// The conflicts by intake, whether they stand or not.
+data ReviewIndexes { conflicts: store.Index<Text> }
+
+ReviewIndexes is store.Indexes<(Text, Text, Int), Review> {
+  fn add_keys(edit self, key: (Text, Text, Int), review: Review) {
+    if review.verdict is :conflict { @conflicts.add(key.0) }
+  }
+}
+
 // By intake, match and turn. A match's turns count from 0.
-pub type Reviews { rows: store.Table<(Text, Text, Int), Review> = store.Table() }
+pub type Reviews {
+  rows: store.Table<(Text, Text, Int), Review, store.InMemory, ReviewIndexes> = store.Table(),
+}
+
 pub Reviews is store.Tables { rows as store.key_version(2, by: first_turn) }
 
 // A match used to have only one review.
@@ -60,17 +72,12 @@ pub fn Reviews.standing_conflict(
 pub fn Reviews.count_standing(self, _officer: Officer, intake_id: Str) -> Int {
   claim (result == 0) == every match_id: Text { not @stands(intake_id, match_id) }
 
-  var count = 0
-  for row in @rows.all().under(intake_id) {
-    if @is_standing(row.key(), row.value()) { count += 1 }
-  }
-
-  count
+  @rows.all_with_key(it => it.conflicts, intake_id).keys().count(key => @is_latest(key))
 }
 
-fn Reviews.is_standing(self, key: (Text, Text, Int), review: Review) -> Bool {
+fn Reviews.is_latest(self, key: (Text, Text, Int)) -> Bool {
   (intake_id, match_id, turn) = key
-  review.verdict is :conflict and turn == @turns(intake_id, match_id) - 1
+  turn == @turns(intake_id, match_id) - 1
 }
 
 pub data Entry { match_id: Text, review: Review, is_standing: Bool }
@@ -84,7 +91,7 @@ pub fn Reviews.page(
   limit: Int,
 ) -> store.Page<Entry> {
   @rows.all().under(intake_id).page(from, limit, (key, review) => {
-    is_standing = @is_standing(key, review)
+    is_standing = review.verdict is :conflict and @is_latest(key)
     if only_standing and not is_standing { return none }
     some(Entry { match_id: key.1, review, is_standing })
   })
