@@ -157,19 +157,39 @@ pub fn reply_to_add_reviews(
     }
   }
 
+  // No conflict ends by accident.
+  claim if succeeds and not new.withdraws {
+    every match_id: Text {
+      if (old state).reviews.stands(id, match_id) { state.reviews.stands(id, match_id) }
+    }
+  }
+
   officer = access.officer(state, user_id)
   _ = access.undecided_intake(state, user_id, id)
-  var given = Map<Text, Review>()
-  for match_id in new.matches {
+  var given = Map<Text, Review>(), ends_conflict = false
+  for done, match_id in new.matches {
+    invariant every each: Text { given.has(each) == new.matches[..done].has(each) }
+    invariant every _, review in given {
+      review.verdict == new.verdict and review.officer == user_id
+    }
+
+    invariant ends_conflict
+      or new.verdict is :conflict
+      or every each in new.matches[..done] { not state.reviews.stands(id, each) }
+
     listed = named.first_where(((each, _)) => each.id == match_id)
-    (entity, matter_id): (Text, Text) = if listed is some((each, name)) {
-      (name, each.matter_id)
-    } else if new.withdraws
-        and new.verdict is not :conflict
-        and state.reviews.standing_conflict(officer, id, match_id) is some(conflict) {
-      (conflict.entity, conflict.matter_id)
+    ended = if new.verdict is :conflict {
+      none
     } else {
-      fail error.conflict(
+      state.reviews.standing_conflict(officer, id, match_id)
+    }
+
+    if ended is not none { ends_conflict = true }
+
+    (entity, matter_id): (Text, Text) = match (listed, ended) {
+      (some((each, name)), _) => (name, each.matter_id)
+      (none, some(conflict)) if new.withdraws => (conflict.entity, conflict.matter_id)
+      else => fail error.conflict(
         "a match has changed or doesn't exist, so list them again",
         code: "changed",
       )
@@ -186,13 +206,25 @@ pub fn reply_to_add_reviews(
     }
   }
 
-  if new.verdict is not :conflict
-      and not new.withdraws
-      and new.matches.any(each => state.reviews.standing_conflict(officer, id, each) is not none) {
+  if ends_conflict and not new.withdraws {
     fail error.conflict("a conflict stands until it's withdrawn", code: "conflict_stands")
   }
 
-  for match_id, review in given { state.reviews.add(officer, id, match_id, review) }
+  for match_id, review in given {
+    invariant every intake_id: Text {
+      every each: Text {
+        state.reviews.latest(intake_id, each)
+          == if intake_id == id and given.has(each) and not _rest.has(each) {
+            given.get(each)
+          } else {
+            (old state).reviews.latest(intake_id, each)
+          }
+      }
+    }
+
+    state.reviews.add(officer, id, match_id, review)
+  }
+
   http.empty(204)
 }
 

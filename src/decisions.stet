@@ -64,9 +64,12 @@ pub fn release(
     screening = found else fail Obstacle.stale
     if obstacle(state, officer, id, intake, screening) is some(reason) { fail reason }
     state.register.add(officer, id, matter_from(intake))
+    prove has_no_open_match(state, id, intake)
+    prove passes_screening(state, id, intake)
   }
 
   state.docket.decide(officer, id, decision)
+  prove state.docket.row(id) is some(decided) and identical(decided.interview, intake.interview)
 }
 
 spec fn is_clear(state: State, id: Text, intake: Intake, found: Screening) -> Bool {

@@ -43,7 +43,7 @@ fn Reviews.turns(self, intake_id: Str, match_id: Str) -> Int {
 }
 
 pub spec fn Reviews.latest(self, intake_id: Text, match_id: Text) -> Review? {
-  @rows.row((intake_id, match_id, @turns(intake_id, match_id) - 1))
+  @rows.contents().get((intake_id, match_id, @rows.count_in(:under((intake_id, match_id))) - 1))
 }
 
 // Whether a conflict stands under this id, whatever has become of its match.
@@ -72,7 +72,16 @@ pub fn Reviews.standing_conflict(
 pub fn Reviews.count_standing(self, _officer: Officer, intake_id: Str) -> Int {
   claim (result == 0) == every match_id: Text { not @stands(intake_id, match_id) }
 
-  @rows.all_with_key(it => it.conflicts, intake_id).keys().count(key => @is_latest(key))
+  conflicts = @rows.all_with_key(it => it.conflicts, intake_id).keys()
+  prove every key in conflicts {
+    key.0 == intake_id and @rows.contents().get(key)?.verdict is some(:conflict)
+  }
+
+  prove every key in conflicts {
+    if @is_latest(key) { @stands(intake_id, key.1) }
+  }
+
+  conflicts.count(key => @is_latest(key))
 }
 
 fn Reviews.is_latest(self, key: (Text, Text, Int)) -> Bool {
@@ -104,6 +113,17 @@ pub fn Reviews.add(
   match_id: Str,
   take review: Review,
 ) {
+  claim every intake: Text {
+    every found: Text {
+      @latest(intake, found)
+        == if intake == intake_id and found == match_id {
+          some(review)
+        } else {
+          (old self).latest(intake, found)
+        }
+    }
+  }
+
   @rows.insert((intake_id, match_id, @turns(intake_id, match_id)), review)
 }
 
