@@ -1,0 +1,42 @@
+#!/usr/bin/env python3
+"""Finds a conflict in each of 1,000 parties, takes them out, and withdraws the conflicts at once."""
+from firm import call, open_intake, record_matter, restart, running, word
+
+
+def every(path):
+    items, cursor = [], ""
+    while cursor is not None:
+        page = call(officer, "GET", f"{intake}{path}&from={cursor}")
+        items += page["items"]
+        cursor = page.get("next")
+    return items
+
+
+def set_clients(names):
+    call(lawyer, "PUT", intake + "/parties", {"parties": [{"name": name, "side": "client"} for name in names]})
+
+
+def counts():
+    page = call(officer, "GET", intake + "/matches")
+    return page["total"], page["unreviewed"], page["standing_conflicts"]
+
+
+with running() as (officer, lawyer):
+    record_matter(["Acme"])
+    names = [f"Acme {word(195)}" for _ in range(1_000)]
+    intake = open_intake(*names)
+    review = {"matches": [each["id"] for each in every("/matches?limit=200")], "note": "𠀀" * 2_000}
+    call(officer, "POST", intake + "/reviews", dict(review, verdict="conflict"), 204)
+
+    set_clients(reversed(names))
+    assert counts() == (1_000, 0, 1_000)
+    set_clients(["Zenith"])
+    restart()
+    assert counts() == (0, 0, 1_000)
+    assert len(every("/reviews?limit=200&standing=true")) == 1_000
+
+    call(officer, "POST", intake + "/reviews", dict(review, verdict="waived", withdraws=True), 204)
+    assert counts() == (0, 0, 0)
+    assert [each["verdict"] for each in every("/reviews?limit=200")] == ["conflict", "waived"] * 1_000
+    set_clients(names)
+    assert counts() == (1_000, 1_000, 0)
