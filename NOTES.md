@@ -1,27 +1,11 @@
 # Notes
 
 ## Open questions
-- **Should "J. P. Morgan" and "J.P. Morgan" be one entity?** They're two, as are "Acme Ltd" and
-  "Acme Limited". So 15% under each name isn't added up to 30%, and neither is followed. The interview
-  could ignore spaces, which would merge entities in saved intakes, or ask whether two alike names
-  are the same.
-- **Should a sister company's stakes add up across common owners?** Only the strongest counts. If two
-  owners each hold half of a party and 40% of another company, its stake is 1/5 and it isn't
-  followed. Added up, it would be 2/5.
-- **How far should likeness go?** These pairs aren't alike: "Van der Berg, Jan" and "Jan Vanderberg";
-  "华为" and "华为技术有限公司", since a beginning needs four characters; "Doe, Dr. Jane" and
-  "Jane M. Doe"; "Smith Jr., John" and "John A. Smith"; and "Þór" and "Thor". Each wider rule brings
-  more false matches, as "X Corp" is like "John X. Doe" so that it can be like "X Payments".
-- **Should a second way of writing a name show as a former name?** It does, if it's compared
-  differently, as "Acme S.A." is from "Acme SA", since leaving it off the map could hide a conflict.
-  An intake that cleared before this rule never gains such names, so its matter needs amending by
-  hand.
-- **May initials spell a title, a suffix or a shared word?** They may, since periods must never hide a
-  conflict. So "D. R. Smith" is like every Smith, as "Dr Smith" is, and "J.R. Ewing" is like
-  "J.K. Ewing", as "JR Ewing" is.
-- **What if a name is nothing but titles, suffixes, remarks and legal forms?** It's compared as
-  written, and so that no conflict is hidden, also without its legal forms. Its titles and endings
-  also match another name's ordinary words, so "Dr. Asa" is like "Asa Smith".
+- **Should an owner's verdict count if it holds more of a second opponent than of the first?** It
+  lapses, as it always has, since the match then shows that stronger tie. So it does if the stakes
+  are equal, and the other opponent was listed first.
+- **Should a verdict count again if its parties come back?** It does, since it was given for those
+  parties. So Acme's waiver lapses when Initech replaces Acme, and returns with Acme.
 
 ## Rules that must always hold
 1. No intake clears while a possible match is unreviewed, or a question is unanswered. That includes
@@ -48,7 +32,8 @@
 - A significant stake is 25% or more, unless the firm sets another.
 - Every matter is confidential: a lawyer sees only her own team's.
 - Sister companies count. A significant owner is asked about its other subsidiaries, and such a
-  company's stake is the owner's stake in the party times its stake in that company.
+  company's stake is the owner's stake in the party times its stake in that company. It goes through
+  the strongest common owner alone.
 - Only matters are compared, so a declined or undecided intake doesn't count against later ones.
 - Anyone who can reach the server may create an account, which can do nothing until it has a post.
   The administrator holds no post and sees no case, but is trusted not to appoint an account of
@@ -65,13 +50,18 @@
 - Within an intake, names that differ only in case, repeated spaces, periods or commas are one entity.
   Two people who share a name need something to tell them apart, as in "John Smith (b. 1970)".
 - If an answer writes an entity's name in a way that's compared differently, as "J.P. Morgan" is
-  after "JP Morgan", that way counts as one of its former names.
+  after "JP Morgan", that way counts as one of its former names. An intake that cleared before this
+  rule never gains such names, so its matter needs amending by hand.
 - Every name on the map is compared, significant or not, and whichever side either is on.
 - Names are alike despite case, accents, punctuation, legal forms, word order, initials, extra words
   in one of them, and typos: one in a word of 4 to 7 letters, and two in a longer one. Different
   scripts, nicknames and acronyms aren't matched, so give those as former names.
 - Sharing only a title, a suffix, a remark or a legal form doesn't make names alike. But these can
   still serve as words or initials, so "Dr. J. S." is like "Dr. John Smith".
+- Initials may spell a title, a suffix or a shared word. So "D. R. Smith" is like every Smith, and
+  "J.R. Ewing" is like "J.K. Ewing".
+- A name of only titles, suffixes, remarks and legal forms is compared as written, and also without
+  its legal forms. Its titles and endings match ordinary words too, so "Dr. Asa" is like "Asa Smith".
 - A name of single letters is like any name that has each of them as a word, so "H&M" is like
   "H&M Sweden". One that has only passed-over words is like any name that begins with the same one,
   "the" aside, so "SAS AB" is like "SAS Institute", though not "Zenith SAS".
@@ -86,8 +76,9 @@
   kept, and count again if they return.
 - A match shows the entity's strongest tie to each side, which is to one party, through one holder.
   Its path is the strongest chain, and its stake is that of all of that holder's chains together.
-  Among equals, it goes by the parties' order when they were last really changed. So reordering them
-  changes no match, though the lawyer's map may then show another of the equal ties.
+  Among equals, it goes by the order that the parties had when they or their sides last changed. So
+  reordering them changes no match, though the lawyer's map may then show another of the equal ties.
+  A map that's too tangled to draw in that order goes by the present one.
 - A review settles a match only while the entity's names, and the stakes and paths that it shows,
   are as they were reviewed, and the matter hasn't been amended. So an owner's verdict still counts
   if it turns out to own a second opponent, unless its match then shows that tie.
@@ -98,7 +89,8 @@
   sides, as when its match was listed. So "ACME" for "Acme" changes no party, and the verdict counts
   again if its parties and its match come back.
 - A release that widens likeness gives every match of an undecided intake a new id, so all of those
-  verdicts lapse. A decided intake's matches keep their ids and verdicts.
+  verdicts lapse, and its conflicts stand under their old ids. A decided intake's matches keep their
+  ids and verdicts.
 - A `conflict` stands under its match's id, even if that match changes or goes. It can still be
   withdrawn by that id, but that settles no match, so one that comes back is unreviewed.
 - A clearance's refusals come in the order `decided`, `unanswered`, `outdated_map`, `changed`,

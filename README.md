@@ -55,14 +55,30 @@ api $ann GET $intake
 | | `GET /matters`, `GET /matters/:id` | |
 | Officer | `POST /matters` | `title`, `team`, and `parties` of `name`, `former_names` and `role` (`client`, `opponent`, `client_affiliate`, `opponent_affiliate` or `other`) |
 | | `PUT /matters/:id` | The same, and the `revision` that was read |
-| | `GET /intakes/:id/matches?unreviewed=true` | Each match, with its stakes and paths |
-| | `POST /intakes/:id/reviews` | `matches` (ids), `verdict` (`no_conflict`, `waived` or `conflict`), `note` |
-| | `GET /intakes/:id/reviews` | The latest review of each match, even one that has since gone |
+| | `GET /intakes/:id/matches?unreviewed=true` | Each match, with its stakes and paths, and the counts `total`, `unreviewed` and `standing_conflicts` |
+| | `POST /intakes/:id/reviews` | `matches` (ids), `verdict` (`no_conflict`, `waived` or `conflict`), `note`, and `withdraws` to end a conflict |
+| | `GET /intakes/:id/reviews?standing=true` | Every verdict, with a match id's oldest first, and whether it's a `standing` conflict |
 | | `POST /intakes/:id/decision` | `outcome` (`cleared` or `declined`), and a `message` for the lawyer |
 
 A lawyer's writes return the questions that are still open. An empty list answers "none", and
 answering again corrects an answer. A share is text, such as `"12.5%"` or `"1/3"`. Lists take
 `limit`, and `from`, which is the last page's `next`. NOTES.md has the finer rules.
+
+**Lawyers should write each entity one way, or its stakes won't add up.** "J. P. Morgan" and
+"J.P. Morgan" are two entities, as are "Acme Ltd" and "Acme Limited". So 15% under each name doesn't
+make 30%, and neither is followed.
+
+## Verdicts
+A `no_conflict` or `waived` verdict lapses if its match changes, the matter is amended, or the named
+parties or their sides change. The match then has a new id, and needs reviewing again.
+
+A `conflict` stands through all of those, and the intake can't clear until an officer withdraws it.
+To do that, find its id in `GET /intakes/:id/reviews?standing=true`, and review that id as
+`no_conflict` or `waived` with `"withdraws": true`. Both verdicts stay on record.
+
+**Upgrading** from a release without `withdraws`, or to one that widens likeness, gives the matches
+of undecided intakes new ids. So they need reviewing again, and their conflicts stand under the old
+ids. Take a backup first, since a release without `withdraws` can't read the upgraded data.
 
 ## Titles, suffixes and legal forms
 Two names are alike if they would be with any of these left out of either, so long as that leaves
@@ -86,6 +102,13 @@ count as one word too, unless they're all single letters. Assn, Assoc, Bros, Int
 and Svcs count as Association, Associates, Brothers, International, Manufacturing, Management,
 National and Services.
 
+These pairs are known not to match, so give one form as a former name of the other:
+- "Van der Berg, Jan" and "Jan Vanderberg"
+- "华为" and "华为技术有限公司", since a beginning needs four characters
+- "Doe, Dr. Jane" and "Jane M. Doe"
+- "Smith Jr., John" and "John A. Smith"
+- "Þór" and "Thor"
+
 ## What's checked
 The proofs take the store's word for how its tables work, and are about calls that don't panic.
 
@@ -94,21 +117,24 @@ The proofs take the store's word for how its tables work, and are about calls th
   has been reviewed as no conflict or waived. Its map has the names that were given, as described
   below, whichever release saved it. It becomes a matter of its team in the same change, with every
   name and former name on that map.
+- No intake clears while the latest verdict under any of its match ids is a conflict, whatever has
+  become of that match.
 
 These are proved in the same way, and are checked at every change as well:
 - No intake clears while a question is open.
 - Only an officer records a matter, reviews or decides, and only the administrator gives out posts.
 - Only its own team changes an intake, and a decided intake never changes.
-- No intake, matter or review is removed, though a review may replace an earlier one of its match.
-  Each amendment raises its matter's revision.
+- No intake, matter or review is removed, and no review is altered. Each amendment raises its
+  matter's revision.
 
 **Proved about clearing**
 - An officer can always decline an undecided intake. She can clear one that has a whole map, no open
-  question and no match left to settle, so long as nothing else is saved meanwhile. The server's
-  limits on time and memory are outside this proof.
+  question, no standing conflict and no match left to settle, so long as nothing else is saved
+  meanwhile. The server's limits on time and memory are outside this proof.
 - A screening has a match for each entity and matter that have names alike, former names included,
   and no other match. Which names count as alike is only tested.
-- A verdict goes to no match but those that the officer named.
+- A verdict that's accepted becomes the latest under just the ids that the officer named, and ends no
+  conflict without `withdraws`. Which verdicts are accepted is only tested.
 
 **Proved about the interview**
 - A matter, a list of parties or an answer that's accepted is saved whole. An officer's matter is
@@ -146,7 +172,12 @@ that a repeated `idempotency-key` gets.
   goes both ways. Each listed word is tried, and generated names are compared with a model that has
   its own lists of words.
 - That none is hidden by more words after a name, a typo in a common word, or a hyphen in a word.
-- That a review lapses when the entity's names, stake or path change, or the matter is amended.
+- That a review lapses when the entity's names, stake or path change, or the matter is amended. The
+  same goes for a change of the named parties or their sides, but not of their order.
+- That reviews lapse when `names.likeness_version` goes up. Raising it is the job of whoever widens
+  likeness, and a test fails at any edit of that code to remind them.
+- Withdrawals, their refusals and the list of reviews, against a plain record of verdicts.
+- The upgrade, on data that an earlier release wrote.
 - The roles in a cleared intake's matter, and which matches are marked as adverse.
 - That a lawyer who moves or leaves isn't sent her stored replies, and that races and crashes clear
   nothing unseen.
