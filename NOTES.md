@@ -1,17 +1,15 @@
 # Notes
 
 ## Open questions
-- **Should an owner's verdict count if it holds more of a second opponent than of the first?** It
-  lapses, as it always has, since the match then shows that stronger tie. So it does if the stakes
-  are equal, and the other opponent was listed first.
-- **Should a verdict count again if its parties come back?** It does, since it was given for those
-  parties. So Acme's waiver lapses when Initech replaces Acme, and returns with Acme.
+- **Should a verdict count again if a prospect changes back?** It does, as it does when its own
+  intake's parties come back. So a waiver lapses when the other team adds an opponent, and returns if
+  they take that opponent out again. A decision can't be undone, so none returns after that.
 
 ## Rules that must always hold
 1. No intake clears while a possible match is unreviewed, or a question is unanswered. That includes
-   a match with a matter that was recorded a moment ago.
-2. Nothing that a lawyer is asked or shown depends on matters hidden from her, apart from the
-   decision that an officer releases.
+   a match with a matter that was recorded, or a prospect that was opened or changed, a moment ago.
+2. Nothing that a lawyer is asked, shown or refused depends on matters hidden from her, or on another
+   team's intakes, apart from the decision that an officer releases.
 3. Stakes are exact: multiplied along each chain, added across chains, and never rounded.
 4. Every significant chain is followed, and circular ownership never makes the interview endless:
    no question is asked twice.
@@ -27,6 +25,7 @@
     that affects it.
 11. No intake clears while a conflict found on it hasn't been withdrawn by an officer.
 12. A recorded verdict is never altered or lost.
+13. No intake clears on a verdict that was given before the other intake was decided.
 
 ## Other rules
 - A significant stake is 25% or more, unless the firm sets another.
@@ -34,7 +33,12 @@
 - Sister companies count. A significant owner is asked about its other subsidiaries, and such a
   company's stake is the owner's stake in the party times its stake in that company. It goes through
   the strongest common owner alone.
-- Only matters are compared, so a declined or undecided intake doesn't count against later ones.
+- An intake is compared with every matter and every prospect, even after it's decided. A prospect is
+  any other intake, of any team, that's undecided, or was declined without `"keep_prospect": false`.
+- A prospect is compared as its saved map stands, with the roles that its matter would have. A
+  declined one counts only with its clients and their affiliates, so not with a named opponent who
+  owns its client.
+- A clearance ignores `keep_prospect`, and its decision doesn't show it.
 - Anyone who can reach the server may create an account, which can do nothing until it has a post.
   The administrator holds no post and sees no case, but is trusted not to appoint an account of
   their own.
@@ -81,7 +85,11 @@
   A map that's too tangled to draw in that order goes by the present one.
 - A review settles a match only while the entity's names, and the stakes and paths that it shows,
   are as they were reviewed, and the matter hasn't been amended. So an owner's verdict still counts
-  if it turns out to own a second opponent, unless its match then shows that tie.
+  if it turns out to own a second opponent, unless its match then shows that tie: a larger stake, or
+  an equal one in an opponent who was listed first.
+- A prospect lapses a verdict only by being decided, by a change of its named parties or their sides,
+  or by a change in which of its entities are alike, or in their names, former names or roles. Those
+  names count as written, so retyping "Globex" as "GLOBEX" lapses it, but their order doesn't count.
 - A match's latest verdict is the one that counts. An id that a request names twice gets one verdict.
 - A `no_conflict` or `waived` verdict on a standing conflict needs `withdraws`, even from the officer
   who found it. A request that gets `changed`, or after that `conflict_stands`, saves nothing.
@@ -95,8 +103,9 @@
   withdrawn by that id, but that settles no match, so one that comes back is unreviewed.
 - A clearance's refusals come in the order `decided`, `unanswered`, `outdated_map`, `changed`,
   `conflict`, `unreviewed`.
-- A clearance gets 409 `changed` if any matter is saved while it's being checked. Sending it again
-  checks afresh.
+- A clearance gets 409 `changed` if any matter is saved while it's being checked. Another intake
+  that's opened, changed or declined meanwhile causes that only if it changes this one's matches.
+  Sending it again checks afresh.
 - A clearance gets 409 `outdated_map` if an earlier release saved the map without one of the
   answers' spellings. Sending any answer again redraws it.
 - Matters can be amended but never removed, so former clients still count.
