@@ -257,7 +257,7 @@ pub fn reply_to_list_reviews(
   http.json_of(200, Page { items, next: page.next })
 }
 
-pub data NewDecision is Json { outcome: Outcome, message: Message = "" }
+pub data NewDecision is Json { outcome: Outcome, message: Message = "", keep_prospect: Bool = true }
 
 fn decide(caller: SignedIn<Text>, request: Request, id: Str, new: NewDecision) -> Response {
   found = database.read(request, state => screening_for(state, caller.id, id, new))
@@ -288,6 +288,7 @@ pub fn reply_to_decide(
     officer: officer.id,
     at: now,
     likeness_version: names.likeness_version,
+    keep_prospect: new.keep_prospect,
   }
 
   decisions.release(edit state, officer, id, decision, found) catch Obstacle(obstacle) {

@@ -25,6 +25,8 @@ pub data Decision {
   at: Moment,
   // As it was then, so that the intake's matches keep their ids. It's 0 if there was none yet.
   likeness_version: Int = 0,
+  // Whether a declined intake still counts against others. A clearance ignores it.
+  keep_prospect: Bool = true,
 }
 
 pub type Status = interviewing | awaiting_decision | cleared | declined

@@ -46,7 +46,14 @@ pub data IntakeView {
 
 pub IntakeView is Json
 
-pub data DecisionView { outcome: Outcome, message: Text, officer: Text, at: Moment }
+pub data DecisionView {
+  outcome: Outcome,
+  message: Text,
+  officer: Text,
+  at: Moment,
+  keep_prospect: Bool?,
+}
+
 pub DecisionView is Json
 
 pub data EntityView { name: Text, former_names: List<Text>, ties: List<TieView> }
@@ -78,8 +85,14 @@ pub fn whole(id: Str, intake: Intake) -> IntakeView {
 }
 
 pub fn decision_view(decision: Decision) -> DecisionView {
-  Decision { outcome, message, officer, at, likeness_version: _ } = decision
-  DecisionView { outcome, message, officer, at }
+  Decision { outcome, message, officer, at, keep_prospect, likeness_version: _ } = decision
+  DecisionView {
+    outcome,
+    message,
+    officer,
+    at,
+    keep_prospect: if outcome is :declined { keep_prospect } else { none },
+  }
 }
 
 pub fn entity_view(map: PartyMap, position: Size) -> EntityView {
