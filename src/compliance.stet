@@ -11,6 +11,7 @@ import ./intake_views
 import ./match_views { MatchView }
 import ./names { Name }
 import ./paging { Page, PageSize }
+import ./prospects { Source }
 import ./reviews { Note, Review, Verdict }
 import ./screening { Connections, Match, Screening, Subject }
 import ./state { database, State }
@@ -186,9 +187,10 @@ pub fn reply_to_add_reviews(
 
     if ended is not none { ends_conflict = true }
 
-    (entity, matter_id): (Text, Text) = match (listed, ended) {
-      (some((each, name)), _) => (name, each.matter_id)
-      (none, some(conflict)) if new.withdraws => (conflict.entity, conflict.matter_id)
+    (entity, source, matter_id): (Text, Source, Text) = match (listed, ended) {
+      (some((each, name)), _) => (name, each.source, each.matter_id)
+      (none, some(conflict)) if new.withdraws =>
+        (conflict.entity, conflict.source, conflict.matter_id)
       else => fail error.conflict(
         "a match has changed or doesn't exist, so list them again",
         code: "changed",
@@ -197,6 +199,7 @@ pub fn reply_to_add_reviews(
 
     given[match_id] = Review {
       entity,
+      source,
       matter_id,
       verdict: new.verdict,
       note: new.note,

@@ -4,8 +4,7 @@ import ./clearing {
   has_no_open_match, has_no_standing_conflict, has_whole_map, passes_screening, records,
 }
 import ./docket { Decision, Intake }
-import ./party_map { Entity }
-import ./register { Matter, Party, Role }
+import ./prospects { matter_from }
 import ./screening { Screening, Subject }
 import ./state { State }
 
@@ -101,29 +100,4 @@ fn obstacle(
   }
 
   none
-}
-
-fn matter_from(intake: Intake) -> Matter {
-  claim records(result, intake)
-
-  entities = intake.interview.map.entities
-  parties = List.filled_by(entities.size, position => {
-    Entity { name, former_names, .. } = entities[position]
-    Party { name, former_names, role: role_of(intake, position) }
-  })
-
-  Matter { title: intake.title, team: intake.team, parties }
-}
-
-fn role_of(intake: Intake, position: Size) -> Role {
-  interview = intake.interview
-  if interview.parties.get(position) is some(named) {
-    return if named.side is :client { :client } else { :opponent }
-  }
-
-  // An affiliate of both sides counts as the client's, whom the firm mustn't oppose.
-  ties =
-    interview.map.entities[position].ties.filter(tie => tie.stake.is_at_least(interview.threshold))
-  if ties.is_empty() { return :other }
-  if ties.any(tie => tie.side is :client) { :client_affiliate } else { :opponent_affiliate }
 }

@@ -4,6 +4,7 @@ import json { Json }
 import ./answers { Side }
 import ./intake_views { EntityView }
 import ./party_map { Entity, PartyMap }
+import ./prospects { Source }
 import ./register { Matter, Role }
 import ./reviews { Entry, Review, Verdict }
 import ./screening { Connection, Connections, Match, PathView }
@@ -14,6 +15,7 @@ pub data MatchView {
   is_adverse: Bool,
   entity: EntityView,
   paths: List<PathView>,
+  source: Source,
   matter: MatterView,
   likenesses: List<Likeness>,
   review: ReviewView?,
@@ -40,6 +42,7 @@ pub fn view(
     is_adverse: alike.any(likeness => entity.ties.any(tie => are_opposed(tie.side, likeness.role))),
     entity,
     paths: connecting,
+    source: found.source,
     matter: MatterView { id: found.matter_id, title: matter.title, team: matter.team },
     likenesses: alike,
     review: review.map(given => review_view(found.id, given)),
@@ -77,6 +80,7 @@ pub fn MatchView.weight(self) -> Int {
 pub data ReviewView {
   match_id: Text,
   entity: Text,
+  source: Source,
   matter_id: Text,
   verdict: Verdict,
   note: Text,
@@ -87,8 +91,8 @@ pub data ReviewView {
 pub ReviewView is Json
 
 pub fn review_view(match_id: Str, review: Review) -> ReviewView {
-  Review { entity, matter_id, verdict, note, officer, at, only_withdraws: _ } = review
-  ReviewView { match_id, entity, matter_id, verdict, note, officer, at }
+  Review { entity, source, matter_id, verdict, note, officer, at, only_withdraws: _ } = review
+  ReviewView { match_id, entity, source, matter_id, verdict, note, officer, at }
 }
 
 pub data EntryView { review: Flat<ReviewView>, standing: Bool }

@@ -1,6 +1,6 @@
 // Scenes about other intakes, which count against an intake as matters do.
 import server/scenarios { TestClient }
-import ./firm { finish_interview, open_intake }
+import ./firm { finish_interview, first_match, open_intake, review }
 import ./main
 
 // An officer, and two lawyers in different teams.
@@ -30,5 +30,15 @@ test "only a declined intake's decision shows whether it's kept as a prospect" w
     } else {
       expect reply.json_at("keep_prospect") == shown
     }
+  })
+}
+
+test "a match with a matter says so, and so does its review" with scenarios {
+  with_staff(staff => {
+    _ = firm.record_matter(staff.olga, "ip", "Globex")
+    intake = open_intake(staff.ann, "Acme", "Globex")
+    _ = review(staff.olga, intake, first_match(staff.olga, intake), "waived")
+    expect staff.olga.get("{intake}/matches").text_at("items.0.source") == "matter"
+    expect staff.olga.get("{intake}/reviews").text_at("items.0.source") == "matter"
   })
 }

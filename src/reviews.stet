@@ -1,6 +1,7 @@
 // Officers' verdicts on matches. The table is private, and only an officer can get at it.
 import server/store
 import ./access { Officer }
+import ./prospects { Source }
 
 pub type Verdict = no_conflict | waived | conflict
 pub type Note = Text where 1 <= it.char_count() <= 2_000
@@ -15,6 +16,7 @@ pub data Review {
   at: Moment,
   // It withdrew a conflict whose match had changed or gone, so it says nothing of that match.
   only_withdraws: Bool = false,
+  source: Source = :matter,
 }
 
 // The conflicts by intake, whether they stand or not.

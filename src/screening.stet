@@ -10,6 +10,7 @@ import ./interview { Interview }
 import ./names { Name, Spelling }
 import ./party_map { Entity, PartyMap }
 import ./paths { Paths }
+import ./prospects { Source }
 import ./register { Matter, Party, Register }
 
 // All that a screening takes from an intake.
@@ -35,7 +36,7 @@ pub fn Subject.new(intake_id: Str, interview: Interview) -> Subject {
 // A matter in which an entity on the map may be involved. The id covers the subject's `terms`, the
 // entity's `Connection` and the matter's revision, so a review stops counting if any of them
 // changes.
-pub data Match { id: Text, entity: Size, matter_id: Text }
+pub data Match { id: Text, entity: Size, source: Source, matter_id: Text }
 
 // Only `screen` makes one. It holds what was compared, so that a decision can tell if it's stale.
 pub type Screening {
@@ -75,6 +76,7 @@ spec fn may_be(ours: [Spelling], party: Party) -> Bool {
 // same id, which doesn't count.
 pub spec fn is_match(found: Match, register: Register, subject: Subject) -> Bool {
   found.matter_id != subject.intake_id
+    and found.source is :matter
     and register.row(found.matter_id) is some(matter)
     and subject.map.entities.get(found.entity) is some(entity)
     and may_be_in(spellings(entity.name, entity.former_names), matter)
@@ -161,6 +163,7 @@ fn matches_in(matter_id: Str, matter: Matter, sought: [Sought]) -> List<Match> {
 
   claim every found in result {
     found.matter_id == matter_id
+      and found.source is :matter
       and sought.get(found.entity) is some(entity)
       and may_be_in(entity.spellings, matter)
       and found.id == match_id(matter_id, matter, entity.digest)
@@ -175,7 +178,7 @@ fn matches_in(matter_id: Str, matter: Matter, sought: [Sought]) -> List<Match> {
 
     if is_found[position] {
       id = match_id(matter_id, matter, entity.digest)
-      matches.push(Match { id, entity: position, matter_id })
+      matches.push(Match { id, entity: position, source: :matter, matter_id })
     }
   }
 
