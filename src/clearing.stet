@@ -17,10 +17,10 @@ pub spec fn has_no_standing_conflict(state: State, id: Text) -> Bool {
   every match_id: Text { not state.reviews.stands(id, match_id) }
 }
 
-// Each possible match with the register as it stands has been settled.
+// Each possible match with the register and the prospects as they stand has been settled.
 pub spec fn has_no_open_match(state: State, id: Text, intake: Intake) -> Bool {
   every found: Match {
-    if screening.is_match(found, state.register, Subject(id, intake.interview)) {
+    if screening.is_match(found, state.register, state.docket, Subject(id, intake.interview)) {
       is_settled(state, id, found)
     }
   }
@@ -33,7 +33,7 @@ pub spec fn passes_screening(state: State, id: Text, intake: Intake) -> Bool {
 
   every officer: Officer {
     if Subject(id, intake.interview) returns subject
-        and screening.screen(officer, state.register, subject) returns afresh {
+        and screening.screen(officer, state.register, state.docket, subject) returns afresh {
       every found in afresh.matches { is_settled(state, id, found) }
     }
   }

@@ -19,7 +19,8 @@ import ./state { database, State }
 pub fn add_routes(edit router: http.Router<Text>) {
   router.read("GET /intakes/:id/reviews", list_reviews)
 
-  // These compare a map with the whole register. That's a read, so writers don't wait for it.
+  // These compare a map with every matter and prospect. That's a read, so writers don't wait for
+  // it.
   router.with(http.Options { cpu: 30s, time_limit: 60s }, group => {
     group.read("GET /intakes/:id/matches", list_matches)
     group.write("POST /intakes/:id/reviews", add_reviews)
@@ -34,7 +35,7 @@ fn screen(state: State, user_id: Str, intake_id: Str) -> Screening {
   intake = access.intake(state, user_id, intake_id)
   var subject = Subject(intake_id, intake.interview)
   if intake.decision is some(decision) { subject.likeness_version = decision.likeness_version }
-  screening.screen(officer, state.register, subject)
+  screening.screen(officer, state.register, state.docket, subject)
 }
 
 pub data WantedMatches is http.Query {
@@ -86,7 +87,12 @@ pub fn reply_to_list_matches(
   var items = List<MatchView>(), weight = 0
   for position in left.first_items(wanted.limit) {
     each = found.matches[position]
-    matter = state.register.listed(officer, each.matter_id)
+    matter = match each.source {
+      :matter => state.register.listed(officer, each.matter_id)
+      :pending | :declined =>
+        state.docket.prospect(officer, each.matter_id)?.matter else panic("it was just screened")
+    }
+
     item = match_views.view(
       found.subject.map,
       connections,
@@ -327,8 +333,10 @@ fn explain(obstacle: Obstacle) -> error.Error {
       "the saved map lacks a name, so have the lawyer send any answer again",
       code: "outdated_map",
     )
-    :stale =>
-      error.conflict("the intake or a matter has just changed, so try again", code: "changed")
+    :stale => error.conflict(
+      "the intake, a matter or a prospect has just changed, so try again",
+      code: "changed",
+    )
     :unreviewed => error.conflict("a possible match hasn't been reviewed", code: "unreviewed")
     :conflict => error.conflict("a match was found to be a conflict", code: "conflict")
   }

@@ -74,7 +74,7 @@ pub fn release(
 spec fn is_clear(state: State, id: Text, intake: Intake, found: Screening) -> Bool {
   intake.interview.is_complete()
     and intake.interview.is_mapped()
-    and found.is_of(state.register, Subject(id, intake.interview))
+    and found.is_of(state.register, state.docket, Subject(id, intake.interview))
     and has_no_standing_conflict(state, id)
     and has_no_open_match(state, id, intake)
 }
@@ -92,7 +92,8 @@ fn obstacle(
   if not intake.interview.has_whole_map() { return :outdated_map }
 
   // The screening was made before this change began.
-  if not found.is_current(state.register, Subject(id, intake.interview)) { return :stale }
+  subject = Subject(id, intake.interview)
+  if not found.is_current(officer, state.register, state.docket, subject) { return :stale }
 
   if state.reviews.count_standing(officer, id) > 0 { return :conflict }
   for each in found.matches {

@@ -3,6 +3,7 @@
 import server/store
 import ./access { Lawyer, Officer, Post, Team, Viewer }
 import ./interview { Interview }
+import ./prospects { Prospect }
 import ./register { Title }
 
 pub data Intake {
@@ -85,6 +86,32 @@ pub fn Docket.page(
   @intakes.all_by(it => it.lists).under(list).page(from, limit, (id, intake) => {
     if viewer.may_see(intake.team) { some((id, intake)) } else { none }
   })
+}
+
+pub fn Docket.ids(self, _officer: Officer) -> List<Text> { @intakes.all().keys() }
+
+pub spec fn Docket.prospect_at(self, id: Text) -> Prospect? { prospects.of(try @row(id)) }
+
+pub fn Docket.prospect(self, _officer: Officer, id: Str) -> Prospect? {
+  claim result == @prospect_at(id)
+
+  try @intakes.read(id, intake => prospects.of(intake))
+}
+
+// The intakes that are another prospect than they were, or have begun or ceased to be one.
+pub fn Docket.prospects_changed_since(self, officer: Officer, earlier: Docket) -> Set<Text> {
+  claim every id: Text {
+    result.has(id) == (@prospect_at(id) != earlier.prospect_at(id))
+  }
+
+  ids = @ids(officer) + earlier.ids(officer).filter(id => not @intakes.has(id))
+  Set.of(ids.filter(id => {
+    not @has_same_row(earlier, id) and @prospect(officer, id) != earlier.prospect(officer, id)
+  }))
+}
+
+fn Docket.has_same_row(self, other: Docket, id: Str) -> Bool {
+  @intakes.read(id, ours => other.intakes.read(id, theirs => ours == theirs) == true) == true
 }
 
 pub fn Docket.add(edit self, _lawyer: Lawyer, new_id: Str, take intake: Intake) {

@@ -84,8 +84,22 @@ pub fn review(
   )
 }
 
+// Gives every unreviewed match this verdict, and returns their ids.
+pub fn review_all(officer: TestClient, intake: Str, verdict: Str) -> List<Text> {
+  page = officer.get("{intake}/matches?unreviewed=true")
+  ids = List.filled_by(page.int_at("unreviewed"), i => page.text_at("items.{i}.id"))
+  for id in ids { expect review(officer, intake, id, verdict).status() == 204 }
+  ids
+}
+
 // Returns the outcome, or else the error's code.
 pub fn decide(officer: TestClient, intake: Str, outcome: Str) -> Text {
   reply = officer.post("{intake}/decision", json.object().put("outcome", outcome).finish())
   reply.text_at(if reply.status() == 200 { "outcome" } else { "error" })
+}
+
+// Declines the intake, and doesn't keep it as a prospect.
+pub fn discard(officer: TestClient, intake: Str) {
+  body = `{"outcome":"declined","keep_prospect":false}`
+  expect officer.post("{intake}/decision", body).status() == 200
 }

@@ -486,11 +486,13 @@ test "an owner of both sides becomes the client's affiliate, whom it's adverse t
     firm.finish_interview(ann, intake)
     expect decide(olga, intake, "cleared") == "cleared"
 
-    (against, on_behalf) =
-      (firm.open_intake(ann, "Zenith", "Fund"), firm.open_intake(ann, "Fund", "Zenith"))
+    against = firm.open_intake(ann, "Zenith", "Fund")
     reply = olga.get("{against}/matches")
     expect reply.text_at("items.0.likenesses.0.role") == "client_affiliate"
     expect reply.json_at("items.0.is_adverse") == "true"
+
+    firm.discard(olga, against)
+    on_behalf = firm.open_intake(ann, "Fund", "Zenith")
     expect olga.get("{on_behalf}/matches").json_at("items.0.is_adverse") == "false"
   })
 }
@@ -501,6 +503,7 @@ test "of two opposed intakes that are cleared at once, only one clears" with sce
     opposed = [firm.open_intake(ann, "Acme", "Rival"), firm.open_intake(bo, "Rival", "Acme")]
     firm.finish_interview(ann, opposed[0])
     firm.finish_interview(bo, opposed[1])
+    for intake in opposed { _ = firm.review_all(olga, intake, "waived") }
     outcomes =
       simulate(only: [], () => tasks.map_index(2, i => decide(olga, opposed[i], "cleared")))
     expect outcomes.count(outcome => outcome == "cleared") == 1

@@ -1,4 +1,5 @@
 // What the firm's other intakes count as, when one is screened.
+import ./answers { NamedParty }
 import ./clearing { records }
 import ./docket { Intake }
 import ./party_map { Entity }
@@ -6,6 +7,21 @@ import ./register { Matter, Party, Role }
 
 // What a match is with: a matter, an undecided intake or a declined one.
 pub type Source = matter | pending | declined
+
+// `matter` has just the entities that count.
+pub data Prospect { source: Source, named: List<NamedParty>, matter: Matter }
+
+pub fn of(intake: Intake) -> Prospect? {
+  named = intake.interview.parties
+  decision = intake.decision
+    else return Prospect { source: :pending, named, matter: matter_from(intake) }
+  if decision.outcome is :cleared or not decision.keep_prospect { return none }
+
+  // The firm never opposed the others.
+  var matter = matter_from(intake)
+  matter.parties.retain(party => party.role is :client | :client_affiliate)
+  Prospect { source: :declined, named, matter }
+}
 
 // The matter that the intake would become if it cleared now.
 pub fn matter_from(intake: Intake) -> Matter {

@@ -1,7 +1,10 @@
 // Scenes about other intakes, which count against an intake as matters do.
-import server/scenarios { TestClient }
-import ./firm { finish_interview, first_match, open_intake, review }
+import json
+import server/scenarios { TestClient, kill, start }
+import ./answers { NamedParty }
+import ./firm { answer, decide, finish_interview, first_match, open_intake, review }
 import ./main
+import ./saying { client, former_names, opponent, owners }
 
 // An officer, and two lawyers in different teams.
 data Staff { olga: TestClient, ann: TestClient, bob: TestClient }
@@ -11,6 +14,34 @@ fn with_staff(scene: fn(Staff)) {
     (ann, bob) = (firm.lawyer("ann", "tax"), firm.lawyer("bob", "ip"))
     scene(Staff { olga: firm.officer("olga"), ann, bob })
   })
+}
+
+fn id_of(intake: Str) -> Text { intake.trim_prefix("/intakes/") }
+
+fn set_parties(lawyer: TestClient, intake: Str, parties: List<NamedParty>) {
+  expect lawyer.put("{intake}/parties", json.object().put("parties", parties).finish()).status()
+    == 200
+}
+
+// Each match's entity, source, first role and verdict, and whether it's adverse.
+fn Staff.matches(self, intake: Str) -> List<Text> {
+  page = @olga.get("{intake}/matches")
+  lines = List.filled_by(page.int_at("total"), i => {
+    fields = ["entity.name", "source", "likenesses.0.role"]
+    var words = fields.map(field => page.text_at("items.{i}.{field}"))
+    if page.json_at("items.{i}.is_adverse") == "true" { words.push("adverse") }
+    if page.json_at("items.{i}").contains(`"review"`) {
+      words.push(page.text_at("items.{i}.review.verdict"))
+    }
+
+    words.join(" ")
+  })
+
+  lines.sorted()
+}
+
+fn Staff.mark_all(self, intake: Str, verdict: Str) -> List<Text> {
+  firm.review_all(@olga, intake, verdict)
 }
 
 test "only a declined intake's decision shows whether it's kept as a prospect" with scenarios {
@@ -40,5 +71,115 @@ test "a match with a matter says so, and so does its review" with scenarios {
     _ = review(staff.olga, intake, first_match(staff.olga, intake), "waived")
     expect staff.olga.get("{intake}/matches").text_at("items.0.source") == "matter"
     expect staff.olga.get("{intake}/reviews").text_at("items.0.source") == "matter"
+  })
+}
+
+test "two opposed intakes match each other, and each needs its own reviews" with scenarios {
+  is_one_team = each(false, true)
+  with_staff(staff => {
+    anns = open_intake(staff.ann, "Northwind", "Contoso")
+    finish_interview(staff.ann, anns)
+    other = open_intake(if is_one_team { staff.ann } else { staff.bob }, "Contoso", "Northwind")
+    expect staff.matches(anns)
+      == ["Contoso pending client adverse", "Northwind pending opponent adverse"]
+    for ours, theirs in Map.of_pairs([(anns, other), (other, anns)]) {
+      shown = ["id", "title", "team"].map(field => {
+        "\"{field}\":{staff.olga.get(theirs).json_at(field)}"
+      })
+
+      for i in 0..2 {
+        expect staff.olga.get("{ours}/matches").json_at("items.{i}.matter")
+          == "\{{shown.join(",")}}"
+      }
+    }
+
+    expect decide(staff.olga, anns, "cleared") == "unreviewed"
+    _ = staff.mark_all(anns, "waived")
+    expect staff.matches(other)
+      == ["Contoso pending opponent adverse", "Northwind pending client adverse"]
+    expect decide(staff.olga, anns, "cleared") == "cleared"
+    expect staff.olga.get("{other}/matches").int_at("unreviewed") == 2
+
+    // A decided intake still lists its prospects.
+    expect staff.matches(anns)
+      == ["Contoso pending client adverse waived", "Northwind pending opponent adverse waived"]
+  })
+}
+
+test "a waiver lapses when its prospect clears, which then counts only as a matter" with scenarios {
+  with_staff(staff => {
+    anns = open_intake(staff.ann, "Northwind", "Contoso")
+    bobs = open_intake(staff.bob, "Contoso", "Northwind")
+    finish_interview(staff.ann, anns)
+    finish_interview(staff.bob, bobs)
+    _ = staff.mark_all(anns, "waived")
+    old_ids = staff.mark_all(bobs, "waived")
+    expect decide(staff.olga, anns, "cleared") == "cleared"
+
+    expect staff.matches(bobs)
+      == ["Contoso matter opponent adverse", "Northwind matter client adverse"]
+    expect decide(staff.olga, bobs, "cleared") == "unreviewed"
+    expect review(staff.olga, bobs, old_ids[0], "waived").text_at("error") == "changed"
+    kept = staff.olga.get("{bobs}/reviews")
+    expect List.filled_by(kept.int_at("items.size"), i => kept.text_at("items.{i}.source"))
+      == ["pending", "pending"]
+  })
+}
+
+test "a declined intake counts with just its client's side, if it's kept" with scenarios {
+  is_kept = each(true, false)
+  with_staff(staff => {
+    bobs = open_intake(staff.bob, "Fabrikam", "Tailspin")
+    _ = answer(staff.bob, bobs, former_names("Fabrikam", ["Litware"]))
+    _ = answer(staff.bob, bobs, owners("Fabrikam", [("Umbrella", "25%"), ("Wonka", "24%")]))
+    anns = open_intake(staff.ann, "Initech", "Litware")
+    opponents = ["Litware", "Umbrella", "Wonka", "Tailspin"].map(name => opponent(name))
+    set_parties(staff.ann, anns, [client("Initech")] + opponents)
+    _ = staff.mark_all(anns, "no_conflict")
+    expect staff.matches(anns) == [
+      "Litware pending client adverse no_conflict",
+      "Tailspin pending opponent no_conflict",
+      "Umbrella pending client_affiliate adverse no_conflict",
+      "Wonka pending other no_conflict",
+    ]
+
+    if is_kept { _ = decide(staff.olga, bobs, "declined") } else { firm.discard(staff.olga, bobs) }
+    kept: List<Text> = [
+      "Litware declined client adverse",
+      "Umbrella declined client_affiliate adverse",
+    ]
+    expect staff.matches(anns) == if is_kept { kept } else { [] }
+    kill()
+    start([])
+    expect staff.matches(anns) == if is_kept { kept } else { [] }
+  })
+}
+
+test "a conflict stands after its prospect has gone" with scenarios {
+  with_staff(staff => {
+    anns = open_intake(staff.ann, "Northwind", "Contoso")
+    finish_interview(staff.ann, anns)
+    bobs = open_intake(staff.bob, "Contoso", "Hooli")
+    ids = staff.mark_all(anns, "conflict")
+    firm.discard(staff.olga, bobs)
+
+    shown = staff.olga.get("{anns}/matches")
+    expect shown.int_at("total") == 0 and shown.int_at("standing_conflicts") == 1
+    expect decide(staff.olga, anns, "cleared") == "conflict"
+    expect review(staff.olga, anns, ids[0], "no_conflict", withdraws: true).status() == 204
+    kept = staff.olga.get("{anns}/reviews")
+    expect kept.text_at("items.1.source") == "pending"
+      and kept.text_at("items.1.matter_id") == id_of(bobs)
+    expect decide(staff.olga, anns, "cleared") == "cleared"
+  })
+}
+
+test "a prospect isn't a matter, and is still hidden from other teams" with scenarios {
+  with_staff(staff => {
+    _ = open_intake(staff.ann, "Northwind", "Contoso")
+    bobs = open_intake(staff.bob, "Contoso", "Northwind")
+    expect staff.ann.get(bobs).status() == 404
+    expect staff.olga.get("/matters").int_at("items.size") == 0
+    expect staff.olga.get("/matters/{id_of(bobs)}").status() == 404
   })
 }

@@ -1,16 +1,20 @@
-// Comparing an intake's map with the register. It's done afresh whenever an officer asks, and never
-// in a lawyer's request, whose time or failure could otherwise tell her something.
+// Comparing an intake's map with the register and the prospects. It's done afresh whenever an
+// officer asks, and never in a lawyer's request, whose time or failure could otherwise tell her
+// something.
+part prospect_matches
+
 import codec
 import json { Json }
 import sha256
 import ./access { Officer }
 import ./answers { Answer, NamedParty, Side, roster }
+import ./docket { Docket }
 import ./intake_views { EntityView, HoldingView }
 import ./interview { Interview }
 import ./names { Name, Spelling }
 import ./party_map { Entity, PartyMap }
 import ./paths { Paths }
-import ./prospects { Source }
+import ./prospects { Prospect, Source }
 import ./register { Matter, Party, Register }
 
 // All that a screening takes from an intake.
@@ -33,32 +37,47 @@ pub fn Subject.new(intake_id: Str, interview: Interview) -> Subject {
   }
 }
 
-// A matter in which an entity on the map may be involved. The id covers the subject's `terms`, the
-// entity's `Connection` and the matter's revision, so a review stops counting if any of them
-// changes.
+// A matter or a prospect in which an entity on the map may be involved. The id covers the subject's
+// `terms`, the entity's `Connection`, and the matter's revision or the prospect's `Outline`. So a
+// review stops counting if any of them changes.
 pub data Match { id: Text, entity: Size, source: Source, matter_id: Text }
 
 // Only `screen` makes one. It holds what was compared, so that a decision can tell if it's stale.
 pub type Screening {
   pub readonly subject: Subject,
+  sought: List<Sought>,
   register: Register,
+  docket: Docket,
   pub readonly matches: List<Match>,
 }
-  claim every found: Match { @matches.has(found) == is_match(found, @register, @subject) }
-
-pub spec fn Screening.is_of(self, register: Register, subject: Subject) -> Bool {
-  @subject == subject
-    and @register.version == register.version
-    and every matter_id: Text { @register.row(matter_id) == register.row(matter_id) }
-}
-
-pub fn Screening.is_current(self, register: Register, subject: Subject) -> Bool {
-  claim result == @is_of(register, subject)
-  claim if result {
-    every found: Match { @matches.has(found) == is_match(found, register, subject) }
+  claim @sought == sought_for(@subject)
+  claim every found: Match {
+    @matches.has(found) == is_match(found, @register, @docket, @subject)
   }
 
-  @subject == subject and @register.is_same_as(register)
+// Other intakes may have changed in any way that leaves this one's matches as they were.
+pub spec fn Screening.is_of(self, register: Register, docket: Docket, subject: Subject) -> Bool {
+  @subject == subject
+    and @register.version == register.version
+    and (every matter_id: Text { @register.row(matter_id) == register.row(matter_id) })
+    and @has_prospect_matches_of(docket)
+}
+
+pub fn Screening.is_current(
+  self,
+  officer: Officer,
+  register: Register,
+  docket: Docket,
+  subject: Subject,
+) -> Bool {
+  claim result == @is_of(register, docket, subject)
+  claim if result {
+    every found: Match {
+      @matches.has(found) == is_match(found, register, docket, subject)
+    }
+  }
+
+  @subject == subject and @register.is_same_as(register) and @holds_for(officer, docket)
 }
 
 // Whether one of these spellings is like any name of one of the matter's parties.
@@ -72,9 +91,13 @@ spec fn may_be(ours: [Spelling], party: Party) -> Bool {
   }
 }
 
-// Whether this is one of the intake's possible matches. A cleared intake becomes a matter with the
-// same id, which doesn't count.
-pub spec fn is_match(found: Match, register: Register, subject: Subject) -> Bool {
+// Whether this is one of the intake's possible matches.
+pub spec fn is_match(found: Match, register: Register, docket: Docket, subject: Subject) -> Bool {
+  is_matter_match(found, register, subject) or is_prospect_match(found, docket, subject)
+}
+
+// A cleared intake becomes a matter with the same id, which doesn't count.
+spec fn is_matter_match(found: Match, register: Register, subject: Subject) -> Bool {
   found.matter_id != subject.intake_id
     and found.source is :matter
     and register.row(found.matter_id) is some(matter)
@@ -87,8 +110,8 @@ pub spec fn is_match(found: Match, register: Register, subject: Subject) -> Bool
     )
 }
 
-pub fn screen(officer: Officer, register: Register, subject: Subject) -> Screening {
-  claim result.is_of(register, subject)
+pub fn screen(officer: Officer, register: Register, docket: Docket, subject: Subject) -> Screening {
+  claim result.is_of(register, docket, subject)
 
   // No matter, entity or former name is passed over.
   claim every matter_id: Text {
@@ -103,18 +126,10 @@ pub fn screen(officer: Officer, register: Register, subject: Subject) -> Screeni
 
   // Nothing else is listed, and each match has the id that its review is kept under.
   claim every found: Match {
-    result.matches.has(found) == is_match(found, register, subject)
+    result.matches.has(found) == is_match(found, register, docket, subject)
   }
 
-  (terms, connections) = (subject.terms(), Connections(subject))
-  sought = List.filled_by(subject.map.entities.size, position => {
-    entity = subject.map.entities[position]
-    Sought {
-      spellings: spellings(entity.name, entity.former_names),
-      digest: digest_of(terms, connections.of(entity)),
-    }
-  })
-
+  sought = sought_for(subject)
   ids = register.ids(officer).filter(matter_id => matter_id != subject.intake_id)
   var matches = List<Match>()
   for done, matter_id in ids {
@@ -128,18 +143,23 @@ pub fn screen(officer: Officer, register: Register, subject: Subject) -> Screeni
 
     invariant every found: Match {
       matches.has(found)
-        == (ids[..done].has(found.matter_id) and is_match(found, register, subject))
+        == (ids[..done].has(found.matter_id) and is_matter_match(found, register, subject))
     }
 
     more = matches_in(matter_id, register.listed(officer, matter_id), sought)
     prove every found: Match {
-      more.has(found) == (found.matter_id == matter_id and is_match(found, register, subject))
+      more.has(found)
+        == (found.matter_id == matter_id and is_matter_match(found, register, subject))
     }
 
     matches.append(more)
   }
 
-  Screening { subject, register: copy register, matches }
+  for id in docket.ids(officer) {
+    if id != subject.intake_id { matches.append(matches_with(officer, docket, id, sought)) }
+  }
+
+  Screening { subject, sought, register: copy register, docket: copy docket, matches }
 }
 
 spec fn has_match(matches: [Match], matter_id: Text, entity: Int) -> Bool {
@@ -148,6 +168,17 @@ spec fn has_match(matches: [Match], matter_id: Text, entity: Int) -> Bool {
 
 // What's worked out once for each entity. `digest` stands for its `Connection`.
 type Sought { spellings: List<Spelling>, digest: Text }
+
+fn sought_for(subject: Subject) -> List<Sought> {
+  (terms, connections) = (subject.terms(), Connections(subject))
+  List.filled_by(subject.map.entities.size, position => {
+    entity = subject.map.entities[position]
+    Sought {
+      spellings: spellings(entity.name, entity.former_names),
+      digest: digest_of(terms, connections.of(entity)),
+    }
+  })
+}
 
 pub fn spellings(name: Str, former_names: [Name]) -> List<Spelling> {
   claim result.has(Spelling(name))
@@ -199,12 +230,14 @@ fn find_in(matter: Matter, sought: [Sought]) -> List<Bool> {
     }
 
     theirs = spellings(party.name, party.former_names)
-    is_found = List.filled_by(sought.size, i => {
-      is_found[i] or sought[i].spellings.any(our => theirs.any(their => our.resembles(their)))
-    })
+    is_found = List.filled_by(sought.size, i => is_found[i] or sought[i].is_like(theirs))
   }
 
   is_found
+}
+
+inline fn Sought.is_like(self, theirs: [Spelling]) -> Bool {
+  @spellings.any(our => theirs.any(their => our.resembles(their)))
 }
 
 fn match_id(matter_id: Str, matter: Matter, entity_digest: Str) -> Text {

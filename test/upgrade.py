@@ -2,6 +2,7 @@
 """Starts the server on data that was saved before a match's id covered the named parties.
 
 old_data.tar.gz has finished intakes with one verdict each, which are found here by their titles.
+The undecided ones share a client, so they're each other's prospects too.
 """
 import os
 import tarfile
@@ -14,6 +15,10 @@ with tarfile.open(os.path.join(os.path.dirname(__file__), "old_data.tar.gz")) as
 
 def matches(title):
     return call(officer, "GET", intakes[title] + "/matches")
+
+
+def with_matters(title):
+    return [each for each in matches(title)["items"] if each["source"] == "matter"]
 
 
 def waive(title, match_id, status=204, **more):
@@ -36,13 +41,17 @@ def a_cleared_intake_shows_its_waiver():
 
 def declining_revives_no_waiver():
     decide("to decline", "declined")
-    assert matches("to decline")["unreviewed"] == 1
+    assert ["review" in each for each in with_matters("to decline")] == [False]
 
 
 def an_undecided_intakes_waiver_lapses():
+    saved_id = reviews("waived")[0]["match_id"]
+    for each in matches("waived")["items"]:
+        if each["source"] != "matter":
+            waive("waived", each["id"])
     assert decide("waived", "cleared", 409)["error"] == "unreviewed"
-    assert waive("waived", reviews("waived")[0]["match_id"], 409)["error"] == "changed"
-    waive("waived", matches("waived")["items"][0]["id"])
+    assert waive("waived", saved_id, 409)["error"] == "changed"
+    waive("waived", with_matters("waived")[0]["id"])
     decide("waived", "cleared")
 
 
