@@ -183,3 +183,169 @@ test "a prospect isn't a matter, and is still hidden from other teams" with scen
     expect staff.olga.get("/matters/{id_of(bobs)}").status() == 404
   })
 }
+
+test "a verdict outlasts the other team's interview, unless that changes what's alike"
+    with scenarios {
+  with_staff(staff => {
+    anns = open_intake(staff.ann, "Northwind", "Globex")
+    bobs = open_intake(staff.bob, "Contoso", "Tailspin")
+    set_parties(staff.bob, bobs, [client("Contoso"), opponent("Tailspin"), opponent("Hooli")])
+    _ = answer(staff.bob, bobs, owners("Contoso", [("Globex", "10%")]))
+    _ = staff.mark_all(anns, "no_conflict")
+    expect staff.matches(anns) == ["Globex pending other no_conflict"]
+
+    reviewed = staff.olga.get("{anns}/matches").body
+    _ = answer(staff.bob, bobs, owners("Contoso", [("Globex", "20%")]))
+    _ = answer(staff.bob, bobs, owners("Tailspin", [("Umbrella", "1")]))
+    set_parties(staff.bob, bobs, [opponent("Hooli"), opponent("Tailspin"), client("Contoso")])
+    finish_interview(staff.bob, bobs)
+    expect staff.olga.get("{anns}/matches").body == reviewed
+
+    _ = answer(staff.bob, bobs, owners("Contoso", [("Globex", "60%")]))
+    expect staff.matches(anns) == ["Globex pending client_affiliate adverse"]
+    _ = staff.mark_all(anns, "waived")
+    _ = answer(staff.bob, bobs, former_names("Globex", ["Initrode"]))
+    expect staff.mark_all(anns, "waived").size == 1
+    set_parties(staff.bob, bobs, [opponent("Tailspin"), client("Contoso")])
+    expect staff.matches(anns) == ["Globex pending client_affiliate adverse"]
+  })
+}
+
+test "a verdict on a prospect lapses when its own intake's parties or stakes change"
+    with scenarios {
+  with_staff(staff => {
+    _ = open_intake(staff.bob, "Globex", "Hooli")
+    anns = open_intake(staff.ann, "Acme", "Rival")
+    for stake in ["10%", "20%"] {
+      _ = answer(staff.ann, anns, owners("Rival", [("Globex", stake)]))
+      expect staff.mark_all(anns, "waived").size == 1
+    }
+
+    set_parties(staff.ann, anns, [opponent("Rival"), client("Acme")])
+    expect staff.mark_all(anns, "waived").is_empty()
+    set_parties(staff.ann, anns, [client("Initech"), opponent("Rival")])
+    expect staff.mark_all(anns, "waived").size == 1
+  })
+}
+
+// The model's prospect is Contoso against Tailspin, and perhaps Hooli. Ann opposes Globex, and two
+// of Contoso's possible owners are like it.
+const investors: [Str; 3] = ["Globex", "Globex Europe", "Umbrella"]
+
+type Three = Int where 0 <= it < 3
+type Seat = absent | client | opponent
+
+table Holding | share: Str {
+  nothing     | ""
+  small       | "10%"
+  larger      | "24%"
+  significant | "25%"
+}
+
+type Edit =
+  | hold(investor: Three, holding: Holding)
+  | rename(investor: Three, is_renamed: Bool)
+  | seat_hooli(Seat)
+  | reverse_lists
+
+type Model {
+  holdings: [Holding; 3] = [:significant, :small, :significant],
+  is_renamed: [Bool; 3] = [false; 3],
+  hooli: Seat = :opponent,
+  is_reversed: Bool = false,
+}
+
+fn Model.apply(edit self, change: Edit) {
+  match change {
+    :hold(investor, holding) => @holdings[investor] = holding
+    // Only a significant owner is asked.
+    :rename(investor, is_renamed) => if @holdings[investor] is :significant {
+      @is_renamed[investor] = is_renamed
+    }
+    :seat_hooli(seat) => @hooli = seat
+    :reverse_lists => @is_reversed = not @is_reversed
+  }
+}
+
+fn Model.ordered<T: Copy>(self, take items: List<T>) -> List<T> {
+  if @is_reversed { items.reversed() } else { items }
+}
+
+fn Model.send(self, bob: TestClient, intake: Str) {
+  var parties: List<NamedParty> = [client("Contoso"), opponent("Tailspin")]
+  if @hooli is :client { parties.push(client("Hooli")) }
+  if @hooli is :opponent { parties.push(opponent("Hooli")) }
+  set_parties(bob, intake, @ordered(parties))
+
+  var held = List<(Str, Str)>()
+  for i, name in investors {
+    if @holdings[i] is not :nothing { held.push((name, @holdings[i].share)) }
+  }
+
+  expect answer(bob, intake, owners("Contoso", @ordered(held))).status() == 200
+  for i, name in investors {
+    if @holdings[i] is not :significant { continue }
+    given: List<Str> = if @is_renamed[i] { @ordered(["Initrode", "Vandelay"]) } else { [] }
+    expect answer(bob, intake, former_names(name, given)).status() == 200
+  }
+}
+
+// The entities that are like Globex, each with its role and whether it has former names.
+fn Model.alike(self) -> List<(Text, Text, Bool)> {
+  var found = List<(Text, Text, Bool)>()
+  for i in 0..2 {
+    role = if @holdings[i] is :significant { "client_affiliate" } else { "other" }
+    if @holdings[i] is not :nothing { found.push((investors[i], role, @is_renamed[i])) }
+  }
+
+  found
+}
+
+type Ending = declined | discarded | cleared
+
+test "a match's id changes with just what the rules list of its prospect" (
+  edits: [Edit; 6],
+  ending: Ending,
+) with scenarios {
+  set_time_limit(120s)
+  with_staff(staff => {
+    anns = open_intake(staff.ann, "Northwind", "Globex")
+    finish_interview(staff.ann, anns)
+    bobs = open_intake(staff.bob, "Contoso", "Tailspin")
+    var model = Model {}, ids = Map<(Seat, List<(Text, Text, Bool)>), Text>()
+    for change in [Edit.reverse_lists] + copy edits[..] {
+      model.apply(change)
+      model.send(staff.bob, bobs)
+      shown = staff.olga.get("{anns}/matches")
+      expect shown.int_at("total") == min(model.alike().size, 1)
+      if model.alike().is_empty() { continue }
+
+      id = shown.text_at("items.0.id")
+      facts = (model.hooli, model.alike())
+      expect shown.int_at("items.0.likenesses.size") == model.alike().size
+      expect ids.all((known, its_id) => (known == facts) == (its_id == id))
+      expect staff.mark_all(anns, "waived").is_empty() == ids.has(facts)
+      ids[facts] = id
+    }
+
+    // No verdict outlasts the prospect's decision.
+    is_left = match ending {
+      :declined => {
+        _ = decide(staff.olga, bobs, "declined")
+        model.alike().any(((_, role, _)) => role == "client_affiliate")
+      }
+      :discarded => {
+        firm.discard(staff.olga, bobs)
+        false
+      }
+      :cleared => {
+        finish_interview(staff.bob, bobs)
+        _ = staff.mark_all(bobs, "waived")
+        expect decide(staff.olga, bobs, "cleared") == "cleared"
+        not model.alike().is_empty()
+      }
+    }
+
+    expect decide(staff.olga, anns, "cleared") == if is_left { "unreviewed" } else { "cleared" }
+  })
+}
