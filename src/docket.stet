@@ -106,12 +106,14 @@ pub fn Docket.prospects_changed_since(self, officer: Officer, earlier: Docket) -
 
   ids = @ids(officer) + earlier.ids(officer).filter(id => not @intakes.has(id))
   Set.of(ids.filter(id => {
-    not @has_same_row(earlier, id) and @prospect(officer, id) != earlier.prospect(officer, id)
+    not @has_same_facts(earlier, id) and @prospect(officer, id) != earlier.prospect(officer, id)
   }))
 }
 
-fn Docket.has_same_row(self, other: Docket, id: Str) -> Bool {
-  @intakes.read(id, ours => other.intakes.read(id, theirs => ours == theirs) == true) == true
+fn Docket.has_same_facts(self, other: Docket, id: Str) -> Bool {
+  @intakes.read(id, ours => {
+    other.intakes.read(id, theirs => prospects.have_same_facts(ours, theirs)) == true
+  }) == true
 }
 
 pub fn Docket.add(edit self, _lawyer: Lawyer, new_id: Str, take intake: Intake) {

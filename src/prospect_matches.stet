@@ -76,8 +76,23 @@ fn Screening.holds_for(self, officer: Officer, docket: Docket) -> Bool {
   listed = @matches.filter(each => each.source is not :matter and changed.has(each.matter_id))
   var current = List<Match>()
   for id in changed {
-    if id != @subject.intake_id { current.append(matches_with(officer, docket, id, @sought)) }
+    if id == @subject.intake_id { continue }
+    (earlier, later) = (@docket.prospect(officer, id), docket.prospect(officer, id))
+    if listed.any(each => each.matter_id == id) or adds_likeness(earlier, later, @sought) {
+      current.append(matches_with(officer, docket, id, @sought))
+    }
   }
 
   Set.of(current) == Set.of(listed)
+}
+
+// One answer seldom adds many names, however large its map is.
+fn adds_likeness(earlier: Prospect?, later: Prospect?, sought: [Sought]) -> Bool {
+  var added = later?.matter else return false
+  if earlier is some(prospect) {
+    known = Set.of(prospect.matter.parties)
+    added.parties.retain(party => not known.has(party))
+  }
+
+  find_in(added, sought).has(true)
 }

@@ -23,6 +23,18 @@ pub fn of(intake: Intake) -> Prospect? {
   Prospect { source: :declined, named, matter }
 }
 
+// Whether they agree on all that a prospect is made from. That's quicker than making both.
+pub fn have_same_facts(a: Intake, b: Intake) -> Bool {
+  claim if result { of(a) == of(b) }
+
+  a.title == b.title
+    and a.team == b.team
+    and a.decision == b.decision
+    and a.interview.threshold == b.interview.threshold
+    and a.interview.parties == b.interview.parties
+    and a.interview.map.entities == b.interview.map.entities
+}
+
 // The matter that the intake would become if it cleared now.
 pub fn matter_from(intake: Intake) -> Matter {
   claim records(result, intake)

@@ -1,5 +1,6 @@
 // Scenes about other intakes, which count against an intake as matters do.
 import json
+import tasks
 import server/scenarios { TestClient, kill, start }
 import ./answers { NamedParty }
 import ./firm { answer, decide, finish_interview, first_match, open_intake, review }
@@ -225,6 +226,22 @@ test "a verdict on a prospect lapses when its own intake's parties or stakes cha
     expect staff.mark_all(anns, "waived").is_empty()
     set_parties(staff.ann, anns, [client("Initech"), opponent("Rival")])
     expect staff.mark_all(anns, "waived").size == 1
+  })
+}
+
+test "lawyers who work on other intakes don't hold up a clearance" with scenarios {
+  with_staff(staff => {
+    anns = open_intake(staff.ann, "Northwind", "Contoso")
+    finish_interview(staff.ann, anns)
+    bobs = open_intake(staff.bob, "Contoso", "Hooli")
+    _ = staff.mark_all(anns, "waived")
+    worked = simulate(only: [], () => tasks.map_index(3, i => match i {
+      0 => decide(staff.olga, anns, "cleared") == "cleared"
+      1 => answer(staff.bob, bobs, owners("Hooli", [("Umbrella", "1")])).status() == 200
+      else => not open_intake(staff.ann, "Fabrikam", "Tailspin").is_empty()
+    }))
+
+    expect worked == [true, true, true]
   })
 }
 
