@@ -1,0 +1,31 @@
+#!/usr/bin/env python3
+"""Starts the server on data that was saved before intakes were compared with each other.
+
+It has Acme against Globex and Fabrikam, whose one match was waived, and Fabrikam against Tailspin,
+which was declined.
+"""
+import os
+import tarfile
+
+from firm import call, start
+
+WAIVED_ID = "418200ba0878ff35afac643db05ee9e6-96b2d7142dc7cc2538c4def99b0a8cd0"
+
+with tarfile.open(os.path.join(os.path.dirname(__file__), "data_before_prospects.tar.gz")) as saved:
+    saved.extractall(os.environ.get("DATA", "data"))
+
+server = start()
+try:
+    officer = call(None, "POST", "/login", {"name": "olga", "password": "a long password"})["token"]
+    acme, fabrikam = ["/intakes/" + each["id"] for each in call(officer, "GET", "/intakes")["items"]]
+    assert call(officer, "GET", fabrikam)["decision"]["keep_prospect"] is True
+
+    matches = call(officer, "GET", acme + "/matches")["items"]
+    declined, waived = sorted(matches, key=lambda each: each["entity"]["name"])
+    assert (waived["id"], waived["source"], waived["review"]["verdict"]) == (WAIVED_ID, "matter", "waived")
+    assert [each["source"] for each in call(officer, "GET", acme + "/reviews")["items"]] == ["matter"]
+    assert (declined["entity"]["name"], declined["source"]) == ("Fabrikam", "declined")
+    assert "review" not in declined
+    assert call(officer, "POST", acme + "/decision", {"outcome": "cleared"}, 409)["error"] == "unreviewed"
+finally:
+    server.kill()
