@@ -5,7 +5,7 @@ import ./clearing {
 }
 import ./docket { Decision, Intake }
 import ./prospects { matter_from }
-import ./screening { Screening, Subject }
+import ./screening { Match, Screening, Subject }
 import ./state { State }
 
 // Why an intake can't clear. It's only for officers.
@@ -64,10 +64,26 @@ pub fn release(
     if obstacle(state, officer, id, intake, screening) is some(reason) { fail reason }
     state.register.add(officer, id, matter_from(intake))
     prove has_no_open_match(state, id, intake)
-    prove passes_screening(state, id, intake)
   }
 
+  spec undecided = state.docket
   state.docket.decide(officer, id, decision)
+  prove if decision.outcome is :cleared { has_no_open_match(state, id, intake) } by {
+    prove every each: Match {
+      screening.is_match(each, state.register, state.docket, Subject(id, intake.interview))
+        == screening.is_match(each, state.register, undecided, Subject(id, intake.interview))
+    } by {
+      screening.own_intake_is_no_prospect(
+        each,
+        state.register,
+        state.docket,
+        undecided,
+        Subject(id, intake.interview),
+      )
+    }
+  }
+
+  prove if decision.outcome is :cleared { passes_screening(state, id, intake) }
   prove state.docket.row(id) is some(decided) and identical(decided.interview, intake.interview)
 }
 

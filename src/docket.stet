@@ -3,7 +3,7 @@
 import server/store
 import ./access { Lawyer, Officer, Post, Team, Viewer }
 import ./interview { Interview }
-import ./prospects { Prospect }
+import ./prospects { Facts, Prospect }
 import ./register { Title }
 
 pub data Intake {
@@ -88,7 +88,11 @@ pub fn Docket.page(
   })
 }
 
-pub fn Docket.ids(self, _officer: Officer) -> List<Text> { @intakes.all().keys() }
+pub fn Docket.ids(self, _officer: Officer) -> List<Text> {
+  claim every id: Text { result.has(id) == (@row(id) is not none) }
+
+  @intakes.all().keys()
+}
 
 pub spec fn Docket.prospect_at(self, id: Text) -> Prospect? { prospects.of(try @row(id)) }
 
@@ -111,8 +115,14 @@ pub fn Docket.prospects_changed_since(self, officer: Officer, earlier: Docket) -
 }
 
 fn Docket.has_same_facts(self, other: Docket, id: Str) -> Bool {
+  claim if result {
+    @row(id) is some(ours)
+      and other.row(id) is some(theirs)
+      and identical(Facts(ours), Facts(theirs))
+  }
+
   @intakes.read(id, ours => {
-    other.intakes.read(id, theirs => prospects.have_same_facts(ours, theirs)) == true
+    other.intakes.read(id, theirs => Facts(ours) == Facts(theirs)) == true
   }) == true
 }
 

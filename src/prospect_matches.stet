@@ -2,8 +2,22 @@
 part of screening
 
 spec fn is_prospect_match(found: Match, docket: Docket, subject: Subject) -> Bool {
+  opaque
+
   found.matter_id != subject.intake_id
     and is_with(found, docket.prospect_at(found.matter_id), sought_for(subject))
+}
+
+pub proof fn own_intake_is_no_prospect(
+  found: Match,
+  register: Register,
+  a: Docket,
+  b: Docket,
+  subject: Subject,
+) {
+  require found.matter_id == subject.intake_id
+    or identical(a.row(found.matter_id), b.row(found.matter_id))
+  claim is_match(found, register, a, subject) == is_match(found, register, b, subject)
 }
 
 spec fn is_with(found: Match, other: Prospect?, sought: [Sought]) -> Bool {
@@ -14,7 +28,58 @@ spec fn is_with(found: Match, other: Prospect?, sought: [Sought]) -> Bool {
     and found.id == Outline(prospect).match_id(found.matter_id, entity)
 }
 
+fn add_prospect_matches(
+  edit matches: List<Match>,
+  officer: Officer,
+  docket: Docket,
+  subject: Subject,
+  sought: [Sought],
+) {
+  proved require sought == sought_for(subject)
+  claim every found in old matches { matches.has(found) }
+  claim every found: Match {
+    matches.has(found) == ((old matches).has(found) or is_prospect_match(found, docket, subject))
+  }
+
+  claim every id: Text {
+    if docket.prospect_at(id) is some(prospect) and id != subject.intake_id {
+      every position, entity in sought {
+        if may_be_in(entity.spellings, prospect.matter) { has_match(matches, id, position) }
+      }
+    }
+  }
+
+  ids = docket.ids(officer)
+  for done, id in ids {
+    invariant every found: Match {
+      matches.has(found)
+        == ((old matches).has(found)
+          or (ids[..done].has(found.matter_id) and is_prospect_match(found, docket, subject)))
+    }
+
+    invariant every earlier in ids[..done] {
+      if docket.prospect_at(earlier) is some(prospect) and earlier != subject.intake_id {
+        every position, entity in sought {
+          if may_be_in(entity.spellings, prospect.matter) { has_match(matches, earlier, position) }
+        }
+      }
+    }
+
+    if id != subject.intake_id { matches.append(matches_with(officer, docket, id, sought)) }
+  }
+}
+
 fn matches_with(officer: Officer, docket: Docket, id: Str, sought: [Sought]) -> List<Match> {
+  claim every found: Match {
+    result.has(found) == (found.matter_id == id and is_with(found, docket.prospect_at(id), sought))
+  }
+
+  claim if docket.prospect_at(id) is some(prospect) {
+    every position, entity in sought {
+      if may_be_in(entity.spellings, prospect.matter) { has_match(result, id, position) }
+    }
+  }
+
   prospect = docket.prospect(officer, id) else return []
   is_found = find_in(prospect.matter, sought)
   if not is_found.has(true) { return [] }
@@ -22,6 +87,15 @@ fn matches_with(officer: Officer, docket: Docket, id: Str, sought: [Sought]) -> 
   outline = Outline(prospect)
   var matches = List<Match>()
   for position, entity in sought {
+    invariant every found: Match {
+      matches.has(found)
+        == (found.matter_id == id and found.entity < position and is_with(found, prospect, sought))
+    }
+
+    invariant every i in 0..position {
+      if may_be_in(sought[i].spellings, prospect.matter) { has_match(matches, id, i) }
+    }
+
     if is_found[position] {
       matches.push(Match {
         id: outline.match_id(id, entity),
@@ -63,6 +137,8 @@ fn Outline.match_id(self, prospect_id: Str, entity: Sought) -> Text {
 }
 
 spec fn Screening.has_prospect_matches_of(self, docket: Docket) -> Bool {
+  opaque
+
   every found: Match {
     is_prospect_match(found, docket, @subject) == is_prospect_match(found, @docket, @subject)
   }
@@ -76,18 +152,64 @@ fn Screening.holds_for(self, officer: Officer, docket: Docket) -> Bool {
   listed = @matches.filter(each => each.source is not :matter and changed.has(each.matter_id))
   var current = List<Match>()
   for id in changed {
+    invariant every found: Match {
+      current.has(found)
+        == (changed.has(found.matter_id)
+          and not _rest.has(found.matter_id)
+          and is_prospect_match(found, docket, @subject))
+    }
+
     if id == @subject.intake_id { continue }
     (earlier, later) = (@docket.prospect(officer, id), docket.prospect(officer, id))
     if listed.any(each => each.matter_id == id) or adds_likeness(earlier, later, @sought) {
       current.append(matches_with(officer, docket, id, @sought))
+    } else {
+      prove every found: Match {
+        if found.matter_id == id {
+          listed.has(found) == is_prospect_match(found, @docket, @subject)
+        }
+      }
+
+      prove every found: Match {
+        not (found.matter_id == id and is_with(found, earlier, @sought))
+      }
+
+      prove every found: Match { not is_with(found, later, @sought) } by {
+        likeness_is_a_match(id, earlier, @sought, found.entity)
+      }
     }
   }
 
   Set.of(current) == Set.of(listed)
 }
 
+proof fn likeness_is_a_match(id: Text, other: Prospect?, sought: [Sought], position: Size) {
+  claim if other is some(prospect)
+      and sought.get(position) is some(entity)
+      and may_be_in(entity.spellings, prospect.matter) {
+    is_with(
+      Match {
+        id: Outline(prospect).match_id(id, entity),
+        entity: position,
+        source: prospect.source,
+        matter_id: id,
+      },
+      other,
+      sought,
+    )
+  }
+}
+
 // One answer seldom adds many names, however large its map is.
 fn adds_likeness(earlier: Prospect?, later: Prospect?, sought: [Sought]) -> Bool {
+  claim if not result and later is some(prospect) {
+    every entity in sought {
+      if may_be_in(entity.spellings, prospect.matter) {
+        earlier is some(before) and may_be_in(entity.spellings, before.matter)
+      }
+    }
+  }
+
   var added = later?.matter else return false
   if earlier is some(prospect) {
     known = Set.of(prospect.matter.parties)

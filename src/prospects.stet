@@ -1,9 +1,11 @@
 // What the firm's other intakes count as, when one is screened.
+import ./access { Team }
 import ./answers { NamedParty }
 import ./clearing { records }
-import ./docket { Intake }
+import ./docket { Decision, Intake }
+import ./fraction { Fraction }
 import ./party_map { Entity }
-import ./register { Matter, Party, Role }
+import ./register { Matter, Party, Role, Title }
 
 // What a match is with: a matter, an undecided intake or a declined one.
 pub type Source = matter | pending | declined
@@ -11,52 +13,83 @@ pub type Source = matter | pending | declined
 // `matter` has just the entities that count.
 pub data Prospect { source: Source, named: List<NamedParty>, matter: Matter }
 
-pub fn of(intake: Intake) -> Prospect? {
-  named = intake.interview.parties
-  decision = intake.decision
-    else return Prospect { source: :pending, named, matter: matter_from(intake) }
-  if decision.outcome is :cleared or not decision.keep_prospect { return none }
+pub fn of(intake: Intake) -> Prospect? { Facts(intake).prospect() }
 
-  // The firm never opposed the others.
-  var matter = matter_from(intake)
-  matter.parties.retain(party => party.role is :client | :client_affiliate)
-  Prospect { source: :declined, named, matter }
-}
+pub proof fn just_these_count(intake: Intake) {
+  spec counted = of(intake)
 
-// Whether they agree on all that a prospect is made from. That's quicker than making both.
-pub fn have_same_facts(a: Intake, b: Intake) -> Bool {
-  claim if result { of(a) == of(b) }
+  // An undecided intake counts with every name and former name on its map.
+  claim if intake.decision is none {
+    counted is some(prospect) and prospect.source is :pending and records(prospect.matter, intake)
+  }
 
-  a.title == b.title
-    and a.team == b.team
-    and a.decision == b.decision
-    and a.interview.threshold == b.interview.threshold
-    and a.interview.parties == b.interview.parties
-    and a.interview.map.entities == b.interview.map.entities
+  // A decided one counts only if it was declined and kept, and then with just its client's side.
+  claim if intake.decision is some(decision) {
+    (counted is not none) == (decision.outcome is :declined and decision.keep_prospect)
+  }
+
+  claim if intake.decision is not none and counted is some(prospect) {
+    prospect.source is :declined and every party: Party {
+      prospect.matter.parties.has(party)
+        == (matter_from(intake).parties.has(party) and party.role is :client | :client_affiliate)
+    }
+  }
 }
 
 // The matter that the intake would become if it cleared now.
 pub fn matter_from(intake: Intake) -> Matter {
   claim records(result, intake)
 
-  entities = intake.interview.map.entities
-  parties = List.filled_by(entities.size, position => {
-    Entity { name, former_names, .. } = entities[position]
-    Party { name, former_names, role: role_of(intake, position) }
-  })
-
-  Matter { title: intake.title, team: intake.team, parties }
+  Facts(intake).matter()
 }
 
-fn role_of(intake: Intake, position: Size) -> Role {
-  interview = intake.interview
-  if interview.parties.get(position) is some(named) {
+// All that a prospect is made from. Comparing these is quicker than making it.
+pub data Facts {
+  title: read Title,
+  team: read Team,
+  decision: read Decision?,
+  threshold: read Fraction,
+  named: [NamedParty],
+  entities: [Entity],
+}
+
+pub fn Facts.new(intake: Intake) -> Facts {
+  Facts {
+    title: intake.title,
+    team: intake.team,
+    decision: intake.decision,
+    threshold: intake.interview.threshold,
+    named: intake.interview.parties,
+    entities: intake.interview.map.entities,
+  }
+}
+
+fn Facts.prospect(self) -> Prospect? {
+  decision = @decision else return Prospect { source: :pending, named: @named, matter: @matter() }
+  if decision.outcome is :cleared or not decision.keep_prospect { return none }
+
+  // The firm never opposed the others.
+  var matter = @matter()
+  matter.parties.retain(party => party.role is :client | :client_affiliate)
+  Prospect { source: :declined, named: @named, matter }
+}
+
+fn Facts.matter(self) -> Matter {
+  parties = List.filled_by(@entities.size, position => {
+    Entity { name, former_names, .. } = @entities[position]
+    Party { name, former_names, role: @role_of(position) }
+  })
+
+  Matter { title: @title, team: @team, parties }
+}
+
+fn Facts.role_of(self, position: Size) -> Role {
+  if @named.get(position) is some(named) {
     return if named.side is :client { :client } else { :opponent }
   }
 
   // An affiliate of both sides counts as the client's, whom the firm mustn't oppose.
-  ties =
-    interview.map.entities[position].ties.filter(tie => tie.stake.is_at_least(interview.threshold))
+  ties = @entities[position].ties.filter(tie => tie.stake.is_at_least(@threshold))
   if ties.is_empty() { return :other }
   if ties.any(tie => tie.side is :client) { :client_affiliate } else { :opponent_affiliate }
 }

@@ -124,6 +124,17 @@ pub fn screen(officer: Officer, register: Register, docket: Docket, subject: Sub
     }
   }
 
+  // Nor is any prospect.
+  claim every id: Text {
+    if docket.prospect_at(id) is some(prospect) and id != subject.intake_id {
+      every position, entity in subject.map.entities {
+        if may_be_in(spellings(entity.name, entity.former_names), prospect.matter) {
+          has_match(result.matches, id, position)
+        }
+      }
+    }
+  }
+
   // Nothing else is listed, and each match has the id that its review is kept under.
   claim every found: Match {
     result.matches.has(found) == is_match(found, register, docket, subject)
@@ -155,10 +166,7 @@ pub fn screen(officer: Officer, register: Register, docket: Docket, subject: Sub
     matches.append(more)
   }
 
-  for id in docket.ids(officer) {
-    if id != subject.intake_id { matches.append(matches_with(officer, docket, id, sought)) }
-  }
-
+  add_prospect_matches(edit matches, officer, docket, subject, sought)
   Screening { subject, sought, register: copy register, docket: copy docket, matches }
 }
 
@@ -170,6 +178,11 @@ spec fn has_match(matches: [Match], matter_id: Text, entity: Int) -> Bool {
 type Sought { spellings: List<Spelling>, digest: Text }
 
 fn sought_for(subject: Subject) -> List<Sought> {
+  claim result.size == subject.map.entities.size
+  claim every i, entity in subject.map.entities {
+    result[i].spellings == spellings(entity.name, entity.former_names)
+  }
+
   (terms, connections) = (subject.terms(), Connections(subject))
   List.filled_by(subject.map.entities.size, position => {
     entity = subject.map.entities[position]
