@@ -6,9 +6,12 @@ import ./register { Matter }
 import ./screening { Match, Subject }
 import ./state { State }
 
+// A verdict from before the other intake was decided has the source `pending`, so it settles
+// nothing afterward.
 spec fn is_settled(state: State, id: Text, found: Match) -> Bool {
   state.reviews.latest(id, found.id) is some(review)
     and not review.only_withdraws
+    and review.source == found.source
     and review.verdict is :no_conflict | :waived
 }
 

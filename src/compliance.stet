@@ -136,6 +136,17 @@ pub fn named_matches(state: State, user_id: Str, id: Str, new: NewReview) -> Lis
     every (found, _) in result { new.matches.has(found.id) }
   }
 
+  // No match has a source that its other intake hasn't reached yet.
+  claim if succeeds {
+    every (found, _) in result {
+      match found.source {
+        :matter => state.register.row(found.matter_id) is not none
+        :pending => state.docket.row(found.matter_id) is some(other) and other.decision is none
+        :declined => state.docket.row(found.matter_id)?.decision?.outcome is some(:declined)
+      }
+    }
+  }
+
   (found, wanted) = (screen(state, user_id, id), Set.of(new.matches))
   found.matches
     .filter(each => wanted.has(each.id))
@@ -164,6 +175,13 @@ pub fn reply_to_add_reviews(
     }
   }
 
+  // A verdict that settles a match has the source that the match was listed with.
+  claim if succeeds {
+    every match_id in new.matches {
+      state.reviews.latest(id, match_id) is some(review) and is_for(review, match_id, named)
+    }
+  }
+
   // No conflict ends by accident.
   claim if succeeds and not new.withdraws {
     every match_id: Text {
@@ -176,8 +194,8 @@ pub fn reply_to_add_reviews(
   var given = Map<Text, Review>(), ends_conflict = false
   for done, match_id in new.matches {
     invariant every each: Text { given.has(each) == new.matches[..done].has(each) }
-    invariant every _, review in given {
-      review.verdict == new.verdict and review.officer == user_id
+    invariant every each, review in given {
+      review.verdict == new.verdict and review.officer == user_id and is_for(review, each, named)
     }
 
     invariant ends_conflict
@@ -235,6 +253,11 @@ pub fn reply_to_add_reviews(
   }
 
   http.empty(204)
+}
+
+spec fn is_for(review: Review, match_id: Text, named: [(Match, Name)]) -> Bool {
+  review.only_withdraws
+    or any (found, _) in named { found.id == match_id and found.source == review.source }
 }
 
 pub data WantedReviews is http.Query {

@@ -113,7 +113,8 @@ fn obstacle(
 
   if state.reviews.count_standing(officer, id) > 0 { return :conflict }
   for each in found.matches {
-    if state.reviews.get(officer, id, each.id) is none { return :unreviewed }
+    // The id covers the source too, but only through a hash, which a proof can't rely on.
+    if state.reviews.get(officer, id, each.id)?.source != some(each.source) { return :unreviewed }
   }
 
   none
