@@ -25,7 +25,13 @@ spec fn is_with(found: Match, other: Prospect?, sought: [Sought]) -> Bool {
     and found.source == prospect.source
     and sought.get(found.entity) is some(entity)
     and may_be_in(entity.spellings, prospect.matter)
-    and found.id == Outline(prospect).match_id(found.matter_id, entity)
+    and found.id == id_with(found.matter_id, prospect, sought, found.entity)
+}
+
+spec fn id_with(prospect_id: Text, prospect: Prospect, sought: [Sought], position: Size) -> Text {
+  entity = sought.get(position) else return ""
+  alike = find_all_in(prospect.matter, sought).get(position) else return ""
+  Outline(prospect).match_id(prospect_id, entity, alike)
 }
 
 fn add_prospect_matches(
@@ -81,8 +87,8 @@ fn matches_with(officer: Officer, docket: Docket, id: Str, sought: [Sought]) -> 
   }
 
   prospect = docket.prospect(officer, id) else return []
-  is_found = find_in(prospect.matter, sought)
-  if not is_found.has(true) { return [] }
+  alike = find_all_in(prospect.matter, sought)
+  if alike.all(parties => parties.is_empty()) { return [] }
 
   outline = Outline(prospect)
   var matches = List<Match>()
@@ -96,9 +102,9 @@ fn matches_with(officer: Officer, docket: Docket, id: Str, sought: [Sought]) -> 
       if may_be_in(sought[i].spellings, prospect.matter) { has_match(matches, id, i) }
     }
 
-    if is_found[position] {
+    if not alike[position].is_empty() {
       matches.push(Match {
-        id: outline.match_id(id, entity),
+        id: outline.match_id(id, entity, alike[position]),
         entity: position,
         source: prospect.source,
         matter_id: id,
@@ -109,31 +115,53 @@ fn matches_with(officer: Officer, docket: Docket, id: Str, sought: [Sought]) -> 
   matches
 }
 
-// All of a prospect that can lapse a verdict. Nothing here goes by the order that names came in.
-type Outline { terms: Text, parties: List<OutlinedParty> }
-type OutlinedParty { spellings: List<Spelling>, digest: Text }
+// For each entity, the positions of the parties that are like it. `find_in` can stop at the first.
+fn find_all_in(matter: Matter, sought: [Sought]) -> List<List<Size>> {
+  claim result.size == sought.size
+  claim every i, entity in sought { result[i].is_empty() != may_be_in(entity.spellings, matter) }
+
+  var alike = List.filled(sought.size, List<Size>())
+  for done, party in matter.parties {
+    invariant alike.size == sought.size
+    invariant every i, entity in sought {
+      alike[i].is_empty() != any k in 0..done { may_be(entity.spellings, matter.parties[k]) }
+    }
+
+    theirs = spellings(party.name, party.former_names)
+    spec before = alike
+    for position, entity in sought {
+      invariant alike.size == sought.size
+      invariant every i, each in sought {
+        alike[i].is_empty()
+          == (before[i].is_empty() and not (i < position and may_be(each.spellings, party)))
+      }
+
+      if entity.is_like(theirs) { alike[position].push(done) }
+    }
+  }
+
+  alike
+}
+
+// Digests of all in a prospect that can lapse a verdict. None goes by the order that names came in.
+type Outline { terms: Text, parties: List<Text> }
 
 fn Outline.new(prospect: Prospect) -> Outline {
-  var parties = prospect.matter.parties.map(party => {
-    former_names = Set.of(party.former_names).keys().sorted()
-    OutlinedParty {
-      spellings: spellings(party.name, former_names),
-      digest: digest(json.encode(Party { ..party, former_names })),
-    }
-  })
-
-  parties.sort_by(party => party.digest[..])
-  Outline { terms: digest("{prospect.source.name} {json.encode(roster(prospect.named))}"), parties }
+  Outline {
+    terms: digest("{prospect.source.name} {json.encode(roster(prospect.named))}"),
+    parties: prospect.matter.parties.map(party => {
+      digest(json.encode(Party {
+        ..party,
+        former_names: Set.of(party.former_names).keys().sorted(),
+      }))
+    }),
+  }
 }
 
 // Only the parties that are like this entity count, so the rest of that interview lapses nothing.
-fn Outline.match_id(self, prospect_id: Str, entity: Sought) -> Text {
-  var covered = "{@terms} {entity.digest}"
-  for party in @parties {
-    if entity.is_like(party.spellings) { covered.add(party.digest) }
-  }
-
-  "{prospect_id}-{digest(covered)}"
+fn Outline.match_id(self, prospect_id: Str, entity: Sought, alike: [Size]) -> Text {
+  parties = alike.map(position => @parties[position][..]).sorted().join(" ")
+  "{prospect_id}-{digest("{@terms} {entity.digest} {parties}")}"
 }
 
 spec fn Screening.has_prospect_matches_of(self, docket: Docket) -> Bool {
@@ -162,7 +190,12 @@ fn Screening.holds_for(self, officer: Officer, docket: Docket) -> Bool {
     if id == @subject.intake_id { continue }
     (earlier, later) = (@docket.prospect(officer, id), docket.prospect(officer, id))
     if listed.any(each => each.matter_id == id) or adds_likeness(earlier, later, @sought) {
-      current.append(matches_with(officer, docket, id, @sought))
+      more = matches_with(officer, docket, id, @sought)
+      prove every found: Match {
+        more.has(found) == (found.matter_id == id and is_prospect_match(found, docket, @subject))
+      }
+
+      current.append(more)
     } else {
       prove every found: Match {
         if found.matter_id == id {
@@ -189,7 +222,7 @@ proof fn likeness_is_a_match(id: Text, other: Prospect?, sought: [Sought], posit
       and may_be_in(entity.spellings, prospect.matter) {
     is_with(
       Match {
-        id: Outline(prospect).match_id(id, entity),
+        id: id_with(id, prospect, sought, position),
         entity: position,
         source: prospect.source,
         matter_id: id,

@@ -1,5 +1,6 @@
 #!/usr/bin/env python3
-"""Screens a group of 1,000 companies that share their name with the client in 500 matters."""
+"""Screens a group of 1,000 companies that share their name with the client in 500 matters, and then
+in 500 prospects too."""
 from firm import answer, call, open_intake, record_matter, running, word
 
 with running() as (officer, lawyer):
@@ -17,4 +18,10 @@ with running() as (officer, lawyer):
     rest = call(officer, "GET", intake + "/matches?unreviewed=true")
     assert (rest["total"], rest["unreviewed"]) == (500_000, 499_800)
     assert rest["items"] == call(officer, "GET", f"{intake}/matches?from={page['next']}")["items"]
+    assert call(officer, "POST", intake + "/decision", {"outcome": "cleared"}, 409)["error"] == "unreviewed"
+
+    for _ in range(500):
+        open_intake("Acme")
+    doubled = call(officer, "GET", intake + "/matches?limit=200")
+    assert (doubled["total"], doubled["unreviewed"]) == (1_000_000, 999_800)
     assert call(officer, "POST", intake + "/decision", {"outcome": "cleared"}, 409)["error"] == "unreviewed"
