@@ -68,7 +68,10 @@ pub fn release(
 
   spec undecided = state.docket
   state.docket.decide(officer, id, decision)
+
+  // The decision changes only this intake, which is no prospect of its own.
   prove if decision.outcome is :cleared { has_no_open_match(state, id, intake) } by {
+    // So it has the same matches as before.
     prove every each: Match {
       screening.is_match(each, state.register, state.docket, Subject(id, intake.interview))
         == screening.is_match(each, state.register, undecided, Subject(id, intake.interview))

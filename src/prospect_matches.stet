@@ -130,7 +130,6 @@ fn find_all_in(matter: Matter, sought: [Sought]) -> List<List<Size>> {
     theirs = spellings(party.name, party.former_names)
     spec before = alike
     for position, entity in sought {
-      invariant alike.size == sought.size
       invariant every i, each in sought {
         alike[i].is_empty()
           == (before[i].is_empty() and not (i < position and may_be(each.spellings, party)))
@@ -211,6 +210,12 @@ fn Screening.holds_for(self, officer: Officer, docket: Docket) -> Bool {
         likeness_is_a_match(id, earlier, @sought, found.entity)
       }
     }
+  }
+
+  // The two dockets can differ only in these matches.
+  prove every found: Match {
+    (current.has(found) == listed.has(found))
+      == (is_prospect_match(found, docket, @subject) == is_prospect_match(found, @docket, @subject))
   }
 
   Set.of(current) == Set.of(listed)

@@ -237,7 +237,6 @@ fn find_in(matter: Matter, sought: [Sought]) -> List<Bool> {
 
   var is_found = List.filled(sought.size, false)
   for done, party in matter.parties {
-    invariant is_found.size == sought.size
     invariant every i, entity in sought {
       is_found[i] == any k in 0..done { may_be(entity.spellings, matter.parties[k]) }
     }
