@@ -33,11 +33,9 @@
 - Sister companies count. A significant owner is asked about its other subsidiaries, and such a
   company's stake is the owner's stake in the party times its stake in that company. It goes through
   the strongest common owner alone.
-- An intake is compared with every matter and every prospect, even after it's decided. A prospect is
-  any other intake, of any team, that's undecided, or was declined without `"keep_prospect": false`.
-- A prospect is compared as its saved map stands, with the roles that its matter would have. A
-  declined one counts only with its clients and their affiliates, so not with a named opponent who
-  owns its client.
+- A decided intake is still compared with every matter and prospect.
+- A prospect is compared as its saved map stands, even one that would get `outdated_map`. A declined
+  one's named opponents don't count, even if they own its client.
 - A clearance ignores `keep_prospect`, and its decision doesn't show it.
 - Anyone who can reach the server may create an account, which can do nothing until it has a post.
   The administrator holds no post and sees no case, but is trusted not to appoint an account of
@@ -51,8 +49,9 @@
   holder that's too small to follow.
 - In a circle, what a company owns of itself goes to its outside owners: 20% of a company that
   indirectly owns 20% of itself is a stake of 1/4. No stake is ever more than the whole.
-- Within an intake, names that differ only in case, repeated spaces, periods or commas are one entity.
-  Two people who share a name need something to tell them apart, as in "John Smith (b. 1970)".
+- Within an intake, names that differ only in case, repeated spaces, periods or commas are one
+  entity. Two people who share a name need something to tell them apart, as in "John Smith (b.
+  1970)".
 - If an answer writes an entity's name in a way that's compared differently, as "J.P. Morgan" is
   after "JP Morgan", that way counts as one of its former names. An intake that cleared before this
   rule never gains such names, so its matter needs amending by hand.

@@ -2,8 +2,9 @@
 
 An HTTP service that checks a law firm's prospective clients for conflicts. A lawyer names the
 parties, and it asks about their former names, owners and subsidiaries for as long as the stake
-stays significant. A compliance officer sees where that map resembles the firm's matters, reviews
-each match, and releases a decision. The lawyer sees the decision, and never the matches.
+stays significant. A compliance officer sees where that map resembles the firm's matters and its
+other intakes, reviews each match, and releases a decision. The lawyer sees the decision, and never
+the matches.
 
 ## Running it
     stet build
@@ -55,10 +56,10 @@ api $ann GET $intake
 | | `GET /matters`, `GET /matters/:id` | |
 | Officer | `POST /matters` | `title`, `team`, and `parties` of `name`, `former_names` and `role` (`client`, `opponent`, `client_affiliate`, `opponent_affiliate` or `other`) |
 | | `PUT /matters/:id` | The same, and the `revision` that was read |
-| | `GET /intakes/:id/matches?unreviewed=true` | Each match, with its stakes and paths, and the counts `total`, `unreviewed` and `standing_conflicts` |
+| | `GET /intakes/:id/matches?unreviewed=true` | Each match, with its `source`, stakes and paths, and the counts `total`, `unreviewed` and `standing_conflicts` |
 | | `POST /intakes/:id/reviews` | `matches` (ids), `verdict` (`no_conflict`, `waived` or `conflict`), `note`, and `withdraws` to end a conflict |
-| | `GET /intakes/:id/reviews?standing=true` | Every verdict, with a match id's oldest first, and whether it's a `standing` conflict |
-| | `POST /intakes/:id/decision` | `outcome` (`cleared` or `declined`), and a `message` for the lawyer |
+| | `GET /intakes/:id/reviews?standing=true` | Every verdict, with a match id's oldest first, its match's `source`, and whether it's a `standing` conflict |
+| | `POST /intakes/:id/decision` | `outcome` (`cleared` or `declined`), a `message` for the lawyer, and `keep_prospect` (true) for a decline |
 
 A lawyer's writes return the questions that are still open. An empty list answers "none", and
 answering again corrects an answer. A share is text, such as `"12.5%"` or `"1/3"`. Lists take
@@ -68,9 +69,25 @@ answering again corrects an answer. A share is text, such as `"12.5%"` or `"1/3"
 "J.P. Morgan" are two entities, as are "Acme Ltd" and "Acme Limited". So 15% under each name doesn't
 make 30%, and neither is followed.
 
+## Prospects
+A firm owes confidence to those who consult it, so an intake is also compared with the others, in
+every team. A match's `source` says what it's with, and `matter` gives that one's id, title and team.
+
+| `source` | What it is | Who counts |
+|-|-|-|
+| `matter` | A matter, which includes a cleared intake | Every party |
+| `pending` | An undecided intake | Everyone on its map, in the role they'd have if it cleared now |
+| `declined` | A declined intake | Its clients and their affiliates |
+
+Decline a duplicate or a mistake with `"keep_prospect": false`, and it counts against no other.
+That's as final as the rest of the decision. Two intakes that match each other each need their own
+reviews.
+
 ## Verdicts
 A `no_conflict` or `waived` verdict lapses if its match changes, the matter is amended, or the named
-parties or their sides change. The match then has a new id, and needs reviewing again.
+parties or their sides change. One on a prospect also lapses if that is decided, if its named
+parties or their sides change, or if its entities that are like this one change. The match then has
+a new id, and needs reviewing again.
 
 A `conflict` stands through all of those, and the intake can't clear until an officer withdraws it.
 To do that, find its id in `GET /intakes/:id/reviews?standing=true`, and review that id as
@@ -79,6 +96,10 @@ To do that, find its id in `GET /intakes/:id/reviews?standing=true`, and review 
 **Upgrading** from a release without `withdraws`, or to one that widens likeness, gives the matches
 of undecided intakes new ids. So they need reviewing again, and their conflicts stand under the old
 ids. Take a backup first, since a release without `withdraws` can't read the upgraded data.
+
+Upgrading from a release without prospects keeps the ids and verdicts of matches with matters. The
+saved undecided and declined intakes all become prospects, so others may gain matches to review. Take
+a backup for this one too, since that release can't read a decision or a review that this one saves.
 
 ## Titles, suffixes and legal forms
 Two names are alike if they would be with any of these left out of either, so long as that leaves
@@ -113,10 +134,10 @@ These pairs are known not to match, so give one form as a former name of the oth
 The proofs take the store's word for how its tables work, and are about calls that don't panic.
 
 **Proved for every route,** including any that's added later (src/state.stet)
-- An intake clears only if each possible match between its map and the register, as both then stand,
-  has been reviewed as no conflict or waived. Its map has the names that were given, as described
-  below, whichever release saved it. It becomes a matter of its team in the same change, with every
-  name and former name on that map.
+- An intake clears only if each possible match between its map and a matter or a prospect, as they
+  all then stand, has been reviewed as no conflict or waived, with the `source` that it now has. Its
+  map has the names that were given, as described below, whichever release saved it. It becomes a
+  matter of its team in the same change, with every name and former name on that map.
 - No intake clears while the latest verdict under any of its match ids is a conflict, whatever has
   become of that match.
 
@@ -129,10 +150,17 @@ These are proved in the same way, and are checked at every change as well:
 
 **Proved about clearing**
 - An officer can always decline an undecided intake. She can clear one that has a whole map, no open
-  question, no standing conflict and no match left to settle, so long as nothing else is saved
-  meanwhile. The server's limits on time and memory are outside this proof.
-- A screening has a match for each entity and matter that have names alike, former names included,
-  and no other match. Which names count as alike is only tested.
+  question, no standing conflict and no match left to settle, so long as neither it nor a matter is
+  saved meanwhile. Other intakes may change in any way that leaves its matches as they were. The
+  server's limits on time and memory are outside this proof.
+- A screening has a match for each entity and matter or prospect that have names alike, former names
+  included, and no other match. Which names count as alike is only tested.
+- An undecided intake counts with every name and former name on its map, and a declined one with just
+  its clients and their affiliates. One that's cleared or not kept is no prospect. Which role an
+  entity has is only tested.
+- A verdict on a match is saved with the `source` that the match had when the officer's request
+  screened it, which is `pending` while the other intake is undecided. So one from before that intake
+  was decided settles no match afterward.
 - A verdict that's accepted becomes the latest under just the ids that the officer named, and ends no
   conflict without `withdraws`. Which verdicts are accepted is only tested.
 
@@ -174,12 +202,16 @@ that a repeated `idempotency-key` gets.
 - That none is hidden by more words after a name, a typo in a common word, or a hyphen in a word.
 - That a review lapses when the entity's names, stake or path change, or the matter is amended. The
   same goes for a change of the named parties or their sides, but not of their order.
+- Which changes to a prospect lapse a review, and that no others do, against a model.
 - That reviews lapse when `names.likeness_version` goes up. Raising it is the job of whoever widens
   likeness, and a test fails at any edit of that code to remind them.
 - Withdrawals, their refusals and the list of reviews, against a plain record of verdicts.
-- The upgrade, on data that an earlier release wrote.
-- The roles in a cleared intake's matter, and which matches are marked as adverse.
+- The upgrades, on data that earlier releases wrote.
+- The roles in a prospect or a cleared intake's matter, and which matches are marked as adverse.
 - That a lawyer who moves or leaves isn't sent her stored replies, and that races and crashes clear
   nothing unseen.
 - The largest inputs. Comparing 1,000 names with a register of 100,000 takes 4 to 8 seconds.
-  Thousands of names that each have a dozen or more titles or remarks can take over 30.
+  Thousands of names that each have a dozen or more titles or remarks can take over 30. As many
+  names in prospects take about as long. But a prospect has to be searched for every name that's
+  alike, and a matter only for the first, so 1,000 long names that are all alike take about 7
+  seconds a prospect.
