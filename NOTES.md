@@ -1,9 +1,9 @@
 # Notes
 
 ## Open questions
-- **Should a verdict count again if a prospect changes back?** It does, as it does when its own
-  intake's parties come back. So a waiver lapses when the other team adds an opponent, and returns if
-  they take that opponent out again. A decision can't be undone, so none returns after that.
+- **Should a lawyer be able to reuse another team's answers?** She can't. The ticket takes the most
+  recently cleared intake for the client, and names no team. But its answers, or even its id, would
+  tell her that another team acts for that client, against rule 2. So only her own team's count.
 
 ## Rules that must always hold
 1. No intake clears while a possible match is unreviewed, or a question is unanswered. That includes
@@ -26,6 +26,9 @@
 11. No intake clears while a conflict found on it hasn't been withdrawn by an officer.
 12. A recorded verdict is never altered or lost.
 13. No intake clears on a verdict that was given before the other intake was decided.
+14. A reused answer counts just as if the lawyer had given it, and she can correct it in the usual
+    way.
+15. Reusing an intake's answers leaves it as it was, and none of its verdicts counts for the new one.
 
 ## Other rules
 - A significant stake is 25% or more, unless the firm sets another.
@@ -77,6 +80,15 @@
   one.
 - If a correction cuts someone off from the parties, they leave the map. The answers about them are
   kept, and count again if they return.
+- Answers are reused from the intake of the lawyer's present team that cleared last, of those that
+  named the new intake's first-listed client as a client. The greater id breaks a tie. The two names
+  have to be one entity, so likeness or a former name isn't enough. It makes no difference who opened
+  that intake, or how its matter has been amended since.
+- Each open question that the earlier intake has an answer for gets it, as it was written, and so
+  does each question that this raises, under the new intake's own threshold. That includes an answer
+  that the earlier intake kept about someone whom a correction had cut off.
+- Answers are reused only as an intake opens, and not for a question that a later answer or party
+  raises. If they would be refused, the request gets that refusal and opens nothing.
 - A match shows the entity's strongest tie to each side, which is to one party, through one holder.
   Its path is the strongest chain, and its stake is that of all of that holder's chains together.
   Among equals, it goes by the order that the parties had when they or their sides last changed. So
@@ -89,6 +101,7 @@
 - A prospect lapses a verdict only by being decided, by a change of its named parties or their sides,
   or by a change in which of its entities are alike, or in their names, former names or roles. Those
   names count as written, so retyping "Globex" as "GLOBEX" lapses it, but their order doesn't count.
+  The verdict counts again if the prospect changes back.
 - A match's latest verdict is the one that counts. An id that a request names twice gets one verdict.
 - A `no_conflict` or `waived` verdict on a standing conflict needs `withdraws`, even from the officer
   who found it. A request that gets `changed`, or after that `conflict_stands`, saves nothing.
