@@ -6,12 +6,14 @@ import ./fraction { Fraction }
 import ./names { Name }
 import ./party_map { Entity, PartyMap }
 
+// By the identity of whom it's about, so an entity that's reached again isn't asked about again.
+pub type Answers = Map<(Text, Topic), Answer>
+
 pub type Interview {
   // The smallest stake that's significant.
   pub readonly threshold: Fraction,
   pub readonly parties: List<NamedParty>,
-  // By the identity of whom it's about, so an entity that's reached again isn't asked about again.
-  pub readonly answers: Map<(Text, Topic), Answer>,
+  pub readonly answers: Answers,
   // This is drawn from the rest. It's kept, so that a decided intake shows just what was checked.
   pub readonly map: PartyMap,
   // If the same parties have been sent again, where each of them stood at first, by identity.
@@ -36,19 +38,19 @@ pub fn Interview.has_whole_map(self) -> Bool {
   @map.covers(@parties, @answers.values())
 }
 
-pub fn Interview.new(parties: [NamedParty], threshold: Fraction) -> Interview {
+pub fn Interview.new(
+  parties: [NamedParty],
+  threshold: Fraction,
+  take answers: Answers = Map(),
+) -> Interview {
   claim if succeeds {
     result.is_mapped() and result.parties == parties and result.threshold == threshold
   }
 
-  drawn(threshold, parties, Map())
+  drawn(threshold, parties, answers)
 }
 
-fn drawn(
-  threshold: Fraction,
-  parties: [NamedParty],
-  take answers: Map<(Text, Topic), Answer>,
-) -> Interview {
+fn drawn(threshold: Fraction, parties: [NamedParty], take answers: Answers) -> Interview {
   if not parties.any(party => party.side is :client) { fail Refusal.no_client }
   map = party_map.draw(parties, answers.values())
   Interview { threshold: copy threshold, parties: copy parties, answers, map }
