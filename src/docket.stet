@@ -3,6 +3,7 @@
 import server/store
 import ./access { Lawyer, Officer, Post, Team, Viewer }
 import ./interview { Interview }
+import ./names
 import ./prospects { Facts, Prospect }
 import ./register { Title }
 
@@ -13,6 +14,8 @@ pub data Intake {
   opened_at: Moment,
   interview: Interview,
   decision: Decision? = none,
+  // The id of the team's earlier intake whose answers this one opened with.
+  reused_from: Text? = none,
 }
 
 pub type Outcome = cleared | declined
@@ -41,14 +44,23 @@ pub fn Intake.status(self) -> Status {
   }
 }
 
-// By team, status and age. An empty team or status lists them all.
-data IntakeIndexes { lists: store.Index<(Text, Text, Moment)> }
+data IntakeIndexes {
+  // By team, status and age. An empty team or status lists them all.
+  lists: store.Index<(Text, Text, Moment)>,
+  // The cleared ones, by team and by the identity of each named client.
+  clients: store.Index<(Text, Text)>,
+}
 
 IntakeIndexes is store.Indexes<Text, Intake> {
   fn add_keys(edit self, _id: Text, intake: Intake) {
     for status in ["", intake.status().name] {
       @lists.add(("", status, intake.opened_at))
       @lists.add((intake.team, status, intake.opened_at))
+    }
+
+    if intake.decision?.outcome is not some(:cleared) { return }
+    for party in intake.interview.parties {
+      if party.side is :client { @clients.add((intake.team, names.identity(party.name))) }
     }
   }
 }
@@ -86,6 +98,18 @@ pub fn Docket.page(
   @intakes.all_by(it => it.lists).under(list).page(from, limit, (id, intake) => {
     if viewer.may_see(intake.team) { some((id, intake)) } else { none }
   })
+}
+
+// The id of the intake that her team last had cleared for this client. Another team's never counts,
+// since even its id would tell her whom that team acts for.
+pub fn Docket.last_cleared(self, lawyer: Lawyer, client: Str) -> Text? {
+  ids = @intakes.all_with_key(it => it.clients, (lawyer.team, names.identity(client))).keys()
+  ids.max_by(id => (@cleared_at(id), id[..]))
+}
+
+fn Docket.cleared_at(self, id: Str) -> Moment {
+  at = @intakes.read(id, intake => intake.decision?.at) else panic("the id came from the index")
+  at else panic("only cleared intakes are in the index")
 }
 
 pub fn Docket.ids(self, _officer: Officer) -> List<Text> {

@@ -14,7 +14,7 @@ pub fn summary(id: Str, intake: Intake) -> IntakeSummary {
 }
 
 // The reply to each step of the interview.
-pub data Progress { id: Text, status: Status, questions: List<QuestionView> }
+pub data Progress { id: Text, status: Status, reused_from: Text?, questions: List<QuestionView> }
 pub Progress is Json
 
 pub data QuestionView { about: Text, topic: Topic, text: Text }
@@ -25,7 +25,7 @@ pub fn progress(id: Str, intake: Intake) -> Progress {
     QuestionView { about: question.about, topic: question.topic, text: question.wording() }
   })
 
-  Progress { id, status: intake.status(), questions }
+  Progress { id, status: intake.status(), reused_from: intake.reused_from, questions }
 }
 
 pub data IntakeView {
@@ -38,6 +38,7 @@ pub data IntakeView {
   decision: DecisionView?,
   threshold: Text,
   parties: List<NamedParty>,
+  reused_from: Text?,
   questions: List<QuestionView>,
   answers: List<Answer>,
   entities: List<EntityView>,
@@ -66,7 +67,7 @@ pub fn whole(id: Str, intake: Intake) -> IntakeView {
   Intake { title, team, opened_by, opened_at, interview, .. } = intake
   map = interview.map
   entities = List.filled_by(map.entities.size, position => entity_view(map, position))
-  Progress { status, questions, .. } = progress(id, intake)
+  Progress { status, reused_from, questions, .. } = progress(id, intake)
   IntakeView {
     id,
     title,
@@ -77,6 +78,7 @@ pub fn whole(id: Str, intake: Intake) -> IntakeView {
     decision: intake.decision.map(decision_view),
     threshold: "{interview.threshold}",
     parties: interview.parties,
+    reused_from,
     questions,
     answers: interview.answers.values(),
     entities,

@@ -8,10 +8,11 @@ import ./docket { Intake, Status }
 import ./fraction { Fraction }
 import ./ids
 import ./intake_views
-import ./interview { Interview }
+import ./interview { Answers, Interview }
 import ./names
 import ./paging { Page, PageSize }
 import ./register { Title }
+import ./reuse
 import ./state { database, State }
 import ./access
 
@@ -52,13 +53,28 @@ pub fn reply_to_show(state: State, user_id: Str, id: Str) -> Response {
   http.json_of(200, intake_views.whole(id, access.intake(state, user_id, id)))
 }
 
-pub data NewIntake is Json { title: Title, parties: List<NamedParty> }
+pub data NewIntake is Json { title: Title, parties: List<NamedParty>, reuse_answers: Bool = false }
 
 fn open(caller: SignedIn<Text>, request: Request, new: NewIntake) -> Response {
   threshold = settings.Given<Threshold>.get().stake
   database.write(request, caller, (state, tx) => {
     reply_to_open(edit state, tx.user_id, ids.new(), tx.now, threshold, new)
   })
+}
+
+// The answers that a new intake opens with, and the earlier intake that they're from.
+data Reused { from: Text, answers: Answers }
+
+fn earlier_intake(state: State, user_id: Str, new: NewIntake) -> Text? {
+  if not new.reuse_answers { return none }
+  client = try new.parties.first_where(party => party.side is :client)
+  state.docket.last_cleared(access.lawyer(state, user_id), client.name)
+}
+
+fn reused_for(state: State, user_id: Str, threshold: Fraction, new: NewIntake) -> Reused? {
+  from = try earlier_intake(state, user_id, new)
+  earlier = access.intake(state, user_id, from).interview
+  Reused { from, answers: reuse.answers_for(new.parties, threshold, earlier.answers) }
 }
 
 pub fn reply_to_open(
@@ -77,13 +93,16 @@ pub fn reply_to_open(
   }
 
   lawyer = access.lawyer(state, user_id)
-  interview = Interview(new.parties, threshold) catch refusal { return refuse(refusal) }
+  reused = reused_for(state, user_id, threshold, new)
+  answers = reused?.answers else Map()
+  interview = Interview(new.parties, threshold, answers) catch refusal { return refuse(refusal) }
   intake = Intake {
     title: new.title,
     team: lawyer.team,
     opened_by: user_id,
     opened_at: now,
     interview,
+    reused_from: reused?.from,
   }
 
   state.docket.add(lawyer, id, intake)

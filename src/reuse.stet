@@ -9,7 +9,7 @@ import ./interview { Answers, Interview }
 pub fn answers_for(parties: [NamedParty], threshold: Fraction, earlier: Answers) -> Answers {
   var taken: Answers = Map()
   loop {
-    so_far = Interview(parties, threshold, taken) catch _ { return taken }
+    so_far = Interview(parties, threshold, copy taken) catch _ { return taken }
     for question in so_far.questions() {
       key = (question.identity, question.topic)
       if earlier.get(key) is some(answer) { taken[key] = answer }
