@@ -1,6 +1,8 @@
 // Scenes about intakes that open with an earlier one's answers.
 import json
+import tasks
 import server/scenarios { Reply, TestClient, kill, start }
+import server/two_worlds
 import ./answers { NamedParty }
 import ./firm { answer, decide, finish_interview }
 import ./main
@@ -9,8 +11,12 @@ import ./saying { client, former_names, opponent, owners, subsidiaries }
 // An officer, a lawyer, and the path of the lawyer's one cleared intake.
 data Office { olga: TestClient, ann: TestClient, first: Text }
 
+fn with_server(scene: fn()) {
+  scenarios.run(main.main, settings: firm.admin_settings, scene)
+}
+
 fn with_office(scene: fn(Office)) {
-  scenarios.run(main.main, settings: firm.admin_settings, () => {
+  with_server(() => {
     (olga, ann) = (firm.officer("olga"), firm.lawyer("ann", "tax"))
     scene(Office { olga, ann, first: clear_northwind(olga, ann) })
   })
@@ -198,5 +204,45 @@ test "a colleague's intake is reused, and not one from a team that the lawyer ha
 
     _ = firm.admin().put("/staff/{bo.id}", firm.lawyer_post("tax-2"))
     expect_fresh(bo.client, reopen(bo.client, "Northwind", "Hooli"))
+  })
+}
+
+test "a lawyer can't tell that another team has had an intake cleared for her client"
+    with scenarios {
+  set_time_limit(120s)
+  has_her_own = each(false, true)
+  two_worlds.run(with_server, worlds => {
+    (olga, ann, bo) = (firm.officer("olga"), firm.lawyer("ann", "tax"), firm.lawyer("bo", "tax-2"))
+    if has_her_own { _ = clear_northwind(olga, ann) }
+    hidden = worlds.secretly(owner: bo, outsiders: [ann], () => bo.get(clear_northwind(olga, bo)))
+    expect reopen(ann, "Northwind", "Hooli").contains("reused_from") == has_her_own
+
+    parties: List<NamedParty> = [client("Northwind")]
+    _ = ann.put("{path_of(hidden)}/parties", json.object().put("parties", parties).finish())
+    matter = firm.matter_for("tax", "Northwind")
+    _ = ann.post("/matters", matter.finish())
+    _ = ann.put("/matters/{hidden.text_at("id")}", matter.put("revision", 1).finish())
+  })
+}
+
+test "an intake that's opened as another clears has just one intake's answers" with scenarios {
+  with_office(office => {
+    second = path_of(reopen(office.ann, "Northwind", "Hooli"))
+    _ = answer(office.ann, second, owners("Northwind", [("Stark", "60%")]))
+    finish_interview(office.ann, second)
+    _ = firm.review_all(office.olga, second, "waived")
+    replies = simulate(only: [], () => tasks.map_index(3, i => {
+      if i == 0 {
+        return office.olga.post("{second}/decision", `{"outcome":"cleared"}`)
+      }
+
+      reopen(office.ann, "Northwind", "Initech")
+    }))
+
+    for opened in replies[1..] {
+      shown = office.ann.get(path_of(opened))
+      expect shown.int_at("answers.size") == 8
+      expect source_of(shown) == if shown.contains("Stark") { second } else { office.first }
+    }
   })
 }
