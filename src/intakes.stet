@@ -25,9 +25,14 @@ pub fn add_routes(edit router: http.Router<Text>) {
 
   // These redraw the map, which has a budget of its own (ownership.stet).
   router.with(http.Options { cpu: 2s }, group => {
-    group.write("POST /intakes", open)
     group.write("PUT /intakes/:id/parties", set_parties)
     group.write("POST /intakes/:id/answers", answer)
+  })
+
+  // Reusing answers redraws it for each link of the longest chain. That's a read, so writers don't
+  // wait for it.
+  router.with(http.Options { cpu: 60s, time_limit: 60s }, group => {
+    group.write("POST /intakes", open)
   })
 }
 
@@ -57,13 +62,19 @@ pub data NewIntake is Json { title: Title, parties: List<NamedParty>, reuse_answ
 
 fn open(caller: SignedIn<Text>, request: Request, new: NewIntake) -> Response {
   threshold = settings.Given<Threshold>.get().stake
+  ahead = if new.reuse_answers {
+    database.read(request, state => reused_for(state, caller.id, threshold, new))
+  } else {
+    none
+  }
+
   database.write(request, caller, (state, tx) => {
-    reply_to_open(edit state, tx.user_id, ids.new(), tx.now, threshold, new)
+    reply_to_open(edit state, tx.user_id, ids.new(), tx.now, threshold, new, ahead)
   })
 }
 
 // The answers that a new intake opens with, and the earlier intake that they're from.
-data Reused { from: Text, answers: Answers }
+pub data Reused { from: Text, answers: Answers }
 
 fn earlier_intake(state: State, user_id: Str, new: NewIntake) -> Text? {
   if not new.reuse_answers { return none }
@@ -71,12 +82,13 @@ fn earlier_intake(state: State, user_id: Str, new: NewIntake) -> Text? {
   state.docket.last_cleared(access.lawyer(state, user_id), client.name)
 }
 
-fn reused_for(state: State, user_id: Str, threshold: Fraction, new: NewIntake) -> Reused? {
+pub fn reused_for(state: State, user_id: Str, threshold: Fraction, new: NewIntake) -> Reused? {
   from = try earlier_intake(state, user_id, new)
   earlier = access.intake(state, user_id, from).interview
   Reused { from, answers: reuse.answers_for(new.parties, threshold, earlier.answers) }
 }
 
+// `ahead` is what `reused_for` gave before this change began.
 pub fn reply_to_open(
   edit state: State,
   user_id: Str,
@@ -84,6 +96,7 @@ pub fn reply_to_open(
   now: Moment,
   threshold: Fraction,
   new: NewIntake,
+  ahead: Reused? = none,
 ) -> Response {
   claim if succeeds and result.status == 201 {
     state.docket.row(id)?.interview is some(saved)
@@ -93,7 +106,10 @@ pub fn reply_to_open(
   }
 
   lawyer = access.lawyer(state, user_id)
-  reused = reused_for(state, user_id, threshold, new)
+
+  // A cleared intake never changes. But another may have cleared since, or she may have moved.
+  is_current = ahead?.from == earlier_intake(state, user_id, new)
+  reused = if is_current { ahead } else { reused_for(state, user_id, threshold, new) }
   answers = reused?.answers else Map()
   interview = Interview(new.parties, threshold, answers) catch refusal { return refuse(refusal) }
   intake = Intake {

@@ -31,3 +31,25 @@ test "the earlier intake is the one that cleared last, and the greater id breaks
   add_cleared(edit state, "a", opened_at: 4, cleared_at: 20)
   expect earlier_intake(state, "ann", for_acme()) == "c"
 }
+
+// Returns the intake that's opened if this change comes between the route's read and its write.
+fn opened_after(meanwhile: fn(edit State)) -> Intake {
+  var state = staffed()
+  add_cleared(edit state, "first", opened_at: 1, cleared_at: 2)
+  ahead = reused_for(state, "ann", Fraction(1, 4), for_acme())
+  meanwhile(edit state)
+
+  _ = reply_to_open(edit state, "ann", "new", Moment.from_ms(5), Fraction(1, 4), for_acme(), ahead)
+  access.intake(state, "ann", "new")
+}
+
+test "an intake that clears while a new one is being opened is the one that's reused" {
+  opened = opened_after(state => add_cleared(edit state, "second", opened_at: 3, cleared_at: 4))
+  expect opened.reused_from == "second"
+  expect opened.interview.answers.values() == [former_names("Acme", ["second"])]
+}
+
+test "a lawyer who moves while she opens an intake takes no answers to her new team" {
+  opened = opened_after(state => state.posts.put("ann", :lawyer("ip")))
+  expect opened.reused_from is none and opened.interview.answers.is_empty()
+}

@@ -25,8 +25,10 @@ fn reply_to(edit state: State, user_id: Str, call: Call) -> http.Response {
   match call {
     :list(wanted) => intakes.reply_to_list(state, user_id, wanted)
     :show(id) => intakes.reply_to_show(state, user_id, id)
-    :open(id, now, threshold, new) =>
-      intakes.reply_to_open(edit state, user_id, id, now, threshold, new)
+    :open(id, now, threshold, new) => {
+      ahead = intakes.reused_for(state, user_id, threshold, new)
+      intakes.reply_to_open(edit state, user_id, id, now, threshold, new, ahead)
+    }
     :revise(id, revision) => intakes.reply_to_revise(edit state, user_id, id, revision)
   }
 }

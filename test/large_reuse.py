@@ -35,5 +35,13 @@ def a_wide_group():
     assert call(lawyer, "GET", "/intakes") == before
 
 
+def a_long_chain():
+    """Finding these answers takes longer than a change to the store may."""
+    names = [f"Holder {number}" for number in range(130)]
+    clear(names[0], "Tailspin", {("owners", held): [(owner, "99.9%")] for held, owner in zip(names, names[1:])})
+    assert count_reused(names[0], "Wingtip") == 390
+
+
 with running() as (officer, lawyer):
     a_wide_group()
+    a_long_chain()
