@@ -2,6 +2,7 @@
 // of her team's intakes, so nothing about matches or reviews may be stored here.
 import server/store
 import ./access { Lawyer, Officer, Post, Team, Viewer }
+import ./answers { NamedParty }
 import ./interview { Interview }
 import ./names
 import ./prospects { Facts, Prospect }
@@ -44,6 +45,18 @@ pub fn Intake.status(self) -> Status {
   }
 }
 
+spec fn names_client(parties: [NamedParty], identity: Text) -> Bool {
+  any party in parties {
+    party.side is :client and names.identity(party.name) == identity
+  }
+}
+
+spec fn Intake.was_cleared_for(self, team: Text, identity: Text) -> Bool {
+  @team == team
+    and @decision?.outcome is some(:cleared)
+    and names_client(@interview.parties, identity)
+}
+
 data IntakeIndexes {
   // By team, status and age. An empty team or status lists them all.
   lists: store.Index<(Text, Text, Moment)>,
@@ -53,13 +66,23 @@ data IntakeIndexes {
 
 IntakeIndexes is store.Indexes<Text, Intake> {
   fn add_keys(edit self, _id: Text, intake: Intake) {
+    claim every key: (Text, Text) {
+      @clients.has(key) == ((old @clients).has(key) or intake.was_cleared_for(key.0, key.1))
+    }
+
     for status in ["", intake.status().name] {
       @lists.add(("", status, intake.opened_at))
       @lists.add((intake.team, status, intake.opened_at))
     }
 
     if intake.decision?.outcome is not some(:cleared) { return }
-    for party in intake.interview.parties {
+    for done, party in intake.interview.parties {
+      invariant every key: (Text, Text) {
+        @clients.has(key)
+          == ((old @clients).has(key)
+            or (key.0 == intake.team and names_client(intake.interview.parties[..done], key.1)))
+      }
+
       if party.side is :client { @clients.add((intake.team, names.identity(party.name))) }
     }
   }
@@ -103,6 +126,21 @@ pub fn Docket.page(
 // The id of the intake that her team last had cleared for this client. Another team's never counts,
 // since even its id would tell her whom that team acts for.
 pub fn Docket.last_cleared(self, lawyer: Lawyer, client: Str) -> Text? {
+  claim if result is some(id) {
+    @row(id) is some(found) and found.was_cleared_for(lawyer.team, names.identity(client))
+  }
+
+  // No such intake is missed, and none cleared later, or at the same time with a greater id.
+  claim every other_id: Text {
+    if @row(other_id) is some(other)
+        and other.was_cleared_for(lawyer.team, names.identity(client)) {
+      result is some(id)
+        and @row(id)?.decision is some(last)
+        and other.decision is some(decision)
+        and (decision.at < last.at or (decision.at == last.at and other_id <= id))
+    }
+  }
+
   ids = @intakes.all_with_key(it => it.clients, (lawyer.team, names.identity(client))).keys()
   ids.max_by(id => (@cleared_at(id), id[..]))
 }

@@ -76,7 +76,7 @@ fn open(caller: SignedIn<Text>, request: Request, new: NewIntake) -> Response {
 // The answers that a new intake opens with, and the earlier intake that they're from.
 pub data Reused { from: Text, answers: Answers }
 
-fn earlier_intake(state: State, user_id: Str, new: NewIntake) -> Text? {
+pub fn earlier_intake(state: State, user_id: Str, new: NewIntake) -> Text? {
   if not new.reuse_answers { return none }
   client = try new.parties.first_where(party => party.side is :client)
   state.docket.last_cleared(access.lawyer(state, user_id), client.name)
@@ -103,6 +103,23 @@ pub fn reply_to_open(
       and saved.parties == new.parties
       and saved.threshold == threshold
       and saved.is_mapped()
+  }
+
+  // Whatever was found ahead, the earlier intake is one that her present team had cleared.
+  claim if succeeds and result.status == 201 and state.docket.row(id)?.reused_from is some(from) {
+    new.reuse_answers
+      and state.posts.row(user_id) is some(:lawyer(team))
+      and state.docket.row(from) is some(earlier)
+      and earlier.team == team
+      and earlier.decision?.outcome is some(:cleared)
+  }
+
+  // No other intake changes, no verdict is carried over, and a refusal opens nothing.
+  claim identical(state.reviews, old state.reviews)
+  claim every other: Text {
+    if other != id or fails or result.status != 201 {
+      identical(state.docket.row(other), (old state).docket.row(other))
+    }
   }
 
   lawyer = access.lawyer(state, user_id)

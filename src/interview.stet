@@ -43,6 +43,7 @@ pub fn Interview.new(
   threshold: Fraction,
   take answers: Answers = Map(),
 ) -> Interview {
+  claim if succeeds { result.answers == old answers }
   claim if succeeds {
     result.is_mapped() and result.parties == parties and result.threshold == threshold
   }

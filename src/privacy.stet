@@ -98,6 +98,14 @@ pub fn other_teams_change_no_interview(
   claim result
 
   if call is :list(_) { return proof_only(true) }  // It has a proof of its own, below.
+
+  // Both worlds have the same earlier intake to take answers from.
+  if call is :open(_, _, _, new) {
+    earlier_here = intakes.earlier_intake(here, user_id, new) catch _ { return proof_only(false) }
+    earlier_there = intakes.earlier_intake(there, user_id, new) catch _ { return proof_only(false) }
+    prove earlier_here == earlier_there
+  }
+
   ours = outcome_of(edit here, user_id, call)
   theirs = outcome_of(edit there, user_id, call)
   proof_only(identical(ours, theirs) and has_same_intakes(team, here, there))

@@ -7,14 +7,31 @@ import ./interview { Answers, Interview }
 // them. This stops as soon as they're refused, so an interview that starts from them gets that
 // refusal.
 pub fn answers_for(parties: [NamedParty], threshold: Fraction, earlier: Answers) -> Answers {
+  claim terminates
+
+  // Each is the earlier answer to that very question.
+  claim every key, answer in result { earlier.get(key) == some(answer) }
+
+  // No question that has an earlier answer is left open.
+  claim if Interview(parties, threshold, result) returns opened {
+    every question in opened.questions() { not earlier.has((question.identity, question.topic)) }
+  }
+
   var taken: Answers = Map()
   loop {
+    decreases earlier.keys().count(key => not taken.has(key))
+
     so_far = Interview(parties, threshold, copy taken) catch _ { return taken }
-    for question in so_far.questions() {
-      key = (question.identity, question.topic)
-      if earlier.get(key) is some(answer) { taken[key] = answer }
+    open = so_far.questions().map(question => (question.identity, question.topic))
+    known = open.filter(key => earlier.has(key))
+    if known.is_empty() { return taken }
+    for done, key in known {
+      invariant every added in known[..done] { taken.has(added) }
+      invariant every kept, _ in so_far.answers { taken.has(kept) }
+
+      taken[key] = earlier.get(key) else panic("it has an earlier answer")
     }
 
-    if taken.size == so_far.answers.size { return taken }
+    prove taken.has(known[0]) and not so_far.answers.has(known[0]) and earlier.keys().has(known[0])
   }
 }
