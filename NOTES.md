@@ -124,5 +124,6 @@
 - An intake has at most 1,000 names and 4,000 stated stakes, and a matter 10,000 parties. A share's
   numbers fit in 64 bits. An answer gets 422 `too_tangled` if the exact arithmetic would pass a fixed
   budget, as with 500 owners of a party that has 500 subsidiaries.
+- Reusing answers may take up to 60 seconds. If that's too little, nothing is opened.
 - A request's body is at most 2 MB, so a matter with very long names fits fewer parties.
 - An intake with more than about a million matches can't be screened, and so can only be declined.

@@ -48,7 +48,7 @@ api $ann GET $intake
 | Signed in | `GET /me`, `POST /logout` | |
 | Administrator | `GET /staff` | Every account, and its post |
 | | `PUT /staff/:id`, `DELETE /staff/:id` | `role`: `officer`, or `lawyer` with a `team` |
-| Lawyer | `POST /intakes` | `title`, and `parties` of `name` and `side` (`client` or `opponent`) |
+| Lawyer | `POST /intakes` | `title`, `parties` of `name` and `side` (`client` or `opponent`), and `reuse_answers` (false) |
 | | `POST /intakes/:id/answers` | `about` and `topic`: `former_names` with `names`, or `owners` or `subsidiaries` with `stakes` of `name` and `share` |
 | | `PUT /intakes/:id/parties` | `parties` |
 | Lawyer or officer | `GET /intakes?status=` | `interviewing`, `awaiting_decision`, `cleared` or `declined` |
@@ -68,6 +68,19 @@ answering again corrects an answer. A share is text, such as `"12.5%"` or `"1/3"
 **Lawyers should write each entity one way, or its stakes won't add up.** "J. P. Morgan" and
 "J.P. Morgan" are two entities, as are "Acme Ltd" and "Acme Limited". So 15% under each name doesn't
 make 30%, and neither is followed.
+
+## Repeat clients
+Open an intake with `"reuse_answers": true`, and it starts from the one that your team last had
+cleared for its first-listed client. Each question that comes up gets that intake's answer, if it
+has one, and the reply lists the rest. Read the answers in `GET /intakes/:id`, and correct what has
+changed by answering again. The new intake needs its own reviews and its own decision.
+
+Every reply that gives the intake's questions has `reused_from`, the earlier intake's id. If there
+was no earlier intake, that's absent, and the interview starts with no answers. Another team's
+intakes are never reused.
+
+Take a backup before upgrading from a release without `reuse_answers`, since that one can't read an
+intake that this one saves.
 
 ## Prospects
 A firm owes confidence to those who consult it, so an intake is also compared with the others, in
@@ -178,6 +191,16 @@ These are proved in the same way, and are checked at every change as well:
 - Adding, multiplying and comparing two fractions is exact. That reducing one loses nothing is
   checked on every call. Combining them into indirect stakes is only tested.
 
+**Proved about reusing answers**
+- Looking up a client finds the team's intake that cleared last with it as a named client, the
+  greater id breaking a tie, and finds none only if there is none. Which client is looked up, and
+  which names are one entity, are only tested.
+- `reused_from` is set only on request, and only to a cleared intake of the lawyer's present team.
+- Opening an intake changes no other intake and no review, and a refusal opens nothing.
+- Choosing the answers always ends, and each is the earlier answer to that very question. Unless
+  they're refused, they leave no question open that the earlier intake has an answer for. That
+  nothing else is copied, and that the new intake is saved with those answers, are only tested.
+
 **Proved about privacy** (src/privacy.stet)
 - A lawyer's replies and refusals about one intake or one matter are the same whatever reviews
   exist, and whatever intakes and matters other teams have. Those about intakes depend on no matter
@@ -188,7 +211,8 @@ These are proved in the same way, and are checked at every change as well:
 
 These cover the routes that src/privacy.stet lists, which today is all of /intakes and /matters.
 They trust each handler to pass the real caller, and say nothing of timing, or of the stored reply
-that a repeated `idempotency-key` gets.
+that a repeated `idempotency-key` gets. Reusing answers takes a read and then a write, and a change
+between those two is only tested.
 
 **Only tested**
 - Indirect stakes, against a plain sum of chains, and in circles against their equations.
@@ -196,6 +220,8 @@ that a repeated `idempotency-key` gets.
   Generated interviews, with circles and corrections, are compared with a model that shares no logic
   with the program.
 - That whole interviews end, in any order of answers, on generated webs of ownership.
+- That reusing answers gives the interview that a lawyer would get by copying them one at a time,
+  on generated webs of ownership, and that the earlier intake's verdicts don't count for the new one.
 - That no listed title, suffix or legal form, remark or periods hide a conflict, and that likeness
   goes both ways. Each listed word is tried, and generated names are compared with a model that has
   its own lists of words.
@@ -214,4 +240,6 @@ that a repeated `idempotency-key` gets.
   Thousands of names that each have a dozen or more titles or remarks can take over 30. As many
   names in prospects take about as long. But a prospect has to be searched for every name that's
   alike, and a matter only for the first, so 1,000 long names that are all alike take about 7
-  seconds a prospect.
+  seconds a prospect. Reusing answers redraws the map for each link of the longest chain, so 997
+  direct subsidiaries take under 0.1 seconds, but a chain of 600 to 1,000 companies up to about 20.
+  Other writers don't wait for that.
