@@ -144,13 +144,20 @@ These pairs are known not to match, so give one form as a former name of the oth
 - "Þór" and "Thor"
 
 ## What's checked
-The proofs take the store's word for how its tables work, and are about calls that don't panic.
+The proofs take the store's word for how its tables work, and are about calls that don't panic. Three
+things that many of these rules rest on are only tested:
+- **Which names are alike.** A conflict whose names aren't found alike makes no match, so it doesn't
+  stop an intake from clearing. REVIEWS.md has some that are missed.
+- **Which names are one entity.**
+- **When a verdict lapses,** except that one on an undecided intake is proved to lapse when that
+  intake is decided.
 
 **Proved for every route,** including any that's added later (src/state.stet)
-- An intake clears only if each possible match between its map and a matter or a prospect, as they
-  all then stand, has been reviewed as no conflict or waived, with the `source` that it now has. Its
-  map has the names that were given, as described below, whichever release saved it. It becomes a
-  matter of its team in the same change, with every name and former name on that map.
+- An intake clears only if each of its matches, with the matters and prospects as they then stand,
+  has been reviewed as no conflict or waived. The verdict has to be for the match's present `source`.
+- An intake clears only with a whole map, whichever release saved it. That's one with all the names
+  that were given, as "Proved about the interview" describes.
+- As it clears, it becomes a matter of its team, with every name and former name on that map.
 - No intake clears while the latest verdict under any of its match ids is a conflict, whatever has
   become of that match.
 
@@ -167,13 +174,11 @@ These are proved in the same way, and are checked at every change as well:
   saved meanwhile. Other intakes may change in any way that leaves its matches as they were. The
   server's limits on time and memory are outside this proof.
 - A screening has a match for each entity and matter or prospect that have names alike, former names
-  included, and no other match. Which names count as alike is only tested.
+  included, and no other match.
 - An undecided intake counts with every name and former name on its map, and a declined one with just
   its clients and their affiliates. One that's cleared or not kept is no prospect. Which role an
   entity has is only tested.
-- A verdict on a match is saved with the `source` that the match had when the officer's request
-  screened it, which is `pending` while the other intake is undecided. So one from before that intake
-  was decided settles no match afterward.
+- A verdict on a match with an undecided intake settles nothing once that intake is decided.
 - A verdict that's accepted becomes the latest under just the ids that the officer named, and ends no
   conflict without `withdraws`. Which verdicts are accepted is only tested.
 
@@ -184,22 +189,25 @@ These are proved in the same way, and are checked at every change as well:
 - Every named party is on the map. So is each former name and subsidiary that was given for anyone
   on it, and each owner that was given for anyone who has a stake in a party. Each is there as it
   was written, or in a form that has just the same matches, and so is the name that its answer was
-  about. Who has a stake in a party, and which names are one entity, are only tested.
+  about. Who has a stake in a party is only tested.
 - A question that has been answered is never asked again, and working through an answer always
   ends, circles or not. The questions are just those that the map's stakes call for. Which ones they
   call for is only tested.
 - Adding, multiplying and comparing two fractions is exact. That reducing one loses nothing is
-  checked on every call. Combining them into indirect stakes is only tested.
+  checked on every call. Reading a share such as "12.5%", and combining shares into indirect stakes,
+  are only tested.
 
 **Proved about reusing answers**
-- Looking up a client finds the team's intake that cleared last with it as a named client, the
-  greater id breaking a tie, and finds none only if there is none. Which client is looked up, and
-  which names are one entity, are only tested.
+- Looking up a client finds the team's last cleared intake that named it as a client, if there is
+  one. The greater id breaks a tie.
 - `reused_from` is set only on request, and only to a cleared intake of the lawyer's present team.
 - Opening an intake changes no other intake and no review, and a refusal opens nothing.
-- Choosing the answers always ends, and each is the earlier answer to that very question. Unless
-  they're refused, they leave no question open that the earlier intake has an answer for. That
-  nothing else is copied, and that the new intake is saved with those answers, are only tested.
+- Choosing which answers to reuse always ends, and each is the earlier answer to that very question.
+  Unless they're refused, they leave no question open that the earlier intake has an answer for.
+
+The lookup and the choice are each proved alone. It's only tested that opening an intake looks up the
+first-listed client, takes the answers and `reused_from` from the intake that was found, and saves
+those answers and no others.
 
 **Proved about privacy** (src/privacy.stet)
 - A lawyer's replies and refusals about one intake or one matter are the same whatever reviews
@@ -225,7 +233,8 @@ between those two is only tested.
 - That no listed title, suffix or legal form, remark or periods hide a conflict, and that likeness
   goes both ways. Each listed word is tried, and generated names are compared with a model that has
   its own lists of words.
-- That none is hidden by more words after a name, a typo in a common word, or a hyphen in a word.
+- Names with more words after them, with a hyphen in a word, or with a typo in a common word that
+  both names have. Other typos and punctuation can hide a conflict (REVIEWS.md).
 - That a review lapses when the entity's names, stake or path change, or the matter is amended. The
   same goes for a change of the named parties or their sides, but not of their order.
 - Which changes to a prospect lapse a review, and that no others do, against a model.
@@ -236,10 +245,11 @@ between those two is only tested.
 - The roles in a prospect or a cleared intake's matter, and which matches are marked as adverse.
 - That a lawyer who moves or leaves isn't sent her stored replies, and that races and crashes clear
   nothing unseen.
-- The largest inputs. Comparing 1,000 names with a register of 100,000 takes 4 to 8 seconds.
-  Thousands of names that each have a dozen or more titles or remarks can take over 30. As many
-  names in prospects take about as long. But a prospect has to be searched for every name that's
-  alike, and a matter only for the first, so 1,000 long names that are all alike take about 7
-  seconds a prospect. Reusing answers redraws the map for each link of the longest chain, so 997
-  direct subsidiaries take under 0.1 seconds, but a chain of 600 to 1,000 companies up to about 20.
-  Other writers don't wait for that.
+- The largest inputs:
+  - Comparing 1,000 names with 100,000 in matters or prospects takes 4 to 8 seconds. Thousands of
+    names that each have a dozen or more titles or remarks can take over 30.
+  - A prospect with 1,000 long names that are all like the intake's takes about 7 seconds by itself.
+    Each page of matches takes that time again.
+  - Reusing answers takes under 0.1 seconds for 997 direct subsidiaries, but up to about 20 for a
+    chain of 600 to 1,000 companies. Other writers wait for that only if the intake to reuse changes
+    meanwhile, as when a newer one clears.
