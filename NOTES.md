@@ -1,9 +1,7 @@
 # Notes
 
 ## Open questions
-- **Should a lawyer be able to reuse another team's answers?** She can't. The ticket takes the most
-  recently cleared intake for the client, and names no team. But its answers, or even its id, would
-  tell her that another team acts for that client, against rule 2. So only her own team's count.
+None.
 
 ## Rules that must always hold
 1. No intake clears while a possible match is unreviewed, or a question is unanswered. That includes
