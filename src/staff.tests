@@ -1,0 +1,41 @@
+// Replacing the administrator, on the real server.
+import server/scenarios { start }
+import ./firm { enter, lawyer_post }
+import ./main
+
+fn with_server(scene: fn()) {
+  scenarios.run(main.main, settings: firm.admin_settings, scene)
+}
+
+fn restart_naming(name: Str) {
+  start(["ADMIN_NAME={name}", "ADMIN_PASSWORD={name} password"])
+}
+
+const officer_post = `{"role":"officer"}`
+
+test "a replaced administrator has no powers, and the posts that they gave stay" with scenarios {
+  with_server(() => {
+    root = firm.admin()
+    (olga, ann) = (firm.hire("olga", officer_post), firm.hire("ann", lawyer_post("tax")))
+
+    restart_naming("chief")
+    expect root.get("/staff").status() == 403
+    expect root.put("/staff/{ann.id}", officer_post).status() == 403
+    expect root.delete("/staff/{olga.id}").status() == 403
+    expect olga.client.get("/me").text_at("role") == "officer"
+    expect ann.client.get("/me").text_at("team") == "tax"
+
+    chief = enter("/login", "chief").client
+    expect chief.get("/staff").status() == 200
+    expect chief.put("/staff/{ann.id}", lawyer_post("ip")).status() == 204
+
+    for name in ["ann", ""] {
+      restart_naming(name)
+      for person in [root, chief, ann.client] { expect person.get("/staff").status() == 403 }
+      expect ann.client.get(firm.open_intake(ann.client, "Acme", "Rival")).status() == 200
+    }
+
+    restart_naming("chief")
+    expect chief.get("/staff").status() == 200 and root.get("/staff").status() == 403
+  })
+}
