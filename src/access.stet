@@ -1,11 +1,20 @@
 // Who may do what. A post is looked up at each request, so access ends when the post does.
 import error
+import settings
 import server/saved_state { Tx }
 import ./docket { Intake }
 import ./state { State }
 
 // The server library's role for an administrator, who gives people their posts and sees no cases.
 pub const admin_role = 1
+
+// The account that ADMIN_NAME names at this start, if there is one. main provides it.
+pub data NamedAdministrator { id: Text? }
+
+// A replaced administrator keeps the role, and an ordinary account can be named, so it takes both.
+pub fn is_administrator(user_id: Str, role: Int) -> Bool {
+  role >= admin_role and settings.Given<NamedAdministrator>.get().id == user_id
+}
 
 // One spelling for each team, so that "Tax" and "tax " can't be two teams.
 pub type Team = Text where is_team(it), "must be 1 to 60 lower-case letters, digits or hyphens"

@@ -35,6 +35,7 @@ fn main() {
   system.private_file_modes()  // so that this machine's other users can't read what it saves
   host = settings.host("HOST") else "127.0.0.1"
   port = settings.port("PORT") else 8080
+  admin_name = settings.text("ADMIN_NAME") else ""  // No account has an empty name.
   significant =
     settings.parsed("SIGNIFICANT_STAKE", text => Share.read(text), "a share such as 10% or 1/3")
   threshold = intakes.Threshold { stake: significant?.fraction else Fraction(1, 4) }
@@ -44,16 +45,19 @@ fn main() {
   http_config.validate(host)
   with saved_state.Store = database.open(), settings.Given = settings.give(threshold) {
     members.add_admin_from_env("ADMIN_NAME", "ADMIN_PASSWORD", database, role: access.admin_role)
-    cores.each(config.core_count(port), _ => {
-      http.serve(
-        host,
-        port,
-        http_config,
-        sign_in,
-        http.coded_errors,
-        add_routes,
-        store: database.upkeep(),
-      )
-    })
+    named = access.NamedAdministrator { id: database.members().by_name(admin_name)?.id }
+    with settings.Given = settings.give(named) {
+      cores.each(config.core_count(port), _ => {
+        http.serve(
+          host,
+          port,
+          http_config,
+          sign_in,
+          http.coded_errors,
+          add_routes,
+          store: database.upkeep(),
+        )
+      })
+    }
   }
 }

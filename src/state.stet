@@ -28,11 +28,11 @@ pub State is saved_state.Stored {
     State { posts, register, docket, reviews } = after
 
     by_admin = posts.all_changes(before.posts, (id, _, _) => {
-      tx.role >= access.admin_role and id != tx.user_id
+      access.is_administrator(tx.user_id, tx.role) and id != tx.user_id
     })
 
     kept_by_admin =
-      tx.keeps_rule("only an administrator changes a post, and never their own", by_admin)
+      tx.keeps_rule("only the present administrator changes a post, and never their own", by_admin)
     proved require kept_by_admin
 
     is_officer = access.is_officer(before, tx.user_id)

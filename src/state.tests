@@ -1,8 +1,11 @@
 // These tests break each rule in `State.rules` on purpose. The routes never do, so nothing else
 // would notice if a rule were weakened or removed.
+import settings
 import ./fraction { Fraction }
 import ./interview
 import ./saying
+
+with settings.Given = settings.give(access.NamedAdministrator { id: "root" })
 
 // Returns whether the rules let `user_id` make this edit.
 fn is_allowed(before: State, user_id: Str, make_edit: fn(edit State), role: Int = 0) -> Bool {
@@ -12,10 +15,13 @@ fn is_allowed(before: State, user_id: Str, make_edit: fn(edit State), role: Int 
   tx.broken_rule is none
 }
 
-test "only an administrator changes a post, and never their own" {
+test "only the present administrator changes a post, and never their own" {
   expect is_allowed(State {}, "root", state => state.posts.put("ann", :officer), role: 1)
   expect not is_allowed(State {}, "root", state => state.posts.put("root", :officer), role: 1)
   expect not is_allowed(State {}, "bo", state => state.posts.put("ann", :officer))
+  expect not is_allowed(State {}, "root", state => state.posts.put("ann", :officer))
+  expect not is_allowed(State {}, "former", state => state.posts.put("ann", :officer), role: 1)
+  expect not is_allowed(staffed(), "former", state => state.posts.remove("ann"), role: 1)
 }
 
 // Olga is an officer, and Ann is a lawyer in the tax team.
