@@ -27,6 +27,8 @@ None.
 14. A reused answer counts just as if the lawyer had given it, and she can correct it in the usual
     way.
 15. Reusing an intake's answers leaves it as it was, and none of its verdicts counts for the new one.
+16. Nobody but the present administrator lists the staff, or gives or ends a post. That's the one
+    whom `ADMIN_NAME` names at this start, and never an account that someone joined with.
 
 ## Other rules
 - A significant stake is 25% or more, unless the firm sets another.
@@ -40,7 +42,7 @@ None.
 - A clearance ignores `keep_prospect`, and its decision doesn't show it.
 - Anyone who can reach the server may create an account, which can do nothing until it has a post.
   The administrator holds no post and sees no case, but is trusted not to appoint an account of
-  their own.
+  their own. One who has been replaced can still sign in, but can't be given a post either.
 - A lawyer is in one team, and shares all of its intakes. She loses them when she moves.
 - Every intake waits for an officer, even with no matches, since the wait would otherwise tell the
   lawyer something. An officer may decline at any time.

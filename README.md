@@ -41,6 +41,12 @@ api $olga POST $intake/decision '{"outcome":"declined","message":"The firm canno
 api $ann GET $intake
 ```
 
+**To replace the administrator,** restart with a new `ADMIN_PASSWORD`, and an `ADMIN_NAME` that no
+account has, in any case. The earlier one then gets 403 from `/staff`, even with a token from before.
+The posts that they gave stay, so look through `GET /staff`. Naming an earlier administrator again
+brings them back, with their first password and any live tokens. With no `ADMIN_NAME`, or one that
+someone has joined with, nobody is the administrator.
+
 ## Routes
 | Who | Route | Body, or what it returns |
 |-|-|-|
@@ -163,7 +169,9 @@ things that many of these rules rest on are only tested:
 
 These are proved in the same way, and are checked at every change as well:
 - No intake clears while a question is open.
-- Only an officer records a matter, reviews or decides, and only the administrator gives out posts.
+- Only an officer records a matter, reviews or decides.
+- Only the present administrator gives or ends a post. Finding the account that `ADMIN_NAME` names is
+  only tested, as is who may list the staff.
 - Only its own team changes an intake, and a decided intake never changes.
 - No intake, matter or review is removed, and no review is altered. Each amendment raises its
   matter's revision.

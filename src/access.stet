@@ -1,7 +1,9 @@
 // Who may do what. A post is looked up at each request, so access ends when the post does.
 import error
 import settings
+import server/http { Staff }
 import server/saved_state { Tx }
+import server/verbs
 import ./docket { Intake }
 import ./state { State }
 
@@ -14,6 +16,17 @@ pub data NamedAdministrator { id: Text? }
 // A replaced administrator keeps the role, and an ordinary account can be named, so it takes both.
 pub fn is_administrator(user_id: Str, role: Int) -> Bool {
   role >= admin_role and settings.Given<NamedAdministrator>.get().id == user_id
+}
+
+// A route's caller. Anyone else is refused before their input is read, or a stored reply repeated.
+pub check Administrator { pub readonly staff: Staff<Text> }
+
+pub Administrator is verbs.Caller<Text> {
+  checks = ["present administrator"]
+  fn admit(take by: Staff<Text>, _given: (), edit _tx: verbs.NoDatabase) -> Administrator {
+    if not is_administrator(by.id, by.role) { fail error.forbidden() }
+    Administrator { staff: by }
+  }
 }
 
 // One spelling for each team, so that "Tax" and "tax " can't be two teams.
@@ -69,7 +82,7 @@ pub fn lawyer(state: State, user_id: Str) -> Lawyer {
 }
 
 pub fn permit_changing_post(tx: Tx, member_id: Str) {
-  if tx.role < admin_role or member_id == tx.user_id { fail error.forbidden() }
+  if not is_administrator(tx.user_id, tx.role) or member_id == tx.user_id { fail error.forbidden() }
 }
 
 // Another team's intake gets 404, as if it didn't exist.

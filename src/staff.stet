@@ -1,10 +1,10 @@
 // The administrator's routes, which say who is a lawyer and who is a compliance officer.
 import error
 import json { Json }
-import server/http { Request, Response, SignedIn, Staff }
+import server/http { Request, Response, SignedIn }
 import server/members { Member }
 import server/verbs { Verbs }
-import ./access { Post, Team }
+import ./access { Administrator, Post, Team }
 import ./paging { Page, Wanted }
 import ./state { database }
 
@@ -26,8 +26,8 @@ fn Appointment.post(self) -> Post {
   }
 }
 
-fn appoint(caller: Staff<Text>, request: Request, id: Str, appointment: Appointment) -> Response {
-  database.write(request, caller, (state, tx) => {
+fn appoint(caller: Administrator, request: Request, id: Str, appointment: Appointment) -> Response {
+  database.write(request, caller.staff, (state, tx) => {
     member = error.found(tx.members.get(id))
     if member.role >= access.admin_role {
       fail error.conflict("an administrator can't hold a post", code: "is_administrator")
@@ -41,8 +41,8 @@ fn appoint(caller: Staff<Text>, request: Request, id: Str, appointment: Appointm
 }
 
 // The account stays, since decisions name the people who made them.
-fn dismiss(caller: Staff<Text>, request: Request, id: Str) -> Response {
-  database.write(request, caller, (state, tx) => {
+fn dismiss(caller: Administrator, request: Request, id: Str) -> Response {
+  database.write(request, caller.staff, (state, tx) => {
     _ = error.found(state.posts.get(id))
     access.permit_changing_post(tx, id)
     state.posts.remove(id)
@@ -66,7 +66,7 @@ fn show_self(caller: SignedIn<Text>) -> PersonView {
   person_view(error.found(database.members().get(caller.id)), database.state().posts.get(caller.id))
 }
 
-fn list(_: Staff<Text>, wanted: Wanted) -> Page<PersonView> {
+fn list(_: Administrator, wanted: Wanted) -> Page<PersonView> {
   (people, state) = (database.members().list(wanted.from, wanted.limit), database.state())
   items = people.items.map(member => person_view(member, state.posts.get(member.id)))
   Page { items, next: people.next }

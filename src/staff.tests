@@ -39,3 +39,25 @@ test "a replaced administrator has no powers, and the posts that they gave stay"
     expect chief.get("/staff").status() == 200 and root.get("/staff").status() == 403
   })
 }
+
+test "a replaced administrator gets 403 whatever they send, even a repeat" with scenarios {
+  with_server(() => {
+    post = "/staff/{enter("/join", "olga").id}"
+    repeating = firm.admin().with_header("idempotency-key", "olga")
+    expect repeating.put(post, officer_post).status() == 204
+
+    restart_naming("chief")
+    expect repeating.put(post, officer_post).status() == 403
+    root = firm.admin()
+    expect root.put(post, "nonsense").status() == 403
+    expect root.put("/staff/nobody", officer_post).status() == 403
+    expect root.delete("/staff/nobody").status() == 403
+  })
+}
+
+test "ADMIN_NAME names an account whatever its case, as logging in does" with scenarios {
+  with_server(() => {
+    restart_naming("ROOT")
+    expect firm.admin().get("/staff").status() == 200
+  })
+}
