@@ -112,13 +112,13 @@ A `conflict` stands through all of those, and the intake can't clear until an of
 To do that, find its id in `GET /intakes/:id/reviews?standing=true`, and review that id as
 `no_conflict` or `waived` with `"withdraws": true`. Both verdicts stay on record.
 
-**Upgrading** from a release without `withdraws`, or to one that widens likeness, gives the matches
-of undecided intakes new ids. So they need reviewing again, and their conflicts stand under the old
-ids. Take a backup first, since a release without `withdraws` can't read the upgraded data.
+**Upgrading** to a release that widens likeness, as this one does, gives the matches of undecided
+intakes new ids. So they need reviewing again, and their conflicts stand under the old ids. Take a
+backup first, since a release without `withdraws` can't read the upgraded data.
 
-Upgrading from a release without prospects keeps the ids and verdicts of matches with matters. The
-saved undecided and declined intakes all become prospects, so others may gain matches to review. Take
-a backup for this one too, since that release can't read a decision or a review that this one saves.
+On upgrading from a release without prospects, the saved undecided and declined intakes all become
+prospects, so others may gain matches to review. Take a backup for this one too, since that release
+can't read a decision or a review that this one saves.
 
 ## Titles, suffixes and legal forms
 Two names are alike if they would be with any of these left out of either, so long as that leaves

@@ -76,7 +76,7 @@ pub fn Spelling.new(name: Str) -> Spelling {
 
 // Raise this with any change that could make more names alike. An officer may not have seen the new
 // likenesses, so that lapses the verdicts on undecided intakes.
-pub const likeness_version = 1
+pub const likeness_version = 2
 
 pub fn Spelling.resembles(self, other: Spelling) -> Bool {
   @whole.is_close_to(other.whole)

@@ -2,7 +2,7 @@
 """Starts the server on data that was saved before intakes were compared with each other.
 
 It has Acme against Globex and Fabrikam, whose one match was waived, and Fabrikam against Tailspin,
-which was declined.
+which was declined. Likeness has widened since, so the waiver lapses.
 """
 import os
 import tarfile
@@ -21,9 +21,11 @@ try:
     assert call(officer, "GET", fabrikam)["decision"]["keep_prospect"] is True
 
     matches = call(officer, "GET", acme + "/matches")["items"]
-    declined, waived = sorted(matches, key=lambda each: each["entity"]["name"])
-    assert (waived["id"], waived["source"], waived["review"]["verdict"]) == (WAIVED_ID, "matter", "waived")
-    assert [each["source"] for each in call(officer, "GET", acme + "/reviews")["items"]] == ["matter"]
+    declined, lapsed = sorted(matches, key=lambda each: each["entity"]["name"])
+    [waiver] = call(officer, "GET", acme + "/reviews")["items"]
+    assert (waiver["match_id"], waiver["source"], waiver["verdict"]) == (WAIVED_ID, "matter", "waived")
+    assert (lapsed["matter"]["id"], lapsed["source"]) == (waiver["matter_id"], "matter")
+    assert lapsed["id"] != WAIVED_ID and "review" not in lapsed
     assert (declined["entity"]["name"], declined["source"]) == ("Fabrikam", "declined")
     assert "review" not in declined
     assert call(officer, "POST", acme + "/decision", {"outcome": "cleared"}, 409)["error"] == "unreviewed"
