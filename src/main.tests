@@ -293,7 +293,7 @@ fn expect_clearance(client: Str, opponent: Str, needs_review: Bool) {
   with_server(() => {
     (olga, ann) = (firm.officer("olga"), firm.lawyer("ann", "tax"))
     _ = firm.record_matter(olga, "ip", client)
-    intake = firm.open_intake(ann, "Zenith", opponent)
+    intake = firm.open_intake(ann, "Northwind", opponent)
     firm.finish_interview(ann, intake)
     expect olga.get("{intake}/matches").int_at("total") == if needs_review { 1 } else { 0 }
     if needs_review {
@@ -375,6 +375,23 @@ test "a hyphen or an ampersand in a word doesn't let an intake against a client 
 
   (client, opponent) = each((a, b), (b, a))
   expect_clearance(client, opponent, needs_review: true)
+}
+
+test "an abbreviation doesn't let an intake against a client clear" with scenarios {
+  (a, b, needs_review) = each(
+    ("American Bar Association", "American Bar Assoc.", true),
+    ("Assoc. of Builders", "Builders Association", true),
+    ("Smith Assoc.", "Smith Associates", true),
+    ("Warner Bros.", "WarnerBros", true),
+    ("Acme Mgmt", "Acme Mgt", true),
+    ("Smith Bros", "Smith Bors", true),
+    ("Peter Bross", "Peter Bros", true),
+    ("Warner Bros.", "Lehman Bros.", false),
+    ("Acme Mgmt", "Zenith Mgt", false),
+  )
+
+  (client, opponent) = each((a, b), (b, a))
+  expect_clearance(client, opponent, needs_review)
 }
 
 test "sharing only a title, a remark, a legal form or initials needs no review" with scenarios {
