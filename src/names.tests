@@ -1,6 +1,6 @@
 import codec
 import sha256
-import ./plain_likeness { abbreviations, are_alike_as_written, passed_over, plain_words }
+import ./plain_likeness { abbreviations, are_alike_as_written, meanings, passed_over, plain_words }
 
 fn are_alike(a: Str, b: Str) -> Bool { Spelling(a).resembles(Spelling(b)) }
 
@@ -90,6 +90,20 @@ test "no typo in a word of four letters or more hides a conflict" {
   }
 }
 
+test "each abbreviation counts as it's written too, and either form may have a typo" {
+  for (short, full) in abbreviations {
+    for word in [short, full] {
+      expect are_alike("Acme {short}.", "Acme{word}")
+      expect are_alike("Acme-{short}", "Zenith Acme{word}")
+      if word.size < 4 { continue }
+      for slip in with_each_typo(word) {
+        expect are_alike("Acme {short}.", "{slip} Zenith Acme")
+        expect not are_alike("Acme {short}.", "Zenith {slip}")
+      }
+    }
+  }
+}
+
 test "a hyphen or an ampersand at any place in a word hides no conflict" {
   mark = each("-", "\u{2011}", "–", "&")
   for word in ["ATT", "Kimoon", "CocaCola"] {
@@ -122,23 +136,23 @@ fn names_from(pieces: [Text], picks: [u8]) -> List<Text> {
 
 const ordinary_pieces: List<Text> = [
   "Jane", "Jan", "J", "D", "Doe", "Wal-Mart", "Walmart", "Stores", "The", "Group", "of", "B&Q", "!",
-  "Int'l", "International",
+  "Int'l", "International", "Intel", "Assoc.", "Assn", "Associates", "Bros", "Bors",
 ]
 
-// Each hyphenated word may also be closed up.
-fn closings(name: Str) -> Set<Text> {
-  Set.of(every_reading(name.words()
-    .map(word => Part { written: word, others: [word.replace("-", "")] })))
+// A word may also be closed up, or give way to one that it stands for.
+fn rewordings(name: Str) -> Set<Text> {
+  Set.of(every_reading(name.words().map(word => {
+    others = if word.has('-') { [word.replace("-", "")] } else { meanings(word) }
+    Part { written: word, others }
+  })))
 }
 
-test "names of ordinary words are compared as they're written, or without hyphens" (
-  picks: [u8; 5],
-) {
+test "names of ordinary words are alike just when some rewordings of them are" (picks: [u8; 5]) {
   names = names_from(ordinary_pieces, picks)
   for a in names {
     for b in names {
       expect are_alike(a, b)
-        == closings(a).any(x => closings(b).any(y => are_alike_as_written(x, y)))
+        == rewordings(a).any(x => rewordings(b).any(y => are_alike_as_written(x, y)))
     }
   }
 }

@@ -13,6 +13,7 @@ pub const passed_over: List<Text> = [
 pub const abbreviations: List<(Text, Text)> = [
   ("assn", "association"),
   ("assoc", "associates"),
+  ("assoc", "association"),
   ("bros", "brothers"),
   ("intl", "international"),
   ("mfg", "manufacturing"),
@@ -49,13 +50,14 @@ pub fn plain_words(name: Str) -> List<Text> {
     spaced.push_char(if unicode.is_punctuation_or_symbol(char) { ' ' } else { char })
   }
 
-  words: List<Text> = unicode.words(spaced).map(in_full)
+  words: List<Text> = unicode.words(spaced).map(word => copy word)
   if words.is_empty() { [as_one_word(name)] } else { words }
 }
 
-fn in_full(word: Str) -> Text {
-  (_, full) = abbreviations.first_where(((short, _)) => short == word) else return word
-  full
+// The other words that this one counts as.
+pub fn meanings(written: Str) -> List<Text> {
+  word = plain_words(written).join(" ")
+  abbreviations.filter_map(((short, full)) => if short == word { full } else { none })
 }
 
 // For a name that's all punctuation.
