@@ -139,8 +139,8 @@ Any other title, suffix or legal form counts as an ordinary word, so "Rev. Jane 
 Single letters with periods between them, as in "I.B.M." or "I. B. M.", count both as initials and
 as the word that they spell. Words that a hyphen or an ampersand links, as in "Wal-Mart" or "AT&T",
 count as one word too, unless they're all single letters. Assn, Assoc, Bros, Intl, Mfg, Mgmt, Natl
-and Svcs count as Association, Associates, Brothers, International, Manufacturing, Management,
-National and Services.
+and Svcs count both as they're written and as Association, Associates, Brothers, International,
+Manufacturing, Management, National and Services. Assoc also counts as Association.
 
 These pairs are known not to match, so give one form as a former name of the other:
 - "Van der Berg, Jan" and "Jan Vanderberg"

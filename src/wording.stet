@@ -87,7 +87,7 @@ pub fn Wording.new(name: Str) -> Wording {
 
 fn Wording.add_word(edit self, word: Str, gap: Gap) {
   @outside.push(@words.size)
-  @words.push(spelled_out(word))
+  @words.push(word)
   @gaps.push(gap)
 }
 
@@ -149,15 +149,25 @@ fn runs(positions: [Size], is_joined: fn(Size) -> Bool) -> List<[Size]> {
 // The word may also stop where an ending starts, as in "B. P. p. l. c.". Part of a legal form is no
 // word, or every "S.à r.l." would share one.
 fn Wording.as_one_word(self, parts: [Size]) -> List<Span> {
-  var text = copy @words[parts[0]], found = List<Span>()
+  var found = List<Span>()
   for i in 1..parts.size {
-    text.add(@words[parts[i]])
     if not @has_only_endings_after(parts, i) { continue }
-    word = Span { start: parts[0], end: parts[i] + 1, text: spelled_out(text) }
-    if not @endings.any(ending => word.is_part_of(ending)) { found.push(word) }
+    for text in closed_up(parts[..i + 1].map(position => @words[position])) {
+      word = Span { start: parts[0], end: parts[i] + 1, text }
+      if not @endings.any(ending => word.is_part_of(ending)) { found.push(word) }
+    }
   }
 
   found
+}
+
+// These words as one: as they're written, and with their abbreviations in either long form.
+fn closed_up(words: [Text]) -> Set<Text> {
+  Set.of([
+    words.join(""),
+    words.map(word => long_forms(word).first() else word).join(""),
+    words.map(word => long_forms(word).last() else word).join(""),
+  ])
 }
 
 fn Wording.has_only_endings_after(self, positions: [Size], i: Size) -> Bool {
@@ -186,24 +196,26 @@ fn Wording.is_first_word(self, index: Size) -> Bool {
   @outside[index] == 0 or (index == 1 and @words[@outside[0]] == "the")
 }
 
-pub table spelled_out(word: Str) -> Str {
-  "assn"  => "association"
-  "assoc" => "associates"
-  "bros"  => "brothers"
-  "intl"  => "international"
-  "mfg"   => "manufacturing"
-  "mgmt"  => "management"
-  "natl"  => "national"
-  "svcs"  => "services"
-  else    => word
+table long_forms(word: Str) -> List<Text> {
+  "assn"  => ["association"]
+  "assoc" => ["associates", "association"]
+  "bros"  => ["brothers"]
+  "intl"  => ["international"]
+  "mfg"   => ["manufacturing"]
+  "mgmt"  => ["management"]
+  "natl"  => ["national"]
+  "svcs"  => ["services"]
+  else    => []
 }
 
-// Each word as it's written, each word that several make up, and each part that may be left out.
+// Each word as it's written, each word that several make up, each word that one of those stands
+// for, and each part that may be left out.
 pub fn Wording.spans(self) -> List<Span> {
-  List.filled_by(@words.size, i => Span { start: i, end: i + 1, text: @words[i] })
+  written = List.filled_by(@words.size, i => Span { start: i, end: i + 1, text: @words[i] })
     + @spelled
     + @joined
-    + @omissions()
+  meant = written.flat_map(span => long_forms(span.text).map(text => Span { ..span, text }))
+  written + meant + @omissions()
 }
 
 // A name that has nothing else keeps its titles, suffixes and remarks.
