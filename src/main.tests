@@ -394,6 +394,21 @@ test "an abbreviation doesn't let an intake against a client clear" with scenari
   expect_clearance(client, opponent, needs_review)
 }
 
+test "a typo in a word such as Limited doesn't let an intake against a client clear"
+    with scenarios {
+  (a, b, needs_review) = each(
+    ("Acme Trading Ltd", "Acme Limted", true),
+    ("Globex Energy Corp", "Globex Corporaton", true),
+    ("Tyrell Energy Inc", "Tyrell Holdngs", true),
+    ("Acme Limted", "Zenith Limted", false),
+    ("William Golding", "William Smith", false),
+    ("Carl Smith", "John Smith", false),
+  )
+
+  (client, opponent) = each((a, b), (b, a))
+  expect_clearance(client, opponent, needs_review)
+}
+
 test "sharing only a title, a remark, a legal form or initials needs no review" with scenarios {
   (a, b) = each(
     ("Dr. Mary Smith", "Dr. Jane Doe"),
