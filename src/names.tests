@@ -1,6 +1,8 @@
 import codec
 import sha256
-import ./plain_likeness { abbreviations, are_alike_as_written, meanings, passed_over, plain_words }
+import ./plain_likeness {
+  abbreviations, are_alike_as_written, meanings, often_mistyped, passed_over, plain_words,
+}
 
 fn are_alike(a: Str, b: Str) -> Bool { Spelling(a).resembles(Spelling(b)) }
 
@@ -90,6 +92,34 @@ test "no typo in a word of four letters or more hides a conflict" {
   }
 }
 
+// Each has a place for a word such as Limited, where that word matters in another way.
+const frames: List<Text> = [
+  "Acme _", "_ Acme Rockets", "The _", "Acme Oyj _", "Acme Jr. _ (Leeds)", "Acme Private _",
+  "Dr. _", "Holling _", "_ Brands",
+]
+
+test "a word that's one typo from Limited or the like is alike to all that the right word is" {
+  for word in often_mistyped {
+    others =
+      (["Rockets Trading Acme", "Peter Holling"] + frames).map(name => name.replace("_", word))
+    for slip in with_each_typo(word) {
+      is_corrected = slip[0] == word[0]
+      expect are_alike("Acme {slip}", "Trading Acme") == is_corrected
+      expect not are_alike("Acme {slip}qq", "Trading Acme")
+      if not is_corrected { continue }
+
+      for frame in frames {
+        for other in others.filter(other => are_alike(frame.replace("_", word), other)) {
+          expect are_alike(frame.replace("_", slip), other)
+        }
+      }
+
+      // It may really be a name, so it still counts as it's written.
+      if slip is not "holding" { expect are_alike("Dr. {word}", "Zenith {slip}") }
+    }
+  }
+}
+
 test "each abbreviation counts as it's written too, and either form may have a typo" {
   for (short, full) in abbreviations {
     for word in [short, full] {
@@ -136,7 +166,8 @@ fn names_from(pieces: [Text], picks: [u8]) -> List<Text> {
 
 const ordinary_pieces: List<Text> = [
   "Jane", "Jan", "J", "D", "Doe", "Wal-Mart", "Walmart", "Stores", "The", "Group", "of", "B&Q", "!",
-  "Int'l", "International", "Intel", "Assoc.", "Assn", "Associates", "Bros", "Bors",
+  "Int'l", "International", "Intel", "Assoc.", "Assn", "Associates", "Bros", "Bors", "Limited",
+  "Limted", "Holding", "Holdngs", "Golding", "Corprotion",
 ]
 
 // A word may also be closed up, or give way to one that it stands for.

@@ -54,10 +54,16 @@ pub fn plain_words(name: Str) -> List<Text> {
   if words.is_empty() { [as_one_word(name)] } else { words }
 }
 
+pub const often_mistyped: List<Text> =
+  ["company", "corporation", "holding", "holdings", "incorporated", "limited"]
+
 // The other words that this one counts as.
 pub fn meanings(written: Str) -> List<Text> {
   word = plain_words(written).join(" ")
   abbreviations.filter_map(((short, full)) => if short == word { full } else { none })
+    + often_mistyped.filter(meant => {
+      word.starts_with(meant[..1]) and distance(word.char_list(), meant.char_list()) == 1
+    })
 }
 
 // For a name that's all punctuation.
