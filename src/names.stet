@@ -53,9 +53,9 @@ pub fn Spelling.new(name: Str) -> Spelling {
   not_initials = max(dotted_form, last_omission)
 
   for span in spans {
-    step = Step { start: span.start, end: span.end, word: Word(span.text) }
+    step = Step { start: span.start, end: span.end, word: Word(span.text), is_guess: span.is_guess }
     is_common = step.is_silent() or common_words.has(span.text) or span.start >= not_initials
-    distinctive.push(if is_common { Step.silent(span.start, span.end) } else { step })
+    distinctive.push(if is_common { step.silenced() } else { step })
     if is_common { common.push(step) }
     if is_common and typos.allowed(span.text.size) > 0 { passed_over.push(step.word) }
     all.push(step)

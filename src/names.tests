@@ -452,5 +452,5 @@ const letter_sets_code: [u8] = embed "letter_sets.stet"
 // could make more names alike, raise `likeness_version`. Either way, put the new digest here.
 test "likeness doesn't widen without a new version" {
   code = concat([names_code, wording_code, phrases_code, typos_code, letter_sets_code])
-  expect (likeness_version, codec.hex(sha256.sha256(code)[..8])) == (2, "5d9433a07926bf2c")
+  expect (likeness_version, codec.hex(sha256.sha256(code)[..8])) == (2, "42737c4f805672a6")
 }

@@ -4,10 +4,11 @@ import ./letter_sets { LetterSet }
 import ./typos { Word }
 
 // A way from one position among a name's words to a later one. It says a word, or if that's empty,
-// it leaves out the words between them.
-pub data Step { start: Size, end: Size, word: Word } where start < end
+// it leaves out the words between them. It's a guess if it takes one of the words for a typo.
+pub data Step { start: Size, end: Size, word: Word, is_guess: Bool = false } where start < end
 
 pub fn Step.silent(start: Size, end: Size) -> Step { Step { start, end, word: Word("") } }
+pub fn Step.silenced(self) -> Step { Step { ..self, word: Word("") } }
 pub fn Step.is_silent(self) -> Bool { @word.chars.is_empty() }
 
 fn Step.leaves_out(self, other: Step) -> Bool {
@@ -85,9 +86,11 @@ fn sure_words_of(steps: [Step]) -> List<Word> {
   words
 }
 
-// Whether it has this word in a place that no reading leaves out.
+// Whether it has this word in a place that no reading leaves out, except by a guess.
 pub fn Phrase.keeps(self, word: Word) -> Bool {
-  @steps.any(step => step.word.is_close_to(word) and not @steps.any(each => each.leaves_out(step)))
+  @steps.any(step => {
+    step.word.is_close_to(word) and @steps.all(each => each.is_guess or not each.leaves_out(step))
+  })
 }
 
 fn Phrase.has_reading(self, may_take: fn(Step) -> Bool) -> Bool {

@@ -54,8 +54,9 @@ pub fn plain_words(name: Str) -> List<Text> {
   if words.is_empty() { [as_one_word(name)] } else { words }
 }
 
-pub const often_mistyped: List<Text> =
-  ["company", "corporation", "holding", "holdings", "incorporated", "limited"]
+pub const often_mistyped: List<Text> = [
+  "company", "corporation", "holding", "holdings", "incorporated", "limited",
+]
 
 // The other words that this one counts as.
 pub fn meanings(written: Str) -> List<Text> {

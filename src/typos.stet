@@ -30,6 +30,10 @@ pub inline fn Word.is_close_to(self, other: Word) -> Bool {
   (@letters ^ other.letters).count_ones() <= 2 * typos and are_within(typos, @chars, other.chars)
 }
 
+pub fn are_one_apart(a: Str, b: Str) -> Bool {
+  a != b and are_within(1, a.char_list(), b.char_list())
+}
+
 // Tries each kind of typo at the first place where the two differ.
 fn are_within(typos: Int, a: [Char], b: [Char]) -> Bool {
   require 0 <= typos <= 2

@@ -2,6 +2,7 @@
 import text_search
 import unicode
 import ./names
+import ./typos
 
 const titles: Set<Text> = Set.of(["dame", "dr", "miss", "mr", "mrs", "ms", "prof", "sir"])
 const suffixes: Set<Text> = Set.of(["esq", "ii", "iii", "iv", "jr", "sr"])
@@ -38,8 +39,9 @@ pub type Wording {
   joined: List<Span> = [],
 }
 
-// The words from `start` up to `end` may be read as `text`, or left out if that's empty.
-pub data Span { start: Size, end: Size, text: Text = "" }
+// The words from `start` up to `end` may be read as `text`, or left out if that's empty. It's a
+// guess if that takes one of the name's words for a typo.
+pub data Span { start: Size, end: Size, text: Text = "", is_guess: Bool = false }
 
 fn Span.is_part_of(self, other: Span) -> Bool {
   other.start <= @start and @end <= other.end and self != other
@@ -208,14 +210,39 @@ table long_forms(word: Str) -> List<Text> {
   else    => []
 }
 
+// Shorter words, such as SARL, are one typo from too many names.
+const often_mistyped: List<Text> = [
+  "company", "corporation", "holding", "holdings", "incorporated", "limited",
+]
+
+fn corrections(word: Str) -> List<Text> {
+  often_mistyped.filter(meant => word.get(0) == meant.get(0) and typos.are_one_apart(word, meant))
+}
+
+fn Span.meanings(self) -> List<Span> {
+  long_forms(@text).map(text => Span { ..self, text })
+    + corrections(@text).map(text => Span { ..self, text, is_guess: true })
+}
+
 // Each word as it's written, each word that several make up, each word that one of those stands
 // for, and each part that may be left out.
 pub fn Wording.spans(self) -> List<Span> {
   written = List.filled_by(@words.size, i => Span { start: i, end: i + 1, text: @words[i] })
     + @spelled
     + @joined
-  meant = written.flat_map(span => long_forms(span.text).map(text => Span { ..span, text }))
-  written + meant + @omissions()
+  meant = written.flat_map(span => span.meanings())
+  guessed = if meant.any(span => span.is_guess) { @guessed_omissions() } else { [] }
+  written + meant + @omissions() + guessed
+}
+
+// The endings that it has only once its typos are corrected, as "Tata Private Limted" does.
+fn Wording.guessed_omissions(self) -> List<Span> {
+  words: List<Text> = @words.map(word => corrections(word).first() else word)
+  var corrected = Wording { words, gaps: @gaps, outside: @outside }
+  corrected.add_endings()
+  corrected.endings
+    .filter(ending => not @endings.has(ending))
+    .map(ending => Span { ..ending, text: "", is_guess: true })
 }
 
 // A name that has nothing else keeps its titles, suffixes and remarks.
