@@ -409,6 +409,26 @@ test "a typo in a word such as Limited doesn't let an intake against a client cl
   expect_clearance(client, opponent, needs_review)
 }
 
+test "a word that one name splits doesn't let an intake against a client clear" with scenarios {
+  (a, b, needs_review) = each(
+    ("Wang Xiaoming", "Xiao Ming Wang", true),
+    ("Kim Min Jun", "Minjun Kim", true),
+    ("Mary Ann Smith", "Smith, Maryann", true),
+    ("Van der Berg, Jan", "Jan Vanderberg", true),
+    ("ATT Mobility", "AT & T", true),
+    ("xAI Labs", "X.AI", true),
+    ("Global Amazoncom", "Amazon.com", true),
+    ("Banque D Or", "D'Or", true),
+    ("Wang Xiaoming", "Jian Guo Wang", false),
+    ("Kim Min Jun", "Minjun Park", false),
+    ("xAI Labs", "Y.AI", false),
+    ("H&M", "HM Treasury", false),
+  )
+
+  (client, opponent) = each((a, b), (b, a))
+  expect_clearance(client, opponent, needs_review)
+}
+
 test "sharing only a title, a remark, a legal form or initials needs no review" with scenarios {
   (a, b) = each(
     ("Dr. Mary Smith", "Dr. Jane Doe"),
