@@ -1,7 +1,7 @@
 import codec
 import sha256
 import ./plain_likeness {
-  abbreviations, are_alike_as_written, meanings, often_mistyped, passed_over, plain_words,
+  abbreviations, are_alike_as_written, joinings, meanings, often_mistyped, passed_over, plain_words,
 }
 
 fn are_alike(a: Str, b: Str) -> Bool { Spelling(a).resembles(Spelling(b)) }
@@ -150,6 +150,55 @@ test "a hyphen or an ampersand at any place in a word hides no conflict" {
   }
 }
 
+// Each way to cut the word in two or three, except into single letters.
+fn cuts(word: Str, mark: Str) -> List<Text> {
+  var found = List<Text>()
+  for i in 1..word.size {
+    found.push("{word[..i]}{mark}{word[i..]}")
+    if word.size == 3 { continue }
+    for j in i + 1..word.size { found.push("{word[..i]}{mark}{word[i..j]}{mark}{word[j..]}") }
+  }
+
+  found
+}
+
+test "a word that's cut in two or three, at any place and by any mark, hides no conflict" {
+  mark = each(" ", ".", ". ", ", ", " & ", "/", " - ", "-", "+", " (Leeds) ", ") (")
+  for word in ["ATT", "Xiaoming", "Coop", "Sena", "AcmeLtd"] {
+    for cut in cuts(word, mark) {
+      expect are_alike("The {cut} Group", "Zenith {word}") and are_alike(word, "Zenith {cut} Labs")
+      expect are_alike("Dr. {cut} Wang Jr.", "Wong, J. {word}")
+      expect are_alike("Wang {cut} Northwind", "North Wind {word} Labs Wang")
+      expect not are_alike("{cut} Wang", "Zenith {word}")
+    }
+  }
+
+  for cut in cuts("Group", mark) {
+    expect are_alike("Acme {cut}", "Zenith Acme Group") and are_alike("{cut} Canada", "Group AB")
+    expect not are_alike("Acme {cut}", "Zenith Group")
+  }
+}
+
+test "split words count only as a word that they spell exactly, in at most three parts" {
+  expect not are_alike("Xiao Ming Wang", each("Wang Xiaomin", "Wang Xia Oming"))
+  expect not are_alike("Xi Ao Mi Ng Wang", "Wang Xiaoming")
+}
+
+test "a split word's parts, and the word itself, may be read in any of their ways" {
+  (a, b) = each(
+    ("A.T. & T.", "Mobility ATT"),
+    ("J.P. Morgan", "Chase JPMorgan"),
+    ("IB M", "Canada I.B.M."),
+    ("Xiao Ming Wang", "Wang Xi-Aoming"),
+    ("Xiao (Ming) Wang", "Wang Xiaoming"),
+    ("Warner Bros.", "Studio WarnerBros"),
+    ("Warner Bros.", "Studio WarnerBrothers"),
+    ("3 M", "Canada 3M"),
+  )
+
+  expect are_alike(a, b) and are_alike(b, a)
+}
+
 fn pick(choices: [Text], number: u8) -> Str { choices[Int(number) % choices.size] }
 
 // Each run of up to four of the picked pieces, so that the names have much in common.
@@ -170,20 +219,30 @@ const ordinary_pieces: List<Text> = [
   "Limted", "Holding", "Holdngs", "Golding", "Corprotion",
 ]
 
+const split_pieces: List<Text> = [
+  "Wal Mart", "Walmart", "Wallmart", "W", "Co Op", "Coop", "Coo", "B Q", "BQ", "Gro Up", "Group",
+]
+
 // A word may also be closed up, or give way to one that it stands for.
-fn rewordings(name: Str) -> Set<Text> {
-  Set.of(every_reading(name.words().map(word => {
+fn rewordings(name: Str) -> List<Text> {
+  every_reading(name.words().map(word => {
     others = if word.has('-') { [word.replace("-", "")] } else { meanings(word) }
     Part { written: word, others }
-  })))
+  }))
+}
+
+// The same, with any of the other name's words that this one splits.
+fn rewordings_beside(name: Str, other: Str) -> List<Text> {
+  known = Set.of(rewordings(other).flat_map(plain_words))
+  rewordings(name).flat_map(wording => joinings(plain_words(wording), known))
 }
 
 test "names of ordinary words are alike just when some rewordings of them are" (picks: [u8; 5]) {
-  names = names_from(ordinary_pieces, picks)
+  names = names_from(each(ordinary_pieces, split_pieces), picks)
   for a in names {
     for b in names {
-      expect are_alike(a, b)
-        == rewordings(a).any(x => rewordings(b).any(y => are_alike_as_written(x, y)))
+      (ours, theirs) = (rewordings_beside(a, b), rewordings_beside(b, a))
+      expect are_alike(a, b) == ours.any(x => theirs.any(y => are_alike_as_written(x, y)))
     }
   }
 }
@@ -439,6 +498,7 @@ test "letters spell a word only with periods, and aren't then its initials too" 
 test "a party is the same whatever its case, spacing, periods and commas" {
   expect identity(" Acme,  Ltd. ") == identity("ACME Ltd")
   expect identity("Acme Ltd") != identity("Acme GmbH")
+  expect read_the_same("Acme, Ltd.", "ACME Ltd") and read_the_same("J. Doe, PC", "J Doe PC")
   expect not is_name(each("", " ", ". ,", "a\nb", "\u{200b}", "a".repeat(201)))
 }
 

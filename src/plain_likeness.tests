@@ -67,6 +67,22 @@ pub fn meanings(written: Str) -> List<Text> {
     })
 }
 
+// Every way to write these words, in which two or three neighbors may be one of the `known` words.
+pub fn joinings(words: [Text], known: Set<Text>) -> List<Text> {
+  if words.is_empty() { return [""] }
+  var ways = List<Text>()
+  for count in 1..=min(3, words.size) {
+    first = words[..count].join("")
+    if count == 1 or (known.has(first) and not words[..count].all(is_letter)) {
+      ways.append(joinings(words[count..], known).map(rest => "{first} {rest}"))
+    }
+  }
+
+  ways
+}
+
+fn is_letter(word: Str) -> Bool { word.char_list() is [char] and unicode.is_letter(char) }
+
 // For a name that's all punctuation.
 fn as_one_word(name: Str) -> Text {
   shown = name.char_list().filter(char => not unicode.is_default_ignorable(char))
