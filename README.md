@@ -142,13 +142,16 @@ count as one word too, unless they're all single letters. Assn, Assoc, Bros, Int
 and Svcs count both as they're written and as Association, Associates, Brothers, International,
 Manufacturing, Management, National and Services. Assoc also counts as Association.
 
+Two or three neighboring words count as one word of the other name if together they spell it exactly,
+whatever divides them, unless they're all single letters. So "Xiao Ming Wang" matches "Wang
+Xiaoming", though not "Wang Xiaomin".
+
 A word that's one typo from Company, Corporation, Holding, Holdings, Incorporated or Limited, and has
 the same first letter, counts both as it's written and as that word. So "Acme Limted" matches "Acme
 Trading Ltd". Any other typo in a word that's passed over makes an ordinary word, so "Acme Lmted",
 "Acme Kimited" and "Acme Grop" don't.
 
 These pairs are known not to match, so give one form as a former name of the other:
-- "Van der Berg, Jan" and "Jan Vanderberg"
 - "华为" and "华为技术有限公司", since a beginning needs four characters
 - "Doe, Dr. Jane" and "Jane M. Doe"
 - "Smith Jr., John" and "John A. Smith"

@@ -1,9 +1,10 @@
 // Names of people and companies. `identity` is strict, and says when a lawyer means the same party
 // twice. `Spelling.resembles` is generous, and says when an officer has to take a look.
 import unicode
+import ./joins { Joinable }
 import ./phrases { Phrase, Step }
 import ./typos { Word }
-import ./wording { Wording }
+import ./wording { Span, Wording }
 
 pub type Name = Text where is_name(it), "must be one line of at most 200 characters, and not blank"
 
@@ -23,11 +24,17 @@ pub fn identity(name: Str) -> Text {
   unicode.name_key(unicode.words(kept).join(" "))
 }
 
-// A name that's ready to be compared with many others, in each of the ways that it can be read.
-pub type Spelling {
-  pub readonly name: Text,
+// A name that's ready to be compared with many others.
+pub type Spelling { pub readonly name: Text, readings: Readings }
+
+pub fn Spelling.new(name: Str) -> Spelling { Spelling { name, readings: Readings(Wording(name)) } }
+
+// The ways in which a name can be read.
+type Readings {
+  wording: Wording,
   // All of the name's words.
   whole: Phrase,
+  joinable: Joinable,
   // Just the words that set it apart. Readings that have none keep their common words instead, in a
   // phrase of their own.
   cores: List<Phrase>,
@@ -40,8 +47,7 @@ pub type Spelling {
   bare_openings: List<Text>,
 }
 
-pub fn Spelling.new(name: Str) -> Spelling {
-  found = Wording(name)
+fn Readings.new(take found: Wording) -> Readings {
   (spans, end) = (found.spans(), found.words.size)
   var all = List<Step>(), distinctive = List<Step>(), common = List<Step>()
   var passed_over = List<Word>()
@@ -64,9 +70,11 @@ pub fn Spelling.new(name: Str) -> Spelling {
   (common_core, doubtful) = (Phrase.of(common, end), found.doubtful_words())
   openings = found.first_words().filter(((word, _)) => common_words.has(word))
   is_bare = common_core is not none or not doubtful.is_empty()
-  Spelling {
-    name,
-    whole: Phrase.of(all, end) else panic("a name isn't blank"),
+  whole = Phrase.of(all, end) else panic("a name isn't blank")
+  Readings {
+    wording: found,
+    joinable: Joinable(whole),
+    whole,
     cores: [Phrase.of(distinctive, end, passed_over), common_core].filter_map(core => core),
     doubtful_words: doubtful.map(word => Word(word)),
     openings: openings.filter_map(((word, is_ending)) => if is_ending { none } else { word }),
@@ -78,7 +86,37 @@ pub fn Spelling.new(name: Str) -> Spelling {
 // likenesses, so that lapses the verdicts on undecided intakes.
 pub const likeness_version = 2
 
-pub fn Spelling.resembles(self, other: Spelling) -> Bool {
+pub fn Spelling.resembles(self, other: Spelling) -> Bool { @readings.resemble(other.readings) }
+
+inline fn Readings.resemble(self, other: Readings) -> Bool {
+  @are_like(other) or (@joinable.may_join_with(other.joinable) and @are_like_once_joined(other))
+}
+
+// Reads each name again with the other's words that it splits. That's slow, so it has to be of use.
+fn Readings.are_like_once_joined(self, other: Readings) -> Bool {
+  (ours, theirs) = (@joinable.find(@whole, other.whole), other.joinable.find(other.whole, @whole))
+  if ours.is_empty() and theirs.is_empty() { return false }
+  if not (@may_gain_by(ours, other, theirs) or other.may_gain_by(theirs, self, ours)) {
+    return false
+  }
+
+  if ours.is_empty() { return @are_like(other.with_joins(theirs)) }
+  if theirs.is_empty() { return @with_joins(ours).are_like(other) }
+  @with_joins(ours).are_like(other.with_joins(theirs))
+}
+
+fn Readings.may_gain_by(self, ours: [Step], other: Readings, theirs: [Step]) -> Bool {
+  not (@doubtful_words.is_empty() and @bare_openings.is_empty())
+    or ours.any(join => common_words.has(join.word.text()))
+    or @cores.any(core => core.may_gain_by(ours, other.whole, theirs))
+}
+
+fn Readings.with_joins(self, joins: [Step]) -> Readings {
+  spans = joins.map(join => Span { start: join.start, end: join.end, text: join.word.text() })
+  Readings(@wording.with_joined(spans))
+}
+
+fn Readings.are_like(self, other: Readings) -> Bool {
   @whole.is_close_to(other.whole)
     or @cores.any(ours => other.cores.any(theirs => cores_are_alike(ours, theirs)))
     or @doubtful_words.any(word => other.cores.any(core => core.keeps(word)))

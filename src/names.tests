@@ -1,7 +1,8 @@
 import codec
 import sha256
 import ./plain_likeness {
-  abbreviations, are_alike_as_written, joinings, meanings, often_mistyped, passed_over, plain_words,
+  abbreviations, are_alike_as_written, have_alike_wordings, joinings, meanings, often_mistyped,
+  passed_over, plain_words,
 }
 
 fn are_alike(a: Str, b: Str) -> Bool { Spelling(a).resembles(Spelling(b)) }
@@ -180,7 +181,7 @@ test "a word that's cut in two or three, at any place and by any mark, hides no 
 }
 
 test "split words count only as a word that they spell exactly, in at most three parts" {
-  expect not are_alike("Xiao Ming Wang", each("Wang Xiaomin", "Wang Xia Oming"))
+  expect not are_alike("Xiao Ming Wang", each("Wang Xiaomin", "Wang Xi Aoming"))
   expect not are_alike("Xi Ao Mi Ng Wang", "Wang Xiaoming")
 }
 
@@ -228,21 +229,28 @@ fn rewordings(name: Str) -> List<Text> {
   every_reading(name.words().map(word => {
     others = if word.has('-') { [word.replace("-", "")] } else { meanings(word) }
     Part { written: word, others }
-  }))
+  })).flat_map(wording => shortenings(plain_words(wording)))
+}
+
+// Limited is the one legal form among these pieces, and may be left off the end.
+fn shortenings(words: [Text]) -> List<Text> {
+  rest = words[..words.size - 1]
+  is_ending = words.last() == "limited" and rest is not [] | ["the"]
+  [words.join(" ")] + if is_ending { shortenings(rest) } else { [] }
 }
 
 // The same, with any of the other name's words that this one splits.
 fn rewordings_beside(name: Str, other: Str) -> List<Text> {
   known = Set.of(rewordings(other).flat_map(plain_words))
-  rewordings(name).flat_map(wording => joinings(plain_words(wording), known))
+  Set.of(rewordings(name).flat_map(wording => joinings(plain_words(wording), known))).keys()
 }
 
 test "names of ordinary words are alike just when some rewordings of them are" (picks: [u8; 5]) {
-  names = names_from(each(ordinary_pieces, split_pieces), picks)
+  names = Set.of(names_from(each(ordinary_pieces, split_pieces), picks))
   for a in names {
     for b in names {
-      (ours, theirs) = (rewordings_beside(a, b), rewordings_beside(b, a))
-      expect are_alike(a, b) == ours.any(x => theirs.any(y => are_alike_as_written(x, y)))
+      expect are_alike(a, b)
+        == have_alike_wordings(rewordings_beside(a, b), rewordings_beside(b, a))
     }
   }
 }
@@ -507,10 +515,11 @@ const wording_code: [u8] = embed "wording.stet"
 const phrases_code: [u8] = embed "phrases.stet"
 const typos_code: [u8] = embed "typos.stet"
 const letter_sets_code: [u8] = embed "letter_sets.stet"
+const joins_code: [u8] = embed "joins.stet"
 
 // No sample of names would notice every widening, so this fails at any edit of that code. If yours
 // could make more names alike, raise `likeness_version`. Either way, put the new digest here.
 test "likeness doesn't widen without a new version" {
-  code = concat([names_code, wording_code, phrases_code, typos_code, letter_sets_code])
-  expect (likeness_version, codec.hex(sha256.sha256(code)[..8])) == (2, "42737c4f805672a6")
+  code = concat([names_code, wording_code, phrases_code, typos_code, letter_sets_code, joins_code])
+  expect (likeness_version, codec.hex(sha256.sha256(code)[..8])) == (2, "0bd9ada09b66a269")
 }

@@ -23,12 +23,12 @@ fn Step.goes_with(self, other: Step) -> Bool {
 // A reading is any chain of steps from position 0 to `end`.
 pub type Phrase {
   // In order of their starts.
-  steps: List<Step>,
-  end: Size,
+  pub readonly steps: List<Step>,
+  pub readonly end: Size,
   // What some reading has, and what they all have. These rule out most phrases without a search.
   letters: LetterSet,
   sure_letters: LetterSet,
-  words: List<Word>,
+  pub readonly words: List<Word>,
   sure_words: List<Word>,
   // Words that its steps leave out, but that another phrase may have kept by misspelling them.
   passed_over: List<Word>,
@@ -93,6 +93,10 @@ pub fn Phrase.keeps(self, word: Word) -> Bool {
   })
 }
 
+pub fn Phrase.has_step(self, start: Size, end: Size, word: Word) -> Bool {
+  @steps.any(step => step.start == start and step.end == end and step.word == word)
+}
+
 fn Phrase.has_reading(self, may_take: fn(Step) -> Bool) -> Bool {
   var is_reached = List.filled(@end + 1, false)
   is_reached[0] = true
@@ -140,6 +144,19 @@ fn Phrase.is_within_sharing(self, ours: Step, other: Phrase, theirs: Step) -> Bo
         step.word.corresponds_to(each.word) and each.goes_with(theirs)
       }))
   })
+}
+
+// Whether joining words could make this like part of `other`, if that has its own joins too. One
+// that takes in no word that's left out changes only the spaces, so it can only put this within
+// `other`.
+pub fn Phrase.may_gain_by(self, ours: [Step], other: Phrase, theirs: [Step]) -> Bool {
+  @steps.any(step => step.is_silent() and ours.any(join => not join.goes_with(step)))
+    or @has_reading(step => {
+      step.is_silent()
+        or ours.any(join => not join.goes_with(step))
+        or other.words.any(word => step.word.corresponds_to(word))
+        or theirs.any(join => step.word.corresponds_to(join.word))
+    })
 }
 
 // Whether a reading of each is the same but for typos, once its spaces are taken out.

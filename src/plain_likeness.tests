@@ -35,6 +35,24 @@ pub fn are_alike_as_written(a: Str, b: Str) -> Bool {
     or is_opening_of(b, a)
 }
 
+pub fn have_alike_wordings(ours: [Text], theirs: [Text]) -> Bool {
+  ours.any(a => theirs.any(b => are_alike_as_written(a, b)))
+    or is_one_among_all(ours, theirs)
+    or is_one_among_all(theirs, ours)
+}
+
+// Each of their words counts in all of its ways at once, but a longer one that the two names share
+// is only that word, or one that's passed over.
+fn is_one_among_all(ours: [Text], theirs: [Text]) -> Bool {
+  ways = theirs.map(distinctive_words)
+  common = plain_words(theirs.join(" ")).filter(is_passed_over)
+  ours.map(distinctive_words).any(words => words.any(x => {
+    if x.char_count() == 1 { return words.all(word => ways.any(way => way.has(word))) }
+    sharing = ways.filter(way => way.any(y => are_close(x, y))).flat_map(way => way)
+    not sharing.is_empty() and are_among(words, Set.of(sharing + common).keys().join(" "))
+  }))
+}
+
 // A name that's all passed over goes by its first word.
 fn is_opening_of(a: Str, b: Str) -> Bool {
   first = plain_words(a).first_where(word => word != "the") else return false

@@ -1,15 +1,37 @@
 // Comparing two words, allowing for typos.
+import unicode
+import ./letter_sets
 
 // `letters` has a bit for each character, which several may share. `first` and the typos that its
 // length allows are kept beside it, since most comparisons need only those.
-pub type Word { pub readonly chars: List<Char>, first: Char?, typos: u8, letters: u64 }
+pub type Word {
+  pub readonly chars: List<Char>,
+  first: Char?,
+  typos: u8,
+  letters: u64,
+  pub readonly checksum: u32,
+}
 
 pub fn Word.new(text: Str) -> Word {
   var letters: u64 = 0
   for char in text.chars { letters |= u64(1) << bit_for(char) }
   chars = text.char_list()
-  Word { first: chars.first(), typos: u8(allowed(chars.size)), letters, chars }
+  Word {
+    first: chars.first(),
+    typos: u8(allowed(chars.size)),
+    letters,
+    checksum: letter_sets.checksum_of(chars),
+    chars,
+  }
 }
+
+pub fn Word.text(self) -> Text {
+  var text = ""
+  for char in @chars { text.push_char(char) }
+  text
+}
+
+pub fn Word.is_letter(self) -> Bool { @chars is [char] and unicode.is_letter(char) }
 
 pub fn bit_for(char: Char) -> Int { Int(char) % 61 }
 

@@ -27,15 +27,18 @@ const longest_form = legal_forms.map(form => form.size).max() else 0
 pub type Wording {
   // These have no case, accents or punctuation. There's always at least one.
   pub readonly words: List<Text> = [],
-  // What comes before each word, remarks aside.
+  // What comes before each word, remarks aside. It's emptied once the name has been read, so that
+  // "Acme, Ltd." and "Acme Ltd" are equal.
   gaps: List<Gap> = [],
   // The positions of the words that are in no remark.
   outside: List<Size> = [],
   remarks: List<Span> = [],
   endings: List<Span> = [],
+  // Those that it has only once its typos are corrected, as "Tata Private Limted" does.
+  guessed_endings: List<Span> = [],
   // The words that letters with periods between them spell.
   spelled: List<Span> = [],
-  // The words that hyphens or ampersands link, closed up.
+  // The words that hyphens or ampersands link, or that another name writes as one, closed up.
   joined: List<Span> = [],
 }
 
@@ -82,9 +85,15 @@ pub fn Wording.new(name: Str) -> Wording {
   if not word.is_empty() { found.add_word(word, gap) }
   if found.words.is_empty() { found.add_word(names.identity(name), gap) }
   found.add_endings()
+  found.add_guessed_endings()
   found.add_spelled(found.outside)
   found.add_joined(found.outside)
+  found.gaps = []
   found
+}
+
+pub fn Wording.with_joined(self, words: [Span]) -> Wording {
+  Wording { ..self, joined: @joined + words }
 }
 
 fn Wording.add_word(edit self, word: Str, gap: Gap) {
@@ -193,6 +202,16 @@ fn Wording.add_endings(edit self) {
   }
 }
 
+fn Wording.add_guessed_endings(edit self) {
+  if @words.all(word => corrections(word).is_empty()) { return }
+  words: List<Text> = @words.map(word => corrections(word).first() else word)
+  var corrected = Wording { words, gaps: copy @gaps, outside: copy @outside }
+  corrected.add_endings()
+  for ending in corrected.endings {
+    if not @endings.has(ending) { @guessed_endings.push(Span { ..ending, is_guess: true }) }
+  }
+}
+
 // A name can't begin with its ending, so "ASA" and "The Company" have none.
 fn Wording.is_first_word(self, index: Size) -> Bool {
   @outside[index] == 0 or (index == 1 and @words[@outside[0]] == "the")
@@ -230,19 +249,7 @@ pub fn Wording.spans(self) -> List<Span> {
   written = List.filled_by(@words.size, i => Span { start: i, end: i + 1, text: @words[i] })
     + @spelled
     + @joined
-  meant = written.flat_map(span => span.meanings())
-  guessed = if meant.any(span => span.is_guess) { @guessed_omissions() } else { [] }
-  written + meant + @omissions() + guessed
-}
-
-// The endings that it has only once its typos are corrected, as "Tata Private Limted" does.
-fn Wording.guessed_omissions(self) -> List<Span> {
-  words: List<Text> = @words.map(word => corrections(word).first() else word)
-  var corrected = Wording { words, gaps: @gaps, outside: @outside }
-  corrected.add_endings()
-  corrected.endings
-    .filter(ending => not @endings.has(ending))
-    .map(ending => Span { ..ending, text: "", is_guess: true })
+  written + written.flat_map(span => span.meanings()) + @omissions()
 }
 
 // A name that has nothing else keeps its titles, suffixes and remarks.
@@ -254,7 +261,7 @@ fn Wording.omissions(self) -> List<Span> {
     @endings.filter(ending => legal_forms.has(ending.text))
   }
 
-  parts.map(part => Span { ..part, text: "" })
+  (parts + @guessed_endings).map(part => Span { ..part, text: "" })
 }
 
 // In a name that's all titles, remarks and endings, one of those may really be the name, as in
