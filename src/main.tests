@@ -429,6 +429,32 @@ test "a word that one name splits doesn't let an intake against a client clear" 
   expect_clearance(client, opponent, needs_review)
 }
 
+test "names that end in the same legal form need a review only if the rest is alike"
+    with scenarios {
+  (a, b, needs_review) = each(
+    ("Allegro Sp. z o.o.", "Alegro Sp. z o.o.", true),
+    ("Cemex S.A. de C.V.", "Cemex Mexico S.A. de C.V.", true),
+    ("J. Smith P.C.", "John Smith P.C.", true),
+    ("Allegro Sp. z o.o.", "Orlen Sp. z o.o.", false),
+    ("Cemex S.A. de C.V.", "Grupo Bimbo S.A. de C.V.", false),
+    ("John A. Smith P.C.", "Adams P.C.", false),
+  )
+
+  (client, opponent) = each((a, b), (b, a))
+  expect_clearance(client, opponent, needs_review)
+}
+
+test "a name with a letter twice needs a review only if the other has it twice" with scenarios {
+  (a, b, needs_review) = each(
+    ("J&J", "J & J Snack Foods", true),
+    ("J&J", "Mary J. Blige", false),
+    ("J&J", "J.P. Morgan", false),
+  )
+
+  (client, opponent) = each((a, b), (b, a))
+  expect_clearance(client, opponent, needs_review)
+}
+
 test "sharing only a title, a remark, a legal form or initials needs no review" with scenarios {
   (a, b) = each(
     ("Dr. Mary Smith", "Dr. Jane Doe"),
