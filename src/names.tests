@@ -263,11 +263,23 @@ const odd_pieces: List<Text> = [
   "Dr.", "Sir", "Jr", "II", "(", ")", "(Leeds)", "()", "Jane", "Doe", "The", "Ltd", "S", "A", "J.",
 ]
 
+// A/S is the one form that overrides that rule and that these pieces can make.
+fn differ_before_a_s(a: Str, b: Str) -> Bool {
+  not are_alike_as_written(without_a_s(a) else return false, without_a_s(b) else return false)
+}
+
+fn without_a_s(name: Str) -> Text? {
+  var pieces = name.words().list()
+  pieces.remove(try pieces.find_last_where(piece => piece == "S"))
+  pieces.remove(try pieces.find_last_where(piece => piece == "A"))
+  pieces.join(" ")
+}
+
 test "names that are alike as written stay alike, however odd" (picks: [u8; 6]) {
   names = names_from(odd_pieces, picks)
   for a in names {
     for b in names {
-      expect are_alike(a, b) or not are_alike_as_written(a, b)
+      expect are_alike(a, b) or not are_alike_as_written(a, b) or differ_before_a_s(a, b)
       expect are_alike(a, b) == are_alike(b, a)
     }
   }
@@ -309,6 +321,80 @@ const known_endings: List<Text> = [
 test "each title and each ending may be left out" {
   for title in known_titles { expect are_alike("{title} Jane Doe", "Doe, Jane Ellen") }
   for ending in known_endings { expect are_alike("Jane Doe {ending}", "Doe, Jane Ellen") }
+}
+
+// The forms from A/S to s.r.o., each in the ways that it may be written.
+const ending_forms: List<List<Text>> = [
+  ["A/S", "AS", "a.s."],
+  ["Aktiengesellschaft"],
+  ["ApS"],
+  ["ASA", "A.S.A."],
+  ["Bhd"],
+  ["Ltda."],
+  ["OYJ"],
+  ["PC", ", P.C."],
+  [", PLLC", "P.L.L.C."],
+  ["Private Limited"],
+  ["Pvt. Ltd."],
+  [", S.A. de C.V.", "SA de CV"],
+  ["Sdn. Bhd."],
+  ["Société Anonyme", "societe-anonyme"],
+  ["Sp. z o.o.", "sp. z o. o.", "Sp zoo"],
+  ["s.r.o.", "SRO"],
+]
+
+// These are short, or have the initials of legal forms, or end in a letter that could begin one.
+const stems: List<Text> = [
+  "Allegro", "Alegro", "Orlen", "Cemex", "Cemex Mexico", "Adams", "John A. Smith", "J. Smith",
+  "Smith", "John S.", "IBM", "IBN", "M&S", "B.P.", "BP America", "P", "The Group", "Acme S.A.",
+]
+
+test "names that end in the same legal form are alike just when they are without it" {
+  ways = each(ending_forms)
+  for a in stems {
+    for b in stems {
+      expected = are_alike(a, b)
+      for way in ways {
+        expect are_alike("{a} {ways[0]}", "{b} {way}") == expected
+        expect are_alike("{a} {way} (Leeds)", "{b} {way}, Esq.")
+          == are_alike("{a} (Leeds)", "{b}, Esq.")
+      }
+    }
+  }
+}
+
+test "a legal form that only ends like the other name's isn't the same one" {
+  (a, b) = each(
+    ("Maybank Sdn Bhd", "Maybank Islamic Bhd"),
+    ("Acme S.A.S.", "Trading Acme A/S"),
+    ("Acme S. A. S.", "Trading Acme A/S"),
+    ("B.P. LLC", "America BP PLLC"),
+    ("K.I.A. S.A.", "Motors Kia ASA"),
+    ("John Asa, P.C.", "Asa P.C."),
+    ("John Asa ASA", "Asa ASA"),
+  )
+
+  expect are_alike(a, b) and are_alike(b, a)
+}
+
+test "a name of single letters needs each of them as often as it has it" {
+  var groups: List<List<Text>> = [[]]
+  for i in 0..13 {
+    for letter in ["J", "M", "Ю"] { groups.push(groups[i] + [letter]) }
+  }
+
+  frame = each("_", "The _ Group", "Dr. _ (Leeds) Ltd", "_ P.C.")
+  for ours in groups[1..] {
+    for theirs in groups {
+      expect are_alike(frame.replace("_", ours.join("&")), "Mary {theirs.join(". ")} Blige")
+        == ours.all(x => ours.count(y => y == x) <= theirs.count(y => y == x))
+    }
+  }
+}
+
+test "letters needn't be repeated in a name with another word, or in a part that's left out" {
+  expect are_alike(each("J. J. Blige", "J (J)", "J (J&J)"), "Mary J. Blige")
+  expect are_alike("M&S A/S", "Foods M&S") and are_alike("1&1", "Fund 1")
 }
 
 const remarks: List<Text> = ["(b. 1970)", "(Leeds)", "(of York (retired))", "（UK）", "(Jane)"]
@@ -409,6 +495,16 @@ const plain_names: List<Text> = [
   "Jane Doe", "Jane M. Doe", "Mary Doe", "Mary Smith", "Jane", "Leeds", "Smith Leeds", "M Smith",
 ]
 
+fn have_alike_readings(a: [Part], b: [Part]) -> Bool {
+  every_reading(a).any(x => every_reading(b).any(y => are_alike_as_written(x, y)))
+}
+
+// Leaves out the last part that's written in one of these ways, if there is one.
+fn without(parts: [Part], ways: [Text]) -> List<Part>? {
+  at = try parts.find_last_where(part => ways.has(part.written))
+  parts[..at] + parts[at + 1..]
+}
+
 test "names are alike just when some readings of them are" (
   ours: (u8, List<Extra>),
   theirs: (u8, List<Extra>),
@@ -416,7 +512,10 @@ test "names are alike just when some readings of them are" (
 ) {
   a = parts_of(pick(plain_names, ours.0), [shared] + ours.1.first_items(2))
   b = parts_of(pick(plain_names, theirs.0), [shared] + theirs.1.first_items(2))
-  expected = every_reading(a).any(x => every_reading(b).any(y => are_alike_as_written(x, y)))
+  expected = have_alike_readings(a, b) and ending_forms.all(ways => {
+    have_alike_readings(without(a, ways) else return true, without(b, ways) else return true)
+  })
+
   expect are_alike(written_out(a), written_out(b)) or not expected
 
   // Without commas, the dotted letters of neighboring parts could spell one more word.

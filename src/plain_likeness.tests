@@ -47,6 +47,7 @@ fn is_one_among_all(ours: [Text], theirs: [Text]) -> Bool {
   ways = theirs.map(distinctive_words)
   common = plain_words(theirs.join(" ")).filter(is_passed_over)
   ours.map(distinctive_words).any(words => words.any(x => {
+    if words.all(is_letter) { return false }
     if x.char_count() == 1 { return words.all(word => ways.any(way => way.has(word))) }
     sharing = ways.filter(way => way.any(y => are_close(x, y))).flat_map(way => way)
     not sharing.is_empty() and are_among(words, Set.of(sharing + common).keys().join(" "))
@@ -135,6 +136,10 @@ fn is_initial(a: Str, b: Str) -> Bool { a.char_count() == 1 and b.starts_with(a)
 fn are_among(ours: [Text], other: Str) -> Bool {
   theirs = telling_words(other)
   common = plain_words(other).filter(word => word.size >= 4 and is_passed_over(word))
+  if ours.all(is_letter) {
+    return ours.all(x => ours.count(y => y == x) <= theirs.count(y => y == x))
+  }
+
   if ours.all(x => theirs.has(x)) { return true }
   ours.all(
     x => theirs.any(y => are_close(x, y) or is_initial(x, y) or is_initial(y, x))
