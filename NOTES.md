@@ -14,7 +14,9 @@ None.
 5. A different spelling or a former name doesn't hide a conflict. Nor does a listed title, suffix or
    legal form, a remark in brackets, or periods between letters, if it would be found without them.
 6. Only a compliance officer reviews and decides, and a released decision never changes.
-7. Names that are alike just as they're written are always alike, and likeness goes both ways.
+7. Names that are alike just as they're written are alike, and likeness goes both ways. But two that
+   end in the same legal form, of those from A/S to s.r.o. in README.md, are alike only if they are
+   with it left out of both. That overrides every other rule of likeness.
 8. Every name and former name in the answers reaches the map, unless a correction cuts it off. A
    cleared intake becomes a matter of its team, with the same id and every name on its map.
 9. An officer can clear any undecided intake that has a whole map, no open question, no standing
@@ -68,11 +70,16 @@ None.
   "J.R. Ewing" is like "J.K. Ewing".
 - A name of only titles, suffixes, remarks and legal forms is compared as written, and also without
   its legal forms. Its titles and endings match ordinary words too, so "Dr. Asa" is like "Asa Smith".
-- A name of single letters is like any name that has each of them as a word, so "H&M" is like
-  "H&M Sweden". One that has only passed-over words is like any name that begins with the same one,
-  "the" aside, so "SAS AB" is like "SAS Institute", though not "Zenith SAS".
+- A name of single letters is like any name that has each of them as a word, as often as it does. So
+  "J&J" is like "J & J Snack Foods", though not "Mary J. Blige". A digit is needed only once.
+- A name that has only passed-over words is like any name that begins with the same one, "the"
+  aside, so "SAS AB" is like "SAS Institute", though not "Zenith SAS".
 - A title is at the start if only titles and remarks come before it. A suffix or a legal form is at
   the end if only suffixes, legal forms and remarks follow it, and it isn't the name's first word.
+- For rule 7, a name's legal form is the longest that fits, with no typo. So "Sdn Bhd" and "Bhd"
+  differ, as do "S.A.S." and "A/S". "M&S A/S" ends in A/S, and "N.A.S.A." in no form. Names that end
+  in several of the same forms have to be alike without each in turn, and a form that's repeated is
+  left out once.
 - Dotted letters spell one word, and one more for each group that spaces set apart, as in
   "I.B.M. U.K.". The word may stop where a legal form starts, as in "B. P. p. l. c.".
 - A remark may come between the parts of a split word. A part, or the other name's word, may be one

@@ -133,6 +133,9 @@ something. Case doesn't matter.
   Oy, plc, Pte, Pty, SA, SARL, SAS, SE, SpA and Srl. So are "and", "group", "holding", "holdings",
   "of" and "the".
 
+Two names that end in the same legal form, of those from A/S to s.r.o., are alike only if they are
+with it left out of both. So "Allegro Sp. z o.o." doesn't match "Orlen Sp. z o.o.".
+
 Any other title, suffix or legal form counts as an ordinary word, so "Rev. Jane Doe" doesn't match
 "Jane M. Doe". Give the name without it as a former name.
 

@@ -25,9 +25,19 @@ pub fn identity(name: Str) -> Text {
 }
 
 // A name that's ready to be compared with many others.
-pub type Spelling { pub readonly name: Text, readings: Readings }
+pub type Spelling { pub readonly name: Text, readings: Readings, stems: List<Stem> }
 
-pub fn Spelling.new(name: Str) -> Spelling { Spelling { name, readings: Readings(Wording(name)) } }
+// A name without one of the legal forms that it ends in.
+type Stem { form: Text, readings: Readings }
+
+pub fn Spelling.new(name: Str) -> Spelling {
+  found = Wording(name)
+  stems = found.form_positions().map(((form, positions)) => {
+    Stem { form, readings: Readings(Wording(name, left_out: positions)) }
+  })
+
+  Spelling { name, readings: Readings(found), stems }
+}
 
 // The ways in which a name can be read.
 type Readings {
@@ -86,7 +96,13 @@ fn Readings.new(take found: Wording) -> Readings {
 // likenesses, so that lapses the verdicts on undecided intakes.
 pub const likeness_version = 2
 
-pub fn Spelling.resembles(self, other: Spelling) -> Bool { @readings.resemble(other.readings) }
+// A legal form that both names end in would give them a word in common, and initials for the rest.
+// So they have to be alike without it too.
+pub fn Spelling.resembles(self, other: Spelling) -> Bool {
+  @stems.all(ours => other.stems.all(theirs => {
+    ours.form != theirs.form or ours.readings.resemble(theirs.readings)
+  })) and @readings.resemble(other.readings)
+}
 
 inline fn Readings.resemble(self, other: Readings) -> Bool {
   @are_like(other) or (@joinable.may_join_with(other.joinable) and @are_like_once_joined(other))

@@ -363,12 +363,23 @@ test "names that end in the same legal form are alike just when they are without
   }
 }
 
+test "a shared legal form overrides the other rules" {
+  (a, b) = each(
+    ("Jane M. Doe A.S.A. ASA", "Mary Smith A.S.A."),
+    ("Mr ASA", "ASA Trading ASA"),
+    ("MS Sp. z o.o.", "Orlen Sp. z o.o."),
+  )
+
+  expect not are_alike(a, b) and not are_alike(b, a)
+}
+
 test "a legal form that only ends like the other name's isn't the same one" {
   (a, b) = each(
     ("Maybank Sdn Bhd", "Maybank Islamic Bhd"),
     ("Acme S.A.S.", "Trading Acme A/S"),
     ("Acme S. A. S.", "Trading Acme A/S"),
     ("B.P. LLC", "America BP PLLC"),
+    ("Friends of N.A.S.A.", "NASA ASA"),
     ("K.I.A. S.A.", "Motors Kia ASA"),
     ("John Asa, P.C.", "Asa P.C."),
     ("John Asa ASA", "Asa ASA"),
@@ -434,6 +445,14 @@ fn written_out(parts: [Part], between: Str = " ") -> Text {
 
 fn with_extras(name: Str, extras: [Extra]) -> Text { written_out(parts_of(name, extras)) }
 
+// After a title or a remark, a name's own ASA is a legal form. If the other name gains that form,
+// it's left out of both.
+fn loses_own_asa(name: Str, ours: [Extra], theirs: [Extra]) -> Bool {
+  plain_words(name).join("").trim_prefix("the").starts_with("asa")
+    and not with_extras(name, ours).starts_with(name)
+    and theirs.any(extra => extra is :ending(n) and pick(known_endings, n) is "ASA" | "A.S.A.")
+}
+
 // Between them, these are alike in each way that names can be.
 const conflicts: List<(Text, Text)> = [
   ("Jane M. Doe", "Jane Doe"),
@@ -456,6 +475,7 @@ test "nothing that may be added to names hides a conflict" (
   theirs: List<Extra>,
 ) {
   for (a, b) in conflicts {
+    if loses_own_asa(a, ours, theirs) { continue }
     (x, y) = (with_extras(a, ours), with_extras(b, theirs))
     expect are_alike(x, y) and are_alike(y, x)
   }
@@ -474,6 +494,7 @@ test "a name is like itself with more words after it" (
 ) {
   for name in Set.of(names_from(first_words, picks)) {
     for shorter in [name, "The {name}", "{name} Holdings"] {
+      if loses_own_asa(shorter, ours.first_items(3), theirs.first_items(3)) { continue }
       x = with_extras(shorter, ours.first_items(3))
       y = with_extras("{name} Canada", theirs.first_items(3))
       expect are_alike(x, y) and are_alike(y, x)
@@ -568,6 +589,7 @@ test "periods between letters hide no conflict" (
   theirs: ([Dotting; 2], List<Extra>),
 ) {
   for (a, b) in conflicts_of_letters {
+    if loses_own_asa(dotted(a, ours.0), ours.1, theirs.1) { continue }
     (x, y) = (with_extras(dotted(a, ours.0), ours.1), with_extras(dotted(b, theirs.0), theirs.1))
     expect are_alike(x, y) and are_alike(y, x)
   }
@@ -580,7 +602,7 @@ test "each run of letters is a word or initials, whichever the others are" {
     ("I. B. M. U.K.", "UK Trading IBM"),
     ("Mr N.A.S.A SA", "Friends of N.A.S.A."),
     ("(Oslo) ASA", "A. (Leeds) S. A. Trading"),
-    ("Jane M. Doe A.S.A. ASA", "Mary Smith A.S.A."),
+    ("Jane M. Doe U.S.A. USA", "Mary Smith U.S.A."),
     ("I.B. M.", "Canada IBM"),
     ("Big Blue (I.B.M.)", "IBM"),
   )
@@ -620,5 +642,5 @@ const joins_code: [u8] = embed "joins.stet"
 // could make more names alike, raise `likeness_version`. Either way, put the new digest here.
 test "likeness doesn't widen without a new version" {
   code = concat([names_code, wording_code, phrases_code, typos_code, letter_sets_code, joins_code])
-  expect (likeness_version, codec.hex(sha256.sha256(code)[..8])) == (2, "0bd9ada09b66a269")
+  expect (likeness_version, codec.hex(sha256.sha256(code)[..8])) == (2, "3f7850ce37b42c6f")
 }

@@ -135,6 +135,20 @@ fn Phrase.is_exactly_within(self, ours: Step, other: Phrase) -> Bool {
     and @has_reading(
       step => step.goes_with(ours) and (step.is_silent() or other.words.has(step.word))
     )
+    and not @needs_more_letters(ours, other)
+}
+
+// Whether what's left of a reading with this step is single letters, and has one of them more often
+// than `other` does.
+fn Phrase.needs_more_letters(self, ours: Step, other: Phrase) -> Bool {
+  left = @steps.filter_map(step => {
+    is_optional = step.end - step.start > 1
+      or @steps.any(each => each.leaves_out(step) and each.goes_with(ours))
+    if is_optional { none } else { step.word }
+  })
+
+  left.all(word => word.is_letter())
+    and left.any(word => left.count(each => each == word) > other.words.count(each => each == word))
 }
 
 fn Phrase.is_within_sharing(self, ours: Step, other: Phrase, theirs: Step) -> Bool {

@@ -14,14 +14,14 @@ pub const common_forms: List<Text> = [
   "sas", "se", "spa", "srl",
 ]
 
-// Each is written without spaces or punctuation, since any may come between its letters.
-const legal_forms: Set<Text> = Set.of(
-  common_forms + [
-    "aktiengesellschaft", "aps", "as", "asa", "bhd", "ltda", "oyj", "pc", "pllc", "privatelimited",
-    "pvtltd", "sadecv", "sdnbhd", "societeanonyme", "spzoo", "sro",
-  ]
-)
+// These count only at the end. Each is written without spaces or punctuation, since any may come
+// between its letters.
+const final_forms: List<Text> = [
+  "aktiengesellschaft", "aps", "as", "asa", "bhd", "ltda", "oyj", "pc", "pllc", "privatelimited",
+  "pvtltd", "sadecv", "sdnbhd", "societeanonyme", "spzoo", "sro",
+]
 
+const legal_forms: Set<Text> = Set.of(common_forms + final_forms)
 const longest_form = legal_forms.map(form => form.size).max() else 0
 
 pub type Wording {
@@ -36,6 +36,8 @@ pub type Wording {
   endings: List<Span> = [],
   // Those that it has only once its typos are corrected, as "Tata Private Limted" does.
   guessed_endings: List<Span> = [],
+  // The last place where it ends in each of `final_forms`.
+  forms: List<Span> = [],
   // The words that letters with periods between them spell.
   spelled: List<Span> = [],
   // The words that hyphens or ampersands link, or that another name writes as one, closed up.
@@ -60,8 +62,10 @@ table widened(gap: Gap, is_period: Bool, is_space: Bool) -> Gap {
   _                         | _    | _    => :other
 }
 
-pub fn Wording.new(name: Str) -> Wording {
+// Reads the name as if it didn't have the words at the positions in `left_out`.
+pub fn Wording.new(name: Str, left_out: [Size] = []) -> Wording {
   var found = Wording {}, word = "", gap = Gap.nothing, open_brackets = List<(Size, Gap)>()
+  var position: Size = 0
   for char in text_search.fold(unicode.nfkd(name.replace("™", " "))).chars {
     if char is '\'' | '’' | 'ʼ' or unicode.is_default_ignorable(char) { continue }
     if not char.is_space() and not unicode.is_punctuation_or_symbol(char) {
@@ -70,7 +74,11 @@ pub fn Wording.new(name: Str) -> Wording {
     }
 
     if not word.is_empty() {
-      found.add_word(replace(edit word, ""), replace(edit gap, :nothing))
+      is_kept = not left_out.has(position)
+      if is_kept { found.add_word(word, gap) }
+      word.clear()
+      gap = if is_kept { :nothing } else { :other }
+      position += 1
     }
 
     if char == '(' { open_brackets.push((found.words.size, gap)) }
@@ -82,12 +90,13 @@ pub fn Wording.new(name: Str) -> Wording {
     }
   }
 
-  if not word.is_empty() { found.add_word(word, gap) }
+  if not word.is_empty() and not left_out.has(position) { found.add_word(word, gap) }
   if found.words.is_empty() { found.add_word(names.identity(name), gap) }
   found.add_endings()
   found.add_guessed_endings()
   found.add_spelled(found.outside)
   found.add_joined(found.outside)
+  found.add_forms()
   found.gaps = []
   found
 }
@@ -210,6 +219,46 @@ fn Wording.add_guessed_endings(edit self) {
   for ending in corrected.endings {
     if not @endings.has(ending) { @guessed_endings.push(Span { ..ending, is_guess: true }) }
   }
+}
+
+// Where endings overlap, this takes the longest. So "Sdn Bhd" isn't "Bhd", and "S.A.S." isn't
+// "A/S".
+fn Wording.add_forms(edit self) {
+  var start = @words.size
+  for last in reverse @outside {
+    if last >= start { continue }
+    ending =
+      @endings.last_where(each => each.end == last + 1 and not @borrows_letter(each)) else break
+    if @ends_spelled_word(ending) { break }
+    start = ending.start
+    if final_forms.has(ending.text) and @forms.all(form => form.text != ending.text) {
+      @forms.push(ending)
+    }
+  }
+}
+
+// Whether this is a shorter ending and a letter of the name, as SAS is in "M&S A/S".
+fn Wording.borrows_letter(self, ending: Span) -> Bool {
+  is_one_letter(@words[ending.start]) and @endings.any(shorter => {
+    shorter.end == ending.end and shorter.start > ending.start and @is_set_apart(shorter)
+  })
+}
+
+// Whether it's only the last letters of a longer word, as ASA is in "N.A.S.A.".
+fn Wording.ends_spelled_word(self, ending: Span) -> Bool {
+  @spelled.any(word => ending.is_part_of(word) and word.start < ending.start)
+    and not @is_set_apart(ending)
+}
+
+// An ending isn't if the same period or space comes before its first letter as after it.
+fn Wording.is_set_apart(self, ending: Span) -> Bool {
+  at = ending.start
+  not is_one_letter(@words[at]) or @gaps[at] is :other or @gaps[at] != @gaps[at + 1]
+}
+
+// Each of `final_forms` that it ends in, with the positions of that form's words.
+pub fn Wording.form_positions(self) -> List<(Text, List<Size>)> {
+  @forms.map(form => (form.text, @outside.filter(at => form.start <= at < form.end)))
 }
 
 // A name can't begin with its ending, so "ASA" and "The Company" have none.
