@@ -5,8 +5,14 @@ import ./letter_sets { TextSet }
 import ./phrases { Phrase, Step }
 import ./typos { Word }
 
-// A phrase's words, and what its runs of words spell. These rule out most phrases without a search.
-pub type Joinable { words: TextSet = TextSet(), runs: TextSet = TextSet() }
+pub type Joinable {
+  // A phrase's words of more than one character, each once.
+  words: List<Word> = [],
+  // Those words, what its runs spell, and its letters. These rule out most words without a search.
+  whole: TextSet = TextSet(),
+  runs: TextSet = TextSet(),
+  letters: u64 = 0,
+}
 
 // What the runs of one length spell, and what those spell that aren't all single letters.
 type Spelled { all: TextSet = TextSet(), mixed: TextSet = TextSet() }
@@ -31,7 +37,12 @@ pub fn Joinable.new(phrase: Phrase) -> Joinable {
       two = one.followed_by(step.word)
       found.runs.add(two.mixed)
       one = Spelled { all: TextSet.of(0) }.followed_by(step.word)
-      found.words.add(one.mixed)
+    }
+
+    found.letters |= step.word.letters
+    if step.word.chars.size > 1 {
+      found.words.push_unique(step.word)
+      found.whole.add(TextSet.of(step.word.checksum))
     }
 
     runs_to[step.end].0.add(one)
@@ -42,15 +53,15 @@ pub fn Joinable.new(phrase: Phrase) -> Joinable {
 }
 
 pub inline fn Joinable.may_join_with(self, other: Joinable) -> Bool {
-  @runs.may_meet(other.words) or other.runs.may_meet(@words)
+  @runs.may_meet(other.whole) or other.runs.may_meet(@whole)
 }
 
 // The steps that `phrase`, which this was made from, lacks for the words of `other` that it splits.
-pub fn Joinable.find(self, phrase: Phrase, other: Phrase) -> List<Step> {
+pub fn Joinable.find(self, phrase: Phrase, other: Joinable) -> List<Step> {
   var joins = List<Step>()
-  for i, word in other.words {
-    may_be_split = word.chars.size > 1 and @runs.may_meet(TextSet.of(word.checksum))
-    if may_be_split and not other.words[..i].has(word) { add_joins(edit joins, phrase, word) }
+  for word in other.words {
+    if (word.letters & ~@letters) != 0 { continue }
+    if @runs.may_meet(TextSet.of(word.checksum)) { add_joins(edit joins, phrase, word) }
   }
 
   joins
@@ -79,6 +90,9 @@ fn Run.after(self, step: Step, word: Word) -> Run? {
 fn add_joins(edit joins: List<Step>, phrase: Phrase, word: Word) {
   var runs = List<Run>()
   for step in phrase.steps {
+    if (step.word.letters & ~word.letters) != 0 { continue }
+    runs.retain(run => run.end >= step.start)
+
     // The step may continue any run so far, or else begin one.
     count = runs.size
     for i in 0..=count {

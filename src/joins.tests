@@ -44,7 +44,7 @@ test "the search finds what listing every run finds" (
 
   for text in texts {
     other = Phrase.of([Step { start: 0, end: 1, word: Word(text) }], 1) else continue
-    found = Joinable(phrase).find(phrase, other)
+    found = Joinable(phrase).find(phrase, Joinable(other))
     expect Set.of(found) == Set.of(expected.filter(join => join.word == Word(text)))
     expect found.is_empty() or Joinable(phrase).may_join_with(Joinable(other))
   }

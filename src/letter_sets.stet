@@ -23,8 +23,8 @@ pub inline fn LetterSet.is_in(self, other: LetterSet) -> Bool {
 }
 
 // Each of two typos brings in at most one letter, and two pairs.
-pub inline fn LetterSet.is_nearly_in(self, other: LetterSet) -> Bool {
-  has_at_most_two(@letters & ~other.letters) and @count_pairs_outside(other) <= 4
+pub inline fn LetterSet.is_nearly_in(self, other: LetterSet, spare_pairs: Int = 0) -> Bool {
+  has_at_most_two(@letters & ~other.letters) and @count_pairs_outside(other) <= 4 + spare_pairs
 }
 
 fn LetterSet.count_pairs_outside(self, other: LetterSet) -> Int {
@@ -34,7 +34,7 @@ fn LetterSet.count_pairs_outside(self, other: LetterSet) -> Int {
 }
 
 // Clearing the lowest bit twice is quicker than counting them all.
-fn has_at_most_two(bits: u64) -> Bool {
+pub fn has_at_most_two(bits: u64) -> Bool {
   rest = bits & (bits -% 1)
   (rest & (rest -% 1)) == 0
 }

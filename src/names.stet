@@ -41,7 +41,8 @@ pub fn Spelling.new(name: Str) -> Spelling {
 
 // The ways in which a name can be read.
 type Readings {
-  wording: Wording,
+  // It's seldom read, so it's kept out of the way of the processor's cache.
+  wording: Frozen<Wording>,
   // All of the name's words.
   whole: Phrase,
   joinable: Joinable,
@@ -78,14 +79,17 @@ fn Readings.new(take found: Wording) -> Readings {
   }
 
   (common_core, doubtful) = (Phrase.of(common, end), found.doubtful_words())
-  openings = found.first_words().filter(((word, _)) => common_words.has(word))
+  openings = found.first_words(spans).filter(((word, _)) => common_words.has(word))
   is_bare = common_core is not none or not doubtful.is_empty()
   whole = Phrase.of(all, end) else panic("a name isn't blank")
+  var cores = List<Phrase>()
+  if Phrase.of(distinctive, end, passed_over) is some(core) { cores.push(core) }
+  if common_core is some(core) { cores.push(core) }
   Readings {
-    wording: found,
+    wording: Frozen.of(found),
     joinable: Joinable(whole),
     whole,
-    cores: [Phrase.of(distinctive, end, passed_over), common_core].filter_map(core => core),
+    cores,
     doubtful_words: doubtful.map(word => Word(word)),
     openings: openings.filter_map(((word, is_ending)) => if is_ending { none } else { word }),
     bare_openings: if is_bare { openings.map(((word, _)) => word) } else { [] },
@@ -110,7 +114,8 @@ inline fn Readings.resemble(self, other: Readings) -> Bool {
 
 // Reads each name again with the other's words that it splits. That's slow, so it has to be of use.
 fn Readings.are_like_once_joined(self, other: Readings) -> Bool {
-  (ours, theirs) = (@joinable.find(@whole, other.whole), other.joinable.find(other.whole, @whole))
+  ours = @joinable.find(@whole, other.joinable)
+  theirs = other.joinable.find(other.whole, @joinable)
   if ours.is_empty() and theirs.is_empty() { return false }
   if not (@may_gain_by(ours, other, theirs) or other.may_gain_by(theirs, self, ours)) {
     return false
@@ -132,7 +137,7 @@ fn Readings.with_joins(self, joins: [Step]) -> Readings {
   Readings(@wording.with_joined(spans))
 }
 
-fn Readings.are_like(self, other: Readings) -> Bool {
+inline fn Readings.are_like(self, other: Readings) -> Bool {
   @whole.is_close_to(other.whole)
     or @cores.any(ours => other.cores.any(theirs => cores_are_alike(ours, theirs)))
     or @doubtful_words.any(word => other.cores.any(core => core.keeps(word)))

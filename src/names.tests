@@ -642,5 +642,5 @@ const joins_code: [u8] = embed "joins.stet"
 // could make more names alike, raise `likeness_version`. Either way, put the new digest here.
 test "likeness doesn't widen without a new version" {
   code = concat([names_code, wording_code, phrases_code, typos_code, letter_sets_code, joins_code])
-  expect (likeness_version, codec.hex(sha256.sha256(code)[..8])) == (2, "3f7850ce37b42c6f")
+  expect (likeness_version, codec.hex(sha256.sha256(code)[..8])) == (2, "507538218196ddbc")
 }

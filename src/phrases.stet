@@ -28,6 +28,9 @@ pub type Phrase {
   // What some reading has, and what they all have. These rule out most phrases without a search.
   letters: LetterSet,
   sure_letters: LetterSet,
+  // The letters of its longest sure word, and those that a word with a counterpart here may have.
+  telling_letters: u64,
+  offered_letters: u64,
   pub readonly words: List<Word>,
   sure_words: List<Word>,
   // Words that its steps leave out, but that another phrase may have kept by misspelling them.
@@ -39,7 +42,24 @@ pub fn Phrase.of(take steps: List<Step>, end: Size, passed_over: [Word] = []) ->
   steps.sort_by(step => step.start)
   (letters, sure_letters) = try letters_of(steps, end)
   words = steps.filter_map(step => if step.is_silent() { none } else { step.word })
-  Phrase { end, letters, sure_letters, words, sure_words: sure_words_of(steps), passed_over, steps }
+  sure_words = sure_words_of(steps)
+  telling_letters = sure_words.max_by(word => word.chars.size)?.letters else 0
+
+  // An initial is the counterpart of words with any letters.
+  var offered_letters = if words.any(word => word.chars.size == 1) { u64.max_value() } else { 0 }
+  for word in words { offered_letters |= word.letters }
+  for word in passed_over { offered_letters |= word.letters }
+  Phrase {
+    end,
+    letters,
+    sure_letters,
+    telling_letters,
+    offered_letters,
+    words,
+    sure_words,
+    passed_over,
+    steps,
+  }
 }
 
 // What the chains of steps to one position all say, and a bit for each letter that one ends with.
@@ -112,9 +132,11 @@ fn Phrase.has_reading(self, may_take: fn(Step) -> Bool) -> Bool {
 // Letters that spell the shared word can't serve as initials too, or "U.S. Steel" would be within
 // "U.S. Bank".
 pub inline fn Phrase.is_within(self, other: Phrase) -> Bool {
-  @sure_words.all(
-    word => other.words.any(theirs => word.corresponds_to(theirs)) or other.passes_over(word)
-  ) and @has_reading_within(other)
+  letter_sets.has_at_most_two(@telling_letters & ~other.offered_letters)
+    and @sure_words.all(
+      word => other.words.any(theirs => word.corresponds_to(theirs)) or other.passes_over(word)
+    )
+    and @has_reading_within(other)
 }
 
 inline fn Phrase.passes_over(self, word: Word) -> Bool {
@@ -160,17 +182,19 @@ fn Phrase.is_within_sharing(self, ours: Step, other: Phrase, theirs: Step) -> Bo
   })
 }
 
-// Whether joining words could make this like part of `other`, if that has its own joins too. One
-// that takes in no word that's left out changes only the spaces, so it can only put this within
-// `other`.
+// This is false only if no reading with `ours` can be close to, begin or be within one of `other`'s
+// with `theirs`, whatever words that leaves out.
 pub fn Phrase.may_gain_by(self, ours: [Step], other: Phrase, theirs: [Step]) -> Bool {
-  @steps.any(step => step.is_silent() and ours.any(join => not join.goes_with(step)))
-    or @has_reading(step => {
-      step.is_silent()
-        or ours.any(join => not join.goes_with(step))
-        or other.words.any(word => step.word.corresponds_to(word))
-        or theirs.any(join => step.word.corresponds_to(join.word))
-    })
+  // A join changes more than spaces only if it takes in a word that was left out. It then changes a
+  // pair of letters at each end, and so does each gap in `other`.
+  may_line_up = @steps.any(step => step.is_silent() and ours.any(join => not join.goes_with(step)))
+    and @sure_letters.is_nearly_in(other.letters, 2 * ours.size + other.end / 2)
+  may_line_up or @has_reading(step => {
+    step.is_silent()
+      or ours.any(join => not join.goes_with(step))
+      or other.words.any(word => step.word.corresponds_to(word))
+      or theirs.any(join => step.word.corresponds_to(join.word))
+  })
 }
 
 // Whether a reading of each is the same but for typos, once its spaces are taken out.

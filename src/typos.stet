@@ -8,7 +8,7 @@ pub type Word {
   pub readonly chars: List<Char>,
   first: Char?,
   typos: u8,
-  letters: u64,
+  pub readonly letters: u64,
   pub readonly checksum: u32,
 }
 
@@ -53,7 +53,9 @@ pub inline fn Word.is_close_to(self, other: Word) -> Bool {
 }
 
 pub fn are_one_apart(a: Str, b: Str) -> Bool {
-  a != b and are_within(1, a.char_list(), b.char_list())
+  (a.char_count() - b.char_count()).abs() <= 1
+    and a != b
+    and are_within(1, a.char_list(), b.char_list())
 }
 
 // Tries each kind of typo at the first place where the two differ.

@@ -284,21 +284,30 @@ const often_mistyped: List<Text> = [
 ]
 
 fn corrections(word: Str) -> List<Text> {
-  often_mistyped.filter(meant => word.get(0) == meant.get(0) and typos.are_one_apart(word, meant))
-}
+  var found = List<Text>()
+  for meant in often_mistyped {
+    if word.get(0) == meant.get(0) and typos.are_one_apart(word, meant) { found.push(meant) }
+  }
 
-fn Span.meanings(self) -> List<Span> {
-  long_forms(@text).map(text => Span { ..self, text })
-    + corrections(@text).map(text => Span { ..self, text, is_guess: true })
+  found
 }
 
 // Each word as it's written, each word that several make up, each word that one of those stands
 // for, and each part that may be left out.
 pub fn Wording.spans(self) -> List<Span> {
-  written = List.filled_by(@words.size, i => Span { start: i, end: i + 1, text: @words[i] })
-    + @spelled
-    + @joined
-  written + written.flat_map(span => span.meanings()) + @omissions()
+  var spans = List.filled_by(@words.size, i => Span { start: i, end: i + 1, text: @words[i] })
+  spans.extend(@spelled)
+  spans.extend(@joined)
+
+  var meant = List<Span>()
+  for span in spans {
+    for text in long_forms(span.text) { meant.push(Span { ..span, text }) }
+    for text in corrections(span.text) { meant.push(Span { ..span, text, is_guess: true }) }
+  }
+
+  spans.append(meant)
+  spans.append(@omissions())
+  spans
 }
 
 // A name that has nothing else keeps its titles, suffixes and remarks.
@@ -321,11 +330,11 @@ pub fn Wording.doubtful_words(self) -> List<Text> {
 }
 
 // The words that the name may begin with, once titles, remarks and "the" are passed over. Each
-// comes with whether it's an ending too.
-pub fn Wording.first_words(self) -> List<(Text, Bool)> {
+// comes with whether it's an ending too. `spans` are its own, which are slow to list again.
+pub fn Wording.first_words(self, spans: [Span]) -> List<(Text, Bool)> {
   after_titles = @leading_titles().last()?.end else 0
   latest = @outside.first_where(at => at >= after_titles and @words[at] != "the") else @words.size
-  @spans()
+  spans
     .filter(span => span.start <= latest and span.text is not "" | "the")
     .map(span => (span.text, @endings.has(span)))
 }
