@@ -79,7 +79,7 @@ None.
 - For rule 7, a name's legal form is the longest that fits, with no typo. So "Sdn Bhd" and "Bhd"
   differ, as do "S.A.S." and "A/S". "M&S A/S" ends in A/S, and "N.A.S.A." in no form. Names that end
   in several of the same forms have to be alike without each in turn, and a form that's repeated is
-  left out once.
+  left out once. A last name can be taken for a form, so "J. Asa" isn't like "John Asa".
 - Dotted letters spell one word, and one more for each group that spaces set apart, as in
   "I.B.M. U.K.". The word may stop where a legal form starts, as in "B. P. p. l. c.".
 - A remark may come between the parts of a split word. A part, or the other name's word, may be one
@@ -99,10 +99,12 @@ None.
 - Answers are reused only as an intake opens, and not for a question that a later answer or party
   raises. If they would be refused, the request gets that refusal and opens nothing.
 - A match shows the entity's strongest tie to each side, which is to one party, through one holder.
-  Its path is the strongest chain, and its stake is that of all of that holder's chains together.
+  Its path is the strongest chain, or very nearly, and its stake adds up all of that holder's chains.
   Among equals, it goes by the order that the parties had when they or their sides last changed. So
   reordering them changes no match, though the lawyer's map may then show another of the equal ties.
   A map that's too tangled to draw in that order goes by the present one.
+- The path is chosen by rounded shares. If two chains' stakes differ by less than about two parts in
+  a million for each holding in them, it may be the weaker one. The stake is exact either way.
 - A review settles a match only while the entity's names, and the stakes and paths that it shows,
   are as they were reviewed, and the matter hasn't been amended. So an owner's verdict still counts
   if it turns out to own a second opponent, unless its match then shows that tie: a larger stake, or
@@ -119,7 +121,8 @@ None.
   again if its parties and its match come back.
 - A release that widens likeness gives every match of an undecided intake a new id, so all of those
   verdicts lapse, and its conflicts stand under their old ids. A decided intake's matches keep their
-  ids and verdicts.
+  ids and verdicts, unless the release changes which of a prospect's entities are alike. One whose
+  names are no longer alike isn't listed, but its verdicts stay on record.
 - A `conflict` stands under its match's id, even if that match changes or goes. It can still be
   withdrawn by that id, but that settles no match, so one that comes back is unreviewed.
 - A clearance's refusals come in the order `decided`, `unanswered`, `outdated_map`, `changed`,
@@ -135,4 +138,7 @@ None.
   budget, as with 500 owners of a party that has 500 subsidiaries.
 - Reusing answers may take up to 60 seconds. If that's too little, nothing is opened.
 - A request's body is at most 2 MB, so a matter with very long names fits fewer parties.
-- An intake with more than about a million matches can't be screened, and so can only be declined.
+- A screening has to end within 60 seconds, and find no more than about a million matches. Similar
+  names use up the time long before that: 30 open intakes for one group of 900, with 27,000 matches
+  each, get 504 for their matches and 503 on clearing, and 20 take most of a minute for each page.
+  An intake that can't be screened can't be reviewed or cleared, but can still be declined.

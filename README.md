@@ -249,11 +249,11 @@ between those two is only tested.
 - That whole interviews end, in any order of answers, on generated webs of ownership.
 - That reusing answers gives the interview that a lawyer would get by copying them one at a time,
   on generated webs of ownership, and that the earlier intake's verdicts don't count for the new one.
-- That no listed title, suffix or legal form, remark or periods hide a conflict, and that likeness
-  goes both ways. Each listed word is tried, and generated names are compared with a model that has
-  its own lists of words.
-- Names with more words after them, with a hyphen in a word, or with a typo in a common word that
-  both names have. Other typos and punctuation can hide a conflict (REVIEWS.md).
+- The rules above for titles, suffixes, legal forms, remarks, periods and abbreviations, and that
+  likeness goes both ways. Each listed word is tried, and generated names are compared with a model
+  that has its own lists of words.
+- Names with more words after them, with a word that's split at any place, with each kind of typo in
+  a word such as Limited, or of single letters that repeat.
 - That a review lapses when the entity's names, stake or path change, or the matter is amended. The
   same goes for a change of the named parties or their sides, but not of their order.
 - Which changes to a prospect lapse a review, and that no others do, against a model.
@@ -267,8 +267,12 @@ between those two is only tested.
 - The largest inputs:
   - Comparing 1,000 names with 100,000 in matters or prospects takes 4 to 8 seconds. Thousands of
     names that each have a dozen or more titles or remarks can take over 30.
+  - Pairs of names take 5 to 25 times as long if they share a word that either one splits or
+    hyphenates, so 1,000 such names against 10,000 take 4 to 20 seconds.
+  - Each legal form from A/S to s.r.o. adds a reading of its name, so 1,000 names that each end in
+    all 16 get 507 `over_memory`.
   - A prospect with 1,000 long names that are all like the intake's takes about 7 seconds by itself.
-    Each page of matches takes that time again.
+    Each page of matches takes that time again. NOTES.md says when there are too many to screen.
   - Reusing answers takes under 0.1 seconds for 997 direct subsidiaries, but up to about 20 for a
     chain of 600 to 1,000 companies. Other writers wait for that only if the intake to reuse changes
     meanwhile, as when a newer one clears.

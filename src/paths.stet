@@ -19,7 +19,8 @@ fn cost_of(holding: Holding) -> u32 {
 }
 
 // Returns the holdings from the tie's party up to the holder that it goes through, and from there
-// down to the entity. Where several chains add up to the stake, this is the strongest.
+// down to the entity. Where several chains add up to the stake, this is the strongest, to
+// within the rounding of `cost_of`.
 pub fn Paths.connecting(self, entity: Size, tie: Tie) -> List<Holding> {
   @chain(tie.through, tie.party).reversed() + @chain(tie.through, entity)
 }
