@@ -380,6 +380,7 @@ test "a legal form that only ends like the other name's isn't the same one" {
     ("Acme S. A. S.", "Trading Acme A/S"),
     ("B.P. LLC", "America BP PLLC"),
     ("Friends of N.A.S.A.", "NASA ASA"),
+    ("N. A. (b. 1970) S. A. S.A.", "Friends of NASA ASA"),
     ("K.I.A. S.A.", "Motors Kia ASA"),
     ("John Asa, P.C.", "Asa P.C."),
     ("John Asa ASA", "Asa ASA"),
@@ -642,5 +643,5 @@ const joins_code: [u8] = embed "joins.stet"
 // could make more names alike, raise `likeness_version`. Either way, put the new digest here.
 test "likeness doesn't widen without a new version" {
   code = concat([names_code, wording_code, phrases_code, typos_code, letter_sets_code, joins_code])
-  expect (likeness_version, codec.hex(sha256.sha256(code)[..8])) == (2, "507538218196ddbc")
+  expect (likeness_version, codec.hex(sha256.sha256(code)[..8])) == (2, "91b420b0524e3551")
 }

@@ -253,7 +253,9 @@ fn Wording.ends_spelled_word(self, ending: Span) -> Bool {
 // An ending isn't if the same period or space comes before its first letter as after it.
 fn Wording.is_set_apart(self, ending: Span) -> Bool {
   at = ending.start
-  not is_one_letter(@words[at]) or @gaps[at] is :other or @gaps[at] != @gaps[at + 1]
+  if not is_one_letter(@words[at]) or @gaps[at] is :other { return true }
+  next = @outside.first_where(position => position > at) else panic("no ending is one letter")
+  @gaps[at] != @gaps[next]
 }
 
 // Each of `final_forms` that it ends in, with the positions of that form's words.
