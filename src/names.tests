@@ -7,6 +7,12 @@ import ./plain_likeness {
 
 fn are_alike(a: Str, b: Str) -> Bool { Spelling(a).resembles(Spelling(b)) }
 
+// This reads each name once, since one that has many legal forms is slow to read.
+fn are_alike_both_ways(a: Str, b: Str) -> Bool {
+  (ours, theirs) = (Spelling(a), Spelling(b))
+  ours.resembles(theirs) and theirs.resembles(ours)
+}
+
 test "spellings of one name are alike" {
   (a, b) = each(
     ("Acme Ltd", "ACME, Inc."),
@@ -478,7 +484,7 @@ test "nothing that may be added to names hides a conflict" (
   for (a, b) in conflicts {
     if loses_own_asa(a, ours, theirs) { continue }
     (x, y) = (with_extras(a, ours), with_extras(b, theirs))
-    expect are_alike(x, y) and are_alike(y, x)
+    expect are_alike_both_ways(x, y)
   }
 }
 
@@ -592,7 +598,7 @@ test "periods between letters hide no conflict" (
   for (a, b) in conflicts_of_letters {
     if loses_own_asa(dotted(a, ours.0), ours.1, theirs.1) { continue }
     (x, y) = (with_extras(dotted(a, ours.0), ours.1), with_extras(dotted(b, theirs.0), theirs.1))
-    expect are_alike(x, y) and are_alike(y, x)
+    expect are_alike_both_ways(x, y)
   }
 }
 
