@@ -84,7 +84,7 @@ None.
   "I.B.M. U.K.". The word may stop where a legal form starts, as in "B. P. p. l. c.".
 - A remark may come between the parts of a split word. A part, or the other name's word, may be one
   that's spelled, hyphenated or abbreviated, so "A.T. & T." is like "ATT Mobility", as "AT & T" is.
- shares on the map would pass 100%, or if another answer gives
+- An answer is refused if a company's shares on the map would pass 100%, or if another answer gives
   the same holding a different share. To change a share that two answers give, first take it out of
   one.
 - If a correction cuts someone off from the parties, they leave the map. The answers about them are
