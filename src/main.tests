@@ -106,6 +106,26 @@ test "an answer that's refused says why, and changes nothing" with scenarios {
   })
 }
 
+test "an answer can't give a holding another share, or list an entity twice" with scenarios {
+  with_server(() => {
+    ann = firm.lawyer("ann", "tax")
+    intake = firm.open_intake(ann, "Acme", "Rival")
+    _ = answer(ann, intake, owners("Acme", [("Parent", "60%")]))
+    before = ann.get(intake).body
+
+    other_share = answer(ann, intake, subsidiaries("Parent", [("Acme", "61%")]))
+    expect other_share.status() == 409 and other_share.text_at("error") == "contradiction"
+    expect other_share.text_at("message") == "another answer gives Parent a different share of Acme"
+
+    twice = answer(ann, intake, subsidiaries("Parent", [("Child", "10%"), ("CHILD", "10%")]))
+    expect twice.status() == 400 and twice.text_at("error") == "named_twice"
+    expect twice.text_at("message") == "CHILD is in the list twice"
+
+    expect ann.get(intake).body == before
+    expect answer(ann, intake, subsidiaries("Parent", [("Acme", "3/5")])).status() == 200
+  })
+}
+
 test "an owner that a correction has cut off doesn't keep its shares" with scenarios {
   with_server(() => {
     ann = firm.lawyer("ann", "tax")

@@ -61,3 +61,28 @@ test "ADMIN_NAME names an account whatever its case, as logging in does" with sc
     expect firm.admin().get("/staff").status() == 200
   })
 }
+
+test "a replaced administrator can still log in, but can't be given a post" with scenarios {
+  with_server(() => {
+    restart_naming("chief")
+    (root, chief) = (enter("/login", "root"), enter("/login", "chief").client)
+    expect root.client.get("/me").text_at("name") == "root"
+
+    refused = chief.put("/staff/{root.id}", officer_post)
+    expect refused.status() == 409 and refused.text_at("error") == "is_administrator"
+  })
+}
+
+test "someone who has no post sees no case, and can log out" with scenarios {
+  with_server(() => {
+    carl = enter("/join", "carl")
+    for path in ["/intakes", "/matters"] {
+      refused = carl.client.get(path)
+      expect refused.status() == 403 and refused.text_at("error") == "no_post"
+    }
+
+    expect firm.admin().delete("/staff/{carl.id}").status() == 404
+    expect carl.client.post("/logout", "").status() == 204
+    expect carl.client.get("/me").status() == 401
+  })
+}
