@@ -257,7 +257,7 @@ between those two is only tested.
 - That a review lapses when the entity's names, stake or path change, or the matter is amended. The
   same goes for a change of the named parties or their sides, but not of their order.
 - Which changes to a prospect lapse a review, and that no others do, against a model.
-- That reviews lapse when `names.likeness_version` goes up. Raising it is the job of whoever widens
+- That reviews lapse when `likeness.likeness_version` goes up. Raising it is the job of whoever widens
   likeness, and a test fails at any edit of that code to remind them.
 - Withdrawals, their refusals and the list of reviews, against a plain record of verdicts.
 - The upgrades, on data that earlier releases wrote.

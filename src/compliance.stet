@@ -8,6 +8,7 @@ import ./clearing { has_no_open_match, has_no_standing_conflict }
 import ./decisions { Obstacle }
 import ./docket { Decision, Message, Outcome }
 import ./intake_views
+import ./likeness
 import ./match_views { MatchView }
 import ./names { Name }
 import ./paging { Page, PageSize }
@@ -319,7 +320,7 @@ pub fn reply_to_decide(
     message: new.message,
     officer: officer.id,
     at: now,
-    likeness_version: names.likeness_version,
+    likeness_version: likeness.likeness_version,
     keep_prospect: new.keep_prospect,
   }
 

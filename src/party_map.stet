@@ -3,6 +3,7 @@ part proofs/party_map
 
 import ./answers { Answer, NamedParty, Refusal, Side, Stakes }
 import ./fraction { Fraction }
+import ./likeness
 import ./names { Name }
 import ./ownership { Budget, Holding, OverOwned, Ownership, TooTangled }
 
@@ -30,7 +31,7 @@ pub data Tie { side: Side, party: Size, through: Size, stake: Fraction }
 
 // Whether screening this entity compares the name.
 pub spec fn Entity.goes_by(self, name: Name) -> Bool {
-  @name == name or names.read_the_same(@name, name) or @former_names.has(name)
+  @name == name or likeness.read_the_same(@name, name) or @former_names.has(name)
 }
 
 pub spec fn PartyMap.has_name(self, name: Name) -> Bool {
@@ -92,7 +93,7 @@ fn PartyMap.lists(self, name: Name) -> Bool {
 fn Entity.has_spelling(self, name: Name) -> Bool {
   claim result == @goes_by(name)
 
-  names.read_the_same(@name, name) or @former_names.has(name)
+  likeness.read_the_same(@name, name) or @former_names.has(name)
 }
 
 pub fn draw(parties: [NamedParty], given: [Answer]) -> PartyMap {

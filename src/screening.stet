@@ -11,7 +11,8 @@ import ./answers { Answer, NamedParty, Side, roster }
 import ./docket { Docket }
 import ./intake_views { EntityView, HoldingView }
 import ./interview { Interview }
-import ./names { Name, Spelling }
+import ./likeness { Spelling }
+import ./names { Name }
 import ./party_map { Entity, PartyMap }
 import ./paths { Paths }
 import ./prospects { Prospect, Source }
@@ -33,7 +34,7 @@ pub fn Subject.new(intake_id: Str, interview: Interview) -> Subject {
     parties: interview.parties_in_first_order(),
     answers: interview.answers.values(),
     map: interview.map,
-    likeness_version: names.likeness_version,
+    likeness_version: likeness.likeness_version,
   }
 }
 

@@ -11,7 +11,7 @@ test "a match has another id under each version of likeness" {
 
   subject = Subject("i", Interview([client("Acme"), opponent("Globex")], Fraction(1, 4)))
   var ids = Set<Text>()
-  for likeness_version in 0..=names.likeness_version + 1 {
+  for likeness_version in 0..=likeness.likeness_version + 1 {
     found = screen(olga, state.register, state.docket, Subject { ..subject, likeness_version })
     expect ids.add(found.matches[0].id)
   }

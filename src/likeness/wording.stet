@@ -1,28 +1,11 @@
 // A name's words, and the parts of it that a comparison may leave out or read as one word.
 import text_search
 import unicode
-import ./names
+import ../names
 import ./typos
-
-const titles: Set<Text> = Set.of(["dame", "dr", "miss", "mr", "mrs", "ms", "prof", "sir"])
-const suffixes: Set<Text> = Set.of(["esq", "ii", "iii", "iv", "jr", "sr"])
-
-// These legal forms are common words too, so they're passed over wherever they stand.
-pub const common_forms: List<Text> = [
-  "ab", "ag", "bv", "co", "company", "corp", "corporation", "gmbh", "inc", "incorporated", "kg",
-  "kk", "limited", "llc", "llp", "lp", "ltd", "na", "nv", "oy", "plc", "pte", "pty", "sa", "sarl",
-  "sas", "se", "spa", "srl",
-]
-
-// These count only at the end. Each is written without spaces or punctuation, since any may come
-// between its letters.
-const final_forms: List<Text> = [
-  "aktiengesellschaft", "aps", "as", "asa", "bhd", "ltda", "oyj", "pc", "pllc", "privatelimited",
-  "pvtltd", "sadecv", "sdnbhd", "societeanonyme", "spzoo", "sro",
-]
-
-const legal_forms: Set<Text> = Set.of(common_forms + final_forms)
-const longest_form = legal_forms.map(form => form.size).max() else 0
+import ./word_lists {
+  final_forms, legal_forms, long_forms, longest_form, often_mistyped, suffixes, titles,
+}
 
 pub type Wording {
   // These have no case, accents or punctuation. There's always at least one.
@@ -267,23 +250,6 @@ pub fn Wording.form_positions(self) -> List<(Text, List<Size>)> {
 fn Wording.is_first_word(self, index: Size) -> Bool {
   @outside[index] == 0 or (index == 1 and @words[@outside[0]] == "the")
 }
-
-table long_forms(word: Str) -> List<Text> {
-  "assn"  => ["association"]
-  "assoc" => ["associates", "association"]
-  "bros"  => ["brothers"]
-  "intl"  => ["international"]
-  "mfg"   => ["manufacturing"]
-  "mgmt"  => ["management"]
-  "natl"  => ["national"]
-  "svcs"  => ["services"]
-  else    => []
-}
-
-// Shorter words, such as SARL, are one typo from too many names.
-const often_mistyped: List<Text> = [
-  "company", "corporation", "holding", "holdings", "incorporated", "limited",
-]
 
 fn corrections(word: Str) -> List<Text> {
   var found = List<Text>()

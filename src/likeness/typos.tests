@@ -1,4 +1,4 @@
-import ./plain_likeness { are_close, distance }
+import ../plain_likeness { are_close, distance }
 
 test "typos are counted as the table counts them, for all short words" {
   var words: List<Text> = [""]
