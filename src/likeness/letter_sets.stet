@@ -1,13 +1,22 @@
 // The letters of a text, and its pairs of neighboring letters in either order. Comparing these
 // rules out most texts quickly. Each letter or pair has a bit, which several may share.
 
+// Both are the largest primes that fit, in 64 bits and in 256, since a prime spreads numbers
+// evenly. So no letter has bit 61, 62 or 63.
+const letter_bits = 61
+const pair_bits = 251
+
+pub fn bit_for(char: Char) -> Int { Int(char) % letter_bits }
+
 pub type LetterSet { letters: u64 = 0, pairs: [u64; 4] = [0; 4] }
 
 pub fn LetterSet.new() -> LetterSet { LetterSet {} }
 
 // Adds a letter, and its pair with the one before it. Both are given as the numbers of their bits.
 pub fn LetterSet.add(edit self, before: Int, letter: Int) {
-  pair = (before + 61) * (letter + 61) % 251
+  // A product is the same in either order. Its factors are raised so that neither is 0, which would
+  // give all of that letter's pairs one bit.
+  pair = (before + letter_bits) * (letter + letter_bits) % pair_bits
   @letters |= u64(1) << letter
   @pairs[pair / 64] |= u64(1) << (pair % 64)
 }
@@ -37,41 +46,4 @@ fn LetterSet.count_pairs_outside(self, other: LetterSet) -> Int {
 pub fn has_at_most_two(bits: u64) -> Bool {
   rest = bits & (bits -% 1)
   (rest & (rest -% 1)) == 0
-}
-
-// A text's checksum is four sums of its characters, of six bits each. An empty text's is 0.
-pub fn checksum_of(chars: [Char]) -> u32 {
-  var sums: u32 = 0
-  for char in chars {
-    mixed = u32(Int(char)) *% 0x9e37_79b1
-    sums = (sums + (((mixed ^ (mixed >> 15)) *% 0x85eb_ca6b) & 0x3f3f_3f3f)) & 0x3f3f_3f3f
-  }
-
-  sums
-}
-
-// Some texts, with a bit for each of each one's sums. So adding a word to them all is a rotation.
-pub type TextSet { sums: [u64; 4] = [0; 4] }
-
-pub fn TextSet.new() -> TextSet { TextSet {} }
-pub fn TextSet.of(checksum: u32) -> TextSet { TextSet { sums: [1; 4] }.followed_by(checksum) }
-
-pub fn TextSet.followed_by(self, checksum: u32) -> TextSet {
-  var longer = TextSet()
-  for i in 0..4 {
-    longer.sums[i] = @sums[i].rotate_left((checksum >> (8 * i)) & 63)
-  }
-
-  longer
-}
-
-pub fn TextSet.add(edit self, other: TextSet) {
-  for i in 0..4 { @sums[i] |= other.sums[i] }
-}
-
-// This is false only if they have no text in common.
-pub inline fn TextSet.may_meet(self, other: TextSet) -> Bool {
-  var least = u64.max_value()
-  for i in 0..4 { least = min(least, @sums[i] & other.sums[i]) }
-  least != 0
 }

@@ -73,7 +73,7 @@ fn letters_of(steps: [Step], end: Size) -> (LetterSet, LetterSet)? {
   for step in steps {
     var said = copy said_by[step.start] else continue
     for char in step.word.chars {
-      (letter, is_sure) = (typos.bit_for(char), said.last.count_ones() == 1)
+      (letter, is_sure) = (letter_sets.bit_for(char), said.last.count_ones() == 1)
       if is_sure { said.sure.add(said.last.trailing_zeros(), letter) }
       while said.last != 0 {
         possible.add(said.last.trailing_zeros(), letter)

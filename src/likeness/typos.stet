@@ -1,6 +1,7 @@
 // Comparing two words, allowing for typos.
 import unicode
 import ./letter_sets
+import ./text_sets
 
 // `letters` has a bit for each character, which several may share. `first` and the typos that its
 // length allows are kept beside it, since most comparisons need only those.
@@ -14,13 +15,13 @@ pub type Word {
 
 pub fn Word.new(text: Str) -> Word {
   var letters: u64 = 0
-  for char in text.chars { letters |= u64(1) << bit_for(char) }
+  for char in text.chars { letters |= u64(1) << letter_sets.bit_for(char) }
   chars = text.char_list()
   Word {
     first: chars.first(),
     typos: u8(allowed(chars.size)),
     letters,
-    checksum: letter_sets.checksum_of(chars),
+    checksum: text_sets.checksum_of(chars),
     chars,
   }
 }
@@ -32,8 +33,6 @@ pub fn Word.text(self) -> Text {
 }
 
 pub fn Word.is_letter(self) -> Bool { @chars is [char] and unicode.is_letter(char) }
-
-pub fn bit_for(char: Char) -> Int { Int(char) % 61 }
 
 // No word is allowed more typos than one of this length.
 pub const long_word = 8
