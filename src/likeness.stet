@@ -1,9 +1,10 @@
 // Whether two names are so alike that an officer has to take a look.
 import ./likeness/joins { Joinable }
-import ./likeness/phrases { Phrase, Step }
+import ./likeness/phrases { Phrase }
+import ./likeness/steps { Step }
 import ./likeness/typos { Word }
 import ./likeness/word_lists { common_words }
-import ./likeness/wording { Span, Wording }
+import ./likeness/wording { Wording }
 import ./names { Name }
 
 // A name that's ready to be compared with many others.
@@ -41,27 +42,26 @@ type Readings {
 }
 
 fn Readings.new(take found: Wording) -> Readings {
-  (spans, end) = (found.spans(), found.words.size)
-  var all = List<Step>(), distinctive = List<Step>(), common = List<Step>()
+  (all, end) = (found.steps(), found.words.size)
+  var distinctive = List<Step>(), common = List<Step>()
   var passed_over = List<Word>()
 
   // The letters of a final S.A. aren't initials. But in "M&S A/S" the first S may still be one.
   dotted_form = without_dotted_form(found.words).size
   if dotted_form < end { distinctive.push(Step.silent(dotted_form, end)) }
-  last_omission = spans.filter(span => span.text.is_empty()).map(span => span.start).max() else 0
+  last_omission =
+    all.filter_map(step => if step.is_silent() { step.start } else { none }).max() else 0
   not_initials = max(dotted_form, last_omission)
 
-  for span in spans {
-    step = Step { start: span.start, end: span.end, word: Word(span.text), is_guess: span.is_guess }
-    is_common = step.is_silent() or common_words.has(span.text) or span.start >= not_initials
+  for step in all {
+    is_common = step.is_silent() or common_words.has(step.text()) or step.start >= not_initials
     distinctive.push(if is_common { step.silenced() } else { step })
     if is_common { common.push(step) }
-    if is_common and typos.allowed(span.text.size) > 0 { passed_over.push(step.word) }
-    all.push(step)
+    if is_common and typos.allowed(step.word.chars.size) > 0 { passed_over.push(step.word) }
   }
 
   (common_core, doubtful) = (Phrase.of(common, end), found.doubtful_words())
-  openings = found.first_words(spans).filter(((word, _)) => common_words.has(word))
+  openings = found.first_words(all).filter(((word, _)) => common_words.has(word))
   is_bare = common_core is not none or not doubtful.is_empty()
   whole = Phrase.of(all, end) else panic("a name isn't blank")
   var cores = List<Phrase>()
@@ -72,7 +72,7 @@ fn Readings.new(take found: Wording) -> Readings {
     joinable: Joinable(whole),
     whole,
     cores,
-    doubtful_words: doubtful.map(word => Word(word)),
+    doubtful_words: doubtful,
     openings: openings.filter_map(((word, is_ending)) => if is_ending { none } else { word }),
     bare_openings: if is_bare { openings.map(((word, _)) => word) } else { [] },
   }
@@ -110,14 +110,11 @@ fn Readings.are_like_once_joined(self, other: Readings) -> Bool {
 
 fn Readings.may_gain_by(self, ours: [Step], other: Readings, theirs: [Step]) -> Bool {
   not (@doubtful_words.is_empty() and @bare_openings.is_empty())
-    or ours.any(join => common_words.has(join.word.text()))
+    or ours.any(join => common_words.has(join.text()))
     or @cores.any(core => core.may_gain_by(ours, other.whole, theirs))
 }
 
-fn Readings.with_joins(self, joins: [Step]) -> Readings {
-  spans = joins.map(join => Span { start: join.start, end: join.end, text: join.word.text() })
-  Readings(@wording.with_joined(spans))
-}
+fn Readings.with_joins(self, joins: [Step]) -> Readings { Readings(@wording.with_joined(joins)) }
 
 inline fn Readings.are_like(self, other: Readings) -> Bool {
   @whole.is_close_to(other.whole)

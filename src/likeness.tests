@@ -648,5 +648,5 @@ test "likeness doesn't widen without a new version" {
     if file.ends_with(".stet") { code.extend(contents) }
   }
 
-  expect (likeness_version, codec.hex(sha256.sha256(code)[..8])) == (2, "839185b8e9667335")
+  expect (likeness_version, codec.hex(sha256.sha256(code)[..8])) == (2, "5d94cfe6525b2114")
 }

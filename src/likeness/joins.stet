@@ -1,7 +1,8 @@
 // Finding where two or three of a name's words in a row spell one of another name's exactly. Single
 // letters alone spell nothing. Any remarks may come between the words, which makes too many runs to
 // list, so they're searched for one word at a time.
-import ./phrases { Phrase, Step }
+import ./phrases { Phrase }
+import ./steps { Step }
 import ./text_sets { TextSet }
 import ./typos { Word }
 

@@ -1,24 +1,8 @@
 // Words that can be read in several ways. Each optional word doubles the number of readings, so
 // they're searched and never listed.
 import ./letter_sets { LetterSet }
+import ./steps { Step }
 import ./typos { Word }
-
-// A way from one position among a name's words to a later one. It says a word, or if that's empty,
-// it leaves out the words between them. It's a guess if it takes one of the words for a typo.
-pub data Step { start: Size, end: Size, word: Word, is_guess: Bool = false } where start < end
-
-pub fn Step.silent(start: Size, end: Size) -> Step { Step { start, end, word: Word("") } }
-pub fn Step.silenced(self) -> Step { Step { ..self, word: Word("") } }
-pub fn Step.is_silent(self) -> Bool { @word.chars.is_empty() }
-
-fn Step.leaves_out(self, other: Step) -> Bool {
-  @is_silent() and @start <= other.start and other.end <= @end
-}
-
-// Whether one reading could take both.
-fn Step.goes_with(self, other: Step) -> Bool {
-  @end <= other.start or other.end <= @start or self == other
-}
 
 // A reading is any chain of steps from position 0 to `end`.
 pub type Phrase {

@@ -2,7 +2,8 @@
 import text_search
 import unicode
 import ../names
-import ./typos
+import ./steps { Step }
+import ./typos { Word }
 import ./word_lists {
   final_forms, legal_forms, long_forms, longest_form, often_mistyped, suffixes, titles,
 }
@@ -15,24 +16,16 @@ pub type Wording {
   gaps: List<Gap> = [],
   // The positions of the words that are in no remark.
   outside: List<Size> = [],
-  remarks: List<Span> = [],
-  endings: List<Span> = [],
+  remarks: List<Step> = [],
+  endings: List<Step> = [],
   // Those that it has only once its typos are corrected, as "Tata Private Limted" does.
-  guessed_endings: List<Span> = [],
+  guessed_endings: List<Step> = [],
   // The last place where it ends in each of `final_forms`.
-  forms: List<Span> = [],
+  forms: List<Step> = [],
   // The words that letters with periods between them spell.
-  spelled: List<Span> = [],
+  spelled: List<Step> = [],
   // The words that hyphens or ampersands link, or that another name writes as one, closed up.
-  joined: List<Span> = [],
-}
-
-// The words from `start` up to `end` may be read as `text`, or left out if that's empty. It's a
-// guess if that takes one of the name's words for a typo.
-pub data Span { start: Size, end: Size, text: Text = "", is_guess: Bool = false }
-
-fn Span.is_part_of(self, other: Span) -> Bool {
-  other.start <= @start and @end <= other.end and self != other
+  joined: List<Step> = [],
 }
 
 type Gap = nothing | space | period | spaced_period | link | other
@@ -84,7 +77,7 @@ pub fn Wording.new(name: Str, left_out: [Size] = []) -> Wording {
   found
 }
 
-pub fn Wording.with_joined(self, words: [Span]) -> Wording {
+pub fn Wording.with_joined(self, words: [Step]) -> Wording {
   Wording { ..self, joined: @joined + words }
 }
 
@@ -100,7 +93,7 @@ fn Wording.add_remark(edit self, start: Size) {
   inside = @outside.split_off(@outside.partition_point(position => position < start))
   @add_spelled(inside)
   @add_joined(inside)
-  @remarks.push(Span { start, end: @words.size })
+  @remarks.push(Step.silent(start, @words.size))
 }
 
 // Whether this word and the one before it are single letters with a period between them.
@@ -151,12 +144,12 @@ fn runs(positions: [Size], is_joined: fn(Size) -> Bool) -> List<[Size]> {
 
 // The word may also stop where an ending starts, as in "B. P. p. l. c.". Part of a legal form is no
 // word, or every "S.à r.l." would share one.
-fn Wording.as_one_word(self, parts: [Size]) -> List<Span> {
-  var found = List<Span>()
+fn Wording.as_one_word(self, parts: [Size]) -> List<Step> {
+  var found = List<Step>()
   for i in 1..parts.size {
     if not @has_only_endings_after(parts, i) { continue }
     for text in closed_up(parts[..i + 1].map(position => @words[position])) {
-      word = Span { start: parts[0], end: parts[i] + 1, text }
+      word = Step.saying(parts[0], parts[i] + 1, text)
       if not @endings.any(ending => word.is_part_of(ending)) { found.push(word) }
     }
   }
@@ -188,7 +181,7 @@ fn Wording.add_endings(edit self) {
       if text.size > longest_form or @is_first_word(first) { break }
       if first < last and not @is_dotted(@outside, first + 1) { is_one_word = false }
       if legal_forms.has(text) or (is_one_word and suffixes.has(text)) {
-        @endings.push(Span { start: @outside[first], end: @outside[last] + 1, text })
+        @endings.push(Step.saying(@outside[first], @outside[last] + 1, text))
       }
     }
   }
@@ -200,7 +193,7 @@ fn Wording.add_guessed_endings(edit self) {
   var corrected = Wording { words, gaps: copy @gaps, outside: copy @outside }
   corrected.add_endings()
   for ending in corrected.endings {
-    if not @endings.has(ending) { @guessed_endings.push(Span { ..ending, is_guess: true }) }
+    if not @endings.has(ending) { @guessed_endings.push(Step { ..ending, is_guess: true }) }
   }
 }
 
@@ -214,27 +207,27 @@ fn Wording.add_forms(edit self) {
       @endings.last_where(each => each.end == last + 1 and not @borrows_letter(each)) else break
     if @ends_spelled_word(ending) { break }
     start = ending.start
-    if final_forms.has(ending.text) and @forms.all(form => form.text != ending.text) {
+    if final_forms.has(ending.text()) and @forms.all(form => form.word != ending.word) {
       @forms.push(ending)
     }
   }
 }
 
 // Whether this is a shorter ending and a letter of the name, as SAS is in "M&S A/S".
-fn Wording.borrows_letter(self, ending: Span) -> Bool {
+fn Wording.borrows_letter(self, ending: Step) -> Bool {
   is_one_letter(@words[ending.start]) and @endings.any(shorter => {
     shorter.end == ending.end and shorter.start > ending.start and @is_set_apart(shorter)
   })
 }
 
 // Whether it's only the last letters of a longer word, as ASA is in "N.A.S.A.".
-fn Wording.ends_spelled_word(self, ending: Span) -> Bool {
+fn Wording.ends_spelled_word(self, ending: Step) -> Bool {
   @spelled.any(word => ending.is_part_of(word) and word.start < ending.start)
     and not @is_set_apart(ending)
 }
 
 // An ending isn't if the same period or space comes before its first letter as after it.
-fn Wording.is_set_apart(self, ending: Span) -> Bool {
+fn Wording.is_set_apart(self, ending: Step) -> Bool {
   at = ending.start
   if not is_one_letter(@words[at]) or @gaps[at] is :other { return true }
   next = @outside.first_where(position => position > at) else panic("no ending is one letter")
@@ -243,7 +236,7 @@ fn Wording.is_set_apart(self, ending: Span) -> Bool {
 
 // Each of `final_forms` that it ends in, with the positions of that form's words.
 pub fn Wording.form_positions(self) -> List<(Text, List<Size>)> {
-  @forms.map(form => (form.text, @outside.filter(at => form.start <= at < form.end)))
+  @forms.map(form => (form.text(), @outside.filter(at => form.start <= at < form.end)))
 }
 
 // A name can't begin with its ending, so "ASA" and "The Company" have none.
@@ -262,61 +255,64 @@ fn corrections(word: Str) -> List<Text> {
 
 // Each word as it's written, each word that several make up, each word that one of those stands
 // for, and each part that may be left out.
-pub fn Wording.spans(self) -> List<Span> {
-  var spans = List.filled_by(@words.size, i => Span { start: i, end: i + 1, text: @words[i] })
-  spans.extend(@spelled)
-  spans.extend(@joined)
+pub fn Wording.steps(self) -> List<Step> {
+  var ways = List.filled_by(@words.size, i => Step.saying(i, i + 1, @words[i]))
+  ways.extend(@spelled)
+  ways.extend(@joined)
 
-  var meant = List<Span>()
-  for span in spans {
-    for text in long_forms(span.text) { meant.push(Span { ..span, text }) }
-    for text in corrections(span.text) { meant.push(Span { ..span, text, is_guess: true }) }
+  var meant = List<Step>()
+  for step in ways {
+    written = step.text()
+    for text in long_forms(written) { meant.push(Step { ..step, word: Word(text) }) }
+    for text in corrections(written) {
+      meant.push(Step { ..step, word: Word(text), is_guess: true })
+    }
   }
 
-  spans.append(meant)
-  spans.append(@omissions())
-  spans
+  ways.append(meant)
+  ways.append(@omissions())
+  ways
 }
 
 // A name that has nothing else keeps its titles, suffixes and remarks.
-fn Wording.omissions(self) -> List<Span> {
+fn Wording.omissions(self) -> List<Step> {
   leading = @leading_titles()
   parts = if @has_more_than(leading) {
     leading + @remarks + @endings
   } else {
-    @endings.filter(ending => legal_forms.has(ending.text))
+    @endings.filter(ending => legal_forms.has(ending.text()))
   }
 
-  (parts + @guessed_endings).map(part => Span { ..part, text: "" })
+  (parts + @guessed_endings).map(part => part.silenced())
 }
 
 // In a name that's all titles, remarks and endings, one of those may really be the name, as in
 // "Dr. Asa". For any other name this is empty.
-pub fn Wording.doubtful_words(self) -> List<Text> {
+pub fn Wording.doubtful_words(self) -> List<Word> {
   leading = @leading_titles()
-  if @has_more_than(leading) { [] } else { (leading + @endings).map(part => part.text) }
+  if @has_more_than(leading) { [] } else { (leading + @endings).map(part => part.word) }
 }
 
 // The words that the name may begin with, once titles, remarks and "the" are passed over. Each
-// comes with whether it's an ending too. `spans` are its own, which are slow to list again.
-pub fn Wording.first_words(self, spans: [Span]) -> List<(Text, Bool)> {
+// comes with whether it's an ending too. `ways` are its own, which are slow to list again.
+pub fn Wording.first_words(self, ways: [Step]) -> List<(Text, Bool)> {
   after_titles = @leading_titles().last()?.end else 0
   latest = @outside.first_where(at => at >= after_titles and @words[at] != "the") else @words.size
-  spans
-    .filter(span => span.start <= latest and span.text is not "" | "the")
-    .map(span => (span.text, @endings.has(span)))
+  ways
+    .filter(step => step.start <= latest and step.text() is not "" | "the")
+    .map(step => (step.text(), @endings.has(step)))
 }
 
 // A title is at the start if only remarks and other titles come before it.
-fn Wording.leading_titles(self) -> List<Span> {
-  var leading = List<Span>()
+fn Wording.leading_titles(self) -> List<Step> {
+  var leading = List<Step>()
   for position in @outside {
     if position < (leading.last()?.end else 0) { continue }
     if titles.has(@words[position]) {
-      leading.push(Span { start: position, end: position + 1, text: @words[position] })
+      leading.push(Step.saying(position, position + 1, @words[position]))
     } else {
       leading.push(
-        @spelled.first_where(word => word.start == position and titles.has(word.text)) else break
+        @spelled.first_where(word => word.start == position and titles.has(word.text())) else break
       )
     }
   }
@@ -326,7 +322,7 @@ fn Wording.leading_titles(self) -> List<Span> {
 
 // Whether there's a word between these titles and the endings, remarks aside. N.A.S.A. is one,
 // though it can also be read as two legal forms.
-fn Wording.has_more_than(self, leading: [Span]) -> Bool {
+fn Wording.has_more_than(self, leading: [Step]) -> Bool {
   next =
     @outside.first_where(position => position >= (leading.last()?.end else 0)) else return false
   @endings.all(ending => next < ending.start)
