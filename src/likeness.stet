@@ -1,6 +1,7 @@
 // Whether two names are so alike that an officer has to take a look.
 import ./likeness/joins { Joinable }
 import ./likeness/phrases { Phrase }
+import ./likeness/splitting { Split }
 import ./likeness/steps { Step }
 import ./likeness/typos { Word }
 import ./likeness/word_lists { common_words }
@@ -14,9 +15,10 @@ pub type Spelling { pub readonly name: Text, readings: Readings, stems: List<Ste
 type Stem { form: Text, readings: Readings }
 
 pub fn Spelling.new(name: Str) -> Spelling {
-  found = Wording(name)
-  stems = found.form_positions().map(((form, positions)) => {
-    Stem { form, readings: Readings(Wording(name, left_out: positions)) }
+  split = Split(name)
+  found = Wording(split)
+  stems = found.final_forms.map(form => {
+    Stem { form: form.text(), readings: Readings(Wording(split.without(form.start, form.end))) }
   })
 
   Spelling { name, readings: Readings(found), stems }
@@ -42,12 +44,12 @@ type Readings {
 }
 
 fn Readings.new(take found: Wording) -> Readings {
-  (all, end) = (found.steps(), found.words.size)
+  (all, end) = (found.steps, found.end)
   var distinctive = List<Step>(), common = List<Step>()
   var passed_over = List<Word>()
 
   // The letters of a final S.A. aren't initials. But in "M&S A/S" the first S may still be one.
-  dotted_form = without_dotted_form(found.words).size
+  dotted_form = found.form_letters else end
   if dotted_form < end { distinctive.push(Step.silent(dotted_form, end)) }
   last_omission =
     all.filter_map(step => if step.is_silent() { step.start } else { none }).max() else 0
@@ -60,8 +62,8 @@ fn Readings.new(take found: Wording) -> Readings {
     if is_common and typos.allowed(step.word.chars.size) > 0 { passed_over.push(step.word) }
   }
 
-  (common_core, doubtful) = (Phrase.of(common, end), found.doubtful_words())
-  openings = found.first_words(all).filter(((word, _)) => common_words.has(word))
+  (common_core, doubtful) = (Phrase.of(common, end), found.doubtful_words)
+  openings = found.first_words().filter(((word, _)) => common_words.has(word))
   is_bare = common_core is not none or not doubtful.is_empty()
   whole = Phrase.of(all, end) else panic("a name isn't blank")
   var cores = List<Phrase>()
@@ -114,7 +116,7 @@ fn Readings.may_gain_by(self, ours: [Step], other: Readings, theirs: [Step]) -> 
     or @cores.any(core => core.may_gain_by(ours, other.whole, theirs))
 }
 
-fn Readings.with_joins(self, joins: [Step]) -> Readings { Readings(@wording.with_joined(joins)) }
+fn Readings.with_joins(self, joins: [Step]) -> Readings { Readings(@wording.with_joins(joins)) }
 
 inline fn Readings.are_like(self, other: Readings) -> Bool {
   @whole.is_close_to(other.whole)
@@ -137,16 +139,4 @@ pub proof fn same_readings_have_the_same_matches(a: Name, b: Name, other: Spelli
 
 inline fn cores_are_alike(a: Phrase, b: Phrase) -> Bool {
   a.is_close_to(b) or a.begins(b) or b.begins(a) or a.is_within(b) or b.is_within(a)
-}
-
-// Drops a final legal form that was written with periods, such as S.A.
-fn without_dotted_form(words: [Text]) -> [Text] {
-  for start in 1..words.size {
-    ending = words[start..]
-    if ending.all(word => word.size == 1) and common_words.has(ending.join("")) {
-      return words[..start]
-    }
-  }
-
-  words
 }

@@ -263,7 +263,7 @@ test "names of ordinary words are alike just when some rewordings of them are" (
 }
 
 test "any name is split into the model's words" (name: Name) {
-  expect Wording(name).words == plain_words(name)
+  expect Split(name).words == plain_words(name)
 }
 
 const odd_pieces: List<Text> = [
@@ -648,5 +648,5 @@ test "likeness doesn't widen without a new version" {
     if file.ends_with(".stet") { code.extend(contents) }
   }
 
-  expect (likeness_version, codec.hex(sha256.sha256(code)[..8])) == (2, "5d94cfe6525b2114")
+  expect (likeness_version, codec.hex(sha256.sha256(code)[..8])) == (2, "7d5fbe516e0a0e5a")
 }

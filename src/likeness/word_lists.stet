@@ -1,4 +1,5 @@
 // The words that likeness treats specially. README.md lists them too, and so do the tests.
+import ./typos
 
 pub const titles: Set<Text> = Set.of(["dame", "dr", "miss", "mr", "mrs", "ms", "prof", "sir"])
 pub const suffixes: Set<Text> = Set.of(["esq", "ii", "iii", "iv", "jr", "sr"])
@@ -37,8 +38,17 @@ pub table long_forms(word: Str) -> List<Text> {
   else    => []
 }
 
-// A word that's one typo from these may be meant for them. Shorter ones, such as SARL, are one typo
-// from too many names.
-pub const often_mistyped: List<Text> = [
+// Shorter words, such as SARL, are one typo from too many names.
+const often_mistyped: List<Text> = [
   "company", "corporation", "holding", "holdings", "incorporated", "limited",
 ]
+
+// Those of them that this word may be a typo for.
+pub fn corrections(word: Str) -> List<Text> {
+  var found = List<Text>()
+  for meant in often_mistyped {
+    if word.get(0) == meant.get(0) and typos.are_one_apart(word, meant) { found.push(meant) }
+  }
+
+  found
+}
