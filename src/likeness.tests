@@ -649,5 +649,5 @@ test "likeness doesn't widen without a new version" {
     if file.ends_with(".stet") { code.extend(contents) }
   }
 
-  expect (likeness_version, codec.hex(sha256.sha256(code)[..8])) == (2, "a9b78c6a93b69edc")
+  expect (likeness_version, codec.hex(sha256.sha256(code)[..8])) == (2, "54a5aaab084694f9")
 }

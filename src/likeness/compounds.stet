@@ -77,6 +77,7 @@ fn as_one_word(split: Split, parts: [Size], endings: [Step]) -> List<Step> {
 
 // These words as one: as they're written, and with their abbreviations in either long form.
 fn closed_up(words: [Text]) -> Set<Text> {
+  if words.all(word => long_forms(word).is_empty()) { return Set.of([words.join("")]) }
   Set.of([
     words.join(""),
     words.map(word => long_forms(word).first() else word).join(""),

@@ -26,11 +26,7 @@ pub fn Word.new(text: Str) -> Word {
   }
 }
 
-pub fn Word.text(self) -> Text {
-  var text = ""
-  for char in @chars { text.push_char(char) }
-  text
-}
+pub fn Word.text(self) -> Text { Text.from_chars(@chars) }
 
 pub fn Word.is_letter(self) -> Bool { @chars is [char] and unicode.is_letter(char) }
 
