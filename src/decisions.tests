@@ -5,6 +5,7 @@ import ./compliance { NewDecision, NewReview }
 import ./fraction { Fraction }
 import ./intakes { NewIntake }
 import ./saying { client, former_names, opponent, owners, subsidiaries }
+import ./staffing { olga, staffed }
 
 fn open(edit state: State, id: Str, ours: Str, theirs: Str) {
   new = NewIntake { title: "New", parties: [client(ours), opponent(theirs)] }
@@ -23,9 +24,7 @@ fn decline(edit state: State, id: Str, keep_prospect: Bool = true) {
 
 // "ours" is ready to clear. Its one match, which is waived, is with "opposed".
 fn firm_with_three_intakes() -> State {
-  var state = State {}
-  state.posts.put("olga", :officer)
-  state.posts.put("ann", :lawyer("tax"))
+  var state = staffed()
   open(edit state, "opposed", "Contoso", "Hooli")
   open(edit state, "unrelated", "Fabrikam", "Tailspin")
   open(edit state, "ours", "Northwind", "Contoso")
@@ -51,16 +50,7 @@ fn obstacle_after(meanwhile: fn(edit State)) -> Obstacle? {
   meanwhile(edit state)
 
   decision = Decision { outcome: :cleared, message: "", officer: "olga", at: Moment.epoch() }
-  release(
-    edit state,
-    access.officer(state, "olga"),
-    "ours",
-    decision,
-    found,
-  ) catch Obstacle(reason) {
-    return reason
-  }
-
+  release(edit state, olga(), "ours", decision, found) catch Obstacle(reason) { return reason }
   none
 }
 

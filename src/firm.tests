@@ -2,9 +2,23 @@
 import json
 import server/scenarios { TestClient, Reply, anonymous, as_user }
 import ./answers { Answer, NamedParty }
+import ./main
 import ./saying
 
-pub const admin_settings: [Str; 2] = ["ADMIN_NAME=root", "ADMIN_PASSWORD=root password"]
+// Runs the real server on a simulated network, disk and clock. Its administrator is root.
+pub fn with_server(scene: fn()) {
+  scenarios.run(main.main, settings: ["ADMIN_NAME=root", "ADMIN_PASSWORD=root password"], scene)
+}
+
+// The scene gets Olga, an officer, and Ann, a lawyer in the tax team.
+pub fn with_staff(scene: fn(TestClient, TestClient)) {
+  with_server(() => scene(officer("olga"), lawyer("ann", "tax")))
+}
+
+// It gets Bob too, who is in the ip team.
+pub fn with_two_teams(scene: fn(TestClient, TestClient, TestClient)) {
+  with_staff((olga, ann) => scene(olga, ann, lawyer("bob", "ip")))
+}
 
 pub data Person { id: Text, client: TestClient }
 
@@ -26,8 +40,10 @@ pub fn lawyer_post(team: Str) -> Text {
   json.object().put("role", "lawyer").put("team", team).finish()
 }
 
+pub const officer_post = `{"role":"officer"}`
+
 pub fn lawyer(name: Str, team: Str) -> TestClient { hire(name, lawyer_post(team)).client }
-pub fn officer(name: Str) -> TestClient { hire(name, `{"role":"officer"}`).client }
+pub fn officer(name: Str) -> TestClient { hire(name, officer_post).client }
 
 data Party is json.Json { name: Text, role: Text }
 
@@ -46,6 +62,14 @@ pub fn open_intake(lawyer: TestClient, client: Str, opponent: Str) -> Text {
   parties: List<NamedParty> = [saying.client(client), saying.opponent(opponent)]
   body = json.object().put("title", "{client} v. {opponent}").put("parties", parties).finish()
   "/intakes/{lawyer.post("/intakes", body).text_at("id")}"
+}
+
+pub fn send_parties(lawyer: TestClient, intake: Str, parties: List<NamedParty>) -> Reply {
+  lawyer.put("{intake}/parties", json.object().put("parties", parties).finish())
+}
+
+pub fn set_parties(lawyer: TestClient, intake: Str, parties: List<NamedParty>) {
+  expect send_parties(lawyer, intake, parties).status() == 200
 }
 
 pub fn answer(lawyer: TestClient, intake: Str, given: Answer) -> Reply {

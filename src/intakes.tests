@@ -1,12 +1,6 @@
 import ./docket { Decision }
 import ./saying { client, former_names }
-
-fn staffed() -> State {
-  var state = State {}
-  state.posts.put("olga", :officer)
-  state.posts.put("ann", :lawyer("tax"))
-  state
-}
+import ./staffing { olga, staffed }
 
 fn for_acme() -> NewIntake {
   NewIntake { title: "New", parties: [client("Acme")], reuse_answers: true }
@@ -18,7 +12,7 @@ fn add_cleared(edit state: State, id: Str, opened_at: Int, cleared_at: Int) {
   _ = reply_to_revise(edit state, "ann", id, :answer(former_names("Acme", [id])))
   at = Moment.from_ms(cleared_at)
   decision = Decision { outcome: :cleared, message: "", officer: "olga", at }
-  state.docket.decide(access.officer(state, "olga"), id, decision)
+  state.docket.decide(olga(), id, decision)
 }
 
 test "the earlier intake is the one that cleared last, and the greater id breaks a tie" {

@@ -1,5 +1,4 @@
 import random
-import ./access
 import ./answers { Side }
 import ./compliance { NewDecision }
 import ./docket { Intake }
@@ -7,6 +6,7 @@ import ./intakes
 import ./paths { Paths }
 import ./plain_interview { Ratio, Told, Web, company_count, strongest_chain, whole }
 import ./saying { client, former_names, opponent, owners, subsidiaries }
+import ./staffing { ann, staffed }
 import ./state { State }
 
 fn after(given: [Answer]) -> Interview {
@@ -72,9 +72,7 @@ test "an intake whose saved map lacks a spelling doesn't clear, and is redrawn b
   respelled = each(subsidiaries("Acme", [("J.P. Morgan", "1%")]), subsidiaries("A.C.M.E.", []))
   interview = Interview { ..after(said).with_answer(respelled), map: after(said).map }
 
-  var state = State {}
-  state.posts.put("olga", :officer)
-  state.posts.put("ann", :lawyer("tax"))
+  var state = staffed()
   intake = Intake {
     title: "Old",
     team: "tax",
@@ -83,7 +81,7 @@ test "an intake whose saved map lacks a spelling doesn't clear, and is redrawn b
     interview,
   }
 
-  state.docket.add(access.lawyer(state, "ann"), "i", intake)
+  state.docket.add(ann(), "i", intake)
   expect try_to_clear(edit state) == "outdated_map"
 
   expect intakes.reply_to_revise(edit state, "ann", "i", :answer(said[0])).status == 200

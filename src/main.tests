@@ -6,21 +6,20 @@ import server/request_search
 import server/scenarios { TestClient, anonymous, kill, start }
 import server/two_worlds
 import ./answers { Answer, NamedParty }
-import ./firm { answer, decide, enter, first_match, review }
+import ./firm {
+  answer, decide, enter, first_match, officer_post, review, with_server, with_staff, with_two_teams,
+}
 import ./register
 import ./saying { former_names, owners, subsidiaries }
-
-fn with_server(scene: fn()) { scenarios.run(main, settings: firm.admin_settings, scene) }
 
 test "only an administrator gives out posts, and can't take one" with scenarios {
   with_server(() => {
     (admin, ann) = (enter("/login", "root"), enter("/join", "ann"))
-    officer = `{"role":"officer"}`
-    expect ann.client.put("/staff/{ann.id}", officer).status() == 403
-    expect admin.client.put("/staff/{admin.id}", officer).status() == 409
-    expect admin.client.put("/staff/nobody", officer).status() == 404
+    expect ann.client.put("/staff/{ann.id}", officer_post).status() == 403
+    expect admin.client.put("/staff/{admin.id}", officer_post).status() == 409
+    expect admin.client.put("/staff/nobody", officer_post).status() == 404
     expect admin.client.put("/staff/{ann.id}", `{"role":"lawyer","team":"Tax "}`).status() == 400
-    expect admin.client.put("/staff/{ann.id}", officer).status() == 204
+    expect admin.client.put("/staff/{ann.id}", officer_post).status() == 204
   })
 }
 
@@ -42,16 +41,15 @@ test "a post shows in the list of staff until it's taken away" with scenarios {
 }
 
 test "a matter is for its own team and the officers" with scenarios {
-  with_server(() => {
-    (olga, ann, bo) = (firm.officer("olga"), firm.lawyer("ann", "tax"), firm.lawyer("bo", "ip"))
+  with_two_teams((olga, ann, bob) => {
     matter = firm.record_matter(olga, "tax", "Acme")
     for reader in [olga, ann] {
       expect reader.get(matter).text_at("parties.0.name") == "Acme"
       expect reader.get("/matters").int_at("items.size") == 1
     }
 
-    expect bo.get(matter).status() == 404
-    expect bo.get("/matters").int_at("items.size") == 0
+    expect bob.get(matter).status() == 404
+    expect bob.get("/matters").int_at("items.size") == 0
     expect firm.admin().get(matter).status() == 403
     expect ann.post("/matters", firm.matter_for("tax", "Zenith").finish()).status() == 403
   })
@@ -98,7 +96,7 @@ test "an answer that's refused says why, and changes nothing" with scenarios {
     expect answer(ann, intake, owners("Acme", [("A", "60%"), ("B", "60%")])).text_at("message")
       == "the shares in Acme would add up to more than 100%"
     expect answer(ann, intake, owners("Stranger", [])).text_at("error") == "not_asked"
-    expect ann.put("{intake}/parties", `{"parties":[]}`).text_at("error") == "no_client"
+    expect firm.send_parties(ann, intake, []).text_at("error") == "no_client"
 
     float = `{"topic":"owners","about":"Acme","stakes":[{"name":"A","share":0.5}]}`
     expect ann.post("{intake}/answers", float).status() == 400
@@ -193,8 +191,7 @@ test "an intake keeps the threshold that it was opened with" with scenarios {
 }
 
 test "an officer sees a match grow out of the answers, with its path" with scenarios {
-  with_server(() => {
-    (olga, ann) = (firm.officer("olga"), firm.lawyer("ann", "tax"))
+  with_staff((olga, ann) => {
     _ = firm.record_matter(olga, "ip", "Nordwind Shipping GmbH")
     intake = firm.open_intake(ann, "Acme", "Rival")
     _ = answer(ann, intake, owners("Rival", [("Parent", "2/3")]))
@@ -215,8 +212,7 @@ test "an officer sees a match grow out of the answers, with its path" with scena
 
 test "an owner who's too small to follow is still compared, and matches come in pages"
     with scenarios {
-  with_server(() => {
-    (olga, ann) = (firm.officer("olga"), firm.lawyer("ann", "tax"))
+  with_staff((olga, ann) => {
     for _ in 0..3 { _ = firm.record_matter(olga, "ip", "Tiny Fund") }
     intake = firm.open_intake(ann, "Acme", "Rival")
     _ = answer(ann, intake, owners("Acme", [("Tiny Fund", "0.1%")]))
@@ -230,8 +226,7 @@ test "an owner who's too small to follow is still compared, and matches come in 
 }
 
 test "a review lasts only as long as what the officer saw" with scenarios {
-  with_server(() => {
-    (olga, ann) = (firm.officer("olga"), firm.lawyer("ann", "tax"))
+  with_staff((olga, ann) => {
     matter = firm.record_matter(olga, "ip", "Fund")
     intake = firm.open_intake(ann, "Acme", "Rival")
     _ = answer(ann, intake, owners("Acme", [("Fund", "50%")]))
@@ -263,8 +258,7 @@ test "a review lapses if only the entity's names, its stake or its path change" 
     [owners("Left", [("Fund", "1/10")]), owners("Right", [("Fund", "9/10")])],
   )
 
-  with_server(() => {
-    (olga, ann) = (firm.officer("olga"), firm.lawyer("ann", "tax"))
+  with_staff((olga, ann) => {
     _ = firm.record_matter(olga, "ip", "Fund")
     intake = firm.open_intake(ann, "Acme", "Rival")
     _ = answer(ann, intake, owners("Acme", [("Left", "1/2"), ("Right", "1/2")]))
@@ -280,8 +274,7 @@ test "a review lapses if only the entity's names, its stake or its path change" 
 }
 
 test "an intake clears only once it's finished and every match is settled" with scenarios {
-  with_server(() => {
-    (olga, ann) = (firm.officer("olga"), firm.lawyer("ann", "tax"))
+  with_staff((olga, ann) => {
     _ = firm.record_matter(olga, "ip", "Rival Inc")
     intake = firm.open_intake(ann, "Acme", "Rival")
     expect decide(olga, intake, "cleared") == "unanswered"
@@ -310,8 +303,7 @@ test "an intake clears only once it's finished and every match is settled" with 
 
 // Takes an intake against `opponent` to its clearance, in a firm whose one matter is for `client`.
 fn expect_clearance(client: Str, opponent: Str, needs_review: Bool) {
-  with_server(() => {
-    (olga, ann) = (firm.officer("olga"), firm.lawyer("ann", "tax"))
+  with_staff((olga, ann) => {
     _ = firm.record_matter(olga, "ip", client)
     intake = firm.open_intake(ann, "Northwind", opponent)
     firm.finish_interview(ann, intake)
@@ -488,8 +480,7 @@ test "sharing only a title, a remark, a legal form or initials needs no review" 
 }
 
 test "a titled owner matches a client's former name, and both are shown as typed" with scenarios {
-  with_server(() => {
-    (olga, ann) = (firm.officer("olga"), firm.lawyer("ann", "tax"))
+  with_staff((olga, ann) => {
     client = `{"name":"Jane Roberts","former_names":["Jane M. Doe"],"role":"client"}`
     _ = olga.post("/matters", `{"title":"Will","team":"ip","parties":[` + client + "]}")
     intake = firm.open_intake(ann, "Acme", "Rival")
@@ -505,8 +496,7 @@ test "a titled owner matches a client's former name, and both are shown as typed
 test "the first way that an entity is written doesn't hide a client who is like the second"
     with scenarios {
   (first, second) = each(("JP Morgan", "J.P. Morgan"), ("J.P. Morgan", "JP Morgan"))
-  with_server(() => {
-    (olga, ann) = (firm.officer("olga"), firm.lawyer("ann", "tax"))
+  with_staff((olga, ann) => {
     _ = firm.record_matter(olga, "ip", "John Pierpont Morgan")
     intake = firm.open_intake(ann, "Acme", "Rival")
     _ = answer(ann, intake, owners("Acme", [(first, "1%")]))
@@ -518,8 +508,7 @@ test "the first way that an entity is written doesn't hide a client who is like 
 }
 
 test "the way that an answer's subject is written doesn't hide a client" with scenarios {
-  with_server(() => {
-    (olga, ann) = (firm.officer("olga"), firm.lawyer("ann", "tax"))
+  with_staff((olga, ann) => {
     _ = firm.record_matter(olga, "ip", "John Pierpont Morgan")
     intake = firm.open_intake(ann, "Acme", "JP Morgan")
     expect answer(ann, intake, owners("J.P. Morgan", [])).status() == 200
@@ -537,8 +526,7 @@ test "namesakes with different remarks are two entities" with scenarios {
 }
 
 test "a decision is final, and the lawyer gets only its message" with scenarios {
-  with_server(() => {
-    (olga, ann) = (firm.officer("olga"), firm.lawyer("ann", "tax"))
+  with_staff((olga, ann) => {
     _ = firm.record_matter(olga, "ip", "Rival Inc")
     intake = firm.open_intake(ann, "Acme", "Rival")
     _ = review(olga, intake, first_match(olga, intake), "conflict")
@@ -555,8 +543,7 @@ test "a decision is final, and the lawyer gets only its message" with scenarios 
 }
 
 test "a cleared intake becomes a matter with its whole map" with scenarios {
-  with_server(() => {
-    (olga, ann) = (firm.officer("olga"), firm.lawyer("ann", "tax"))
+  with_staff((olga, ann) => {
     intake = firm.open_intake(ann, "Acme", "Rival")
     _ = answer(ann, intake, owners("Acme", [("Parent", "90%"), ("Tiny", "1%")]))
     _ = answer(ann, intake, subsidiaries("Rival", [("Child", "1")]))
@@ -576,8 +563,7 @@ test "a cleared intake becomes a matter with its whole map" with scenarios {
 
 test "an owner of both sides becomes the client's affiliate, whom it's adverse to oppose"
     with scenarios {
-  with_server(() => {
-    (olga, ann) = (firm.officer("olga"), firm.lawyer("ann", "tax"))
+  with_staff((olga, ann) => {
     intake = firm.open_intake(ann, "Acme", "Rival")
     _ = answer(ann, intake, owners("Acme", [("Fund", "25%")]))
     _ = answer(ann, intake, owners("Rival", [("Fund", "1")]))
@@ -596,11 +582,10 @@ test "an owner of both sides becomes the client's affiliate, whom it's adverse t
 }
 
 test "of two opposed intakes that are cleared at once, only one clears" with scenarios {
-  with_server(() => {
-    (olga, ann, bo) = (firm.officer("olga"), firm.lawyer("ann", "tax"), firm.lawyer("bo", "ip"))
-    opposed = [firm.open_intake(ann, "Acme", "Rival"), firm.open_intake(bo, "Rival", "Acme")]
+  with_two_teams((olga, ann, bob) => {
+    opposed = [firm.open_intake(ann, "Acme", "Rival"), firm.open_intake(bob, "Rival", "Acme")]
     firm.finish_interview(ann, opposed[0])
-    firm.finish_interview(bo, opposed[1])
+    firm.finish_interview(bob, opposed[1])
     for intake in opposed { _ = firm.review_all(olga, intake, "waived") }
     outcomes =
       simulate(only: [], () => tasks.map_index(2, i => decide(olga, opposed[i], "cleared")))
@@ -609,8 +594,7 @@ test "of two opposed intakes that are cleared at once, only one clears" with sce
 }
 
 test "a correction that races a decision isn't cleared unseen" with scenarios {
-  with_server(() => {
-    (olga, ann) = (firm.officer("olga"), firm.lawyer("ann", "tax"))
+  with_staff((olga, ann) => {
     _ = firm.record_matter(olga, "ip", "Zenith")
     intake = firm.open_intake(ann, "Acme", "Rival")
     firm.finish_interview(ann, intake)
@@ -625,8 +609,7 @@ test "a correction that races a decision isn't cleared unseen" with scenarios {
 
 // This runs many times, with a crash, a power loss or a full disk at each write in turn.
 test "whatever fails, a clearance and its matter are saved together" with scenarios {
-  with_server(() => {
-    (olga, ann) = (firm.officer("olga"), firm.lawyer("ann", "tax"))
+  with_staff((olga, ann) => {
     intake = firm.open_intake(ann, "Acme", "Rival")
     firm.finish_interview(ann, intake)
     reply = simulate(() => olga.post("{intake}/decision", `{"outcome":"cleared"}`))
@@ -735,8 +718,7 @@ fn set_up_team(name: Str) -> Customer {
   _ = officer.put(matter, amended.put("revision", 1).finish())
 
   intake = firm.open_intake(lawyer, "{name} Mills", "{name} Foundry")
-  parties: List<NamedParty> = [saying.client("{name} Mills"), saying.opponent("{name} Forge")]
-  _ = lawyer.put("{intake}/parties", json.object().put("parties", parties).finish())
+  firm.set_parties(lawyer, intake, [saying.client("{name} Mills"), saying.opponent("{name} Forge")])
   _ = answer(lawyer, intake, owners("{name} Mills", [("{name} Mills", "10%")]))
   firm.finish_interview(lawyer, intake)
   _ = review(officer, intake, first_match(officer, intake), "no_conflict")

@@ -55,7 +55,7 @@ fn some_answers(edit rng: random.Rng) -> List<Answer> {
   given
 }
 
-// The ticket's words: a lawyer gives the earlier answer to each open question that has one.
+// The model of reuse: a lawyer gives the earlier answer to each open question that has one.
 fn by_hand(parties: [NamedParty], threshold: Fraction, earlier: Answers) -> Interview {
   var interview = Interview(parties, threshold)
   loop {

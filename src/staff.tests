@@ -1,17 +1,10 @@
 // Replacing the administrator, on the real server.
 import server/scenarios { start }
-import ./firm { enter, lawyer_post }
-import ./main
-
-fn with_server(scene: fn()) {
-  scenarios.run(main.main, settings: firm.admin_settings, scene)
-}
+import ./firm { enter, lawyer_post, officer_post, with_server }
 
 fn restart_naming(name: Str) {
   start(["ADMIN_NAME={name}", "ADMIN_PASSWORD={name} password"])
 }
-
-const officer_post = `{"role":"officer"}`
 
 test "a replaced administrator has no powers, and the posts that they gave stay" with scenarios {
   with_server(() => {

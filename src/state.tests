@@ -4,6 +4,7 @@ import settings
 import ./fraction { Fraction }
 import ./interview
 import ./saying
+import ./staffing { ann, olga, staffed }
 
 with settings.Given = settings.give(access.NamedAdministrator { id: "root" })
 
@@ -22,18 +23,6 @@ test "only the present administrator changes a post, and never their own" {
   expect not is_allowed(State {}, "root", state => state.posts.put("ann", :officer))
   expect not is_allowed(State {}, "former", state => state.posts.put("ann", :officer), role: 1)
   expect not is_allowed(staffed(), "former", state => state.posts.remove("ann"), role: 1)
-}
-
-// Olga is an officer, and Ann is a lawyer in the tax team.
-fn staffed() -> State {
-  var state = State {}
-  state.posts.put("olga", :officer)
-  state.posts.put("ann", :lawyer("tax"))
-  state
-}
-
-fn olga() -> access.Officer {
-  access.officer(staffed(), "olga") catch _ { panic("she's an officer") }
 }
 
 fn add_matter(edit state: State) {
@@ -89,7 +78,6 @@ test "a review is signed by the officer who made it, and nobody alters or remove
 }
 
 fn put_intake(edit state: State, team: Str) {
-  lawyer = access.lawyer(staffed(), "ann") catch _ { panic("she's a lawyer") }
   asked = interview.Interview([saying.client("Acme")], Fraction(1, 4)) catch _ {
     panic("it has a client")
   }
@@ -102,7 +90,7 @@ fn put_intake(edit state: State, team: Str) {
     interview: asked,
   }
 
-  state.docket.put(lawyer, "i", intake)
+  state.docket.put(ann(), "i", intake)
 }
 
 fn decide(edit state: State, outcome: docket.Outcome) {

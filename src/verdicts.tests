@@ -4,7 +4,6 @@ import tasks
 import server/scenarios { TestClient, kill, start }
 import ./answers { NamedParty }
 import ./firm { answer, decide, finish_interview, first_match, review }
-import ./main
 import ./reviews { Verdict }
 import ./saying { client, opponent, owners }
 
@@ -12,8 +11,7 @@ import ./saying { client, opponent, owners }
 data Case { olga: TestClient, ann: TestClient, matter: Text, intake: Text }
 
 fn acme_against(opponents: [Str], scene: fn(Case)) {
-  scenarios.run(main.main, settings: firm.admin_settings, () => {
-    (olga, ann) = (firm.officer("olga"), firm.lawyer("ann", "tax"))
+  firm.with_staff((olga, ann) => {
     matter = firm.record_matter(olga, "ip", "Globex")
     case = Case { olga, ann, matter, intake: firm.open_intake(ann, "Acme", "Someone") }
     case.set_parties([client("Acme")] + opponents.map(name => opponent(name)))
@@ -22,8 +20,7 @@ fn acme_against(opponents: [Str], scene: fn(Case)) {
 }
 
 fn Case.set_parties(self, parties: List<NamedParty>) {
-  body = json.object().put("parties", parties).finish()
-  expect @ann.put("{@intake}/parties", body).status() == 200
+  firm.set_parties(@ann, @intake, parties)
   finish_interview(@ann, @intake)
 }
 

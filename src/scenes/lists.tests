@@ -1,15 +1,9 @@
 // Scenes about the lists' order, filters and pages.
-import server/scenarios
-import ../firm { decide, finish_interview, open_intake }
-import ../main
-
-fn with_server(scene: fn()) {
-  scenarios.run(main.main, settings: firm.admin_settings, scene)
-}
+import server/scenarios { TestClient }
+import ../firm { decide, finish_interview, open_intake, with_staff }
 
 test "intakes are listed oldest first, and by status" with scenarios {
-  with_server(() => {
-    (olga, ann) = (firm.officer("olga"), firm.lawyer("ann", "tax"))
+  with_staff((olga, ann) => {
     clients: List<Str> = ["Acme", "Globex", "Hooli", "Wonka"]
     intakes = clients.map(name => open_intake(ann, name, "Rival of {name}"))
     for intake in intakes[1..3] { finish_interview(ann, intake) }
@@ -28,14 +22,13 @@ test "intakes are listed oldest first, and by status" with scenarios {
 }
 
 // The paths of the intakes on the list's first page.
-fn listed(reader: scenarios.TestClient, query: Str) -> List<Text> {
+fn listed(reader: TestClient, query: Str) -> List<Text> {
   page = reader.get("/intakes{query}")
   List.filled_by(page.int_at("items.size"), i => "/intakes/{page.text_at("items.{i}.id")}")
 }
 
 test "a page's limit is from 1 to 200" with scenarios {
-  with_server(() => {
-    (olga, ann) = (firm.officer("olga"), firm.lawyer("ann", "tax"))
+  with_staff((olga, ann) => {
     intake = open_intake(ann, "Acme", "Rival")
     lists: List<Text> = ["/intakes", "/matters", "{intake}/matches", "{intake}/reviews"]
     for list in lists {
