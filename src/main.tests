@@ -6,7 +6,7 @@ import server/request_search
 import server/scenarios { TestClient, anonymous, kill, start }
 import server/two_worlds
 import ./answers { Answer, NamedParty }
-import ./firm {
+import ./scenes/firm {
   answer, decide, enter, first_match, officer_post, review, with_server, with_staff, with_two_teams,
 }
 import ./register

@@ -1,6 +1,6 @@
 // Scenes about the lists' order, filters and pages.
 import server/scenarios { TestClient }
-import ../firm { decide, finish_interview, open_intake, with_staff }
+import ./firm { decide, finish_interview, open_intake, with_staff }
 
 test "intakes are listed oldest first, and by status" with scenarios {
   with_staff((olga, ann) => {

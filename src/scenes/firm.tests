@@ -1,9 +1,9 @@
 // People and requests that the scenes share.
 import json
 import server/scenarios { TestClient, Reply, anonymous, as_user }
-import ./answers { Answer, NamedParty }
-import ./main
-import ./saying
+import ../answers { Answer, NamedParty }
+import ../main
+import ../saying
 
 // Runs the real server on a simulated network, disk and clock. Its administrator is root.
 pub fn with_server(scene: fn()) {

@@ -2,10 +2,10 @@
 import json
 import tasks
 import server/scenarios { TestClient, kill, start }
-import ./answers { NamedParty }
+import ../answers { NamedParty }
 import ./firm { answer, decide, finish_interview, first_match, review }
-import ./reviews { Verdict }
-import ./saying { client, opponent, owners }
+import ../reviews { Verdict }
+import ../saying { client, opponent, owners }
 
 // A finished intake, with an officer and its lawyer. The firm's one matter is for Globex.
 data Case { olga: TestClient, ann: TestClient, matter: Text, intake: Text }

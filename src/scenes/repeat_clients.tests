@@ -3,9 +3,9 @@ import json
 import tasks
 import server/scenarios { Reply, TestClient, kill, start }
 import server/two_worlds
-import ./answers { NamedParty }
+import ../answers { NamedParty }
 import ./firm { answer, decide, finish_interview, send_parties, with_server }
-import ./saying { client, former_names, opponent, owners, subsidiaries }
+import ../saying { client, former_names, opponent, owners, subsidiaries }
 
 // The scene gets the usual staff, and the path of Ann's one cleared intake.
 fn with_first_intake(scene: fn(TestClient, TestClient, Text)) {

@@ -1,12 +1,12 @@
 // Scenes about other intakes, which count against an intake as matters do.
 import tasks
 import server/scenarios { TestClient, kill, start }
-import ./answers { NamedParty }
+import ../answers { NamedParty }
 import ./firm {
   answer, decide, finish_interview, first_match, open_intake, review, review_all, set_parties,
   with_two_teams,
 }
-import ./saying { client, former_names, opponent, owners }
+import ../saying { client, former_names, opponent, owners }
 
 fn id_of(intake: Str) -> Text { intake.trim_prefix("/intakes/") }
 
