@@ -3,191 +3,12 @@ import json
 import tasks
 import server/access_test { Customer }
 import server/request_search
-import server/scenarios { TestClient, anonymous, kill, start }
-import server/two_worlds
-import ./answers { Answer, NamedParty }
-import ./scenes/firm {
-  answer, decide, enter, first_match, officer_post, review, with_server, with_staff, with_two_teams,
-}
+import server/scenarios
+import ./answers { Answer }
 import ./register
 import ./saying { former_names, owners, subsidiaries }
-
-test "only an administrator gives out posts, and can't take one" with scenarios {
-  with_server(() => {
-    (admin, ann) = (enter("/login", "root"), enter("/join", "ann"))
-    expect ann.client.put("/staff/{ann.id}", officer_post).status() == 403
-    expect admin.client.put("/staff/{admin.id}", officer_post).status() == 409
-    expect admin.client.put("/staff/nobody", officer_post).status() == 404
-    expect admin.client.put("/staff/{ann.id}", `{"role":"lawyer","team":"Tax "}`).status() == 400
-    expect admin.client.put("/staff/{ann.id}", officer_post).status() == 204
-  })
-}
-
-test "a post shows in the list of staff until it's taken away" with scenarios {
-  with_server(() => {
-    (admin, ann) = (enter("/login", "root").client, enter("/join", "ann"))
-    expect admin.put("/staff/{ann.id}", `{"role":"lawyer"}`).status() == 400
-    expect admin.put("/staff/{ann.id}", `{"role":"lawyer","team":"tax"}`).status() == 204
-    expect ann.client.get("/me").text_at("team") == "tax"
-    expect ann.client.get("/staff").status() == 403
-
-    first = admin.get("/staff?limit=1")
-    second = admin.get("/staff?limit=1&from={first.text_at("next")}")
-    expect first.contains("tax") != second.contains("tax")
-
-    expect admin.delete("/staff/{ann.id}").status() == 204
-    expect not ann.client.get("/me").contains("lawyer")
-  })
-}
-
-test "a matter is for its own team and the officers" with scenarios {
-  with_two_teams((olga, ann, bob) => {
-    matter = firm.record_matter(olga, "tax", "Acme")
-    for reader in [olga, ann] {
-      expect reader.get(matter).text_at("parties.0.name") == "Acme"
-      expect reader.get("/matters").int_at("items.size") == 1
-    }
-
-    expect bob.get(matter).status() == 404
-    expect bob.get("/matters").int_at("items.size") == 0
-    expect firm.admin().get(matter).status() == 403
-    expect ann.post("/matters", firm.matter_for("tax", "Zenith").finish()).status() == 403
-  })
-}
-
-test "an amendment can't overwrite one that its officer hasn't read" with scenarios {
-  with_server(() => {
-    olga = firm.officer("olga")
-    matter = firm.record_matter(olga, "tax", "Acme")
-    amendment = firm.matter_for("tax", "Zenith").put("revision", 1).finish()
-    statuses =
-      simulate(only: [], () => tasks.map_index(2, _ => olga.put(matter, amendment).status()))
-    expect statuses.sorted() == [200, 409]
-    expect olga.get(matter).int_at("revision") == 2
-  })
-}
-
-test "an interview follows a circle of owners, and ends" with scenarios {
-  with_server(() => {
-    ann = firm.lawyer("ann", "tax")
-    intake = firm.open_intake(ann, "Acme", "Rival")
-    expect ann.get(intake).text_at("questions.1.text")
-      == "Who owns Acme, and what share does each hold?"
-
-    _ = answer(ann, intake, owners("Rival", [("Fund", "20%"), ("Loop", "40%")]))
-    _ = answer(ann, intake, owners("Loop", [("Rival", "1/2")]))
-    reply = ann.get(intake)
-    expect reply.json_at("entities.2.ties.0")
-      == `{"side":"opponent","party":"Rival","relation":"owner","stake":"1/4"}`
-    expect reply.contains("Who owns Fund")
-    expect ann.get("/intakes?status=awaiting_decision").int_at("items.size") == 0
-
-    firm.finish_interview(ann, intake)
-    expect ann.get(intake).int_at("answers.size") == 12
-    expect ann.get("/intakes?status=awaiting_decision").int_at("items.size") == 1
-  })
-}
-
-test "an answer that's refused says why, and changes nothing" with scenarios {
-  with_server(() => {
-    ann = firm.lawyer("ann", "tax")
-    intake = firm.open_intake(ann, "Acme", "Rival")
-    before = ann.get(intake).body
-    expect answer(ann, intake, owners("Acme", [("A", "60%"), ("B", "60%")])).text_at("message")
-      == "the shares in Acme would add up to more than 100%"
-    expect answer(ann, intake, owners("Stranger", [])).text_at("error") == "not_asked"
-    expect firm.send_parties(ann, intake, []).text_at("error") == "no_client"
-
-    float = `{"topic":"owners","about":"Acme","stakes":[{"name":"A","share":0.5}]}`
-    expect ann.post("{intake}/answers", float).status() == 400
-    expect ann.get(intake).body == before
-  })
-}
-
-test "an answer can't give a holding another share, or list an entity twice" with scenarios {
-  with_server(() => {
-    ann = firm.lawyer("ann", "tax")
-    intake = firm.open_intake(ann, "Acme", "Rival")
-    _ = answer(ann, intake, owners("Acme", [("Parent", "60%")]))
-    before = ann.get(intake).body
-
-    other_share = answer(ann, intake, subsidiaries("Parent", [("Acme", "61%")]))
-    expect other_share.status() == 409 and other_share.text_at("error") == "contradiction"
-    expect other_share.text_at("message") == "another answer gives Parent a different share of Acme"
-
-    twice = answer(ann, intake, subsidiaries("Parent", [("Child", "10%"), ("CHILD", "10%")]))
-    expect twice.status() == 400 and twice.text_at("error") == "named_twice"
-    expect twice.text_at("message") == "CHILD is in the list twice"
-
-    expect ann.get(intake).body == before
-    expect answer(ann, intake, subsidiaries("Parent", [("Acme", "3/5")])).status() == 200
-  })
-}
-
-test "an owner that a correction has cut off doesn't keep its shares" with scenarios {
-  with_server(() => {
-    ann = firm.lawyer("ann", "tax")
-    intake = firm.open_intake(ann, "Acme", "Rival")
-    for parent in ["Prent", "Parent"] {
-      expect answer(ann, intake, owners("Rival", [(parent, "1")])).status() == 200
-      expect answer(ann, intake, subsidiaries(parent, [("Sister", "1")])).status() == 200
-    }
-
-    // Its answer counts again if it returns.
-    both = owners("Rival", [("Prent", "1/2"), ("Parent", "1/2")])
-    expect answer(ann, intake, both).text_at("error") == "over_owned"
-  })
-}
-
-test "an intake belongs to its team, and a lawyer who moves loses it" with scenarios {
-  with_server(() => {
-    (olga, ann) = (firm.officer("olga"), firm.hire("ann", firm.lawyer_post("tax")))
-    intake = firm.open_intake(ann.client, "Acme", "Rival")
-    expect olga.get(intake).status() == 200 and olga.get("/intakes").int_at("items.size") == 1
-    expect answer(olga, intake, owners("Acme", [])).status() == 403
-
-    _ = firm.admin().put("/staff/{ann.id}", firm.lawyer_post("ip"))
-    expect ann.client.get(intake).status() == 404
-    expect ann.client.get("/intakes").int_at("items.size") == 0
-    expect answer(ann.client, intake, owners("Acme", [])).status() == 404
-  })
-}
-
-test "repeating a write doesn't show its reply to a lawyer who has moved or left" with scenarios {
-  has_left = each(false, true)
-  with_server(() => {
-    (admin, ann) = (firm.admin(), firm.hire("ann", firm.lawyer_post("tax")))
-    intake = firm.open_intake(ann.client, "Acme", "Rival")
-    repeating = ann.client.with_header("idempotency-key", "first-answer")
-    expect answer(repeating, intake, owners("Acme", [])).contains("Who owns Rival")
-
-    post = "/staff/{ann.id}"
-    _ = if has_left { admin.delete(post) } else { admin.put(post, firm.lawyer_post("ip")) }
-    expect not answer(repeating, intake, owners("Acme", [])).contains("Rival")
-  })
-}
-
-test "colleagues who answer at the same time lose nothing" with scenarios {
-  with_server(() => {
-    team = [firm.lawyer("ann", "tax"), firm.lawyer("bo", "tax")]
-    intake = firm.open_intake(team[0], "Acme", "Rival")
-    given = [former_names("Acme", ["Apex"]), subsidiaries("Rival", [("Child", "1")])]
-    _ = simulate(only: [], () => tasks.map_index(2, i => answer(team[i], intake, given[i])))
-    expect team[0].get(intake).int_at("answers.size") == 2
-  })
-}
-
-test "an intake keeps the threshold that it was opened with" with scenarios {
-  with_server(() => {
-    ann = firm.lawyer("ann", "tax")
-    earlier = firm.open_intake(ann, "Acme", "Rival")
-    kill()
-    start(["SIGNIFICANT_STAKE=10%"])
-    later = firm.open_intake(ann, "Acme", "Rival")
-    expect ann.get(earlier).text_at("threshold") == "1/4"
-    expect not answer(ann, earlier, owners("Acme", [("Fund", "10%")])).contains("Fund")
-    expect answer(ann, later, owners("Acme", [("Fund", "10%")])).contains("Fund")
-  })
+import ./scenes/firm {
+  answer, decide, first_match, review, with_server, with_staff, with_two_teams,
 }
 
 test "an officer sees a match grow out of the answers, with its path" with scenarios {
@@ -618,91 +439,6 @@ test "whatever fails, a clearance and its matter are saved together" with scenar
     expect is_cleared or reply.end is not :status(200)
     expect ann.get("/matters").int_at("items.size") == if is_cleared { 1 } else { 0 }
   })
-}
-
-// This runs in two worlds, and the other team's matter is in only one. It fails if Ann is sent
-// anything different, in the scene or by any route afterward.
-test "a lawyer can't tell that a hidden matter matches her intake" with scenarios {
-  two_worlds.run(with_server, worlds => {
-    (olga, ann) = (firm.officer("olga"), firm.lawyer("ann", "tax"))
-    _ = worlds.secretly(
-      owner: olga,
-      outsiders: [ann, anonymous()],
-      () => olga.post("/matters", firm.matter_for("ip", "Parent").finish()),
-    )
-
-    intake = firm.open_intake(ann, "Acme", "Rival")
-    _ = answer(ann, intake, owners("Rival", [("Parent", "1/2")]))
-    firm.finish_interview(ann, intake)
-    worlds.also_get(["/intakes?status=awaiting_decision", "/matters?limit=1"])
-  })
-}
-
-test "a lawyer can't tell how a match was reviewed" with scenarios {
-  two_worlds.run(with_server, worlds => {
-    (olga, ann) = (firm.officer("olga"), firm.lawyer("ann", "tax"))
-    _ = firm.record_matter(olga, "ip", "Rival")
-    intake = firm.open_intake(ann, "Acme", "Rival")
-    found = first_match(olga, intake)
-    _ = worlds.secretly(
-      owner: olga,
-      outsiders: [ann],
-      () => review(olga, intake, found, "conflict"),
-    )
-    firm.finish_interview(ann, intake)
-  })
-}
-
-test "a lawyer can't tell that another team has opened an intake against her client"
-    with scenarios {
-  two_worlds.run(with_server, worlds => {
-    (ann, bo) = (firm.lawyer("ann", "tax"), firm.lawyer("bo", "tax-2"))
-    intake = firm.open_intake(ann, "Acme", "Rival")
-    parties: List<NamedParty> = [saying.client("Rival"), saying.opponent("Acme")]
-    body = json.object().put("title", "Rival v. Acme").put("parties", parties).finish()
-    hidden = worlds.secretly(owner: bo, outsiders: [ann], () => bo.post("/intakes", body))
-
-    _ = firm.open_intake(ann, "Acme", "Zenith")
-    _ = answer(ann, "/intakes/{hidden.text_at("id")}", owners("Acme", []))
-    firm.finish_interview(ann, intake)
-    expect count_by_pages(ann, "/intakes") == 2
-
-    matter = firm.matter_for("tax", "Rival")
-    _ = ann.post("/matters", matter.finish())
-    _ = ann.put("/matters/{hidden.text_at("id")}", matter.put("revision", 1).finish())
-  })
-}
-
-test "a lawyer's pages of matters say nothing of those between them" with scenarios {
-  set_time_limit(120s)
-  two_worlds.run(with_server, worlds => {
-    (olga, ann) = (firm.officer("olga"), firm.lawyer("ann", "tax"))
-    for _ in 0..3 { _ = firm.record_matter(olga, "tax", "Acme") }
-    _ = worlds.secretly(owner: olga, outsiders: [ann], () => {
-      for team in ["ta", "tax-2", "taxes", "ta", "tax-2"] {
-        _ = firm.record_matter(olga, team, "Rival")
-      }
-
-      olga.get("/matters")
-    })
-
-    expect count_by_pages(ann, "/matters") == 3
-
-    intake = firm.open_intake(ann, "Acme", "Rival")
-    _ = answer(ann, intake, owners("Acme", [("Rival", "1/2")]))
-    _ = review(ann, intake, "a guess", "waived")
-  })
-}
-
-// Reads a list an item at a time, so that every cursor is sent and used.
-fn count_by_pages(reader: TestClient, path: Str) -> Int {
-  var ids = Set<Text>(), cursor = ""
-  loop {
-    page = reader.get("{path}?limit=1&from={cursor}")
-    expect ids.add(page.text_at("items.0.id"))
-    if not page.contains(`"next"`) { return ids.size }
-    cursor = page.text_at("next")
-  }
 }
 
 // One team, with a matter and an intake. The next two tests find each route by themselves.

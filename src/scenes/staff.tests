@@ -1,9 +1,37 @@
-// Replacing the administrator, on the real server.
+// Scenes about accounts, posts and replacing the administrator.
 import server/scenarios { start }
 import ./firm { enter, lawyer_post, officer_post, with_server }
 
 fn restart_naming(name: Str) {
   start(["ADMIN_NAME={name}", "ADMIN_PASSWORD={name} password"])
+}
+
+test "only an administrator gives out posts, and can't take one" with scenarios {
+  with_server(() => {
+    (admin, ann) = (enter("/login", "root"), enter("/join", "ann"))
+    expect ann.client.put("/staff/{ann.id}", officer_post).status() == 403
+    expect admin.client.put("/staff/{admin.id}", officer_post).status() == 409
+    expect admin.client.put("/staff/nobody", officer_post).status() == 404
+    expect admin.client.put("/staff/{ann.id}", `{"role":"lawyer","team":"Tax "}`).status() == 400
+    expect admin.client.put("/staff/{ann.id}", officer_post).status() == 204
+  })
+}
+
+test "a post shows in the list of staff until it's taken away" with scenarios {
+  with_server(() => {
+    (admin, ann) = (enter("/login", "root").client, enter("/join", "ann"))
+    expect admin.put("/staff/{ann.id}", `{"role":"lawyer"}`).status() == 400
+    expect admin.put("/staff/{ann.id}", `{"role":"lawyer","team":"tax"}`).status() == 204
+    expect ann.client.get("/me").text_at("team") == "tax"
+    expect ann.client.get("/staff").status() == 403
+
+    first = admin.get("/staff?limit=1")
+    second = admin.get("/staff?limit=1&from={first.text_at("next")}")
+    expect first.contains("tax") != second.contains("tax")
+
+    expect admin.delete("/staff/{ann.id}").status() == 204
+    expect not ann.client.get("/me").contains("lawyer")
+  })
 }
 
 test "a replaced administrator has no powers, and the posts that they gave stay" with scenarios {
