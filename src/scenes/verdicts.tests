@@ -2,10 +2,10 @@
 import json
 import tasks
 import server/scenarios { TestClient, kill, start }
-import ../answers { NamedParty }
-import ./firm { answer, decide, finish_interview, first_match, review }
+import ../answers { Answer, NamedParty }
 import ../reviews { Verdict }
-import ../saying { client, opponent, owners }
+import ../saying { client, former_names, opponent, owners }
+import ./firm { answer, decide, finish_interview, first_match, review, with_staff }
 
 // A finished intake, with an officer and its lawyer. The firm's one matter is for Globex.
 data Case { olga: TestClient, ann: TestClient, matter: Text, intake: Text }
@@ -54,6 +54,54 @@ fn Case.send(
 fn Case.matches(self) -> scenarios.Reply { @olga.get("{@intake}/matches") }
 fn Case.reviews(self, query: Str = "") -> scenarios.Reply { @olga.get("{@intake}/reviews{query}") }
 fn Case.clear(self) -> Text { decide(@olga, @intake, "cleared") }
+
+test "a review lasts only as long as what the officer saw" with scenarios {
+  with_staff((olga, ann) => {
+    matter = firm.record_matter(olga, "ip", "Fund")
+    intake = firm.open_intake(ann, "Acme", "Rival")
+    _ = answer(ann, intake, owners("Acme", [("Fund", "50%")]))
+    seen = first_match(olga, intake)
+    expect review(ann, intake, seen, "no_conflict").status() == 403
+    expect review(olga, intake, seen, "no_conflict").status() == 204
+
+    _ = answer(ann, intake, former_names("Rival", ["Unrelated"]))
+    expect olga.get("{intake}/matches").text_at("items.0.review.verdict") == "no_conflict"
+    expect olga.get("{intake}/matches?unreviewed=true").int_at("items.size") == 0
+
+    // The fund turns out to own the opponent too.
+    _ = answer(ann, intake, owners("Rival", [("Fund", "1")]))
+    expect review(olga, intake, seen, "no_conflict").status() == 409
+    expect review(olga, intake, first_match(olga, intake), "waived").status() == 204
+
+    _ = olga.put(matter, firm.matter_for("tax", "Fund").put("revision", 1).finish())
+    expect olga.get("{intake}/matches").int_at("unreviewed") == 1
+    expect olga.get("{intake}/reviews").int_at("items.size") == 2
+    expect ann.get("{intake}/reviews").status() == 403
+  })
+}
+
+test "a review lapses if only the entity's names, its stake or its path change" with scenarios {
+  // The fund's strongest chain to Acme is through Left, and a weaker one is through Right.
+  corrections: List<Answer> = each(
+    [former_names("Fund", ["Trust"])],
+    [owners("Right", [("Fund", "2/10")])],
+    [owners("Left", [("Fund", "1/10")]), owners("Right", [("Fund", "9/10")])],
+  )
+
+  with_staff((olga, ann) => {
+    _ = firm.record_matter(olga, "ip", "Fund")
+    intake = firm.open_intake(ann, "Acme", "Rival")
+    _ = answer(ann, intake, owners("Acme", [("Left", "1/2"), ("Right", "1/2")]))
+    _ = answer(ann, intake, owners("Left", [("Fund", "9/10")]))
+    _ = answer(ann, intake, owners("Right", [("Fund", "1/10")]))
+    firm.finish_interview(ann, intake)
+    _ = review(olga, intake, first_match(olga, intake), "no_conflict")
+    expect olga.get("{intake}/matches").int_at("unreviewed") == 0
+
+    for correction in corrections { expect answer(ann, intake, correction).status() == 200 }
+    expect decide(olga, intake, "cleared") == "unreviewed"
+  })
+}
 
 test "a waiver lapses when the parties change, but not when their order does" with scenarios {
   others: List<NamedParty> = each(
