@@ -3,8 +3,16 @@ import server/scenarios
 import ../saying { owners }
 import ./firm { answer, decide, first_match, review, with_server, with_staff }
 
-// Takes an intake against `opponent` to its clearance, in a firm whose one matter is for `client`.
-fn expect_clearance(client: Str, opponent: Str, needs_review: Bool) {
+type Pair = alike(Text, Text) | different(Text, Text)
+
+// Takes an intake against one name to its clearance, in a firm whose one matter is for the other.
+// It tries them both ways round.
+fn expect_clearance(pair: Pair) {
+  (client, opponent) = match pair {
+    :alike(a, b) | :different(a, b) => each((a, b), (b, a))
+  }
+
+  needs_review = pair is :alike(_, _)
   with_staff((olga, ann) => {
     _ = firm.record_matter(olga, "ip", client)
     intake = firm.open_intake(ann, "Northwind", opponent)
@@ -20,165 +28,156 @@ fn expect_clearance(client: Str, opponent: Str, needs_review: Bool) {
 }
 
 test "a title, a suffix or a remark doesn't let an intake against a client clear" with scenarios {
-  (a, b) = each(
-    ("Jane M. Doe", "Dr. Jane Doe"),
-    ("John A. Smith", "John Smith Jr."),
-    ("John A. Smith", "John Smith (b. 1970)"),
-    ("John Smith (Leeds)", "John Smith (b. 1970)"),
-    ("Alphabet (Google)", "Google"),
+  expect_clearance(
+    each(
+      :alike("Jane M. Doe", "Dr. Jane Doe"),
+      :alike("John A. Smith", "John Smith Jr."),
+      :alike("John A. Smith", "John Smith (b. 1970)"),
+      :alike("John Smith (Leeds)", "John Smith (b. 1970)"),
+      :alike("Alphabet (Google)", "Google"),
+    )
   )
-
-  (client, opponent) = each((a, b), (b, a))
-  expect_clearance(client, opponent, needs_review: true)
 }
 
 test "a foreign legal form doesn't let an intake against a client clear" with scenarios {
-  (a, b) = each(
-    ("Maersk Line", "Maersk A/S"),
-    ("Nokia Networks", "Nokia Oyj"),
-    ("Tata Steel", "Tata Pvt. Ltd."),
-    ("Siemens Energy AG", "Siemens Aktiengesellschaft"),
-    ("Acme Sp. z o.o.", "Acme s.r.o."),
-    ("ASA", "ASA Trading"),
+  expect_clearance(
+    each(
+      :alike("Maersk Line", "Maersk A/S"),
+      :alike("Nokia Networks", "Nokia Oyj"),
+      :alike("Tata Steel", "Tata Pvt. Ltd."),
+      :alike("Siemens Energy AG", "Siemens Aktiengesellschaft"),
+      :alike("Acme Sp. z o.o.", "Acme s.r.o."),
+      :alike("ASA", "ASA Trading"),
+    )
   )
-
-  (client, opponent) = each((a, b), (b, a))
-  expect_clearance(client, opponent, needs_review: true)
 }
 
 test "periods between letters don't let an intake against a client clear" with scenarios {
-  (a, b) = each(
-    ("IBM Canada", "I.B.M."),
-    ("IBM Canada", "I. B. M."),
-    ("BP America Inc.", "B.P. p.l.c."),
-    ("John Ewing", "J. R. Ewing"),
+  expect_clearance(
+    each(
+      :alike("IBM Canada", "I.B.M."),
+      :alike("IBM Canada", "I. B. M."),
+      :alike("BP America Inc.", "B.P. p.l.c."),
+      :alike("John Ewing", "J. R. Ewing"),
+    )
   )
-
-  (client, opponent) = each((a, b), (b, a))
-  expect_clearance(client, opponent, needs_review: true)
 }
 
 test "extra words don't let an intake against a client with a short name clear" with scenarios {
-  (a, b) = each(
-    ("H&M", "H & M Hennes & Mauritz"),
-    ("K+S AG", "K+S Minerals"),
-    ("X Corp.", "X Payments LLC"),
-    ("SAS", "SAS Institute Inc."),
-    ("The Limited", "Limited Brands"),
+  expect_clearance(
+    each(
+      :alike("H&M", "H & M Hennes & Mauritz"),
+      :alike("K+S AG", "K+S Minerals"),
+      :alike("X Corp.", "X Payments LLC"),
+      :alike("SAS", "SAS Institute Inc."),
+      :alike("The Limited", "Limited Brands"),
+    )
   )
-
-  (client, opponent) = each((a, b), (b, a))
-  expect_clearance(client, opponent, needs_review: true)
 }
 
 test "a typo in a common word doesn't let an intake against a client clear" with scenarios {
-  (a, b) =
-    each(("Acme Steel Corporation", "Acme Corporaton"), ("Acme Holdings Europe", "Acme Holdngs"))
-  (client, opponent) = each((a, b), (b, a))
-  expect_clearance(client, opponent, needs_review: true)
+  expect_clearance(
+    each(
+      :alike("Acme Steel Corporation", "Acme Corporaton"),
+      :alike("Acme Holdings Europe", "Acme Holdngs"),
+    )
+  )
 }
 
 test "a hyphen or an ampersand in a word doesn't let an intake against a client clear"
     with scenarios {
-  (a, b) = each(
-    ("Coca-Cola", "Hellenic CocaCola"),
-    ("Wal-Mart", "Wallmart Stores"),
-    ("Ban Ki-moon", "Kimoon Ban"),
-    ("AT&T", "ATT Mobility"),
+  expect_clearance(
+    each(
+      :alike("Coca-Cola", "Hellenic CocaCola"),
+      :alike("Wal-Mart", "Wallmart Stores"),
+      :alike("Ban Ki-moon", "Kimoon Ban"),
+      :alike("AT&T", "ATT Mobility"),
+    )
   )
-
-  (client, opponent) = each((a, b), (b, a))
-  expect_clearance(client, opponent, needs_review: true)
 }
 
 test "an abbreviation doesn't let an intake against a client clear" with scenarios {
-  (a, b, needs_review) = each(
-    ("American Bar Association", "American Bar Assoc.", true),
-    ("Assoc. of Builders", "Builders Association", true),
-    ("Smith Assoc.", "Smith Associates", true),
-    ("Warner Bros.", "WarnerBros", true),
-    ("Acme Mgmt", "Acme Mgt", true),
-    ("Smith Bros", "Smith Bors", true),
-    ("Peter Bross", "Peter Bros", true),
-    ("Warner Bros.", "Lehman Bros.", false),
-    ("Acme Mgmt", "Zenith Mgt", false),
+  expect_clearance(
+    each(
+      :alike("American Bar Association", "American Bar Assoc."),
+      :alike("Assoc. of Builders", "Builders Association"),
+      :alike("Smith Assoc.", "Smith Associates"),
+      :alike("Warner Bros.", "WarnerBros"),
+      :alike("Acme Mgmt", "Acme Mgt"),
+      :alike("Smith Bros", "Smith Bors"),
+      :alike("Peter Bross", "Peter Bros"),
+      :different("Warner Bros.", "Lehman Bros."),
+      :different("Acme Mgmt", "Zenith Mgt"),
+    )
   )
-
-  (client, opponent) = each((a, b), (b, a))
-  expect_clearance(client, opponent, needs_review)
 }
 
 test "a typo in a word such as Limited doesn't let an intake against a client clear"
     with scenarios {
-  (a, b, needs_review) = each(
-    ("Acme Trading Ltd", "Acme Limted", true),
-    ("Globex Energy Corp", "Globex Corporaton", true),
-    ("Tyrell Energy Inc", "Tyrell Holdngs", true),
-    ("Acme Limted", "Zenith Limted", false),
-    ("William Golding", "William Smith", false),
-    ("Carl Smith", "John Smith", false),
+  expect_clearance(
+    each(
+      :alike("Acme Trading Ltd", "Acme Limted"),
+      :alike("Globex Energy Corp", "Globex Corporaton"),
+      :alike("Tyrell Energy Inc", "Tyrell Holdngs"),
+      :different("Acme Limted", "Zenith Limted"),
+      :different("William Golding", "William Smith"),
+      :different("Carl Smith", "John Smith"),
+    )
   )
-
-  (client, opponent) = each((a, b), (b, a))
-  expect_clearance(client, opponent, needs_review)
 }
 
 test "a word that one name splits doesn't let an intake against a client clear" with scenarios {
-  (a, b, needs_review) = each(
-    ("Wang Xiaoming", "Xiao Ming Wang", true),
-    ("Kim Min Jun", "Minjun Kim", true),
-    ("Mary Ann Smith", "Smith, Maryann", true),
-    ("Van der Berg, Jan", "Jan Vanderberg", true),
-    ("ATT Mobility", "AT & T", true),
-    ("xAI Labs", "X.AI", true),
-    ("Global Amazoncom", "Amazon.com", true),
-    ("Banque D Or", "D'Or", true),
-    ("Wang Xiaoming", "Jian Guo Wang", false),
-    ("Kim Min Jun", "Minjun Park", false),
-    ("xAI Labs", "Y.AI", false),
-    ("H&M", "HM Treasury", false),
+  expect_clearance(
+    each(
+      :alike("Wang Xiaoming", "Xiao Ming Wang"),
+      :alike("Kim Min Jun", "Minjun Kim"),
+      :alike("Mary Ann Smith", "Smith, Maryann"),
+      :alike("Van der Berg, Jan", "Jan Vanderberg"),
+      :alike("ATT Mobility", "AT & T"),
+      :alike("xAI Labs", "X.AI"),
+      :alike("Global Amazoncom", "Amazon.com"),
+      :alike("Banque D Or", "D'Or"),
+      :different("Wang Xiaoming", "Jian Guo Wang"),
+      :different("Kim Min Jun", "Minjun Park"),
+      :different("xAI Labs", "Y.AI"),
+      :different("H&M", "HM Treasury"),
+    )
   )
-
-  (client, opponent) = each((a, b), (b, a))
-  expect_clearance(client, opponent, needs_review)
 }
 
 test "names that end in the same legal form need a review only if the rest is alike"
     with scenarios {
-  (a, b, needs_review) = each(
-    ("Allegro Sp. z o.o.", "Alegro Sp. z o.o.", true),
-    ("Cemex S.A. de C.V.", "Cemex Mexico S.A. de C.V.", true),
-    ("J. Smith P.C.", "John Smith P.C.", true),
-    ("Allegro Sp. z o.o.", "Orlen Sp. z o.o.", false),
-    ("Cemex S.A. de C.V.", "Grupo Bimbo S.A. de C.V.", false),
-    ("John A. Smith P.C.", "Adams P.C.", false),
+  expect_clearance(
+    each(
+      :alike("Allegro Sp. z o.o.", "Alegro Sp. z o.o."),
+      :alike("Cemex S.A. de C.V.", "Cemex Mexico S.A. de C.V."),
+      :alike("J. Smith P.C.", "John Smith P.C."),
+      :different("Allegro Sp. z o.o.", "Orlen Sp. z o.o."),
+      :different("Cemex S.A. de C.V.", "Grupo Bimbo S.A. de C.V."),
+      :different("John A. Smith P.C.", "Adams P.C."),
+    )
   )
-
-  (client, opponent) = each((a, b), (b, a))
-  expect_clearance(client, opponent, needs_review)
 }
 
 test "a name with a letter twice needs a review only if the other has it twice" with scenarios {
-  (a, b, needs_review) = each(
-    ("J&J", "J & J Snack Foods", true),
-    ("J&J", "Mary J. Blige", false),
-    ("J&J", "J.P. Morgan", false),
+  expect_clearance(
+    each(
+      :alike("J&J", "J & J Snack Foods"),
+      :different("J&J", "Mary J. Blige"),
+      :different("J&J", "J.P. Morgan"),
+    )
   )
-
-  (client, opponent) = each((a, b), (b, a))
-  expect_clearance(client, opponent, needs_review)
 }
 
 test "sharing only a title, a remark, a legal form or initials needs no review" with scenarios {
-  (a, b) = each(
-    ("Dr. Mary Smith", "Dr. Jane Doe"),
-    ("Mary Jones (b. 1970)", "John Smith (b. 1970)"),
-    ("Carlsberg A/S", "Maersk A/S"),
-    ("John Smith", "J. S."),
+  expect_clearance(
+    each(
+      :different("Dr. Mary Smith", "Dr. Jane Doe"),
+      :different("Mary Jones (b. 1970)", "John Smith (b. 1970)"),
+      :different("Carlsberg A/S", "Maersk A/S"),
+      :different("John Smith", "J. S."),
+    )
   )
-
-  (client, opponent) = each((a, b), (b, a))
-  expect_clearance(client, opponent, needs_review: false)
 }
 
 test "a titled owner matches a client's former name, and both are shown as typed" with scenarios {
