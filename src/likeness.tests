@@ -1,10 +1,11 @@
+// Which names are alike, by examples and against the model in plain_likeness.tests.
 import codec
 import sha256
 import unicode
 import ./likeness/word_lists { common_words }
 import ./plain_likeness {
-  abbreviations, are_alike_as_written, have_alike_wordings, joinings, meanings, often_mistyped,
-  passed_over, plain_words,
+  Part, abbreviations, are_alike_as_written, are_alike_in_parts, are_alike_reworded,
+  differ_before_a_s, ending_forms, often_mistyped, passed_over, plain_words,
 }
 
 fn are_alike(a: Str, b: Str) -> Bool { Spelling(a).resembles(Spelling(b)) }
@@ -232,34 +233,10 @@ const split_pieces: List<Text> = [
   "Wal Mart", "Walmart", "Wallmart", "W", "Co Op", "Coop", "Coo", "B Q", "BQ", "Gro Up", "Group",
 ]
 
-// A word may also be closed up, or give way to one that it stands for.
-fn rewordings(name: Str) -> List<Text> {
-  every_reading(name.words().map(word => {
-    others = if word.has('-') { [word.replace("-", "")] } else { meanings(word) }
-    Part { written: word, others }
-  })).flat_map(wording => shortenings(plain_words(wording)))
-}
-
-// Limited is the one legal form among these pieces, and may be left off the end.
-fn shortenings(words: [Text]) -> List<Text> {
-  rest = words[..words.size - 1]
-  is_ending = words.last() == "limited" and rest is not [] | ["the"]
-  [words.join(" ")] + if is_ending { shortenings(rest) } else { [] }
-}
-
-// The same, with any of the other name's words that this one splits.
-fn rewordings_beside(name: Str, other: Str) -> List<Text> {
-  known = Set.of(rewordings(other).flat_map(plain_words))
-  Set.of(rewordings(name).flat_map(wording => joinings(plain_words(wording), known))).keys()
-}
-
 test "names of ordinary words are alike just when some rewordings of them are" (picks: [u8; 5]) {
   names = Set.of(names_from(each(ordinary_pieces, split_pieces), picks))
   for a in names {
-    for b in names {
-      expect are_alike(a, b)
-        == have_alike_wordings(rewordings_beside(a, b), rewordings_beside(b, a))
-    }
+    for b in names { expect are_alike(a, b) == are_alike_reworded(a, b) }
   }
 }
 
@@ -271,18 +248,7 @@ const odd_pieces: List<Text> = [
   "Dr.", "Sir", "Jr", "II", "(", ")", "(Leeds)", "()", "Jane", "Doe", "The", "Ltd", "S", "A", "J.",
 ]
 
-// A/S is the one form that overrides that rule and that these pieces can make.
-fn differ_before_a_s(a: Str, b: Str) -> Bool {
-  not are_alike_as_written(without_a_s(a) else return false, without_a_s(b) else return false)
-}
-
-fn without_a_s(name: Str) -> Text? {
-  var pieces = name.words().list()
-  pieces.remove(try pieces.find_last_where(piece => piece == "S"))
-  pieces.remove(try pieces.find_last_where(piece => piece == "A"))
-  pieces.join(" ")
-}
-
+// A/S is the one form that overrides this rule and that these pieces can make.
 test "names that are alike as written stay alike, however odd" (picks: [u8; 6]) {
   names = names_from(odd_pieces, picks)
   for a in names {
@@ -330,26 +296,6 @@ test "each title and each ending may be left out" {
   for title in known_titles { expect are_alike("{title} Jane Doe", "Doe, Jane Ellen") }
   for ending in known_endings { expect are_alike("Jane Doe {ending}", "Doe, Jane Ellen") }
 }
-
-// The forms from A/S to s.r.o., each in the ways that it may be written.
-const ending_forms: List<List<Text>> = [
-  ["A/S", "AS", "a.s."],
-  ["Aktiengesellschaft"],
-  ["ApS"],
-  ["ASA", "A.S.A."],
-  ["Bhd"],
-  ["Ltda."],
-  ["OYJ"],
-  ["PC", ", P.C."],
-  [", PLLC", "P.L.L.C."],
-  ["Private Limited"],
-  ["Pvt. Ltd."],
-  [", S.A. de C.V.", "SA de CV"],
-  ["Sdn. Bhd."],
-  ["Société Anonyme", "societe-anonyme"],
-  ["Sp. z o.o.", "sp. z o. o.", "Sp zoo"],
-  ["s.r.o.", "SRO"],
-]
 
 // These are short, or have the initials of legal forms, or end in a letter that could begin one.
 const stems: List<Text> = [
@@ -421,9 +367,6 @@ const remarks: List<Text> = ["(b. 1970)", "(Leeds)", "(of York (retired))", "（
 
 // What may be added to a name. A remark goes at any place among the rest.
 type Extra = title(u8) | ending(u8) | remark(u8, u8)
-
-// A piece of a name, and the other ways in which it may be read.
-data Part { written: Text, others: List<Text> = [] }
 
 // Adds extras for as long as a name has room for them.
 fn parts_of(name: Str, extras: [Extra]) -> List<Part> {
@@ -511,29 +454,9 @@ test "a name is like itself with more words after it" (
   }
 }
 
-fn every_reading(parts: [Part]) -> List<Text> {
-  var readings: List<Text> = [""]
-  for part in parts {
-    readings =
-      readings.flat_map(start => ([part.written] + part.others).map(way => "{start} {way}"))
-  }
-
-  readings
-}
-
 const plain_names: List<Text> = [
   "Jane Doe", "Jane M. Doe", "Mary Doe", "Mary Smith", "Jane", "Leeds", "Smith Leeds", "M Smith",
 ]
-
-fn have_alike_readings(a: [Part], b: [Part]) -> Bool {
-  every_reading(a).any(x => every_reading(b).any(y => are_alike_as_written(x, y)))
-}
-
-// Leaves out the last part that's written in one of these ways, if there is one.
-fn without(parts: [Part], ways: [Text]) -> List<Part>? {
-  at = try parts.find_last_where(part => ways.has(part.written))
-  parts[..at] + parts[at + 1..]
-}
 
 test "names are alike just when some readings of them are" (
   ours: (u8, List<Extra>),
@@ -542,10 +465,7 @@ test "names are alike just when some readings of them are" (
 ) {
   a = parts_of(pick(plain_names, ours.0), [shared] + ours.1.first_items(2))
   b = parts_of(pick(plain_names, theirs.0), [shared] + theirs.1.first_items(2))
-  expected = have_alike_readings(a, b) and ending_forms.all(ways => {
-    have_alike_readings(without(a, ways) else return true, without(b, ways) else return true)
-  })
-
+  expected = are_alike_in_parts(a, b)
   expect are_alike(written_out(a), written_out(b)) or not expected
 
   // Without commas, the dotted letters of neighboring parts could spell one more word.

@@ -1,5 +1,6 @@
-// A slow model of comparing two names just as they're written, with nothing left out or joined. It
-// uses none of the program's code or lists, so that a slip there can't change it too.
+// A slow model of likeness. It compares two names as they're written, and lists every other way to
+// write them. It uses none of the program's code or lists, so that a slip there can't change it
+// too.
 import text_search
 import unicode
 
@@ -22,6 +23,31 @@ pub const abbreviations: List<(Text, Text)> = [
   ("svcs", "services"),
 ]
 
+pub const often_mistyped: List<Text> = [
+  "company", "corporation", "holding", "holdings", "incorporated", "limited",
+]
+
+// The forms from A/S to s.r.o., each in the ways that it may be written.
+pub const ending_forms: List<List<Text>> = [
+  ["A/S", "AS", "a.s."],
+  ["Aktiengesellschaft"],
+  ["ApS"],
+  ["ASA", "A.S.A."],
+  ["Bhd"],
+  ["Ltda."],
+  ["OYJ"],
+  ["PC", ", P.C."],
+  [", PLLC", "P.L.L.C."],
+  ["Private Limited"],
+  ["Pvt. Ltd."],
+  [", S.A. de C.V.", "SA de CV"],
+  ["Sdn. Bhd."],
+  ["Société Anonyme", "societe-anonyme"],
+  ["Sp. z o.o.", "sp. z o. o.", "Sp zoo"],
+  ["s.r.o.", "SRO"],
+]
+
+// With nothing left out or joined.
 pub fn are_alike_as_written(a: Str, b: Str) -> Bool {
   (ours, theirs) = (telling_words(a), telling_words(b))
   (x, y) = (ours.join(""), theirs.join(""))
@@ -33,25 +59,6 @@ pub fn are_alike_as_written(a: Str, b: Str) -> Bool {
     or are_among(theirs, a)
     or is_opening_of(a, b)
     or is_opening_of(b, a)
-}
-
-pub fn have_alike_wordings(ours: [Text], theirs: [Text]) -> Bool {
-  ours.any(a => theirs.any(b => are_alike_as_written(a, b)))
-    or is_one_among_all(ours, theirs)
-    or is_one_among_all(theirs, ours)
-}
-
-// Each of their words counts in all of its ways at once, but a longer one that the two names share
-// is only that word, or one that's passed over.
-fn is_one_among_all(ours: [Text], theirs: [Text]) -> Bool {
-  ways = theirs.map(distinctive_words)
-  common = plain_words(theirs.join(" ")).filter(is_passed_over)
-  ours.map(distinctive_words).any(words => words.any(x => {
-    if words.all(is_letter) { return false }
-    if x.char_count() == 1 { return words.all(word => ways.any(way => way.has(word))) }
-    sharing = ways.filter(way => way.any(y => are_close(x, y))).flat_map(way => way)
-    not sharing.is_empty() and are_among(words, Set.of(sharing + common).keys().join(" "))
-  }))
 }
 
 // A name that's all passed over goes by its first word.
@@ -71,33 +78,6 @@ pub fn plain_words(name: Str) -> List<Text> {
 
   words: List<Text> = unicode.words(spaced).map(word => copy word)
   if words.is_empty() { [as_one_word(name)] } else { words }
-}
-
-pub const often_mistyped: List<Text> = [
-  "company", "corporation", "holding", "holdings", "incorporated", "limited",
-]
-
-// The other words that this one counts as.
-pub fn meanings(written: Str) -> List<Text> {
-  word = plain_words(written).join(" ")
-  abbreviations.filter_map(((short, full)) => if short == word { full } else { none })
-    + often_mistyped.filter(meant => {
-      word.starts_with(meant[..1]) and distance(word.char_list(), meant.char_list()) == 1
-    })
-}
-
-// Every way to write these words, in which two or three neighbors may be one of the `known` words.
-pub fn joinings(words: [Text], known: Set<Text>) -> List<Text> {
-  if words.is_empty() { return [""] }
-  var ways = List<Text>()
-  for count in 1..=min(3, words.size) {
-    first = words[..count].join("")
-    if count == 1 or (known.has(first) and not words[..count].all(is_letter)) {
-      ways.append(joinings(words[count..], known).map(rest => "{first} {rest}"))
-    }
-  }
-
-  ways
 }
 
 fn is_letter(word: Str) -> Bool { word.char_list() is [char] and unicode.is_letter(char) }
@@ -169,4 +149,114 @@ pub fn distance(a: [Char], b: [Char]) -> Int {
   }
 
   cost[a.size][b.size]
+}
+
+// For names that have no title, suffix or remark, and no legal form but Limited.
+pub fn are_alike_reworded(a: Str, b: Str) -> Bool {
+  have_alike_wordings(rewordings_beside(a, b), rewordings_beside(b, a))
+}
+
+fn have_alike_wordings(ours: [Text], theirs: [Text]) -> Bool {
+  ours.any(a => theirs.any(b => are_alike_as_written(a, b)))
+    or is_one_among_all(ours, theirs)
+    or is_one_among_all(theirs, ours)
+}
+
+// Each of their words counts in all of its ways at once, but a longer one that the two names share
+// is only that word, or one that's passed over.
+fn is_one_among_all(ours: [Text], theirs: [Text]) -> Bool {
+  ways = theirs.map(distinctive_words)
+  common = plain_words(theirs.join(" ")).filter(is_passed_over)
+  ours.map(distinctive_words).any(words => words.any(x => {
+    if words.all(is_letter) { return false }
+    if x.char_count() == 1 { return words.all(word => ways.any(way => way.has(word))) }
+    sharing = ways.filter(way => way.any(y => are_close(x, y))).flat_map(way => way)
+    not sharing.is_empty() and are_among(words, Set.of(sharing + common).keys().join(" "))
+  }))
+}
+
+// A word may also be closed up, or give way to one that it stands for.
+fn rewordings(name: Str) -> List<Text> {
+  every_reading(name.words().map(word => {
+    others = if word.has('-') { [word.replace("-", "")] } else { meanings(word) }
+    Part { written: word, others }
+  })).flat_map(wording => shortenings(plain_words(wording)))
+}
+
+// Limited is the one legal form in these names, and may be left off the end.
+fn shortenings(words: [Text]) -> List<Text> {
+  rest = words[..words.size - 1]
+  is_ending = words.last() == "limited" and rest is not [] | ["the"]
+  [words.join(" ")] + if is_ending { shortenings(rest) } else { [] }
+}
+
+// The same, with any of the other name's words that this one splits.
+fn rewordings_beside(name: Str, other: Str) -> List<Text> {
+  known = Set.of(rewordings(other).flat_map(plain_words))
+  Set.of(rewordings(name).flat_map(wording => joinings(plain_words(wording), known))).keys()
+}
+
+// The other words that this one counts as.
+fn meanings(written: Str) -> List<Text> {
+  word = plain_words(written).join(" ")
+  abbreviations.filter_map(((short, full)) => if short == word { full } else { none })
+    + often_mistyped.filter(meant => {
+      word.starts_with(meant[..1]) and distance(word.char_list(), meant.char_list()) == 1
+    })
+}
+
+// Every way to write these words, in which two or three neighbors may be one of the `known` words.
+fn joinings(words: [Text], known: Set<Text>) -> List<Text> {
+  if words.is_empty() { return [""] }
+  var ways = List<Text>()
+  for count in 1..=min(3, words.size) {
+    first = words[..count].join("")
+    if count == 1 or (known.has(first) and not words[..count].all(is_letter)) {
+      ways.append(joinings(words[count..], known).map(rest => "{first} {rest}"))
+    }
+  }
+
+  ways
+}
+
+// A piece of a name, and the other ways in which it may be read.
+pub data Part { written: Text, others: List<Text> = [] }
+
+fn every_reading(parts: [Part]) -> List<Text> {
+  var readings: List<Text> = [""]
+  for part in parts {
+    readings =
+      readings.flat_map(start => ([part.written] + part.others).map(way => "{start} {way}"))
+  }
+
+  readings
+}
+
+// For names whose titles, endings and remarks are given as parts that may be left out.
+pub fn are_alike_in_parts(a: [Part], b: [Part]) -> Bool {
+  have_alike_readings(a, b) and ending_forms.all(ways => {
+    have_alike_readings(without(a, ways) else return true, without(b, ways) else return true)
+  })
+}
+
+fn have_alike_readings(a: [Part], b: [Part]) -> Bool {
+  every_reading(a).any(x => every_reading(b).any(y => are_alike_as_written(x, y)))
+}
+
+// Leaves out the last part that's written in one of these ways, if there is one.
+fn without(parts: [Part], ways: [Text]) -> List<Part>? {
+  at = try parts.find_last_where(part => ways.has(part.written))
+  parts[..at] + parts[at + 1..]
+}
+
+// Whether both have an S and an A, and aren't alike as written without them.
+pub fn differ_before_a_s(a: Str, b: Str) -> Bool {
+  not are_alike_as_written(without_a_s(a) else return false, without_a_s(b) else return false)
+}
+
+fn without_a_s(name: Str) -> Text? {
+  var pieces = name.words().list()
+  pieces.remove(try pieces.find_last_where(piece => piece == "S"))
+  pieces.remove(try pieces.find_last_where(piece => piece == "A"))
+  pieces.join(" ")
 }
