@@ -5,7 +5,7 @@ import error
 import json { Json }
 import server/http { Request, Response, SignedIn }
 import server/verbs { Verbs }
-import ./access
+import ./access { Officer }
 import ./clearing { has_no_open_match, has_no_standing_conflict }
 import ./decisions { Obstacle }
 import ./docket { Decision, Message, Outcome }

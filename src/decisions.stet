@@ -116,8 +116,10 @@ fn obstacle(
 
   if state.reviews.count_standing(officer, id) > 0 { return :conflict }
   for each in found.matches {
+    review = state.reviews.latest_unless_bare_withdrawal(officer, id, each.id)
+
     // The id covers the source too, but only through a hash, which a proof can't rely on.
-    if state.reviews.get(officer, id, each.id)?.source != some(each.source) { return :unreviewed }
+    if review?.source != some(each.source) { return :unreviewed }
   }
 
   none

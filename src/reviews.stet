@@ -14,7 +14,8 @@ pub data Review {
   note: Note,
   officer: Text,
   at: Moment,
-  // It withdrew a conflict whose match had changed or gone, so it says nothing of that match.
+  // A bare withdrawal ends a conflict whose match had changed or gone, and says nothing of that
+  // match.
   only_withdraws: Bool = false,
   source: Source = :matter,
 }
@@ -53,9 +54,18 @@ pub spec fn Reviews.stands(self, intake_id: Text, match_id: Text) -> Bool {
   @latest(intake_id, match_id)?.verdict is some(:conflict)
 }
 
-// The review that counts under this id.
-pub fn Reviews.get(self, _officer: Officer, intake_id: Str, match_id: Str) -> Review? {
-  review = try @rows.get((intake_id, match_id, @turns(intake_id, match_id) - 1))
+fn Reviews.last_turn(self, intake_id: Str, match_id: Str) -> Review? {
+  @rows.get((intake_id, match_id, @turns(intake_id, match_id) - 1))
+}
+
+// The review that counts for the match with this id. A bare withdrawal leaves it unreviewed.
+pub fn Reviews.latest_unless_bare_withdrawal(
+  self,
+  _officer: Officer,
+  intake_id: Str,
+  match_id: Str,
+) -> Review? {
+  review = try @last_turn(intake_id, match_id)
   if review.only_withdraws { none } else { review }
 }
 
@@ -67,7 +77,7 @@ pub fn Reviews.standing_conflict(
 ) -> Review? {
   claim (result is not none) == @stands(intake_id, match_id)
 
-  review = try @rows.get((intake_id, match_id, @turns(intake_id, match_id) - 1))
+  review = try @last_turn(intake_id, match_id)
   if review.verdict is :conflict { review } else { none }
 }
 
@@ -127,6 +137,35 @@ pub fn Reviews.add(
   }
 
   @rows.insert((intake_id, match_id, @turns(intake_id, match_id)), review)
+}
+
+// `given` goes by match id.
+pub fn Reviews.add_all(edit self, officer: Officer, intake_id: Str, given: Map<Text, Review>) {
+  claim every intake: Text {
+    every found: Text {
+      @latest(intake, found)
+        == if intake == intake_id and given.has(found) {
+          given.get(found)
+        } else {
+          (old self).latest(intake, found)
+        }
+    }
+  }
+
+  for match_id, review in given {
+    invariant every intake: Text {
+      every found: Text {
+        @latest(intake, found)
+          == if intake == intake_id and given.has(found) and not _rest.has(found) {
+            given.get(found)
+          } else {
+            (old self).latest(intake, found)
+          }
+      }
+    }
+
+    @add(officer, intake_id, match_id, review)
+  }
 }
 
 pub inline fn Reviews.may_follow(self, before: Reviews, user_id: Str, is_officer: Bool) -> Bool {

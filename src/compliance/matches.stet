@@ -39,7 +39,7 @@ pub fn reply_to_list_matches(
   // There may be too many matches to copy, so this lists their positions.
   var left = List<Size>(), unreviewed = 0
   for position, each in found.matches {
-    is_reviewed = state.reviews.get(officer, id, each.id) is not none
+    is_reviewed = state.reviews.latest_unless_bare_withdrawal(officer, id, each.id) is not none
     if not is_reviewed { unreviewed += 1 }
     if each.id > wanted.from and not (wanted.unreviewed and is_reviewed) { left.push(position) }
   }
@@ -61,7 +61,7 @@ pub fn reply_to_list_matches(
       connections,
       each,
       matter,
-      state.reviews.get(officer, id, each.id),
+      state.reviews.latest_unless_bare_withdrawal(officer, id, each.id),
     )
     weight += item.weight()
     items.push(item)

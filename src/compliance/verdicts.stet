@@ -81,27 +81,67 @@ pub fn reply_to_add_reviews(
 
   officer = access.officer(state, user_id)
   _ = access.undecided_intake(state, user_id, id)
-  var given = Map<Text, Review>(), ends_conflict = false
+  ended = conflicts_ended_by(new, state, officer, id)
+  given = reviews_from(new, named, ended, officer, now)
+  if not ended.is_empty() and not new.withdraws {
+    fail error.conflict("a conflict stands until it's withdrawn", code: "conflict_stands")
+  }
+
+  state.reviews.add_all(officer, id, given)
+  http.empty(204)
+}
+
+// The standing conflicts that this verdict would end, by match id.
+fn conflicts_ended_by(
+  new: NewReview,
+  state: State,
+  officer: Officer,
+  id: Str,
+) -> Map<Text, Review> {
+  claim new.verdict is :conflict
+    or every each in new.matches { result.has(each) == state.reviews.stands(id, each) }
+
+  var ended = Map<Text, Review>()
+  if new.verdict is :conflict { return ended }
+  for done, match_id in new.matches {
+    invariant every each: Text {
+      ended.has(each) == (new.matches[..done].has(each) and state.reviews.stands(id, each))
+    }
+
+    ended[match_id] = state.reviews.standing_conflict(officer, id, match_id) else continue
+  }
+
+  ended
+}
+
+// A review for each id that the officer named. It's about a match that's listed now, or else about
+// the conflict that it withdraws.
+fn reviews_from(
+  new: NewReview,
+  named: [(Match, Name)],
+  ended: Map<Text, Review>,
+  officer: Officer,
+  now: Moment,
+) -> Map<Text, Review> {
+  claim if succeeds {
+    every each: Text { result.has(each) == new.matches.has(each) }
+  }
+
+  claim if succeeds {
+    every each, review in result {
+      review.verdict == new.verdict and review.officer == officer.id and is_for(review, each, named)
+    }
+  }
+
+  var given = Map<Text, Review>()
   for done, match_id in new.matches {
     invariant every each: Text { given.has(each) == new.matches[..done].has(each) }
     invariant every each, review in given {
-      review.verdict == new.verdict and review.officer == user_id and is_for(review, each, named)
+      review.verdict == new.verdict and review.officer == officer.id and is_for(review, each, named)
     }
-
-    invariant ends_conflict
-      or new.verdict is :conflict
-      or every each in new.matches[..done] { not state.reviews.stands(id, each) }
 
     listed = named.first_where(((each, _)) => each.id == match_id)
-    ended = if new.verdict is :conflict {
-      none
-    } else {
-      state.reviews.standing_conflict(officer, id, match_id)
-    }
-
-    if ended is not none { ends_conflict = true }
-
-    (entity, source, matter_id): (Text, Source, Text) = match (listed, ended) {
+    (entity, source, matter_id): (Text, Source, Text) = match (listed, ended.get(match_id)) {
       (some((each, name)), _) => (name, each.source, each.matter_id)
       (none, some(conflict)) if new.withdraws =>
         (conflict.entity, conflict.source, conflict.matter_id)
@@ -123,26 +163,7 @@ pub fn reply_to_add_reviews(
     }
   }
 
-  if ends_conflict and not new.withdraws {
-    fail error.conflict("a conflict stands until it's withdrawn", code: "conflict_stands")
-  }
-
-  for match_id, review in given {
-    invariant every intake_id: Text {
-      every each: Text {
-        state.reviews.latest(intake_id, each)
-          == if intake_id == id and given.has(each) and not _rest.has(each) {
-            given.get(each)
-          } else {
-            (old state).reviews.latest(intake_id, each)
-          }
-      }
-    }
-
-    state.reviews.add(officer, id, match_id, review)
-  }
-
-  http.empty(204)
+  given
 }
 
 spec fn is_for(review: Review, match_id: Text, named: [(Match, Name)]) -> Bool {
