@@ -42,17 +42,8 @@ fn add_prospect_matches(
   sought: [Sought],
 ) {
   proved require sought == sought_for(subject)
-  claim every found in old matches { matches.has(found) }
   claim every found: Match {
     matches.has(found) == ((old matches).has(found) or is_prospect_match(found, docket, subject))
-  }
-
-  claim every id: Text {
-    if docket.prospect_at(id) is some(prospect) and id != subject.intake_id {
-      every position, entity in sought {
-        if may_be_in(entity.spellings, prospect.matter) { has_match(matches, id, position) }
-      }
-    }
   }
 
   ids = docket.ids(officer)
@@ -63,14 +54,6 @@ fn add_prospect_matches(
           or (ids[..done].has(found.matter_id) and is_prospect_match(found, docket, subject)))
     }
 
-    invariant every earlier in ids[..done] {
-      if docket.prospect_at(earlier) is some(prospect) and earlier != subject.intake_id {
-        every position, entity in sought {
-          if may_be_in(entity.spellings, prospect.matter) { has_match(matches, earlier, position) }
-        }
-      }
-    }
-
     if id != subject.intake_id { matches.append(matches_with(officer, docket, id, sought)) }
   }
 }
@@ -78,12 +61,6 @@ fn add_prospect_matches(
 fn matches_with(officer: Officer, docket: Docket, id: Str, sought: [Sought]) -> List<Match> {
   claim every found: Match {
     result.has(found) == (found.matter_id == id and is_with(found, docket.prospect_at(id), sought))
-  }
-
-  claim if docket.prospect_at(id) is some(prospect) {
-    every position, entity in sought {
-      if may_be_in(entity.spellings, prospect.matter) { has_match(result, id, position) }
-    }
   }
 
   prospect = docket.prospect(officer, id) else return []
@@ -96,10 +73,6 @@ fn matches_with(officer: Officer, docket: Docket, id: Str, sought: [Sought]) -> 
     invariant every found: Match {
       matches.has(found)
         == (found.matter_id == id and found.entity < position and is_with(found, prospect, sought))
-    }
-
-    invariant every i in 0..position {
-      if may_be_in(sought[i].spellings, prospect.matter) { has_match(matches, id, i) }
     }
 
     if not alike[position].is_empty() {

@@ -114,29 +114,8 @@ spec fn is_matter_match(found: Match, register: Register, subject: Subject) -> B
 pub fn screen(officer: Officer, register: Register, docket: Docket, subject: Subject) -> Screening {
   claim result.is_of(register, docket, subject)
 
-  // No matter, entity or former name is passed over.
-  claim every matter_id: Text {
-    if register.row(matter_id) is some(matter) and matter_id != subject.intake_id {
-      every position, entity in subject.map.entities {
-        if may_be_in(spellings(entity.name, entity.former_names), matter) {
-          has_match(result.matches, matter_id, position)
-        }
-      }
-    }
-  }
-
-  // Nor is any prospect.
-  claim every id: Text {
-    if docket.prospect_at(id) is some(prospect) and id != subject.intake_id {
-      every position, entity in subject.map.entities {
-        if may_be_in(spellings(entity.name, entity.former_names), prospect.matter) {
-          has_match(result.matches, id, position)
-        }
-      }
-    }
-  }
-
-  // Nothing else is listed, and each match has the id that its review is kept under.
+  // No matter, prospect, entity or former name is passed over, and nothing else is listed. Each
+  // match has the id that its review is kept under.
   claim every found: Match {
     result.matches.has(found) == is_match(found, register, docket, subject)
   }
@@ -145,14 +124,6 @@ pub fn screen(officer: Officer, register: Register, docket: Docket, subject: Sub
   ids = register.ids(officer).filter(matter_id => matter_id != subject.intake_id)
   var matches = List<Match>()
   for done, matter_id in ids {
-    invariant every earlier in ids[..done] {
-      every position, entity in sought {
-        if register.row(earlier) is some(matter) and may_be_in(entity.spellings, matter) {
-          has_match(matches, earlier, position)
-        }
-      }
-    }
-
     invariant every found: Match {
       matches.has(found)
         == (ids[..done].has(found.matter_id) and is_matter_match(found, register, subject))
@@ -169,10 +140,6 @@ pub fn screen(officer: Officer, register: Register, docket: Docket, subject: Sub
 
   add_prospect_matches(edit matches, officer, docket, subject, sought)
   Screening { subject, sought, register: copy register, docket: copy docket, matches }
-}
-
-spec fn has_match(matches: [Match], matter_id: Text, entity: Int) -> Bool {
-  any found in matches { found.matter_id == matter_id and found.entity == entity }
 }
 
 // What's worked out once for each entity. `digest` stands for its `Connection`.
@@ -201,24 +168,26 @@ pub fn spellings(name: Str, former_names: [Name]) -> List<Spelling> {
   [Spelling(name)] + former_names.map(former => Spelling(former))
 }
 
-fn matches_in(matter_id: Str, matter: Matter, sought: [Sought]) -> List<Match> {
-  claim every position, entity in sought {
-    if may_be_in(entity.spellings, matter) { has_match(result, matter_id, position) }
-  }
+spec fn is_in(found: Match, matter: Matter, sought: [Sought]) -> Bool {
+  found.source is :matter
+    and sought.get(found.entity) is some(entity)
+    and may_be_in(entity.spellings, matter)
+    and found.id == match_id(found.matter_id, matter, entity.digest)
+}
 
-  claim every found in result {
-    found.matter_id == matter_id
-      and found.source is :matter
-      and sought.get(found.entity) is some(entity)
-      and may_be_in(entity.spellings, matter)
-      and found.id == match_id(matter_id, matter, entity.digest)
+fn matches_in(matter_id: Str, matter: Matter, sought: [Sought]) -> List<Match> {
+  claim every found: Match {
+    result.has(found) == (found.matter_id == matter_id and is_in(found, matter, sought))
   }
 
   is_found = find_in(matter, sought)
   var matches = List<Match>()
   for position, entity in sought {
-    invariant every i in 0..position {
-      if may_be_in(sought[i].spellings, matter) { has_match(matches, matter_id, i) }
+    invariant every found: Match {
+      matches.has(found)
+        == (found.matter_id == matter_id
+          and found.entity < position
+          and is_in(found, matter, sought))
     }
 
     if is_found[position] {
