@@ -43,7 +43,7 @@ pub fn view(
     entity,
     paths: connecting,
     source: found.source,
-    matter: MatterView { id: found.matter_id, title: matter.title, team: matter.team },
+    matter: MatterView { id: found.case_id, title: matter.title, team: matter.team },
     likenesses: alike,
     review: review.map(given => review_view(found.id, given)),
   }

@@ -4,8 +4,8 @@ part of screening
 spec fn is_prospect_match(found: Match, docket: Docket, subject: Subject) -> Bool {
   opaque
 
-  found.matter_id != subject.intake_id
-    and is_with(found, docket.prospect_at(found.matter_id), sought_for(subject))
+  found.case_id != subject.intake_id
+    and is_with_prospect(found, docket.prospect_at(found.case_id), sought_for(subject))
 }
 
 pub proof fn own_intake_is_no_prospect(
@@ -15,23 +15,28 @@ pub proof fn own_intake_is_no_prospect(
   b: Docket,
   subject: Subject,
 ) {
-  require found.matter_id == subject.intake_id
-    or identical(a.row(found.matter_id), b.row(found.matter_id))
+  require found.case_id == subject.intake_id
+    or identical(a.row(found.case_id), b.row(found.case_id))
   claim is_match(found, register, a, subject) == is_match(found, register, b, subject)
 }
 
-spec fn is_with(found: Match, other: Prospect?, sought: [Sought]) -> Bool {
+spec fn is_with_prospect(found: Match, other: Prospect?, sought: [Sought]) -> Bool {
   other is some(prospect)
     and found.source == prospect.source
     and sought.get(found.entity) is some(entity)
     and may_be_in(entity.spellings, prospect.matter)
-    and found.id == id_with(found.matter_id, prospect, sought, found.entity)
+    and found.id == id_with_prospect(found.case_id, prospect, sought, found.entity)
 }
 
-spec fn id_with(prospect_id: Text, prospect: Prospect, sought: [Sought], position: Size) -> Text {
+spec fn id_with_prospect(
+  prospect_id: Text,
+  prospect: Prospect,
+  sought: [Sought],
+  position: Size,
+) -> Text {
   entity = sought.get(position) else return ""
-  alike = find_all_in(prospect.matter, sought).get(position) else return ""
-  Outline(prospect).match_id(prospect_id, entity, alike)
+  alike = alike_parties_in(prospect.matter, sought).get(position) else return ""
+  Outline(prospect).prospect_match_id(prospect_id, entity, alike)
 }
 
 fn add_prospect_matches(
@@ -51,20 +56,28 @@ fn add_prospect_matches(
     invariant every found: Match {
       matches.has(found)
         == ((old matches).has(found)
-          or (ids[..done].has(found.matter_id) and is_prospect_match(found, docket, subject)))
+          or (ids[..done].has(found.case_id) and is_prospect_match(found, docket, subject)))
     }
 
-    if id != subject.intake_id { matches.append(matches_with(officer, docket, id, sought)) }
+    if id != subject.intake_id {
+      matches.append(matches_with_prospect(officer, docket, id, sought))
+    }
   }
 }
 
-fn matches_with(officer: Officer, docket: Docket, id: Str, sought: [Sought]) -> List<Match> {
+fn matches_with_prospect(
+  officer: Officer,
+  docket: Docket,
+  id: Str,
+  sought: [Sought],
+) -> List<Match> {
   claim every found: Match {
-    result.has(found) == (found.matter_id == id and is_with(found, docket.prospect_at(id), sought))
+    result.has(found)
+      == (found.case_id == id and is_with_prospect(found, docket.prospect_at(id), sought))
   }
 
   prospect = docket.prospect(officer, id) else return []
-  alike = find_all_in(prospect.matter, sought)
+  alike = alike_parties_in(prospect.matter, sought)
   if alike.all(parties => parties.is_empty()) { return [] }
 
   outline = Outline(prospect)
@@ -72,15 +85,17 @@ fn matches_with(officer: Officer, docket: Docket, id: Str, sought: [Sought]) -> 
   for position, entity in sought {
     invariant every found: Match {
       matches.has(found)
-        == (found.matter_id == id and found.entity < position and is_with(found, prospect, sought))
+        == (found.case_id == id
+          and found.entity < position
+          and is_with_prospect(found, prospect, sought))
     }
 
     if not alike[position].is_empty() {
       matches.push(Match {
-        id: outline.match_id(id, entity, alike[position]),
+        id: outline.prospect_match_id(id, entity, alike[position]),
         entity: position,
         source: prospect.source,
-        matter_id: id,
+        case_id: id,
       })
     }
   }
@@ -88,8 +103,9 @@ fn matches_with(officer: Officer, docket: Docket, id: Str, sought: [Sought]) -> 
   matches
 }
 
-// For each entity, the positions of the parties that are like it. `find_in` can stop at the first.
-fn find_all_in(matter: Matter, sought: [Sought]) -> List<List<Size>> {
+// For each entity, the positions of the parties that are like it. A prospect's match id needs them
+// all, whereas `which_may_be_in` can stop at the first.
+fn alike_parties_in(matter: Matter, sought: [Sought]) -> List<List<Size>> {
   claim result.size == sought.size
   claim every i, entity in sought { result[i].is_empty() != may_be_in(entity.spellings, matter) }
 
@@ -131,7 +147,7 @@ fn Outline.new(prospect: Prospect) -> Outline {
 }
 
 // Only the parties that are like this entity count, so the rest of that interview lapses nothing.
-fn Outline.match_id(self, prospect_id: Str, entity: Sought, alike: [Size]) -> Text {
+fn Outline.prospect_match_id(self, prospect_id: Str, entity: Sought, alike: [Size]) -> Text {
   parties = alike.map(position => @parties[position][..]).sorted().join(" ")
   "{prospect_id}-{digest("{@terms} {entity.digest} {parties}")}"
 }
@@ -149,37 +165,37 @@ fn Screening.holds_for(self, officer: Officer, docket: Docket) -> Bool {
   claim result == @has_prospect_matches_of(docket)
 
   changed = docket.prospects_changed_since(officer, @docket)
-  listed = @matches.filter(each => each.source is not :matter and changed.has(each.matter_id))
+  listed = @matches.filter(each => each.source is not :matter and changed.has(each.case_id))
   var current = List<Match>()
   for id in changed {
     invariant every found: Match {
       current.has(found)
-        == (changed.has(found.matter_id)
-          and not _rest.has(found.matter_id)
+        == (changed.has(found.case_id)
+          and not _rest.has(found.case_id)
           and is_prospect_match(found, docket, @subject))
     }
 
     if id == @subject.intake_id { continue }
     (earlier, later) = (@docket.prospect(officer, id), docket.prospect(officer, id))
-    if listed.any(each => each.matter_id == id) or adds_likeness(earlier, later, @sought) {
-      more = matches_with(officer, docket, id, @sought)
+    if listed.any(each => each.case_id == id) or adds_likeness(earlier, later, @sought) {
+      more = matches_with_prospect(officer, docket, id, @sought)
       prove every found: Match {
-        more.has(found) == (found.matter_id == id and is_prospect_match(found, docket, @subject))
+        more.has(found) == (found.case_id == id and is_prospect_match(found, docket, @subject))
       }
 
       current.append(more)
     } else {
       prove every found: Match {
-        if found.matter_id == id {
+        if found.case_id == id {
           listed.has(found) == is_prospect_match(found, @docket, @subject)
         }
       }
 
       prove every found: Match {
-        not (found.matter_id == id and is_with(found, earlier, @sought))
+        not (found.case_id == id and is_with_prospect(found, earlier, @sought))
       }
 
-      prove every found: Match { not is_with(found, later, @sought) } by {
+      prove every found: Match { not is_with_prospect(found, later, @sought) } by {
         likeness_is_a_match(id, earlier, @sought, found.entity)
       }
     }
@@ -198,12 +214,12 @@ proof fn likeness_is_a_match(id: Text, other: Prospect?, sought: [Sought], posit
   claim if other is some(prospect)
       and sought.get(position) is some(entity)
       and may_be_in(entity.spellings, prospect.matter) {
-    is_with(
+    is_with_prospect(
       Match {
-        id: id_with(id, prospect, sought, position),
+        id: id_with_prospect(id, prospect, sought, position),
         entity: position,
         source: prospect.source,
-        matter_id: id,
+        case_id: id,
       },
       other,
       sought,
@@ -227,5 +243,5 @@ fn adds_likeness(earlier: Prospect?, later: Prospect?, sought: [Sought]) -> Bool
     added.parties.retain(party => not known.has(party))
   }
 
-  find_in(added, sought).has(true)
+  which_may_be_in(added, sought).has(true)
 }

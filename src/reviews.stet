@@ -9,6 +9,7 @@ pub type Note = Text where 1 <= it.char_count() <= 2_000
 // It names the entity and the matter, so that it still makes sense once its match has gone.
 pub data Review {
   entity: Text,
+  // The match's `case_id`, which is an intake's id unless `source` is a matter.
   matter_id: Text,
   verdict: Verdict,
   note: Note,

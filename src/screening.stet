@@ -38,10 +38,11 @@ pub fn Subject.new(intake_id: Str, interview: Interview) -> Subject {
   }
 }
 
-// A matter or a prospect in which an entity on the map may be involved. The id covers the subject's
-// `terms`, the entity's `Connection`, and the matter's revision or the prospect's `Outline`. So a
-// review stops counting if any of them changes.
-pub data Match { id: Text, entity: Size, source: Source, matter_id: Text }
+// A matter or a prospect in which an entity on the map may be involved. `case_id` is that matter's
+// id or that intake's, as `source` says. `id` covers the subject's `terms`, the entity's
+// `Connection`, and the matter's revision or the prospect's `Outline`. So a review stops counting
+// if any of them changes.
+pub data Match { id: Text, entity: Size, source: Source, case_id: Text }
 
 // Only `screen` makes one. It holds what was compared, so that a decision can tell if it's stale.
 pub type Screening {
@@ -99,13 +100,13 @@ pub spec fn is_match(found: Match, register: Register, docket: Docket, subject: 
 
 // A cleared intake becomes a matter with the same id, which doesn't count.
 spec fn is_matter_match(found: Match, register: Register, subject: Subject) -> Bool {
-  found.matter_id != subject.intake_id
+  found.case_id != subject.intake_id
     and found.source is :matter
-    and register.row(found.matter_id) is some(matter)
+    and register.row(found.case_id) is some(matter)
     and subject.map.entities.get(found.entity) is some(entity)
     and may_be_in(spellings(entity.name, entity.former_names), matter)
-    and found.id == match_id(
-      found.matter_id,
+    and found.id == matter_match_id(
+      found.case_id,
       matter,
       digest_of(subject.terms(), Connections(subject).of(entity)),
     )
@@ -126,13 +127,12 @@ pub fn screen(officer: Officer, register: Register, docket: Docket, subject: Sub
   for done, matter_id in ids {
     invariant every found: Match {
       matches.has(found)
-        == (ids[..done].has(found.matter_id) and is_matter_match(found, register, subject))
+        == (ids[..done].has(found.case_id) and is_matter_match(found, register, subject))
     }
 
-    more = matches_in(matter_id, register.listed(officer, matter_id), sought)
+    more = matches_with_matter(matter_id, register.listed(officer, matter_id), sought)
     prove every found: Match {
-      more.has(found)
-        == (found.matter_id == matter_id and is_matter_match(found, register, subject))
+      more.has(found) == (found.case_id == matter_id and is_matter_match(found, register, subject))
     }
 
     matches.append(more)
@@ -168,31 +168,31 @@ pub fn spellings(name: Str, former_names: [Name]) -> List<Spelling> {
   [Spelling(name)] + former_names.map(former => Spelling(former))
 }
 
-spec fn is_in(found: Match, matter: Matter, sought: [Sought]) -> Bool {
+spec fn is_with_matter(found: Match, matter: Matter, sought: [Sought]) -> Bool {
   found.source is :matter
     and sought.get(found.entity) is some(entity)
     and may_be_in(entity.spellings, matter)
-    and found.id == match_id(found.matter_id, matter, entity.digest)
+    and found.id == matter_match_id(found.case_id, matter, entity.digest)
 }
 
-fn matches_in(matter_id: Str, matter: Matter, sought: [Sought]) -> List<Match> {
+fn matches_with_matter(matter_id: Str, matter: Matter, sought: [Sought]) -> List<Match> {
   claim every found: Match {
-    result.has(found) == (found.matter_id == matter_id and is_in(found, matter, sought))
+    result.has(found) == (found.case_id == matter_id and is_with_matter(found, matter, sought))
   }
 
-  is_found = find_in(matter, sought)
+  is_found = which_may_be_in(matter, sought)
   var matches = List<Match>()
   for position, entity in sought {
     invariant every found: Match {
       matches.has(found)
-        == (found.matter_id == matter_id
+        == (found.case_id == matter_id
           and found.entity < position
-          and is_in(found, matter, sought))
+          and is_with_matter(found, matter, sought))
     }
 
     if is_found[position] {
-      id = match_id(matter_id, matter, entity.digest)
-      matches.push(Match { id, entity: position, source: :matter, matter_id })
+      id = matter_match_id(matter_id, matter, entity.digest)
+      matches.push(Match { id, entity: position, source: :matter, case_id: matter_id })
     }
   }
 
@@ -201,7 +201,7 @@ fn matches_in(matter_id: Str, matter: Matter, sought: [Sought]) -> List<Match> {
 
 // Whether each entity may be in the matter. A large matter's spellings wouldn't fit in the
 // processor's cache, so this takes one party at a time.
-fn find_in(matter: Matter, sought: [Sought]) -> List<Bool> {
+fn which_may_be_in(matter: Matter, sought: [Sought]) -> List<Bool> {
   claim result.size == sought.size
   claim every i, entity in sought { result[i] == may_be_in(entity.spellings, matter) }
 
@@ -222,7 +222,7 @@ inline fn Sought.is_like(self, theirs: [Spelling]) -> Bool {
   @spellings.any(our => theirs.any(their => our.resembles(their)))
 }
 
-fn match_id(matter_id: Str, matter: Matter, entity_digest: Str) -> Text {
+fn matter_match_id(matter_id: Str, matter: Matter, entity_digest: Str) -> Text {
   "{matter_id}-{digest("{matter.revision} {entity_digest}")}"
 }
 

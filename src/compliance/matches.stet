@@ -51,9 +51,9 @@ pub fn reply_to_list_matches(
   for position in left.first_items(wanted.limit) {
     each = found.matches[position]
     matter = match each.source {
-      :matter => state.register.listed(officer, each.matter_id)
+      :matter => state.register.listed(officer, each.case_id)
       :pending | :declined =>
-        state.docket.prospect(officer, each.matter_id)?.matter else panic("it was just screened")
+        state.docket.prospect(officer, each.case_id)?.matter else panic("it was just screened")
     }
 
     item = match_views.view(

@@ -30,9 +30,9 @@ pub fn named_matches(state: State, user_id: Str, id: Str, new: NewReview) -> Lis
   claim if succeeds {
     every (found, _) in result {
       match found.source {
-        :matter => state.register.row(found.matter_id) is not none
-        :pending => state.docket.row(found.matter_id) is some(other) and other.decision is none
-        :declined => state.docket.row(found.matter_id)?.decision?.outcome is some(:declined)
+        :matter => state.register.row(found.case_id) is not none
+        :pending => state.docket.row(found.case_id) is some(other) and other.decision is none
+        :declined => state.docket.row(found.case_id)?.decision?.outcome is some(:declined)
       }
     }
   }
@@ -142,7 +142,7 @@ fn reviews_from(
 
     listed = named.first_where(((each, _)) => each.id == match_id)
     (entity, source, matter_id): (Text, Source, Text) = match (listed, ended.get(match_id)) {
-      (some((each, name)), _) => (name, each.source, each.matter_id)
+      (some((each, name)), _) => (name, each.source, each.case_id)
       (none, some(conflict)) if new.withdraws =>
         (conflict.entity, conflict.source, conflict.matter_id)
       else => fail error.conflict(
