@@ -16,7 +16,7 @@ import ./names { Name }
 import ./paging { Page, PageSize }
 import ./prospects { Source }
 import ./reviews { Note, Review, Verdict }
-import ./screening { Connections, Match, Screening, Subject }
+import ./screening { Match, Screening, Subject }
 import ./state { database, State }
 
 pub fn add_routes(edit router: http.Router<Text>) {

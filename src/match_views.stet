@@ -2,12 +2,13 @@
 import format { Flat }
 import json { Json }
 import ./answers { Side }
+import ./connections { Connection, Connections, PathView }
 import ./intake_views { EntityView }
 import ./party_map { Entity, PartyMap }
 import ./prospects { Source }
 import ./register { Matter, Role }
 import ./reviews { Entry, Review, Verdict }
-import ./screening { Connection, Connections, Match, PathView }
+import ./screening { Match }
 
 pub data MatchView {
   id: Text,

@@ -1,20 +1,19 @@
 // Comparing an intake's map with the register and the prospects. It's done afresh whenever an
 // officer asks, and never in a lawyer's request, whose time or failure could otherwise tell her
 // something.
-part prospect_matches
+part matter_matches, prospect_matches
 
 import codec
-import json { Json }
+import json
 import sha256
 import ./access { Officer }
-import ./answers { Answer, NamedParty, Side, roster }
+import ./answers { Answer, NamedParty, roster }
+import ./connections { Connection, Connections }
 import ./docket { Docket }
-import ./intake_views { EntityView, HoldingView }
 import ./interview { Interview }
 import ./likeness { Spelling }
 import ./names { Name }
-import ./party_map { Entity, PartyMap }
-import ./paths { Paths }
+import ./party_map { PartyMap }
 import ./prospects { Prospect, Source }
 import ./register { Matter, Party, Register }
 
@@ -37,6 +36,8 @@ pub fn Subject.new(intake_id: Str, interview: Interview) -> Subject {
     likeness_version: likeness.likeness_version,
   }
 }
+
+pub fn Subject.connections(self) -> Connections { Connections(@parties, @answers, @map) }
 
 // A matter or a prospect in which an entity on the map may be involved. `case_id` is that matter's
 // id or that intake's, as `source` says. `id` covers the subject's `terms`, the entity's
@@ -98,20 +99,6 @@ pub spec fn is_match(found: Match, register: Register, docket: Docket, subject: 
   is_matter_match(found, register, subject) or is_prospect_match(found, docket, subject)
 }
 
-// A cleared intake becomes a matter with the same id, which doesn't count.
-spec fn is_matter_match(found: Match, register: Register, subject: Subject) -> Bool {
-  found.case_id != subject.intake_id
-    and found.source is :matter
-    and register.row(found.case_id) is some(matter)
-    and subject.map.entities.get(found.entity) is some(entity)
-    and may_be_in(spellings(entity.name, entity.former_names), matter)
-    and found.id == matter_match_id(
-      found.case_id,
-      matter,
-      digest_of(subject.terms(), Connections(subject).of(entity)),
-    )
-}
-
 pub fn screen(officer: Officer, register: Register, docket: Docket, subject: Subject) -> Screening {
   claim result.is_of(register, docket, subject)
 
@@ -151,7 +138,7 @@ fn sought_for(subject: Subject) -> List<Sought> {
     result[i].spellings == spellings(entity.name, entity.former_names)
   }
 
-  (terms, connections) = (subject.terms(), Connections(subject))
+  (terms, connections) = (subject.terms(), subject.connections())
   List.filled_by(subject.map.entities.size, position => {
     entity = subject.map.entities[position]
     Sought {
@@ -166,37 +153,6 @@ pub fn spellings(name: Str, former_names: [Name]) -> List<Spelling> {
   claim every former in former_names { result.has(Spelling(former)) }
 
   [Spelling(name)] + former_names.map(former => Spelling(former))
-}
-
-spec fn is_with_matter(found: Match, matter: Matter, sought: [Sought]) -> Bool {
-  found.source is :matter
-    and sought.get(found.entity) is some(entity)
-    and may_be_in(entity.spellings, matter)
-    and found.id == matter_match_id(found.case_id, matter, entity.digest)
-}
-
-fn matches_with_matter(matter_id: Str, matter: Matter, sought: [Sought]) -> List<Match> {
-  claim every found: Match {
-    result.has(found) == (found.case_id == matter_id and is_with_matter(found, matter, sought))
-  }
-
-  is_found = which_may_be_in(matter, sought)
-  var matches = List<Match>()
-  for position, entity in sought {
-    invariant every found: Match {
-      matches.has(found)
-        == (found.case_id == matter_id
-          and found.entity < position
-          and is_with_matter(found, matter, sought))
-    }
-
-    if is_found[position] {
-      id = matter_match_id(matter_id, matter, entity.digest)
-      matches.push(Match { id, entity: position, source: :matter, case_id: matter_id })
-    }
-  }
-
-  matches
 }
 
 // Whether each entity may be in the matter. A large matter's spellings wouldn't fit in the
@@ -222,10 +178,6 @@ inline fn Sought.is_like(self, theirs: [Spelling]) -> Bool {
   @spellings.any(our => theirs.any(their => our.resembles(their)))
 }
 
-fn matter_match_id(matter_id: Str, matter: Matter, entity_digest: Str) -> Text {
-  "{matter_id}-{digest("{matter.revision} {entity_digest}")}"
-}
-
 // Stands for what every verdict on the intake depends on. An intake that was decided before these
 // counted has none, so its matches keep their ids.
 fn Subject.terms(self) -> Text {
@@ -236,37 +188,3 @@ fn Subject.terms(self) -> Text {
 fn digest_of(terms: Str, shown: Connection) -> Text { digest(terms + json.encode(shown)) }
 
 fn digest(text: Str) -> Text { codec.hex(sha256.sha256(text)[..16]) }
-
-// What an officer is shown of an entity: who it is, and a path to each side that it's tied to.
-pub data Connection { entity: EntityView, paths: List<PathView> }
-pub Connection is Json
-
-pub data PathView { side: Side, steps: List<HoldingView> }
-
-// The parties' order decides among equal ties and paths, and it mustn't change a match. So these
-// come from the map that their first order draws.
-pub type Connections { map: PartyMap, paths: Paths }
-
-pub fn Connections.new(subject: Subject) -> Connections {
-  named = subject.map.entities.first_items(subject.parties.size)
-  map = if named.map(entity => entity.name) == subject.parties.map(party => party.name) {
-    copy subject.map
-  } else {
-    // That order may take more arithmetic than the budget allows. A verdict may then lapse.
-    party_map.draw(subject.parties, subject.answers) catch _ { copy subject.map }
-  }
-
-  Connections { paths: Paths(map), map }
-}
-
-pub fn Connections.of(self, entity: Entity) -> Connection {
-  position = @map.entities.find_where(each => each.identity == entity.identity)
-    else panic("any order draws the same entities")
-  Connection {
-    entity: intake_views.entity_view(@map, position),
-    paths: @map.entities[position].ties.map(tie => {
-      steps = @paths.connecting(position, tie).map(step => intake_views.holding_view(@map, step))
-      PathView { side: tie.side, steps }
-    }),
-  }
-}

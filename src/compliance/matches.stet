@@ -46,7 +46,7 @@ pub fn reply_to_list_matches(
 
   left.sort_by(position => found.matches[position].id[..])
 
-  connections = Connections(found.subject)
+  connections = found.subject.connections()
   var items = List<MatchView>(), weight = 0
   for position in left.first_items(wanted.limit) {
     each = found.matches[position]
