@@ -5,7 +5,9 @@ import json
 import os
 import random
 import subprocess
+import tarfile
 import time
+import urllib.parse
 
 rng = random.Random(1)
 
@@ -32,6 +34,20 @@ def call(token, method, path, body=None, status=200):
         print(f"  {time.monotonic() - began:.2f} s, {len(reply):,} bytes: {method} {path}")
     assert response.status == status, (method, path, response.status, reply[:300])
     return json.loads(reply) if reply else None
+
+
+def every_item(token, path, **query):
+    """Reads each page of a list."""
+    items, cursor = [], ""
+    while cursor is not None:
+        page = call(token, "GET", path + "?" + urllib.parse.urlencode({**query, "from": cursor}))
+        items += page["items"]
+        cursor = page.get("next")
+    return items
+
+
+def log_in(name):
+    return call(None, "POST", "/login", {"name": name, "password": "a long password"})["token"]
 
 
 def hire(admin, name, post):
@@ -72,16 +88,32 @@ def restart():
 
 
 @contextlib.contextmanager
-def running():
-    """Starts the server, and gives the tokens of an officer and a lawyer."""
-    global server, officer, lawyer
+def serving():
+    global server
     server = start()
     try:
-        admin = call(None, "POST", "/login", {"name": "root", "password": "a long password"})["token"]
-        officer = hire(admin, "olga", {"role": "officer"})
-        lawyer = hire(admin, "ann", {"role": "lawyer", "team": "tax"})
-        yield officer, lawyer
+        yield
         server.terminate()
         assert server.wait(30) == 0
     finally:
         server.kill()
+
+
+@contextlib.contextmanager
+def running():
+    """Starts the server with no data, and gives the tokens of an officer and a lawyer."""
+    global officer, lawyer
+    with serving():
+        admin = log_in("root")
+        officer = hire(admin, "olga", {"role": "officer"})
+        lawyer = hire(admin, "ann", {"role": "lawyer", "team": "tax"})
+        yield officer, lawyer
+
+
+@contextlib.contextmanager
+def upgraded_from(archive, user):
+    """Starts the server on data that an earlier release saved, and gives this user's token."""
+    with tarfile.open(os.path.join(os.path.dirname(__file__), archive)) as saved:
+        saved.extractall(os.environ.get("DATA", "data"))
+    with serving():
+        yield log_in(user)

@@ -1,6 +1,6 @@
 #!/usr/bin/env python3
 """Clears 1,000 names against a register of 100,000, and kills the server to see what it kept."""
-from firm import answer, call, company, open_intake, record_matter, restart, running
+from firm import answer, call, company, every_item, open_intake, record_matter, restart, running
 
 
 def a_large_firm():
@@ -16,11 +16,7 @@ def a_large_firm():
     answer(intake, "owners", names[0], [])
     call(lawyer, "POST", intake + "/answers", {"topic": "former_names", "about": names[0], "names": []})
 
-    found, cursor = [], ""
-    while cursor is not None:
-        page = call(officer, "GET", f"{intake}/matches?limit=200&from={cursor}")
-        found += [item["id"] for item in page["items"]]
-        cursor = page.get("next")
+    found = [item["id"] for item in every_item(officer, intake + "/matches", limit=200)]
     assert len(set(found)) == 1_000
 
     clear = {"outcome": "cleared"}

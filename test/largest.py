@@ -2,7 +2,7 @@
 """Sends the built server the largest intakes that it allows, and kills it to see what it kept."""
 from fractions import Fraction
 
-from firm import answer, call, company, open_intake, record_matter, restart, rng, running, word
+from firm import answer, call, company, every_item, open_intake, record_matter, restart, rng, running, word
 
 
 def a_long_chain():
@@ -84,15 +84,6 @@ def many_readings():
     assert call(officer, "GET", intake + "/matches?limit=1")["total"] == 500
 
 
-def count_intakes():
-    count, cursor = 0, ""
-    while cursor is not None:
-        page = call(lawyer, "GET", f"/intakes?from={cursor}")
-        count += len(page["items"])
-        cursor = page.get("next")
-    return count
-
-
 with running() as (officer, lawyer):
     cases = [
         a_long_chain, too_tangled, many_stakes, many_spellings, a_wide_group, alike_names, many_readings,
@@ -102,4 +93,4 @@ with running() as (officer, lawyer):
         case()
 
     restart()
-    assert count_intakes() == len(cases)
+    assert len(every_item(lawyer, "/intakes")) == len(cases)

@@ -1,15 +1,6 @@
 #!/usr/bin/env python3
 """Finds a conflict in each of 1,000 parties, takes them out, and withdraws the conflicts at once."""
-from firm import call, open_intake, record_matter, restart, running, word
-
-
-def every(path):
-    items, cursor = [], ""
-    while cursor is not None:
-        page = call(officer, "GET", f"{intake}{path}&from={cursor}")
-        items += page["items"]
-        cursor = page.get("next")
-    return items
+from firm import call, every_item, open_intake, record_matter, restart, running, word
 
 
 def set_clients(names):
@@ -25,7 +16,8 @@ with running() as (officer, lawyer):
     record_matter(["Acme"])
     names = [f"Acme {word(195)}" for _ in range(1_000)]
     intake = open_intake(*names)
-    review = {"matches": [each["id"] for each in every("/matches?limit=200")], "note": "𠀀" * 2_000}
+    matches = every_item(officer, intake + "/matches", limit=200)
+    review = {"matches": [each["id"] for each in matches], "note": "𠀀" * 2_000}
     call(officer, "POST", intake + "/reviews", dict(review, verdict="conflict"), 204)
 
     set_clients(reversed(names))
@@ -33,10 +25,11 @@ with running() as (officer, lawyer):
     set_clients(["Zenith"])
     restart()
     assert counts() == (0, 0, 1_000)
-    assert len(every("/reviews?limit=200&standing=true")) == 1_000
+    assert len(every_item(officer, intake + "/reviews", limit=200, standing="true")) == 1_000
 
     call(officer, "POST", intake + "/reviews", dict(review, verdict="waived", withdraws=True), 204)
     assert counts() == (0, 0, 0)
-    assert [each["verdict"] for each in every("/reviews?limit=200")] == ["conflict", "waived"] * 1_000
+    reviews = every_item(officer, intake + "/reviews", limit=200)
+    assert [each["verdict"] for each in reviews] == ["conflict", "waived"] * 1_000
     set_clients(names)
     assert counts() == (1_000, 1_000, 0)

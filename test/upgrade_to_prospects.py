@@ -4,19 +4,11 @@
 It has Acme against Globex and Fabrikam, whose one match was waived, and Fabrikam against Tailspin,
 which was declined. Likeness has widened since, so the waiver lapses.
 """
-import os
-import tarfile
-
-from firm import call, start
+from firm import call, upgraded_from
 
 WAIVED_ID = "418200ba0878ff35afac643db05ee9e6-96b2d7142dc7cc2538c4def99b0a8cd0"
 
-with tarfile.open(os.path.join(os.path.dirname(__file__), "data_before_prospects.tar.gz")) as saved:
-    saved.extractall(os.environ.get("DATA", "data"))
-
-server = start()
-try:
-    officer = call(None, "POST", "/login", {"name": "olga", "password": "a long password"})["token"]
+with upgraded_from("data_before_prospects.tar.gz", "olga") as officer:
     acme, fabrikam = ["/intakes/" + each["id"] for each in call(officer, "GET", "/intakes")["items"]]
     assert call(officer, "GET", fabrikam)["decision"]["keep_prospect"] is True
 
@@ -29,5 +21,3 @@ try:
     assert (declined["entity"]["name"], declined["source"]) == ("Fabrikam", "declined")
     assert "review" not in declined
     assert call(officer, "POST", acme + "/decision", {"outcome": "cleared"}, 409)["error"] == "unreviewed"
-finally:
-    server.kill()

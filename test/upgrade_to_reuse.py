@@ -3,17 +3,9 @@
 
 It has Ann's cleared Northwind against Contoso, with 14 answers.
 """
-import os
-import tarfile
+from firm import call, upgraded_from
 
-from firm import call, start
-
-with tarfile.open(os.path.join(os.path.dirname(__file__), "data_before_reuse.tar.gz")) as saved:
-    saved.extractall(os.environ.get("DATA", "data"))
-
-server = start()
-try:
-    ann = call(None, "POST", "/login", {"name": "ann", "password": "a long password"})["token"]
+with upgraded_from("data_before_reuse.tar.gz", "ann") as ann:
     [first] = [each["id"] for each in call(ann, "GET", "/intakes")["items"]]
     assert "reused_from" not in call(ann, "GET", "/intakes/" + first)
 
@@ -27,5 +19,3 @@ try:
     assert [(each["name"], each["former_names"], each["ties"][0]["stake"]) for each in shown["entities"]] == [
         ("Northwind", ["Litware"], "1"), ("Hooli", [], "1"), ("Umbrella", [], "3/5"), ("Fabrikam", [], "1"),
     ]
-finally:
-    server.kill()

@@ -5,13 +5,7 @@ It has two finished intakes, against the clients Globex and Wonka. Each has one 
 reviewed as no conflict, and the first was cleared. Their answers write "Fabrikam Ltd" as
 "FABRIKAM, Ltd." and so on, which mustn't make their maps outdated.
 """
-import os
-import tarfile
-
-from firm import call, start
-
-with tarfile.open(os.path.join(os.path.dirname(__file__), "data_before_split_words.tar.gz")) as saved:
-    saved.extractall(os.environ.get("DATA", "data"))
+from firm import call, upgraded_from
 
 
 def match_and_review(intake):
@@ -20,9 +14,7 @@ def match_and_review(intake):
     return match, review
 
 
-server = start()
-try:
-    officer = call(None, "POST", "/login", {"name": "olga", "password": "a long password"})["token"]
+with upgraded_from("data_before_split_words.tar.gz", "olga") as officer:
     globex, wonka = ["/intakes/" + each["id"] for each in call(officer, "GET", "/intakes")["items"]]
 
     match, review = match_and_review(globex)
@@ -33,5 +25,3 @@ try:
     assert call(officer, "POST", wonka + "/decision", {"outcome": "cleared"}, 409)["error"] == "unreviewed"
     call(officer, "POST", wonka + "/reviews", {"matches": [match["id"]], "verdict": "no_conflict", "note": "Again."}, 204)
     call(officer, "POST", wonka + "/decision", {"outcome": "cleared"})
-finally:
-    server.kill()

@@ -1,16 +1,11 @@
 #!/usr/bin/env python3
-"""Starts the server on data that was saved before a match's id covered the named parties.
+"""Starts the server on data that was saved before conflicts stood until they were withdrawn,
+and before a match's id covered the named parties.
 
-old_data.tar.gz has finished intakes with one verdict each, which are found here by their titles.
+It has finished intakes with one verdict each, which are found here by their titles.
 The undecided ones share a client, so they're each other's prospects too.
 """
-import os
-import tarfile
-
-from firm import call, start
-
-with tarfile.open(os.path.join(os.path.dirname(__file__), "old_data.tar.gz")) as saved:
-    saved.extractall(os.environ.get("DATA", "data"))
+from firm import call, upgraded_from
 
 
 def matches(title):
@@ -63,14 +58,10 @@ def a_saved_conflict_stands(title):
     assert [each["note"] for each in reviews(title)] == ["From before.", "Asked again."]
 
 
-server = start()
-try:
-    officer = call(None, "POST", "/login", {"name": "olga", "password": "a long password"})["token"]
+with upgraded_from("data_before_withdrawals.tar.gz", "olga") as officer:
     intakes = {each["title"]: "/intakes/" + each["id"] for each in call(officer, "GET", "/intakes")["items"]}
     a_cleared_intake_shows_its_waiver()
     declining_revives_no_waiver()
     an_undecided_intakes_waiver_lapses()
     a_saved_conflict_stands("conflict")
     a_saved_conflict_stands("corrected")
-finally:
-    server.kill()
