@@ -1,44 +1,88 @@
 # New Client Conflict Interview
 
-An HTTP service that checks a law firm's prospective clients for conflicts. A lawyer names the
-parties, and it asks about their former names, owners and subsidiaries for as long as the stake
-stays significant. A compliance officer sees where that map resembles the firm's matters and its
-other intakes, reviews each match, and releases a decision. The lawyer sees the decision, and never
-the matches.
+Before a law firm takes a case, it has to check that it wouldn't be opposing one of its own clients.
+This HTTP service does that check. It interviews a lawyer about who is behind each side, and compares
+the answers with the firm's other cases. A compliance officer reviews what it finds, and releases a
+decision. The lawyer sees that decision, and never another team's cases.
+
+These words are used throughout:
+- A **matter** is a case that the firm has taken on. It has a team and a list of parties.
+- An **intake** is a lawyer's request to take on a new one. She names its clients and opponents, and
+  is asked about their former names, owners and subsidiaries for as long as the stake stays
+  significant. An officer then **clears** the intake, which makes it a matter, or **declines** it.
+- An intake's **map** is every person and company that those answers tie to its parties, with their
+  stakes. Each of them is an **entity**.
+- A **prospect** is another intake that's undecided or was declined. It's compared too, since a firm
+  owes confidence to those who consult it.
+- A **match** is a possible conflict: an entity on the map has a name that's like one in a matter or
+  a prospect. Only officers see matches, and each needs a **verdict** before the intake can clear.
 
 ## Running it
+Build the server and start it, with a name and a password for its administrator:
+
     stet build
     ADMIN_NAME=root ADMIN_PASSWORD='a long password' tmp/main
 
 It listens on `HOST` and `PORT` (127.0.0.1:8080), and keeps its data in `DATA` (data/).
 `SIGNIFICANT_STAKE` (25%) is the smallest stake that new intakes follow.
 
-In another shell, hire an officer and a lawyer, and take an intake through to its decision:
+This example takes one intake from its interview to its clearance. Run it in another shell, which
+needs bash, curl and Python, while the server has no data yet. Each `#>` line shows what's printed.
 
 ```sh
-api() { curl -s -X "$2" "127.0.0.1:8080$3" -H "Authorization: Bearer $1" ${4:+--json "$4"}; }
-enter() { curl -s "127.0.0.1:8080$1" --json "{\"name\":\"$2\",\"password\":\"a long password\"}"; }
+url=127.0.0.1:${PORT:-8080}
+api() { curl -s -X "$2" "$url$3" -H "Authorization: Bearer $1" ${4:+--json "$4"}; }
 get() { python3 -c "import json, sys; print(json.load(sys.stdin)$1)"; }
+enter() { api '' POST "$1" '{"name":"'"$2"'","password":"a long password"}' | get '["token"]'; }
 
-root=$(enter /login root | get '["token"]')
-olga=$(enter /join olga | get '["token"]')
-ann=$(enter /join ann | get '["token"]')
+# The administrator makes Olga a compliance officer, and Ann a lawyer.
+root=$(enter /login root)
+olga=$(enter /join olga)
+ann=$(enter /join ann)
 api $root PUT /staff/$(api $olga GET /me | get '["id"]') '{"role":"officer"}'
 api $root PUT /staff/$(api $ann GET /me | get '["id"]') '{"role":"lawyer","team":"litigation"}'
 
+# Olga records one of another team's matters.
 api $olga POST /matters '{"title":"Merger","team":"corporate",
-  "parties":[{"name":"Müller Holding GmbH","role":"client"}]}'
+  "parties":[{"name":"Müller Holding GmbH","role":"client"}]}' | get '["title"]'
+#> Merger
 
+# Ann opens an intake, and is asked about its parties.
 intake=/intakes/$(api $ann POST /intakes '{"title":"Acme v. Rival","parties":[
   {"name":"Acme","side":"client"},{"name":"Rival","side":"opponent"}]}' | get '["id"]')
-api $ann POST $intake/answers '{"topic":"owners","about":"Rival","stakes":[{"name":"Midco","share":"60%"}]}'
-api $ann POST $intake/answers '{"topic":"owners","about":"Midco","stakes":[{"name":"Mueller AG","share":"2/3"}]}'
+api $ann GET $intake | get '["questions"][0]["text"]'
+#> What other names has Acme gone by?
 
-api $olga GET $intake/matches    # Mueller AG holds 2/5 of the opponent, through Midco.
-match=$(api $olga GET $intake/matches | get '["items"][0]["id"]')
-api $olga POST $intake/reviews '{"matches":["'$match'"],"verdict":"conflict","note":"Our client."}'
-api $olga POST $intake/decision '{"outcome":"declined","message":"The firm cannot act."}'
-api $ann GET $intake
+# She says who is behind Rival, and finishes the interview by answering "none" to the rest.
+answer() { api $ann POST $intake/answers '{"topic":"'"$1"'","about":"'"$2"'",'"$3"'}' >/dev/null; }
+answer owners Rival '"stakes":[{"name":"Midco","share":"60%"}]'
+answer owners Midco '"stakes":[{"name":"Mueller AG","share":"2/3"}]'
+for name in Acme 'Mueller AG'; do answer owners "$name" '"stakes":[]'; done
+for name in Acme Rival Midco 'Mueller AG'; do
+  answer former_names "$name" '"names":[]'
+  answer subsidiaries "$name" '"stakes":[]'
+done
+api $ann GET $intake | get '["status"]'
+#> awaiting_decision
+
+# Olga sees a match: Mueller AG holds 2/5 of the opponent, and its name is like a client's.
+match() { api $olga GET $intake/matches | get '["items"][0]'"$1"; }
+match '["entity"]["ties"][0]["stake"]'
+#> 2/5
+match '["likenesses"][0]["in_matter"]'
+#> Müller Holding GmbH
+
+# She can't clear the intake until she has reviewed that.
+api $olga POST $intake/decision '{"outcome":"cleared"}' | get '["error"]'
+#> unreviewed
+api $olga POST $intake/reviews '{"matches":["'$(match '["id"]')'"],"verdict":"no_conflict",
+  "note":"The two companies are unrelated."}'
+api $olga POST $intake/decision '{"outcome":"cleared","message":"Go ahead."}' | get '["outcome"]'
+#> cleared
+
+# Ann gets the decision and its message.
+api $ann GET $intake | get '["decision"]["message"]'
+#> Go ahead.
 ```
 
 **To replace the administrator,** restart with a new `ADMIN_PASSWORD`, and an `ADMIN_NAME` that no
