@@ -85,13 +85,11 @@ api $ann GET $intake | get '["decision"]["message"]'
 #> Go ahead.
 ```
 
-**To replace the administrator,** restart with a new `ADMIN_PASSWORD`, and an `ADMIN_NAME` that no
-account has, in any case. The earlier one then gets 403 from `/staff`, even with a token from before.
-The posts that they gave stay, so look through `GET /staff`. Naming an earlier administrator again
-brings them back, with their first password and any live tokens. With no `ADMIN_NAME`, or one that
-someone has joined with, nobody is the administrator.
-
 ## Routes
+Anyone who can reach the server may create an account. It can do nothing until the administrator
+gives it a post, as a lawyer in one team or as a compliance officer. A lawyer sees only her own
+team's intakes and matters, an officer sees them all, and the administrator sees none.
+
 | Who | Route | Body, or what it returns |
 |-|-|-|
 | Anyone | `POST /join`, `POST /login` | `name`, `password`. Returns a bearer `token` |
@@ -115,26 +113,19 @@ A lawyer's writes return the questions that are still open. An empty list answer
 answering again corrects an answer. A share is text, such as `"12.5%"` or `"1/3"`. Lists take
 `limit`, and `from`, which is the last page's `next`. NOTES.md has the finer rules.
 
-**Lawyers should write each entity one way, or its stakes won't add up.** "J. P. Morgan" and
-"J.P. Morgan" are two entities, as are "Acme Ltd" and "Acme Limited". So 15% under each name doesn't
-make 30%, and neither is followed.
+## Verdicts
+An officer reviews a match as `no_conflict`, `waived` or `conflict`. The first two settle it, but
+they lapse if what she saw changes: the intake's named parties, the entity's names, stakes or paths,
+or the matter or prospect. The match then has a new id, and needs reviewing again. NOTES.md says
+exactly when.
 
-## Repeat clients
-Open an intake with `"reuse_answers": true`, and it starts from the one that your team last had
-cleared for its first-listed client. Each question that comes up gets that intake's answer, if it
-has one, and the reply lists the rest. Read the answers in `GET /intakes/:id`, and correct what has
-changed by answering again. The new intake needs its own reviews and its own decision.
-
-Every reply that gives the intake's questions has `reused_from`, the earlier intake's id. If there
-was no earlier intake, that's absent, and the interview starts with no answers. Another team's
-intakes are never reused.
-
-Take a backup before upgrading from a release without `reuse_answers`, since that one can't read an
-intake that this one saves.
+A `conflict` stands through all of those, and the intake can't clear until an officer withdraws it.
+To do that, find its id in `GET /intakes/:id/reviews?standing=true`, and review that id as
+`no_conflict` or `waived` with `"withdraws": true`. Both verdicts stay on record.
 
 ## Prospects
-A firm owes confidence to those who consult it, so an intake is also compared with the others, in
-every team. A match's `source` says what it's with, and `matter` gives that one's id, title and team.
+An intake is compared with the matters and prospects of every team, even after it's decided. A
+match's `source` says what it's with, and `matter` gives that one's id, title and team.
 
 | `source` | What it is | Who counts |
 |-|-|-|
@@ -146,27 +137,23 @@ Decline a duplicate or a mistake with `"keep_prospect": false`, and it counts ag
 That's as final as the rest of the decision. Two intakes that match each other each need their own
 reviews.
 
-## Verdicts
-A `no_conflict` or `waived` verdict lapses if its match changes, the matter is amended, or the named
-parties or their sides change. One on a prospect also lapses if that is decided, if its named
-parties or their sides change, or if its entities that are like this one change. The match then has
-a new id, and needs reviewing again.
+## Repeat clients
+Open an intake with `"reuse_answers": true`, and it starts from the one that your team last had
+cleared for its first-listed client. Each question that comes up gets that intake's answer, if it
+has one, and the reply lists the rest. Read the answers in `GET /intakes/:id`, and correct what has
+changed by answering again. The new intake needs its own reviews and its own decision.
 
-A `conflict` stands through all of those, and the intake can't clear until an officer withdraws it.
-To do that, find its id in `GET /intakes/:id/reviews?standing=true`, and review that id as
-`no_conflict` or `waived` with `"withdraws": true`. Both verdicts stay on record.
+Every reply that gives the intake's questions has `reused_from`, the earlier intake's id. If there
+was no earlier intake, that's absent, and the interview starts with no answers. Another team's
+intakes are never reused.
 
-**Upgrading** to a release that widens likeness, as this one does, gives the matches of undecided
-intakes new ids. So they need reviewing again, and their conflicts stand under the old ids. Take a
-backup first, since a release without `withdraws` can't read the upgraded data.
+## Which names are alike
+Every name and former name on the map is compared, whatever its stake or its side. Names are alike
+despite case, accents, punctuation, word order, initials, extra words in one of them, and typos: one
+in a word of 4 to 7 letters, and two in a longer one.
 
-On upgrading from a release without prospects, the saved undecided and declined intakes all become
-prospects, so others may gain matches to review. Take a backup for this one too, since that release
-can't read a decision or a review that this one saves.
-
-## Titles, suffixes and legal forms
-Two names are alike if they would be with any of these left out of either, so long as that leaves
-something. Case doesn't matter.
+They're also alike if they would be with any of these left out of either, so long as that leaves
+something.
 - **Titles** at the start: Mr, Mrs, Ms, Miss, Dr, Prof, Sir and Dame.
 - **Suffixes** at the end: Jr, Sr, II, III, IV and Esq.
 - **Remarks:** anything inside a pair of round brackets.
@@ -198,17 +185,102 @@ the same first letter, counts both as it's written and as that word. So "Acme Li
 Trading Ltd". Any other typo in a word that's passed over makes an ordinary word, so "Acme Lmted",
 "Acme Kimited" and "Acme Grop" don't.
 
-These pairs are known not to match, so give one form as a former name of the other:
-- "华为" and "华为技术有限公司", since a beginning needs four characters
-- "Doe, Dr. Jane" and "Jane M. Doe"
-- "Smith Jr., John" and "John A. Smith"
-- "Þór" and "Thor"
+## Replacing the administrator
+Restart with a new `ADMIN_PASSWORD`, and an `ADMIN_NAME` that no
+account has, in any case. The earlier one then gets 403 from `/staff`, even with a token from before.
+The posts that they gave stay, so look through `GET /staff`. Naming an earlier administrator again
+brings them back, with their first password and any live tokens. With no `ADMIN_NAME`, or one that
+someone has joined with, nobody is the administrator.
+
+## Upgrading
+Back up the data folder first, since an earlier release may not be able to read what a later one
+saves. Saved data opens by itself, but officers may have more to do, depending on the old release.
+- **If it found fewer names alike,** as any with a `likeness_version` below 2 did, every match of an
+  undecided intake gets a new id. Those need reviewing again, and their conflicts stand under the
+  old ids.
+- **If it had no prospects,** the saved undecided and declined intakes all become prospects, so other
+  intakes may gain matches to review.
+- **If it kept only one way of writing each entity's name,** clearing an intake may get 409
+  `outdated_map`. Have the lawyer send any answer again. An intake that had already cleared never
+  gains the missing names, so amend its matter by hand.
+
+## Limits
+**Some names are missed.** A conflict whose names aren't found alike makes no match, and doesn't stop
+an intake from clearing. Different scripts, nicknames and acronyms aren't matched, and nor are these
+pairs. Give one form as a former name of the other.
+
+| This | Doesn't match this |
+|-|-|
+| JA Smith | John Andrew Smith, though "J.A. Smith" does |
+| Doe, Dr. Jane | Jane M. Doe |
+| Smith Jr., John | John A. Smith |
+| Mr and Mrs John Smith | John A. Smith |
+| St. Jude Medical | Saint Jude Medical |
+| Meta (formerly Facebook) | Facebook Ireland Ltd |
+| Infosys Private Ltd | Infosys Systems Pvt Ltd |
+| Matti Hämäläinen | Matti Haemaelaeinen |
+| Þór | Thor |
+| Acme℠ | Acme Labs |
+| 华为 | 华为技术有限公司, since a beginning needs four characters |
+| トヨタ自動車 | 株式会社トヨタ自動車 |
+
+**Write each entity one way, or its stakes won't add up.** "J. P. Morgan" and "J.P. Morgan" are two
+entities, as are "Acme Ltd" and "Acme Limited", or "O'Neil" with a straight and a curly apostrophe.
+So 15% under each name doesn't make 30%, and neither is followed. Periods are ignored, so "Fund 1.1"
+and "Fund 11" are one entity.
+
+**Nobody is asked about some owners.** The interview doesn't ask who is behind a holder that's too
+small to follow, even if five of them own 20% each. Nor does it ask who else owns a subsidiary or a
+sister company, such as the other half of a joint venture. A lawyer who knows can't say so, since
+that answer gets 409 `not_asked`.
+
+**Check reused answers at once.**
+- With the same parties, the intake is `awaiting_decision` as soon as it opens. An officer can clear
+  it before the lawyer has read it, and it's then too late to correct.
+- Reuse leaves out what an officer has added to the matter since, such as a former name. It also
+  leaves out an owner who was given only among the last opponent's subsidiaries.
+- It goes by name, so a new John Smith gets the last one's answers. It can also bring back answers
+  about someone whom a correction had cut off.
+
+**Changes erase what they replace.** If a lawyer replaces an intake's parties, the earlier ones no
+longer count against other intakes. The same goes for a party that an amendment drops from a matter,
+and no route shows an earlier revision. But a holding that two answers give stays on the map until
+both are corrected.
+
+**A new matter warns of nothing,** even if an intake against its client has just cleared.
+
+**No password can be changed,** and a new `ADMIN_PASSWORD` for the same administrator is ignored. The
+administrator has to take care with posts: a stranger can join under a name that looks just like a
+colleague's, and a lawyer who is made an officer can clear her own intake.
+
+**Don't move or replace the data folder while the server runs,** since that can lose saved changes.
+
+**Sizes and times**
+- An intake has at most 1,000 names and 4,000 stated stakes, which include those in answers that a
+  correction has cut off. A matter has at most 10,000 parties, and a request's body 2 MB, so a matter
+  with very long names fits fewer. A share's numbers fit in 64 bits.
+- An answer gets 422 `too_tangled` if the exact arithmetic would pass a fixed budget. That can take
+  as few as 24 companies that hold each other's shares, or 500 owners of a party that has 500
+  subsidiaries.
+- Comparing an intake has to end within 60 seconds, and find no more than about a million matches.
+  Otherwise it can't be reviewed or cleared, but can still be declined. Each page of matches compares
+  it again.
+- Comparing 1,000 names with 100,000 takes 4 to 8 seconds, but similar names are much slower. A
+  prospect with 1,000 long names that are all like the intake's takes about 7 seconds by itself. With
+  20 open intakes for one group of 900, each page takes most of a minute. With 30, their matches get
+  504 and clearing gets 503.
+- Names that share a split or hyphenated word take 5 to 25 times as long, so 1,000 against 10,000
+  take 4 to 20 seconds. Thousands that each have a dozen titles or remarks can take over 30. A
+  thousand that each end in all 16 legal forms from A/S to s.r.o. get 507 `over_memory`.
+- Reusing answers takes under 0.1 seconds for 997 direct subsidiaries, but up to about 20 for a chain
+  of 600 to 1,000 companies. After 60 seconds it gives up, and opens nothing. Other writers wait for
+  it only if the intake to reuse changes meanwhile, as when a newer one clears.
 
 ## What's checked
 The proofs take the store's word for how its tables work, and are about calls that don't panic. Three
 things that many of these rules rest on are only tested:
 - **Which names are alike.** A conflict whose names aren't found alike makes no match, so it doesn't
-  stop an intake from clearing. REVIEWS.md has some that are missed.
+  stop an intake from clearing.
 - **Which names are one entity.**
 - **When a verdict lapses,** except that one on an undecided intake is proved to lapse when that
   intake is decided.
