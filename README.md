@@ -1,9 +1,9 @@
 # New Client Conflict Interview
 
 Before a law firm takes a case, it has to check that it wouldn't be opposing one of its own clients.
-This HTTP service does that check. It interviews a lawyer about who is behind each side, and compares
-the answers with the firm's other cases. A compliance officer reviews what it finds, and releases a
-decision. The lawyer sees that decision, and never another team's cases.
+This HTTP service does that check. It interviews a lawyer about who is behind each side, and
+compares the answers with the firm's other cases. A compliance officer reviews what it finds, and
+releases a decision. The lawyer sees that decision, and never another team's cases.
 
 These words are used throughout:
 - A **matter** is a case that the firm has taken on. It has a team and a list of parties.
@@ -176,21 +176,21 @@ count as one word too, unless they're all single letters. Assn, Assoc, Bros, Int
 and Svcs count both as they're written and as Association, Associates, Brothers, International,
 Manufacturing, Management, National and Services. Assoc also counts as Association.
 
-Two or three neighboring words count as one word of the other name if together they spell it exactly,
-whatever divides them, unless they're all single letters. So "Xiao Ming Wang" matches "Wang
+Two or three neighboring words count as one word of the other name if together they spell it
+exactly, whatever divides them, unless they're all single letters. So "Xiao Ming Wang" matches "Wang
 Xiaoming", though not "Wang Xiaomin".
 
-A word that's one typo from Company, Corporation, Holding, Holdings, Incorporated or Limited, and has
-the same first letter, counts both as it's written and as that word. So "Acme Limted" matches "Acme
-Trading Ltd". Any other typo in a word that's passed over makes an ordinary word, so "Acme Lmted",
-"Acme Kimited" and "Acme Grop" don't.
+A word that's one typo from Company, Corporation, Holding, Holdings, Incorporated or Limited, and
+has the same first letter, counts both as it's written and as that word. So "Acme Limted" matches
+"Acme Trading Ltd". Any other typo in a word that's passed over makes an ordinary word, so "Acme
+Lmted", "Acme Kimited" and "Acme Grop" don't.
 
 ## Replacing the administrator
-Restart with a new `ADMIN_PASSWORD`, and an `ADMIN_NAME` that no
-account has, in any case. The earlier one then gets 403 from `/staff`, even with a token from before.
-The posts that they gave stay, so look through `GET /staff`. Naming an earlier administrator again
-brings them back, with their first password and any live tokens. With no `ADMIN_NAME`, or one that
-someone has joined with, nobody is the administrator.
+Restart with a new `ADMIN_PASSWORD`, and an `ADMIN_NAME` that no account has, in any case. The
+earlier one then gets 403 from `/staff`, even with a token from before. The posts that they gave
+stay, so look through `GET /staff`. Naming an earlier administrator again brings them back, with
+their first password and any live tokens. With no `ADMIN_NAME`, or one that someone has joined with,
+nobody is the administrator.
 
 ## Upgrading
 Back up the data folder first, since an earlier release may not be able to read what a later one
@@ -198,16 +198,16 @@ saves. Saved data opens by itself, but officers may have more to do, depending o
 - **If it found fewer names alike,** as any with a `likeness_version` below 2 did, every match of an
   undecided intake gets a new id. Those need reviewing again, and their conflicts stand under the
   old ids.
-- **If it had no prospects,** the saved undecided and declined intakes all become prospects, so other
-  intakes may gain matches to review.
+- **If it had no prospects,** the saved undecided and declined intakes all become prospects, so
+  other intakes may gain matches to review.
 - **If it kept only one way of writing each entity's name,** clearing an intake may get 409
   `outdated_map`. Have the lawyer send any answer again. An intake that had already cleared never
   gains the missing names, so amend its matter by hand.
 
 ## Limits
-**Some names are missed.** A conflict whose names aren't found alike makes no match, and doesn't stop
-an intake from clearing. Different scripts, nicknames and acronyms aren't matched, and nor are these
-pairs. Give one form as a former name of the other.
+**Some names are missed.** A conflict whose names aren't found alike makes no match, and doesn't
+stop an intake from clearing. Different scripts, nicknames and acronyms aren't matched, and nor are
+these pairs. Give one form as a former name of the other.
 
 | This | Doesn't match this |
 |-|-|
@@ -249,146 +249,76 @@ both are corrected.
 
 **A new matter warns of nothing,** even if an intake against its client has just cleared.
 
-**No password can be changed,** and a new `ADMIN_PASSWORD` for the same administrator is ignored. The
-administrator has to take care with posts: a stranger can join under a name that looks just like a
-colleague's, and a lawyer who is made an officer can clear her own intake.
+**No password can be changed,** and a new `ADMIN_PASSWORD` for the same administrator is ignored.
+The administrator has to take care with posts: a stranger can join under a name that looks just like
+a colleague's, and a lawyer who is made an officer can clear her own intake.
 
 **Don't move or replace the data folder while the server runs,** since that can lose saved changes.
 
 **Sizes and times**
 - An intake has at most 1,000 names and 4,000 stated stakes, which include those in answers that a
-  correction has cut off. A matter has at most 10,000 parties, and a request's body 2 MB, so a matter
-  with very long names fits fewer. A share's numbers fit in 64 bits.
+  correction has cut off. A matter has at most 10,000 parties, and a request's body 2 MB, so a
+  matter with very long names fits fewer. A share's numbers fit in 64 bits.
 - An answer gets 422 `too_tangled` if the exact arithmetic would pass a fixed budget. That can take
   as few as 24 companies that hold each other's shares, or 500 owners of a party that has 500
   subsidiaries.
 - Comparing an intake has to end within 60 seconds, and find no more than about a million matches.
-  Otherwise it can't be reviewed or cleared, but can still be declined. Each page of matches compares
-  it again.
+  Otherwise it can't be reviewed or cleared, but can still be declined. Each page of matches
+  compares it again.
 - Comparing 1,000 names with 100,000 takes 4 to 8 seconds, but similar names are much slower. A
-  prospect with 1,000 long names that are all like the intake's takes about 7 seconds by itself. With
-  20 open intakes for one group of 900, each page takes most of a minute. With 30, their matches get
-  504 and clearing gets 503.
+  prospect with 1,000 long names that are all like the intake's takes about 7 seconds by itself.
+  With 20 open intakes for one group of 900, each page takes most of a minute. With 30, their
+  matches get 504 and clearing gets 503.
 - Names that share a split or hyphenated word take 5 to 25 times as long, so 1,000 against 10,000
   take 4 to 20 seconds. Thousands that each have a dozen titles or remarks can take over 30. A
   thousand that each end in all 16 legal forms from A/S to s.r.o. get 507 `over_memory`.
-- Reusing answers takes under 0.1 seconds for 997 direct subsidiaries, but up to about 20 for a chain
-  of 600 to 1,000 companies. After 60 seconds it gives up, and opens nothing. Other writers wait for
-  it only if the intake to reuse changes meanwhile, as when a newer one clears.
+- Reusing answers takes under 0.1 seconds for 997 direct subsidiaries, but up to about 20 for a
+  chain of 600 to 1,000 companies. After 60 seconds it gives up, and opens nothing. Other writers
+  wait for it only if the intake to reuse changes meanwhile, as when a newer one clears.
 
-## What's checked
-The proofs take the store's word for how its tables work, and are about calls that don't panic. Three
-things that many of these rules rest on are only tested:
-- **Which names are alike.** A conflict whose names aren't found alike makes no match, so it doesn't
-  stop an intake from clearing.
-- **Which names are one entity.**
-- **When a verdict lapses,** except that one on an undecided intake is proved to lapse when that
-  intake is decided.
+## What's proved and what's tested
+`stet prove` checks the proofs, and `stet test --scripts` runs the tests. The proofs take the
+store's word for how its tables work, are about calls that don't panic, and say nothing of time or
+memory. They rest on three things that are **only tested: which names are alike, which names are one
+entity, and when a verdict lapses.**
 
-**Proved for every route,** including any that's added later (src/state.stet)
-- An intake clears only if each of its matches, with the matters and prospects as they then stand,
-  has been reviewed as no conflict or waived. The verdict has to be for the match's present `source`.
-- An intake clears only with a whole map, whichever release saved it. That's one with all the names
-  that were given, as "Proved about the interview" describes.
-- As it clears, it becomes a matter of its team, with every name and former name on that map.
-- No intake clears while the latest verdict under any of its match ids is a conflict, whatever has
-  become of that match.
-
-These are proved in the same way, and are checked at every change as well:
-- No intake clears while a question is open.
-- Only an officer records a matter, reviews or decides.
-- Only the present administrator gives or ends a post. Finding the account that `ADMIN_NAME` names is
-  only tested, as is who may list the staff.
-- Only its own team changes an intake, and a decided intake never changes.
-- No intake, matter or review is removed, and no review is altered. Each amendment raises its
-  matter's revision.
-
-**Proved about clearing**
-- An officer can always decline an undecided intake. She can clear one that has a whole map, no open
-  question, no standing conflict and no match left to settle, so long as neither it nor a matter is
-  saved meanwhile. Other intakes may change in any way that leaves its matches as they were. The
-  server's limits on time and memory are outside this proof.
-- A screening has a match for each entity and matter or prospect that have names alike, former names
-  included, and no other match.
-- An undecided intake counts with every name and former name on its map, and a declined one with just
-  its clients and their affiliates. One that's cleared or not kept is no prospect. Which role an
-  entity has is only tested.
-- A verdict on a match with an undecided intake settles nothing once that intake is decided.
-- A verdict that's accepted becomes the latest under just the ids that the officer named, and ends no
-  conflict without `withdraws`. Which verdicts are accepted is only tested.
-
-**Proved about the interview**
-- A matter, a list of parties or an answer that's accepted is saved whole. An officer's matter is
-  always accepted, unless it amends an older revision. Which parties and answers are accepted is
-  only tested.
-- Every named party is on the map. So is each former name and subsidiary that was given for anyone
-  on it, and each owner that was given for anyone who has a stake in a party. Each is there as it
-  was written, or in a form that has just the same matches, and so is the name that its answer was
-  about. Who has a stake in a party is only tested.
-- A question that has been answered is never asked again, and working through an answer always
-  ends, circles or not. The questions are just those that the map's stakes call for. Which ones they
-  call for is only tested.
-- Adding, multiplying and comparing two fractions is exact. That reducing one loses nothing is
-  checked on every call. Reading a share such as "12.5%", and combining shares into indirect stakes,
-  are only tested.
-
-**Proved about reusing answers**
-- Looking up a client finds the team's last cleared intake that named it as a client, if there is
-  one. The greater id breaks a tie.
-- `reused_from` is set only on request, and only to a cleared intake of the lawyer's present team.
-- Opening an intake changes no other intake and no review, and a refusal opens nothing.
-- Choosing which answers to reuse always ends, and each is the earlier answer to that very question.
-  Unless they're refused, they leave no question open that the earlier intake has an answer for.
-
-The lookup and the choice are each proved alone. It's only tested that opening an intake looks up the
-first-listed client, takes the answers and `reused_from` from the intake that was found, and saves
-those answers and no others.
-
-**Proved about privacy** (src/privacy.stet)
-- A lawyer's replies and refusals about one intake or one matter are the same whatever reviews
-  exist, and whatever intakes and matters other teams have. Those about intakes depend on no matter
-  at all.
-- Her lists have only her team's cases, and depend on nothing but the page that was read for her
-  team. That other teams' cases don't affect a page's order, end or cursor is only tested.
-- The officers' routes give anyone else one fixed refusal, whatever is stored.
-
-These cover the routes that src/privacy.stet lists, which today is all of /intakes and /matters.
-They trust each handler to pass the real caller, and say nothing of timing, or of the stored reply
-that a repeated `idempotency-key` gets. Reusing answers takes a read and then a write, and a change
-between those two is only tested.
+**Proved**
+- **Clearing.** No route clears an intake that has an open question, an outdated map, a standing
+  conflict, or an unsettled match with the matters and prospects as they then stand. A cleared
+  intake becomes a matter of its team, with every name on its map.
+- **Deciding.** An officer can always decline an undecided intake. She can clear one that has none
+  of those obstacles, unless it, its matches or any matter changes meanwhile.
+- **Matches.** There's one for each entity and each matter or prospect that have names alike, and no
+  other. An undecided intake counts with its whole map, and a declined one that's kept with just its
+  clients and their affiliates.
+- **Verdicts.** One that's accepted becomes the latest under just the ids that were named, and ends
+  no conflict without `withdraws`. One on an undecided prospect settles nothing once that is
+  decided.
+- **The interview.** An answered question is never asked again, and working through an answer always
+  ends. Accepted parties, answers and matters are saved whole.
+- **The map.** It has each named party, each former name and subsidiary that was given for anyone on
+  it, and each owner that was given for anyone with a stake in a party. Each is there as it was
+  written, or in a form that has the same matches.
+- **Fractions.** Adding, multiplying and comparing two is exact. That reducing one loses nothing is
+  checked on every call.
+- **Reuse.** Looking up a client finds the team's last cleared intake for it. Each answer that's
+  chosen is the earlier answer to that very question. Opening an intake changes no other, and no
+  review.
+- **Privacy.** A lawyer's replies about one intake or matter don't depend on any review, or on other
+  teams' cases. Her lists have only her team's cases, and the officers' routes give her one fixed
+  refusal. This trusts each handler to pass the real caller, and says nothing of timing.
+- **Who changes what.** Only the present administrator gives or ends a post. Only an officer records
+  a matter, reviews or decides, and only its own team revises an intake. No intake, matter or review
+  is removed, and no review or decided intake changes. These are also checked at every change.
 
 **Only tested**
-- Indirect stakes, against a plain sum of chains, and in circles against their equations.
-- The map's ties and paths, the questions that they call for, and which answers are refused.
-  Generated interviews, with circles and corrections, are compared with a model that shares no logic
-  with the program.
-- That whole interviews end, in any order of answers, on generated webs of ownership.
-- That reusing answers gives the interview that a lawyer would get by copying them one at a time,
-  on generated webs of ownership, and that the earlier intake's verdicts don't count for the new one.
-- The rules above for titles, suffixes, legal forms, remarks, periods and abbreviations, and that
-  likeness goes both ways. Each listed word is tried, and generated names are compared with a model
-  that has its own lists of words.
-- Names with more words after them, with a word that's split at any place, with each kind of typo in
-  a word such as Limited, or of single letters that repeat.
-- That a review lapses when the entity's names, stake or path change, or the matter is amended. The
-  same goes for a change of the named parties or their sides, but not of their order.
-- Which changes to a prospect lapse a review, and that no others do, against a model.
-- That reviews lapse when `likeness.likeness_version` goes up. Raising it is the job of whoever widens
-  likeness, and a test fails at any edit of that code to remind them.
-- Withdrawals, their refusals and the list of reviews, against a plain record of verdicts.
-- The upgrades, on data that earlier releases wrote.
-- The roles in a prospect or a cleared intake's matter, and which matches are marked as adverse.
-- That a lawyer who moves or leaves isn't sent her stored replies, and that races and crashes clear
-  nothing unseen.
-- The largest inputs:
-  - Comparing 1,000 names with 100,000 in matters or prospects takes 4 to 8 seconds. Thousands of
-    names that each have a dozen or more titles or remarks can take over 30.
-  - Pairs of names take 5 to 25 times as long if they share a word that either one splits or
-    hyphenates, so 1,000 such names against 10,000 take 4 to 20 seconds.
-  - Each legal form from A/S to s.r.o. adds a reading of its name, so 1,000 names that each end in
-    all 16 get 507 `over_memory`.
-  - A prospect with 1,000 long names that are all like the intake's takes about 7 seconds by itself.
-    Each page of matches takes that time again. NOTES.md says when there are too many to screen.
-  - Reusing answers takes under 0.1 seconds for 997 direct subsidiaries, but up to about 20 for a
-    chain of 600 to 1,000 companies. Other writers wait for that only if the intake to reuse changes
-    meanwhile, as when a newer one clears.
+- Reading a share, combining shares along chains and circles, and so each entity's stake, path and
+  role.
+- Which questions the stakes call for, and that whole interviews end.
+- Which parties, answers and verdicts are accepted, and what the lists of matches and reviews show.
+- That a new intake looks up its first-listed client, saves just the answers that a lawyer would
+  copy, and gains nothing by the earlier verdicts.
+- That other teams' cases don't affect a lawyer's cursors or the order of her pages, and that one
+  who moves or leaves gets nothing of her old team's by repeating or racing a request.
+- Finding the account that `ADMIN_NAME` names, and who may list the staff.
+- Races, crashes, upgrades, the largest inputs and the example above.
