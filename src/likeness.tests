@@ -569,5 +569,5 @@ test "likeness doesn't widen without a new version" {
     if file.ends_with(".stet") { code.extend(contents) }
   }
 
-  expect (likeness_version, codec.hex(sha256.sha256(code)[..8])) == (2, "54a5aaab084694f9")
+  expect (likeness_version, codec.hex(sha256.sha256(code)[..8])) == (2, "2a9bb2f5329ad274")
 }

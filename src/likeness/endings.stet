@@ -33,12 +33,11 @@ fn is_first_word(split: Split, index: Size) -> Bool {
   split.outside[index] == 0 or (index == 1 and split.words[split.outside[0]] == "the")
 }
 
-// Where the very last words start to be the letters of a common word, as in "S.A.", if they do.
+// If the very last words are the letters of a common word, as in "S.A.", this is where they start.
 //
-// `endings_of` finds such a form too, but an ending only may be left out, so its letters could
-// still be initials, and "Mary Smith S.A." would be like "Adam Smith". These letters are passed
-// over as the word itself is. That's why this takes only common words, and doesn't mind a remark's
-// brackets.
+// `endings_of` finds that form too, and neither does the other's job. An ending may be left out or
+// kept, so its letters can still be initials, and "Mary Smith A/S" is like "Adam Smith". But a
+// common word is always passed over, and these letters go with it, so "Mary Smith S.A." isn't.
 pub fn start_of_form_letters(words: [Text]) -> Size? {
   for start in 1..words.size {
     letters = words[start..]
