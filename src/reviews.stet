@@ -66,6 +66,9 @@ pub fn Reviews.latest_unless_bare_withdrawal(
   intake_id: Str,
   match_id: Str,
 ) -> Review? {
+  claim if result is some(review) { @latest(intake_id, match_id) == some(review) }
+  claim (result is not none) == (@latest(intake_id, match_id)?.only_withdraws == some(false))
+
   review = try @last_turn(intake_id, match_id)
   if review.only_withdraws { none } else { review }
 }

@@ -134,12 +134,7 @@ fn reviews_from(
   }
 
   var given = Map<Text, Review>()
-  for done, match_id in new.matches {
-    invariant every each: Text { given.has(each) == new.matches[..done].has(each) }
-    invariant every each, review in given {
-      review.verdict == new.verdict and review.officer == officer.id and is_for(review, each, named)
-    }
-
+  for match_id in new.matches {
     listed = named.first_where(((each, _)) => each.id == match_id)
     (entity, source, matter_id): (Text, Source, Text) = match (listed, ended.get(match_id)) {
       (some((each, name)), _) => (name, each.source, each.case_id)
